@@ -1,0 +1,94 @@
+// The prefixes, places and merchants that the rewards team supplies.
+
+import ./directory { Directory, Entry }
+import ./sheet { Sheet }
+import ./spelling { Key, Spelling, key_of }
+
+pub data Merchant { id: Text, is_partner: Bool }
+
+// The punctuation that has to follow a prefix, without spaces: the * of "SQ *". It may be empty.
+pub type Mark = Text
+
+pub data Lists {
+  prefixes: Directory<Mark>,
+  places: Directory<Text>,  // Each value is the town's name as it was listed.
+  merchants: Directory<Merchant>,
+}
+
+pub fn Lists.read(prefixes: Path, places: Path, partners: Path, others: Path?) -> Lists {
+  var merchants = read_merchants(partners, is_partner: true, taken_ids: Set())
+  if others is some(path) {
+    partner_ids = Set.of(merchants.map(entry => entry.value.id))
+    merchants.append(read_merchants(path, is_partner: false, taken_ids: partner_ids))
+  }
+
+  Lists {
+    prefixes: Directory(read_prefixes(prefixes)),
+    places: Directory(read_places(places)),
+    merchants: Directory(merchants),
+  }
+}
+
+pub fn prefix_entry(prefix: Str) -> Entry<Mark> {
+  spelling = Spelling(prefix)
+  Entry { key: spelling.key, value: spelling.gap_before(spelling.size()).replace(" ", "") }
+}
+
+// A town is known with its region, as in SEATTLE WA, and without it.
+pub fn place_entries(town: Str, region: Str) -> List<Entry<Text>> {
+  var keys: List<Key> = [key_of(town)]
+  keys.push_unique(key_of(town) + key_of(region))
+  keys.map(key => Entry { key, value: copy town })
+}
+
+fn read_prefixes(path: Path) -> List<Entry<Mark>> {
+  var sheet = Sheet.open(path), entries = List<Entry<Mark>>()
+  prefix = sheet.column("prefix")
+  while next_filled_row(edit sheet) { entries.push(prefix_entry(name_in(sheet, prefix))) }
+  entries
+}
+
+fn read_places(path: Path) -> List<Entry<Text>> {
+  var sheet = Sheet.open(path), entries = List<Entry<Text>>()
+  town = sheet.column("town")
+  region = sheet.find_column("region")
+  while next_filled_row(edit sheet) {
+    region_name = if region is some(at) { sheet.row()[at][..] } else { "" }
+    entries.append(place_entries(name_in(sheet, town), region_name))
+  }
+
+  entries
+}
+
+// A merchant has a row for each of its names.
+fn read_merchants(path: Path, is_partner: Bool, taken_ids: Set<Text>) -> List<Entry<Merchant>> {
+  var sheet = Sheet.open(path), entries = List<Entry<Merchant>>()
+  id_column = sheet.column("id")
+  name = sheet.column("name")
+  while next_filled_row(edit sheet) {
+    id = sheet.row()[id_column].trim()
+    if id.is_empty() { fail sheet.row_problem("the id is blank") }
+    if taken_ids.has(id) { fail sheet.row_problem("{id} is a partner's id") }
+    entries.push(Entry { key: key_of(name_in(sheet, name)), value: Merchant { id, is_partner } })
+  }
+
+  entries
+}
+
+// Spreadsheets often save rows of empty cells.
+fn next_filled_row(edit sheet: Sheet) -> Bool {
+  while sheet.next() {
+    if not sheet.row().all(cell => cell.is_blank()) { return true }
+  }
+
+  false
+}
+
+fn name_in(sheet: Sheet, column: Size) -> Str {
+  name = sheet.row()[column].trim()
+  if key_of(name).is_empty() {
+    fail sheet.row_problem("the {sheet.header()[column].trim()} has no letters or digits")
+  }
+
+  name
+}
