@@ -1,0 +1,87 @@
+// Lists the ways that a description could be split, and weighs each by how natural it looks.
+// Whether a split spells a listed merchant's name isn't considered here.
+
+import ./lists { Lists }
+import ./pieces { Cuts }
+import ./spelling { Spelling }
+
+// Shorter towns, such as Ely and Rye, are the ends of too many words.
+const min_run_in_town_letters = 4
+
+pub data Split { cuts: Cuts, points: Int }
+
+// `shortest` is the fewest letters by which a name that was cut off can be recognized.
+pub fn possible_splits(description: Spelling, lists: Lists, shortest: Size) -> List<Split> {
+  merchant = intermediary_end(description, lists)
+  var splits = List<Split>()
+  for town in possible_towns(description, merchant, lists, shortest) {
+    splits.push(Split {
+      cuts: Cuts { merchant, branch: town.start, town: town.start },
+      points: town.points,
+    })
+  }
+
+  splits
+}
+
+// Returns where the listed prefixes at the start end. One intermediary may pass a payment to
+// another, so there can be several.
+pub fn intermediary_end(description: Spelling, lists: Lists) -> Size {
+  var end: Size = 0
+  while longest_prefix_end(description, end, lists) is some(next) { end = next }
+  end
+}
+
+fn longest_prefix_end(description: Spelling, start: Size, lists: Lists) -> Size? {
+  for end in reverse start + 1..min(description.size(), start + lists.prefixes.longest_key) + 1 {
+    if not description.is_word_edge(end) { continue }
+    for prefix in lists.prefixes.named(description.key_between(start, end)) {
+      if description.gap_before(end).replace(" ", "").starts_with(prefix.value) { return end }
+    }
+  }
+
+  none
+}
+
+data Town { start: Size, points: Int }
+
+// The first choice is always to have no town, which starts at the description's end.
+fn possible_towns(
+  description: Spelling,
+  merchant: Size,
+  lists: Lists,
+  shortest: Size,
+) -> List<Town> {
+  end = description.size()
+  var towns: List<Town> = [Town { start: end, points: 0 }]
+  for start in max(merchant, end - lists.places.longest_key)..end {
+    key = description.key_between(start, end)
+    letters = end - start
+    is_whole = not lists.places.named(key).is_empty()
+    is_cut_off =
+      letters >= shortest and start > merchant and not lists.places.starting_with(key).is_empty()
+    if not (is_whole or is_cut_off) { continue }
+
+    points = if is_whole { 2 * letters } else { letters }
+    if not runs_into(description, start) {
+      towns.push(Town { start, points })
+    } else if letters >= min_run_in_town_letters {
+      // It's long names that run into the town. SABBATH is one word unless SAB is a listed name.
+      towns.push(Town {
+        start,
+        points: if start - merchant >= shortest { points - 2 } else { -100 },
+      })
+    }
+  }
+
+  towns
+}
+
+// Returns true if nothing shows that a word ends before this letter: there's no separator, and no
+// change between letters and digits.
+pub fn runs_into(description: Spelling, at: Size) -> Bool {
+  not description.is_word_edge(at) and description.is_digit(at - 1) == description.is_digit(at)
+}
+
+// Among splits with the same points, the longer town wins, and then the longer branch.
+pub fn Split.weight(self) -> (Int, Int, Int) { (@points, -@cuts.town, -@cuts.branch) }
