@@ -64,6 +64,12 @@ pub fn Spelling.is_word_edge(self, at: Size) -> Bool {
   at == 0 or at == @size() or @gap_before(at) is not ("" | "'" | "’" | "ʼ")
 }
 
+// Returns true if nothing shows that a word ends before this letter: there's no separator, and no
+// change between letters and digits.
+pub fn Spelling.runs_into(self, at: Size) -> Bool {
+  not @is_word_edge(at) and @is_digit(at - 1) == @is_digit(at)
+}
+
 pub fn Spelling.is_digit(self, at: Size) -> Bool { @key[@letters[at].key_start].is_digit() }
 
 // The key of the letters from `start` up to but not including `end`.

@@ -1,6 +1,7 @@
 // Lists the ways that a description could be split, and weighs each by how natural it looks.
 // Whether a split spells a listed merchant's name isn't considered here.
 
+import ./branches
 import ./lists { Lists }
 import ./pieces { Cuts }
 import ./spelling { Spelling }
@@ -15,13 +16,31 @@ pub fn possible_splits(description: Spelling, lists: Lists, shortest: Size) -> L
   merchant = intermediary_end(description, lists)
   var splits = List<Split>()
   for town in possible_towns(description, merchant, lists, shortest) {
-    splits.push(Split {
-      cuts: Cuts { merchant, branch: town.start, town: town.start },
-      points: town.points,
-    })
+    splits.push(split_at(merchant, town.start, town.start, town.points))
+    for branch in branches.ending_at(description, merchant, town.start) {
+      splits.push(split_at(merchant, branch.start, town.start, town.points + branch.kind.points))
+    }
+
+    splits.append(with_words_after_number(description, merchant, town))
   }
 
   splits
+}
+
+fn split_at(merchant: Size, branch: Size, town: Size, points: Int) -> Split {
+  Split { cuts: Cuts { merchant, branch, town }, points }
+}
+
+// Words between a clear branch number and a listed town belong to the branch, as in #12 MAIN ST. If
+// no listed town follows them, they're taken to be a town that isn't on the list.
+fn with_words_after_number(description: Spelling, merchant: Size, town: Town) -> List<Split> {
+  number_end = branches.last_number_end(description, merchant) else return []
+  if number_end >= town.start or not description.is_word_edge(town.start) { return [] }
+
+  town_start = if town.start == description.size() { number_end } else { town.start }
+  branches.ending_at(description, merchant, number_end)
+    .filter(branch => branch.kind.is_clear and branch.start > merchant)
+    .map(branch => split_at(merchant, branch.start, town_start, town.points + branch.kind.points))
 }
 
 // Returns where the listed prefixes at the start end. One intermediary may pass a payment to
@@ -63,7 +82,7 @@ fn possible_towns(
     if not (is_whole or is_cut_off) { continue }
 
     points = if is_whole { 2 * letters } else { letters }
-    if not runs_into(description, start) {
+    if not description.runs_into(start) {
       towns.push(Town { start, points })
     } else if letters >= min_run_in_town_letters {
       // It's long names that run into the town. SABBATH is one word unless SAB is a listed name.
@@ -75,12 +94,6 @@ fn possible_towns(
   }
 
   towns
-}
-
-// Returns true if nothing shows that a word ends before this letter: there's no separator, and no
-// change between letters and digits.
-pub fn runs_into(description: Spelling, at: Size) -> Bool {
-  not description.is_word_edge(at) and description.is_digit(at - 1) == description.is_digit(at)
 }
 
 // Among splits with the same points, the longer town wins, and then the longer branch.

@@ -46,3 +46,34 @@ test "a long name may run into the town" {
 }
 
 test "a description may have no letters" { expect best(each("", "  ", "***")) == "|||" }
+
+test "a number before the town is the branch" {
+  expect best("SQ *JOES #12 SEATTLE WA") == "SQ|JOES|12|SEATTLE WA"
+  expect best("JOES1234LONDON") == "|JOES|1234|LONDON"
+  expect best("JOE'S 12ELY") == "|JOE'S|12|ELY"
+  expect best("JOES 877-555-0199") == "|JOES|877-555-0199|"
+  expect best("JOES 7 DUBLIN 2") == "|JOES|7|DUBLIN 2"
+  expect best("PAYPAL *4029357733") == "PAYPAL||4029357733|"
+}
+
+test "a branch may have a marker word or a letter, or be a reference" {
+  expect best("JOES STORE #12 YORK") == "|JOES|STORE #12|YORK"
+  expect best("JOES NO.5") == "|JOES|NO.5|"
+  expect best("JOES T-1234 YORK") == "|JOES|T-1234|YORK"
+  expect best("JOES MKTP*2K3LM1X LONDON") == "|JOES MKTP|2K3LM1X|LONDON"
+}
+
+test "digits can be part of a name" {
+  expect best("7-ELEVEN 1234 YORK") == "|7-ELEVEN|1234|YORK"
+  expect best("FOREVER 21 #12") == "|FOREVER 21|12|"
+  expect best("SQ *CAFE24 YORK") == "SQ|CAFE24||YORK"
+  expect best("1800 FLOWERS") == "|1800 FLOWERS||"
+  expect best("STORE 24 YORK") == "|STORE|24|YORK"
+  expect best("BACK 2 BASICS") == "|BACK 2 BASICS||"
+}
+
+test "words after a clear branch number are a street or an unlisted town" {
+  expect best("JOES 1234 MAIN ST SEATTLE") == "|JOES|1234 MAIN ST|SEATTLE"
+  expect best("JOES #1 LITTLE SNORING") == "|JOES|1|LITTLE SNORING"
+  expect best("JOES 1234 SEAT") == "|JOES|1234|SEAT"
+}
