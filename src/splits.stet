@@ -13,6 +13,8 @@ pub data Split { cuts: Cuts, points: Int }
 
 // `shortest` is the fewest letters by which a name that was cut off can be recognized.
 pub fn possible_splits(description: Spelling, lists: Lists, shortest: Size) -> List<Split> {
+  claim every split in result { split.cuts.merchant == intermediary_end(description, lists) }
+
   merchant = intermediary_end(description, lists)
   var splits = List<Split>()
   for town in possible_towns(description, merchant, lists, shortest) {

@@ -1,0 +1,137 @@
+// Chooses a split for a description, and decides which listed merchant it names.
+
+import ./directory { Entry }
+import ./lists { Lists, Merchant }
+import ./pieces { Cuts }
+import ./spelling { Spelling }
+import ./splits { Split }
+
+const max_candidates_shown = 5
+
+pub type Verdict =
+  | listed(Merchant, Spelled)
+  | ambiguous(List<Text>)  // the ids of the first few merchants that fit
+  | unknown
+  | no_merchant  // There's no name, or only an intermediary's.
+
+pub type Spelled = in_full | shortened
+
+// `name` is the key of the merchant piece.
+pub data Label { cuts: Cuts, name: [u8], verdict: Verdict }
+
+// What's known about how descriptions are cut off. `shortest` is the fewest letters by which a
+// shortened name or town is recognized.
+pub data Cutoff { shortest: Size = 6 }
+
+// A split whose merchant piece is recognized, and the listed names that it could stand for.
+data Reading { split: Split, name: [u8], spelled: Spelled, fits: [Entry<Merchant>] }
+
+pub fn label(description: Spelling, lists: Lists, cutoff: Cutoff) -> Label {
+  // The name that the other claims speak of is the merchant piece, which follows the intermediary.
+  claim result.name == description.key_between(result.cuts.merchant, result.cuts.branch)
+  claim result.cuts.merchant == splits.intermediary_end(description, lists)
+
+  // A shortened name matches only when no other listed merchant fits it.
+  claim if result.verdict is :listed(merchant, :shortened) {
+    every entry in lists.merchants.entries {
+      if entry.key.starts_with(result.name) { entry.value == merchant }
+    }
+  }
+
+  // Nor does a full name, if another merchant has the same one.
+  claim if result.verdict is :listed(merchant, _) {
+    every entry in lists.merchants.entries {
+      if entry.key == result.name { entry.value == merchant }
+    }
+  }
+
+  // A match is never a guess.
+  claim if result.verdict is :listed(merchant, spelled) {
+    any entry in lists.merchants.entries {
+      entry.value == merchant
+        and entry.key.starts_with(result.name)
+        and (spelled is :shortened or entry.key == result.name)
+    }
+  }
+
+  // A prefix alone never matches: there's a name, and it isn't a prefix, or one that was cut off.
+  claim if result.verdict is :listed(_, spelled) {
+    result.name.size > 0 and every prefix in lists.prefixes.entries {
+      prefix.key != result.name and (spelled is :in_full or not prefix.key.starts_with(result.name))
+    }
+  }
+
+  all_splits = splits.possible_splits(description, lists, cutoff.shortest)
+  readings = all_splits.filter_map(split => recognize(description, split, lists, cutoff))
+  if choose(readings) is some(chosen) { return chosen }
+
+  split = all_splits.max_by(each_split => each_split.weight()) else panic("there's always a split")
+  name = description.key_between(split.cuts.merchant, split.cuts.branch)
+  Label {
+    cuts: split.cuts,
+    name,
+    verdict: if is_no_name(name, lists) { :no_merchant } else { :unknown },
+  }
+}
+
+fn is_no_name(name: [u8], lists: Lists) -> Bool {
+  name.is_empty() or not lists.prefixes.named(name).is_empty()
+}
+
+fn recognize(description: Spelling, split: Split, lists: Lists, cutoff: Cutoff) -> Reading? {
+  cuts = split.cuts
+  name = description.key_between(cuts.merchant, cuts.branch)
+  if is_no_name(name, lists) { return none }
+
+  same = lists.merchants.named(name)
+  longer_too = lists.merchants.starting_with(name)
+  if not same.is_empty() {
+    // A name that runs into the next piece may be a longer one that was cut off just there.
+    fits = if description.is_word_edge(cuts.branch) { same } else { longer_too }
+    return Reading { split, name, spelled: :in_full, fits }
+  }
+
+  if longer_too.is_empty() or cuts.branch - cuts.merchant < cutoff.shortest { return none }
+
+  // PAYPA is no evidence for PayPal Credit, and nor is SEATTLE for Seattle's Best.
+  if not lists.prefixes.starting_with(name).is_empty() { return none }
+  if not lists.places.named(name).is_empty() { return none }
+  Reading { split, name, spelled: :shortened, fits: longer_too }
+}
+
+// A full name overrules the readings that stop short of it, so STUDIO 54 isn't a branch of Studio.
+// All the other readings have to agree on one merchant.
+fn choose(readings: [Reading]) -> Label? {
+  best = try readings.max_by(reading => reading.weight())
+  contenders = readings.filter(reading => {
+    best.spelled is :shortened or reading.split.cuts.branch >= best.split.cuts.branch
+  })
+
+  merchant = best.fits[0].value
+  verdict: Verdict = if contenders.all(
+    reading => reading.fits.all(entry => entry.value == merchant)
+  ) {
+    :listed(merchant, best.spelled)
+  } else {
+    :ambiguous(candidate_ids(contenders))
+  }
+
+  Label { cuts: best.split.cuts, name: best.name, verdict }
+}
+
+// A full name wins, then a longer one, and then the more natural split.
+fn Reading.weight(self) -> (Bool, Int, (Int, Int, Int)) {
+  (@spelled is :in_full, @split.cuts.branch, @split.weight())
+}
+
+fn candidate_ids(readings: [Reading]) -> List<Text> {
+  var ids = List<Text>()
+  for reading in readings {
+    for entry in reading.fits {
+      ids.push_unique(entry.value.id)
+      if ids.size == max_candidates_shown { return ids.sorted() }
+    }
+  }
+
+  ids.sorted()
+}

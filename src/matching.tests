@@ -1,0 +1,94 @@
+import ./pieces
+import ./samples { outline, sample_lists }
+
+fn outcome(text: Str, partners: [Str], others: [Str] = [], cutoff: Cutoff = Cutoff {}) -> Text {
+  description = Spelling(text)
+  lists = sample_lists(partners, others)
+  found = label(description, lists, cutoff)
+  verdict = match found.verdict {
+    :listed(merchant, _) if not merchant.is_partner => "other {merchant.id}"
+    :listed(merchant, spelled) => "{merchant.id} {spelled.name}"
+    :ambiguous(ids) => ids.join(" or ")
+    :unknown => "unknown"
+    :no_merchant => "no merchant"
+  }
+
+  "{outline(pieces.cut(description, found.cuts))} {verdict}"
+}
+
+test "a full name or an alias matches" {
+  expect outcome("SQ *JOES #12 YORK", ["Joe's"]) == "SQ|JOES|12|YORK Joe's in_full"
+  expect outcome("SBUX 0042", ["Starbucks|SBUX"]) == "|SBUX|0042| Starbucks in_full"
+  expect outcome("UBER LONDON", ["Uber"], ["Uber Eats"]) == "|UBER||LONDON Uber in_full"
+  expect outcome("UBER EATS", ["Uber"], ["Uber Eats"]) == "|UBER EATS|| other Uber Eats"
+}
+
+test "a name that only contains a partner's doesn't match" {
+  expect outcome("SHELLFISH", ["Shell"]) == "|SHELLFISH|| unknown"
+  expect outcome("SHELL FISH", ["Shell"]) == "|SHELL FISH|| unknown"
+  expect outcome("SEA SHELL YORK", ["Shell"]) == "|SEA SHELL||YORK unknown"
+  expect outcome("SHELL 2 SHORE", ["Shell"]) == "|SHELL 2 SHORE|| unknown"
+}
+
+test "a listed name decides between splits" {
+  expect outcome("STUDIO 54 YORK", ["Studio", "Studio 54"]) == "|STUDIO 54||YORK Studio 54 in_full"
+  expect outcome("STUDIO 55 YORK", ["Studio", "Studio 54"]) == "|STUDIO|55|YORK Studio in_full"
+  expect outcome("CAFE LONDON", ["Cafe London"]) == "|CAFE LONDON|| Cafe London in_full"
+  expect outcome("BRAND NEW YORK", ["Brand New"]) == "|BRAND NEW||YORK Brand New in_full"
+  expect outcome("BPBATH", ["BP"]) == "|BP||BATH BP in_full"
+}
+
+test "a shortened name matches only when no other merchant fits it" {
+  text = "BLUE BOTSEATTLE"
+  expect outcome(text, ["Blue Bottle"]) == "|BLUE BOT||SEATTLE Blue Bottle shortened"
+  expect outcome(text, ["Blue Bottle|Blue Bottle Cafe"], ["Blue Boat"])
+    == "|BLUE BOT||SEATTLE Blue Bottle shortened"
+  expect outcome(text, ["Blue Bottle", "Blue Botany"])
+    == "|BLUE BOT||SEATTLE Blue Botany or Blue Bottle"
+  expect outcome(text, ["Blue Bottle"], ["Blue Botany"])
+    == "|BLUE BOT||SEATTLE Blue Botany or Blue Bottle"
+}
+
+test "a merchant that fits another split is a rival too" {
+  expect outcome("SHELL LONDON", ["Shell"], ["Shell London Road"])
+    == "|SHELL||LONDON Shell or Shell London Road"
+  expect outcome("STUDIO 54", ["Studio 54 Club"], ["Studio Ghibli"])
+    == "|STUDIO 54|| Studio 54 Club or Studio Ghibli"
+}
+
+test "a full name that runs into the town may be a longer one, cut off" {
+  expect outcome("SHELLYORK", ["Shell"], ["Shelley's"]) == "|SHELL||YORK Shell or Shelley's"
+}
+
+test "two merchants with one name are ambiguous" {
+  expect outcome("JOES", ["Joe's"], ["Joes"]) == "|JOES|| Joe's or Joes"
+}
+
+test "only the first few candidates are listed" {
+  expect outcome("MARKET", ["Market A", "Market B", "Market C", "Market D", "Market E", "Market F"])
+    == "|MARKET|| Market A or Market B or Market C or Market D or Market E"
+}
+
+test "a few letters, or a town, aren't a shortened name" {
+  expect outcome("STARB", ["Starbucks"]) == "|STARB|| unknown"
+  expect outcome("STARBU", ["Starbucks"]) == "|STARBU|| Starbucks shortened"
+  expect outcome("STARB", ["Starbucks"], cutoff: Cutoff { shortest: 5 })
+    == "|STARB|| Starbucks shortened"
+  expect outcome("SQ *SEATTLE", ["Seattle's Best"]) == "SQ|||SEATTLE no merchant"
+}
+
+test "a prefix alone never matches" {
+  partners: [Str] = [each("PayPal", "PayPal Credit"), "SQ", "Google"]
+  expect outcome("PAYPAL *", partners) == "PAYPAL||| no merchant"
+  expect outcome("PAYPAL", partners) == "|PAYPAL|| no merchant"
+  expect outcome("PAYPAL 1234 YORK", partners) == "|PAYPAL|1234|YORK no merchant"
+  expect outcome("PAYPAL *SQ", partners) == "PAYPAL|SQ|| no merchant"
+  expect outcome("PAYPAL *C", partners) == "PAYPAL|C|| unknown"
+  expect outcome("GOOGLE *JOES", partners) == "GOOGLE|JOES|| unknown"
+  expect outcome("PAYPA", partners, cutoff: Cutoff { shortest: 1 }) == "|PAYPA|| unknown"
+  expect outcome("SP *AR", ["Spar"]) == "SP|AR|| unknown"
+}
+
+test "a partner's name may begin like a prefix" {
+  expect outcome("PAYPAL CREDIT", ["PayPal Credit"]) == "|PAYPAL CREDIT|| PayPal Credit in_full"
+}
