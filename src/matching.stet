@@ -6,6 +6,7 @@ import ./pieces { Cuts }
 import ./spelling { Spelling }
 import ./splits { Split }
 
+pub const default_shortest = 6
 const max_candidates_shown = 5
 
 pub type Verdict =
@@ -21,7 +22,7 @@ pub data Label { cuts: Cuts, name: [u8], verdict: Verdict }
 
 // What's known about how descriptions are cut off. `shortest` is the fewest letters by which a
 // shortened name or town is recognized.
-pub data Cutoff { shortest: Size = 6 }
+pub data Cutoff { shortest: Size = default_shortest }
 
 // A split whose merchant piece is recognized, and the listed names that it could stand for.
 data Reading { split: Split, name: [u8], spelled: Spelled, fits: [Entry<Merchant>] }

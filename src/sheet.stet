@@ -10,7 +10,10 @@ pub data BadInput { message: LogLine }
 pub unique type Sheet { name: Text, input: io.Reader, rows: csv.LineReader }
 
 pub fn Sheet.open(path: Path) -> Sheet {
-  input = io.reader(path) catch e { fail BadInput { message: "{e.unquoted()}" } }
+  input = io.reader(path) catch e {
+    fail BadInput { message: system.unquoted_line(e.unquoted()) }
+  }
+
   var sheet = Sheet { name: input.name, input, rows: csv.named_line_reader(',') }
   sheet.rows.max_row_bytes = system.no_limit
   while sheet.header().is_empty() {
