@@ -3,8 +3,9 @@
 import cli
 import csv
 import io
+import ./cutoff { Cutoff, default_shortest }
 import ./lists { Lists }
-import ./matching { Cutoff }
+import ./matching
 import ./output
 import ./sheet { BadInput, Sheet }
 import ./spelling { Spelling }
@@ -18,7 +19,8 @@ data Options {
   partners: cli.File,  // partners, in columns id and name, with a row for each alias
   others: cli.File?,  // merchants that aren't partners, in the same form
   column: Text = "description",  // the records' column to split
-  shortest: Count = matching.default_shortest,  // the fewest letters in a shortened name or town
+  shortest: Count = default_shortest,  // the fewest letters in a shortened name or town
+  width: Count?,  // the field's size in characters, if descriptions are cut off only when it's full
   out: cli.File?,  // write the labeled records here, and not to standard output
 }
 
@@ -78,7 +80,7 @@ fn write_labeled(edit records: Sheet, lists: Lists, options: Options) {
     }
   }
 
-  cutoff = Cutoff { shortest: options.shortest }
+  cutoff = Cutoff { shortest: options.shortest, width: options.width }
   io.save_or_print(options.out?.path(), add => {
     var writer = csv.Writer.for_programs(',', line_ending: :lf)
     writer.write_row(records.header() + added_columns)

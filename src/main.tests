@@ -53,11 +53,13 @@ test "each record is printed with its status and its pieces" with scenarios {
   })
 }
 
-test "--column and --shortest are obeyed" with scenarios {
+test "--column, --shortest and --width are obeyed" with scenarios {
   with_tool(() => {
     write_file("in", "text\nBLUE BOTT\n")
     expect run_command("{command} --column text --shortest 9").stdout
       == "text,{added_header}\nBLUE BOTT,unknown,,,,,BLUE BOTT,,,,,\n"
+    expect run_command("{command} --column text --width 22").stdout.contains(",unknown,")
+    expect run_command("{command} --column text --width 9").stdout.contains(",partner_shortened,")
     expect run_command("{command} --column text --shortest 0").exit_code == 2
   })
 }

@@ -1,12 +1,12 @@
 // Chooses a split for a description, and decides which listed merchant it names.
 
+import ./cutoff { Cutoff, Shortening }
 import ./directory { Entry }
 import ./lists { Lists, Merchant }
 import ./pieces { Cuts }
 import ./spelling { Spelling }
 import ./splits { Split }
 
-pub const default_shortest = 6
 const max_candidates_shown = 5
 
 pub type Verdict =
@@ -19,10 +19,6 @@ pub type Spelled = in_full | shortened
 
 // `name` is the key of the merchant piece.
 pub data Label { cuts: Cuts, name: [u8], verdict: Verdict }
-
-// What's known about how descriptions are cut off. `shortest` is the fewest letters by which a
-// shortened name or town is recognized.
-pub data Cutoff { shortest: Size = default_shortest }
 
 // A split whose merchant piece is recognized, and the listed names that it could stand for.
 data Reading { split: Split, name: [u8], spelled: Spelled, fits: [Entry<Merchant>] }
@@ -62,8 +58,9 @@ pub fn label(description: Spelling, lists: Lists, cutoff: Cutoff) -> Label {
     }
   }
 
-  all_splits = splits.possible_splits(description, lists, cutoff.shortest)
-  readings = all_splits.filter_map(split => recognize(description, split, lists, cutoff))
+  shortening = cutoff.applied_to(description)
+  all_splits = splits.possible_splits(description, lists, shortening)
+  readings = all_splits.filter_map(split => recognize(description, split, lists, shortening))
   if choose(readings) is some(chosen) { return chosen }
 
   split = all_splits.max_by(each_split => each_split.weight()) else panic("there's always a split")
@@ -79,7 +76,12 @@ fn is_no_name(name: [u8], lists: Lists) -> Bool {
   name.is_empty() or not lists.prefixes.named(name).is_empty()
 }
 
-fn recognize(description: Spelling, split: Split, lists: Lists, cutoff: Cutoff) -> Reading? {
+fn recognize(
+  description: Spelling,
+  split: Split,
+  lists: Lists,
+  shortening: Shortening,
+) -> Reading? {
   cuts = split.cuts
   name = description.key_between(cuts.merchant, cuts.branch)
   if is_no_name(name, lists) { return none }
@@ -87,12 +89,17 @@ fn recognize(description: Spelling, split: Split, lists: Lists, cutoff: Cutoff) 
   same = lists.merchants.named(name)
   longer_too = lists.merchants.starting_with(name)
   if not same.is_empty() {
-    // A name that runs into the next piece may be a longer one that was cut off just there.
-    fits = if description.is_word_edge(cuts.branch) { same } else { longer_too }
-    return Reading { split, name, spelled: :in_full, fits }
+    // What looks like a full name may be a longer one that was cut off just there.
+    may_be_cut_off = shortening.room is :full or not description.is_word_edge(cuts.branch)
+    return Reading {
+      split,
+      name,
+      spelled: :in_full,
+      fits: if may_be_cut_off { longer_too } else { same },
+    }
   }
 
-  if longer_too.is_empty() or cuts.branch - cuts.merchant < cutoff.shortest { return none }
+  if longer_too.is_empty() or not shortening.allows(cuts.branch - cuts.merchant) { return none }
 
   // PAYPA is no evidence for PayPal Credit, and nor is SEATTLE for Seattle's Best.
   if not lists.prefixes.starting_with(name).is_empty() { return none }

@@ -92,3 +92,22 @@ test "a prefix alone never matches" {
 test "a partner's name may begin like a prefix" {
   expect outcome("PAYPAL CREDIT", ["PayPal Credit"]) == "|PAYPAL CREDIT|| PayPal Credit in_full"
 }
+
+test "in a full field, even a full name may be a longer one, cut off" {
+  partners: [Str] = ["Blue Bottle Coffee"]
+  others: [Str] = ["Blue Bottle Coffee Machines"]
+  text = "SQ *BLUE BOTTLE COFFEE"
+  expect outcome(text, partners, others, Cutoff { width: each(22, 23) })
+    == "SQ|BLUE BOTTLE COFFEE|| Blue Bottle Coffee or Blue Bottle Coffee Machines"
+  expect outcome(text, partners, others, Cutoff { width: 24 })
+    == "SQ|BLUE BOTTLE COFFEE|| Blue Bottle Coffee in_full"
+}
+
+test "nothing was cut off in a field that has room to spare" {
+  cutoff = Cutoff { width: 22 }
+  expect outcome("GREEN VALLEY          ", ["Green Valley Farm"], cutoff: cutoff)
+    == "|GREEN VALLEY|| unknown"
+  expect outcome("SHELL FISHGU", ["Shell"], cutoff: cutoff) == "|SHELL FISHGU|| unknown"
+  expect outcome("SQ *GREEN VALLEY FYORK", ["Green Valley Farm"], cutoff: cutoff)
+    == "SQ|GREEN VALLEY F||YORK Green Valley Farm shortened"
+}

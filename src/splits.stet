@@ -2,6 +2,7 @@
 // Whether a split spells a listed merchant's name isn't considered here.
 
 import ./branches
+import ./cutoff { Shortening }
 import ./lists { Lists }
 import ./pieces { Cuts }
 import ./spelling { Spelling }
@@ -11,13 +12,12 @@ const min_run_in_town_letters = 4
 
 pub data Split { cuts: Cuts, points: Int }
 
-// `shortest` is the fewest letters by which a name that was cut off can be recognized.
-pub fn possible_splits(description: Spelling, lists: Lists, shortest: Size) -> List<Split> {
+pub fn possible_splits(description: Spelling, lists: Lists, shortening: Shortening) -> List<Split> {
   claim every split in result { split.cuts.merchant == intermediary_end(description, lists) }
 
   merchant = intermediary_end(description, lists)
   var splits = List<Split>()
-  for town in possible_towns(description, merchant, lists, shortest) {
+  for town in possible_towns(description, merchant, lists, shortening) {
     splits.push(split_at(merchant, town.start, town.start, town.points))
     for branch in branches.ending_at(description, merchant, town.start) {
       splits.push(split_at(merchant, branch.start, town.start, town.points + branch.kind.points))
@@ -71,7 +71,7 @@ fn possible_towns(
   description: Spelling,
   merchant: Size,
   lists: Lists,
-  shortest: Size,
+  shortening: Shortening,
 ) -> List<Town> {
   end = description.size()
   var towns: List<Town> = [Town { start: end, points: 0 }]
@@ -79,8 +79,9 @@ fn possible_towns(
     key = description.key_between(start, end)
     letters = end - start
     is_whole = not lists.places.named(key).is_empty()
-    is_cut_off =
-      letters >= shortest and start > merchant and not lists.places.starting_with(key).is_empty()
+    is_cut_off = shortening.allows(letters)
+      and start > merchant
+      and not lists.places.starting_with(key).is_empty()
     if not (is_whole or is_cut_off) { continue }
 
     points = if is_whole { 2 * letters } else { letters }
@@ -90,7 +91,7 @@ fn possible_towns(
       // It's long names that run into the town. SABBATH is one word unless SAB is a listed name.
       towns.push(Town {
         start,
-        points: if start - merchant >= shortest { points - 2 } else { -100 },
+        points: if start - merchant >= shortening.shortest { points - 2 } else { -100 },
       })
     }
   }

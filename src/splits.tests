@@ -3,7 +3,7 @@ import ./samples { outline, sample_lists }
 
 fn best(text: Str) -> Text {
   description = Spelling(text)
-  splits = possible_splits(description, sample_lists(), 6)
+  splits = possible_splits(description, sample_lists(), Shortening { shortest: 6, room: :unknown })
   split = splits.max_by(split => split.weight()) else panic("there's always a split")
   outline(pieces.cut(description, split.cuts))
 }

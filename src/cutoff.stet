@@ -1,0 +1,31 @@
+// What's known about how descriptions are cut off.
+
+import ./spelling { Spelling }
+
+pub const default_shortest = 6
+
+// `shortest` is the fewest letters by which a shortened name or town is recognized, and `width` is
+// the size of the field in characters, if that's known.
+pub data Cutoff { shortest: Size = default_shortest, width: Size? = none }
+
+// Whether a description has used up its field, so that something may have been cut off to fit.
+pub type Room = unknown | full | to_spare
+
+fn Cutoff.room_in(self, description: Spelling) -> Room {
+  width = @width else return :unknown
+
+  // A cut that falls just after a space leaves the field one character short.
+  if description.text.trim_end().char_count() >= width - 1 { :full } else { :to_spare }
+}
+
+// The rules for cut-off names in one description.
+pub data Shortening { shortest: Size, room: Room }
+
+pub fn Cutoff.applied_to(self, description: Spelling) -> Shortening {
+  Shortening { shortest: @shortest, room: @room_in(description) }
+}
+
+// Returns true if a piece with this many letters may be taken for the start of a longer name.
+pub fn Shortening.allows(self, letters: Int) -> Bool {
+  letters >= @shortest and @room is not :to_spare
+}
