@@ -9,6 +9,7 @@ import ./matching
 import ./output
 import ./sheet { BadInput, Sheet }
 import ./spelling { Spelling }
+import ./unmatched { Tally }
 
 // Splits card purchase descriptions into intermediary, merchant, branch and town, and matches them
 // to partners. Every file is CSV with a header row.
@@ -22,6 +23,7 @@ data Options {
   shortest: Count = default_shortest,  // the fewest letters in a shortened name or town
   width: Count?,  // the field's size in characters, if descriptions are cut off only when it's full
   out: cli.File?,  // write the labeled records here, and not to standard output
+  unmatched: cli.File?,  // write the groups of unmatched records here, most useful first
 }
 
 Options is cli.Cli { records as "RECORDS", column as "--column NAME" }
@@ -33,7 +35,7 @@ fn main() -> u8 {
   run(options) catch e {
     return match e {
       BadInput(problem) => report(1, problem.message)
-      Overwrite(_) => report(2, "an output would overwrite an input")
+      Overwrite(overwrite) => report(2, overwrite.message)
       io.Error(cause) => report(3, "can't write the output: {cause}")
     }
   }
@@ -45,7 +47,10 @@ fn report(exit_code: u8, message: LogLine) -> u8 {
   io.report(exit_code, "split-descriptors: {message}")
 }
 
-type Overwrite {}
+table Overwrite | message: LogLine {
+  input         | "an output would overwrite an input"
+  labeled       | "--unmatched would overwrite --out"
+}
 
 fn run(options: Options) {
   lists = Lists.read(
@@ -56,11 +61,19 @@ fn run(options: Options) {
   )
 
   var records = Sheet.open(options.records.path())
-  if options.out is some(out) and is_an_input(out, options) { fail Overwrite {} }
-  write_labeled(edit records, lists, options)
+  if is_an_input(options.out, options) or is_an_input(options.unmatched, options) {
+    fail Overwrite.input
+  }
+
+  tally = write_labeled(edit records, lists, options)
+  if options.unmatched is some(file) {
+    // Two names can't be seen to lead to one file until it exists.
+    if is_same_file(options.out, options.unmatched) { fail Overwrite.labeled }
+    io.save_or_print(file.path(), add => add(unmatched.report(tally.ranked())))
+  }
 }
 
-fn is_an_input(file: cli.File, options: Options) -> Bool {
+fn is_an_input(file: cli.File?, options: Options) -> Bool {
   inputs: [cli.File?] = [
     options.records,
     options.prefixes,
@@ -68,10 +81,15 @@ fn is_an_input(file: cli.File, options: Options) -> Bool {
     options.partners,
     options.others,
   ]
-  inputs.any(input => input is some(given) and io.is_same_file(file.path(), given.path()))
+  inputs.any(input => is_same_file(file, input))
 }
 
-fn write_labeled(edit records: Sheet, lists: Lists, options: Options) {
+fn is_same_file(first: cli.File?, second: cli.File?) -> Bool {
+  first is some(a) and second is some(b) and io.is_same_file(a.path(), b.path())
+}
+
+// Returns the unmatched records, which are only counted if --unmatched asks for them.
+fn write_labeled(edit records: Sheet, lists: Lists, options: Options) -> Tally {
   column = records.column(options.column)
   added_columns = output.added_columns()
   for name in added_columns {
@@ -81,6 +99,7 @@ fn write_labeled(edit records: Sheet, lists: Lists, options: Options) {
   }
 
   cutoff = Cutoff { shortest: options.shortest, width: options.width }
+  var tally = Tally()
   io.save_or_print(options.out?.path(), add => {
     var writer = csv.Writer.for_programs(',', line_ending: :lf)
     writer.write_row(records.header() + added_columns)
@@ -90,6 +109,9 @@ fn write_labeled(edit records: Sheet, lists: Lists, options: Options) {
       label = matching.label(description, lists, cutoff)
       writer.write_row(output.labeled_row(records.row(), description, label))
       add(writer.take_text())
+      if options.unmatched is not none { tally.add(description, label) }
     }
   })
+
+  tally
 }

@@ -83,8 +83,30 @@ test "input that can't be used is refused, and the old output is kept" with scen
 test "an input is never overwritten" with scenarios {
   with_tool(() => {
     input = each("in", "prefixes", "places", "./partners", "others")
-    expect run_command("{command} --out {input}")
+    expect run_command("{command} {each("--out", "--unmatched")} {input}")
       == refusal(2, "an output would overwrite an input")
+  })
+}
+
+test "--unmatched writes the groups" with scenarios {
+  with_tool(() => {
+    expect run_command("{command} --unmatched groups") == CommandResult { stdout: labeled }
+    expect read_file("groups") == """
+      \u{feff}records,status,name,candidates,example
+      "1","ambiguous","BLUE BOT","m1; p1","BLUE BOT"
+      "1","unknown","JOES","","'=JOES"
+      1,not_partner,BLUE BOTANY,m1,BLUE BOTANY
+      1,no_merchant,,,SQ *
+
+      """
+  })
+}
+
+test "the groups never replace the labeled records" with scenarios {
+  with_tool(() => {
+    expect run_command("{command} --out new --unmatched ./new")
+      == refusal(2, "--unmatched would overwrite --out")
+    expect read_file("new") == labeled
   })
 }
 

@@ -15,6 +15,11 @@ pub type Verdict =
   | unknown
   | no_merchant  // There's no name, or only an intermediary's.
 
+// Returns the id of the partner that was matched, if one was.
+pub fn Verdict.partner(self) -> Str? {
+  if self is :listed(merchant, _) and merchant.is_partner { merchant.id } else { none }
+}
+
 pub type Spelled = in_full | shortened
 
 // `name` is the key of the merchant piece.

@@ -4,7 +4,14 @@ import ./matching { Label, Verdict }
 import ./pieces
 import ./spelling { Spelling }
 
-pub type Status = partner | partner_shortened | ambiguous | unknown | not_partner | no_merchant
+pub table Status    | needs_alias: Bool {
+  partner           | false
+  partner_shortened | false
+  ambiguous         | true
+  unknown           | true
+  not_partner       | false
+  no_merchant       | false
+}
 
 pub fn status_of(verdict: Verdict) -> Status {
   match verdict {
@@ -37,9 +44,7 @@ pub fn labeled_row(record: [Text], description: Spelling, label: Label) -> List<
 
   var row = copy record
   row.push(status_of(label.verdict).name)
-  row.push(
-    if label.verdict is :listed(merchant, _) and merchant.is_partner { merchant.id[..] } else { "" }
-  )
+  row.push(label.verdict.partner() else "")
   row.append(pieces.cut(description, label.cuts).cells())
   row
 }
