@@ -109,7 +109,7 @@ fn write_labeled(edit records: Sheet, lists: Lists, options: Options) -> Tally {
       label = matching.label(description, lists, cutoff)
       writer.write_row(output.labeled_row(records.row(), description, label))
       add(writer.take_text())
-      if options.unmatched is not none { tally.add(description, label) }
+      if options.unmatched is not none { tally.add(description, label, lists, cutoff) }
     }
   })
 

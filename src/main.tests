@@ -92,11 +92,11 @@ test "--unmatched writes the groups" with scenarios {
   with_tool(() => {
     expect run_command("{command} --unmatched groups") == CommandResult { stdout: labeled }
     expect read_file("groups") == """
-      \u{feff}records,status,name,candidates,example
-      "1","ambiguous","BLUE BOT","m1; p1","BLUE BOT"
-      "1","unknown","JOES","","'=JOES"
-      1,not_partner,BLUE BOTANY,m1,BLUE BOTANY
-      1,no_merchant,,,SQ *
+      \u{feff}records,status,name,shortened_forms,candidates,example
+      "1","ambiguous","BLUE BOT","","m1; p1","BLUE BOT"
+      "1","unknown","JOES","","","'=JOES"
+      1,not_partner,BLUE BOTANY,,m1,BLUE BOTANY
+      1,no_merchant,,,,SQ *
 
       """
   })

@@ -104,12 +104,25 @@ fn recognize(
     }
   }
 
-  if longer_too.is_empty() or not shortening.allows(cuts.branch - cuts.merchant) { return none }
+  if longer_too.is_empty() or not may_be_shortened(description, cuts, lists, shortening) {
+    return none
+  }
 
-  // PAYPA is no evidence for PayPal Credit, and nor is SEATTLE for Seattle's Best.
-  if not lists.prefixes.starting_with(name).is_empty() { return none }
-  if not lists.places.named(name).is_empty() { return none }
   Reading { split, name, spelled: :shortened, fits: longer_too }
+}
+
+// Returns true if the merchant piece may stand for a longer name. PAYPA is no evidence for PayPal
+// Credit, and nor is SEATTLE for Seattle's Best.
+pub fn may_be_shortened(
+  description: Spelling,
+  cuts: Cuts,
+  lists: Lists,
+  shortening: Shortening,
+) -> Bool {
+  name = description.key_between(cuts.merchant, cuts.branch)
+  shortening.allows(cuts.branch - cuts.merchant)
+    and lists.prefixes.starting_with(name).is_empty()
+    and lists.places.named(name).is_empty()
 }
 
 // A full name overrules the readings that stop short of it, so STUDIO 54 isn't a branch of Studio.

@@ -1,12 +1,14 @@
 // Groups the records that have no partner, so that staff can add the most useful aliases first.
 
 import csv
+import ./cutoff { Cutoff }
+import ./lists { Lists }
 import ./matching { Label }
 import ./output { Status }
 import ./pieces
 import ./spelling { Key, Spelling }
 
-// The unmatched records that have one status and one merchant name.
+// The unmatched records that have one status and one merchant name, or shortened forms of it.
 pub data Group {
   status: Status,
   key: Key,
@@ -14,6 +16,8 @@ pub data Group {
   example: Text,  // the first record's description
   records: Size = 0,
   candidates: List<Text> = [],  // the listed merchants that fit
+  shortened_forms: List<Text> = [],
+  may_be_shortened: Bool = true,  // An alias that's longer than the name would match every record.
 }
 
 pub type Tally { groups: List<Group> = [], positions: Map<(Status, Key), Size> = Map() }
@@ -22,7 +26,7 @@ pub fn Tally.new() -> Tally { Tally {} }
 
 pub spec fn Tally.records(self) -> Int { @groups.sum(group => group.records) }
 
-pub fn Tally.add(edit self, description: Spelling, label: Label) {
+pub fn Tally.add(edit self, description: Spelling, label: Label, lists: Lists, cutoff: Cutoff) {
   claim @records() == (old self).records() + if label.verdict.partner() is none { 1 } else { 0 }
 
   if label.verdict.partner() is not none { return }
@@ -35,6 +39,10 @@ pub fn Tally.add(edit self, description: Spelling, label: Label) {
 
   edit group = @groups[at]
   group.records += 1
+  if not matching.may_be_shortened(description, label.cuts, lists, cutoff.applied_to(description)) {
+    group.may_be_shortened = false
+  }
+
   match label.verdict {
     :listed(merchant, _) => group.candidates.push_unique(merchant.id)
     :ambiguous(ids) => for id in ids { group.candidates.push_unique(id) }
@@ -52,20 +60,56 @@ pub fn Tally.ranked(self) -> List<Group> {
     }
   }
 
-  var groups = @groups.sorted_by(group => (Int(group.status), group.key[..]))
-  groups.sort_by(group => (not group.status.needs_alias, -group.records))
+  var groups = with_shortened_forms_merged(@groups)
+  groups.sort_by(
+    group => (not group.status.needs_alias, -group.records, Int(group.status), group.key[..])
+  )
   groups
+}
+
+// Merges an unknown name into a longer one that it starts, if there's only one, since a single
+// alias would then match both.
+fn with_shortened_forms_merged(groups: [Group]) -> List<Group> {
+  claim result.sum(group => group.records) == groups.sum(group => group.records)
+
+  // Going backward in this order, the longer names that a name starts are the last that were kept.
+  in_order = groups.sorted_by(group => (Int(group.status), group.key[..]))
+  var kept = List<Group>()
+  for group in reverse in_order {
+    if kept.last_items(2).count(longer => group.is_shortened_form_of(longer)) == 1 {
+      edit longer = kept[kept.size - 1]
+      longer.records += group.records
+      longer.shortened_forms.push(group.name)
+    } else {
+      kept.push(group)
+    }
+  }
+
+  kept
+}
+
+fn Group.is_shortened_form_of(self, longer: Group) -> Bool {
+  @status is :unknown
+    and longer.status is :unknown
+    and @may_be_shortened
+    and longer.key.starts_with(@key)
 }
 
 // Staff open this in a spreadsheet, which mustn't run a description as a formula, and which needs
 // the byte-order mark to show accents.
 pub fn report(groups: [Group]) -> Text {
   var writer =
-    csv.Writer.for_people(',', [:general, :words, :words, :words, :words], line_ending: :lf)
-  writer.write_row(["records", "status", "name", "candidates", "example"])
+    csv.Writer.for_people(',', [:general, :words, :words, :words, :words, :words], line_ending: :lf)
+  writer.write_row(["records", "status", "name", "shortened_forms", "candidates", "example"])
   for group in groups {
-    candidates = group.candidates.sorted().join("; ")
-    writer.write_row(["{group.records}", group.status.name, group.name, candidates, group.example])
+    writer.write_row([
+      "{group.records}",
+      group.status.name,
+      group.name,
+      group.shortened_forms.join("; "),
+      group.candidates.sorted().join("; "),
+      group.example,
+    ])
   }
 
   "\u{feff}{writer.take_text()}"

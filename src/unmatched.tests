@@ -6,7 +6,7 @@ fn groups_of(texts: [Str], cutoff: Cutoff = Cutoff {}) -> List<Group> {
   var tally = Tally()
   for text in texts {
     description = Spelling(text)
-    tally.add(description, matching.label(description, lists, cutoff))
+    tally.add(description, matching.label(description, lists, cutoff), lists, cutoff)
   }
 
   tally.ranked()
@@ -22,6 +22,19 @@ test "a merchant's records are grouped across intermediaries, branches and towns
   expect ranking([]).is_empty()
 }
 
+test "a name's shortened forms count toward it" {
+  groups = groups_of(["ZED", "JOES PIZYORK", "ZED", "JOES PIZZERIA", "JOES PIZZE 12"])
+  expect groups.map(group => (group.records, group.name)) == [(3, "JOES PIZZERIA"), (2, "ZED")]
+  expect groups[0].shortened_forms == ["JOES PIZZE", "JOES PIZ"]
+}
+
+test "a name keeps its own group if the longer alias wouldn't match it" {
+  expect ranking(["JOES PIZZ", "JOES PIZZA", "JOES PIZZERIA"]).size == 3
+  expect ranking(["JOES", "JOES PIZZA"]).size == 2
+  expect ranking(["JOES PIZZ", "JOES PIZZA"], Cutoff { width: 22 }).size == 2
+  expect ranking(["BLUE BOT", "BLUE BOTS"]) == ["1 ambiguous BLUE BOT", "1 unknown BLUE BOTS"]
+}
+
 test "groups that need no alias come last, however large they are" {
   expect ranking(["SQ *", "PAYPAL *", "SP *", "BLUE BOTANY", "BLUE BOTANY", "BLUE BOT"])
     == ["1 ambiguous BLUE BOT", "3 no_merchant ", "2 not_partner BLUE BOTANY"]
@@ -29,9 +42,9 @@ test "groups that need no alias come last, however large they are" {
 
 test "the report names the candidates, and can't run as a formula" {
   expect report(groups_of(["BLUE BOT YORK", "=cmd()", "BLUE BOT"])) == """
-    \u{feff}records,status,name,candidates,example
-    "2","ambiguous","BLUE BOT","Blue Botany; Blue Bottle","BLUE BOT YORK"
-    "1","unknown","cmd","","'=cmd()"
+    \u{feff}records,status,name,shortened_forms,candidates,example
+    "2","ambiguous","BLUE BOT","","Blue Botany; Blue Bottle","BLUE BOT YORK"
+    "1","unknown","cmd","","","'=cmd()"
 
     """
 }
