@@ -28,6 +28,23 @@ pub data Label { cuts: Cuts, name: [u8], verdict: Verdict }
 // A split whose merchant piece is recognized, and the listed names that it could stand for.
 data Reading { split: Split, name: [u8], spelled: Spelled, fits: [Entry<Merchant>] }
 
+spec fn Reading.is_evidence(self, lists: Lists) -> Bool {
+  @fits.size > 0
+    and lists.merchants.entries.has(@fits[0])
+    and @fits[0].key.starts_with(@name)
+    and (@spelled is :shortened
+      or any entry in @fits { entry.key == @name and lists.merchants.entries.has(entry) })
+    and every entry in lists.merchants.entries {
+      if entry.key == @name { @fits.has(entry) }
+    }
+}
+
+spec fn Reading.has_longer_names(self, lists: Lists) -> Bool {
+  every entry in lists.merchants.entries {
+    if entry.key.starts_with(@name) { @fits.has(entry) }
+  }
+}
+
 pub fn label(description: Spelling, lists: Lists, cutoff: Cutoff) -> Label {
   // The name that the other claims speak of is the merchant piece, which follows the intermediary.
   claim result.name == description.key_between(result.cuts.merchant, result.cuts.branch)
@@ -40,7 +57,17 @@ pub fn label(description: Spelling, lists: Lists, cutoff: Cutoff) -> Label {
     }
   }
 
-  // Nor does a full name, if another merchant has the same one.
+  // Nor does a full name, if it could be another merchant's that was cut off.
+  claim if result.verdict is :listed(merchant, _) {
+    if cutoff.applied_to(description).room is :full
+        or not description.is_word_edge(result.cuts.branch) {
+      every entry in lists.merchants.entries {
+        if entry.key.starts_with(result.name) { entry.value == merchant }
+      }
+    }
+  }
+
+  // Nor does any name, if another merchant has the same one.
   claim if result.verdict is :listed(merchant, _) {
     every entry in lists.merchants.entries {
       if entry.key == result.name { entry.value == merchant }
@@ -87,6 +114,16 @@ fn recognize(
   lists: Lists,
   shortening: Shortening,
 ) -> Reading? {
+  claim if result is some(reading) {
+    reading.split == split
+      and reading.is_evidence(lists)
+      and if reading.spelled is :shortened
+          or shortening.room is :full
+          or not description.is_word_edge(split.cuts.branch) {
+            reading.has_longer_names(lists)
+          }
+  }
+
   cuts = split.cuts
   name = description.key_between(cuts.merchant, cuts.branch)
   if is_no_name(name, lists) { return none }
@@ -128,6 +165,16 @@ pub fn may_be_shortened(
 // A full name overrules the readings that stop short of it, so STUDIO 54 isn't a branch of Studio.
 // All the other readings have to agree on one merchant.
 fn choose(readings: [Reading]) -> Label? {
+  claim if result is some(chosen) {
+    any reading in readings {
+      chosen.cuts == reading.split.cuts
+        and chosen.name == reading.name
+        and if chosen.verdict is :listed(merchant, spelled) {
+          spelled == reading.spelled and every entry in reading.fits { entry.value == merchant }
+        }
+    }
+  }
+
   best = try readings.max_by(reading => reading.weight())
   contenders = readings.filter(reading => {
     best.spelled is :shortened or reading.split.cuts.branch >= best.split.cuts.branch
