@@ -1,3 +1,6 @@
+import ./directory { Directory }
+import ./lists { prefix_entry }
+import ./spelling { key_of }
 import ./pieces
 import ./samples { outline, sample_lists }
 
@@ -110,4 +113,90 @@ test "nothing was cut off in a field that has room to spare" {
   expect outcome("SHELL FISHGU", ["Shell"], cutoff: cutoff) == "|SHELL FISHGU|| unknown"
   expect outcome("SQ *GREEN VALLEY FYORK", ["Green Valley Farm"], cutoff: cutoff)
     == "SQ|GREEN VALLEY F||YORK Green Valley Farm shortened"
+}
+
+// Few words, which overlap with each other, the prefixes and the towns.
+type Word = blue | bluebell | bot | bottle | pay | paypal | sq | york | shire
+
+table Intermediary | text: Str {
+  direct           | ""
+  square           | "SQ *"
+  stacked          | "PAYPAL *SQ*"
+}
+
+table Ending | text: Str {
+  bare       | ""
+  town       | " SEATTLE"
+  run_in     | "LONDON"
+  branch     | " #12 BATH"
+}
+
+type Name = List<Word> where 1 <= it.size <= 3
+type Letters = Int where 6 <= it <= 20
+
+fn written(name: Name) -> Text { name.map(word => word.name.upper_ascii()).join("") }
+
+// This plays the card network: it starts from the truth, and cuts the name to fit the field.
+test "a listed merchant's purchase is never credited to another" (
+  name: Name,
+  rivals: List<Name>,
+  intermediary: Intermediary,
+  kept: Letters,
+  ending: Ending,
+) {
+  truth = written(name)
+  partners = rivals.map(rival => written(rival)) + [truth]
+  text = "{intermediary.text}{truth.first_bytes(kept)}{ending.text}"
+  found = label(Spelling(text), sample_lists(partners.map(partner => partner[..])), Cutoff {
+    width: text.size,
+  })
+
+  if found.verdict.partner() is some(id) { expect id == truth }
+}
+
+test "a partner with no rival is matched, in full or shortened" (
+  name: Name,
+  intermediary: Intermediary,
+  kept: Letters,
+  ending: Ending,
+) {
+  truth = "THE{written(name)}"
+  text = "{intermediary.text}{truth.first_bytes(kept)}{ending.text}"
+  expect label(Spelling(text), sample_lists([truth]), Cutoff {}).verdict.partner() == truth
+}
+
+test "the words of a prefix never help a partner to match" (
+  partners: List<Name>,
+  prefix: Name,
+  ending: Ending,
+) {
+  names = (partners + [prefix]).map(partner => written(partner))
+  lists = Lists {
+    ..sample_lists(names.map(name => name[..])),
+    prefixes: Directory([prefix_entry("{written(prefix)} *")]),
+  }
+
+  text = "{written(prefix)}{each("", " *", "*")}{ending.text}"
+  expect label(Spelling(text), lists, Cutoff { shortest: 1 }).verdict.partner() is none
+}
+
+type Fragment = text(Text) | word(Word) | number(u16) | ending(Ending) | intermediary(Intermediary)
+
+test "any description is labeled, and its pieces give it back" (fragments: List<Fragment>) {
+  text = fragments
+    .map(fragment => match fragment {
+      :text(anything) => anything
+      :word(word) => " {word.name}"
+      :number(number) => "{number}"
+      :ending(ending) => ending.text
+      :intermediary(intermediary) => intermediary.text
+    })
+    .join("")
+
+  description = Spelling(text)
+  found =
+    label(description, sample_lists(["Blue Bottle", "York 1"]), Cutoff { shortest: each(1, 6) })
+  cut = pieces.cut(description, found.cuts)
+  expect cut.cells().join("") == text
+  expect key_of(cut.merchant.text) == found.name
 }

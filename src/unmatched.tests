@@ -48,3 +48,29 @@ test "the report names the candidates, and can't run as a formula" {
 
     """
 }
+
+type Word = joe | joes | pizza | pizzeria | bar
+type Purchase { words: [Word; 2], is_through_square: Bool, has_branch: Bool, has_town: Bool }
+
+fn Purchase.text(self) -> Text {
+  (if @is_through_square { "SQ *" } else { "" })
+    + "{@words[0].name} {@words[1].name}"
+    + (if @has_branch { " #12" } else { "" })
+    + (if @has_town { " YORK" } else { "" })
+}
+
+test "a group's name, added as an alias, matches as many records as it promised" (
+  purchases: List<Purchase>,
+) {
+  texts = purchases.map(purchase => purchase.text())
+  groups = groups_of(texts.map(text => text[..]))
+  expect groups.sum(group => group.records) == texts.size
+
+  lists = sample_lists(groups.map(group => group.name[..]))
+  partners = texts.filter_map(
+    text => matching.label(Spelling(text), lists, Cutoff {}).verdict.partner().map(id => copy id)
+  )
+  for group in groups {
+    expect partners.count(id => id == group.name) == group.records
+  }
+}
