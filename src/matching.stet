@@ -131,6 +131,8 @@ fn recognize(
   same = lists.merchants.named(name)
   longer_too = lists.merchants.starting_with(name)
   if not same.is_empty() {
+    if evidence_letters(description, cuts, lists) <= 0 { return none }
+
     // What looks like a full name may be a longer one that was cut off just there.
     may_be_cut_off = shortening.room is :full or not description.is_word_edge(cuts.branch)
     return Reading {
@@ -157,9 +159,13 @@ pub fn may_be_shortened(
   shortening: Shortening,
 ) -> Bool {
   name = description.key_between(cuts.merchant, cuts.branch)
-  shortening.allows(cuts.branch - cuts.merchant)
+  shortening.allows(evidence_letters(description, cuts, lists))
     and lists.prefixes.starting_with(name).is_empty()
     and lists.places.named(name).is_empty()
+}
+
+fn evidence_letters(description: Spelling, cuts: Cuts, lists: Lists) -> Int {
+  cuts.branch - splits.evidence_start(description, cuts.merchant, lists)
 }
 
 // A full name overrules the readings that stop short of it, so STUDIO 54 isn't a branch of Studio.

@@ -87,9 +87,17 @@ test "a prefix alone never matches" {
   expect outcome("PAYPAL 1234 YORK", partners) == "|PAYPAL|1234|YORK no merchant"
   expect outcome("PAYPAL *SQ", partners) == "PAYPAL|SQ|| no merchant"
   expect outcome("PAYPAL *C", partners) == "PAYPAL|C|| unknown"
+  expect outcome("PAYPAL C", partners) == "|PAYPAL C|| unknown"
   expect outcome("GOOGLE *JOES", partners) == "GOOGLE|JOES|| unknown"
   expect outcome("PAYPA", partners, cutoff: Cutoff { shortest: 1 }) == "|PAYPA|| unknown"
   expect outcome("SP *AR", ["Spar"]) == "SP|AR|| unknown"
+}
+
+test "a prefix that has lost its mark isn't split into a partner and a branch" {
+  lists = Lists { ..sample_lists(["Pay"]), prefixes: Directory([prefix_entry("PAY24 *")]) }
+  expect label(Spelling(each("PAY24", "PAY24 YORK", "PAY 24 #1")), lists, Cutoff {}).verdict
+      .partner()
+    is none
 }
 
 test "a partner's name may begin like a prefix" {

@@ -49,15 +49,24 @@ fn with_words_after_number(description: Spelling, merchant: Size, town: Town) ->
 // another, so there can be several.
 pub fn intermediary_end(description: Spelling, lists: Lists) -> Size {
   var end: Size = 0
-  while longest_prefix_end(description, end, lists) is some(next) { end = next }
+  while longest_prefix_end(description, end, lists, needs_mark: true) is some(next) { end = next }
   end
 }
 
-fn longest_prefix_end(description: Spelling, start: Size, lists: Lists) -> Size? {
-  for end in reverse start + 1..min(description.size(), start + lists.prefixes.longest_key) + 1 {
+// A prefix without its mark stays in the merchant piece, since it may begin a name such as SP Plus,
+// but it's no evidence of one. Returns where the letters that are evidence start.
+pub fn evidence_start(description: Spelling, merchant: Size, lists: Lists) -> Size {
+  longest_prefix_end(description, merchant, lists, needs_mark: false) else merchant
+}
+
+fn longest_prefix_end(description: Spelling, start: Size, lists: Lists, needs_mark: Bool) -> Size? {
+  last = min(description.size(), start + lists.prefixes.longest_key)
+  for end in reverse start + 1..last + 1 {
     if not description.is_word_edge(end) { continue }
     for prefix in lists.prefixes.named(description.key_between(start, end)) {
-      if description.gap_before(end).replace(" ", "").starts_with(prefix.value) { return end }
+      if not needs_mark or description.gap_before(end).replace(" ", "").starts_with(prefix.value) {
+        return end
+      }
     }
   }
 
