@@ -28,6 +28,7 @@ pub data Label { cuts: Cuts, name: [u8], verdict: Verdict }
 // A split whose merchant piece is recognized, and the listed names that it could stand for.
 data Reading { split: Split, name: [u8], spelled: Spelled, fits: [Entry<Merchant>] }
 
+// These three say what `recognize` finds, for the proof of `label`.
 spec fn Reading.is_evidence(self, lists: Lists) -> Bool {
   @fits.size > 0
     and lists.merchants.entries.has(@fits[0])
@@ -37,6 +38,12 @@ spec fn Reading.is_evidence(self, lists: Lists) -> Bool {
     and every entry in lists.merchants.entries {
       if entry.key == @name { @fits.has(entry) }
     }
+}
+
+spec fn Reading.is_more_than_a_prefix(self, lists: Lists) -> Bool {
+  @name.size > 0 and every prefix in lists.prefixes.entries {
+    prefix.key != @name and (@spelled is :in_full or not prefix.key.starts_with(@name))
+  }
 }
 
 spec fn Reading.has_longer_names(self, lists: Lists) -> Bool {
@@ -117,6 +124,7 @@ fn recognize(
   claim if result is some(reading) {
     reading.split == split
       and reading.is_evidence(lists)
+      and reading.is_more_than_a_prefix(lists)
       and if reading.spelled is :shortened
           or shortening.room is :full
           or not description.is_word_edge(split.cuts.branch) {
