@@ -4,9 +4,11 @@ import ./spelling { Spelling }
 
 pub const default_shortest = 6
 
+pub type Count = Int where it >= 1
+
 // `shortest` is the fewest letters by which a shortened name or town is recognized, and `width` is
 // the size of the field in characters, if that's known.
-pub data Cutoff { shortest: Size = default_shortest, width: Size? = none }
+pub data Cutoff { shortest: Count = default_shortest, width: Count? = none }
 
 // Whether a description has used up its field, so that something may have been cut off to fit.
 pub type Room = unknown | full | to_spare
@@ -19,7 +21,7 @@ fn Cutoff.room_in(self, description: Spelling) -> Room {
 }
 
 // The rules for cut-off names in one description.
-pub data Shortening { shortest: Size, room: Room }
+pub data Shortening { shortest: Count, room: Room }
 
 pub fn Cutoff.applied_to(self, description: Spelling) -> Shortening {
   Shortening { shortest: @shortest, room: @room_in(description) }

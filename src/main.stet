@@ -3,7 +3,7 @@
 import cli
 import csv
 import io
-import ./cutoff { Cutoff, default_shortest }
+import ./cutoff { Count, Cutoff, default_shortest }
 import ./lists { Lists }
 import ./matching
 import ./output
@@ -27,8 +27,6 @@ data Options {
 }
 
 Options is cli.Cli { records as "RECORDS", column as "--column NAME" }
-
-type Count = Size where it >= 1, "must be at least 1"
 
 fn main() -> u8 {
   options = cli.read<Options>("split-descriptors") catch e { return cli.report(e) }
