@@ -1,0 +1,2 @@
+id,name
+M1,Blue Botany

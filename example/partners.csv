@@ -1,0 +1,8 @@
+id,name
+P1,Blue Bottle Coffee
+P2,Starbucks
+P2,SBUX
+P3,Whole Foods Market
+P4,7-Eleven
+P5,PayPal
+P6,Café Müller

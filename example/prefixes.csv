@@ -1,0 +1,5 @@
+prefix,intermediary
+SQ *,Square
+TST*,Toast
+PAYPAL *,PayPal
+SUMUP,SumUp

@@ -1,0 +1,51 @@
+#!/bin/sh
+# Runs the built program on large lists and many records whose partners are known, and then on
+# descriptions of a megabyte each. Set RECORDS to try another number.
+set -eu
+records=${RECORDS:-200000}
+
+awk -v records="$records" '
+  function word(n,   text, i) {
+    for (i = 0; i < 4; i++) { text = text substr("BCDFGHJKLMNPQRSTVWXZ", n % 20 + 1, 1); n = int(n / 20) }
+    return text
+  }
+  BEGIN {
+    print "prefix\nSQ *" > "prefixes"
+    print "town" > "places"
+    for (n = 0; n < 30000; n++) print "O" word(n) "IA" > "places"
+    print "id,name" > "partners"
+    for (n = 0; n < 50000; n++) print "p" n ",THE " word(n) " COMPANY" > "partners"
+
+    # Half of the merchants are partners. Names are cut to between 7 and all 14 of their letters.
+    print "truth,description"
+    for (n = 0; n < records; n++) {
+      merchant = (n * 7919) % 100000
+      name = substr("THE " word(merchant) " COMPANY", 1, 8 + n % 9)
+      gap = n % 7 < 2 ? "" : n % 7 < 5 ? " " : " #" n % 1000 " "
+      print (merchant < 50000 ? "p" merchant : "") "," (n % 2 ? "SQ *" : "") name gap "O" word(n % 30000) "IA"
+    }
+  }' > in
+
+# Checks each record's partner, and that its pieces give back its description.
+check() {
+  "$PROGRAM" "$1" --prefixes prefixes --places places --partners partners --out out --unmatched groups
+  awk -F, 'NR > 1 && ($1 != $4 || $2 != $5 $6 $7 $8 $9 $10 $11 $12 $13) { print "wrong: " substr($0, 1, 200); exit 1 }' out
+  [ "$(wc -l < out)" -eq "$(wc -l < "$1")" ]
+  [ "$(awk -F, 'NR > 1 { gsub(/"/, "", $1); total += $1 } END { print total }' groups)" -eq "$(grep -c '^,' "$1")" ]
+}
+
+start=$(date +%s)
+check in
+echo "$records records took $(( $(date +%s) - start )) s"
+
+awk 'BEGIN {
+  print "truth,description"
+  count = split("1 |SQ *|A|#1|A 1 |*| |é", repeated, "|")
+  for (i = 1; i <= count; i++) {
+    for (text = repeated[i]; length(text) < 1000000; ) text = text text
+    print ",X" text "OBBBBIA\n," text
+  }
+}' > long
+start=$(date +%s)
+check long
+echo "the long descriptions took $(( $(date +%s) - start )) s"
