@@ -4,6 +4,9 @@
 - **Who is a "listed merchant"?** I took it to cover the partners, and an optional second list of merchants that aren't partners. A look-alike that's on neither list can't stop a match.
 - **What is a "shortened" name?** I took it to be a name that has lost its end. An abbreviation such as SBUX needs an alias.
 - **Can an intermediary be a partner too?** It can be listed as one, but a merchant's name that only spells a prefix never matches, even in `PAYPAL *PAYPAL`.
+- **How wide is the field?** The spec doesn't say, so `--width` is optional. Without it, a full name with a separator after it is taken as complete, so UBER matches Uber though Uber Eats is listed. A longer name that was cut off exactly there would match wrongly.
+- **Are six letters enough to recognize a shortened name?** That's my guess, and `--shortest` changes it. With six, an unlisted shop called MARKET matches the only listed name that starts that way.
+- **Is an alias's usefulness its number of records?** I took it to be, and amounts are ignored.
 
 ## Rules that must always hold
 1. A shortened name earns a partner match only when no other listed merchant fits it.
@@ -11,4 +14,34 @@
 3. The labeled pieces and their separators, put back together, are exactly the original field.
 4. A match is never a guess: the partner has a listed name that the merchant piece spells, or begins to.
 5. No record is lost, repeated or altered, and each unmatched one is counted in exactly one group.
-6. The group whose alias would settle the most records comes first.
+6. The groups that need an alias come first, and the one with the most records is on top.
+
+## Other rules
+**Names**
+- Names are compared by their letters and digits, without case or accents. So `&` isn't AND, and Müller is MULLER but not MUELLER.
+- Extra words after a listed name stop a match, unless they're a branch or a town.
+- A full name overrules splits whose name is shorter. Any other split that fits a different merchant makes the record ambiguous, as Shell London Road does for SHELL LONDON.
+- An alias counts as a full name, so adding an ambiguous group's name settles it, except where that name runs into the next piece or is in a full field.
+- A listed town isn't a shortened merchant's name.
+- A record adds at most five candidates to its group.
+- With `--width`, a field is full if it's at most one character short, not counting spaces at its end.
+
+**Prefixes**
+- A prefix has to end a word. Several may be stacked, and together they're the intermediary.
+- A prefix without its punctuation stays in the merchant piece, as in SP PLUS. Its letters don't count toward a match.
+
+**Branches and towns**
+- A branch is a number, which may follow a joined letter (T-1234) or STORE, STR, BRANCH, UNIT, NO or NR. So is a word that has a digit and follows `*` or `#`.
+- One or two digits that are joined to an unlisted name stay part of it, as in CAFE24.
+- Words after a branch that's marked, or has three digits or more, belong to the branch if a listed town follows. Otherwise they're the town, though it's not listed.
+- A region is part of the town piece. A town that a name runs into needs four letters.
+
+**Groups**
+- Records are grouped by status and merchant name, whatever their intermediary, branch and town. Groups of one size are ordered by status and then by name.
+- An unknown name joins a longer unknown one if it could be a shortened form of that and of no other.
+
+**Files**
+- Headings are found whatever their case. Blank lines are skipped, and so are a list's empty rows.
+- A malformed row stops the run, with its line number. Standard output may have earlier rows by then.
+- A list is refused if a name has no letters or digits, an id is blank, or an id is on both merchant lists. Records are refused if they already have one of the added columns.
+- An output may not be an input. If both outputs are one file, the labeled records are kept and the run fails.
