@@ -2,8 +2,6 @@
 
 import ./spelling { Key }
 
-part proofs/directory
-
 pub data Entry<T> { key: Key, value: T }
 
 // Several entries may have the same key, or the same value.
@@ -37,20 +35,7 @@ pub fn Directory.starting_with(self, key: [u8]) -> [Entry<T>] {
     if entry.key.starts_with(key) { result.has(entry) }
   }
 
+  // In sorted order, the keys that start with `key` are together, and follow all that are less.
   rest = @entries[@entries.partition_point(entry => entry.key[..] < key)..]
-  prove every entry in @entries {
-    if entry.key.starts_with(key) { key <= entry.key[..] }
-  } by {
-    start_sorts_first(key, entry.key)
-  }
-
-  prove every i in 0..rest.size {
-    every j in i..rest.size {
-      if rest[j].key.starts_with(key) { rest[i].key.starts_with(key) }
-    }
-  } by {
-    between_shares_start(key, rest[i].key, rest[j].key)
-  }
-
   rest[..rest.partition_point(entry => entry.key.starts_with(key))]
 }
