@@ -43,9 +43,8 @@ pub fn cut(description: Spelling, cuts: Cuts) -> Pieces {
 }
 
 fn piece_between(description: Spelling, start: Size, end: Size) -> Piece {
-  if start == end { return Piece { separator: "", text: "" } }
   Piece {
-    separator: description.gap_before(start),
-    text: description.text[description.start_of(start)..description.end_before(end)],
+    separator: if start == end { "" } else { description.gap_before(start) },
+    text: description.text_between(start, end),
   }
 }

@@ -59,6 +59,11 @@ pub fn Spelling.end_before(self, at: Size) -> Size {
 // The spaces and punctuation between a letter and the previous one.
 pub fn Spelling.gap_before(self, at: Size) -> Str { @text[@end_before(at)..@start_of(at)] }
 
+// The text from the letter `start` up to but not including `end`, without the gaps around it.
+pub fn Spelling.text_between(self, start: Size, end: Size) -> Str {
+  if start == end { "" } else { @text[@start_of(start)..@end_before(end)] }
+}
+
 // An apostrophe doesn't divide a word, so that JOE'S is one.
 pub fn Spelling.is_word_edge(self, at: Size) -> Bool {
   at == 0 or at == @size() or @gap_before(at) is not ("" | "'" | "’" | "ʼ")
