@@ -9,6 +9,7 @@ pub type Directory<T> { pub readonly entries: List<Entry<T>>, pub readonly longe
   claim every i in 0..@entries.size {
     every j in i..@entries.size { @entries[i].key <= @entries[j].key }
   }
+  claim every entry in @entries { entry.key.size <= @longest_key }
 
 pub fn Directory.new<T: Copy + Owned>(entries: [Entry<T>]) -> Directory<T> {
   claim is_permutation(result.entries, entries)

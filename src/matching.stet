@@ -2,6 +2,7 @@
 
 import ./cutoff { Cutoff, Shortening }
 import ./directory { Entry }
+import ./intermediaries
 import ./lists { Lists, Merchant }
 import ./pieces { Cuts }
 import ./spelling { Spelling }
@@ -55,7 +56,7 @@ spec fn Reading.has_longer_names(self, lists: Lists) -> Bool {
 pub fn label(description: Spelling, lists: Lists, cutoff: Cutoff) -> Label {
   // The name that the other claims speak of is the merchant piece, which follows the intermediary.
   claim result.name == description.key_between(result.cuts.merchant, result.cuts.branch)
-  claim result.cuts.merchant == splits.intermediary_end(description, lists)
+  claim result.cuts.merchant == intermediaries.intermediary_end(description, lists)
 
   // A shortened name matches only when no other listed merchant fits it.
   claim if result.verdict is :listed(merchant, :shortened) {
@@ -173,7 +174,7 @@ pub fn may_be_shortened(
 }
 
 fn evidence_letters(description: Spelling, cuts: Cuts, lists: Lists) -> Int {
-  cuts.branch - splits.evidence_start(description, cuts.merchant, lists)
+  cuts.branch - intermediaries.evidence_start(description, cuts.merchant, lists)
 }
 
 // A full name overrules the readings that stop short of it, so STUDIO 54 isn't a branch of Studio.

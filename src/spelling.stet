@@ -11,17 +11,40 @@ data Letter { start: Size, end: Size, key_start: Size }
 
 // A text and its letters. Methods take positions that count letters, from 0 to `size()`.
 pub type Spelling { pub readonly text: Str, pub readonly key: Key, letters: List<Letter> }
+  claim every letter in @letters {
+    letter.start <= letter.end and @text.is_boundary(letter.start) and @text.is_boundary(letter.end)
+  }
+  // The letters are in order, and each has at least one byte of the key.
+  claim every i in 0..@letters.size {
+    @letters[i].key_start + (@letters.size - i) <= @key.size and every j in i + 1..@letters.size {
+      @letters[i].end <= @letters[j].start
+        and @letters[i].key_start + (j - i) <= @letters[j].key_start
+    }
+  }
 
 pub fn Spelling.new(text: Str) -> Spelling {
+  claim result.text == text
+
   var key = List<u8>(), letters = List<Letter>(), start = 0
   for grapheme in unicode.graphemes(text) {
-    key_start = key.size
-    add_folded(edit key, grapheme)
-    if key.size > key_start {
-      letters.push(Letter { start, end: start + grapheme.size, key_start })
+    invariant every letter in letters {
+      letter.start <= letter.end <= start
+        and text.is_boundary(letter.start)
+        and text.is_boundary(letter.end)
     }
 
-    start += grapheme.size
+    invariant every i in 0..letters.size {
+      letters[i].key_start + (letters.size - i) <= key.size and every j in i + 1..letters.size {
+        letters[i].end <= letters[j].start
+          and letters[i].key_start + (j - i) <= letters[j].key_start
+      }
+    }
+
+    end = start + grapheme.size
+    key_start = key.size
+    add_folded(edit key, text[start..end])
+    if key.size > key_start { letters.push(Letter { start, end, key_start }) }
+    start = end
   }
 
   Spelling { text, key, letters }
@@ -79,6 +102,8 @@ pub fn Spelling.is_digit(self, at: Size) -> Bool { @key[@letters[at].key_start].
 
 // The key of the letters from `start` up to but not including `end`.
 pub fn Spelling.key_between(self, start: Size, end: Size) -> [u8] {
+  claim result.size >= end - start
+
   @key[@key_offset(start)..@key_offset(end)]
 }
 

@@ -3,6 +3,7 @@
 
 import ./branches
 import ./cutoff { Shortening }
+import ./intermediaries
 import ./lists { Lists }
 import ./pieces { Cuts }
 import ./spelling { Spelling }
@@ -13,9 +14,11 @@ const min_run_in_town_letters = 4
 pub data Split { cuts: Cuts, points: Int }
 
 pub fn possible_splits(description: Spelling, lists: Lists, shortening: Shortening) -> List<Split> {
-  claim every split in result { split.cuts.merchant == intermediary_end(description, lists) }
+  claim every split in result {
+    split.cuts.merchant == intermediaries.intermediary_end(description, lists)
+  }
 
-  merchant = intermediary_end(description, lists)
+  merchant = intermediaries.intermediary_end(description, lists)
   var splits = List<Split>()
   for town in possible_towns(description, merchant, lists, shortening) {
     splits.push(split_at(merchant, town.start, town.start, town.points))
@@ -43,34 +46,6 @@ fn with_words_after_number(description: Spelling, merchant: Size, town: Town) ->
   branches.ending_at(description, merchant, number_end)
     .filter(branch => branch.kind.is_clear and branch.start > merchant)
     .map(branch => split_at(merchant, branch.start, town_start, town.points + branch.kind.points))
-}
-
-// Returns where the listed prefixes at the start end. One intermediary may pass a payment to
-// another, so there can be several.
-pub fn intermediary_end(description: Spelling, lists: Lists) -> Size {
-  var end: Size = 0
-  while longest_prefix_end(description, end, lists, needs_mark: true) is some(next) { end = next }
-  end
-}
-
-// A prefix without its mark stays in the merchant piece, since it may begin a name such as SP Plus,
-// but it's no evidence of one. Returns where the letters that are evidence start.
-pub fn evidence_start(description: Spelling, merchant: Size, lists: Lists) -> Size {
-  longest_prefix_end(description, merchant, lists, needs_mark: false) else merchant
-}
-
-fn longest_prefix_end(description: Spelling, start: Size, lists: Lists, needs_mark: Bool) -> Size? {
-  last = min(description.size(), start + lists.prefixes.longest_key)
-  for end in reverse start + 1..last + 1 {
-    if not description.is_word_edge(end) { continue }
-    for prefix in lists.prefixes.named(description.key_between(start, end)) {
-      if not needs_mark or description.gap_before(end).replace(" ", "").starts_with(prefix.value) {
-        return end
-      }
-    }
-  }
-
-  none
 }
 
 data Town { start: Size, points: Int }
