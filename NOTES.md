@@ -21,6 +21,7 @@
 - Names are compared by their letters and digits, without case or accents. So `&` isn't AND, and Müller is MULLER but not MUELLER.
 - Extra words after a listed name stop a match, unless they're a branch or a town.
 - A full name overrules splits whose name is shorter. Any other split that fits a different merchant makes the record ambiguous, as Shell London Road does for SHELL LONDON.
+- A split fits a merchant if its name is the merchant's, or starts it and is long enough to be a shortened name. A town's or a prefix's letters count here, so London Deli stops LONDON BATH from matching London Bathrooms.
 - An alias counts as a full name, so adding an ambiguous group's name settles it, except where that name runs into the next piece or is in a full field.
 - A listed town isn't a shortened merchant's name.
 - A record adds at most five candidates to its group.

@@ -26,11 +26,28 @@ pub type Spelled = in_full | shortened
 // `name` is the key of the merchant piece.
 pub data Label { cuts: Cuts, name: [u8], verdict: Verdict }
 
-// A split whose merchant piece is recognized, and the listed names that it could stand for.
-data Reading { split: Split, name: [u8], spelled: Spelled, fits: [Entry<Merchant>] }
+// A split, and the listed names that its merchant piece could stand for. One that isn't evidence,
+// such as SP PLUS for SP Plus Parking, can't make a match, but it can stop one.
+data Reading {
+  split: Split,
+  name: [u8],
+  spelled: Spelled,
+  fits: [Entry<Merchant>],
+  is_evidence: Bool,
+}
+
+// The merchant piece spells `key`, or starts it and has enough letters to be a shortened name.
+spec fn fits(key: [u8], description: Spelling, cuts: Cuts, shortening: Shortening) -> Bool {
+  if cuts.branch > description.size() { return false }
+  name = description.key_between(cuts.merchant, cuts.branch)
+  key == name
+    or (key.starts_with(name)
+      and cuts.branch - cuts.merchant >= shortening.shortest
+      and shortening.room is not :to_spare)
+}
 
 // These three say what `recognize` finds, for the proof of `label`.
-spec fn Reading.is_evidence(self, lists: Lists) -> Bool {
+spec fn Reading.is_listed(self, lists: Lists) -> Bool {
   @fits.size > 0
     and lists.merchants.entries.has(@fits[0])
     and @fits[0].key.starts_with(@name)
@@ -82,6 +99,18 @@ pub fn label(description: Spelling, lists: Lists, cutoff: Cutoff) -> Label {
     }
   }
 
+  // Nor may another merchant fit any other split, except one that a full name overrules.
+  claim if result.verdict is :listed(merchant, spelled) {
+    shortening = cutoff.applied_to(description)
+    every split in splits.possible_splits(description, lists, shortening) {
+      if spelled is :shortened or split.cuts.branch > result.cuts.branch {
+        every entry in lists.merchants.entries {
+          if fits(entry.key, description, split.cuts, shortening) { entry.value == merchant }
+        }
+      }
+    }
+  }
+
   // A match is never a guess.
   claim if result.verdict is :listed(merchant, spelled) {
     any entry in lists.merchants.entries {
@@ -124,39 +153,44 @@ fn recognize(
 ) -> Reading? {
   claim if result is some(reading) {
     reading.split == split
-      and reading.is_evidence(lists)
-      and reading.is_more_than_a_prefix(lists)
-      and if reading.spelled is :shortened
+      and reading.is_listed(lists)
+      and (not reading.is_evidence or reading.is_more_than_a_prefix(lists))
+      and if not reading.is_full_name()
           or shortening.room is :full
           or not description.is_word_edge(split.cuts.branch) {
             reading.has_longer_names(lists)
           }
   }
 
-  cuts = split.cuts
-  name = description.key_between(cuts.merchant, cuts.branch)
-  if is_no_name(name, lists) { return none }
-
-  same = lists.merchants.named(name)
-  longer_too = lists.merchants.starting_with(name)
-  if not same.is_empty() {
-    if evidence_letters(description, cuts, lists) <= 0 { return none }
-
-    // What looks like a full name may be a longer one that was cut off just there.
-    may_be_cut_off = shortening.room is :full or not description.is_word_edge(cuts.branch)
-    return Reading {
-      split,
-      name,
-      spelled: :in_full,
-      fits: if may_be_cut_off { longer_too } else { same },
+  claim every entry in lists.merchants.entries {
+    if fits(entry.key, description, split.cuts, shortening) {
+      result is some(reading) and (reading.is_full_name() or reading.fits.has(entry))
     }
   }
 
-  if longer_too.is_empty() or not may_be_shortened(description, cuts, lists, shortening) {
-    return none
+  cuts = split.cuts
+  name = description.key_between(cuts.merchant, cuts.branch)
+  longer_too = lists.merchants.starting_with(name)
+  if longer_too.is_empty() { return none }
+
+  same = lists.merchants.named(name)
+  if same.is_empty() {
+    if not shortening.allows(cuts.branch - cuts.merchant) { return none }
+    is_evidence = may_be_shortened(description, cuts, lists, shortening)
+    return Reading { split, name, spelled: :shortened, fits: longer_too, is_evidence }
   }
 
-  Reading { split, name, spelled: :shortened, fits: longer_too }
+  // What looks like a full name may be a longer one that was cut off just there.
+  is_evidence = not is_no_name(name, lists) and evidence_letters(description, cuts, lists) > 0
+  is_complete =
+    is_evidence and shortening.room is not :full and description.is_word_edge(cuts.branch)
+  Reading {
+    split,
+    name,
+    spelled: :in_full,
+    fits: if is_complete { same } else { longer_too },
+    is_evidence,
+  }
 }
 
 // Returns true if the merchant piece may stand for a longer name. PAYPA is no evidence for PayPal
@@ -182,7 +216,8 @@ fn evidence_letters(description: Spelling, cuts: Cuts, lists: Lists) -> Int {
 fn choose(readings: [Reading]) -> Label? {
   claim if result is some(chosen) {
     any reading in readings {
-      chosen.cuts == reading.split.cuts
+      reading.is_evidence
+        and chosen.cuts == reading.split.cuts
         and chosen.name == reading.name
         and if chosen.verdict is :listed(merchant, spelled) {
           spelled == reading.spelled and every entry in reading.fits { entry.value == merchant }
@@ -190,7 +225,17 @@ fn choose(readings: [Reading]) -> Label? {
     }
   }
 
+  claim if result is some(chosen) and chosen.verdict is :listed(merchant, spelled) {
+    every other in readings {
+      if spelled is :shortened or other.split.cuts.branch > chosen.cuts.branch {
+        not other.is_full_name() and every entry in other.fits { entry.value == merchant }
+      }
+    }
+  }
+
   best = try readings.max_by(reading => reading.weight())
+  if not best.is_evidence { return none }
+
   contenders = readings.filter(reading => {
     best.spelled is :shortened or reading.split.cuts.branch >= best.split.cuts.branch
   })
@@ -207,9 +252,12 @@ fn choose(readings: [Reading]) -> Label? {
   Label { cuts: best.split.cuts, name: best.name, verdict }
 }
 
-// A full name wins, then a longer one, and then the more natural split.
-fn Reading.weight(self) -> (Bool, Int, (Int, Int, Int)) {
-  (@spelled is :in_full, @split.cuts.branch, @split.weight())
+fn Reading.is_full_name(self) -> Bool { @is_evidence and @spelled is :in_full }
+
+// Among the readings that are evidence, a full name wins, then a longer one, and then the more
+// natural split.
+fn Reading.weight(self) -> (Bool, Bool, Int, (Int, Int, Int)) {
+  (@is_evidence, @spelled is :in_full, @split.cuts.branch, @split.weight())
 }
 
 fn candidate_ids(readings: [Reading]) -> List<Text> {

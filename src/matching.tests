@@ -59,6 +59,20 @@ test "a merchant that fits another split is a rival too" {
     == "|STUDIO 54|| Studio 54 Club or Studio Ghibli"
 }
 
+test "a piece that's no evidence of a merchant still makes it a rival" {
+  expect outcome("SP PLUS YORK", ["SP Plus Yorkshire"], ["SP Plus Parking"])
+    == "|SP PLUS YORK|| SP Plus Parking or SP Plus Yorkshire"
+  expect outcome("LONDON BATH", ["London Bathrooms"], ["London Deli"])
+    == "|LONDON BATH|| London Bathrooms or London Deli"
+  expect outcome("PAYPAL BATH", ["PayPal Bathrooms"], ["PayPal"], Cutoff { shortest: 4 })
+    == "|PAYPAL BATH|| PayPal or PayPal Bathrooms"
+}
+
+test "a rival needs as many letters as a shortened name does" {
+  expect outcome("ACME BATH", ["Acme Bathrooms"], ["Acme Tools"])
+    == "|ACME BATH|| Acme Bathrooms shortened"
+}
+
 test "a full name that runs into the town may be a longer one, cut off" {
   expect outcome("SHELLYORK", ["Shell"], ["Shelley's"]) == "|SHELL||YORK Shell or Shelley's"
 }
@@ -160,6 +174,19 @@ test "a listed merchant's purchase is never credited to another" (
   })
 
   if found.verdict.partner() is some(id) { expect id == truth }
+}
+
+test "a name that's cut off isn't credited to a partner that's called what's left and the town" (
+  name: Name,
+  intermediary: Intermediary,
+  kept: Letters,
+  ending: Ending,
+) {
+  truth = "{each("", "SP ", "LONDON ")}{written(name)} SHOP"
+  left = truth[..Spelling(truth).end_before(min(kept, Spelling(truth).size()))]
+  lists = sample_lists(["{left}{ending.text} OUTLET"], [truth])
+  found = label(Spelling("{intermediary.text}{left}{ending.text}"), lists, Cutoff {})
+  expect found.verdict.partner() is none
 }
 
 test "a partner with no rival is matched, in full or shortened" (
