@@ -15,9 +15,22 @@ pub table Kind | points: Int | is_clear: Bool {
 
 pub data Branch { start: Size, kind: Kind }
 
+// The letters from `start` to `end` are digits, and don't begin partway through a number.
+pub spec fn is_number(description: Spelling, start: Int, end: Int) -> Bool {
+  0 <= start < end <= description.size()
+    and (description.is_word_edge(start) or not description.is_digit(start - 1))
+    and every at in start..end { description.is_digit(at) }
+}
+
 // Returns each branch that could end just before the letter `end`. Only a plain number may start at
 // `merchant`, and so leave no name.
 pub fn ending_at(description: Spelling, merchant: Size, end: Size) -> List<Branch> {
+  claim every number in merchant..end {
+    if is_number(description, number, end) {
+      any branch in result { branch.start == number }
+    }
+  }
+
   var branches = List<Branch>(), start = end
   while start > merchant and description.is_digit(start - 1) {
     start -= 1

@@ -27,6 +27,11 @@ pub fn Cutoff.applied_to(self, description: Spelling) -> Shortening {
   Shortening { shortest: @shortest, room: @room_in(description) }
 }
 
+// What the claims mean by `allows`, kept apart from it so that a slip there breaks their proofs.
+pub spec fn Shortening.is_long_enough(self, letters: Int) -> Bool {
+  letters >= @shortest and (@room is :unknown | :full)
+}
+
 // Returns true if a piece with this many letters may be taken for the start of a longer name.
 pub fn Shortening.allows(self, letters: Int) -> Bool {
   letters >= @shortest and @room is not :to_spare

@@ -36,14 +36,17 @@ data Reading {
   is_evidence: Bool,
 }
 
-// The merchant piece spells `key`, or starts it and has enough letters to be a shortened name.
-spec fn fits(key: [u8], description: Spelling, cuts: Cuts, shortening: Shortening) -> Bool {
-  if cuts.branch > description.size() { return false }
-  name = description.key_between(cuts.merchant, cuts.branch)
-  key == name
-    or (key.starts_with(name)
-      and cuts.branch - cuts.merchant >= shortening.shortest
-      and shortening.room is not :to_spare)
+// The letters from `start` to `end` spell `key`, or start it and are enough for a shortened name.
+spec fn fits(
+  key: [u8],
+  description: Spelling,
+  start: Int,
+  end: Int,
+  shortening: Shortening,
+) -> Bool {
+  if not (0 <= start <= end <= description.size()) { return false }
+  name = description.key_between(start, end)
+  key == name or (key.starts_with(name) and shortening.is_long_enough(end - start))
 }
 
 // These three say what `recognize` finds, for the proof of `label`.
@@ -105,7 +108,24 @@ pub fn label(description: Spelling, lists: Lists, cutoff: Cutoff) -> Label {
     every split in splits.possible_splits(description, lists, shortening) {
       if spelled is :shortened or split.cuts.branch > result.cuts.branch {
         every entry in lists.merchants.entries {
-          if fits(entry.key, description, split.cuts, shortening) { entry.value == merchant }
+          if fits(entry.key, description, split.cuts.merchant, split.cuts.branch, shortening) {
+            entry.value == merchant
+          }
+        }
+      }
+    }
+  }
+
+  // That includes the name before any number or town, however the splits are found.
+  claim if result.verdict is :listed(merchant, spelled) {
+    shortening = cutoff.applied_to(description)
+    every end in result.cuts.merchant + 1..=description.size() {
+      if splits.could_end_name(description, end, lists, shortening)
+          and (spelled is :shortened or end > result.cuts.branch) {
+        every entry in lists.merchants.entries {
+          if fits(entry.key, description, result.cuts.merchant, end, shortening) {
+            entry.value == merchant
+          }
         }
       }
     }
@@ -163,7 +183,7 @@ fn recognize(
   }
 
   claim every entry in lists.merchants.entries {
-    if fits(entry.key, description, split.cuts, shortening) {
+    if fits(entry.key, description, split.cuts.merchant, split.cuts.branch, shortening) {
       result is some(reading) and (reading.is_full_name() or reading.fits.has(entry))
     }
   }

@@ -13,23 +13,85 @@ const min_run_in_town_letters = 4
 
 pub data Split { cuts: Cuts, points: Int }
 
+// The letters from `start` on are a listed town, or one that was cut off, or there are none.
+spec fn could_start_town(
+  description: Spelling,
+  start: Int,
+  lists: Lists,
+  shortening: Shortening,
+) -> Bool {
+  end = description.size()
+  if not (0 <= start < end) { return start == end }
+  key = description.key_between(start, end)
+  (description.is_word_edge(start) or end - start >= 4) and any place in lists.places.entries {
+    place.key == key or (place.key.starts_with(key) and shortening.is_long_enough(end - start))
+  }
+}
+
+// All that follows `end` is a number, a town, both or neither.
+pub spec fn could_end_name(
+  description: Spelling,
+  end: Int,
+  lists: Lists,
+  shortening: Shortening,
+) -> Bool {
+  any town in end..=description.size() {
+    could_start_town(description, town, lists, shortening)
+      and (town == end or branches.is_number(description, end, town))
+  }
+}
+
 pub fn possible_splits(description: Spelling, lists: Lists, shortening: Shortening) -> List<Split> {
   claim every split in result {
     split.cuts.merchant == intermediaries.intermediary_end(description, lists)
   }
 
+  // No plain way to end the name is missed, so neither is a merchant that would fit it.
+  claim every end in intermediaries.intermediary_end(description, lists) + 1..=description.size() {
+    if could_end_name(description, end, lists, shortening) {
+      any split in result { split.cuts.branch == end }
+    }
+  }
+
   merchant = intermediaries.intermediary_end(description, lists)
   var splits = List<Split>()
-  for town in possible_towns(description, merchant, lists, shortening) {
-    splits.push(split_at(merchant, town.start, town.start, town.points))
-    for branch in branches.ending_at(description, merchant, town.start) {
-      splits.push(split_at(merchant, branch.start, town.start, town.points + branch.kind.points))
-    }
+  towns = possible_towns(description, merchant, lists, shortening)
+  for at, town in towns {
+    invariant every split in splits { split.cuts.merchant == merchant }
+    invariant every done in towns[..at] { has_splits_before(splits, description, merchant, done) }
 
-    splits.append(with_words_after_number(description, merchant, town))
+    add_splits_before(edit splits, description, merchant, town)
   }
 
   splits
+}
+
+// The name ends where the town starts in one split, and before each number that it follows in
+// others.
+spec fn has_splits_before(
+  splits: [Split],
+  description: Spelling,
+  merchant: Size,
+  town: Town,
+) -> Bool {
+  every end in merchant..=town.start {
+    if end == town.start or branches.is_number(description, end, town.start) {
+      any split in splits { split.cuts.branch == end }
+    }
+  }
+}
+
+fn add_splits_before(edit splits: List<Split>, description: Spelling, merchant: Size, town: Town) {
+  claim every split in old splits { splits.has(split) }
+  claim every split in splits { (old splits).has(split) or split.cuts.merchant == merchant }
+  claim has_splits_before(splits, description, merchant, town)
+
+  splits.push(split_at(merchant, town.start, town.start, town.points))
+  for branch in branches.ending_at(description, merchant, town.start) {
+    splits.push(split_at(merchant, branch.start, town.start, town.points + branch.kind.points))
+  }
+
+  splits.append(with_words_after_number(description, merchant, town))
 }
 
 fn split_at(merchant: Size, branch: Size, town: Size, points: Int) -> Split {
@@ -57,6 +119,12 @@ fn possible_towns(
   lists: Lists,
   shortening: Shortening,
 ) -> List<Town> {
+  claim every start in merchant + 1..=description.size() {
+    if could_start_town(description, start, lists, shortening) {
+      any town in result { town.start == start }
+    }
+  }
+
   end = description.size()
   var towns: List<Town> = [Town { start: end, points: 0 }]
   for start in max(merchant, end - lists.places.longest_key)..end {
