@@ -3,7 +3,7 @@
 ## Open questions
 - **Who is a "listed merchant"?** I took it to cover the partners, and an optional second list of merchants that aren't partners. A look-alike that's on neither list can't stop a match.
 - **What is a "shortened" name?** I took it to be a name that has lost its end. An abbreviation such as SBUX needs an alias.
-- **Can an intermediary be a partner too?** It can be listed as one, but a merchant's name that only spells a prefix never matches, even in `PAYPAL *PAYPAL`.
+- **Can an intermediary be a partner too?** It can be listed as one, but a merchant's name that only spells prefixes never matches, even in `PAYPAL *PAYPAL`.
 - **How wide is the field?** The spec doesn't say, so `--width` is optional. Without it, a full name with a separator after it is taken as complete, so UBER matches Uber though Uber Eats is listed. A longer name that was cut off exactly there would match wrongly.
 - **Are six letters enough to recognize a shortened name?** That's my guess, and `--shortest` changes it. With six, an unlisted shop called MARKET matches the only listed name that starts that way.
 - **Is an alias's usefulness its number of records?** I took it to be, and amounts are ignored.
@@ -23,13 +23,13 @@
 - A full name overrules splits whose name is shorter. Any other split that fits a different merchant makes the record ambiguous, as Shell London Road does for SHELL LONDON.
 - A split fits a merchant if its name is the merchant's, or starts it and is long enough to be a shortened name. A town's or a prefix's letters count here, so London Deli stops LONDON BATH from matching London Bathrooms.
 - An alias counts as a full name, so adding an ambiguous group's name settles it, except where that name runs into the next piece or is in a full field.
-- A listed town isn't a shortened merchant's name.
+- A listed town isn't a shortened merchant's name, and nor is the start of a prefix. That also holds after a prefix that has lost its punctuation, as in PAYPAL LONDON.
 - A record adds at most five candidates to its group.
 - With `--width`, a field is full if it's at most one character short, not counting spaces at its end.
 
 **Prefixes**
-- A prefix has to end a word. Several may be stacked, and together they're the intermediary.
-- A prefix without its punctuation stays in the merchant piece, as in SP PLUS. Its letters don't count toward a match.
+- The intermediary's prefix has to end a word. Several may be stacked, and together they're the intermediary.
+- A prefix without its punctuation stays in the merchant piece, as in SP PLUS. Its letters don't count toward a match, however many are stacked, and even if the last runs into the branch or the town. A piece that has no other letters is `no_merchant`.
 
 **Branches and towns**
 - A branch is a number, which may follow a joined letter (T-1234) or STORE, STR, BRANCH, UNIT, NO or NR. So is a word that has a digit and follows `*` or `#`.

@@ -1,6 +1,7 @@
 // Finds the listed prefixes at the start of a description.
 
 import ./lists { Lists }
+import ./pieces { Cuts }
 import ./spelling { Spelling }
 
 // The letters from `start` to `end` are a listed prefix that ends a word and has its mark.
@@ -33,7 +34,7 @@ pub fn intermediary_end(description: Spelling, lists: Lists) -> Size {
   }
 
   var end: Size = 0
-  while longest_prefix_end(description, end, lists, needs_mark: true) is some(next) {
+  while marked_prefix_end(description, end, lists) is some(next) {
     invariant end <= description.size() and is_marked_prefixes(description, end, lists)
 
     end = next
@@ -42,14 +43,8 @@ pub fn intermediary_end(description: Spelling, lists: Lists) -> Size {
   end
 }
 
-// A prefix without its mark stays in the merchant piece, since it may begin a name such as SP Plus,
-// but it's no evidence of one. Returns where the letters that are evidence start.
-pub fn evidence_start(description: Spelling, merchant: Size, lists: Lists) -> Size {
-  longest_prefix_end(description, merchant, lists, needs_mark: false) else merchant
-}
-
-fn longest_prefix_end(description: Spelling, start: Size, lists: Lists, needs_mark: Bool) -> Size? {
-  claim if needs_mark and result is some(end) { is_marked_prefix(description, start, end, lists) }
+fn marked_prefix_end(description: Spelling, start: Size, lists: Lists) -> Size? {
+  claim if result is some(end) { is_marked_prefix(description, start, end, lists) }
   claim every longer in (result else start) + 1..=description.size() {
     not is_marked_prefix(description, start, longer, lists)
   }
@@ -58,11 +53,90 @@ fn longest_prefix_end(description: Spelling, start: Size, lists: Lists, needs_ma
   for end in reverse start + 1..last + 1 {
     if not description.is_word_edge(end) { continue }
     for prefix in lists.prefixes.named(description.key_between(start, end)) {
-      if not needs_mark or description.gap_before(end).replace(" ", "").starts_with(prefix.value) {
-        return end
-      }
+      if description.gap_before(end).replace(" ", "").starts_with(prefix.value) { return end }
     }
   }
 
   none
+}
+
+// The letters from `start` to `end` are a listed prefix, with its mark or without. Each of its ends
+// is between two words or two pieces.
+pub spec fn is_prefix(
+  description: Spelling,
+  cuts: Cuts,
+  start: Int,
+  end: Int,
+  lists: Lists,
+) -> Bool {
+  0 <= start < end <= description.size()
+    and (description.is_word_edge(start)
+      or start == cuts.merchant
+      or start == cuts.branch
+      or start == cuts.town)
+    and (description.is_word_edge(end)
+      or end == cuts.merchant
+      or end == cuts.branch
+      or end == cuts.town)
+    and any prefix in lists.prefixes.entries { prefix.key == description.key_between(start, end) }
+}
+
+// The letters before `end` are such prefixes, one after another, or the intermediary and then
+// those.
+pub spec fn is_only_prefixes(description: Spelling, cuts: Cuts, end: Int, lists: Lists) -> Bool {
+  decreases max(end, 0)
+
+  end == 0 or end == cuts.merchant or any start in 0..end {
+    is_prefix(description, cuts, start, end, lists)
+      and is_only_prefixes(description, cuts, start, lists)
+  }
+}
+
+// A prefix without its mark stays in the merchant piece, since it may begin a name such as SP Plus,
+// but it's no evidence of one. Returns where the letters that are evidence start, which may be past
+// the end of that piece.
+pub fn evidence_start(description: Spelling, cuts: Cuts, lists: Lists) -> Size {
+  claim result >= cuts.merchant
+  claim every end in 0..=description.size() {
+    if is_only_prefixes(description, cuts, end, lists) { end <= result }
+  }
+
+  // This starts at the very beginning, as the longest prefix can hide one that overlaps it.
+  var reach = cuts.merchant, start: Size = 0
+  while start <= reach {
+    invariant reach >= cuts.merchant
+    invariant every done in 0..start {
+      every end in 0..=description.size() {
+        if is_prefix(description, cuts, done, end, lists) { end <= reach }
+      }
+    }
+
+    if prefix_end(description, cuts, start, lists) is some(end) { reach = max(reach, end) }
+    start += 1
+  }
+
+  reach
+}
+
+fn prefix_end(description: Spelling, cuts: Cuts, start: Size, lists: Lists) -> Size? {
+  claim if result is some(end) { is_prefix(description, cuts, start, end, lists) }
+  claim every longer in (result else start) + 1..=description.size() {
+    not is_prefix(description, cuts, start, longer, lists)
+  }
+
+  if not is_edge(description, cuts, start) { return none }
+  last = min(description.size(), start + lists.prefixes.longest_key)
+  for end in reverse start + 1..last + 1 {
+    if is_edge(description, cuts, end)
+        and not lists.prefixes.named(description.key_between(start, end)).is_empty() {
+      return end
+    }
+  }
+
+  none
+}
+
+// A prefix can run into a branch or a town, as a name can.
+pub fn is_edge(description: Spelling, cuts: Cuts, at: Size) -> Bool {
+  at == cuts.merchant or at == cuts.branch or at == cuts.town or description.is_word_edge(at)
 }

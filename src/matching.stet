@@ -49,6 +49,35 @@ spec fn fits(
   key == name or (key.starts_with(name) and shortening.is_long_enough(end - start))
 }
 
+// Every run of prefixes from the start stops short of the merchant piece's end.
+spec fn is_more_than_prefixes(description: Spelling, cuts: Cuts, lists: Lists) -> Bool {
+  every end in 0..=description.size() {
+    if intermediaries.is_only_prefixes(description, cuts, end, lists) { end < cuts.branch }
+  }
+}
+
+// What any such run leaves of the name is long enough, and isn't a town or the start of a prefix.
+spec fn is_enough_for_shortened(
+  description: Spelling,
+  cuts: Cuts,
+  lists: Lists,
+  shortening: Shortening,
+) -> Bool {
+  every end in 0..=description.size() {
+    if intermediaries.is_only_prefixes(description, cuts, end, lists) {
+      shortening.is_long_enough(cuts.branch - end)
+        and is_no_town_or_prefix(description, cuts, end, lists)
+    }
+  }
+}
+
+spec fn is_no_town_or_prefix(description: Spelling, cuts: Cuts, start: Int, lists: Lists) -> Bool {
+  if not (0 <= start <= cuts.branch <= description.size()) { return false }
+  key = description.key_between(start, cuts.branch)
+  (every prefix in lists.prefixes.entries { not prefix.key.starts_with(key) })
+    and (start < cuts.merchant or every place in lists.places.entries { place.key != key })
+}
+
 // These three say what `recognize` finds, for the proof of `label`.
 spec fn Reading.is_listed(self, lists: Lists) -> Bool {
   @fits.size > 0
@@ -147,22 +176,24 @@ pub fn label(description: Spelling, lists: Lists, cutoff: Cutoff) -> Label {
     }
   }
 
+  // Nor do several, with their marks or without, and their letters aren't part of a shortened name.
+  claim if result.verdict is :listed(_, spelled) {
+    is_more_than_prefixes(description, result.cuts, lists)
+      and (spelled is :in_full
+        or is_enough_for_shortened(description, result.cuts, lists, cutoff.applied_to(description)))
+  }
+
   shortening = cutoff.applied_to(description)
   all_splits = splits.possible_splits(description, lists, shortening)
   readings = all_splits.filter_map(split => recognize(description, split, lists, shortening))
   if choose(readings) is some(chosen) { return chosen }
 
   split = all_splits.max_by(each_split => each_split.weight()) else panic("there's always a split")
-  name = description.key_between(split.cuts.merchant, split.cuts.branch)
   Label {
     cuts: split.cuts,
-    name,
-    verdict: if is_no_name(name, lists) { :no_merchant } else { :unknown },
+    name: description.key_between(split.cuts.merchant, split.cuts.branch),
+    verdict: if has_name(description, split.cuts, lists) { :unknown } else { :no_merchant },
   }
-}
-
-fn is_no_name(name: [u8], lists: Lists) -> Bool {
-  name.is_empty() or not lists.prefixes.named(name).is_empty()
 }
 
 fn recognize(
@@ -180,6 +211,12 @@ fn recognize(
           or not description.is_word_edge(split.cuts.branch) {
             reading.has_longer_names(lists)
           }
+  }
+
+  claim if result is some(reading) and reading.is_evidence {
+    is_more_than_prefixes(description, split.cuts, lists)
+      and (reading.spelled is :in_full
+        or is_enough_for_shortened(description, split.cuts, lists, shortening))
   }
 
   claim every entry in lists.merchants.entries {
@@ -201,7 +238,7 @@ fn recognize(
   }
 
   // What looks like a full name may be a longer one that was cut off just there.
-  is_evidence = not is_no_name(name, lists) and evidence_letters(description, cuts, lists) > 0
+  is_evidence = has_name(description, cuts, lists)
   is_complete =
     is_evidence and shortening.room is not :full and description.is_word_edge(cuts.branch)
   Reading {
@@ -214,21 +251,40 @@ fn recognize(
 }
 
 // Returns true if the merchant piece may stand for a longer name. PAYPA is no evidence for PayPal
-// Credit, and nor is SEATTLE for Seattle's Best.
+// Credit, and nor is SEATTLE for Seattle's Best, even after a prefix that has lost its mark.
 pub fn may_be_shortened(
   description: Spelling,
   cuts: Cuts,
   lists: Lists,
   shortening: Shortening,
 ) -> Bool {
-  name = description.key_between(cuts.merchant, cuts.branch)
-  shortening.allows(evidence_letters(description, cuts, lists))
-    and lists.prefixes.starting_with(name).is_empty()
-    and lists.places.named(name).is_empty()
+  claim if result {
+    is_enough_for_shortened(description, cuts, lists, shortening)
+  }
+
+  evidence = intermediaries.evidence_start(description, cuts, lists)
+  if not shortening.allows(cuts.branch - evidence) { return false }
+  for start in 0..evidence + 1 {
+    invariant every done in 0..start {
+      if intermediaries.is_only_prefixes(description, cuts, done, lists) {
+        is_no_town_or_prefix(description, cuts, done, lists)
+      }
+    }
+
+    if not intermediaries.is_edge(description, cuts, start) { continue }
+    rest = description.key_between(start, cuts.branch)
+    if not lists.prefixes.starting_with(rest).is_empty() { return false }
+    if start >= cuts.merchant and not lists.places.named(rest).is_empty() { return false }
+  }
+
+  true
 }
 
-fn evidence_letters(description: Spelling, cuts: Cuts, lists: Lists) -> Int {
-  cuts.branch - intermediaries.evidence_start(description, cuts.merchant, lists)
+// Returns false if the merchant piece is empty, or has only the letters of prefixes.
+fn has_name(description: Spelling, cuts: Cuts, lists: Lists) -> Bool {
+  claim if result { is_more_than_prefixes(description, cuts, lists) }
+
+  intermediaries.evidence_start(description, cuts, lists) < cuts.branch
 }
 
 // A full name overrules the readings that stop short of it, so STUDIO 54 isn't a branch of Studio.

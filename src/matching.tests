@@ -64,8 +64,8 @@ test "a piece that's no evidence of a merchant still makes it a rival" {
     == "|SP PLUS YORK|| SP Plus Parking or SP Plus Yorkshire"
   expect outcome("LONDON BATH", ["London Bathrooms"], ["London Deli"])
     == "|LONDON BATH|| London Bathrooms or London Deli"
-  expect outcome("PAYPAL BATH", ["PayPal Bathrooms"], ["PayPal"], Cutoff { shortest: 4 })
-    == "|PAYPAL BATH|| PayPal or PayPal Bathrooms"
+  expect outcome("PAYPAL 24 BATH", ["PayPal 24 Bathrooms"], ["PayPal"])
+    == "|PAYPAL 24 BATH|| PayPal or PayPal 24 Bathrooms"
 }
 
 test "a rival needs as many letters as a shortened name does" {
@@ -107,11 +107,56 @@ test "a prefix alone never matches" {
   expect outcome("SP *AR", ["Spar"]) == "SP|AR|| unknown"
 }
 
+fn verdict_with(prefixes: [Str], partner: Str, text: Str) -> Verdict {
+  entries = prefixes.map(prefix => prefix_entry(prefix))
+  label(
+    Spelling(text),
+    Lists { ..sample_lists([partner]), prefixes: Directory(entries) },
+    Cutoff {},
+  ).verdict
+}
+
 test "a prefix that has lost its mark isn't split into a partner and a branch" {
-  lists = Lists { ..sample_lists(["Pay"]), prefixes: Directory([prefix_entry("PAY24 *")]) }
-  expect label(Spelling(each("PAY24", "PAY24 YORK", "PAY 24 #1")), lists, Cutoff {}).verdict
-      .partner()
-    is none
+  text = each("PAY24", "PAY24 YORK", "PAY 24 #1", "PAY24YORK", "PAY 24")
+  expect verdict_with(["PAY24 *"], "Pay", text) == :no_merchant
+}
+
+test "every prefix that has lost its mark is discounted" {
+  partners: [Str] = [each("PayPal Google Store", "PayPal Google")]
+  expect outcome("PAYPAL GOOGLE", partners) == "|PAYPAL GOOGLE|| no merchant"
+  expect outcome("SQ *PAYPAL GOOGLE #12", partners) == "SQ|PAYPAL GOOGLE|12| no merchant"
+  expect outcome("PAYPAL GOOGLE1234", partners) == "|PAYPAL GOOGLE|1234| no merchant"
+  expect outcome("PAYPAL GOOGLELONDON", partners) == "|PAYPAL GOOGLE||LONDON no merchant"
+  expect outcome("PAYPAL GOOGLE S", partners) == "|PAYPAL GOOGLE S|| unknown"
+}
+
+test "what follows several such prefixes can still match" {
+  partners: [Str] = ["PayPal Google Storefront"]
+  expect outcome("PAYPAL GOOGLE STORE", partners) == "|PAYPAL GOOGLE STORE|| unknown"
+  expect outcome("PAYPAL GOOGLE STOREF", partners)
+    == "|PAYPAL GOOGLE STOREF|| PayPal Google Storefront shortened"
+  expect outcome("PAYPAL GOOGLE X", ["PayPal Google X"])
+    == "|PAYPAL GOOGLE X|| PayPal Google X in_full"
+}
+
+test "a town or a cut-off prefix after such a prefix isn't a shortened name" {
+  expect outcome("PAYPAL LONDON", ["PayPal London Store"]) == "|PAYPAL||LONDON no merchant"
+  expect verdict_with(["PAYPAL *", "SHOPIFY *"], "PayPal Shopify Store", "PAYPAL SHOPIF")
+    == :unknown
+}
+
+test "the longest prefix doesn't hide one that overlaps it" {
+  prefixes: [Str] = ["PAYPAL *", "PAYPAL *EBAY", "EBAY MARKET *"]
+  expect verdict_with(prefixes, "Market", "PAYPAL *EBAY MARKET *") == :no_merchant
+  expect verdict_with(prefixes, "Market", "PAYPAL *MARKET").partner() == "Market"
+}
+
+test "the intermediary and a shortened name aren't read together as a town" {
+  expect verdict_with(["FI *"], "Shguardian", "FI *SHGUARD").partner() == "Shguardian"
+}
+
+test "a prefix isn't looked for inside a word" {
+  expect verdict_with(["SP *", "IN *"], "Spin", "SPIN").partner() == "Spin"
 }
 
 test "a partner's name may begin like a prefix" {
@@ -213,6 +258,26 @@ test "the words of a prefix never help a partner to match" (
 
   text = "{written(prefix)}{each("", " *", "*")}{ending.text}"
   expect label(Spelling(text), lists, Cutoff { shortest: 1 }).verdict.partner() is none
+}
+
+fn spaced(name: Name) -> Text { name.map(word => word.name).join(" ") }
+
+// Prefixes, and whether each has kept its mark.
+type Stack = List<(Name, Bool)> where 1 <= it.size <= 4
+
+test "a description of nothing but prefixes matches no partner that's named after them" (
+  stack: Stack,
+  ending: Ending,
+) {
+  words = stack.flat_map(((name, _)) => name.map(word => word.name))
+  prefixes = stack.map(((name, _)) => "{spaced(name)} *")
+  text = stack.map(((name, has_mark)) => spaced(name) + if has_mark { " *" } else { "" }).join(" ")
+  extra = each("", " shop")
+  for start in 0..words.size {
+    partner = words[start..].join(" ") + extra
+    expect verdict_with(prefixes.map(prefix => prefix[..]), partner, text + ending.text).partner()
+      is none
+  }
 }
 
 type Fragment = text(Text) | word(Word) | number(u16) | ending(Ending) | intermediary(Intermediary)
