@@ -24,6 +24,13 @@ fn Cutoff.room_in(self, description: Spelling) -> Room {
 pub data Shortening { shortest: Count, room: Room }
 
 pub fn Cutoff.applied_to(self, description: Spelling) -> Shortening {
+  claim result.shortest == @shortest
+  claim match result.room {
+    :unknown => @width is none
+    :full => @width is some(width) and description.text.trim_end().char_count() + 1 >= width
+    :to_spare => @width is some(width) and description.text.trim_end().char_count() + 1 < width
+  }
+
   Shortening { shortest: @shortest, room: @room_in(description) }
 }
 

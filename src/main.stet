@@ -88,6 +88,10 @@ fn is_same_file(first: cli.File?, second: cli.File?) -> Bool {
 
 // Returns the unmatched records, which are only counted if --unmatched asks for them.
 fn write_labeled(edit records: Sheet, lists: Lists, options: Options) -> Tally {
+  claim before matching.label(_, _, used) {
+    used.shortest == options.shortest and used.width == options.width
+  }
+
   column = records.column(options.column)
   added_columns = output.added_columns()
   for name in added_columns {

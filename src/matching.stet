@@ -183,6 +183,12 @@ pub fn label(description: Spelling, lists: Lists, cutoff: Cutoff) -> Label {
         or is_enough_for_shortened(description, result.cuts, lists, cutoff.applied_to(description)))
   }
 
+  // A shortened name has at least --shortest letters, and fills the field if its width is known.
+  claim if result.verdict is :listed(_, :shortened) {
+    result.cuts.branch - result.cuts.merchant >= cutoff.shortest
+      and if cutoff.width is some(width) { description.text.trim_end().char_count() + 1 >= width }
+  }
+
   shortening = cutoff.applied_to(description)
   all_splits = splits.possible_splits(description, lists, shortening)
   readings = all_splits.filter_map(split => recognize(description, split, lists, shortening))

@@ -173,6 +173,14 @@ test "in a full field, even a full name may be a longer one, cut off" {
     == "SQ|BLUE BOTTLE COFFEE|| Blue Bottle Coffee in_full"
 }
 
+test "a field's size is counted in characters, and not in bytes" {
+  partners: [Str] = ["Café Müller Bakery"]
+  expect outcome("CAFÉ MÜLLER", partners, cutoff: Cutoff { width: 12 })
+    == "|CAFÉ MÜLLER|| Café Müller Bakery shortened"
+  expect outcome("CAFÉ MÜLLER", partners, cutoff: Cutoff { width: 13 }) == "|CAFÉ MÜLLER|| unknown"
+  expect outcome("CAFÉ M", partners) == "|CAFÉ M|| unknown"
+}
+
 test "nothing was cut off in a field that has room to spare" {
   cutoff = Cutoff { width: 22 }
   expect outcome("GREEN VALLEY          ", ["Green Valley Farm"], cutoff: cutoff)
