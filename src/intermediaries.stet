@@ -92,11 +92,21 @@ pub spec fn is_only_prefixes(description: Spelling, cuts: Cuts, end: Int, lists:
   }
 }
 
+// No prefix, even one without its mark, reaches into the merchant piece from its start or before.
+pub spec fn is_clear_of_prefixes(description: Spelling, cuts: Cuts, lists: Lists) -> Bool {
+  every start in 0..=cuts.merchant {
+    every end in cuts.merchant + 1..=description.size() {
+      not is_prefix(description, cuts, start, end, lists)
+    }
+  }
+}
+
 // A prefix without its mark stays in the merchant piece, since it may begin a name such as SP Plus,
 // but it's no evidence of one. Returns where the letters that are evidence start, which may be past
 // the end of that piece.
 pub fn evidence_start(description: Spelling, cuts: Cuts, lists: Lists) -> Size {
   claim result >= cuts.merchant
+  claim if is_clear_of_prefixes(description, cuts, lists) { result == cuts.merchant }
   claim every end in 0..=description.size() {
     if is_only_prefixes(description, cuts, end, lists) { end <= result }
   }
@@ -105,6 +115,7 @@ pub fn evidence_start(description: Spelling, cuts: Cuts, lists: Lists) -> Size {
   var reach = cuts.merchant, start: Size = 0
   while start <= reach {
     invariant reach >= cuts.merchant
+    invariant if is_clear_of_prefixes(description, cuts, lists) { reach == cuts.merchant }
     invariant every done in 0..start {
       every end in 0..=description.size() {
         if is_prefix(description, cuts, done, end, lists) { end <= reach }

@@ -51,6 +51,8 @@ spec fn fits(
 
 // Every run of prefixes from the start stops short of the merchant piece's end.
 spec fn is_more_than_prefixes(description: Spelling, cuts: Cuts, lists: Lists) -> Bool {
+  opaque
+
   every end in 0..=description.size() {
     if intermediaries.is_only_prefixes(description, cuts, end, lists) { end < cuts.branch }
   }
@@ -63,6 +65,8 @@ spec fn is_enough_for_shortened(
   lists: Lists,
   shortening: Shortening,
 ) -> Bool {
+  opaque
+
   every end in 0..=description.size() {
     if intermediaries.is_only_prefixes(description, cuts, end, lists) {
       shortening.is_long_enough(cuts.branch - end)
@@ -78,11 +82,40 @@ spec fn is_no_town_or_prefix(description: Spelling, cuts: Cuts, start: Int, list
     and (start < cuts.merchant or every place in lists.places.entries { place.key != key })
 }
 
+// The merchant piece fits a listed name, and no prefix or town gives a reason to doubt it.
+spec fn is_plainly_listed(
+  description: Spelling,
+  cuts: Cuts,
+  lists: Lists,
+  shortening: Shortening,
+) -> Bool {
+  opaque
+
+  cuts.merchant < cuts.branch <= description.size()
+    and intermediaries.is_clear_of_prefixes(description, cuts, lists)
+    and any entry in lists.merchants.entries {
+      entry.key == description.key_between(cuts.merchant, cuts.branch)
+        or (fits(entry.key, description, cuts.merchant, cuts.branch, shortening)
+          and every start in 0..=cuts.merchant {
+            is_no_town_or_prefix(description, cuts, start, lists)
+          })
+    }
+}
+
+// The merchant piece of one of these splits is the start of `key`.
+spec fn is_begun(key: [u8], description: Spelling, all_splits: [Split]) -> Bool {
+  any split in all_splits {
+    split.cuts.branch <= description.size()
+      and key.starts_with(description.key_between(split.cuts.merchant, split.cuts.branch))
+  }
+}
+
 // These three say what `recognize` finds, for the proof of `label`.
 spec fn Reading.is_listed(self, lists: Lists) -> Bool {
   @fits.size > 0
-    and lists.merchants.entries.has(@fits[0])
-    and @fits[0].key.starts_with(@name)
+    and (every entry in @fits {
+      lists.merchants.entries.has(entry) and entry.key.starts_with(@name)
+    })
     and (@spelled is :shortened
       or any entry in @fits { entry.key == @name and lists.merchants.entries.has(entry) })
     and every entry in lists.merchants.entries {
@@ -189,9 +222,41 @@ pub fn label(description: Spelling, lists: Lists, cutoff: Cutoff) -> Label {
       and if cutoff.width is some(width) { description.text.trim_end().char_count() + 1 >= width }
   }
 
+  // Refusing isn't a way to keep those rules. A listed name is recognized in any split.
+  claim if result.verdict is :unknown | :no_merchant {
+    shortening = cutoff.applied_to(description)
+    every split in splits.possible_splits(description, lists, shortening) {
+      not is_plainly_listed(description, split.cuts, lists, shortening)
+    }
+  }
+
+  // And it takes two merchants to make a record ambiguous.
+  claim if result.verdict is :ambiguous(_) {
+    all_splits = splits.possible_splits(description, lists, cutoff.applied_to(description))
+    any a in lists.merchants.entries {
+      is_begun(a.key, description, all_splits) and any b in lists.merchants.entries {
+        is_begun(b.key, description, all_splits) and a.value != b.value
+      }
+    }
+  }
+
   shortening = cutoff.applied_to(description)
   all_splits = splits.possible_splits(description, lists, shortening)
   readings = all_splits.filter_map(split => recognize(description, split, lists, shortening))
+  prove every reading in readings {
+    reading.is_listed(lists)
+      and all_splits.has(reading.split)
+      and reading.split.cuts.branch <= description.size()
+      and reading.name
+        == description.key_between(reading.split.cuts.merchant, reading.split.cuts.branch)
+  }
+
+  prove every reading in readings {
+    every entry in reading.fits {
+      lists.merchants.entries.has(entry) and is_begun(entry.key, description, all_splits)
+    }
+  }
+
   if choose(readings) is some(chosen) { return chosen }
 
   split = all_splits.max_by(each_split => each_split.weight()) else panic("there's always a split")
@@ -210,6 +275,8 @@ fn recognize(
 ) -> Reading? {
   claim if result is some(reading) {
     reading.split == split
+      and split.cuts.branch <= description.size()
+      and reading.name == description.key_between(split.cuts.merchant, split.cuts.branch)
       and reading.is_listed(lists)
       and (not reading.is_evidence or reading.is_more_than_a_prefix(lists))
       and if not reading.is_full_name()
@@ -223,6 +290,10 @@ fn recognize(
     is_more_than_prefixes(description, split.cuts, lists)
       and (reading.spelled is :in_full
         or is_enough_for_shortened(description, split.cuts, lists, shortening))
+  }
+
+  claim if is_plainly_listed(description, split.cuts, lists, shortening) {
+    result is some(reading) and reading.is_evidence
   }
 
   claim every entry in lists.merchants.entries {
@@ -266,6 +337,14 @@ pub fn may_be_shortened(
 ) -> Bool {
   claim if result {
     is_enough_for_shortened(description, cuts, lists, shortening)
+  }
+
+  claim if intermediaries.is_clear_of_prefixes(description, cuts, lists)
+      and shortening.is_long_enough(cuts.branch - cuts.merchant)
+      and every start in 0..=cuts.merchant {
+        is_no_town_or_prefix(description, cuts, start, lists)
+      } {
+    result
   }
 
   evidence = intermediaries.evidence_start(description, cuts, lists)
@@ -313,6 +392,16 @@ fn choose(readings: [Reading]) -> Label? {
         not other.is_full_name() and every entry in other.fits { entry.value == merchant }
       }
     }
+  }
+
+  claim (result is none) == every reading in readings { not reading.is_evidence }
+  claim if result is some(chosen) {
+    chosen.verdict is :listed(_, _)
+      or (chosen.verdict is :ambiguous(_) and any a in readings {
+        any b in readings {
+          any entry in b.fits { a.fits.size > 0 and entry.value != a.fits[0].value }
+        }
+      })
   }
 
   best = try readings.max_by(reading => reading.weight())
