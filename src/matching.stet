@@ -7,6 +7,7 @@ import ./lists { Lists, Merchant }
 import ./pieces { Cuts }
 import ./spelling { Spelling }
 import ./splits { Split }
+import ./terms
 
 const max_candidates_shown = 5
 
@@ -34,80 +35,6 @@ data Reading {
   spelled: Spelled,
   fits: [Entry<Merchant>],
   is_evidence: Bool,
-}
-
-// The letters from `start` to `end` spell `key`, or start it and are enough for a shortened name.
-spec fn fits(
-  key: [u8],
-  description: Spelling,
-  start: Int,
-  end: Int,
-  shortening: Shortening,
-) -> Bool {
-  if not (0 <= start <= end <= description.size()) { return false }
-  name = description.key_between(start, end)
-  key == name or (key.starts_with(name) and shortening.is_long_enough(end - start))
-}
-
-// Every run of prefixes from the start stops short of the merchant piece's end.
-spec fn is_more_than_prefixes(description: Spelling, cuts: Cuts, lists: Lists) -> Bool {
-  opaque
-
-  every end in 0..=description.size() {
-    if intermediaries.is_only_prefixes(description, cuts, end, lists) { end < cuts.branch }
-  }
-}
-
-// What any such run leaves of the name is long enough, and isn't a town or the start of a prefix.
-spec fn is_enough_for_shortened(
-  description: Spelling,
-  cuts: Cuts,
-  lists: Lists,
-  shortening: Shortening,
-) -> Bool {
-  opaque
-
-  every end in 0..=description.size() {
-    if intermediaries.is_only_prefixes(description, cuts, end, lists) {
-      shortening.is_long_enough(cuts.branch - end)
-        and is_no_town_or_prefix(description, cuts, end, lists)
-    }
-  }
-}
-
-spec fn is_no_town_or_prefix(description: Spelling, cuts: Cuts, start: Int, lists: Lists) -> Bool {
-  if not (0 <= start <= cuts.branch <= description.size()) { return false }
-  key = description.key_between(start, cuts.branch)
-  (every prefix in lists.prefixes.entries { not prefix.key.starts_with(key) })
-    and (start < cuts.merchant or every place in lists.places.entries { place.key != key })
-}
-
-// The merchant piece fits a listed name, and no prefix or town gives a reason to doubt it.
-spec fn is_plainly_listed(
-  description: Spelling,
-  cuts: Cuts,
-  lists: Lists,
-  shortening: Shortening,
-) -> Bool {
-  opaque
-
-  cuts.merchant < cuts.branch <= description.size()
-    and intermediaries.is_clear_of_prefixes(description, cuts, lists)
-    and any entry in lists.merchants.entries {
-      entry.key == description.key_between(cuts.merchant, cuts.branch)
-        or (fits(entry.key, description, cuts.merchant, cuts.branch, shortening)
-          and every start in 0..=cuts.merchant {
-            is_no_town_or_prefix(description, cuts, start, lists)
-          })
-    }
-}
-
-// The merchant piece of one of these splits is the start of `key`.
-spec fn is_begun(key: [u8], description: Spelling, all_splits: [Split]) -> Bool {
-  any split in all_splits {
-    split.cuts.branch <= description.size()
-      and key.starts_with(description.key_between(split.cuts.merchant, split.cuts.branch))
-  }
 }
 
 // These three say what `recognize` finds, for the proof of `label`.
@@ -170,7 +97,9 @@ pub fn label(description: Spelling, lists: Lists, cutoff: Cutoff) -> Label {
     every split in splits.possible_splits(description, lists, shortening) {
       if spelled is :shortened or split.cuts.branch > result.cuts.branch {
         every entry in lists.merchants.entries {
-          if fits(entry.key, description, split.cuts.merchant, split.cuts.branch, shortening) {
+          if terms.fits(
+            entry.key, description, split.cuts.merchant, split.cuts.branch, shortening,
+          ) {
             entry.value == merchant
           }
         }
@@ -185,7 +114,7 @@ pub fn label(description: Spelling, lists: Lists, cutoff: Cutoff) -> Label {
       if splits.could_end_name(description, end, lists, shortening)
           and (spelled is :shortened or end > result.cuts.branch) {
         every entry in lists.merchants.entries {
-          if fits(entry.key, description, result.cuts.merchant, end, shortening) {
+          if terms.fits(entry.key, description, result.cuts.merchant, end, shortening) {
             entry.value == merchant
           }
         }
@@ -211,9 +140,14 @@ pub fn label(description: Spelling, lists: Lists, cutoff: Cutoff) -> Label {
 
   // Nor do several, with their marks or without, and their letters aren't part of a shortened name.
   claim if result.verdict is :listed(_, spelled) {
-    is_more_than_prefixes(description, result.cuts, lists)
+    terms.is_more_than_prefixes(description, result.cuts, lists)
       and (spelled is :in_full
-        or is_enough_for_shortened(description, result.cuts, lists, cutoff.applied_to(description)))
+        or terms.is_enough_for_shortened(
+          description,
+          result.cuts,
+          lists,
+          cutoff.applied_to(description),
+        ))
   }
 
   // A shortened name has at least --shortest letters, and fills the field if its width is known.
@@ -226,7 +160,7 @@ pub fn label(description: Spelling, lists: Lists, cutoff: Cutoff) -> Label {
   claim if result.verdict is :unknown | :no_merchant {
     shortening = cutoff.applied_to(description)
     every split in splits.possible_splits(description, lists, shortening) {
-      not is_plainly_listed(description, split.cuts, lists, shortening)
+      not terms.is_plainly_listed(description, split.cuts, lists, shortening)
     }
   }
 
@@ -234,8 +168,8 @@ pub fn label(description: Spelling, lists: Lists, cutoff: Cutoff) -> Label {
   claim if result.verdict is :ambiguous(_) {
     all_splits = splits.possible_splits(description, lists, cutoff.applied_to(description))
     any a in lists.merchants.entries {
-      is_begun(a.key, description, all_splits) and any b in lists.merchants.entries {
-        is_begun(b.key, description, all_splits) and a.value != b.value
+      terms.is_begun(a.key, description, all_splits) and any b in lists.merchants.entries {
+        terms.is_begun(b.key, description, all_splits) and a.value != b.value
       }
     }
   }
@@ -253,7 +187,7 @@ pub fn label(description: Spelling, lists: Lists, cutoff: Cutoff) -> Label {
 
   prove every reading in readings {
     every entry in reading.fits {
-      lists.merchants.entries.has(entry) and is_begun(entry.key, description, all_splits)
+      lists.merchants.entries.has(entry) and terms.is_begun(entry.key, description, all_splits)
     }
   }
 
@@ -287,17 +221,17 @@ fn recognize(
   }
 
   claim if result is some(reading) and reading.is_evidence {
-    is_more_than_prefixes(description, split.cuts, lists)
+    terms.is_more_than_prefixes(description, split.cuts, lists)
       and (reading.spelled is :in_full
-        or is_enough_for_shortened(description, split.cuts, lists, shortening))
+        or terms.is_enough_for_shortened(description, split.cuts, lists, shortening))
   }
 
-  claim if is_plainly_listed(description, split.cuts, lists, shortening) {
+  claim if terms.is_plainly_listed(description, split.cuts, lists, shortening) {
     result is some(reading) and reading.is_evidence
   }
 
   claim every entry in lists.merchants.entries {
-    if fits(entry.key, description, split.cuts.merchant, split.cuts.branch, shortening) {
+    if terms.fits(entry.key, description, split.cuts.merchant, split.cuts.branch, shortening) {
       result is some(reading) and (reading.is_full_name() or reading.fits.has(entry))
     }
   }
@@ -336,13 +270,13 @@ pub fn may_be_shortened(
   shortening: Shortening,
 ) -> Bool {
   claim if result {
-    is_enough_for_shortened(description, cuts, lists, shortening)
+    terms.is_enough_for_shortened(description, cuts, lists, shortening)
   }
 
   claim if intermediaries.is_clear_of_prefixes(description, cuts, lists)
       and shortening.is_long_enough(cuts.branch - cuts.merchant)
       and every start in 0..=cuts.merchant {
-        is_no_town_or_prefix(description, cuts, start, lists)
+        terms.is_no_town_or_prefix(description, cuts, start, lists)
       } {
     result
   }
@@ -352,7 +286,7 @@ pub fn may_be_shortened(
   for start in 0..evidence + 1 {
     invariant every done in 0..start {
       if intermediaries.is_only_prefixes(description, cuts, done, lists) {
-        is_no_town_or_prefix(description, cuts, done, lists)
+        terms.is_no_town_or_prefix(description, cuts, done, lists)
       }
     }
 
@@ -367,7 +301,7 @@ pub fn may_be_shortened(
 
 // Returns false if the merchant piece is empty, or has only the letters of prefixes.
 fn has_name(description: Spelling, cuts: Cuts, lists: Lists) -> Bool {
-  claim if result { is_more_than_prefixes(description, cuts, lists) }
+  claim if result { terms.is_more_than_prefixes(description, cuts, lists) }
 
   intermediaries.evidence_start(description, cuts, lists) < cuts.branch
 }

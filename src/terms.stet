@@ -1,0 +1,87 @@
+// The terms in which the claims on matching are stated. None of this runs.
+
+import ./cutoff { Shortening }
+import ./intermediaries
+import ./lists { Lists }
+import ./pieces { Cuts }
+import ./spelling { Spelling }
+import ./splits { Split }
+
+// The letters from `start` to `end` spell `key`, or start it and are enough for a shortened name.
+pub spec fn fits(
+  key: [u8],
+  description: Spelling,
+  start: Int,
+  end: Int,
+  shortening: Shortening,
+) -> Bool {
+  if not (0 <= start <= end <= description.size()) { return false }
+  name = description.key_between(start, end)
+  key == name or (key.starts_with(name) and shortening.is_long_enough(end - start))
+}
+
+// Every run of prefixes from the start stops short of the merchant piece's end.
+pub spec fn is_more_than_prefixes(description: Spelling, cuts: Cuts, lists: Lists) -> Bool {
+  opaque
+
+  every end in 0..=description.size() {
+    if intermediaries.is_only_prefixes(description, cuts, end, lists) { end < cuts.branch }
+  }
+}
+
+// What any such run leaves of the name is long enough, and isn't a town or the start of a prefix.
+pub spec fn is_enough_for_shortened(
+  description: Spelling,
+  cuts: Cuts,
+  lists: Lists,
+  shortening: Shortening,
+) -> Bool {
+  opaque
+
+  every end in 0..=description.size() {
+    if intermediaries.is_only_prefixes(description, cuts, end, lists) {
+      shortening.is_long_enough(cuts.branch - end)
+        and is_no_town_or_prefix(description, cuts, end, lists)
+    }
+  }
+}
+
+pub spec fn is_no_town_or_prefix(
+  description: Spelling,
+  cuts: Cuts,
+  start: Int,
+  lists: Lists,
+) -> Bool {
+  if not (0 <= start <= cuts.branch <= description.size()) { return false }
+  key = description.key_between(start, cuts.branch)
+  (every prefix in lists.prefixes.entries { not prefix.key.starts_with(key) })
+    and (start < cuts.merchant or every place in lists.places.entries { place.key != key })
+}
+
+// The merchant piece fits a listed name, and no prefix or town gives a reason to doubt it.
+pub spec fn is_plainly_listed(
+  description: Spelling,
+  cuts: Cuts,
+  lists: Lists,
+  shortening: Shortening,
+) -> Bool {
+  opaque
+
+  cuts.merchant < cuts.branch <= description.size()
+    and intermediaries.is_clear_of_prefixes(description, cuts, lists)
+    and any entry in lists.merchants.entries {
+      entry.key == description.key_between(cuts.merchant, cuts.branch)
+        or (fits(entry.key, description, cuts.merchant, cuts.branch, shortening)
+          and every start in 0..=cuts.merchant {
+            is_no_town_or_prefix(description, cuts, start, lists)
+          })
+    }
+}
+
+// The merchant piece of one of these splits is the start of `key`.
+pub spec fn is_begun(key: [u8], description: Spelling, all_splits: [Split]) -> Bool {
+  any split in all_splits {
+    split.cuts.branch <= description.size()
+      and key.starts_with(description.key_between(split.cuts.merchant, split.cuts.branch))
+  }
+}
