@@ -7,6 +7,7 @@ import ./matching { Label }
 import ./output { Status }
 import ./pieces
 import ./spelling { Key, Spelling }
+import ./terms
 
 // The unmatched records that have one status and one merchant name, or shortened forms of it.
 pub data Group {
@@ -21,13 +22,62 @@ pub data Group {
 }
 
 pub type Tally { groups: List<Group> = [], positions: Map<(Status, Key), Size> = Map() }
+  // There's one group for each status and name, and `positions` finds it.
+  claim every at, group in @groups { @positions.get((group.status, group.key)) == at }
+  claim every name, at in @positions {
+    at < @groups.size and @groups[at].status == name.0 and @groups[at].key == name.1
+  }
 
-pub fn Tally.new() -> Tally { Tally {} }
+pub fn Tally.new() -> Tally {
+  claim result.groups.is_empty()
+
+  Tally {}
+}
 
 pub spec fn Tally.records(self) -> Int { @groups.sum(group => group.records) }
 
+pub spec fn Tally.records_of(self, status: Status, key: [u8]) -> Int {
+  @groups.sum(group => if group.status == status and group.key == key { group.records } else { 0 })
+}
+
 pub fn Tally.add(edit self, description: Spelling, label: Label, lists: Lists, cutoff: Cutoff) {
   claim @records() == (old self).records() + if label.verdict.partner() is none { 1 } else { 0 }
+
+  // The record is counted under its own status and merchant name, and under no other.
+  claim every status: Status {
+    every key: Key {
+      is_its_own = status is not (:partner | :partner_shortened)
+        and status == output.status_of(label.verdict)
+        and key == label.name
+      @records_of(status, key)
+        == (old self).records_of(status, key) + if is_its_own { 1 } else { 0 }
+    }
+  }
+
+  // A group keeps the name that its first record gave it.
+  claim every at, group in @groups {
+    if (old @groups).get(at) is some(earlier) {
+      group.key == earlier.key and group.name == earlier.name
+    } else {
+      group.key == label.name
+        and group.name == description.text_between(label.cuts.merchant, label.cuts.branch)
+    }
+  }
+
+  // A group can be taken for a shortened name only if each of its records can.
+  claim every at, group in @groups {
+    if group.may_be_shortened {
+      (at >= (old @groups).size or (old @groups)[at].may_be_shortened)
+        and if label.verdict is :unknown and group.status is :unknown and group.key == label.name {
+          terms.is_enough_for_shortened(
+            description,
+            label.cuts,
+            lists,
+            cutoff.applied_to(description),
+          )
+        }
+    }
+  }
 
   if label.verdict.partner() is not none { return }
   status = output.status_of(label.verdict)
