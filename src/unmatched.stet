@@ -1,5 +1,7 @@
 // Groups the records that have no partner, so that staff can add the most useful aliases first.
 
+part proofs/unmatched
+
 import csv
 import ./cutoff { Cutoff }
 import ./lists { Lists }
@@ -100,7 +102,64 @@ pub fn Tally.add(edit self, description: Spelling, label: Label, lists: Lists, c
   }
 }
 
+spec fn Group.is_named_like(self, other: Group) -> Bool {
+  @status == other.status and @key == other.key
+}
+
+spec fn Group.could_join(self, longer: Group) -> Bool {
+  @status is :unknown
+    and longer.status is :unknown
+    and @may_be_shortened
+    and longer.key.starts_with(@key)
+}
+
+// A name's records belong in its own row, or else in the only row that it could be a shortened form
+// of.
+spec fn Group.belongs_in(self, row: Group, rows: [Group]) -> Bool {
+  @is_named_like(row)
+    or (@could_join(row) and every other in rows {
+      if @could_join(other) { other.is_named_like(row) }
+    })
+}
+
+spec fn records_in(row: Group, rows: [Group], groups: [Group]) -> Int {
+  groups.sum(group => if group.belongs_in(row, rows) { group.records } else { 0 })
+}
+
+// Each group belongs in one row, and each row is named after a group and counts those that belong
+// in it.
+spec fn is_merged_from(rows: [Group], groups: [Group]) -> Bool {
+  has_distinct_names(rows)
+    and (every group in groups {
+      any row in rows { group.belongs_in(row, rows) }
+    })
+    and (every row in rows {
+      any group in groups { group.is_named_like(row) and group.name == row.name }
+    })
+    and every row in rows { row.records == records_in(row, rows, groups) }
+}
+
+// No row is left by itself that could be a shortened form of just one other.
+spec fn is_fully_merged(rows: [Group]) -> Bool {
+  every row in rows {
+    every longer in rows {
+      if row.could_join(longer) and not row.is_named_like(longer) {
+        any other in rows {
+          row.could_join(other) and not row.is_named_like(other) and not longer.is_named_like(other)
+        }
+      }
+    }
+  }
+}
+
+spec fn has_distinct_names(groups: [Group]) -> Bool {
+  every i in 0..groups.size {
+    every j in i + 1..groups.size { not groups[i].is_named_like(groups[j]) }
+  }
+}
+
 pub fn Tally.ranked(self) -> List<Group> {
+  claim is_merged_from(result, @groups) and is_fully_merged(result)
   claim result.sum(group => group.records) == @records()
   claim every at in 1..result.size {
     if result[at - 1].status.needs_alias == result[at].status.needs_alias {
@@ -111,29 +170,53 @@ pub fn Tally.ranked(self) -> List<Group> {
   }
 
   var groups = with_shortened_forms_merged(@groups)
+  spec merged = groups
   groups.sort_by(
     group => (not group.status.needs_alias, -group.records, Int(group.status), group.key[..])
   )
+  proof merged_in_any_order(merged, groups, @groups, @groups)
   groups
 }
 
 // Merges an unknown name into a longer one that it starts, if there's only one, since a single
 // alias would then match both.
 fn with_shortened_forms_merged(groups: [Group]) -> List<Group> {
+  proved require has_distinct_names(groups)
   claim result.sum(group => group.records) == groups.sum(group => group.records)
+  claim is_merged_from(result, groups)
+  claim is_fully_merged(result)
 
   // Going backward in this order, the longer names that a name starts are the last that were kept.
   in_order = groups.sorted_by(group => (Int(group.status), group.key[..]))
   var kept = List<Group>()
-  for group in reverse in_order {
+  prove has_distinct_names(in_order)
+  prove every i in 0..in_order.size {
+    every j in i + 1..in_order.size { in_order[i].comes_before(in_order[j]) }
+  }
+
+  for at, group in reverse in_order {
+    invariant kept.sum(row => row.records) == in_order[at..].sum(done => done.records)
+    invariant is_descending(kept)
+    invariant is_fully_merged(kept)
+    invariant is_merged_from(kept, in_order[at..])
+
+    spec before = kept
+    spec done = in_order[at + 1..]
+    prove in_order[at..] == [group] + done
+    prove every later in done { group.comes_before(later) }
+    proof joins_only_the_last(group, before, done)
     if kept.last_items(2).count(longer => group.is_shortened_form_of(longer)) == 1 {
       edit longer = kept[kept.size - 1]
       longer.records += group.records
       longer.shortened_forms.push(group.name)
+      proof merged_by_joining(group, before, kept, done)
     } else {
       kept.push(group)
+      proof merged_by_keeping(group, before, done)
     }
   }
+
+  proof merged_in_any_order(kept, kept, in_order, groups)
 
   kept
 }
