@@ -1,5 +1,6 @@
 import ./cutoff { Cutoff }
 import ./samples { sample_lists }
+import ./spelling { key_of }
 
 fn groups_of(texts: [Str], cutoff: Cutoff = Cutoff {}) -> List<Group> {
   lists = sample_lists(["Blue Bottle"], ["Blue Botany"])
@@ -73,4 +74,66 @@ test "a group's name, added as an alias, matches as many records as it promised"
   for group in groups {
     expect partners.count(id => id == group.name) == group.records
   }
+}
+
+table Intermediary | text: Str {
+  direct           | ""
+  square           | "SQ *"
+  lost_marks       | "PAYPAL GOOGLE "
+}
+
+table Ending | text: Str {
+  bare       | ""
+  town       | " YORK"
+  run_in     | "SEATTLE WA"
+  number     | "1234LONDON"
+  branch     | " #12 SAN FRANCISCO"
+}
+
+type Kept = Int where 3 <= it <= 17
+type Width = Int where 8 <= it <= 24
+
+// The network keeps the start of the name, adds the rest, and then cuts that to fit the field.
+type CrampedPurchase { intermediary: Intermediary, words: [Word; 2], kept: Kept, ending: Ending }
+type CrampedPurchases = List<CrampedPurchase> where it.size <= 16
+
+fn CrampedPurchase.text(self, width: Width?) -> Text {
+  name = "{@words[0].name} {@words[1].name}"
+  text = "{@intermediary.text}{name.first_bytes(@kept)}{@ending.text}"
+  text.first_bytes(width else text.size)
+}
+
+// Staff add one alias at a time, and it may match other groups' records too.
+test "a group's name matches each of its records, though they're cut off or run into the town" (
+  purchases: CrampedPurchases,
+  width: Width?,
+) {
+  cutoff = Cutoff { width: if each(true, false) { width } else { none } }
+  texts = purchases.map(purchase => purchase.text(width))
+  before = sample_lists(["Blue Bottle"], ["Blue Botany"])
+  for group in groups_of(texts.map(text => text[..]), cutoff) {
+    if not group.status.needs_alias { continue }
+    keys = (group.shortened_forms + [group.name]).map(name => key_of(name))
+    members = texts.filter(text => {
+      description = Spelling(text)
+      label = matching.label(description, before, cutoff)
+      label.verdict is :unknown and keys.any(key => key == label.name)
+    })
+
+    expect members.size == group.records
+    after = sample_lists(["Blue Bottle", "added|{group.name}"], ["Blue Botany"])
+    for text in members {
+      expect matching.label(Spelling(text), after, cutoff).verdict.partner() == "added"
+    }
+  }
+}
+
+test "an alias doesn't settle a record that may be a longer listed name, cut off" {
+  texts: [Str] = ["BLUE BOT YORK", "BLUE BOTYORK", "SQ *BLUE BOT #123 YORK"]
+  expect ranking(texts) == ["3 ambiguous BLUE BOT"]
+
+  lists = sample_lists(["Blue Bottle|BLUE BOT"], ["Blue Botany"])
+  expect texts.map(text => {
+    output.status_of(matching.label(Spelling(text), lists, Cutoff { width: 22 }).verdict)
+  }) == [:partner, :ambiguous, :ambiguous]
 }
