@@ -1,4 +1,5 @@
 // These tests run the real main on a simulated machine.
+import csv
 import server/scenarios { CommandResult, check_all_or_nothing, read_file, run_command, write_file }
 
 const command = "in --prefixes prefixes --places places --partners partners --others others"
@@ -50,6 +51,68 @@ test "each record is printed with its status and its pieces" with scenarios {
     expect run_command(command) == CommandResult { stdout: labeled }
     expect run_command("{command} --out out") == CommandResult {}
     expect read_file("out") == labeled
+  })
+}
+
+// A description that's known to get each status, whatever spaces and punctuation are around it.
+table Sample        | text: Str                  | id: Str {
+  partner           | "SQ *BLUE BOTTLE #12 YORK" | "p1"
+  partner_shortened | "BLUE BOTTLONDON"          | "p1"
+  ambiguous         | "BLUE BOT"                 | ""
+  unknown           | "JOES"                     | ""
+  not_partner       | "BLUE BOTANY"              | ""
+  no_merchant       | "SQ *"                     | ""
+}
+
+table Padding | text: Str {
+  nothing     | ""
+  space       | " "
+  comma       | ","
+  quote       | "\""
+  line_break  | "\r\n"
+  mark        | "\u{feff}"
+}
+
+type Record { sample: Sample, before: Padding, after: Padding, note: Text }
+type Records = List<Record> where it.size <= 12
+
+fn Record.cells(self) -> List<Text> { [@note, "{@before.text}{@sample.text}{@after.text}"] }
+
+fn quoted(cell: Str) -> Text { "\"{cell.replace("\"", "\"\"")}\"" }
+
+test "each record comes out once and unaltered, and is counted in its group" (rows: Records)
+    with scenarios {
+  with_tool(() => {
+    lines = rows.map(row => row.cells().map(cell => quoted(cell)).join(","))
+    write_file("in", "note,description\n{lines.join("\n")}")
+    expect run_command("{command} --out out --unmatched groups") == CommandResult {}
+
+    written = table_in("out")
+    expect written.size == rows.size + 1
+    for at, row in rows {
+      cells = written[at + 1]
+      expect cells[..4] == row.cells() + [row.sample.name, row.sample.id]
+      expect cells[4..].join("") == row.cells()[1]
+    }
+
+    groups = table_in("groups")[1..]
+    for sample in Sample.all {
+      count = rows.count(row => row.sample == sample and sample.id == "")
+      expect groups.filter(group => group[1] == sample.name).map(group => group[0]).join(" ")
+        == if count == 0 { "" } else { "{count}" }
+    }
+  })
+}
+
+fn table_in(file: Str) -> List<List<Text>> {
+  csv.rows(read_file(file) else panic("it wasn't written"), ',')
+}
+
+test "in a file of one column, an empty description that's quoted is a record" with scenarios {
+  with_tool(() => {
+    write_file("in", "description\n\"\"\n\n \n")
+    expect run_command(command).stdout
+      == "description,{added_header}\n,no_merchant,,,,,,,,,,\n ,no_merchant,,,,,,,,,, \n"
   })
 }
 
