@@ -40,11 +40,15 @@ echo "$records records took $(( $(date +%s) - start )) s"
 
 awk 'BEGIN {
   print "truth,description"
-  count = split("1 |SQ *|A|#1|A 1 |*| |é", repeated, "|")
+  count = split("1 |SQ *|SQ |A|#1|A 1 |*| |é", repeated, "|")
   for (i = 1; i <= count; i++) {
     for (text = repeated[i]; length(text) < 1000000; ) text = text text
     print ",X" text "OBBBBIA\n," text
   }
+
+  # A listed name comes after a megabyte of prefixes, which are all looked at again.
+  for (text = "SQ *"; length(text) < 1000000; ) text = text text
+  print "p0," text "THE BBBB COMP #1 OBBBBIA"
 }' > long
 start=$(date +%s)
 check long
