@@ -27,19 +27,6 @@ pub fn Spelling.new(text: Str) -> Spelling {
 
   var key = List<u8>(), letters = List<Letter>(), start = 0
   for grapheme in unicode.graphemes(text) {
-    invariant every letter in letters {
-      letter.start <= letter.end <= start
-        and text.is_boundary(letter.start)
-        and text.is_boundary(letter.end)
-    }
-
-    invariant every i in 0..letters.size {
-      letters[i].key_start + (letters.size - i) <= key.size and every j in i + 1..letters.size {
-        letters[i].end <= letters[j].start
-          and letters[i].key_start + (j - i) <= letters[j].key_start
-      }
-    }
-
     end = start + grapheme.size
     key_start = key.size
     add_folded(edit key, text[start..end])

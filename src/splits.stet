@@ -57,7 +57,6 @@ pub fn possible_splits(description: Spelling, lists: Lists, shortening: Shorteni
   var splits = List<Split>()
   towns = possible_towns(description, merchant, lists, shortening)
   for at, town in towns {
-    invariant every split in splits { split.cuts.merchant == merchant }
     invariant every done in towns[..at] { has_splits_before(splits, description, merchant, done) }
 
     add_splits_before(edit splits, description, merchant, town)

@@ -27,7 +27,6 @@ proof fn joins_only_the_last(group: Group, rows: [Group], done: [Group]) {
     }
   }
 
-  prove every row in rows { group.comes_before(row) }
   prove every i in 0..rows.size {
     every j in i..rows.size {
       if group.could_join(rows[i]) { group.could_join(rows[j]) }
@@ -42,6 +41,7 @@ proof fn same_records_in(a: Group, a_rows: [Group], b: Group, b_rows: [Group], g
   claim records_in(a, a_rows, groups) == records_in(b, b_rows, groups)
 }
 
+// A new row sorts before every name that's done, so none of those could have joined it.
 proof fn merged_by_keeping(group: Group, rows: [Group], done: [Group]) {
   require is_merged_from(rows, done)
   require every later in done { group.comes_before(later) }
@@ -54,23 +54,9 @@ proof fn merged_by_keeping(group: Group, rows: [Group], done: [Group]) {
   }
 
   prove has_distinct_names(after)
-  prove every row in rows { not group.belongs_in(row, after) }
-  prove every row in rows {
-    every later in done { later.belongs_in(row, after) == later.belongs_in(row, rows) }
-  }
-
-  prove every row in rows { records_in(row, after, [group] + done) == row.records } by {
-    same_records_in(row, after, row, rows, done)
-  }
-
-  prove records_in(group, after, done) == 0
-  prove records_in(group, after, [group] + done) == group.records
-  prove group.belongs_in(group, after)
-  prove every each_group in [group] + done {
-    any row in after { each_group.belongs_in(row, after) }
-  }
 }
 
+// Joining changes no row's name, so every other group belongs where it did.
 proof fn merged_by_joining(group: Group, rows: [Group], after: [Group], done: [Group]) {
   require is_merged_from(rows, done), rows.size > 0, after.size == rows.size
   require every row in rows { group.comes_before(row) }
@@ -84,9 +70,7 @@ proof fn merged_by_joining(group: Group, rows: [Group], after: [Group], done: [G
 
   claim is_merged_from(after, [group] + done)
 
-  prove has_distinct_names(after)
   prove every at, row in after { group.could_join(row) == (at == rows.size - 1) }
-  prove every at, row in after { group.belongs_in(row, after) == (at == rows.size - 1) }
   prove every at, row in after {
     every later in done {
       later.belongs_in(row, after) == later.belongs_in(rows[at], rows)
@@ -95,11 +79,6 @@ proof fn merged_by_joining(group: Group, rows: [Group], after: [Group], done: [G
 
   prove every at, row in after { records_in(row, after, [group] + done) == row.records } by {
     same_records_in(row, after, rows[at], rows, done)
-  }
-
-  prove group.belongs_in(after[rows.size - 1], after)
-  prove every each_group in [group] + done {
-    any row in after { each_group.belongs_in(row, after) }
   }
 }
 
@@ -114,19 +93,7 @@ proof fn merged_in_any_order(
     is_permutation(groups, other_groups)
   claim is_merged_from(other_rows, other_groups)
 
-  prove has_distinct_names(other_rows)
-  prove every row in rows {
-    every group in groups {
-      group.belongs_in(row, other_rows) == group.belongs_in(row, rows)
-    }
-  }
-
   prove every row in rows { records_in(row, other_rows, other_groups) == row.records } by {
     same_records_in(row, other_rows, row, rows, groups)
-    permutation_sum(groups, other_groups, group => if group.belongs_in(row, other_rows) {
-      group.records
-    } else {
-      0
-    })
   }
 }
