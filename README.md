@@ -27,7 +27,7 @@ The results are the files in example/expected/. Every input is UTF-8 CSV with a 
 | `--partners` | `id` and `name`. To add an alias, add a row with the same id |
 | `--others` (optional) | the same, for merchants that aren't partners. List look-alikes here |
 
-- `--width N` says that descriptions are cut off only when they fill N characters. Give it if you know it. Nothing in a shorter one is then taken as cut off, and any name in a full one is checked against longer names.
+- `--width N` says that descriptions are cut off only when they fill N characters. Give it if you know it. No shortened name or town is then recognized in a shorter one, and any name in a full one is checked against longer names.
 - `--shortest N` is the fewest letters and digits by which a shortened name or town is recognized. The default is 6.
 
 It exits with 1 for a bad input file, 2 for a bad command line and 3 if it can't write an output. It labels about 200,000 records a second, and keeps only the lists and the groups in memory.
@@ -47,15 +47,38 @@ It exits with 1 for a bad input file, 2 for a bad command line and 3 if it can't
 **The groups** go to `--unmatched`, which is made for a spreadsheet. Each has a count of records, a status, a name, its shortened forms, the ids of the listed merchants that fit, and an example. Unknown and ambiguous groups come first, the largest on top. To settle one, add its name to the partners or the others.
 
 ## What's proved
-These hold for any description and lists, whenever the code gives an answer.
+These hold for any description and lists, whenever the code gives an answer. They speak of names as letters and digits, and of the lists as they were read.
+
+**Rivals**
 - A shortened name matches only when every listed name that starts with it belongs to one merchant. The same goes for a full name that runs into the next piece or is in a full field. Two merchants with the same name never match by it.
-- A matched merchant has a listed name that the merchant piece spells, or begins to. Only a match with a partner fills the partner column.
-- A matched name comes after the prefixes that were found. It isn't empty or itself a listed prefix, and a shortened one isn't the start of a prefix.
-- A labeled row begins with the record's own cells, and its last nine join to make exactly the description.
-- Counting an unmatched record adds one to the groups' total, and a matched one adds nothing. Merging and ranking keep that total, and the groups are in the order above.
+- A merchant that fits any other split stops a match too, unless a full name overrules that split by being longer. To fit, its name has to be that split's, or start with it where `--shortest` and `--width` allow a shortened name.
+- The splits include every one in which the name is followed by nothing, a plain number, a listed town, or a number and a town. The town may be cut off, and needs four letters if it doesn't start a word.
+
+**Prefixes**
+- The intermediary is nothing but listed prefixes with their punctuation, and the merchant piece doesn't start with another.
+- A match always has letters beyond the prefixes at the start, however many there are, and with their punctuation or without. That covers prefixes that begin and end at the edge of a word or a piece.
+- In a shortened match, at least `--shortest` letters are beyond them, and those aren't a listed town or the start of a prefix.
+
+**Matches**
+- A matched merchant has a listed name that the merchant piece spells, or begins to.
+- With `--width`, a shortened name matches only in a field that's at most one character short of full.
+- A record isn't `unknown` or `no_merchant` if some split fits a listed name, unless a prefix reaches into that piece, or a shortened one could be a town or the start of a prefix. It's `ambiguous` only if two merchants have names that start with one of its splits' names.
+
+**The labeled row**
+- It begins with the record's own cells, and its last nine join to make exactly the description. Each piece's cell has the part that the chosen split gave it.
+- The status cell is the word for the verdict, and only a match with a partner fills the partner column.
+
+**Groups**
+- An unmatched record is counted once, under its own status and merchant name. A matched one isn't counted.
+- Each of those names then belongs to exactly one group, whose count is just its names' records. A name joins a longer one only if both are unknown, each of its records could be a shortened name, and no other unknown group's name starts with it.
+- Unknown and ambiguous groups come first, the largest on top.
 
 ## What's only tested
-- Reducing names to their letters, finding the prefixes, towns and branches, choosing among the splits, and telling whether a field is full.
-- That a partner which should match does, and that a merchant which fits a different split stops a match.
-- That records land in the right group, and that its name then works as an alias.
-- Reading and writing CSV, the options, and that `--out` is saved whole or not at all.
+- Reducing names to their letters, and telling where a word ends and what's a digit. The proofs take those as given.
+- Finding the other splits, such as those with STORE 12, a reference or an unlisted town. A rival that fits only such a split stops a match once the split is found.
+- That the longest prefix is taken, and which split is chosen when several would do or none matches.
+- That a partner matches after a prefix that has lost its punctuation, that a full name does overrule a shorter split, and whether an unmatched record is `unknown` or `no_merchant`.
+- That shortened forms do join a group, that a group's name works as an alias, the order of groups of one size, and the candidates, forms and example that are shown.
+- That the command labels, writes and counts each record once, and writes the groups as they were ranked.
+- Reading the lists, reading and writing CSV, reading the options, and that `--out` is saved whole or not at all.
+- That no input makes it panic. Indexes that aren't proved to be in range are checked at run time.
