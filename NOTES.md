@@ -4,6 +4,8 @@
 - **Who is a "listed merchant"?** I took it to cover the partners, and an optional second list of merchants that aren't partners. A look-alike that's on neither list can't stop a match.
 - **What is a "shortened" name?** I took it to be a name that has lost its end. An abbreviation such as SBUX needs an alias.
 - **Can an intermediary be a partner too?** It can be listed as one, but a merchant's name that only spells prefixes never matches, even in `PAYPAL *PAYPAL`.
+- **Are prefixes ever run together with no separator?** I took it that they aren't, so that SPIN isn't read as the prefixes SP and IN. PAYPALGOOGLE can therefore match a partner called PayPal Google Store.
+- **Do a few letters of another split make a rival?** I took it that they need to be as many as `--shortest`. So ACME BATH matches Acme Bathrooms, though Acme Tools is listed.
 - **How wide is the field?** The spec doesn't say, so `--width` is optional. Without it, a full name with a separator after it is taken as complete, so UBER matches Uber though Uber Eats is listed. A longer name that was cut off exactly there would match wrongly.
 - **Are six letters enough to recognize a shortened name?** That's my guess, and `--shortest` changes it. With six, an unlisted shop called MARKET matches the only listed name that starts that way.
 - **Is an alias's usefulness its number of records?** I took it to be, and amounts are ignored.
