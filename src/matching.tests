@@ -1,3 +1,4 @@
+import ./cutoff { Count }
 import ./directory { Directory }
 import ./lists { prefix_entry }
 import ./spelling { key_of }
@@ -66,6 +67,17 @@ test "a piece that's no evidence of a merchant still makes it a rival" {
     == "|LONDON BATH|| London Bathrooms or London Deli"
   expect outcome("PAYPAL 24 BATH", ["PayPal 24 Bathrooms"], ["PayPal"])
     == "|PAYPAL 24 BATH|| PayPal or PayPal 24 Bathrooms"
+}
+
+test "a merchant whose town is cut off is a rival, however little of the town is left" {
+  text = each("SHELL LONDO", "SHELL L", "SHELLLO")
+  width: Count? = if each(true, false) { text.size } else { none }
+  expect outcome(text, ["Shell London Road"], ["Shell"], Cutoff { width })
+    == "|{text}|| Shell or Shell London Road"
+}
+
+test "letters that start no listed town don't make a rival" {
+  expect outcome("UBER EAT", ["Uber Eats"], ["Uber"]) == "|UBER EAT|| Uber Eats shortened"
 }
 
 test "a rival needs as many letters as a shortened name does" {
