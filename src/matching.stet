@@ -122,6 +122,20 @@ pub fn label(description: Spelling, lists: Lists, cutoff: Cutoff) -> Label {
     }
   }
 
+  // A merchant's whole name is a rival however little is left of the town after it.
+  claim if result.verdict is :listed(merchant, spelled) {
+    every end in result.cuts.merchant + 1..=description.size() {
+      if terms.is_before_number_or_town(description, end, lists, cutoff.applied_to(description))
+          and (spelled is :shortened or end > result.cuts.branch) {
+        every entry in lists.merchants.entries {
+          if entry.key == description.key_between(result.cuts.merchant, end) {
+            entry.value == merchant
+          }
+        }
+      }
+    }
+  }
+
   // A match is never a guess.
   claim if result.verdict is :listed(merchant, spelled) {
     any entry in lists.merchants.entries {

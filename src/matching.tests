@@ -254,6 +254,21 @@ test "a name that's cut off isn't credited to a partner that's called what's lef
   expect found.verdict.partner() is none
 }
 
+test "a purchase isn't credited to a partner that its name and its cut-off town happen to start" (
+  name: Name,
+  intermediary: Intermediary,
+  ending: Ending,
+) {
+  truth = "THE {written(name)}"
+  lists = sample_lists(["{truth}{ending.text} OUTLET"], [truth])
+  for kept in 0..=ending.text.size {
+    text = "{intermediary.text}{truth}{ending.text[..kept]}"
+    for cutoff in [Cutoff {}, Cutoff { width: text.size }] {
+      expect label(Spelling(text), lists, cutoff).verdict.partner() is none
+    }
+  }
+}
+
 test "a partner with no rival is matched, in full or shortened" (
   name: Name,
   intermediary: Intermediary,

@@ -1,5 +1,6 @@
 // The terms in which the claims on matching are stated. None of this runs.
 
+import ./branches
 import ./cutoff { Shortening }
 import ./intermediaries
 import ./lists { Lists }
@@ -18,6 +19,23 @@ pub spec fn fits(
   if not (0 <= start <= end <= description.size()) { return false }
   name = description.key_between(start, end)
   key == name or (key.starts_with(name) and shortening.is_long_enough(end - start))
+}
+
+// All that follows `end` is a number, a town, both or neither. The town may be cut off anywhere,
+// unless the field has room to spare.
+pub spec fn is_before_number_or_town(
+  description: Spelling,
+  end: Int,
+  lists: Lists,
+  shortening: Shortening,
+) -> Bool {
+  0 <= end and any town in end..=description.size() {
+    (town == end or branches.is_number(description, end, town))
+      and (town == description.size() or any place in lists.places.entries {
+        rest = description.key_between(town, description.size())
+        place.key == rest or (place.key.starts_with(rest) and shortening.room is not :to_spare)
+      })
+  }
 }
 
 // Every run of prefixes from the start stops short of the merchant piece's end.
