@@ -5,6 +5,7 @@ import ./directory { Entry }
 import ./intermediaries
 import ./lists { Lists, Merchant }
 import ./pieces { Cuts }
+import ./rivals
 import ./spelling { Spelling }
 import ./splits { Split }
 import ./terms
@@ -183,7 +184,9 @@ pub fn label(description: Spelling, lists: Lists, cutoff: Cutoff) -> Label {
     all_splits = splits.possible_splits(description, lists, cutoff.applied_to(description))
     any a in lists.merchants.entries {
       terms.is_begun(a.key, description, all_splits) and any b in lists.merchants.entries {
-        terms.is_begun(b.key, description, all_splits) and a.value != b.value
+        a.value != b.value
+          and (terms.is_begun(b.key, description, all_splits)
+            or terms.is_written(b.key, description, result.cuts.merchant))
       }
     }
   }
@@ -205,7 +208,9 @@ pub fn label(description: Spelling, lists: Lists, cutoff: Cutoff) -> Label {
     }
   }
 
-  if choose(readings) is some(chosen) { return chosen }
+  if choose(readings) is some(chosen) {
+    return Label { ..chosen, verdict: verdict_among_rivals(chosen, description, lists, shortening) }
+  }
 
   split = all_splits.max_by(each_split => each_split.weight()) else panic("there's always a split")
   Label {
@@ -365,7 +370,7 @@ fn choose(readings: [Reading]) -> Label? {
   ) {
     :listed(merchant, best.spelled)
   } else {
-    :ambiguous(candidate_ids(contenders))
+    :ambiguous(candidate_ids(contenders.map(reading => reading.fits)))
   }
 
   Label { cuts: best.split.cuts, name: best.name, verdict }
@@ -379,10 +384,47 @@ fn Reading.weight(self) -> (Bool, Bool, Int, (Int, Int, Int)) {
   (@is_evidence, @spelled is :in_full, @split.cuts.branch, @split.weight())
 }
 
-fn candidate_ids(readings: [Reading]) -> List<Text> {
+// A full name overrules the rivals that stop short of it, as it does such readings.
+fn verdict_among_rivals(
+  chosen: Label,
+  description: Spelling,
+  lists: Lists,
+  shortening: Shortening,
+) -> Verdict {
+  claim result == chosen.verdict
+    or (result is :ambiguous(_)
+      and chosen.verdict is :listed(merchant, _)
+      and any entry in lists.merchants.entries {
+        entry.value != merchant and terms.is_written(entry.key, description, chosen.cuts.merchant)
+      })
+
+  claim if result is :listed(merchant, spelled) {
+    every end in chosen.cuts.merchant + 1..=description.size() {
+      if terms.is_before_number_or_town(description, end, lists, shortening)
+          and (spelled is :shortened or end > chosen.cuts.branch) {
+        every entry in lists.merchants.entries {
+          if entry.key == description.key_between(chosen.cuts.merchant, end) {
+            entry.value == merchant
+          }
+        }
+      }
+    }
+  }
+
+  :listed(merchant, spelled) = chosen.verdict else return chosen.verdict
+  cuts = chosen.cuts
+  first_end = if spelled is :shortened { cuts.merchant + 1 } else { cuts.branch }
+  found = rivals.find(description, cuts, first_end, lists, shortening)
+  if found.all(entry => entry.value == merchant) { return chosen.verdict }
+
+  matched = [Entry { key: copy chosen.name, value: merchant }]
+  :ambiguous(candidate_ids([matched[..], found[..]]))
+}
+
+fn candidate_ids(all_fits: [[Entry<Merchant>]]) -> List<Text> {
   var ids = List<Text>()
-  for reading in readings {
-    for entry in reading.fits {
+  for fits in all_fits {
+    for entry in fits {
       ids.push_unique(entry.value.id)
       if ids.size == max_candidates_shown { return ids.sorted() }
     }

@@ -31,10 +31,19 @@ pub spec fn is_before_number_or_town(
 ) -> Bool {
   0 <= end and any town in end..=description.size() {
     (town == end or branches.is_number(description, end, town))
-      and (town == description.size() or any place in lists.places.entries {
-        rest = description.key_between(town, description.size())
-        place.key == rest or (place.key.starts_with(rest) and shortening.room is not :to_spare)
-      })
+      and (town == description.size() or is_town_at(description, town, lists, shortening))
+  }
+}
+
+pub spec fn is_town_at(
+  description: Spelling,
+  start: Int,
+  lists: Lists,
+  shortening: Shortening,
+) -> Bool {
+  0 <= start < description.size() and any place in lists.places.entries {
+    rest = description.key_between(start, description.size())
+    place.key == rest or (place.key.starts_with(rest) and shortening.room is not :to_spare)
   }
 }
 
@@ -102,4 +111,9 @@ pub spec fn is_begun(key: [u8], description: Spelling, all_splits: [Split]) -> B
     split.cuts.branch <= description.size()
       and key.starts_with(description.key_between(split.cuts.merchant, split.cuts.branch))
   }
+}
+
+// The description has all of `key`, from where its merchant piece starts.
+pub spec fn is_written(key: [u8], description: Spelling, merchant: Size) -> Bool {
+  any end in merchant + 1..=description.size() { key == description.key_between(merchant, end) }
 }
