@@ -80,6 +80,13 @@ test "letters that start no listed town don't make a rival" {
   expect outcome("UBER EAT", ["Uber Eats"], ["Uber"]) == "|UBER EAT|| Uber Eats shortened"
 }
 
+test "a name that ends in a number is a rival, though the town after it isn't listed" {
+  expect outcome("STUDIO 360 LITTLE NECK", ["Studio"], ["Studio 360"])
+    == "|STUDIO|360|LITTLE NECK Studio or Studio 360"
+  expect outcome("STUDIO 361 LITTLE NECK", ["Studio"], ["Studio 360"])
+    == "|STUDIO|361|LITTLE NECK Studio in_full"
+}
+
 test "a rival needs as many letters as a shortened name does" {
   expect outcome("ACME BATH", ["Acme Bathrooms"], ["Acme Tools"])
     == "|ACME BATH|| Acme Bathrooms shortened"
