@@ -137,6 +137,18 @@ pub fn label(description: Spelling, lists: Lists, cutoff: Cutoff) -> Label {
     }
   }
 
+  // So is a longer name that's there to the end of a word, whatever follows it.
+  claim if result.verdict is :listed(merchant, _) {
+    every end in result.cuts.branch..=description.size() {
+      every entry in lists.merchants.entries {
+        if description.is_word_edge(end)
+            and entry.key == description.key_between(result.cuts.merchant, end) {
+          entry.value == merchant
+        }
+      }
+    }
+  }
+
   // A match is never a guess.
   claim if result.verdict is :listed(merchant, spelled) {
     any entry in lists.merchants.entries {
