@@ -123,28 +123,19 @@ pub fn label(description: Spelling, lists: Lists, cutoff: Cutoff) -> Label {
     }
   }
 
-  // A merchant's whole name is a rival however little is left of the town after it.
+  // Nor may another merchant's whole name be there, with its town cut off or not on the list.
   claim if result.verdict is :listed(merchant, spelled) {
-    every end in result.cuts.merchant + 1..=description.size() {
-      if terms.is_before_number_or_town(description, end, lists, cutoff.applied_to(description))
-          and (spelled is :shortened or end > result.cuts.branch) {
-        every entry in lists.merchants.entries {
-          if entry.key == description.key_between(result.cuts.merchant, end) {
-            entry.value == merchant
-          }
-        }
-      }
-    }
-  }
-
-  // So is a longer name that's there to the end of a word, whatever follows it.
-  claim if result.verdict is :listed(merchant, _) {
-    every end in result.cuts.branch..=description.size() {
-      every entry in lists.merchants.entries {
-        if description.is_word_edge(end)
-            and entry.key == description.key_between(result.cuts.merchant, end) {
-          entry.value == merchant
-        }
+    shortening = cutoff.applied_to(description)
+    every entry in lists.merchants.entries {
+      if terms.is_whole_rival(
+        entry.key,
+        description,
+        result.cuts,
+        spelled is :shortened,
+        lists,
+        shortening,
+      ) {
+        entry.value == merchant
       }
     }
   }
@@ -193,12 +184,13 @@ pub fn label(description: Spelling, lists: Lists, cutoff: Cutoff) -> Label {
 
   // And it takes two merchants to make a record ambiguous.
   claim if result.verdict is :ambiguous(_) {
-    all_splits = splits.possible_splits(description, lists, cutoff.applied_to(description))
+    shortening = cutoff.applied_to(description)
+    all_splits = splits.possible_splits(description, lists, shortening)
     any a in lists.merchants.entries {
       terms.is_begun(a.key, description, all_splits) and any b in lists.merchants.entries {
         a.value != b.value
           and (terms.is_begun(b.key, description, all_splits)
-            or terms.is_written(b.key, description, result.cuts.merchant))
+            or terms.is_whole_rival(b.key, description, result.cuts, true, lists, shortening))
       }
     }
   }
@@ -221,7 +213,15 @@ pub fn label(description: Spelling, lists: Lists, cutoff: Cutoff) -> Label {
   }
 
   if choose(readings) is some(chosen) {
-    return Label { ..chosen, verdict: verdict_among_rivals(chosen, description, lists, shortening) }
+    prove if chosen.verdict is :listed(merchant, _) {
+      any entry in lists.merchants.entries {
+        entry.value == merchant and terms.is_begun(entry.key, description, all_splits)
+      }
+    }
+
+    is_shortened = chosen.verdict is :listed(_, :shortened)
+    found = rivals.find(description, chosen.cuts, is_shortened, lists, shortening)
+    return Label { ..chosen, verdict: chosen.verdict_among(found) }
   }
 
   split = all_splits.max_by(each_split => each_split.weight()) else panic("there's always a split")
@@ -396,41 +396,18 @@ fn Reading.weight(self) -> (Bool, Bool, Int, (Int, Int, Int)) {
   (@is_evidence, @spelled is :in_full, @split.cuts.branch, @split.weight())
 }
 
-// A full name overrules the rivals that stop short of it, as it does such readings.
-fn verdict_among_rivals(
-  chosen: Label,
-  description: Spelling,
-  lists: Lists,
-  shortening: Shortening,
-) -> Verdict {
-  claim result == chosen.verdict
-    or (result is :ambiguous(_)
-      and chosen.verdict is :listed(merchant, _)
-      and any entry in lists.merchants.entries {
-        entry.value != merchant and terms.is_written(entry.key, description, chosen.cuts.merchant)
-      })
-
-  claim if result is :listed(merchant, spelled) {
-    every end in chosen.cuts.merchant + 1..=description.size() {
-      if terms.is_before_number_or_town(description, end, lists, shortening)
-          and (spelled is :shortened or end > chosen.cuts.branch) {
-        every entry in lists.merchants.entries {
-          if entry.key == description.key_between(chosen.cuts.merchant, end) {
-            entry.value == merchant
-          }
-        }
-      }
-    }
+// A match stands only if its rivals are all the same merchant's names.
+fn Label.verdict_among(self, rival_names: [Entry<Merchant>]) -> Verdict {
+  claim if @verdict is :listed(merchant, _) and rival_names.any(entry => entry.value != merchant) {
+    result is :ambiguous(_)
+  } else {
+    result == @verdict
   }
 
-  :listed(merchant, spelled) = chosen.verdict else return chosen.verdict
-  cuts = chosen.cuts
-  first_end = if spelled is :shortened { cuts.merchant + 1 } else { cuts.branch }
-  found = rivals.find(description, cuts, first_end, lists, shortening)
-  if found.all(entry => entry.value == merchant) { return chosen.verdict }
-
-  matched = [Entry { key: copy chosen.name, value: merchant }]
-  :ambiguous(candidate_ids([matched[..], found[..]]))
+  :listed(merchant, _) = @verdict else return @verdict
+  if rival_names.all(entry => entry.value == merchant) { return @verdict }
+  matched = [Entry { key: copy @name, value: merchant }]
+  :ambiguous(candidate_ids([matched[..], rival_names]))
 }
 
 fn candidate_ids(all_fits: [[Entry<Merchant>]]) -> List<Text> {

@@ -8,36 +8,45 @@ import ./pieces { Cuts }
 import ./spelling { Spelling }
 import ./terms
 
-// Returns the listed names that could be in place of the merchant piece, and that don't end before
-// `first_end`.
+// Returns the listed names that could be in place of the merchant piece. Unless that
+// `is_shortened`, it overrules those that stop short of it.
 pub fn find(
   description: Spelling,
   cuts: Cuts,
-  first_end: Size,
+  is_shortened: Bool,
   lists: Lists,
   shortening: Shortening,
 ) -> List<Entry<Merchant>> {
-  require cuts.merchant < first_end
-  claim every entry in result {
-    lists.merchants.entries.has(entry) and terms.is_written(entry.key, description, cuts.merchant)
+  claim every entry in lists.merchants.entries {
+    if terms.is_whole_rival(entry.key, description, cuts, is_shortened, lists, shortening) {
+      result.has(entry)
+    }
   }
 
-  claim every end in first_end..=description.size() {
-    every entry in lists.merchants.entries {
-      if entry.key == description.key_between(cuts.merchant, end)
-          and terms.is_before_number_or_town(description, end, lists, shortening) {
-        result.has(entry)
-      }
-    }
+  claim every entry in result {
+    lists.merchants.entries.has(entry)
+      and terms.is_whole_rival(entry.key, description, cuts, true, lists, shortening)
   }
 
   var found = List<Entry<Merchant>>()
   last = min(description.size(), cuts.merchant + lists.merchants.longest_key)
-  for end in first_end..last + 1 {
-    same = lists.merchants.named(description.key_between(cuts.merchant, end))
-    if not same.is_empty() and could_end_at(description, end, lists, shortening) {
-      found.extend(same)
+  for end in cuts.merchant + 1..last + 1 {
+    invariant every done in cuts.merchant + 1..end {
+      every entry in lists.merchants.entries {
+        if entry.key == description.key_between(cuts.merchant, done)
+            and terms.could_end_rival(description, cuts, is_shortened, done, lists, shortening) {
+          found.has(entry)
+        }
+      }
     }
+
+    if end < cuts.branch and not is_shortened { continue }
+    same = lists.merchants.named(description.key_between(cuts.merchant, end))
+    if same.is_empty() { continue }
+
+    // Any word may start a town that isn't listed, but Uber is no rival for UBER EAT by that alone.
+    is_spelled_out = end >= cuts.branch and description.is_word_edge(end)
+    if is_spelled_out or could_end_at(description, end, lists, shortening) { found.extend(same) }
   }
 
   found
@@ -45,7 +54,8 @@ pub fn find(
 
 // One letter of a town is too few to split by, but it's enough to raise a doubt.
 fn could_end_at(description: Spelling, end: Size, lists: Lists, shortening: Shortening) -> Bool {
-  claim if terms.is_before_number_or_town(description, end, lists, shortening) { result }
+  require end <= description.size()
+  claim result == terms.is_before_number_or_town(description, end, lists, shortening)
 
   for town in end..description.size() {
     invariant every done in end..town { not terms.is_town_at(description, done, lists, shortening) }

@@ -21,6 +21,38 @@ pub spec fn fits(
   key == name or (key.starts_with(name) and shortening.is_long_enough(end - start))
 }
 
+// The description has the whole of `key` in place of its merchant piece.
+pub spec fn is_whole_rival(
+  key: [u8],
+  description: Spelling,
+  cuts: Cuts,
+  is_shortened: Bool,
+  lists: Lists,
+  shortening: Shortening,
+) -> Bool {
+  opaque
+
+  any end in cuts.merchant + 1..=description.size() {
+    key == description.key_between(cuts.merchant, end)
+      and could_end_rival(description, cuts, is_shortened, end, lists, shortening)
+  }
+}
+
+// Either a number or a town follows, or the name covers the merchant piece and ends a word. Only a
+// shortened piece has rivals that stop short of it.
+pub spec fn could_end_rival(
+  description: Spelling,
+  cuts: Cuts,
+  is_shortened: Bool,
+  end: Int,
+  lists: Lists,
+  shortening: Shortening,
+) -> Bool {
+  (cuts.branch <= end <= description.size() and description.is_word_edge(end))
+    or ((is_shortened or end >= cuts.branch)
+      and is_before_number_or_town(description, end, lists, shortening))
+}
+
 // All that follows `end` is a number, a town, both or neither. The town may be cut off anywhere,
 // unless the field has room to spare.
 pub spec fn is_before_number_or_town(
@@ -111,9 +143,4 @@ pub spec fn is_begun(key: [u8], description: Spelling, all_splits: [Split]) -> B
     split.cuts.branch <= description.size()
       and key.starts_with(description.key_between(split.cuts.merchant, split.cuts.branch))
   }
-}
-
-// The description has all of `key`, from where its merchant piece starts.
-pub spec fn is_written(key: [u8], description: Spelling, merchant: Size) -> Bool {
-  any end in merchant + 1..=description.size() { key == description.key_between(merchant, end) }
 }
