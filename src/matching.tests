@@ -87,6 +87,19 @@ test "a name that ends in a number is a rival, though the town after it isn't li
     == "|STUDIO|361|LITTLE NECK Studio in_full"
 }
 
+test "a merchant whose own name begins with the intermediary's is a rival" {
+  expect outcome("SUMUP MARKET YORK", ["Market Basket"], ["SumUp Market"])
+    == "SUMUP|MARKET||YORK Market Basket or SumUp Market"
+  expect outcome("SQ *PAYPAL *CREDIT", ["Credit Karma"], ["PayPal Credit Card"])
+    == "SQ *PAYPAL|CREDIT|| Credit Karma or PayPal Credit Card"
+  expect outcome("GOOGLE *PLAY", ["Play"], ["Google Play"]) == "GOOGLE|PLAY|| Google Play or Play"
+}
+
+test "an intermediary that's a listed merchant is no rival for those that it serves" {
+  expect outcome("GOOGLE *JOES", ["Joe's", "Google"], ["Google Play"])
+    == "GOOGLE|JOES|| Joe's in_full"
+}
+
 test "a rival needs as many letters as a shortened name does" {
   expect outcome("ACME BATH", ["Acme Bathrooms"], ["Acme Tools"])
     == "|ACME BATH|| Acme Bathrooms shortened"
