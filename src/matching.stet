@@ -140,6 +140,30 @@ pub fn label(description: Spelling, lists: Lists, cutoff: Cutoff) -> Label {
     }
   }
 
+  // Nor may one fit that takes in words of the intermediary.
+  claim if result.verdict is :listed(merchant, spelled) {
+    shortening = cutoff.applied_to(description)
+    every start in 0..result.cuts.merchant {
+      every end in result.cuts.merchant + 1..=description.size() {
+        if description.is_word_edge(start)
+            and terms.could_end_rival(
+              description,
+              result.cuts,
+              spelled is :shortened,
+              end,
+              lists,
+              shortening,
+            ) {
+          every entry in lists.merchants.entries {
+            if terms.fits(entry.key, description, start, end, shortening) {
+              entry.value == merchant
+            }
+          }
+        }
+      }
+    }
+  }
+
   // A match is never a guess.
   claim if result.verdict is :listed(merchant, spelled) {
     any entry in lists.merchants.entries {

@@ -289,6 +289,19 @@ test "a purchase isn't credited to a partner that its name and its cut-off town 
   }
 }
 
+test "a purchase isn't credited to a partner that's called what follows a prefix in its name" (
+  name: Name,
+  intermediary: Intermediary,
+  kept: Letters,
+  ending: Ending,
+) {
+  prefix = each("SUMUP ", "GOOGLE *", "SP *SUMUP ")
+  rest = "THE{written(name)}"
+  lists = sample_lists([rest + each("", " OUTLET")], [prefix + rest])
+  text = "{intermediary.text}{prefix}{rest.first_bytes(kept)}{ending.text}"
+  expect label(Spelling(text), lists, Cutoff {}).verdict.partner() is none
+}
+
 test "a partner with no rival is matched, in full or shortened" (
   name: Name,
   intermediary: Intermediary,
