@@ -26,6 +26,7 @@
 - A split fits a merchant if its name is the merchant's, or starts it and is long enough to be a shortened name. A town's or a prefix's letters count here, so London Deli stops LONDON BATH from matching London Bathrooms.
 - A merchant's whole name fits before the start of a listed town, even one letter of it, unless `--width` shows that nothing was cut off. So Shell stops SHELL L from matching Shell London Road.
 - A whole name that goes past the merchant piece and ends a word fits whatever follows it. So Studio 360 stops STUDIO 360 LITTLE NECK from matching Studio, even if that town isn't listed.
+- A name that begins with words of the intermediary is a rival too, whole or shortened. With the prefix CLOVER, Clover Market stops CLOVER MARKET from matching Market Basket.
 - An alias counts as a full name, so adding a group's name settles its records. A record stays ambiguous if another merchant's longer name may have been cut off there: where the name runs into the next piece or is in a full field, or where a longer split fits that merchant.
 - A listed town isn't a shortened merchant's name, and nor is the start of a prefix. That also holds after a prefix that has lost its punctuation, as in PAYPAL LONDON.
 - A record adds at most five candidates to its group.

@@ -40,3 +40,7 @@ pub fn Directory.starting_with(self, key: [u8]) -> [Entry<T>] {
   rest = @entries[@entries.partition_point(entry => entry.key[..] < key)..]
   rest[..rest.partition_point(entry => entry.key.starts_with(key))]
 }
+
+pub fn Directory.fitting(self, key: [u8], may_be_cut: Bool) -> [Entry<T>] {
+  if may_be_cut { @starting_with(key) } else { @named(key) }
+}

@@ -123,11 +123,11 @@ pub fn label(description: Spelling, lists: Lists, cutoff: Cutoff) -> Label {
     }
   }
 
-  // Nor may another merchant's whole name be there, with its town cut off or not on the list.
+  // Nor may one fit whose town is cut off or isn't listed, or whose name takes in the intermediary.
   claim if result.verdict is :listed(merchant, spelled) {
     shortening = cutoff.applied_to(description)
     every entry in lists.merchants.entries {
-      if terms.is_whole_rival(
+      if terms.is_rival(
         entry.key,
         description,
         result.cuts,
@@ -136,30 +136,6 @@ pub fn label(description: Spelling, lists: Lists, cutoff: Cutoff) -> Label {
         shortening,
       ) {
         entry.value == merchant
-      }
-    }
-  }
-
-  // Nor may one fit that takes in words of the intermediary.
-  claim if result.verdict is :listed(merchant, spelled) {
-    shortening = cutoff.applied_to(description)
-    every start in 0..result.cuts.merchant {
-      every end in result.cuts.merchant + 1..=description.size() {
-        if description.is_word_edge(start)
-            and terms.could_end_rival(
-              description,
-              result.cuts,
-              spelled is :shortened,
-              end,
-              lists,
-              shortening,
-            ) {
-          every entry in lists.merchants.entries {
-            if terms.fits(entry.key, description, start, end, shortening) {
-              entry.value == merchant
-            }
-          }
-        }
       }
     }
   }
@@ -214,7 +190,7 @@ pub fn label(description: Spelling, lists: Lists, cutoff: Cutoff) -> Label {
       terms.is_begun(a.key, description, all_splits) and any b in lists.merchants.entries {
         a.value != b.value
           and (terms.is_begun(b.key, description, all_splits)
-            or terms.is_whole_rival(b.key, description, result.cuts, true, lists, shortening))
+            or terms.is_rival(b.key, description, result.cuts, true, lists, shortening))
       }
     }
   }

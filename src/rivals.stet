@@ -18,38 +18,72 @@ pub fn find(
   shortening: Shortening,
 ) -> List<Entry<Merchant>> {
   claim every entry in lists.merchants.entries {
-    if terms.is_whole_rival(entry.key, description, cuts, is_shortened, lists, shortening) {
+    if terms.is_rival(entry.key, description, cuts, is_shortened, lists, shortening) {
       result.has(entry)
     }
   }
 
   claim every entry in result {
     lists.merchants.entries.has(entry)
-      and terms.is_whole_rival(entry.key, description, cuts, true, lists, shortening)
+      and terms.is_rival(entry.key, description, cuts, true, lists, shortening)
   }
 
   var found = List<Entry<Merchant>>()
   last = min(description.size(), cuts.merchant + lists.merchants.longest_key)
   for end in cuts.merchant + 1..last + 1 {
     invariant every done in cuts.merchant + 1..end {
-      every entry in lists.merchants.entries {
-        if entry.key == description.key_between(cuts.merchant, done)
-            and terms.could_end_rival(description, cuts, is_shortened, done, lists, shortening) {
-          found.has(entry)
+      every start in 0..=cuts.merchant {
+        every entry in lists.merchants.entries {
+          if terms.fits_as_rival(entry.key, description, cuts, start, done, shortening)
+              and terms.could_end_rival(description, cuts, is_shortened, done, lists, shortening) {
+            found.has(entry)
+          }
         }
       }
     }
 
-    if end < cuts.branch and not is_shortened { continue }
-    same = lists.merchants.named(description.key_between(cuts.merchant, end))
-    if same.is_empty() { continue }
-
     // Any word may start a town that isn't listed, but Uber is no rival for UBER EAT by that alone.
-    is_spelled_out = end >= cuts.branch and description.is_word_edge(end)
-    if is_spelled_out or could_end_at(description, end, lists, shortening) { found.extend(same) }
+    if (end >= cuts.branch and description.is_word_edge(end))
+        or ((is_shortened or end >= cuts.branch)
+          and could_end_at(description, end, lists, shortening)) {
+      found.append(names_up_to(description, cuts, end, lists, shortening))
+    }
   }
 
   found
+}
+
+// What was taken for the intermediary may begin a merchant's own name, as in CLOVER MARKET.
+fn names_up_to(
+  description: Spelling,
+  cuts: Cuts,
+  end: Size,
+  lists: Lists,
+  shortening: Shortening,
+) -> List<Entry<Merchant>> {
+  require cuts.merchant < end <= description.size()
+  claim every start in 0..=cuts.merchant {
+    every entry in lists.merchants.entries {
+      if terms.fits_as_rival(entry.key, description, cuts, start, end, shortening) {
+        result.has(entry)
+      }
+    }
+  }
+
+  claim every entry in result {
+    lists.merchants.entries.has(entry) and any start in 0..=cuts.merchant {
+      terms.fits_as_rival(entry.key, description, cuts, start, end, shortening)
+    }
+  }
+
+  var names = copy lists.merchants.named(description.key_between(cuts.merchant, end))
+  for start in max(0, end - lists.merchants.longest_key)..cuts.merchant {
+    if not description.is_word_edge(start) { continue }
+    key = description.key_between(start, end)
+    names.extend(lists.merchants.fitting(key, may_be_cut: shortening.allows(end - start)))
+  }
+
+  names
 }
 
 // One letter of a town is too few to split by, but it's enough to raise a doubt.
@@ -61,12 +95,7 @@ fn could_end_at(description: Spelling, end: Size, lists: Lists, shortening: Shor
     invariant every done in end..town { not terms.is_town_at(description, done, lists, shortening) }
 
     rest = description.key_between(town, description.size())
-    towns = if shortening.room is :to_spare {
-      lists.places.named(rest)
-    } else {
-      lists.places.starting_with(rest)
-    }
-
+    towns = lists.places.fitting(rest, may_be_cut: shortening.room is not :to_spare)
     if not towns.is_empty() { return true }
     if not description.is_digit(town) or description.runs_into(end) { return false }
   }

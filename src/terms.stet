@@ -21,8 +21,8 @@ pub spec fn fits(
   key == name or (key.starts_with(name) and shortening.is_long_enough(end - start))
 }
 
-// The description has the whole of `key` in place of its merchant piece.
-pub spec fn is_whole_rival(
+// The description has `key` in place of its merchant piece, in a way that no split may show.
+pub spec fn is_rival(
   key: [u8],
   description: Spelling,
   cuts: Cuts,
@@ -32,10 +32,30 @@ pub spec fn is_whole_rival(
 ) -> Bool {
   opaque
 
-  any end in cuts.merchant + 1..=description.size() {
-    key == description.key_between(cuts.merchant, end)
-      and could_end_rival(description, cuts, is_shortened, end, lists, shortening)
+  any start in 0..=cuts.merchant {
+    any end in cuts.merchant + 1..=description.size() {
+      fits_as_rival(key, description, cuts, start, end, shortening)
+        and could_end_rival(description, cuts, is_shortened, end, lists, shortening)
+    }
   }
+}
+
+// Either the whole name starts where the merchant piece does, or it starts at a word of the
+// intermediary, and may then be shortened.
+pub spec fn fits_as_rival(
+  key: [u8],
+  description: Spelling,
+  cuts: Cuts,
+  start: Int,
+  end: Int,
+  shortening: Shortening,
+) -> Bool {
+  fits(key, description, start, end, shortening)
+    and if start == cuts.merchant {
+      key == description.key_between(start, end)
+    } else {
+      description.is_word_edge(start)
+    }
 }
 
 // Either a number or a town follows, or the name covers the merchant piece and ends a word. Only a
