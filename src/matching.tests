@@ -177,6 +177,22 @@ test "a town or a cut-off prefix after such a prefix isn't a shortened name" {
     == :unknown
 }
 
+test "a prefix that runs into another, a number or a town isn't a shortened name" {
+  expect outcome("PAYPALLONDON", ["PayPal London Store"]) == "|PAYPAL||LONDON no merchant"
+  expect outcome("PAYPAL24", ["PayPal 24 Hours"]) == "|PAYPAL24|| unknown"
+  expect outcome("PAYPALGOOGLE", ["PayPal Google Store"]) == "|PAYPALGOOGLE|| unknown"
+  expect outcome("PAYPALGOO", ["PayPal Google Store"]) == "|PAYPALGOO|| unknown"
+}
+
+test "nor is a prefix with a long number or a cut-off town after it" {
+  expect outcome("PAYPAL 402935", ["PayPal 4029357733"]) == "|PAYPAL|402935| no merchant"
+  expect outcome("PAYPAL SAN FRANC", ["PayPal San Francisco"]) == "|PAYPAL||SAN FRANC no merchant"
+}
+
+test "a name may be shortened though its first letters spell a prefix" {
+  expect outcome("SPOTIF", ["Spotify"]) == "|SPOTIF|| Spotify shortened"
+}
+
 test "the longest prefix doesn't hide one that overlaps it" {
   prefixes: [Str] = ["PAYPAL *", "PAYPAL *EBAY", "EBAY MARKET *"]
   expect verdict_with(prefixes, "Market", "PAYPAL *EBAY MARKET *") == :no_merchant
