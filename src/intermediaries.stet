@@ -151,3 +151,24 @@ fn prefix_end(description: Spelling, cuts: Cuts, start: Size, lists: Lists) -> S
 pub fn is_edge(description: Spelling, cuts: Cuts, at: Size) -> Bool {
   at == cuts.merchant or at == cuts.branch or at == cuts.town or description.is_word_edge(at)
 }
+
+// The letters from `merchant` to `end` are a listed prefix, and then any more prefixes and digits.
+// Nothing has to separate them.
+pub spec fn is_run_of_prefixes(
+  description: Spelling,
+  merchant: Int,
+  end: Int,
+  lists: Lists,
+) -> Bool {
+  decreases max(end, 0)
+
+  0 <= merchant < end <= description.size()
+    and ((description.is_digit(end - 1)
+        and is_run_of_prefixes(description, merchant, end - 1, lists))
+      or any start in merchant..end {
+        (start == merchant or is_run_of_prefixes(description, merchant, start, lists))
+          and any prefix in lists.prefixes.entries {
+            prefix.key == description.key_between(start, end)
+          }
+      })
+}

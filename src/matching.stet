@@ -168,6 +168,16 @@ pub fn label(description: Spelling, lists: Lists, cutoff: Cutoff) -> Label {
         ))
   }
 
+  // Nor is a shortened name just prefixes, digits and a town, however they're run together.
+  claim if result.verdict is :listed(_, :shortened) {
+    not terms.could_be_only_prefixes(
+      description,
+      result.cuts,
+      lists,
+      cutoff.applied_to(description),
+    )
+  }
+
   // A shortened name has at least --shortest letters, and fills the field if its width is known.
   claim if result.verdict is :listed(_, :shortened) {
     result.cuts.branch - result.cuts.merchant >= cutoff.shortest

@@ -364,6 +364,18 @@ test "a description of nothing but prefixes matches no partner that's named afte
   }
 }
 
+test "prefixes, a number and a town aren't a shortened name, however they're run together" (
+  stack: Stack,
+  number: u16?,
+) {
+  prefixes = stack.map(((name, _)) => "{written(name)} *")
+  gap = each("", " ")
+  digits = number.map(digits => "{digits}") else ""
+  town = each("", "BATH", "NEW YORK", "SEATTLE WA", "SAN FRANC")
+  text = (stack.map(((name, _)) => written(name)) + [digits, copy town]).join(gap)
+  expect verdict_with(prefixes.map(prefix => prefix[..]), "{text} SHOP", text).partner() is none
+}
+
 type Fragment = text(Text) | word(Word) | number(u16) | ending(Ending) | intermediary(Intermediary)
 
 test "any description is labeled, and its pieces give it back" (fragments: List<Fragment>) {

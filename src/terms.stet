@@ -125,6 +125,29 @@ pub spec fn is_enough_for_shortened(
   }
 }
 
+// The merchant piece is a run of prefixes, followed by nothing, a cut-off prefix or a town. The
+// town may go past the piece, as it does in PAYPALNEW YORK.
+pub spec fn could_be_only_prefixes(
+  description: Spelling,
+  cuts: Cuts,
+  lists: Lists,
+  shortening: Shortening,
+) -> Bool {
+  opaque
+
+  cuts.branch <= description.size() and any end in cuts.merchant + 1..=cuts.branch {
+    intermediaries.is_run_of_prefixes(description, cuts.merchant, end, lists)
+      and (end == cuts.branch
+        or (any prefix in lists.prefixes.entries {
+          prefix.key.starts_with(description.key_between(end, cuts.branch))
+        })
+        or any place in lists.places.entries {
+          fits(place.key, description, end, cuts.branch, shortening)
+            or fits(place.key, description, end, description.size(), shortening)
+        })
+  }
+}
+
 pub spec fn is_no_town_or_prefix(
   description: Spelling,
   cuts: Cuts,
