@@ -4,7 +4,7 @@
 - **Who is a "listed merchant"?** I took it to cover the partners, and an optional second list of merchants that aren't partners. A look-alike that's on neither list can't stop a match.
 - **What is a "shortened" name?** I took it to be a name that has lost its end. An abbreviation such as SBUX needs an alias.
 - **Can an intermediary be a partner too?** It can be listed as one, but a merchant's name that only spells prefixes never matches, even in `PAYPAL *PAYPAL`.
-- **Are prefixes ever run together with no separator?** I took it that they aren't, so that SPIN isn't read as the prefixes SP and IN. PAYPALGOOGLE can therefore match a partner called PayPal Google Store.
+- **How much of a word may be a prefix?** A prefix inside a word is discounted only in a shortened name that could be nothing but prefixes, digits and a town. So SPOTIF matches Spotify and SPIN matches Spin, though SP and IN are prefixes. But PAYPALC matches PayPal Credit, and PAYPALGOOGLE a partner called exactly PayPal Google. Discounting more would lose matches such as the first two.
 - **Do a few letters of another split make a rival?** I took it that they need to be as many as `--shortest`. So ACME BATH matches Acme Bathrooms, though Acme Tools is listed.
 - **How wide is the field?** The spec doesn't say, so `--width` is optional. Without it, a full name with a separator after it is taken as complete, so UBER matches Uber though Uber Eats is listed. A longer name that was cut off exactly there would match wrongly.
 - **Are six letters enough to recognize a shortened name?** That's my guess, and `--shortest` changes it. With six, an unlisted shop called MARKET matches the only listed name that starts that way.
@@ -35,6 +35,7 @@
 **Prefixes**
 - The intermediary's prefix has to end a word. Several may be stacked, and together they're the intermediary.
 - A prefix without its punctuation stays in the merchant piece, as in SP PLUS. Its letters don't count toward a match, however many are stacked, and even if the last runs into the branch or the town. A piece that has no other letters is `no_merchant`.
+- A piece isn't a shortened name if it could be just prefixes and digits, and then a listed town or the start of another prefix. No separators are needed for that, and the town may be cut off to `--shortest` letters: PAYPALLONDON, PAYPAL24, PAYPAL SAN FRANC.
 
 **Branches and towns**
 - A branch is a number, which may follow a joined letter (T-1234) or STORE, STR, BRANCH, UNIT, NO or NR. So is a word that has a digit and follows `*` or `#`.

@@ -172,3 +172,43 @@ pub spec fn is_run_of_prefixes(
           }
       })
 }
+
+// Returns each place in the merchant piece where such a run ends.
+pub fn run_ends(description: Spelling, cuts: Cuts, lists: Lists) -> Set<Size> {
+  require cuts.branch <= description.size()
+  claim every end: Size {
+    result.has(end)
+      == (end <= cuts.branch and is_run_of_prefixes(description, cuts.merchant, end, lists))
+  }
+
+  var ends = Set<Size>()
+  for end in cuts.merchant + 1..cuts.branch + 1 {
+    invariant every done: Size {
+      ends.has(done) == (done < end and is_run_of_prefixes(description, cuts.merchant, done, lists))
+    }
+
+    var is_end = description.is_digit(end - 1) and ends.has(end - 1)
+    for start in max(cuts.merchant, end - lists.prefixes.longest_key)..end {
+      invariant if is_end { is_run_of_prefixes(description, cuts.merchant, end, lists) }
+      invariant if description.is_digit(end - 1) and ends.has(end - 1) { is_end }
+      invariant every done in cuts.merchant..start {
+        every prefix in lists.prefixes.entries {
+          if (done == cuts.merchant or is_run_of_prefixes(description, cuts.merchant, done, lists))
+              and prefix.key == description.key_between(done, end) {
+            is_end
+          }
+        }
+      }
+
+      if (start == cuts.merchant or ends.has(start))
+          and not lists.prefixes.named(description.key_between(start, end)).is_empty() {
+        is_end = true
+      }
+    }
+
+    prove is_end == is_run_of_prefixes(description, cuts.merchant, end, lists)
+    if is_end { ends.add(end) }
+  }
+
+  ends
+}

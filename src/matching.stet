@@ -168,16 +168,6 @@ pub fn label(description: Spelling, lists: Lists, cutoff: Cutoff) -> Label {
         ))
   }
 
-  // Nor is a shortened name just prefixes, digits and a town, however they're run together.
-  claim if result.verdict is :listed(_, :shortened) {
-    not terms.could_be_only_prefixes(
-      description,
-      result.cuts,
-      lists,
-      cutoff.applied_to(description),
-    )
-  }
-
   // A shortened name has at least --shortest letters, and fills the field if its width is known.
   claim if result.verdict is :listed(_, :shortened) {
     result.cuts.branch - result.cuts.merchant >= cutoff.shortest
@@ -316,6 +306,7 @@ pub fn may_be_shortened(
 
   claim if intermediaries.is_clear_of_prefixes(description, cuts, lists)
       and shortening.is_long_enough(cuts.branch - cuts.merchant)
+      and not terms.could_be_only_prefixes(description, cuts, lists, shortening)
       and every start in 0..=cuts.merchant {
         terms.is_no_town_or_prefix(description, cuts, start, lists)
       } {
@@ -337,7 +328,40 @@ pub fn may_be_shortened(
     if start >= cuts.merchant and not lists.places.named(rest).is_empty() { return false }
   }
 
-  true
+  not is_run_together(description, cuts, lists, shortening)
+}
+
+// Returns true for a piece such as PAYPALGOOGLE or PAYPALLONDON. A prefix isn't otherwise looked
+// for inside a word, or SPOTIF would be too few letters beyond SP.
+fn is_run_together(
+  description: Spelling,
+  cuts: Cuts,
+  lists: Lists,
+  shortening: Shortening,
+) -> Bool {
+  claim result == terms.could_be_only_prefixes(description, cuts, lists, shortening)
+
+  for end in intermediaries.run_ends(description, cuts, lists) {
+    if end == cuts.branch
+        or not lists.prefixes.starting_with(description.key_between(end, cuts.branch)).is_empty()
+        or is_town(description, end, cuts.branch, lists, shortening)
+        or is_town(description, end, description.size(), lists, shortening) {
+      return true
+    }
+  }
+
+  false
+}
+
+fn is_town(
+  description: Spelling,
+  start: Size,
+  end: Size,
+  lists: Lists,
+  shortening: Shortening,
+) -> Bool {
+  key = description.key_between(start, end)
+  not lists.places.fitting(key, may_be_cut: shortening.allows(end - start)).is_empty()
 }
 
 // Returns false if the merchant piece is empty, or has only the letters of prefixes.

@@ -65,8 +65,8 @@ test "a piece that's no evidence of a merchant still makes it a rival" {
     == "|SP PLUS YORK|| SP Plus Parking or SP Plus Yorkshire"
   expect outcome("LONDON BATH", ["London Bathrooms"], ["London Deli"])
     == "|LONDON BATH|| London Bathrooms or London Deli"
-  expect outcome("PAYPAL 24 BATH", ["PayPal 24 Bathrooms"], ["PayPal"])
-    == "|PAYPAL 24 BATH|| PayPal or PayPal 24 Bathrooms"
+  expect outcome("PAYPAL 247 CRED", ["PayPal 247 Credit"], ["PayPal"])
+    == "|PAYPAL 247 CRED|| PayPal or PayPal 247 Credit"
 }
 
 test "a merchant whose town is cut off is a rival, however little of the town is left" {
@@ -186,6 +186,8 @@ test "a prefix that runs into another, a number or a town isn't a shortened name
 
 test "nor is a prefix with a long number or a cut-off town after it" {
   expect outcome("PAYPAL 402935", ["PayPal 4029357733"]) == "|PAYPAL|402935| no merchant"
+  expect outcome("PAYPAL 24 BATH", ["PayPal 24 Bathrooms"], ["PayPal"])
+    == "|PAYPAL|24|BATH no merchant"
   expect outcome("PAYPAL SAN FRANC", ["PayPal San Francisco"]) == "|PAYPAL||SAN FRANC no merchant"
 }
 

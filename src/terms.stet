@@ -109,6 +109,7 @@ pub spec fn is_more_than_prefixes(description: Spelling, cuts: Cuts, lists: List
 }
 
 // What any such run leaves of the name is long enough, and isn't a town or the start of a prefix.
+// Nor could the name be prefixes that are run together.
 pub spec fn is_enough_for_shortened(
   description: Spelling,
   cuts: Cuts,
@@ -117,12 +118,13 @@ pub spec fn is_enough_for_shortened(
 ) -> Bool {
   opaque
 
-  every end in 0..=description.size() {
-    if intermediaries.is_only_prefixes(description, cuts, end, lists) {
-      shortening.is_long_enough(cuts.branch - end)
-        and is_no_town_or_prefix(description, cuts, end, lists)
+  not could_be_only_prefixes(description, cuts, lists, shortening)
+    and every end in 0..=description.size() {
+      if intermediaries.is_only_prefixes(description, cuts, end, lists) {
+        shortening.is_long_enough(cuts.branch - end)
+          and is_no_town_or_prefix(description, cuts, end, lists)
+      }
     }
-  }
 }
 
 // The merchant piece is a run of prefixes, followed by nothing, a cut-off prefix or a town. The
@@ -174,6 +176,7 @@ pub spec fn is_plainly_listed(
     and any entry in lists.merchants.entries {
       entry.key == description.key_between(cuts.merchant, cuts.branch)
         or (fits(entry.key, description, cuts.merchant, cuts.branch, shortening)
+          and not could_be_only_prefixes(description, cuts, lists, shortening)
           and every start in 0..=cuts.merchant {
             is_no_town_or_prefix(description, cuts, start, lists)
           })
