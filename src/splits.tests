@@ -77,3 +77,14 @@ test "words after a clear branch number are a street or an unlisted town" {
   expect best("JOES #1 LITTLE SNORING") == "|JOES|1|LITTLE SNORING"
   expect best("JOES 1234 SEAT") == "|JOES|1234|SEAT"
 }
+
+test "the words after a clear branch number, and the town, may have digits of their own" {
+  expect best("JOES #123 5TH AVE SEATTLE") == "|JOES|123 5TH AVE|SEATTLE"
+  expect best("JOES #123 TERMINAL 5 LONDON") == "|JOES|123 TERMINAL 5|LONDON"
+  expect best("JOES 1234 MAIN ST DUBLIN 2") == "|JOES|1234 MAIN ST|DUBLIN 2"
+  expect best("JOES #123 CORK 4") == "|JOES|123|CORK 4"
+}
+
+test "the words before the last clear branch number stay in the name" {
+  expect best("STUDIO 360 YOGA #12 YORK") == "|STUDIO 360 YOGA|12|YORK"
+}
