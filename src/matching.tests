@@ -331,6 +331,35 @@ test "a partner with no rival is matched, in full or shortened" (
   expect label(Spelling(text), sample_lists([truth]), Cutoff {}).verdict.partner() == truth
 }
 
+table ClearBranch | text: Str {
+  marked          | "#7"
+  long            | "1234"
+  labeled         | "STORE 12"
+  lettered        | "T-1234"
+  reference       | "*2K3LM1"
+}
+
+table Street | text: Str {
+  plain      | " MAIN ST"
+  ordinal    | " 42ND ST"
+  numbered   | " TERMINAL 5"
+  lettered   | " HALL B2"
+}
+
+type Streets = List<Street> where it.size <= 3
+
+test "a partner is matched whatever address follows its branch number" (
+  name: Name,
+  intermediary: Intermediary,
+  branch: ClearBranch,
+  streets: Streets,
+) {
+  truth = "THE{written(name)}"
+  address = streets.map(street => street.text).join("") + each("", " YORK", " DUBLIN 2", " CORK 4")
+  text = "{intermediary.text}{truth} {branch.text}{address}"
+  expect label(Spelling(text), sample_lists([truth]), Cutoff {}).verdict.partner() == truth
+}
+
 test "the words of a prefix never help a partner to match" (
   partners: List<Name>,
   prefix: Name,
