@@ -40,7 +40,7 @@
 **Branches and towns**
 - A branch is a number, which may follow a joined letter (T-1234) or STORE, STR, BRANCH, UNIT, NO or NR. So is a word that has a digit and follows `*` or `#`.
 - One or two digits that are joined to an unlisted name stay part of it, as in CAFE24.
-- Words after a branch that's marked, or has three digits or more, belong to the branch if a listed town follows. Otherwise they're the town, though it's not listed.
+- Words after the last branch that's marked, or has three digits or more, belong to the branch if a listed town follows. Otherwise they're the town, though it's not listed. That branch has to end a word.
 - A region is part of the town piece. A town that a name runs into needs four letters.
 
 **Groups**

@@ -46,13 +46,20 @@ pub fn ending_at(description: Spelling, merchant: Size, end: Size) -> List<Branc
   branches
 }
 
-// Returns the end of the last word after `merchant` that has a digit.
-pub fn last_number_end(description: Spelling, merchant: Size) -> Size? {
-  var end = description.size()
-  while end > merchant and not description.is_digit(end - 1) { end -= 1 }
-  if end == merchant { return none }
-  while not description.is_word_edge(end) { end += 1 }
-  end
+// Returns each clear branch that ends a word just before the letter `end`, and follows a name.
+pub fn clear_ending_at(description: Spelling, merchant: Size, end: Size) -> List<Branch> {
+  if not description.is_word_edge(end) { return [] }
+  ending_at(description, merchant, end)
+    .filter(branch => branch.kind.is_clear and branch.start > merchant)
+}
+
+// Returns where the last of those ends, up to the letter `limit`.
+pub fn last_clear_end(description: Spelling, merchant: Size, limit: Size) -> Size? {
+  for end in reverse merchant + 1..limit + 1 {
+    if not clear_ending_at(description, merchant, end).is_empty() { return end }
+  }
+
+  none
 }
 
 fn kind_of_number(description: Spelling, start: Size, end: Size) -> Kind {

@@ -97,15 +97,15 @@ fn split_at(merchant: Size, branch: Size, town: Size, points: Int) -> Split {
   Split { cuts: Cuts { merchant, branch, town }, points }
 }
 
-// Words between a clear branch number and a listed town belong to the branch, as in #12 MAIN ST. If
-// no listed town follows them, they're taken to be a town that isn't on the list.
+// Words between the last clear branch number and a listed town belong to the branch, as in #12 5TH
+// AVE. If no listed town follows them, they're taken to be a town that isn't on the list.
 fn with_words_after_number(description: Spelling, merchant: Size, town: Town) -> List<Split> {
-  number_end = branches.last_number_end(description, merchant) else return []
-  if number_end >= town.start or not description.is_word_edge(town.start) { return [] }
+  if not description.is_word_edge(town.start) { return [] }
+  number_end = branches.last_clear_end(description, merchant, town.start) else return []
+  if number_end == town.start { return [] }
 
   town_start = if town.start == description.size() { number_end } else { town.start }
-  branches.ending_at(description, merchant, number_end)
-    .filter(branch => branch.kind.is_clear and branch.start > merchant)
+  branches.clear_ending_at(description, merchant, number_end)
     .map(branch => split_at(merchant, branch.start, town_start, town.points + branch.kind.points))
 }
 
