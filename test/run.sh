@@ -30,4 +30,8 @@ ln -s partners.csv link
 expect_exit 2 split records.csv --unmatched link
 cmp "$example/partners.csv" partners.csv
 
+# Nor does the shell, when it sends the labeled records to the file that --unmatched names.
+expect_exit 2 split records.csv --unmatched both > both
+diff labeled both
+
 [ ! -c /dev/full ] || expect_exit 3 split records.csv > /dev/full
