@@ -14,7 +14,7 @@ expect_exit() {
   shift
   code=0
   "$@" 2> error || code=$?
-  [ "$code" = "$expected" ] || { echo "$*: expected $expected, got $code: $(cat error)"; exit 1; }
+  [ "$code" = "$expected" ] || { echo "$*: expected $expected, got $code: $(cat error)" >&2; exit 1; }
 }
 
 split records.csv --out labeled --unmatched unmatched
@@ -30,8 +30,24 @@ ln -s partners.csv link
 expect_exit 2 split records.csv --unmatched link
 cmp "$example/partners.csv" partners.csv
 
-# Nor does the shell, when it sends the labeled records to the file that --unmatched names.
-expect_exit 2 split records.csv --unmatched both > both
-diff labeled both
+# Nor does sending standard output to it.
+for out in "" "--out /dev/stdout"; do
+  for input in records prefixes places partners others; do
+    expect_exit 2 split records.csv $out >> $input.csv
+    cmp "$example/$input.csv" $input.csv
+  done
+done
+
+# However both outputs come to be one file, the labeled records are kept and the run fails.
+for out in "" "--out /dev/stdout" "--out both"; do
+  for groups in both /dev/stdout; do
+    expect_exit 2 split records.csv $out --unmatched $groups > both
+    diff labeled both
+  done
+done
+
+# A pipe takes one after the other.
+cat labeled unmatched > both
+split records.csv --unmatched /dev/stdout | diff both -
 
 [ ! -c /dev/full ] || expect_exit 3 split records.csv > /dev/full
