@@ -51,4 +51,4 @@
 - Headings are found whatever their case. Blank lines are skipped, and so are a list's empty rows.
 - A malformed row stops the run, with its line number. Standard output may have earlier rows by then.
 - A list is refused if a name has no letters or digits, an id is blank, or an id is on both merchant lists. Records are refused if they already have one of the added columns.
-- An output may not be an input. If both outputs are one file, the labeled records are kept and the run fails.
+- An output may not be an input. If both outputs are one file, the labeled records are kept and the run fails. Standard output counts when it's redirected to a file.

@@ -47,7 +47,7 @@ fn report(exit_code: u8, message: LogLine) -> u8 {
 
 table Overwrite | message: LogLine {
   input         | "an output would overwrite an input"
-  labeled       | "--unmatched would overwrite --out"
+  labeled       | "--unmatched would overwrite the labeled records"
 }
 
 fn run(options: Options) {
@@ -59,19 +59,26 @@ fn run(options: Options) {
   )
 
   var records = Sheet.open(options.records.path())
-  if is_an_input(options.out, options) or is_an_input(options.unmatched, options) {
-    fail Overwrite.input
-  }
+  labeled = options.out?.path() else redirected_output()
+  groups = options.unmatched?.path()
+  if is_an_input(labeled, options) or is_an_input(groups, options) { fail Overwrite.input }
 
+  // Saving can part two names of one file, and a new file can't be compared until it's saved.
+  was_shared = is_same_file(labeled, groups)
   tally = write_labeled(edit records, lists, options)
-  if options.unmatched is some(file) {
-    // Two names can't be seen to lead to one file until it exists.
-    if is_same_file(options.out, options.unmatched) { fail Overwrite.labeled }
-    io.save_or_print(file.path(), add => add(unmatched.report(tally.ranked())))
+  if groups is some(path) {
+    if was_shared or is_same_file(labeled, groups) { fail Overwrite.labeled }
+    io.save_or_print(path, add => add(unmatched.report(tally.ranked())))
   }
 }
 
-fn is_an_input(file: cli.File?, options: Options) -> Bool {
+// Returns a name for standard output if that's a file. A terminal or a pipe can safely be shared.
+fn redirected_output() -> Path? {
+  path: Path = "/dev/stdout"
+  if io.stat(path)?.kind is :file { path } else { none }
+}
+
+fn is_an_input(file: Path?, options: Options) -> Bool {
   inputs: [cli.File?] = [
     options.records,
     options.prefixes,
@@ -79,11 +86,11 @@ fn is_an_input(file: cli.File?, options: Options) -> Bool {
     options.partners,
     options.others,
   ]
-  inputs.any(input => is_same_file(file, input))
+  inputs.any(input => is_same_file(file, input?.path()))
 }
 
-fn is_same_file(first: cli.File?, second: cli.File?) -> Bool {
-  first is some(a) and second is some(b) and io.is_same_file(a.path(), b.path())
+fn is_same_file(first: Path?, second: Path?) -> Bool {
+  first is some(a) and second is some(b) and io.is_same_file(a, b)
 }
 
 // Returns the unmatched records, which are only counted if --unmatched asks for them.

@@ -168,7 +168,7 @@ test "--unmatched writes the groups" with scenarios {
 test "the groups never replace the labeled records" with scenarios {
   with_tool(() => {
     expect run_command("{command} --out new --unmatched ./new")
-      == refusal(2, "--unmatched would overwrite --out")
+      == refusal(2, "--unmatched would overwrite the labeled records")
     expect read_file("new") == labeled
   })
 }
