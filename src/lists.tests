@@ -53,3 +53,15 @@ test "a row that can't be used is refused" {
     message: "others: line 2: \"p1\" is a partner's id",
   }
 }
+
+test "a no-break space in a list is a space like any other" {
+  lists = read_from(
+    prefixes: "prefix\nSQ\u{a0}*\u{a0}",
+    places: "town,region\u{a0}\nSeattle,WA",
+    partners: "id,name\np1\u{a0},Costa",
+  )
+
+  expect lists.prefixes.entries[0].value == "*"
+  expect lists.places.entries.size == 2
+  expect lists.merchants.entries[0].value.id == "p1"
+}

@@ -10,6 +10,7 @@ fn best(text: Str) -> Text {
 
 test "a listed prefix is the intermediary, however it's spaced" {
   expect best(each("SQ *JOES", "SQ*JOES", " SQ * JOES")) == "SQ|JOES||"
+  expect best(each("SQ\t*JOES", "SQ\u{a0}*JOES", "SQ\u{3000}*JOES")) == "SQ|JOES||"
   expect best(each("SumUp JOES", "SumUp  *JOES", "SumUp_JOES")) == "SumUp|JOES||"
   expect best("PAYPAL *") == "PAYPAL|||"
 }
