@@ -10,7 +10,7 @@ pub spec fn is_marked_prefix(description: Spelling, start: Int, end: Int, lists:
     and description.is_word_edge(end)
     and any prefix in lists.prefixes.entries {
       prefix.key == description.key_between(start, end)
-        and description.gap_before(end).bytes.replace(" ", "").starts_with(prefix.value)
+        and description.marks_before(end).starts_with(prefix.value)
     }
 }
 
@@ -53,7 +53,7 @@ fn marked_prefix_end(description: Spelling, start: Size, lists: Lists) -> Size? 
   for end in reverse start + 1..last + 1 {
     if not description.is_word_edge(end) { continue }
     for prefix in lists.prefixes.named(description.key_between(start, end)) {
-      if description.gap_before(end).replace(" ", "").starts_with(prefix.value) { return end }
+      if description.marks_before(end).starts_with(prefix.value) { return end }
     }
   }
 

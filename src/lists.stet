@@ -1,5 +1,6 @@
 // The prefixes, places and merchants that the rewards team supplies.
 
+import unicode
 import ./directory { Directory, Entry }
 import ./sheet { Sheet }
 import ./spelling { Key, Spelling, key_of }
@@ -31,7 +32,7 @@ pub fn Lists.read(prefixes: Path, places: Path, partners: Path, others: Path?) -
 
 pub fn prefix_entry(prefix: Str) -> Entry<Mark> {
   spelling = Spelling(prefix)
-  Entry { key: spelling.key, value: spelling.gap_before(spelling.size()).replace(" ", "") }
+  Entry { key: spelling.key, value: spelling.marks_before(spelling.size()) }
 }
 
 // A town is known with its region, as in SEATTLE WA, and without it.
@@ -66,7 +67,7 @@ fn read_merchants(path: Path, is_partner: Bool, taken_ids: Set<Text>) -> List<En
   id_column = sheet.column("id")
   name = sheet.column("name")
   while next_filled_row(edit sheet) {
-    id = sheet.row()[id_column].trim()
+    id = unicode.trim(sheet.row()[id_column])
     if id.is_empty() { fail sheet.row_problem("the id is blank") }
     if taken_ids.has(id) { fail sheet.row_problem("{id} is a partner's id") }
     entries.push(Entry { key: key_of(name_in(sheet, name)), value: Merchant { id, is_partner } })

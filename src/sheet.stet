@@ -3,6 +3,7 @@
 import csv
 import io
 import system
+import unicode
 
 // What's wrong with an input file. The message begins with the file's name.
 pub data BadInput { message: LogLine }
@@ -29,7 +30,8 @@ pub fn Sheet.row(self) -> [Text] { @rows.row }
 
 // People type the headings, so their case and the spaces around them don't matter.
 pub fn Sheet.find_column(self, name: Str) -> Size? {
-  is_named = @header().map(heading => heading.trim().equals_no_case_ascii(name.trim()))
+  is_named =
+    @header().map(heading => unicode.trim(heading).equals_no_case_ascii(unicode.trim(name)))
   if is_named.count(named => named) > 1 { fail @problem("two columns are called {name}") }
   try is_named.find(true)
 }
