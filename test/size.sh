@@ -40,7 +40,7 @@ echo "$records records took $(( $(date +%s) - start )) s"
 
 awk 'BEGIN {
   print "truth,description"
-  count = split("1 |SQ *|SQ |A|#1|A 1 |*| |é", repeated, "|")
+  count = split("1 |SQ *|SQ |SQ|A|#1|A 1 |*| |é", repeated, "|")
   for (i = 1; i <= count; i++) {
     for (text = repeated[i]; length(text) < 1000000; ) text = text text
     print ",X" text "OBBBBIA\n," text
@@ -49,6 +49,13 @@ awk 'BEGIN {
   # A listed name comes after a megabyte of prefixes, which are all looked at again.
   for (text = "SQ *"; length(text) < 1000000; ) text = text text
   print "p0," text "THE BBBB COMP #1 OBBBBIA"
+
+  # A megabyte of numbers, or of words, comes between a listed name and its town.
+  count = split("1 |5TH ", repeated, "|")
+  for (i = 1; i <= count; i++) {
+    for (text = repeated[i]; length(text) < 1000000; ) text = text text
+    print "p0,THE BBBB COMP #1 " text "OBBBBIA"
+  }
 }' > long
 start=$(date +%s)
 check long
