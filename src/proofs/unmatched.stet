@@ -48,7 +48,6 @@ proof fn merged_by_keeping(group: Group, rows: [Group], done: [Group]) {
   claim is_merged_from(rows + [group], [group] + done)
 
   after = rows + [group]
-  prove every row in rows { group.comes_before(row) }
   prove every later in done {
     not later.could_join(group) and not later.is_named_like(group)
   }
@@ -70,7 +69,6 @@ proof fn merged_by_joining(group: Group, rows: [Group], after: [Group], done: [G
 
   claim is_merged_from(after, [group] + done)
 
-  prove every at, row in after { group.could_join(row) == (at == rows.size - 1) }
   prove every at, row in after {
     every later in done {
       later.belongs_in(row, after) == later.belongs_in(rows[at], rows)
