@@ -5,7 +5,11 @@
 - **What is a "shortened" name?** I took it to be a name that has lost its end. An abbreviation such as SBUX needs an alias.
 - **Can an intermediary be a partner too?** It can be listed as one, but a merchant's name that only spells prefixes never matches, even in `PAYPAL *PAYPAL`.
 - **How much of a word may be a prefix?** A prefix inside a word is discounted only in a shortened name that could be nothing but prefixes, digits and a town. So SPOTIF matches Spotify and SPIN matches Spin, though SP and IN are prefixes. But PAYPALC matches PayPal Credit, and PAYPALGOOGLE a partner called exactly PayPal Google. Discounting more would lose matches such as the first two.
-- **Do a few letters of another split make a rival?** I took it that they need to be as many as `--shortest`. So ACME BATH matches Acme Bathrooms, though Acme Tools is listed.
+- **Do a few letters of another split make a rival?** I took it that they need to be as many as `--shortest`. So ACME BATH matches Acme Bathrooms, though Acme Tools is listed. If a rival's name and its town are both cut off, each needs that many, so WHOLE FOODS M matches Whole Foods Market, though it could be Whole Foods Cafe in Manchester. Counting fewer would make many more records ambiguous.
+- **Should a full name overrule a shorter one with its town?** I took it that it does, so CAFE LONDON matches Cafe London, though it could be a listed Cafe in London. The alternative is that such a partner's records are all ambiguous.
+- **Can a partner's name begin with a prefix that's listed without punctuation?** It can stop another match, but can't make one. With the prefix CLOVER, CLOVER FOOD LAB is the unknown FOOD LAB, though Clover Food Lab is a partner. The alternative is to drop the intermediary when a listed name covers it.
+- **How far can unlisted words be trusted to be a town?** After a branch that's marked or has three digits they are, so CAFE 1919 BAKERY matches Cafe. Anywhere else they're part of the name. So SBUX0042LITTLE NECK and SBUX #12 SEATTLE WA 98101 are unknown, and CORNER CAFE STO matches Corner Cafe Stoke, though Corner Cafe is listed, if no listed town starts with STO.
+- **Is a cut-off town by itself a shortened name?** I took it that it can be, so `SQ *SAN FRANC` matches San Francisco Soup. Refusing it would also lose that partner's own cut-off records.
 - **How wide is the field?** The spec doesn't say, so `--width` is optional. Without it, a full name with a separator after it is taken as complete, so UBER matches Uber though Uber Eats is listed. A longer name that was cut off exactly there would match wrongly.
 - **Are six letters enough to recognize a shortened name?** That's my guess, and `--shortest` changes it. With six, an unlisted shop called MARKET matches the only listed name that starts that way.
 - **Is an alias's usefulness its number of records?** I took it to be, and amounts are ignored.
@@ -27,10 +31,10 @@
 - A merchant's whole name fits before the start of a listed town, even one letter of it, unless `--width` shows that nothing was cut off. So Shell stops SHELL L from matching Shell London Road.
 - A whole name that goes past the merchant piece and ends a word fits whatever follows it. So Studio 360 stops STUDIO 360 LITTLE NECK from matching Studio, even if that town isn't listed.
 - A name that begins with words of the intermediary is a rival too, whole or shortened. With the prefix CLOVER, Clover Market stops CLOVER MARKET from matching Market Basket.
-- An alias counts as a full name, so adding a group's name settles its records. A record stays ambiguous if another merchant's longer name may have been cut off there: where the name runs into the next piece or is in a full field, or where a longer split fits that merchant.
+- An alias counts as a full name, so adding a group's name settles its records. A record stays ambiguous if another merchant's longer name may have been cut off there: where the name runs into the next piece or is in a full field, or where that merchant fits more of the description than the alias does.
 - A listed town isn't a shortened merchant's name, and nor is the start of a prefix. That also holds after a prefix that has lost its punctuation, as in PAYPAL LONDON.
 - A record adds at most five candidates to its group.
-- With `--width`, a field is full if it's at most one character short, not counting spaces at its end.
+- With `--width`, a field is full if it's at most one character short, not counting ASCII spaces at its end.
 
 **Prefixes**
 - The intermediary's prefix has to end a word. Several may be stacked, and together they're the intermediary.

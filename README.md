@@ -30,7 +30,7 @@ The results are the files in example/expected/. Every input is UTF-8 CSV with a 
 - `--width N` says that descriptions are cut off only when they fill N characters. Give it if you know it. No shortened name or town is then recognized in a shorter one, and any name in a full one is checked against longer names.
 - `--shortest N` is the fewest letters and digits by which a shortened name or town is recognized. The default is 6.
 
-It exits with 1 for a bad input file, 2 for a bad command line and 3 if it can't write an output. It labels about 200,000 records a second, and keeps only the lists and the groups in memory.
+It exits with 1 for a bad input file, 2 for a bad command line and 3 if it can't write an output. It labels about 150,000 records a second, and keeps only the lists and the groups in memory.
 
 ## What it writes
 **The labeled records** go to `--out`, or to standard output. Each keeps its columns, and gains `split_status`, `split_partner` and nine columns that join to make the description: the four pieces, the separator before each, and the ending. Cells are exact, so a spreadsheet could run one as a formula. Import this file as text.
@@ -53,16 +53,21 @@ These hold for any description and lists, whenever the code gives an answer. The
 - A shortened name matches only when every listed name that starts with it belongs to one merchant. The same goes for a full name that runs into the next piece or is in a full field. Two merchants with the same name never match by it.
 - A merchant that fits any other split stops a match too, unless a full name overrules that split by being longer. To fit, its name has to be that split's, or start with it where `--shortest` and `--width` allow a shortened name.
 - The splits include every one in which the name is followed by nothing, a plain number, a listed town, or a number and a town. The town may be cut off, and needs four letters if it doesn't start a word.
+- Three kinds of rival stop a match even if no split shows them:
+  - a whole name that's followed by a cut-off town, even one letter of it, unless `--width` shows that nothing was cut off or a longer full name overrules it
+  - a whole name that's longer than the merchant piece and ends a word, whatever follows it
+  - a name, whole or shortened, that starts at a word of the intermediary and ends in either of those ways
 
 **Prefixes**
 - The intermediary is nothing but listed prefixes with their punctuation, and the merchant piece doesn't start with another.
 - A match always has letters beyond the prefixes at the start, however many there are, and with their punctuation or without. That covers prefixes that begin and end at the edge of a word or a piece.
 - In a shortened match, at least `--shortest` letters are beyond them, and those aren't a listed town or the start of a prefix.
+- A shortened name is never just prefixes and digits, alone or before a listed town or the start of another prefix, even with nothing to separate them. A full name can be, as SPIN is with the prefixes SP and IN.
 
 **Matches**
 - A matched merchant has a listed name that the merchant piece spells, or begins to.
 - With `--width`, a shortened name matches only in a field that's at most one character short of full.
-- A record isn't `unknown` or `no_merchant` if some split fits a listed name, unless a prefix reaches into that piece, or a shortened one could be a town or the start of a prefix. It's `ambiguous` only if two merchants have names that start with one of its splits' names.
+- A record isn't `unknown` or `no_merchant` if some split fits a listed name, unless a prefix reaches into that piece, or a shortened one could be a town, the start of a prefix or prefixes run together. It's `ambiguous` only if one merchant's name starts with a split's name, and another's does too or is one of those three kinds of rival.
 
 **The labeled row**
 - It begins with the record's own cells, and its last nine join to make exactly the description. Each piece's cell has the part that the chosen split gave it.
@@ -74,11 +79,11 @@ These hold for any description and lists, whenever the code gives an answer. The
 - Unknown and ambiguous groups come first, the largest on top.
 
 ## What's only tested
-- Reducing names to their letters, and telling where a word ends and what's a digit. The proofs take those as given.
+- Reducing names to their letters, and telling where a word ends, what's a digit and what punctuation follows a prefix. The proofs take those as given.
 - Finding the other splits, such as those with STORE 12, a reference or an unlisted town. A rival that fits only such a split stops a match once the split is found.
 - That the longest prefix is taken, and which split is chosen when several would do or none matches.
 - That a partner matches after a prefix that has lost its punctuation, that a full name does overrule a shorter split, and whether an unmatched record is `unknown` or `no_merchant`.
 - That shortened forms do join a group, that a group's name works as an alias, the order of groups of one size, and the candidates, forms and example that are shown.
 - That the command labels, writes and counts each record once, and writes the groups as they were ranked.
-- Reading the lists, reading and writing CSV, reading the options, and that `--out` is saved whole or not at all.
+- Reading the lists, reading and writing CSV, reading the options, that an output never replaces an input or the other output, and that `--out` is saved whole or not at all.
 - That no input makes it panic. Indexes that aren't proved to be in range are checked at run time.

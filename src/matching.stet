@@ -123,7 +123,7 @@ pub fn label(description: Spelling, lists: Lists, cutoff: Cutoff) -> Label {
     }
   }
 
-  // Nor may one fit whose town is cut off or isn't listed, or whose name takes in the intermediary.
+  // Nor may a rival that no split shows, such as a whole name whose town is cut off.
   claim if result.verdict is :listed(merchant, spelled) {
     shortening = cutoff.applied_to(description)
     every entry in lists.merchants.entries {
