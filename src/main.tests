@@ -54,6 +54,43 @@ test "each record is printed with its status and its pieces" with scenarios {
   })
 }
 
+// Each row is a line of the output, which begins with its description.
+fn expect_labeled(partners: [Str], rows: [Str]) {
+  with_tool(() => {
+    write_file("in", "description\n{rows.map(row => row.cut(',').0).join("\n")}\n")
+    write_file("prefixes", "prefix\nSQ *\nSP *\nCLOVER\n")
+    write_file("places", "town,region\nSan Francisco,CA\nSalt Lake City,UT\nBoston,MA\nSeattle,WA")
+    write_file("partners", "id,name\n{partners.join("\n")}\n")
+    expect run_command("in --prefixes prefixes --places places --partners partners")
+      == CommandResult { stdout: "description,{added_header}\n{rows.join("\n")}\n" }
+  })
+}
+
+test "a cut-off town by itself earns no rewards" with scenarios {
+  expect_labeled(
+    ["P1,San Francisco Soup", "P2,Salt Lake City Parking", "P3,Boston Market"],
+    [
+      "SQ *SAN FRANC,unknown,,,SQ, *,SAN FRANC,,,,,",
+      "SQ *     SALT LAKE CIT,unknown,,,SQ, *     ,SALT LAKE CIT,,,,,",
+      "SAN FRANC,unknown,,,,,SAN FRANC,,,,,",
+      "SQ *BOSTON M,unknown,,,SQ, *,BOSTON M,,,,,",
+      "CLOVER SAN FRANC,unknown,,,CLOVER, ,SAN FRANC,,,,,",
+    ],
+  )
+}
+
+test "a name that's more than a town, or is in full, still earns them" with scenarios {
+  expect_labeled(
+    ["P1,San Francisco Soup", "P2,Salt Lake", "P3,Boston Market"],
+    [
+      "SQ *SAN FRANCISCO S,partner_shortened,P1,,SQ, *,SAN FRANCISCO S,,,,,",
+      "SQ *SAN FRANC SEATTLE,partner_shortened,P1,,SQ, *,SAN FRANC,,, ,SEATTLE,",
+      "SQ *BOSTON MAR,partner_shortened,P3,,SQ, *,BOSTON MAR,,,,,",
+      "SQ *SALT LAKE,partner,P2,,SQ, *,SALT LAKE,,,,,",
+    ],
+  )
+}
+
 // A description that's known to get each status, whatever spaces and punctuation are around it.
 table Sample        | text: Str                  | id: Str {
   partner           | "SQ *BLUE BOTTLE #12 YORK" | "p1"
