@@ -168,6 +168,15 @@ pub fn label(description: Spelling, lists: Lists, cutoff: Cutoff) -> Label {
         ))
   }
 
+  // An intermediary and a town, whole or cut off, never earn a shortened match.
+  claim if result.verdict is :listed(_, :shortened) {
+    not terms.is_only_a_town(
+      description,
+      intermediaries.intermediary_end(description, lists),
+      lists,
+    )
+  }
+
   // A shortened name has at least --shortest letters, and fills the field if its width is known.
   claim if result.verdict is :listed(_, :shortened) {
     result.cuts.branch - result.cuts.merchant >= cutoff.shortest

@@ -1,6 +1,6 @@
 import ./cutoff { Count }
 import ./directory { Directory }
-import ./lists { prefix_entry }
+import ./lists { place_entries, prefix_entry }
 import ./spelling { key_of }
 import ./pieces
 import ./samples { outline, sample_lists }
@@ -376,6 +376,23 @@ test "the words of a prefix never help a partner to match" (
 }
 
 fn spaced(name: Name) -> Text { name.map(word => word.name).join(" ") }
+
+// A town may end in a number or in another town, so that a split takes only part of it for a name.
+test "a town that's cut off anywhere is labeled as if no merchant were named after it" (
+  name: Name,
+  intermediary: Intermediary,
+) {
+  town = "PORT {spaced(name)}{each("", " 24", " BATH")}"
+  places = Directory(place_entries(town, "WA") + place_entries("Bath", ""))
+  without = Lists { ..sample_lists(), places }
+  named_after = Lists { ..sample_lists(["{town} WAFFLES"]), places }
+  for kept in 1..=town.size + 3 {
+    text = intermediary.text + "{town} WA".first_bytes(kept)
+    for cutoff in [Cutoff {}, Cutoff { shortest: 1, width: text.size }] {
+      expect label(Spelling(text), named_after, cutoff) == label(Spelling(text), without, cutoff)
+    }
+  }
+}
 
 // Prefixes, and whether each has kept its mark.
 type Stack = List<(Name, Bool)> where 1 <= it.size <= 4

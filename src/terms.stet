@@ -99,6 +99,13 @@ pub spec fn is_town_at(
   }
 }
 
+// All the letters from `start` on spell a listed town, or the start of one.
+pub spec fn is_only_a_town(description: Spelling, start: Int, lists: Lists) -> Bool {
+  0 <= start <= description.size() and any place in lists.places.entries {
+    place.key.starts_with(description.key_between(start, description.size()))
+  }
+}
+
 // Every run of prefixes from the start stops short of the merchant piece's end.
 pub spec fn is_more_than_prefixes(description: Spelling, cuts: Cuts, lists: Lists) -> Bool {
   opaque

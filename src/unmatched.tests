@@ -32,6 +32,7 @@ test "a name's shortened forms count toward it" {
 test "a name keeps its own group if the longer alias wouldn't match it" {
   expect ranking(["JOES PIZZ", "JOES PIZZA", "JOES PIZZERIA"]).size == 3
   expect ranking(["JOES", "JOES PIZZA"]).size == 2
+  expect ranking(["SQ *SAN FRANC", "SAN FRANCISCO SOUP"]).size == 2
   expect ranking(["JOES PIZZ", "JOES PIZZA"], Cutoff { width: 22 }).size == 2
   expect ranking(["BLUE BOT", "BLUE BOTS"]) == ["1 ambiguous BLUE BOT", "1 unknown BLUE BOTS"]
 }
