@@ -9,7 +9,6 @@
 - **Should a full name overrule a shorter one with its town?** I took it that it does, so CAFE LONDON matches Cafe London, though it could be a listed Cafe in London. The alternative is that such a partner's records are all ambiguous.
 - **Can a partner's name begin with a prefix that's listed without punctuation?** It can stop another match, but can't make one. With the prefix CLOVER, CLOVER FOOD LAB is the unknown FOOD LAB, though Clover Food Lab is a partner. The alternative is to drop the intermediary when a listed name covers it.
 - **How far can unlisted words be trusted to be a town?** After a branch that's marked or has three digits they are, so CAFE 1919 BAKERY matches Cafe. Anywhere else they're part of the name. So SBUX0042LITTLE NECK and SBUX #12 SEATTLE WA 98101 are unknown, and CORNER CAFE STO matches Corner Cafe Stoke, though Corner Cafe is listed, if no listed town starts with STO.
-- **Is a cut-off town by itself a shortened name?** I took it that it can be, so `SQ *SAN FRANC` matches San Francisco Soup. Refusing it would also lose that partner's own cut-off records.
 - **How wide is the field?** The spec doesn't say, so `--width` is optional. Without it, a full name with a separator after it is taken as complete, so UBER matches Uber though Uber Eats is listed. A longer name that was cut off exactly there would match wrongly.
 - **Are six letters enough to recognize a shortened name?** That's my guess, and `--shortest` changes it. With six, an unlisted shop called MARKET matches the only listed name that starts that way.
 - **Is an alias's usefulness its number of records?** I took it to be, and amounts are ignored.
@@ -21,6 +20,7 @@
 4. A match is never a guess: the partner has a listed name that the merchant piece spells, or begins to.
 5. No record is lost, repeated or altered, and each unmatched one is counted in exactly one group.
 6. The groups that need an alias come first, and the one with the most records is on top.
+7. An intermediary followed by nothing but a listed town, whole or cut off, never earns a shortened match.
 
 ## Other rules
 **Names**
@@ -33,6 +33,7 @@
 - A name that begins with words of the intermediary is a rival too, whole or shortened. With the prefix CLOVER, Clover Market stops CLOVER MARKET from matching Market Basket.
 - An alias counts as a full name, so adding a group's name settles its records. A record stays ambiguous if another merchant's longer name may have been cut off there: where the name runs into the next piece or is in a full field, or where that merchant fits more of the description than the alias does.
 - A listed town isn't a shortened merchant's name, and nor is the start of a prefix. That also holds after a prefix that has lost its punctuation, as in PAYPAL LONDON.
+- No shortened name matches when all the letters and digits after the intermediary, if there is one, spell a listed town or the start of one, its region included. So `SQ *SAN FRANC` is split as if no listed name began that way. Full names and aliases still match there, unless a rival stops them.
 - A record adds at most five candidates to its group.
 - With `--width`, a field is full if it's at most one character short, not counting ASCII spaces at its end.
 

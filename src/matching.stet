@@ -266,6 +266,10 @@ fn recognize(
         or terms.is_enough_for_shortened(description, split.cuts, lists, shortening))
   }
 
+  claim if result is some(reading) and reading.is_evidence and reading.spelled is :shortened {
+    not terms.is_only_a_town(description, split.cuts.merchant, lists)
+  }
+
   claim if terms.is_plainly_listed(description, split.cuts, lists, shortening) {
     result is some(reading) and reading.is_evidence
   }
@@ -311,10 +315,12 @@ pub fn may_be_shortened(
 ) -> Bool {
   claim if result {
     terms.is_enough_for_shortened(description, cuts, lists, shortening)
+      and not terms.is_only_a_town(description, cuts.merchant, lists)
   }
 
   claim if intermediaries.is_clear_of_prefixes(description, cuts, lists)
       and shortening.is_long_enough(cuts.branch - cuts.merchant)
+      and not terms.is_only_a_town(description, cuts.merchant, lists)
       and not terms.could_be_only_prefixes(description, cuts, lists, shortening)
       and every start in 0..=cuts.merchant {
         terms.is_no_town_or_prefix(description, cuts, start, lists)
@@ -324,6 +330,7 @@ pub fn may_be_shortened(
 
   evidence = intermediaries.evidence_start(description, cuts, lists)
   if not shortening.allows(cuts.branch - evidence) { return false }
+  if starts_a_town(description, cuts.merchant, lists) { return false }
   for start in 0..evidence + 1 {
     invariant every done in 0..start {
       if intermediaries.is_only_prefixes(description, cuts, done, lists) {
@@ -338,6 +345,14 @@ pub fn may_be_shortened(
   }
 
   not is_run_together(description, cuts, lists, shortening)
+}
+
+// Returns true if all that's left of the description is a town, or its start, as SAN FRANC is.
+fn starts_a_town(description: Spelling, start: Size, lists: Lists) -> Bool {
+  require start <= description.size()
+  claim result == terms.is_only_a_town(description, start, lists)
+
+  not lists.places.starting_with(description.key_between(start, description.size())).is_empty()
 }
 
 // Returns true for a piece such as PAYPALGOOGLE or PAYPALLONDON. A prefix isn't otherwise looked

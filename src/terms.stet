@@ -101,6 +101,8 @@ pub spec fn is_town_at(
 
 // All the letters from `start` on spell a listed town, or the start of one.
 pub spec fn is_only_a_town(description: Spelling, start: Int, lists: Lists) -> Bool {
+  opaque
+
   0 <= start <= description.size() and any place in lists.places.entries {
     place.key.starts_with(description.key_between(start, description.size()))
   }
@@ -183,6 +185,7 @@ pub spec fn is_plainly_listed(
     and any entry in lists.merchants.entries {
       entry.key == description.key_between(cuts.merchant, cuts.branch)
         or (fits(entry.key, description, cuts.merchant, cuts.branch, shortening)
+          and not is_only_a_town(description, cuts.merchant, lists)
           and not could_be_only_prefixes(description, cuts, lists, shortening)
           and every start in 0..=cuts.merchant {
             is_no_town_or_prefix(description, cuts, start, lists)
