@@ -91,6 +91,31 @@ test "a name that's more than a town, or is in full, still earns them" with scen
   )
 }
 
+test "a partner's name may begin with a prefix that has no punctuation" with scenarios {
+  expect_labeled(
+    ["P1,Clover Food Lab", "P2,Starbucks"],
+    [
+      "CLOVER FOOD LAB BOSTON,partner,P1,,,,CLOVER FOOD LAB,,, ,BOSTON,",
+      "SQ *CLOVER FOOD LAB #7 BOSTON MA,partner,P1,,SQ, *,CLOVER FOOD LAB, #,7, ,BOSTON MA,",
+      "CLOVER FOOD LA,partner_shortened,P1,,,,CLOVER FOOD LA,,,,,",
+      "CLOVER FOOD L,unknown,,,CLOVER, ,FOOD L,,,,,",
+      "SQ *FOOD LAB BOSTON,unknown,,,SQ, *,FOOD LAB,,, ,BOSTON,",
+      "CLOVER STARBUCKS BOSTON,partner,P2,,CLOVER, ,STARBUCKS,,, ,BOSTON,",
+    ],
+  )
+}
+
+test "a prefix isn't a name alone, with its punctuation or against a rival" with scenarios {
+  expect_labeled(
+    ["P1,Clover Market", "P2,Market Basket", "P3,Clover", "P4,Spring"],
+    [
+      "CLOVER MARKET,ambiguous,,,CLOVER, ,MARKET,,,,,",
+      "CLOVER,no_merchant,,,CLOVER,,,,,,,",
+      "SP *RING,unknown,,,SP, *,RING,,,,,",
+    ],
+  )
+}
+
 // A description that's known to get each status, whatever spaces and punctuation are around it.
 table Sample        | text: Str                  | id: Str {
   partner           | "SQ *BLUE BOTTLE #12 YORK" | "p1"
