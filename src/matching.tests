@@ -331,6 +331,35 @@ test "a partner with no rival is matched, in full or shortened" (
   expect label(Spelling(text), sample_lists([truth]), Cutoff {}).verdict.partner() == truth
 }
 
+test "a partner with no rival is matched though its name begins with a prefix that has no mark" (
+  name: Name,
+  intermediary: Intermediary,
+  kept: Letters,
+  ending: Ending,
+) {
+  rest = "THE{written(name)}"
+  piece = "SUMUP{each(" ", " *")}{rest.first_bytes(kept)}"
+  text = "{intermediary.text}{each("", "SUMUP ")}{piece}{ending.text}"
+  found = label(Spelling(text), sample_lists(["SumUp {rest}"]), Cutoff {})
+  expect found.verdict.partner() == "SumUp {rest}"
+  expect found.name == key_of(piece)
+}
+
+test "a purchase through an intermediary isn't credited to a partner that's named after both" (
+  name: Name,
+  intermediary: Intermediary,
+  kept: Letters,
+  ending: Ending,
+) {
+  // A name that begins like a town or a prefix may be no evidence once it's cut off.
+  truth = "{each("THE", "SANFRANCISCO", "GOOGLE ")}{written(name)}"
+  rest = "{truth.first_bytes(kept)}{ending.text}"
+  partner = "SUMUP {each(truth[..], rest[..])} OUTLET"
+  text = "{intermediary.text}SUMUP {rest}"
+  expect label(Spelling(text), sample_lists([partner], [truth]), Cutoff {}).verdict.partner()
+    is none
+}
+
 table ClearBranch | text: Str {
   marked          | "#7"
   long            | "1234"
