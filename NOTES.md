@@ -7,14 +7,13 @@
 - **How much of a word may be a prefix?** A prefix inside a word is discounted only in a shortened name that could be nothing but prefixes, digits and a town. So SPOTIF matches Spotify and SPIN matches Spin, though SP and IN are prefixes. But PAYPALC matches PayPal Credit, and PAYPALGOOGLE a partner called exactly PayPal Google. Discounting more would lose matches such as the first two.
 - **Do a few letters of another split make a rival?** I took it that they need to be as many as `--shortest`. So ACME BATH matches Acme Bathrooms, though Acme Tools is listed. If a rival's name and its town are both cut off, each needs that many, so WHOLE FOODS M matches Whole Foods Market, though it could be Whole Foods Cafe in Manchester. Counting fewer would make many more records ambiguous.
 - **Should a full name overrule a shorter one with its town?** I took it that it does, so CAFE LONDON matches Cafe London, though it could be a listed Cafe in London. The alternative is that such a partner's records are all ambiguous.
-- **Can a partner's name begin with a prefix that's listed without punctuation?** It can stop another match, but can't make one. With the prefix CLOVER, CLOVER FOOD LAB is the unknown FOOD LAB, though Clover Food Lab is a partner. The alternative is to drop the intermediary when a listed name covers it.
 - **How far can unlisted words be trusted to be a town?** After a branch that's marked or has three digits they are, so CAFE 1919 BAKERY matches Cafe. Anywhere else they're part of the name. So SBUX0042LITTLE NECK and SBUX #12 SEATTLE WA 98101 are unknown, and CORNER CAFE STO matches Corner Cafe Stoke, though Corner Cafe is listed, if no listed town starts with STO.
 - **How wide is the field?** The spec doesn't say, so `--width` is optional. Without it, a full name with a separator after it is taken as complete, so UBER matches Uber though Uber Eats is listed. A longer name that was cut off exactly there would match wrongly.
 - **Are six letters enough to recognize a shortened name?** That's my guess, and `--shortest` changes it. With six, an unlisted shop called MARKET matches the only listed name that starts that way.
 - **Is an alias's usefulness its number of records?** I took it to be, and amounts are ignored.
 
 ## Rules that must always hold
-1. A shortened name earns a partner match only when no other listed merchant fits it.
+1. A shortened name earns a partner match only when no other listed merchant fits it, whether or not a prefix is read as part of the name.
 2. An intermediary's prefix alone never earns a partner match.
 3. The labeled pieces and their separators, put back together, are exactly the original field.
 4. A match is never a guess: the partner has a listed name that the merchant piece spells, or begins to.
@@ -40,6 +39,9 @@
 **Prefixes**
 - The intermediary's prefix has to end a word. Several may be stacked, and together they're the intermediary.
 - A prefix without its punctuation stays in the merchant piece, as in SP PLUS. Its letters don't count toward a match, however many are stacked, and even if the last runs into the branch or the town. A piece that has no other letters is `no_merchant`.
+- When a record would otherwise be `unknown`, and its intermediary's last prefix is listed without punctuation at its end, that prefix may begin a listed name, whole or shortened. With the prefix CLOVER, CLOVER FOOD LAB matches Clover Food Lab. The prefix is then in the merchant piece, under the rules for one that has lost its punctuation. If no name is recognized that way, it stays the intermediary.
+- Such a record is `ambiguous` if another merchant fits, or is a rival, with the prefix or without it. A full name still overrules shorter splits, and is still taken as complete, so Clover Food Lab Express stops CLOVER FOOD LAB only where Uber Eats would stop UBER.
+- A prefix with its listed punctuation is always the intermediary, even if it's listed without that too. So `SP *RING` isn't Spring.
 - A piece isn't a shortened name if it could be just prefixes and digits, and then a listed town or the start of another prefix. No separators are needed for that, and the town may be cut off to `--shortest` letters: PAYPALLONDON, PAYPAL24, PAYPAL SAN FRANC.
 
 **Branches and towns**

@@ -24,23 +24,32 @@ pub spec fn is_marked_prefixes(description: Spelling, end: Int, lists: Lists) ->
   }
 }
 
-// Returns where the listed prefixes at the start end. One intermediary may pass a payment to
-// another, so there can be several.
-pub fn intermediary_end(description: Spelling, lists: Lists) -> Size {
+// Where the last prefix starts, and where it ends. Both are 0 if there's no intermediary.
+pub data Intermediary { last_prefix: Size, end: Size }
+
+// Finds the listed prefixes at the start. One intermediary may pass a payment to another, so there
+// can be several.
+pub fn find(description: Spelling, lists: Lists) -> Intermediary {
   // The intermediary is nothing but prefixes, and none is left at the start of what follows it.
-  claim result <= description.size() and is_marked_prefixes(description, result, lists)
-  claim every next in result..=description.size() {
-    not is_marked_prefix(description, result, next, lists)
+  claim result.end <= description.size() and is_marked_prefixes(description, result.end, lists)
+  claim every next in result.end..=description.size() {
+    not is_marked_prefix(description, result.end, next, lists)
   }
 
-  var end: Size = 0
+  claim is_marked_prefixes(description, result.last_prefix, lists)
+    and (result.end == 0 or is_marked_prefix(description, result.last_prefix, result.end, lists))
+
+  var last_prefix: Size = 0, end: Size = 0
   while marked_prefix_end(description, end, lists) is some(next) {
     invariant end <= description.size() and is_marked_prefixes(description, end, lists)
+    invariant is_marked_prefixes(description, last_prefix, lists)
+    invariant end == 0 or is_marked_prefix(description, last_prefix, end, lists)
 
+    last_prefix = end
     end = next
   }
 
-  end
+  Intermediary { last_prefix, end }
 }
 
 fn marked_prefix_end(description: Spelling, start: Size, lists: Lists) -> Size? {
@@ -58,6 +67,35 @@ fn marked_prefix_end(description: Spelling, start: Size, lists: Lists) -> Size? 
   }
 
   none
+}
+
+// A prefix that's listed with punctuation begins at `start`, and has that punctuation.
+pub spec fn is_punctuated_at(description: Spelling, start: Int, lists: Lists) -> Bool {
+  0 <= start and any end in start + 1..=description.size() {
+    description.is_word_edge(end) and any prefix in lists.prefixes.entries {
+      prefix.key == description.key_between(start, end)
+        and prefix.value.size > 0
+        and description.marks_before(end).starts_with(prefix.value)
+    }
+  }
+}
+
+// Returns true if the prefix at `start` may be a merchant's own first word. If CLOVER is listed
+// both with a * and without, it may in CLOVER FOOD LAB, but not in CLOVER *FOOD LAB.
+pub fn may_begin_name(description: Spelling, start: Size, lists: Lists) -> Bool {
+  claim result == not is_punctuated_at(description, start, lists)
+
+  last = min(description.size(), start + lists.prefixes.longest_key)
+  for end in start + 1..last + 1 {
+    if not description.is_word_edge(end) { continue }
+    for prefix in lists.prefixes.named(description.key_between(start, end)) {
+      if not prefix.value.is_empty() and description.marks_before(end).starts_with(prefix.value) {
+        return false
+      }
+    }
+  }
+
+  true
 }
 
 // The letters from `start` to `end` are a listed prefix, with its mark or without. Each of its ends

@@ -63,10 +63,145 @@ spec fn Reading.has_longer_names(self, lists: Lists) -> Bool {
   }
 }
 
+// A description that's unknown after its intermediary is tried again from that one's last prefix,
+// which may begin a name such as Clover Food Lab.
 pub fn label(description: Spelling, lists: Lists, cutoff: Cutoff) -> Label {
-  // The name that the other claims speak of is the merchant piece, which follows the intermediary.
+  spec prefixes_end = intermediaries.find(description, lists).end
+
+  // The claims of `label_from` hold here too, unless a rival after the prefix has stopped a match.
+  claim {
+    found = label_from(description, result.cuts.merchant, lists, cutoff)
+    shortening = cutoff.applied_to(description)
+    all_splits = splits.possible_splits(description, prefixes_end, lists, shortening)
+    result.cuts == found.cuts
+      and result.name == found.name
+      and (result.verdict == found.verdict
+        or (result.verdict is :ambiguous(_)
+          and result.cuts.merchant < prefixes_end
+          and found.verdict is :listed(merchant, spelled)
+          and any entry in lists.merchants.entries {
+            entry.value != merchant
+              and terms.is_rival_after_prefix(
+                entry.key,
+                description,
+                prefixes_end,
+                all_splits,
+                result.cuts,
+                spelled is :shortened,
+                lists,
+                shortening,
+              )
+          }))
+  }
+
+  // The merchant piece takes in only the last prefix, and only if that gives an unknown record a
+  // listed name.
+  claim if result.cuts.merchant != prefixes_end {
+    intermediaries.is_marked_prefixes(description, result.cuts.merchant, lists)
+      and intermediaries.is_marked_prefix(description, result.cuts.merchant, prefixes_end, lists)
+      and label_from(description, prefixes_end, lists, cutoff).verdict is :unknown
+      and result.verdict is :listed(_, _) | :ambiguous(_)
+  }
+
+  // A prefix with its listed punctuation never begins the merchant piece.
+  claim not intermediaries.is_punctuated_at(description, result.cuts.merchant, lists)
+
+  // An intermediary alone never matches. With a town, whole or cut off, it's no shortened name.
+  claim if result.verdict is :listed(_, spelled) {
+    result.cuts.branch > prefixes_end
+      and (spelled is :in_full or not terms.is_only_a_town(description, prefixes_end, lists))
+  }
+
+  // No other merchant fits a shortened name, whether or not a prefix is read as part of it.
+  claim if result.verdict is :listed(merchant, :shortened) {
+    every entry in lists.merchants.entries {
+      if entry.key.starts_with(result.name)
+          or entry.key.starts_with(description.key_between(prefixes_end, result.cuts.branch)) {
+        entry.value == merchant
+      }
+    }
+  }
+
+  // A name that takes in a prefix has no rival in the description without it.
+  claim if result.verdict is :listed(merchant, spelled) and result.cuts.merchant < prefixes_end {
+    shortening = cutoff.applied_to(description)
+    all_splits = splits.possible_splits(description, prefixes_end, lists, shortening)
+    every entry in lists.merchants.entries {
+      if terms.is_rival_after_prefix(
+        entry.key,
+        description,
+        prefixes_end,
+        all_splits,
+        result.cuts,
+        spelled is :shortened,
+        lists,
+        shortening,
+      ) {
+        entry.value == merchant
+      }
+    }
+  }
+
+  intermediary = intermediaries.find(description, lists)
+  without_prefix = label_from(description, intermediary.end, lists, cutoff)
+  if without_prefix.verdict is not :unknown
+      or intermediary.end == 0
+      or not intermediaries.may_begin_name(description, intermediary.last_prefix, lists) {
+    return without_prefix
+  }
+
+  with_prefix = label_from(description, intermediary.last_prefix, lists, cutoff)
+  match with_prefix.verdict {
+    :unknown | :no_merchant => without_prefix
+    :ambiguous(_) => with_prefix
+    :listed(_, spelled) => {
+      proof is_more_than_its_prefix(
+        description,
+        with_prefix.cuts,
+        intermediary.end,
+        lists,
+        cutoff.applied_to(description),
+      )
+      found = rivals.after_prefix(
+        description,
+        intermediary.end,
+        with_prefix.cuts,
+        spelled is :shortened,
+        lists,
+        cutoff.applied_to(description),
+      )
+
+      Label { ..with_prefix, verdict: with_prefix.verdict_among(found) }
+    }
+  }
+}
+
+// A prefix that the merchant piece takes in is discounted like one that has lost its mark.
+proof fn is_more_than_its_prefix(
+  description: Spelling,
+  cuts: Cuts,
+  end: Size,
+  lists: Lists,
+  shortening: Shortening,
+) {
+  require intermediaries.is_marked_prefix(description, cuts.merchant, end, lists)
+  claim if terms.is_more_than_prefixes(description, cuts, lists) { end < cuts.branch }
+  claim if terms.is_enough_for_shortened(description, cuts, lists, shortening) {
+    cuts.branch <= description.size()
+      and shortening.is_long_enough(cuts.branch - end)
+      and not terms.is_only_a_town(description, end, lists)
+  }
+
+  prove intermediaries.is_only_prefixes(description, cuts, cuts.merchant, lists)
+  prove intermediaries.is_only_prefixes(description, cuts, end, lists)
+  prove intermediaries.is_run_of_prefixes(description, cuts.merchant, end, lists)
+}
+
+// Labels a description whose merchant piece starts at the letter `start`.
+fn label_from(description: Spelling, start: Size, lists: Lists, cutoff: Cutoff) -> Label {
+  // The name that the other claims speak of is the merchant piece.
   claim result.name == description.key_between(result.cuts.merchant, result.cuts.branch)
-  claim result.cuts.merchant == intermediaries.intermediary_end(description, lists)
+  claim result.cuts.merchant == start
 
   // A shortened name matches only when no other listed merchant fits it.
   claim if result.verdict is :listed(merchant, :shortened) {
@@ -95,7 +230,7 @@ pub fn label(description: Spelling, lists: Lists, cutoff: Cutoff) -> Label {
   // Nor may another merchant fit any other split, except one that a full name overrules.
   claim if result.verdict is :listed(merchant, spelled) {
     shortening = cutoff.applied_to(description)
-    every split in splits.possible_splits(description, lists, shortening) {
+    every split in splits.possible_splits(description, start, lists, shortening) {
       if spelled is :shortened or split.cuts.branch > result.cuts.branch {
         every entry in lists.merchants.entries {
           if terms.fits(
@@ -168,13 +303,9 @@ pub fn label(description: Spelling, lists: Lists, cutoff: Cutoff) -> Label {
         ))
   }
 
-  // An intermediary and a town, whole or cut off, never earn a shortened match.
+  // A town, whole or cut off, isn't a shortened name when it's all that there is.
   claim if result.verdict is :listed(_, :shortened) {
-    not terms.is_only_a_town(
-      description,
-      intermediaries.intermediary_end(description, lists),
-      lists,
-    )
+    not terms.is_only_a_town(description, start, lists)
   }
 
   // A shortened name has at least --shortest letters, and fills the field if its width is known.
@@ -186,7 +317,7 @@ pub fn label(description: Spelling, lists: Lists, cutoff: Cutoff) -> Label {
   // Refusing isn't a way to keep those rules. A listed name is recognized in any split.
   claim if result.verdict is :unknown | :no_merchant {
     shortening = cutoff.applied_to(description)
-    every split in splits.possible_splits(description, lists, shortening) {
+    every split in splits.possible_splits(description, start, lists, shortening) {
       not terms.is_plainly_listed(description, split.cuts, lists, shortening)
     }
   }
@@ -194,7 +325,7 @@ pub fn label(description: Spelling, lists: Lists, cutoff: Cutoff) -> Label {
   // And it takes two merchants to make a record ambiguous.
   claim if result.verdict is :ambiguous(_) {
     shortening = cutoff.applied_to(description)
-    all_splits = splits.possible_splits(description, lists, shortening)
+    all_splits = splits.possible_splits(description, start, lists, shortening)
     any a in lists.merchants.entries {
       terms.is_begun(a.key, description, all_splits) and any b in lists.merchants.entries {
         a.value != b.value
@@ -205,7 +336,7 @@ pub fn label(description: Spelling, lists: Lists, cutoff: Cutoff) -> Label {
   }
 
   shortening = cutoff.applied_to(description)
-  all_splits = splits.possible_splits(description, lists, shortening)
+  all_splits = splits.possible_splits(description, start, lists, shortening)
   readings = all_splits.filter_map(split => recognize(description, split, lists, shortening))
   prove every reading in readings {
     reading.is_listed(lists)
@@ -222,6 +353,16 @@ pub fn label(description: Spelling, lists: Lists, cutoff: Cutoff) -> Label {
   }
 
   if choose(readings) is some(chosen) {
+    prove if chosen.verdict is :listed(merchant, :shortened) {
+      any entry in lists.merchants.entries {
+        entry.value == merchant and entry.key.starts_with(chosen.name)
+      }
+    }
+
+    prove if chosen.verdict is :listed(merchant, :in_full) {
+      any entry in lists.merchants.entries { entry.value == merchant and entry.key == chosen.name }
+    }
+
     prove if chosen.verdict is :listed(merchant, _) {
       any entry in lists.merchants.entries {
         entry.value == merchant and terms.is_begun(entry.key, description, all_splits)

@@ -213,6 +213,50 @@ test "a partner's name may begin like a prefix" {
   expect outcome("PAYPAL CREDIT", ["PayPal Credit"]) == "|PAYPAL CREDIT|| PayPal Credit in_full"
 }
 
+test "a name that takes in a prefix is weighed against others that do, as any name is" {
+  partners: [Str] = ["SumUp Food Lab"]
+  others: [Str] = ["SumUp Food Lab Express"]
+  expect outcome("SUMUP FOOD LAB", partners, others) == "|SUMUP FOOD LAB|| SumUp Food Lab in_full"
+  expect outcome("SUMUP FOOD LAB", partners, others, Cutoff { width: 14 })
+    == "|SUMUP FOOD LAB|| SumUp Food Lab or SumUp Food Lab Express"
+  expect outcome("SUMUP FOOD LA", partners, others)
+    == "|SUMUP FOOD LA|| SumUp Food Lab or SumUp Food Lab Express"
+  expect outcome("SUMUP FOOD LAB EX", partners, others)
+    == "|SUMUP FOOD LAB EX|| other SumUp Food Lab Express"
+}
+
+test "a merchant that fits without the prefix, or is a rival without it, stops such a name" {
+  expect outcome("SUMUP SAN FRANC", ["SumUp San Franc"], ["San Francisco Soup"])
+    == "|SUMUP SAN FRANC|| San Francisco Soup or SumUp San Franc"
+  expect outcome("SUMUP LONDON BATH", ["SumUp London Bathrooms"], ["London Deli"])
+    == "|SUMUP LONDON BATH|| London Deli or SumUp London Bathrooms"
+  expect outcome("SUMUP SHELL L", ["SumUp Shell Lane"], ["Shell"])
+    == "|SUMUP SHELL L|| Shell or SumUp Shell Lane"
+  expect outcome("SUMUP GYM 360 YOGA CORK", ["SumUp Gym"], ["Gym 360 Yoga"])
+    == "|SUMUP GYM|360|YOGA CORK Gym 360 Yoga or SumUp Gym"
+}
+
+test "its own alias doesn't stop such a name, and nor does a shorter name if it's in full" {
+  expect outcome("SUMUP SHELL L", ["SumUp Shell Lane|Shell"])
+    == "|SUMUP SHELL L|| SumUp Shell Lane shortened"
+  expect outcome("SUMUP LONDON BATH", ["SumUp London Bath"], ["London Deli"])
+    == "|SUMUP LONDON BATH|| SumUp London Bath in_full"
+}
+
+test "only the last prefix is taken in, and only by a record that would be unknown" {
+  expect outcome("SUMUP SQ *JOES", ["SumUp SQ Joes"]) == "SUMUP SQ|JOES|| unknown"
+  expect outcome("SUMUP SUMUP JOES", ["SumUp SumUp Joes"]) == "SUMUP SUMUP|JOES|| unknown"
+  expect outcome("SUMUP YORK", ["SumUp York"]) == "SUMUP|||YORK no merchant"
+  expect outcome("SUMUP #12 JOES", ["SumUp"]) == "SUMUP|12 JOES|| unknown"
+}
+
+test "a prefix that's listed both ways isn't taken in where it has its punctuation" {
+  prefixes: [Str] = ["CLOVER", "CLOVER *", "SP *", "SP RING"]
+  expect verdict_with(prefixes, "Clover Deli", "CLOVER DELI").partner() == "Clover Deli"
+  expect verdict_with(prefixes, "Clover Deli", "CLOVER *DELI") == :unknown
+  expect verdict_with(prefixes, "Spring Deli", "SP *RING DELI") == :unknown
+}
+
 test "in a full field, even a full name may be a longer one, cut off" {
   partners: [Str] = ["Blue Bottle Coffee"]
   others: [Str] = ["Blue Bottle Coffee Machines"]
@@ -247,6 +291,7 @@ table Intermediary | text: Str {
   direct           | ""
   square           | "SQ *"
   stacked          | "PAYPAL *SQ*"
+  unmarked         | "SUMUP "
 }
 
 table Ending | text: Str {
@@ -467,8 +512,10 @@ test "any description is labeled, and its pieces give it back" (fragments: List<
     .join("")
 
   description = Spelling(text)
-  found =
-    label(description, sample_lists(["Blue Bottle", "York 1"]), Cutoff { shortest: each(1, 6) })
+  found = label(description, sample_lists(["Blue Bottle", "York 1", "SumUp Bluebell Bot"]), Cutoff {
+    shortest: each(1, 6),
+  })
+
   cut = pieces.cut(description, found.cuts)
   expect cut.cells().join("") == text
   expect key_of(cut.merchant.text) == found.name

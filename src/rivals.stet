@@ -6,6 +6,7 @@ import ./directory { Entry }
 import ./lists { Lists, Merchant }
 import ./pieces { Cuts }
 import ./spelling { Spelling }
+import ./splits
 import ./terms
 
 // Returns the listed names that could be in place of the merchant piece. Unless that
@@ -42,11 +43,69 @@ pub fn find(
       }
     }
 
-    // Any word may start a town that isn't listed, but Uber is no rival for UBER EAT by that alone.
-    if (end >= cuts.branch and description.is_word_edge(end))
-        or ((is_shortened or end >= cuts.branch)
-          and could_end_at(description, end, lists, shortening)) {
+    if may_end_rival(description, cuts, is_shortened, end, lists, shortening) {
       found.append(names_up_to(description, cuts, end, lists, shortening))
+    }
+  }
+
+  found
+}
+
+// Returns the listed names that could follow a prefix which the merchant piece has taken in, and
+// which ends at the letter `start`.
+pub fn after_prefix(
+  description: Spelling,
+  start: Size,
+  cuts: Cuts,
+  is_shortened: Bool,
+  lists: Lists,
+  shortening: Shortening,
+) -> List<Entry<Merchant>> {
+  claim {
+    all_splits = splits.possible_splits(description, start, lists, shortening)
+    every entry in lists.merchants.entries {
+      if terms.is_rival_after_prefix(
+        entry.key, description, start, all_splits, cuts, is_shortened, lists, shortening,
+      ) {
+        result.has(entry)
+      }
+    }
+  }
+
+  claim {
+    all_splits = splits.possible_splits(description, start, lists, shortening)
+    every entry in result {
+      lists.merchants.entries.has(entry)
+        and terms.is_rival_after_prefix(
+          entry.key, description, start, all_splits, cuts, is_shortened, lists, shortening,
+        )
+    }
+  }
+
+  all_splits = splits.possible_splits(description, start, lists, shortening)
+  var found = List<Entry<Merchant>>()
+  last = min(description.size(), start + lists.merchants.longest_key)
+  for end in start + 1..last + 1 {
+    invariant every done in start + 1..end {
+      every entry in lists.merchants.entries {
+        if terms.fits(entry.key, description, start, done, shortening)
+            and (terms.is_contending_end(all_splits, cuts, is_shortened, done)
+              or (entry.key == description.key_between(start, done)
+                and terms.could_end_rival(
+                  description, cuts, is_shortened, done, lists, shortening,
+                ))) {
+          found.has(entry)
+        }
+      }
+    }
+
+    name = description.key_between(start, end)
+    if end == cuts.branch
+        or ((is_shortened or end > cuts.branch)
+          and all_splits.any(split => split.cuts.branch == end)) {
+      found.extend(lists.merchants.fitting(name, may_be_cut: shortening.allows(end - start)))
+    } else if may_end_rival(description, cuts, is_shortened, end, lists, shortening) {
+      found.extend(lists.merchants.named(name))
     }
   }
 
@@ -84,6 +143,19 @@ fn names_up_to(
   }
 
   names
+}
+
+// Any word may start a town that isn't listed, but Uber is no rival for UBER EAT by that alone.
+fn may_end_rival(
+  description: Spelling,
+  cuts: Cuts,
+  is_shortened: Bool,
+  end: Size,
+  lists: Lists,
+  shortening: Shortening,
+) -> Bool {
+  (end >= cuts.branch and description.is_word_edge(end))
+    or ((is_shortened or end >= cuts.branch) and could_end_at(description, end, lists, shortening))
 }
 
 // One letter of a town is too few to split by, but it's enough to raise a doubt.

@@ -3,7 +3,6 @@
 
 import ./branches
 import ./cutoff { Shortening }
-import ./intermediaries
 import ./lists { Lists }
 import ./pieces { Cuts }
 import ./spelling { Spelling }
@@ -41,19 +40,22 @@ pub spec fn could_end_name(
   }
 }
 
-pub fn possible_splits(description: Spelling, lists: Lists, shortening: Shortening) -> List<Split> {
-  claim every split in result {
-    split.cuts.merchant == intermediaries.intermediary_end(description, lists)
-  }
+// Returns the splits whose merchant piece starts at the letter `merchant`.
+pub fn possible_splits(
+  description: Spelling,
+  merchant: Size,
+  lists: Lists,
+  shortening: Shortening,
+) -> List<Split> {
+  claim every split in result { split.cuts.merchant == merchant }
 
   // No plain way to end the name is missed, so neither is a merchant that would fit it.
-  claim every end in intermediaries.intermediary_end(description, lists) + 1..=description.size() {
+  claim every end in merchant + 1..=description.size() {
     if could_end_name(description, end, lists, shortening) {
       any split in result { split.cuts.branch == end }
     }
   }
 
-  merchant = intermediaries.intermediary_end(description, lists)
   var splits = List<Split>()
   towns = possible_towns(description, merchant, lists, shortening)
   for at, town in towns {

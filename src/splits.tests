@@ -1,9 +1,12 @@
+import ./intermediaries
 import ./pieces
 import ./samples { outline, sample_lists }
 
 fn best(text: Str) -> Text {
   description = Spelling(text)
-  splits = possible_splits(description, sample_lists(), Shortening { shortest: 6, room: :unknown })
+  lists = sample_lists()
+  merchant = intermediaries.find(description, lists).end
+  splits = possible_splits(description, merchant, lists, Shortening { shortest: 6, room: :unknown })
   split = splits.max_by(split => split.weight()) else panic("there's always a split")
   outline(pieces.cut(description, split.cuts))
 }

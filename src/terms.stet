@@ -40,6 +40,39 @@ pub spec fn is_rival(
   }
 }
 
+// The merchant piece begins with a prefix that ends at `start`, and `key` could follow that.
+pub spec fn is_rival_after_prefix(
+  key: [u8],
+  description: Spelling,
+  start: Int,
+  all_splits: [Split],
+  cuts: Cuts,
+  is_shortened: Bool,
+  lists: Lists,
+  shortening: Shortening,
+) -> Bool {
+  opaque
+
+  any end in start + 1..=description.size() {
+    fits(key, description, start, end, shortening)
+      and (is_contending_end(all_splits, cuts, is_shortened, end)
+        or (key == description.key_between(start, end)
+          and could_end_rival(description, cuts, is_shortened, end, lists, shortening)))
+  }
+}
+
+// The merchant piece ends at `end`, or another split's name does and isn't overruled.
+pub spec fn is_contending_end(
+  all_splits: [Split],
+  cuts: Cuts,
+  is_shortened: Bool,
+  end: Int,
+) -> Bool {
+  end == cuts.branch
+    or ((is_shortened or end > cuts.branch)
+      and any split in all_splits { split.cuts.branch == end })
+}
+
 // Either the whole name starts where the merchant piece does, or it starts at a word of the
 // intermediary, and may then be shortened.
 pub spec fn fits_as_rival(
