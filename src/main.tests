@@ -116,6 +116,30 @@ test "a prefix isn't a name alone, with its punctuation or against a rival" with
   )
 }
 
+test "a later number doesn't hide a marked branch" with scenarios {
+  expect_labeled(
+    ["P1,Starbucks", "P1,SBUX"],
+    [
+      "STARBUCKS #123 HWY 101 SEATTLE,partner,P1,,,,STARBUCKS, #,123 HWY 101, ,SEATTLE,",
+      "SBUX #12 SEATTLE WA 98101,partner,P1,,,,SBUX, #,12, ,SEATTLE WA 98101,",
+      "STARBUCKS STORE 5 MAIN ST STE 200 SEATTLE WA,partner,P1,,,,STARBUCKS, ,STORE 5 MAIN ST STE 200, ,SEATTLE WA,",
+      "JOES PIZZA #12 HWY 101 SEATTLE,unknown,,,,,JOES PIZZA, #,12 HWY 101, ,SEATTLE,",
+    ],
+  )
+}
+
+test "a number in a longer name doesn't earn a shorter one a match" with scenarios {
+  expect_labeled(
+    ["P1,China", "P2,China No 1 Buffet", "P3,Target"],
+    [
+      "CHINA NO 1 BUFFET 00421 SEATTLE,partner,P2,,,,CHINA NO 1 BUFFET, ,00421, ,SEATTLE,",
+      "CHINA NO 1 BUFF 00421 SEATTLE,ambiguous,,,,,CHINA, ,NO 1 BUFF 00421, ,SEATTLE,",
+      "TARGET 360 ARCHERY #12 SEATTLE,unknown,,,,,TARGET 360 ARCHERY, #,12, ,SEATTLE,",
+      "TARGET 360 ARCHERY 00421 SEATTLE,unknown,,,,,TARGET 360 ARCHERY, ,00421, ,SEATTLE,",
+    ],
+  )
+}
+
 // A description that's known to get each status, whatever spaces and punctuation are around it.
 table Sample        | text: Str                  | id: Str {
   partner           | "SQ *BLUE BOTTLE #12 YORK" | "p1"
