@@ -434,6 +434,41 @@ test "a partner is matched whatever address follows its branch number" (
   expect label(Spelling(text), sample_lists([truth]), Cutoff {}).verdict.partner() == truth
 }
 
+table MarkedBranch | mark: Str | text: Str {
+  hash             | " #"      | "7"
+  labeled          | " "       | "STORE 5"
+  both             | " "       | "UNIT #1234"
+  star             | "*"       | "12"
+  reference        | " *"      | "2K3LM1"
+}
+
+type AddressPart = street(Street) | number(u16) | zip_code | phone
+type Address = List<AddressPart> where it.size <= 4
+
+fn AddressPart.text(self) -> Text {
+  match self {
+    :street(street) => street.text
+    :number(number) => " {number}"
+    :zip_code => " 98101"
+    :phone => " 555-0199"
+  }
+}
+
+test "a marked branch ends a name, listed or not, whatever unmarked numbers follow it" (
+  name: Name,
+  branch: MarkedBranch,
+  street: Street,
+  parts: Address,
+) {
+  truth = "THE{written(name)}{each("", " 360 YOGA", " NO 1 BAR")}"
+  address = street.text + parts.map(part => part.text()).join("")
+  text = "{truth}{branch.mark}{branch.text}{address}"
+  for (partner, verdict) in [(copy truth, "{truth} in_full"), ("Another", "unknown")] {
+    expect outcome(text, [partner]) == "|{truth}|{branch.text}|{address.trim()} {verdict}"
+    expect outcome("{text} YORK", [partner]) == "|{truth}|{branch.text}{address}|YORK {verdict}"
+  }
+}
+
 test "the words of a prefix never help a partner to match" (
   partners: List<Name>,
   prefix: Name,
