@@ -7,7 +7,7 @@
 - **How much of a word may be a prefix?** A prefix inside a word is discounted only in a shortened name that could be nothing but prefixes, digits and a town. So SPOTIF matches Spotify and SPIN matches Spin, though SP and IN are prefixes. But PAYPALC matches PayPal Credit, and PAYPALGOOGLE a partner called exactly PayPal Google. Discounting more would lose matches such as the first two.
 - **Do a few letters of another split make a rival?** I took it that they need to be as many as `--shortest`. So ACME BATH matches Acme Bathrooms, though Acme Tools is listed. If a rival's name and its town are both cut off, each needs that many, so WHOLE FOODS M matches Whole Foods Market, though it could be Whole Foods Cafe in Manchester. Counting fewer would make many more records ambiguous.
 - **Should a full name overrule a shorter one with its town?** I took it that it does, so CAFE LONDON matches Cafe London, though it could be a listed Cafe in London. The alternative is that such a partner's records are all ambiguous.
-- **How far can unlisted words be trusted to be a town?** After a branch that's marked or has three digits they are, so CAFE 1919 BAKERY matches Cafe. Anywhere else they're part of the name. So SBUX0042LITTLE NECK and SBUX #12 SEATTLE WA 98101 are unknown, and CORNER CAFE STO matches Corner Cafe Stoke, though Corner Cafe is listed, if no listed town starts with STO.
+- **How far can unlisted words be trusted to be a town?** After a branch that's marked or has three digits they are, so CAFE 1919 BAKERY matches Cafe. Anywhere else they're part of the name. So SBUX0042LITTLE NECK is unknown, and CORNER CAFE STO matches Corner Cafe Stoke, though Corner Cafe is listed, if no listed town starts with STO.
 - **How wide is the field?** The spec doesn't say, so `--width` is optional. Without it, a full name with a separator after it is taken as complete, so UBER matches Uber though Uber Eats is listed. A longer name that was cut off exactly there would match wrongly.
 - **Are six letters enough to recognize a shortened name?** That's my guess, and `--shortest` changes it. With six, an unlisted shop called MARKET matches the only listed name that starts that way.
 - **Is an alias's usefulness its number of records?** I took it to be, and amounts are ignored.
@@ -48,6 +48,7 @@
 - A branch is a number, which may follow a joined letter (T-1234) or STORE, STR, BRANCH, UNIT, NO or NR. So is a word that has a digit and follows `*` or `#`.
 - One or two digits that are joined to an unlisted name stay part of it, as in CAFE24.
 - Words after the last branch that's marked, or has three digits or more, belong to the branch if a listed town follows. Otherwise they're the town, though it's not listed. That branch has to end a word.
+- The last marked branch (by `#`, `*` or a word such as STORE) may end the name in the same way, whatever unmarked numbers follow, as in STARBUCKS #123 HWY 101 SEATTLE. If no listed name is recognized, the name ends there. A number that goes straight on, as in `*800-555-0199`, is all one branch.
 - A region is part of the town piece. A town that a name runs into needs four letters.
 
 **Groups**

@@ -10,10 +10,10 @@ pub table Kind | points: Int | is_clear: Bool {
   attached     | -4          | false  // CAFE24 is more likely to be a name.
   short        | 4           | false
   long         | 40          | true
-  marked       | 41          | true
+  marked       | 1000        | true  // It outweighs any town that the words after it run into.
 }
 
-pub data Branch { start: Size, kind: Kind }
+pub data Branch { start: Size, end: Size, kind: Kind }
 
 // The letters from `start` to `end` are digits, and don't begin partway through a number.
 pub spec fn is_number(description: Spelling, start: Int, end: Int) -> Bool {
@@ -35,7 +35,7 @@ pub fn ending_at(description: Spelling, merchant: Size, end: Size) -> List<Branc
   while start > merchant and description.is_digit(start - 1) {
     start -= 1
     if description.runs_into(start) { continue }
-    branches.push(Branch { start, kind: kind_of_number(description, start, end) })
+    branches.push(Branch { start, end, kind: kind_of_number(description, start, end) })
   }
 
   if start < end and label_before(description, merchant, start, end) is some(labeled) {
@@ -46,20 +46,58 @@ pub fn ending_at(description: Spelling, merchant: Size, end: Size) -> List<Branc
   branches
 }
 
-// Returns each clear branch that ends a word just before the letter `end`, and follows a name.
-pub fn clear_ending_at(description: Spelling, merchant: Size, end: Size) -> List<Branch> {
-  if not description.is_word_edge(end) { return [] }
-  ending_at(description, merchant, end)
-    .filter(branch => branch.kind.is_clear and branch.start > merchant)
-}
+// Returns the branches that may end a name, though an address follows them up to the letter
+// `limit`. Those are the last clear branch and the last marked one.
+pub fn before_address(description: Spelling, merchant: Size, limit: Size) -> List<Branch> {
+  clear = last_clear(description, merchant, limit)
+  var found = clear.filter(branch => branch.end < limit)
+  if clear.is_empty() or clear.any(branch => branch.kind is :marked) { return found }
 
-// Returns where the last of those ends, up to the letter `limit`.
-pub fn last_clear_end(description: Spelling, merchant: Size, limit: Size) -> Size? {
-  for end in reverse merchant + 1..limit + 1 {
-    if not clear_ending_at(description, merchant, end).is_empty() { return end }
+  for marked in last_marked(description, merchant, clear[0].end) {
+    // A number that goes straight on, as *800-555-0199 does, is all one branch.
+    longer = clear.first_where(branch => branch.start == marked.start)
+    found.push(Branch { ..marked, end: longer?.end else marked.end })
   }
 
-  none
+  found
+}
+
+// Returns each way to read the last clear branch. It ends a word, unless `limit` is inside one.
+fn last_clear(description: Spelling, merchant: Size, limit: Size) -> List<Branch> {
+  if not description.is_word_edge(limit) { return clear_ending_at(description, merchant, limit) }
+  for end in reverse merchant + 1..limit + 1 {
+    if not description.is_word_edge(end) { continue }
+    clear = clear_ending_at(description, merchant, end)
+    if not clear.is_empty() { return clear }
+  }
+
+  []
+}
+
+// Returns each way to read the last marked branch that ends a word. STORE 123 may be just 123, so
+// that it can follow Apple Store.
+fn last_marked(description: Spelling, merchant: Size, limit: Size) -> List<Branch> {
+  var unmarked_from = limit
+  for end in reverse merchant + 1..limit + 1 {
+    if not description.is_word_edge(end) { continue }
+
+    // Reading a long run of numbers again from each of its words would take quadratic time.
+    if end > unmarked_from and reference_ending_at(description, merchant, end) is none { continue }
+    clear = clear_ending_at(description, merchant, end)
+    marked = clear.filter(branch => branch.kind is :marked)
+    if first_start(marked) is some(start) { return clear.filter(branch => branch.start >= start) }
+    unmarked_from = first_start(clear) else end
+  }
+
+  []
+}
+
+fn first_start(branches: [Branch]) -> Size? { branches.map(branch => branch.start).min() }
+
+// Returns each clear branch that ends just before the letter `end`, and follows a name.
+fn clear_ending_at(description: Spelling, merchant: Size, end: Size) -> List<Branch> {
+  ending_at(description, merchant, end)
+    .filter(branch => branch.kind.is_clear and branch.start > merchant)
 }
 
 fn kind_of_number(description: Spelling, start: Size, end: Size) -> Kind {
@@ -72,9 +110,12 @@ fn kind_of_number(description: Spelling, start: Size, end: Size) -> Kind {
 fn label_before(description: Spelling, merchant: Size, number: Size, end: Size) -> Branch? {
   start = try word_start(description, merchant, number)
   word = description.key_between(start, number)
-  if marker_words.any(marker => marker.bytes == word) { return Branch { start, kind: :marked } }
+  if marker_words.any(marker => marker.bytes == word) {
+    return Branch { start, end, kind: :marked }
+  }
+
   if number - start > 1 or description.gap_before(number) is not ("" | "-") { return none }
-  Branch { start, kind: if end - number >= min_long_digits { :long } else { :short } }
+  Branch { start, end, kind: if end - number >= min_long_digits { :long } else { :short } }
 }
 
 // A reference is a word that has a digit and follows a * or a #.
@@ -83,7 +124,7 @@ fn reference_ending_at(description: Spelling, merchant: Size, end: Size) -> Bran
   gap = description.gap_before(start)
   if not (gap.has('*') or gap.has('#')) { return none }
   for at in start..end {
-    if description.is_digit(at) { return Branch { start, kind: :marked } }
+    if description.is_digit(at) { return Branch { start, end, kind: :marked } }
   }
 
   none

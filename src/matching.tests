@@ -87,6 +87,17 @@ test "a name that ends in a number is a rival, though the town after it isn't li
     == "|STUDIO|361|LITTLE NECK Studio in_full"
 }
 
+test "a longer name overrules or stops one that ends at a marked branch" {
+  expect outcome("APPLE STORE 123 HWY 101 YORK", ["Apple"], ["Apple Store"])
+    == "|APPLE STORE|123 HWY 101|YORK other Apple Store"
+  expect outcome("CHINA NO 1 BUFFET HWY 101 YORK", ["China"], ["China No 1 Buffet"])
+    == "|CHINA|NO 1 BUFFET HWY 101|YORK China or China No 1 Buffet"
+}
+
+test "an unmarked number before a marked branch and its address stays in the name" {
+  expect outcome("STUDIO 54 #12 HWY 101", ["Studio"]) == "|STUDIO 54|12|HWY 101 unknown"
+}
+
 test "a merchant whose own name begins with the intermediary's is a rival" {
   expect outcome("SUMUP MARKET YORK", ["Market Basket"], ["SumUp Market"])
     == "SUMUP|MARKET||YORK Market Basket or SumUp Market"

@@ -8,8 +8,17 @@ import ./spelling { key_of }
 const prefixes: List<Text> = ["SQ *", "SP *", "PAYPAL *", "PAYPAL *EBAY *", "SUMUP", "GOOGLE *"]
 
 const towns: List<Text> = [
-  "London", "York", "New York,NY", "Seattle,WA", "San Francisco,CA", "Bath", "Ely", "Zürich",
-  "Fishguard", "Dublin 2",
+  "London",
+  "York",
+  "New York,NY",
+  "Seattle,WA",
+  "San Francisco,CA",
+  "Bath",
+  "Ely",
+  "Zürich",
+  "Fishguard",
+  "Dublin 2",
+  "Rancho Santa Margarita",
 ]
 
 // Each merchant is its names with | between them. The first of those is also its id.

@@ -99,16 +99,13 @@ fn split_at(merchant: Size, branch: Size, town: Size, points: Int) -> Split {
   Split { cuts: Cuts { merchant, branch, town }, points }
 }
 
-// Words between the last clear branch number and a listed town belong to the branch, as in #12 5TH
-// AVE. If no listed town follows them, they're taken to be a town that isn't on the list.
+// Words between a branch number and a listed town belong to the branch, as in #12 HWY 101. If no
+// listed town follows them, they're taken to be a town that isn't on the list.
 fn with_words_after_number(description: Spelling, merchant: Size, town: Town) -> List<Split> {
-  if not description.is_word_edge(town.start) { return [] }
-  number_end = branches.last_clear_end(description, merchant, town.start) else return []
-  if number_end == town.start { return [] }
-
-  town_start = if town.start == description.size() { number_end } else { town.start }
-  branches.clear_ending_at(description, merchant, number_end)
-    .map(branch => split_at(merchant, branch.start, town_start, town.points + branch.kind.points))
+  branches.before_address(description, merchant, town.start).map(branch => {
+    town_start = if town.start == description.size() { branch.end } else { town.start }
+    split_at(merchant, branch.start, town_start, town.points + branch.kind.points)
+  })
 }
 
 data Town { start: Size, points: Int }

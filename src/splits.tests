@@ -92,3 +92,21 @@ test "the words after a clear branch number, and the town, may have digits of th
 test "the words before the last clear branch number stay in the name" {
   expect best("STUDIO 360 YOGA #12 YORK") == "|STUDIO 360 YOGA|12|YORK"
 }
+
+test "the last marked branch that ends a word ends the name, whatever numbers follow" {
+  expect best("JOES #12 HWY 101 STE 200 YORK") == "|JOES|12 HWY 101 STE 200|YORK"
+  expect best("JOES #12 5TH AVE 10001") == "|JOES|12|5TH AVE 10001"
+  expect best("JOES *12 34 HWY 101") == "|JOES|12|34 HWY 101"
+  expect best("JOES #12 STE #200 HWY 101") == "|JOES #12 STE|200|HWY 101"
+  expect best("JOES STORE 12A HWY 101") == "|JOES STORE 12A HWY|101|"
+}
+
+test "it does so even if the town runs into what follows it" {
+  expect best("JOES #12 HWY 101SEATTLE") == "|JOES|12 HWY 101|SEATTLE"
+  expect best("JOES #12 HWY 1RANCHO SANTA MARGARITA") == "|JOES|12|HWY 1RANCHO SANTA MARGARITA"
+}
+
+test "a marked number that goes straight on is all one branch" {
+  expect best(each("JOES #800-555-0199", "JOES *800-555-0199")) == "|JOES|800-555-0199|"
+  expect best("FOREVER 21 *800-555-0199") == "|FOREVER 21|800-555-0199|"
+}
