@@ -10,10 +10,10 @@ awk -v records="$records" '
     return text
   }
   BEGIN {
-    print "prefix\nSQ *" > "prefixes"
+    print "prefix\nSQ *\nCLOVER" > "prefixes"
     print "town" > "places"
     for (n = 0; n < 30000; n++) print "O" word(n) "IA" > "places"
-    print "id,name" > "partners"
+    print "id,name\nlab,CLOVER FOOD LAB" > "partners"
     for (n = 0; n < 50000; n++) print "p" n ",THE " word(n) " COMPANY" > "partners"
 
     # Half of the merchants are partners. Names are cut to between 7 and all 14 of their letters.
@@ -40,7 +40,7 @@ echo "$records records took $(( $(date +%s) - start )) s"
 
 awk 'BEGIN {
   print "truth,description"
-  count = split("1 |SQ *|SQ |SQ|A|#1|A 1 |*| |é", repeated, "|")
+  count = split("1 |SQ *|SQ |SQ|A|#1|A 1 |*| |é|CLOVER |123 A ", repeated, "|")
   for (i = 1; i <= count; i++) {
     for (text = repeated[i]; length(text) < 1000000; ) text = text text
     print ",X" text "OBBBBIA\n," text
@@ -49,12 +49,14 @@ awk 'BEGIN {
   # A listed name comes after a megabyte of prefixes, which are all looked at again.
   for (text = "SQ *"; length(text) < 1000000; ) text = text text
   print "p0," text "THE BBBB COMP #1 OBBBBIA"
+  print "lab," text "CLOVER FOOD LA #1 OBBBBIA"
 
   # A megabyte of numbers, or of words, comes between a listed name and its town.
-  count = split("1 |5TH ", repeated, "|")
+  count = split("1 |5TH |HWY 101 ", repeated, "|")
   for (i = 1; i <= count; i++) {
     for (text = repeated[i]; length(text) < 1000000; ) text = text text
     print "p0,THE BBBB COMP #1 " text "OBBBBIA"
+    print "lab,CLOVER FOOD LA *1 MAIN ST " text "OBBBBIA"
   }
 }' > long
 start=$(date +%s)
