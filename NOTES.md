@@ -1,16 +1,8 @@
 # Notes
 
 ## Open questions
-- **Who is a "listed merchant"?** I took it to cover the partners, and an optional second list of merchants that aren't partners. A look-alike that's on neither list can't stop a match.
-- **What is a "shortened" name?** I took it to be a name that has lost its end. An abbreviation such as SBUX needs an alias.
-- **Can an intermediary be a partner too?** It can be listed as one, but a merchant's name that only spells prefixes never matches, even in `PAYPAL *PAYPAL`.
-- **How much of a word may be a prefix?** A prefix inside a word is discounted only in a shortened name that could be nothing but prefixes, digits and a town. So SPOTIF matches Spotify and SPIN matches Spin, though SP and IN are prefixes. But PAYPALC matches PayPal Credit, and PAYPALGOOGLE a partner called exactly PayPal Google. Discounting more would lose matches such as the first two.
-- **Do a few letters of another split make a rival?** I took it that they need to be as many as `--shortest`. So ACME BATH matches Acme Bathrooms, though Acme Tools is listed. If a rival's name and its town are both cut off, each needs that many, so WHOLE FOODS M matches Whole Foods Market, though it could be Whole Foods Cafe in Manchester. Counting fewer would make many more records ambiguous.
-- **Should a full name overrule a shorter one with its town?** I took it that it does, so CAFE LONDON matches Cafe London, though it could be a listed Cafe in London. The alternative is that such a partner's records are all ambiguous.
-- **How far can unlisted words be trusted to be a town?** After a branch that's marked or has three digits they are, so CAFE 1919 BAKERY matches Cafe. Anywhere else they're part of the name. So SBUX0042LITTLE NECK is unknown, and CORNER CAFE STO matches Corner Cafe Stoke, though Corner Cafe is listed, if no listed town starts with STO.
-- **How wide is the field?** The spec doesn't say, so `--width` is optional. Without it, a full name with a separator after it is taken as complete, so UBER matches Uber though Uber Eats is listed. A longer name that was cut off exactly there would match wrongly.
-- **Are six letters enough to recognize a shortened name?** That's my guess, and `--shortest` changes it. With six, an unlisted shop called MARKET matches the only listed name that starts that way.
-- **Is an alias's usefulness its number of records?** I took it to be, and amounts are ignored.
+- **Should a `no_merchant` record take in its prefix too?** Only an `unknown` one does. So with the prefix CLOVER, CLOVER BOSTON and CLOVER 360 don't match partners that are called just that.
+- **Can a town begin with a prefix that's listed without punctuation?** I took the prefix to stay the intermediary. So `SQ *CLOVER VALLEY` can be a shortened Valley Farm, though Clover Valley is a listed town.
 
 ## Rules that must always hold
 1. A shortened name earns a partner match only when no other listed merchant fits it, whether or not a prefix is read as part of the name.
@@ -23,10 +15,15 @@
 
 ## Other rules
 **Names**
+- The listed merchants are the partners and the others. A look-alike that's on neither list can't stop a match.
+- A shortened name has lost its end. An abbreviation such as SBUX needs an alias.
+- A shortened name needs six letters, unless `--shortest` says otherwise.
+- `--width` is optional. Without it, a full name that ends a word is taken as complete, so UBER matches Uber though Uber Eats is listed.
 - Names are compared by their letters and digits, without case or accents. So `&` isn't AND, and Müller is MULLER but not MUELLER.
 - Extra words after a listed name stop a match, unless they're a branch or a town.
-- A full name overrules splits whose name is shorter. Any other split that fits a different merchant makes the record ambiguous, as Shell London Road does for SHELL LONDON.
+- A full name overrules splits whose name is shorter, so CAFE LONDON matches Cafe London over a listed Cafe in London. Any other split that fits a different merchant makes the record ambiguous, as Shell London Road does for SHELL LONDON.
 - A split fits a merchant if its name is the merchant's, or starts it and is long enough to be a shortened name. A town's or a prefix's letters count here, so London Deli stops LONDON BATH from matching London Bathrooms.
+- A shortened rival in another split needs `--shortest` letters, so ACME BATH matches Acme Bathrooms though Acme Tools is listed. If its town is cut off too, each needs that many, so WHOLE FOODS M matches Whole Foods Market though it could be Whole Foods Cafe in Manchester.
 - A merchant's whole name fits before the start of a listed town, even one letter of it, unless `--width` shows that nothing was cut off. So Shell stops SHELL L from matching Shell London Road.
 - A whole name that goes past the merchant piece and ends a word fits whatever follows it. So Studio 360 stops STUDIO 360 LITTLE NECK from matching Studio, even if that town isn't listed.
 - A name that begins with words of the intermediary is a rival too, whole or shortened. With the prefix CLOVER, Clover Market stops CLOVER MARKET from matching Market Basket.
@@ -38,21 +35,24 @@
 
 **Prefixes**
 - The intermediary's prefix has to end a word. Several may be stacked, and together they're the intermediary.
+- An intermediary's own name never matches, even if it's listed as a partner, and even in `PAYPAL *PAYPAL`.
 - A prefix without its punctuation stays in the merchant piece, as in SP PLUS. Its letters don't count toward a match, however many are stacked, and even if the last runs into the branch or the town. A piece that has no other letters is `no_merchant`.
 - When a record would otherwise be `unknown`, and its intermediary's last prefix is listed without punctuation at its end, that prefix may begin a listed name, whole or shortened. With the prefix CLOVER, CLOVER FOOD LAB matches Clover Food Lab. The prefix is then in the merchant piece, under the rules for one that has lost its punctuation. If no name is recognized that way, it stays the intermediary.
 - Such a record is `ambiguous` if another merchant fits, or is a rival, with the prefix or without it. A full name still overrules shorter splits, and is still taken as complete, so Clover Food Lab Express stops CLOVER FOOD LAB only where Uber Eats would stop UBER.
 - A prefix with its listed punctuation is always the intermediary, even if it's listed without that too. So `SP *RING` isn't Spring.
 - A piece isn't a shortened name if it could be just prefixes and digits, and then a listed town or the start of another prefix. No separators are needed for that, and the town may be cut off to `--shortest` letters: PAYPALLONDON, PAYPAL24, PAYPAL SAN FRANC.
+- Prefixes inside a word are discounted no further. So SPOTIF matches Spotify, SPIN matches Spin, PAYPALC matches PayPal Credit, and PAYPALGOOGLE a partner called exactly PayPal Google.
 
 **Branches and towns**
 - A branch is a number, which may follow a joined letter (T-1234) or STORE, STR, BRANCH, UNIT, NO or NR. So is a word that has a digit and follows `*` or `#`.
 - One or two digits that are joined to an unlisted name stay part of it, as in CAFE24.
 - Words after the last branch that's marked, or has three digits or more, belong to the branch if a listed town follows. Otherwise they're the town, though it's not listed. That branch has to end a word.
 - The last marked branch (by `#`, `*` or a word such as STORE) may end the name in the same way, whatever unmarked numbers follow, as in STARBUCKS #123 HWY 101 SEATTLE. If no listed name is recognized, the name ends there. A number that goes straight on, as in `*800-555-0199`, is all one branch.
+- Unlisted words are a town only after such a branch. Anywhere else they're part of the name, so SBUX0042LITTLE NECK is unknown.
 - A region is part of the town piece. A town that a name runs into needs four letters.
 
 **Groups**
-- Records are grouped by status and merchant name, whatever their intermediary, branch and town. Groups of one size are ordered by status and then by name.
+- Records are grouped by status and merchant name, whatever their intermediary, branch and town. Groups are ranked by their records, and amounts are ignored. Those of one size are ordered by status and then by name.
 - An unknown name joins a longer unknown one if it could be a shortened form of that and of no other.
 
 **Files**

@@ -7,6 +7,7 @@ A command that separates card purchase descriptions into intermediary, merchant,
 | `SBUX0042NEW YORK` | | SBUX | 0042 | NEW YORK | Starbucks, by an alias |
 | `SQ *BLUE BOTTLOAKLAND` | SQ | BLUE BOTTL | | OAKLAND | Blue Bottle Coffee, shortened |
 | `SQ *BLUE BOT OAKLAND` | SQ | BLUE BOT | | OAKLAND | no match, as Blue Botany fits too |
+| `SBUX #12 HWY 101 SEATTLE` | | SBUX | 12 HWY 101 | SEATTLE | Starbucks |
 | `PAYPAL *` | PAYPAL | | | | no match, though PayPal is a partner |
 
 ## Running it
@@ -44,7 +45,16 @@ It exits with 1 for a bad input file, 2 for a bad command line and 3 if it can't
 | `not_partner` | It's one of the `--others` |
 | `no_merchant` | There's no name, or only an intermediary's |
 
-**The groups** go to `--unmatched`, which is made for a spreadsheet. Each has a count of records, a status, a name, its shortened forms, the ids of the listed merchants that fit, and an example. Unknown and ambiguous groups come first, the largest on top. To settle one, add its name to the partners or the others.
+**The groups** go to `--unmatched`, which is made for a spreadsheet. Each has a count of records, a status, a name, its shortened forms, the ids of the listed merchants that fit, and an example. Unknown and ambiguous groups come first, the largest on top. To settle one, add its name to the partners or the others. If the example shows that the merchant's own name begins with a prefix that's listed without punctuation, include that: add Clover Food Lab, since FOOD LAB would also match a stranger's `SQ *FOOD LAB`.
+
+## Guesses that can credit the wrong partner
+| Description | Matches | Though it could be | To guard against it |
+|-|-|-|-|
+| `CAFE 1919 BAKERY` | Cafe | an unlisted Cafe 1919 Bakery | Add that name to `--others` |
+| `CORNER CAFE STO` | Corner Cafe Stoke | a listed Corner Cafe in an unlisted Stockport | Add that town to `--places` |
+| `MARKET` | the only listed name that starts so | an unlisted Market | Add Market to `--others`, or give `--shortest 7`. `--width` stops it unless the field is full |
+| `PAYPALC` | PayPal Credit | PayPal and one letter of any name | Add PAYPALC to `--others`, or give `--shortest 8`. `--width` stops it unless the field is full |
+| `UBER` | Uber | a listed Uber Eats, cut off | Give `--width`, which makes it ambiguous in a full field |
 
 ## What's proved
 These hold for any description and lists, whenever the code gives an answer. They speak of names as letters and digits, and of the lists as they were read.

@@ -295,6 +295,31 @@ test "nothing was cut off in a field that has room to spare" {
     == "SQ|GREEN VALLEY F||YORK Green Valley Farm shortened"
 }
 
+test "each wrong guess that README.md lists is stopped by the entry or option that it gives" {
+  expect outcome("CAFE 1919 BAKERY", ["Cafe"]) == "|CAFE|1919|BAKERY Cafe in_full"
+  expect outcome("CAFE 1919 BAKERY", ["Cafe"], ["Cafe 1919 Bakery"])
+    == "|CAFE 1919 BAKERY|| other Cafe 1919 Bakery"
+
+  cafes = sample_lists(["Corner Cafe Stoke"], ["Corner Cafe"])
+  with_town = Lists { ..cafes, places: Directory(place_entries("Stockport", "")) }
+  cut_off = Spelling("CORNER CAFE STO")
+  expect label(cut_off, cafes, Cutoff {}).verdict.partner() == "Corner Cafe Stoke"
+  expect label(cut_off, with_town, Cutoff {}).verdict
+    == :ambiguous(["Corner Cafe", "Corner Cafe Stoke"])
+
+  for (text, partner) in [("MARKET", "Market Basket"), ("PAYPALC", "PayPal Credit")] {
+    expect outcome(text, [partner]) == "|{text}|| {partner} shortened"
+    expect outcome(text, [partner], [text]) == "|{text}|| other {text}"
+    for cutoff in [Cutoff { shortest: text.size + 1 }, Cutoff { width: 22 }] {
+      expect outcome(text, [partner], cutoff: cutoff) == "|{text}|| unknown"
+    }
+  }
+
+  expect outcome("UBER", ["Uber"], ["Uber Eats"]) == "|UBER|| Uber in_full"
+  expect outcome("UBER", ["Uber"], ["Uber Eats"], Cutoff { width: 4 })
+    == "|UBER|| Uber or Uber Eats"
+}
+
 // Few words, which overlap with each other, the prefixes and the towns.
 type Word = blue | bluebell | bot | bottle | pay | paypal | sq | york | shire
 
