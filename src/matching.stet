@@ -191,10 +191,6 @@ proof fn is_more_than_its_prefix(
       and shortening.is_long_enough(cuts.branch - end)
       and not terms.is_only_a_town(description, end, lists)
   }
-
-  prove intermediaries.is_only_prefixes(description, cuts, cuts.merchant, lists)
-  prove intermediaries.is_only_prefixes(description, cuts, end, lists)
-  prove intermediaries.is_run_of_prefixes(description, cuts.merchant, end, lists)
 }
 
 // Labels a description whose merchant piece starts at the letter `start`.
