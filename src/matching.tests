@@ -214,6 +214,20 @@ test "the longest prefix doesn't hide one that overlaps it" {
 
 test "the intermediary and a shortened name aren't read together as a town" {
   expect verdict_with(["FI *"], "Shguardian", "FI *SHGUARD").partner() == "Shguardian"
+  expect verdict_with(["SQ *", "FI *"], "Shguardian", "SQ *FI *SHGUARD").partner() == "Shguardian"
+}
+
+test "a town after a prefix is no shortened name, even if it begins with another prefix" {
+  lists = Lists {
+    ..sample_lists(["Valley Spa Hotel"]),
+    places: Directory(place_entries("Sumup Valley Spa", "")),
+  }
+
+  town = each("SUMUP VALLEY SPA", "SUMUP VALLEY S", "SUMUP VALLEY")
+  prefix = each("SQ *", "PAYPAL *SQ*", "SUMUP ")
+  expect label(Spelling(prefix + town), lists, Cutoff {}).verdict.partner() is none
+  expect label(Spelling("{prefix}SUMUP VALLEY SPA H"), lists, Cutoff {}).verdict.partner()
+    == "Valley Spa Hotel"
 }
 
 test "a prefix isn't looked for inside a word" {
