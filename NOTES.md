@@ -2,7 +2,8 @@
 
 ## Open questions
 - **Should a `no_merchant` record take in its prefix too?** Only an `unknown` one does. So with the prefix CLOVER, CLOVER BOSTON and CLOVER 360 don't match partners that are called just that.
-- **Can a town begin with a prefix that's listed without punctuation?** I took the prefix to stay the intermediary. So `SQ *CLOVER VALLEY` can be a shortened Valley Farm, though Clover Valley is a listed town.
+- **Can a town begin with the first prefix?** I took that to stay the intermediary. So with the prefix CLOVER, CLOVER VALLEY can be a shortened Valley Farm, though Clover Valley is a listed town.
+- **Should NO or STORE mark a branch when a long number comes later?** They do, so an unlisted CHINA NO 1 GRILL 00421 matches a listed China. So does CHINA NO 1 BUFF HWY 101, though China No 1 Buffet is listed, since no split ends at BUFF.
 
 ## Rules that must always hold
 1. A shortened name earns a partner match only when no other listed merchant fits it, whether or not a prefix is read as part of the name.
@@ -29,7 +30,7 @@
 - A name that begins with words of the intermediary is a rival too, whole or shortened. With the prefix CLOVER, Clover Market stops CLOVER MARKET from matching Market Basket.
 - An alias counts as a full name, so adding a group's name settles its records. A record stays ambiguous if another merchant's longer name may have been cut off there: where the name runs into the next piece or is in a full field, or where that merchant fits more of the description than the alias does.
 - A listed town isn't a shortened merchant's name, and nor is the start of a prefix. That also holds after a prefix that has lost its punctuation, as in PAYPAL LONDON.
-- No shortened name matches when all the letters and digits after the intermediary, if there is one, spell a listed town or the start of one, its region included. So `SQ *SAN FRANC` is split as if no listed name began that way. Full names and aliases still match there, unless a rival stops them.
+- No shortened name matches when all the letters and digits after the intermediary, if there is one, spell a listed town or the start of one, its region included. So `SQ *SAN FRANC` is split as if no listed name began that way. The town may also begin at a later word of the intermediary, as in `SQ *CLOVER VALLEY`, unless that's a prefix with its punctuation. Full names and aliases still match there, unless a rival stops them.
 - A record adds at most five candidates to its group.
 - With `--width`, a field is full if it's at most one character short, not counting ASCII spaces at its end.
 

@@ -80,7 +80,7 @@ pub spec fn is_punctuated_at(description: Spelling, start: Int, lists: Lists) ->
   }
 }
 
-// Returns true if the prefix at `start` may be a merchant's own first word. If CLOVER is listed
+// Returns true if the prefix at `start` may be the first word of a name. If CLOVER is listed
 // both with a * and without, it may in CLOVER FOOD LAB, but not in CLOVER *FOOD LAB.
 pub fn may_begin_name(description: Spelling, start: Size, lists: Lists) -> Bool {
   claim result == not is_punctuated_at(description, start, lists)

@@ -301,7 +301,7 @@ fn label_from(description: Spelling, start: Size, lists: Lists, cutoff: Cutoff) 
 
   // A town, whole or cut off, isn't a shortened name when it's all that there is.
   claim if result.verdict is :listed(_, :shortened) {
-    not terms.is_only_a_town(description, start, lists)
+    not terms.could_be_only_a_town(description, start, lists)
   }
 
   // A shortened name has at least --shortest letters, and fills the field if its width is known.
@@ -404,7 +404,7 @@ fn recognize(
   }
 
   claim if result is some(reading) and reading.is_evidence and reading.spelled is :shortened {
-    not terms.is_only_a_town(description, split.cuts.merchant, lists)
+    not terms.could_be_only_a_town(description, split.cuts.merchant, lists)
   }
 
   claim if terms.is_plainly_listed(description, split.cuts, lists, shortening) {
@@ -452,12 +452,12 @@ pub fn may_be_shortened(
 ) -> Bool {
   claim if result {
     terms.is_enough_for_shortened(description, cuts, lists, shortening)
-      and not terms.is_only_a_town(description, cuts.merchant, lists)
+      and not terms.could_be_only_a_town(description, cuts.merchant, lists)
   }
 
   claim if intermediaries.is_clear_of_prefixes(description, cuts, lists)
       and shortening.is_long_enough(cuts.branch - cuts.merchant)
-      and not terms.is_only_a_town(description, cuts.merchant, lists)
+      and not terms.could_be_only_a_town(description, cuts.merchant, lists)
       and not terms.could_be_only_prefixes(description, cuts, lists, shortening)
       and every start in 0..=cuts.merchant {
         terms.is_no_town_or_prefix(description, cuts, start, lists)
@@ -467,7 +467,7 @@ pub fn may_be_shortened(
 
   evidence = intermediaries.evidence_start(description, cuts, lists)
   if not shortening.allows(cuts.branch - evidence) { return false }
-  if starts_a_town(description, cuts.merchant, lists) { return false }
+  if has_only_a_town(description, cuts.merchant, lists) { return false }
   for start in 0..evidence + 1 {
     invariant every done in 0..start {
       if intermediaries.is_only_prefixes(description, cuts, done, lists) {
@@ -484,7 +484,23 @@ pub fn may_be_shortened(
   not is_run_together(description, cuts, lists, shortening)
 }
 
-// Returns true if all that's left of the description is a town, or its start, as SAN FRANC is.
+// Returns true if only a town, or its start, follows the intermediary, as in SQ *SAN FRANC. The
+// town's first word may have been taken for another prefix, as in SQ *CLOVER VALLEY.
+fn has_only_a_town(description: Spelling, merchant: Size, lists: Lists) -> Bool {
+  require merchant <= description.size()
+  claim result == terms.could_be_only_a_town(description, merchant, lists)
+
+  for start in 1..merchant {
+    if description.is_word_edge(start)
+        and starts_a_town(description, start, lists)
+        and intermediaries.may_begin_name(description, start, lists) {
+      return true
+    }
+  }
+
+  starts_a_town(description, merchant, lists)
+}
+
 fn starts_a_town(description: Spelling, start: Size, lists: Lists) -> Bool {
   require start <= description.size()
   claim result == terms.is_only_a_town(description, start, lists)

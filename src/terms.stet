@@ -141,6 +141,16 @@ pub spec fn is_only_a_town(description: Spelling, start: Int, lists: Lists) -> B
   }
 }
 
+// The same from `merchant` on, or from a later word of the intermediary, as in SQ *CLOVER VALLEY. A
+// prefix with its punctuation doesn't begin a town.
+pub spec fn could_be_only_a_town(description: Spelling, merchant: Int, lists: Lists) -> Bool {
+  is_only_a_town(description, merchant, lists) or any start in 1..merchant {
+    is_only_a_town(description, start, lists)
+      and description.is_word_edge(start)
+      and not intermediaries.is_punctuated_at(description, start, lists)
+  }
+}
+
 // Every run of prefixes from the start stops short of the merchant piece's end.
 pub spec fn is_more_than_prefixes(description: Spelling, cuts: Cuts, lists: Lists) -> Bool {
   opaque
@@ -218,7 +228,7 @@ pub spec fn is_plainly_listed(
     and any entry in lists.merchants.entries {
       entry.key == description.key_between(cuts.merchant, cuts.branch)
         or (fits(entry.key, description, cuts.merchant, cuts.branch, shortening)
-          and not is_only_a_town(description, cuts.merchant, lists)
+          and not could_be_only_a_town(description, cuts.merchant, lists)
           and not could_be_only_prefixes(description, cuts, lists, shortening)
           and every start in 0..=cuts.merchant {
             is_no_town_or_prefix(description, cuts, start, lists)
