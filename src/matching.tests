@@ -106,6 +106,13 @@ test "a merchant whose own name begins with the intermediary's is a rival" {
   expect outcome("GOOGLE *PLAY", ["Play"], ["Google Play"]) == "GOOGLE|PLAY|| Google Play or Play"
 }
 
+test "it's a rival too if the name runs into a number, and an address follows" {
+  expect outcome("SUMUP MARKET1234 MAIN ST YORK", ["Market Basket"], ["SumUp Market"])
+    == "SUMUP|MARKET|1234 MAIN ST|YORK Market Basket or SumUp Market"
+  expect outcome("SUMUP MARKET1234 CORK", ["Market"], ["SumUp Market"])
+    == "SUMUP|MARKET|1234|CORK Market or SumUp Market"
+}
+
 test "an intermediary that's a listed merchant is no rival for those that it serves" {
   expect outcome("GOOGLE *JOES", ["Joe's", "Google"], ["Google Play"])
     == "GOOGLE|JOES|| Joe's in_full"
