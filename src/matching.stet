@@ -271,6 +271,19 @@ fn label_from(description: Spelling, start: Size, lists: Lists, cutoff: Cutoff) 
     }
   }
 
+  // Nor may one that fits the piece together with words of the intermediary, whatever follows it.
+  claim if result.verdict is :listed(merchant, _) {
+    shortening = cutoff.applied_to(description)
+    every word in 0..start {
+      every entry in lists.merchants.entries {
+        if description.is_word_edge(word)
+            and terms.fits(entry.key, description, word, result.cuts.branch, shortening) {
+          entry.value == merchant
+        }
+      }
+    }
+  }
+
   // A match is never a guess.
   claim if result.verdict is :listed(merchant, spelled) {
     any entry in lists.merchants.entries {
