@@ -154,8 +154,9 @@ fn may_end_rival(
   lists: Lists,
   shortening: Shortening,
 ) -> Bool {
-  (end >= cuts.branch and description.is_word_edge(end))
-    or ((is_shortened or end >= cuts.branch) and could_end_at(description, end, lists, shortening))
+  end == cuts.branch
+    or (end > cuts.branch and description.is_word_edge(end))
+    or ((is_shortened or end > cuts.branch) and could_end_at(description, end, lists, shortening))
 }
 
 // One letter of a town is too few to split by, but it's enough to raise a doubt.

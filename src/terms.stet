@@ -91,8 +91,8 @@ pub spec fn fits_as_rival(
     }
 }
 
-// Either a number or a town follows, or the name covers the merchant piece and ends a word. Only a
-// shortened piece has rivals that stop short of it.
+// The name ends with the merchant piece, at the end of a later word, or before a number or a town.
+// Only a shortened piece has rivals that stop short of it.
 pub spec fn could_end_rival(
   description: Spelling,
   cuts: Cuts,
@@ -101,7 +101,8 @@ pub spec fn could_end_rival(
   lists: Lists,
   shortening: Shortening,
 ) -> Bool {
-  (cuts.branch <= end <= description.size() and description.is_word_edge(end))
+  end == cuts.branch
+    or (cuts.branch < end <= description.size() and description.is_word_edge(end))
     or ((is_shortened or end >= cuts.branch)
       and is_before_number_or_town(description, end, lists, shortening))
 }
