@@ -66,18 +66,20 @@ These hold for any description and lists, whenever the code gives an answer. The
 - Three kinds of rival stop a match even if no split shows them:
   - a whole name that's followed by a cut-off town, even one letter of it, unless `--width` shows that nothing was cut off or a longer full name overrules it
   - a whole name that's longer than the merchant piece and ends a word, whatever follows it
-  - a name, whole or shortened, that starts at a word of the intermediary and ends in either of those ways
+  - a name, whole or shortened, that starts at a word of the intermediary, and ends with the merchant piece or in either of those ways
+- If the merchant piece has taken in a prefix, a shortened name matches only when no other merchant's name starts with it, with that prefix or without. Any match is also stopped by a merchant that fits the rest of the piece, fits a split after the prefix that isn't overruled, or is one of the first two kinds of rival there.
 
 **Prefixes**
-- The intermediary is nothing but listed prefixes with their punctuation, and the merchant piece doesn't start with another.
+- The intermediary is nothing but listed prefixes with their punctuation, and the merchant piece doesn't start with another. The exception is that it may take in the last one, if the record would otherwise be `unknown` and is then matched or `ambiguous`. It never starts with a prefix that's listed with punctuation and has it.
 - A match always has letters beyond the prefixes at the start, however many there are, and with their punctuation or without. That covers prefixes that begin and end at the edge of a word or a piece.
 - In a shortened match, at least `--shortest` letters are beyond them, and those aren't a listed town or the start of a prefix.
 - A shortened name is never just prefixes and digits, alone or before a listed town or the start of another prefix, even with nothing to separate them. A full name can be, as SPIN is with the prefixes SP and IN.
 
 **Matches**
 - A matched merchant has a listed name that the merchant piece spells, or begins to.
+- No shortened name matches when all that follows the intermediary is a listed town or the start of one, even if the merchant piece takes in the last prefix.
 - With `--width`, a shortened name matches only in a field that's at most one character short of full.
-- A record isn't `unknown` or `no_merchant` if some split fits a listed name, unless a prefix reaches into that piece, or a shortened one could be a town, the start of a prefix or prefixes run together. It's `ambiguous` only if one merchant's name starts with a split's name, and another's does too or is one of those three kinds of rival.
+- A record isn't `unknown` or `no_merchant` if some split fits a listed name, unless a prefix reaches into that piece, or a shortened one could be a town, the start of a prefix or prefixes run together, or is in a record that could be just an intermediary and the start of a town. It's `ambiguous` only if one merchant's name starts with a split's name, and another's does too or is one of the rivals above.
 
 **The labeled row**
 - It begins with the record's own cells, and its last nine join to make exactly the description. Each piece's cell has the part that the chosen split gave it.
@@ -90,10 +92,10 @@ These hold for any description and lists, whenever the code gives an answer. The
 
 ## What's only tested
 - Reducing names to their letters, and telling where a word ends, what's a digit and what punctuation follows a prefix. The proofs take those as given.
-- Finding the other splits, such as those with STORE 12, a reference or an unlisted town. A rival that fits only such a split stops a match once the split is found.
+- Finding the other splits, such as those with STORE 12, a reference, an unlisted town or an address after the branch. A rival that fits only such a split stops a match once the split is found.
 - That the longest prefix is taken, and which split is chosen when several would do or none matches.
-- That a partner matches after a prefix that has lost its punctuation, that a full name does overrule a shorter split, and whether an unmatched record is `unknown` or `no_merchant`.
-- That shortened forms do join a group, that a group's name works as an alias, the order of groups of one size, and the candidates, forms and example that are shown.
+- That a partner matches after a prefix that has lost its punctuation, or by a name that begins with one that's listed without any, that a full name does overrule a shorter split, and whether an unmatched record is `unknown` or `no_merchant`.
+- That shortened forms do join a group, that a cut-off town doesn't, that a group's name works as an alias, the order of groups of one size, and the candidates, forms and example that are shown.
 - That the command labels, writes and counts each record once, and writes the groups as they were ranked.
 - Reading the lists, reading and writing CSV, reading the options, that an output never replaces an input or the other output, and that `--out` is saved whole or not at all.
 - That no input makes it panic. Indexes that aren't proved to be in range are checked at run time.
