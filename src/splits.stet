@@ -92,6 +92,8 @@ fn add_splits_before(edit splits: List<Split>, description: Spelling, merchant: 
     splits.push(split_at(merchant, branch.start, town.start, town.points + branch.kind.points))
   }
 
+  // The splits that the claim asks for are all there by now. Without this step its proof is slow.
+  prove has_splits_before(splits, description, merchant, town)
   splits.append(with_words_after_number(description, merchant, town))
 }
 
