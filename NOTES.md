@@ -1,9 +1,8 @@
 # Notes
 
 ## Open questions
-- **Should a `no_merchant` record take in its prefix too?** Only an `unknown` one does. So with the prefix CLOVER, CLOVER BOSTON and CLOVER 360 don't match partners that are called just that.
-- **Can a town begin with the first prefix?** I took that to stay the intermediary. So with the prefix CLOVER, CLOVER VALLEY can be a shortened Valley Farm, though Clover Valley is a listed town.
-- **Should NO or STORE mark a branch when a long number comes later?** They do, so an unlisted CHINA NO 1 GRILL 00421 matches a listed China. So does CHINA NO 1 BUFF HWY 101, though China No 1 Buffet is listed, since no split ends at BUFF.
+- **What if a layout cuts through a prefix?** Rules 2 and 8 pull apart there. I let the layout say what the description is, and look for prefixes only in the part that's judged. So with the prefix AMAZON PAY and one code, a bare AMAZON PAY matches a listed Amazon, as AMAZON US has to. AMAZON PAY US doesn't.
+- **Is punctuation around what follows a name field padding?** I took it to be, since every piece begins and ends with a letter or a digit. So the `+` of +1 800 555 0199 is in the separator before the town.
 
 ## Rules that must always hold
 1. A shortened name earns a partner match only when no other listed merchant fits it, whether or not a prefix is read as part of the name.
@@ -13,8 +12,20 @@
 5. No record is lost, repeated or altered, and each unmatched one is counted in exactly one group.
 6. The groups that need an alias come first, and the one with the most records is on top.
 7. An intermediary followed by nothing but a listed town, whole or cut off, never earns a shortened match.
+8. What follows a name field, and which codes end a description, never changes a record's status, partner or group.
+
+These hold under every layout.
 
 ## Other rules
+**Layouts**
+- Only a description's name field, or what comes before its codes, is judged. The rules below speak of that part, and what they say of `--width` goes for the size of a `name` or `whole` layout.
+- A name field takes in the accents of its last letter, even past its size. An accent on a space or on punctuation doesn't lengthen it.
+- No town is looked for in a name field, for a split or a rival. Words after a branch there belong to the branch. A town or a prefix there is still no shortened name, so `SQ *SEATTLE` is `unknown`.
+- Any white space counts as a space around a code or a source, a tab or a no-break space included. Punctuation isn't a word, so BP is the first word of `* BP`, and no code.
+- Under `whole`, a very short town is tried last: only for a full field that's still `unknown` once it has tried taking in its prefix. The name before the town may take in that prefix too. No branch may come between them, and the longest such name overrules the others.
+- Groups span all sources. Each record's own layout decides whether its name could be shortened. A group's example is a whole description.
+- A kind is in lower case, and spaces around a kind or a size are ignored. A size that's too large for `--width` is refused too.
+
 **Names**
 - The listed merchants are the partners and the others. A look-alike that's on neither list can't stop a match.
 - A shortened name has lost its end. An abbreviation such as SBUX needs an alias.
@@ -30,7 +41,7 @@
 - A name that begins with words of the intermediary is a rival too, whole or shortened. With the prefix CLOVER, Clover Market stops CLOVER MARKET from matching Market Basket.
 - An alias counts as a full name, so adding a group's name settles its records. A record stays ambiguous if another merchant's longer name may have been cut off there: where the name runs into the next piece or is in a full field, or where that merchant fits more of the description than the alias does.
 - A listed town isn't a shortened merchant's name, and nor is the start of a prefix. That also holds after a prefix that has lost its punctuation, as in PAYPAL LONDON.
-- No shortened name matches when all the letters and digits after the intermediary, if there is one, spell a listed town or the start of one, its region included. So `SQ *SAN FRANC` is split as if no listed name began that way. The town may also begin at a later word of the intermediary, as in `SQ *CLOVER VALLEY`, unless that's a prefix with its punctuation. Full names and aliases still match there, unless a rival stops them.
+- No shortened name matches when all the letters and digits after the intermediary, if there is one, spell a listed town or the start of one, its region included. So `SQ *SAN FRANC` is split as if no listed name began that way. The town may also begin at a later word of the intermediary, as in `SQ *CLOVER VALLEY`, unless that's a prefix with its punctuation. It can't begin with the first prefix, so with the prefix CLOVER, CLOVER VALLEY can be a shortened Valley Farm though Clover Valley is a listed town. Full names and aliases still match there, unless a rival stops them.
 - A record adds at most five candidates to its group.
 - With `--width`, a field is full if it's at most one character short, not counting ASCII spaces at its end.
 
@@ -39,6 +50,7 @@
 - An intermediary's own name never matches, even if it's listed as a partner, and even in `PAYPAL *PAYPAL`.
 - A prefix without its punctuation stays in the merchant piece, as in SP PLUS. Its letters don't count toward a match, however many are stacked, and even if the last runs into the branch or the town. A piece that has no other letters is `no_merchant`.
 - When a record would otherwise be `unknown`, and its intermediary's last prefix is listed without punctuation at its end, that prefix may begin a listed name, whole or shortened. With the prefix CLOVER, CLOVER FOOD LAB matches Clover Food Lab. The prefix is then in the merchant piece, under the rules for one that has lost its punctuation. If no name is recognized that way, it stays the intermediary.
+- A `no_merchant` record doesn't take in its prefix. So CLOVER BOSTON and CLOVER 360 don't match partners that are called just that.
 - Such a record is `ambiguous` if another merchant fits, or is a rival, with the prefix or without it. A full name still overrules shorter splits, and is still taken as complete, so Clover Food Lab Express stops CLOVER FOOD LAB only where Uber Eats would stop UBER.
 - A prefix with its listed punctuation is always the intermediary, even if it's listed without that too. So `SP *RING` isn't Spring.
 - A piece isn't a shortened name if it could be just prefixes and digits, and then a listed town or the start of another prefix. No separators are needed for that, and the town may be cut off to `--shortest` letters: PAYPALLONDON, PAYPAL24, PAYPAL SAN FRANC.
@@ -49,6 +61,7 @@
 - One or two digits that are joined to an unlisted name stay part of it, as in CAFE24.
 - Words after the last branch that's marked, or has three digits or more, belong to the branch if a listed town follows. Otherwise they're the town, though it's not listed. That branch has to end a word.
 - The last marked branch (by `#`, `*` or a word such as STORE) may end the name in the same way, whatever unmarked numbers follow, as in STARBUCKS #123 HWY 101 SEATTLE. If no listed name is recognized, the name ends there. A number that goes straight on, as in `*800-555-0199`, is all one branch.
+- A word such as NO or STORE marks a branch even when a long number comes later. So an unlisted CHINA NO 1 GRILL 00421 matches a listed China. So does CHINA NO 1 BUFF HWY 101, though China No 1 Buffet is listed, since no split ends at BUFF.
 - Unlisted words are a town only after such a branch. Anywhere else they're part of the name, so SBUX0042LITTLE NECK is unknown.
 - A region is part of the town piece. A town that a name runs into needs four letters.
 
