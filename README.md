@@ -55,6 +55,8 @@ It exits with 1 for a bad input file, 2 for a bad command line and 3 if it can't
 | `MARKET` | the only listed name that starts so | an unlisted Market | Add Market to `--others`, or give `--shortest 7`. `--width` stops it unless the field is full |
 | `PAYPALC` | PayPal Credit | PayPal and one letter of any name | Add PAYPALC to `--others`, or give `--shortest 8`. `--width` stops it unless the field is full |
 | `UBER` | Uber | a listed Uber Eats, cut off | Give `--width`, which makes it ambiguous in a full field |
+| `CHINA NO 1 GRILL` | China | an unlisted China No 1 Grill, even if a branch number follows | Add that name to `--others` |
+| `CLOVER VALLEY`, with the prefix `CLOVER` | Valley Farm | just the listed town of Clover Valley | Add Clover Valley to `--others` |
 
 ## What's proved
 These hold for any description and lists, whenever the code gives an answer. They speak of names as letters and digits, and of the lists as they were read.

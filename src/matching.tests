@@ -341,6 +341,29 @@ test "each wrong guess that README.md lists is stopped by the entry or option th
     == "|UBER|| Uber or Uber Eats"
 }
 
+test "a name that's taken for a marked branch is guarded by listing it" {
+  expect outcome("CHINA NO 1 GRILL", ["China"]) == "|CHINA|NO 1|GRILL China in_full"
+  expect outcome("CHINA NO 1 GRILL 00421", ["China"]) == "|CHINA|NO 1|GRILL 00421 China in_full"
+
+  others: [Str] = ["China No 1 Grill", "China No 1 Buffet"]
+  expect outcome("CHINA NO 1 GRILL", ["China"], others)
+    == "|CHINA NO 1 GRILL|| other China No 1 Grill"
+  expect outcome("CHINA NO 1 GRILL 00421", ["China"], others)
+    == "|CHINA NO 1 GRILL|00421| other China No 1 Grill"
+  expect outcome("CHINA NO 1 BUFF HWY 101", ["China"], others)
+    == "|CHINA|NO 1|BUFF HWY 101 China in_full"
+}
+
+test "a town that begins with the first prefix is guarded by listing it as a merchant" {
+  prefixes = Directory([prefix_entry("CLOVER")])
+  places = Directory(place_entries("Clover Valley", ""))
+  unguarded = Lists { ..sample_lists(["Valley Farm"]), prefixes, places }
+  guarded = Lists { ..sample_lists(["Valley Farm"], ["Clover Valley"]), prefixes, places }
+  town = Spelling("CLOVER VALLEY")
+  expect label(town, unguarded, Cutoff {}).verdict.partner() == "Valley Farm"
+  expect label(town, guarded, Cutoff {}).verdict == :ambiguous(["Clover Valley", "Valley Farm"])
+}
+
 // Few words, which overlap with each other, the prefixes and the towns.
 type Word = blue | bluebell | bot | bottle | pay | paypal | sq | york | shire
 
