@@ -45,7 +45,7 @@ pub fn place_entries(town: Str, region: Str) -> List<Entry<Text>> {
 fn read_prefixes(path: Path) -> List<Entry<Mark>> {
   var sheet = Sheet.open(path), entries = List<Entry<Mark>>()
   prefix = sheet.column("prefix")
-  while next_filled_row(edit sheet) { entries.push(prefix_entry(name_in(sheet, prefix))) }
+  while sheet.next_filled_row() { entries.push(prefix_entry(name_in(sheet, prefix))) }
   entries
 }
 
@@ -53,7 +53,7 @@ fn read_places(path: Path) -> List<Entry<Text>> {
   var sheet = Sheet.open(path), entries = List<Entry<Text>>()
   town = sheet.column("town")
   region = sheet.find_column("region")
-  while next_filled_row(edit sheet) {
+  while sheet.next_filled_row() {
     region_name = if region is some(at) { sheet.row()[at][..] } else { "" }
     entries.append(place_entries(name_in(sheet, town), region_name))
   }
@@ -66,7 +66,7 @@ fn read_merchants(path: Path, is_partner: Bool, taken_ids: Set<Text>) -> List<En
   var sheet = Sheet.open(path), entries = List<Entry<Merchant>>()
   id_column = sheet.column("id")
   name = sheet.column("name")
-  while next_filled_row(edit sheet) {
+  while sheet.next_filled_row() {
     id = unicode.trim(sheet.row()[id_column])
     if id.is_empty() { fail sheet.row_problem("the id is blank") }
     if taken_ids.has(id) { fail sheet.row_problem("{id} is a partner's id") }
@@ -74,15 +74,6 @@ fn read_merchants(path: Path, is_partner: Bool, taken_ids: Set<Text>) -> List<En
   }
 
   entries
-}
-
-// Spreadsheets often save rows of empty cells.
-fn next_filled_row(edit sheet: Sheet) -> Bool {
-  while sheet.next() {
-    if not sheet.row().all(cell => cell.is_blank()) { return true }
-  }
-
-  false
 }
 
 fn name_in(sheet: Sheet, column: Size) -> Str {

@@ -3,7 +3,8 @@
 import cli
 import csv
 import io
-import ./cutoff { Count, Cutoff, default_shortest }
+import ./cutoff { Count, default_shortest }
+import ./layouts { Layout, Layouts }
 import ./lists { Lists }
 import ./matching
 import ./output
@@ -19,14 +20,18 @@ data Options {
   places: cli.File,  // towns, in a column called town, with an optional region
   partners: cli.File,  // partners, in columns id and name, with a row for each alias
   others: cli.File?,  // merchants that aren't partners, in the same form
+  layouts: cli.File?,  // each source's layout, in columns source, kind and size
   column: Text = "description",  // the records' column to split
+  source_column: Text?,  // the records' column for --layouts, if it isn't called source
   shortest: Count = default_shortest,  // the fewest letters in a shortened name or town
   width: Count?,  // the field's size in characters, if descriptions are cut off only when it's full
   out: cli.File?,  // write the labeled records here, and not to standard output
   unmatched: cli.File?,  // write the groups of unmatched records here, most useful first
-}
+} where source_column is none or layouts is not none, "--source-column needs --layouts"
 
-Options is cli.Cli { records as "RECORDS", column as "--column NAME" }
+Options is cli.Cli {
+  records as "RECORDS", column as "--column NAME", source_column as "--source-column NAME"
+}
 
 fn main() -> u8 {
   options = cli.read<Options>("split-descriptors") catch e { return cli.report(e) }
@@ -58,6 +63,7 @@ fn run(options: Options) {
     options.others?.path(),
   )
 
+  layouts = if options.layouts is some(file) { Layouts.read(file.path()) } else { Layouts() }
   var records = Sheet.open(options.records.path())
   labeled = options.out?.path() else redirected_output()
   groups = options.unmatched?.path()
@@ -65,7 +71,7 @@ fn run(options: Options) {
 
   // Saving can part two names of one file, and a new file can't be compared until it's saved.
   was_shared = is_same_file(labeled, groups)
-  tally = write_labeled(edit records, lists, options)
+  tally = write_labeled(edit records, lists, layouts, options)
   if groups is some(path) {
     if was_shared or is_same_file(labeled, groups) { fail Overwrite.labeled }
     io.save_or_print(path, add => add(unmatched.report(tally.ranked())))
@@ -85,6 +91,7 @@ fn is_an_input(file: Path?, options: Options) -> Bool {
     options.places,
     options.partners,
     options.others,
+    options.layouts,
   ]
   inputs.any(input => is_same_file(file, input?.path()))
 }
@@ -94,12 +101,18 @@ fn is_same_file(first: Path?, second: Path?) -> Bool {
 }
 
 // Returns the unmatched records, which are only counted if --unmatched asks for them.
-fn write_labeled(edit records: Sheet, lists: Lists, options: Options) -> Tally {
+fn write_labeled(edit records: Sheet, lists: Lists, layouts: Layouts, options: Options) -> Tally {
   claim before matching.label(_, _, used) {
-    used.shortest == options.shortest and used.width == options.width
+    used.shortest == options.shortest and if layouts.is_empty() { used.width == options.width }
   }
 
   column = records.column(options.column)
+  source_column: Size? = if layouts.names_a_source() {
+    records.column(options.source_column else "source")
+  } else {
+    none
+  }
+
   added_columns = output.added_columns()
   for name in added_columns {
     if records.find_column(name) is not none {
@@ -107,18 +120,31 @@ fn write_labeled(edit records: Sheet, lists: Lists, options: Options) -> Tally {
     }
   }
 
-  cutoff = Cutoff { shortest: options.shortest, width: options.width }
   var tally = Tally()
   io.save_or_print(options.out?.path(), add => {
     var writer = csv.Writer.for_programs(',', line_ending: :lf)
     writer.write_row(records.header() + added_columns)
     add(writer.take_text())
     while records.next() {
-      description = Spelling(records.row()[column])
-      label = matching.label(description, lists, cutoff)
-      writer.write_row(output.labeled_row(records.row(), description, label))
+      record = records.row()
+      text = record[column]
+      source = if source_column is some(at) { record[at][..] } else { "" }
+      layout = layouts.find(source) else Layout.unstated(options.width)
+      judged = Spelling(layout.judged_part(text))
+      cutoff = layout.cutoff(options.shortest)
+      label = matching.label(judged, lists, cutoff)
+
+      // The label's cuts count letters from the start, so any that weren't judged join the town.
+      writer.write_row(
+        if judged.text.size == text.size {
+          output.labeled_row(record, judged, label)
+        } else {
+          output.labeled_row(record, Spelling(text), label)
+        }
+      )
+
       add(writer.take_text())
-      if options.unmatched is not none { tally.add(description, label, lists, cutoff) }
+      if options.unmatched is not none { tally.add(judged, label, lists, cutoff, example: text) }
     }
   })
 

@@ -36,6 +36,7 @@ fn with_tool(scene: fn()) {
     ("places", "town\nYork\nLondon\n"),
     ("partners", "id,name\np1,Blue Bottle\n"),
     ("others", "id,name\nm1,Blue Botany\n"),
+    ("layouts", "source,kind,size\neast,codes,1\n"),
     ("out", "old\n"),
   ]
 
@@ -140,6 +141,96 @@ test "a number in a longer name doesn't earn a shorter one a match" with scenari
   )
 }
 
+const chain_partners = """
+  id,name
+  P1,Target
+  P2,American Eagle Outfitters
+  P3,Starbucks
+  P4,Uber
+  P5,Whole Foods Market
+  P6,Salt Lake City Parking
+  P7,PayPal
+  P8,Delta Air Lines
+  """
+
+const chain_places = """
+  town,region
+  Seattle,WA
+  San Francisco,CA
+  Salt Lake City,UT
+  New York,NY
+  Oakland,CA
+  """
+
+// Each row is a line of the output, which begins with a cell for each of the `columns`.
+fn expect_laid_out(layouts: Str, rows: [Str], columns: Str = "description", options: Str = "") {
+  with_tool(() => {
+    lines = rows.map(row => row.split(',').list()[..columns.split(',').count()].join(","))
+    write_file("in", "{columns}\n{lines.join("\n")}\n")
+    write_file("prefixes", "prefix\nSQ *\nPAYPAL *\n")
+    write_file("places", chain_places)
+    write_file("partners", chain_partners)
+    write_file("others", "id,name\nM1,Uber Eats\nM2,Delta Air Lines Museum\n")
+    write_file("layouts", "source,kind,size\n{layouts}\n")
+    expect run_command("{command} --layouts layouts {options}")
+      == CommandResult { stdout: "{columns},{added_header}\n{rows.join("\n")}\n" }
+  })
+}
+
+test "codes join the town, and what comes before them is judged" with scenarios {
+  rows: [Str] = [
+    "TARGET SEATTLE WA US,partner,P1,,,,TARGET,,, ,SEATTLE WA US,",
+    "SQ *STARBUCKS SALT LAKE CIT UT USA,partner,P3,,SQ, *,STARBUCKS,,, ,SALT LAKE CIT UT USA,",
+    "STARBUCKS 00421 SEATTLE WA 98101,partner,P3,,,,STARBUCKS, ,00421, ,SEATTLE WA 98101,",
+    "AMERICAN EAGLE OUTFITTOAKLAND CA US,partner_shortened,P2,,,,AMERICAN EAGLE OUTFITT,,,,OAKLAND CA US,",
+    "Target mn  us ,partner,P1,,,,Target,,, ,mn  us, ",
+    "TARGET EMERYVILLE CA US,unknown,,,,,TARGET EMERYVILLE,,, ,CA US,",
+    "SQ *SALT LAKE CIT UT US,unknown,,,SQ, *,SALT LAKE CIT,,, ,UT US,",
+    "TARGET SEATTLE WA,partner,P1,,,,TARGET,,, ,SEATTLE WA,",
+    "TARGET SEATTLE US,unknown,,,,,TARGET SEATTLE US,,,,,",
+  ]
+
+  expect_laid_out(",codes,2", rows)
+}
+
+test "a record with a layout ignores --width" with scenarios {
+  rows: [Str] = [
+    "west,AMERICAN EAG US,partner_shortened,P2,,,,AMERICAN EAG,,, ,US,",
+    "west,AMERICAN EAGL,partner_shortened,P2,,,,AMERICAN EAGL,,,,,",
+    "north,AMERICAN EAGL,unknown,,,,,AMERICAN EAGL,,,,,",
+  ]
+
+  expect_laid_out("west,codes,1", rows, "source,description", "--width 40")
+}
+
+test "layouts that can't be used are refused before anything is written" with scenarios {
+  with_tool(() => {
+    laid_out = "{command} --layouts layouts {each("", "--out out")}"
+    expect run_command(laid_out) == refusal(1, "in: there's no column called source")
+    expect run_command("{laid_out} --source-column bank")
+      == refusal(1, "in: there's no column called bank")
+
+    write_file("layouts", "source,kind,size\neast,codes,2\neast,codes,1\n")
+    expect run_command(laid_out) == refusal(1, "layouts: line 3: this source already has a layout")
+
+    write_file("layouts", "kind,size\ncodes,1\n")
+    expect run_command(laid_out) == refusal(1, "layouts: there's no column called source")
+    expect read_file("out") == "old\n"
+  })
+}
+
+test "--source-column needs --layouts, and is looked for only if they name a source"
+    with scenarios {
+  with_tool(() => {
+    result = run_command("{command} --source-column source")
+    expect result.exit_code == 2 and result.stderr.contains("--source-column needs --layouts")
+
+    write_file("layouts", "source,kind,size\n")
+    expect run_command("{command} --layouts layouts --source-column bank")
+      == CommandResult { stdout: labeled }
+  })
+}
+
 // A description that's known to get each status, whatever spaces and punctuation are around it.
 table Sample        | text: Str                  | id: Str {
   partner           | "SQ *BLUE BOTTLE #12 YORK" | "p1"
@@ -232,7 +323,10 @@ test "input that can't be used is refused, and the old output is kept" with scen
 test "an input is never overwritten" with scenarios {
   with_tool(() => {
     input = each("in", "prefixes", "places", "./partners", "others")
-    expect run_command("{command} {each("--out", "--unmatched")} {input}")
+    output = each("--out", "--unmatched")
+    expect run_command("{command} {output} {input}")
+      == refusal(2, "an output would overwrite an input")
+    expect run_command("{command} --layouts layouts {output} ./layouts")
       == refusal(2, "an output would overwrite an input")
   })
 }

@@ -51,6 +51,15 @@ pub fn Sheet.next(edit self) -> Bool {
   }
 }
 
+// Spreadsheets often save rows of empty cells.
+pub fn Sheet.next_filled_row(edit self) -> Bool {
+  while @next() {
+    if not @row().all(cell => cell.is_blank()) { return true }
+  }
+
+  false
+}
+
 pub fn Sheet.problem(self, what: LogLine) -> BadInput {
   BadInput { message: "{system.unquoted_line(@name)}: {what}" }
 }

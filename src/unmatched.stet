@@ -42,7 +42,15 @@ pub spec fn Tally.records_of(self, status: Status, key: [u8]) -> Int {
   @groups.sum(group => if group.status == status and group.key == key { group.records } else { 0 })
 }
 
-pub fn Tally.add(edit self, description: Spelling, label: Label, lists: Lists, cutoff: Cutoff) {
+// `description` is the part that was judged, and `example` is all of it.
+pub fn Tally.add(
+  edit self,
+  description: Spelling,
+  label: Label,
+  lists: Lists,
+  cutoff: Cutoff,
+  example: Str,
+) {
   claim @records() == (old self).records() + if label.verdict.partner() is none { 1 } else { 0 }
 
   // The record is counted under its own status and merchant name, and under no other.
@@ -86,7 +94,7 @@ pub fn Tally.add(edit self, description: Spelling, label: Label, lists: Lists, c
   at = copy @positions.get_or_insert((status, copy label.name), @groups.size)
   if at == @groups.size {
     name = pieces.cut(description, label.cuts).merchant.text
-    @groups.push(Group { status, key: label.name, name, example: description.text })
+    @groups.push(Group { status, key: label.name, name, example })
   }
 
   edit group = @groups[at]

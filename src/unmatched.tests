@@ -7,7 +7,7 @@ fn groups_of(texts: [Str], cutoff: Cutoff = Cutoff {}) -> List<Group> {
   var tally = Tally()
   for text in texts {
     description = Spelling(text)
-    tally.add(description, matching.label(description, lists, cutoff), lists, cutoff)
+    tally.add(description, matching.label(description, lists, cutoff), lists, cutoff, text)
   }
 
   tally.ranked()
