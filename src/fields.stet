@@ -4,6 +4,16 @@ import unicode
 import ./cutoff { Count }
 import ./spelling { key_of }
 
+// Returns the first `size` characters, and any more accents of a letter that ends them.
+pub fn name_field(description: Str, size: Count) -> Str {
+  field = description.first_chars(size)
+  start = unicode.grapheme_start(description, field.size)
+
+  // An accent on the padding would make the field look full.
+  if key_of(field[start..]).is_empty() { return field }
+  description[..start + unicode.first_graphemes(description[start..], 1).size]
+}
+
 // Returns what comes before the last `count` codes, or all of a description that has fewer.
 pub fn before_codes(description: Str, count: Count) -> Str {
   var rest = description

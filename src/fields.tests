@@ -1,3 +1,16 @@
+test "a name field's size is counted in characters" {
+  expect name_field("CAFÉ MÜLLERYORK", 11) == "CAFÉ MÜLLER"
+  expect name_field("CAFE\u{301} MYORK", 7) == "CAFE\u{301} M"
+  expect name_field("JOES", each(4, 5, Int.max_value())) == "JOES"
+  expect name_field("", 1) == ""
+}
+
+test "an accent stays with its letter, but doesn't lengthen padding" {
+  expect name_field("PHO\u{31b}\u{309}YORK", each(3, 4, 5)) == "PHO\u{31b}\u{309}"
+  expect name_field("CAFE\u{301}YORK", 3) == "CAF"
+  expect name_field("JOES  \u{301}YORK", 6) == "JOES  "
+}
+
 test "a code is two or three letters from A to Z, or five digits" {
   expect before_codes("JOES {each("US", "usa", "Wa", "98101")}", 1) == "JOES "
 

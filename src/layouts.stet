@@ -7,6 +7,7 @@ import ./sheet { Sheet }
 
 pub type Layout =
   | unstated(width: Count?)  // The source has no layout, so --width applies.
+  | name(size: Count)
   | codes(count: Count)
 
 // Returns the start of the description, which alone decides its status, partner and group.
@@ -15,6 +16,7 @@ pub fn Layout.judged_part(self, description: Str) -> Str {
 
   match self {
     :unstated(_) => description
+    :name(size) => fields.name_field(description, size)
     :codes(count) => fields.before_codes(description, count)
   }
 }
@@ -23,6 +25,7 @@ pub fn Layout.judged_part(self, description: Str) -> Str {
 pub fn Layout.cutoff(self, shortest: Count) -> Cutoff {
   match self {
     :unstated(width) => Cutoff { shortest, width }
+    :name(size) => Cutoff { shortest, width: size, towns: :absent }
     :codes(_) => Cutoff { shortest }
   }
 }
@@ -50,6 +53,7 @@ fn layout_in(sheet: Sheet, kind_column: Size, size_column: Size) -> Layout {
   size = parse_size(unicode.trim(sheet.row()[size_column]))
     else fail sheet.row_problem("the size isn't a whole number from 1 up")
   match unicode.trim(sheet.row()[kind_column]) {
+    "name" => :name(size)
     "codes" => :codes(size)
     else => fail sheet.row_problem("the kind isn't name, codes or whole")
   }

@@ -231,6 +231,73 @@ test "--source-column needs --layouts, and is looked for only if they name a sou
   })
 }
 
+test "all that follows a name field is the town" with scenarios {
+  rows: [Str] = [
+    "TARGET                EMERYVILLE   CA,partner,P1,,,,TARGET,,,                ,EMERYVILLE   CA,",
+    "AMERICAN EAGLE OUTFITTLITTLE NECK  NY,partner_shortened,P2,,,,AMERICAN EAGLE OUTFITT,,,,LITTLE NECK  NY,",
+    "STARBUCKS #12 PIKE PL SALT LAKE CITUT,partner,P3,,,,STARBUCKS, #,12 PIKE PL, ,SALT LAKE CITUT,",
+    "SQ *STARBUCKS         800-555-0199 WA  ,partner,P3,,SQ, *,STARBUCKS,,,         ,800-555-0199 WA,  ",
+    "BANK OF NEW YORK      ALBANY       NY,unknown,,,,,BANK OF NEW YORK,,,      ,ALBANY       NY,",
+    "TARGET 00421,partner,P1,,,,TARGET, ,00421,,,",
+  ]
+
+  expect_laid_out(",name,22", rows)
+}
+
+test "a name field is judged by itself, at its own width" with scenarios {
+  rows: [Str] = [
+    "UBER                  EATS         CA,partner,P4,,,,UBER,,,                  ,EATS         CA,",
+    "UBER EATS             SEATTLE      WA,not_partner,,,,,UBER EATS,,,             ,SEATTLE      WA,",
+    "AMERICAN EAG          SEATTLE      WA,unknown,,,,,AMERICAN EAG,,,          ,SEATTLE      WA,",
+    "DELTA AIR LINES 006123SEATTLE      WA,ambiguous,,,,,DELTA AIR LINES, ,006123,,SEATTLE      WA,",
+    "PAYPAL *SALT LAKE CIT SEATTLE      WA,unknown,,,PAYPAL, *,SALT LAKE CIT,,, ,SEATTLE      WA,",
+    "PAYPAL *              TARGET       US,no_merchant,,,PAYPAL,,,,, *              ,TARGET       US,",
+  ]
+
+  expect_laid_out(",name,22", rows)
+}
+
+test "each source has its own layout, or none" with scenarios {
+  rows: [Str] = [
+    "east,TARGET                   EMERYVILLE   US,partner,P1,,,,TARGET,,,                   ,EMERYVILLE   US,",
+    " west ,TARGET SEATTLE US,partner,P1,,,,TARGET,,, ,SEATTLE US,",
+    "WEST,TARGET SEATTLE US,unknown,,,,,TARGET SEATTLE US,,,,,",
+    "west,AMERICAN EAG US,partner_shortened,P2,,,,AMERICAN EAG,,, ,US,",
+    "north,AMERICAN EAG,unknown,,,,,AMERICAN EAG,,,,,",
+    ",TARGET SEATTLE,partner,P1,,,,TARGET,,, ,SEATTLE,",
+  ]
+
+  expect_laid_out(
+    "east,name,25\nwest,codes,1",
+    rows,
+    "acquirer,description",
+    "--source-column acquirer --width 40",
+  )
+}
+
+test "groups span all sources, and each record's layout says if it was shortened" with scenarios {
+  with_tool(() => {
+    write_file("layouts", "source,kind,size\na,name,22\nb,name,25\nc,codes,1\n")
+    write_file(
+      "in",
+      """
+        source,description
+        a,GREAT NORTHERN HARDWARCORK IE
+        b,GREAT NORTHERN HARDWARE SYORK GB
+        c,GREAT NORTHERN H YORK GB
+        b,GREAT NORTHERN           YORK GB
+        """,
+    )
+    expect run_command("{command} --layouts layouts --out out --unmatched groups --width 40")
+      == CommandResult {}
+    expect table_in("groups")[1..].map(group => group.join("|")) == [
+      "3|unknown|GREAT NORTHERN HARDWARE S|GREAT NORTHERN HARDWAR; GREAT NORTHERN H||"
+        + "GREAT NORTHERN HARDWARE SYORK GB",
+      "1|unknown|GREAT NORTHERN|||GREAT NORTHERN           YORK GB",
+    ]
+  })
+}
+
 // A description that's known to get each status, whatever spaces and punctuation are around it.
 table Sample        | text: Str                  | id: Str {
   partner           | "SQ *BLUE BOTTLE #12 YORK" | "p1"

@@ -316,6 +316,34 @@ test "nothing was cut off in a field that has room to spare" {
     == "SQ|GREEN VALLEY F||YORK Green Valley Farm shortened"
 }
 
+const name_field = Cutoff { width: 16, towns: :absent }
+
+test "no town is looked for in a name field, for a split or a rival" {
+  expect outcome("SHELL LONDON", ["Shell"], [], name_field) == "|SHELL LONDON|| unknown"
+  expect outcome("CORNER CAFE LOND", ["Corner Cafe London"], ["Corner Cafe"], name_field)
+    == "|CORNER CAFE LOND|| Corner Cafe London shortened"
+}
+
+test "in a name field, the words after a branch belong to it" {
+  expect outcome("SHELL #1 LONDON", ["Shell"], [], name_field) == "|SHELL|1 LONDON| Shell in_full"
+  expect outcome("JOES 123 MAIN ST", ["Shell"], [], name_field) == "|JOES|123 MAIN ST| unknown"
+  expect outcome("GYM 360 ELM ST", ["Gym"], ["Gym 360"], name_field)
+    == "|GYM|360 ELM ST| Gym or Gym 360"
+}
+
+test "a town or a prefix that fills a name field is still no shortened name" {
+  (prefix, name) = each(
+    ("", "SEATTLE"),
+    ("SQ *", "SAN FRANC"),
+    ("", "PAYPALLONDON"),
+    ("", "PAYPAL LONDON"),
+    ("", "PAYPALGOO"),
+  )
+  text = prefix + name
+  expect outcome(text, ["{name} SHOP"], [], Cutoff { width: text.size, towns: :absent })
+    .ends_with("|{name}|| unknown")
+}
+
 test "each wrong guess that README.md lists is stopped by the entry or option that it gives" {
   expect outcome("CAFE 1919 BAKERY", ["Cafe"]) == "|CAFE|1919|BAKERY Cafe in_full"
   expect outcome("CAFE 1919 BAKERY", ["Cafe"], ["Cafe 1919 Bakery"])

@@ -169,7 +169,7 @@ fn could_end_at(description: Spelling, end: Size, lists: Lists, shortening: Shor
 
     rest = description.key_between(town, description.size())
     towns = lists.places.fitting(rest, may_be_cut: shortening.room is not :to_spare)
-    if not towns.is_empty() { return true }
+    if shortening.towns is not :absent and not towns.is_empty() { return true }
     if not description.is_digit(town) or description.runs_into(end) { return false }
   }
 

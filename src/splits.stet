@@ -20,7 +20,7 @@ spec fn could_start_town(
   shortening: Shortening,
 ) -> Bool {
   end = description.size()
-  if not (0 <= start < end) { return start == end }
+  if not (0 <= start < end) or shortening.towns is :absent { return start == end }
   key = description.key_between(start, end)
   (description.is_word_edge(start) or end - start >= 4) and any place in lists.places.entries {
     place.key == key or (place.key.starts_with(key) and shortening.is_long_enough(end - start))
@@ -61,7 +61,7 @@ pub fn possible_splits(
   for at, town in towns {
     invariant every done in towns[..at] { has_splits_before(splits, description, merchant, done) }
 
-    add_splits_before(edit splits, description, merchant, town)
+    add_splits_before(edit splits, description, merchant, town, shortening)
   }
 
   splits
@@ -82,7 +82,13 @@ spec fn has_splits_before(
   }
 }
 
-fn add_splits_before(edit splits: List<Split>, description: Spelling, merchant: Size, town: Town) {
+fn add_splits_before(
+  edit splits: List<Split>,
+  description: Spelling,
+  merchant: Size,
+  town: Town,
+  shortening: Shortening,
+) {
   claim every split in old splits { splits.has(split) }
   claim every split in splits { (old splits).has(split) or split.cuts.merchant == merchant }
   claim has_splits_before(splits, description, merchant, town)
@@ -94,7 +100,7 @@ fn add_splits_before(edit splits: List<Split>, description: Spelling, merchant: 
 
   // The splits that the claim asks for are all there by now. Without this step its proof is slow.
   prove has_splits_before(splits, description, merchant, town)
-  splits.append(with_words_after_number(description, merchant, town))
+  splits.append(with_words_after_number(description, merchant, town, shortening))
 }
 
 fn split_at(merchant: Size, branch: Size, town: Size, points: Int) -> Split {
@@ -102,10 +108,17 @@ fn split_at(merchant: Size, branch: Size, town: Size, points: Int) -> Split {
 }
 
 // Words between a branch number and a listed town belong to the branch, as in #12 HWY 101. If no
-// listed town follows them, they're taken to be a town that isn't on the list.
-fn with_words_after_number(description: Spelling, merchant: Size, town: Town) -> List<Split> {
+// listed town follows them, they're taken to be a town that isn't on the list, except in a name
+// field.
+fn with_words_after_number(
+  description: Spelling,
+  merchant: Size,
+  town: Town,
+  shortening: Shortening,
+) -> List<Split> {
+  is_town_unlisted = town.start == description.size() and shortening.towns is not :absent
   branches.before_address(description, merchant, town.start).map(branch => {
-    town_start = if town.start == description.size() { branch.end } else { town.start }
+    town_start = if is_town_unlisted { branch.end } else { town.start }
     split_at(merchant, branch.start, town_start, town.points + branch.kind.points)
   })
 }
@@ -127,6 +140,8 @@ fn possible_towns(
 
   end = description.size()
   var towns: List<Town> = [Town { start: end, points: 0 }]
+  if shortening.towns is :absent { return towns }
+
   for start in max(merchant, end - lists.places.longest_key)..end {
     key = description.key_between(start, end)
     letters = end - start

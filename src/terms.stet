@@ -108,7 +108,7 @@ pub spec fn could_end_rival(
 }
 
 // All that follows `end` is a number, a town, both or neither. The town may be cut off anywhere,
-// unless the field has room to spare.
+// unless the field has room to spare. A name field has none.
 pub spec fn is_before_number_or_town(
   description: Spelling,
   end: Int,
@@ -127,6 +127,7 @@ pub spec fn is_town_at(
   lists: Lists,
   shortening: Shortening,
 ) -> Bool {
+  if shortening.towns is :absent { return false }
   0 <= start < description.size() and any place in lists.places.entries {
     rest = description.key_between(start, description.size())
     place.key == rest or (place.key.starts_with(rest) and shortening.room is not :to_spare)
