@@ -8,8 +8,9 @@ pub type Count = Int where it >= 1
 
 // Which towns may end a description.
 pub type Towns =
-  | absent  // It's a name field, so its town is elsewhere.
-  | listed  // One that's cut off needs `shortest` letters.
+  | absent         // It's a name field, so its town is elsewhere.
+  | listed         // One that's cut off needs `shortest` letters.
+  | however_short  // It needs only one if it starts a word, straight after a full name.
 
 // `shortest` is the fewest letters by which a shortened name or town is recognized, and `width` is
 // the size of the field in characters, if that's known.

@@ -3,19 +3,23 @@
 import unicode
 import ./cutoff { Count, Cutoff }
 import ./fields
+import ./lists { Lists }
+import ./matching { Label }
 import ./sheet { Sheet }
+import ./spelling { Spelling }
 
 pub type Layout =
   | unstated(width: Count?)  // The source has no layout, so --width applies.
   | name(size: Count)
   | codes(count: Count)
+  | whole(size: Count)
 
 // Returns the start of the description, which alone decides its status, partner and group.
 pub fn Layout.judged_part(self, description: Str) -> Str {
   from description
 
   match self {
-    :unstated(_) => description
+    :unstated(_) | :whole(_) => description
     :name(size) => fields.name_field(description, size)
     :codes(count) => fields.before_codes(description, count)
   }
@@ -27,7 +31,22 @@ pub fn Layout.cutoff(self, shortest: Count) -> Cutoff {
     :unstated(width) => Cutoff { shortest, width }
     :name(size) => Cutoff { shortest, width: size, towns: :absent }
     :codes(_) => Cutoff { shortest }
+    :whole(size) => Cutoff { shortest, width: size }
   }
+}
+
+// Labels the judged part. A very short town is weak evidence, so it's tried last.
+pub fn Layout.label(self, judged: Spelling, lists: Lists, shortest: Count) -> Label {
+  cutoff = @cutoff(shortest)
+  usual = matching.label(judged, lists, cutoff)
+  if self is not :whole(_)
+      or usual.verdict is not :unknown
+      or cutoff.applied_to(judged).room is not :full {
+    return usual
+  }
+
+  with_short_town = matching.label(judged, lists, Cutoff { ..cutoff, towns: :however_short })
+  if with_short_town.verdict is :unknown | :no_merchant { usual } else { with_short_town }
 }
 
 // The blank source stands for all those that have no row of their own.
@@ -55,6 +74,7 @@ fn layout_in(sheet: Sheet, kind_column: Size, size_column: Size) -> Layout {
   match unicode.trim(sheet.row()[kind_column]) {
     "name" => :name(size)
     "codes" => :codes(size)
+    "whole" => :whole(size)
     else => fail sheet.row_problem("the kind isn't name, codes or whole")
   }
 }

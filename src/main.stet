@@ -131,8 +131,7 @@ fn write_labeled(edit records: Sheet, lists: Lists, layouts: Layouts, options: O
       source = if source_column is some(at) { record[at][..] } else { "" }
       layout = layouts.find(source) else Layout.unstated(options.width)
       judged = Spelling(layout.judged_part(text))
-      cutoff = layout.cutoff(options.shortest)
-      label = matching.label(judged, lists, cutoff)
+      label = layout.label(judged, lists, options.shortest)
 
       // The label's cuts count letters from the start, so any that weren't judged join the town.
       writer.write_row(
@@ -144,7 +143,9 @@ fn write_labeled(edit records: Sheet, lists: Lists, layouts: Layouts, options: O
       )
 
       add(writer.take_text())
-      if options.unmatched is not none { tally.add(judged, label, lists, cutoff, example: text) }
+      if options.unmatched is not none {
+        tally.add(judged, label, lists, layout.cutoff(options.shortest), example: text)
+      }
     }
   })
 

@@ -298,6 +298,29 @@ test "groups span all sources, and each record's layout says if it was shortened
   })
 }
 
+test "a whole field that's full may end in a very short town" with scenarios {
+  rows: [Str] = [
+    "WHOLE FOODS MARKET SAN,partner,P5,,,,WHOLE FOODS MARKET,,, ,SAN,",
+    "PAYPAL *STARBUCKS OAKL,partner,P3,,PAYPAL, *,STARBUCKS,,, ,OAKL,",
+    "SQ *DELTA AIR LINES OA,ambiguous,,,SQ, *,DELTA AIR LINES,,, ,OA,",
+    "WHOLE FOODS MARKET TUK,unknown,,,,,WHOLE FOODS MARKET TUK,,,,,",
+    "AMERICAN EAGLE OUT SEA,unknown,,,,,AMERICAN EAGLE OUT SEA,,,,,",
+    "TARGET SEA,unknown,,,,,TARGET SEA,,,,,",
+  ]
+
+  expect_laid_out(",whole,22", rows)
+}
+
+test "the blank source's layout is for records that have no other" with scenarios {
+  rows: [Str] = [
+    "east,TARGET SEATTLE US,unknown,,,,,TARGET SEATTLE US,,,,,",
+    "north,TARGET SEATTLE US,partner,P1,,,,TARGET,,, ,SEATTLE US,",
+    ",TARGET SEATTLE US,partner,P1,,,,TARGET,,, ,SEATTLE US,",
+  ]
+
+  expect_laid_out(",codes,1\neast,whole,22", rows, "source,description")
+}
+
 // A description that's known to get each status, whatever spaces and punctuation are around it.
 table Sample        | text: Str                  | id: Str {
   partner           | "SQ *BLUE BOTTLE #12 YORK" | "p1"

@@ -1,5 +1,5 @@
 // Lists the ways that a description could be split, and weighs each by how natural it looks.
-// Whether a split spells a listed merchant's name isn't considered here.
+// Whether a split spells a listed merchant's name doesn't change its weight.
 
 import ./branches
 import ./cutoff { Shortening }
@@ -9,6 +9,9 @@ import ./spelling { Spelling }
 
 // Shorter towns, such as Ely and Rye, are the ends of too many words.
 const min_run_in_town_letters = 4
+
+// A split with these points is only ever chosen because it spells a listed name.
+const unnatural_points = -100
 
 pub data Split { cuts: Cuts, points: Int }
 
@@ -56,12 +59,35 @@ pub fn possible_splits(
     }
   }
 
-  var splits = List<Split>()
+  var splits = with_short_towns(description, merchant, lists, shortening)
   towns = possible_towns(description, merchant, lists, shortening)
   for at, town in towns {
     invariant every done in towns[..at] { has_splits_before(splits, description, merchant, done) }
 
     add_splits_before(edit splits, description, merchant, town, shortening)
+  }
+
+  splits
+}
+
+// Returns the splits whose town may be very short, as in WHOLE FOODS MARKET S. Almost any word
+// starts some town, so only a full name is split from one.
+fn with_short_towns(
+  description: Spelling,
+  merchant: Size,
+  lists: Lists,
+  shortening: Shortening,
+) -> List<Split> {
+  if shortening.towns is not :however_short { return [] }
+
+  end = description.size()
+  var splits = List<Split>()
+  for town in max(merchant + 1, end - lists.places.longest_key)..end {
+    if description.is_word_edge(town)
+        and not lists.merchants.named(description.key_between(merchant, town)).is_empty()
+        and not lists.places.starting_with(description.key_between(town, end)).is_empty() {
+      splits.push(split_at(merchant, town, town, unnatural_points))
+    }
   }
 
   splits
@@ -158,7 +184,7 @@ fn possible_towns(
       // It's long names that run into the town. SABBATH is one word unless SAB is a listed name.
       towns.push(Town {
         start,
-        points: if start - merchant >= shortening.shortest { points - 2 } else { -100 },
+        points: if start - merchant >= shortening.shortest { points - 2 } else { unnatural_points },
       })
     }
   }
