@@ -3,10 +3,12 @@
 import unicode
 import ./cutoff { Count, Cutoff }
 import ./fields
+import ./intermediaries
 import ./lists { Lists }
 import ./matching { Label }
 import ./sheet { Sheet }
 import ./spelling { Spelling }
+import ./terms
 
 pub type Layout =
   | unstated(width: Count?)  // The source has no layout, so --width applies.
@@ -37,6 +39,51 @@ pub fn Layout.cutoff(self, shortest: Count) -> Cutoff {
 
 // Labels the judged part. A very short town is weak evidence, so it's tried last.
 pub fn Layout.label(self, judged: Spelling, lists: Lists, shortest: Count) -> Label {
+  // The claims of `matching.label` hold under every layout. Only a full field that would be unknown
+  // is labeled differently by `whole` than by --width.
+  claim match self {
+    :unstated(width) => result == matching.label(judged, lists, Cutoff { shortest, width })
+    :name(size) =>
+      result == matching.label(judged, lists, Cutoff { shortest, width: size, towns: :absent })
+    :codes(_) => result == matching.label(judged, lists, Cutoff { shortest, width: none })
+    :whole(size) => {
+      by_width = Cutoff { shortest, width: size }
+      plain = matching.label(judged, lists, by_width)
+      result == plain
+        or (plain.verdict is :unknown
+          and judged.text.trim_end().char_count() + 1 >= size
+          and result.verdict is :listed(_, _) | :ambiguous(_)
+          and result == matching.label(judged, lists, Cutoff { ..by_width, towns: :however_short }))
+    }
+  }
+
+  // A shortened name matches only when no other listed merchant fits it.
+  claim if result.verdict is :listed(merchant, :shortened) {
+    every entry in lists.merchants.entries {
+      if entry.key.starts_with(result.name) { entry.value == merchant }
+    }
+  }
+
+  // Nor does any name in a whole field that's full, however short its town is.
+  claim if self is :whole(size)
+      and judged.text.trim_end().char_count() + 1 >= size
+      and result.verdict is :listed(merchant, _) {
+    every entry in lists.merchants.entries {
+      if entry.key.starts_with(result.name) { entry.value == merchant }
+    }
+  }
+
+  // Prefixes alone never match. With a town, whole or cut off, they're no shortened name.
+  claim if result.verdict is :listed(_, spelled) {
+    prefixes_end = intermediaries.find(judged, lists).end
+    result.cuts.branch > prefixes_end
+      and terms.is_more_than_prefixes(judged, result.cuts, lists)
+      and (spelled is :in_full or not terms.is_only_a_town(judged, prefixes_end, lists))
+  }
+
+  // The town piece starts just after a name field.
+  claim if self is :name(_) { result.cuts.town == judged.size() }
+
   cutoff = @cutoff(shortest)
   usual = matching.label(judged, lists, cutoff)
   if self is not :whole(_)

@@ -103,6 +103,9 @@ pub fn label(description: Spelling, lists: Lists, cutoff: Cutoff) -> Label {
       and result.verdict is :listed(_, _) | :ambiguous(_)
   }
 
+  // No part of a name field is taken for the town.
+  claim if cutoff.towns is :absent { result.cuts.town == description.size() }
+
   // A prefix with its listed punctuation never begins the merchant piece.
   claim not intermediaries.is_punctuated_at(description, result.cuts.merchant, lists)
 
@@ -198,6 +201,9 @@ fn label_from(description: Spelling, start: Size, lists: Lists, cutoff: Cutoff) 
   // The name that the other claims speak of is the merchant piece.
   claim result.name == description.key_between(result.cuts.merchant, result.cuts.branch)
   claim result.cuts.merchant == start
+
+  // No part of a name field is taken for the town.
+  claim if cutoff.towns is :absent { result.cuts.town == description.size() }
 
   // A shortened name matches only when no other listed merchant fits it.
   claim if result.verdict is :listed(merchant, :shortened) {

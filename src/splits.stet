@@ -43,6 +43,23 @@ pub spec fn could_end_name(
   }
 }
 
+// A listed name in full, and then a word that begins the start of a listed town, however short.
+pub spec fn is_name_and_short_town(
+  description: Spelling,
+  merchant: Int,
+  town: Int,
+  lists: Lists,
+) -> Bool {
+  0 <= merchant < town < description.size()
+    and description.is_word_edge(town)
+    and (any entry in lists.merchants.entries {
+      entry.key == description.key_between(merchant, town)
+    })
+    and any place in lists.places.entries {
+      place.key.starts_with(description.key_between(town, description.size()))
+    }
+}
+
 // Returns the splits whose merchant piece starts at the letter `merchant`.
 pub fn possible_splits(
   description: Spelling,
@@ -57,6 +74,11 @@ pub fn possible_splits(
     if could_end_name(description, end, lists, shortening) {
       any split in result { split.cuts.branch == end }
     }
+  }
+
+  // A name field has no town.
+  claim if shortening.towns is :absent {
+    every split in result { split.cuts.town == description.size() }
   }
 
   var splits = with_short_towns(description, merchant, lists, shortening)
@@ -78,6 +100,13 @@ fn with_short_towns(
   lists: Lists,
   shortening: Shortening,
 ) -> List<Split> {
+  claim every split in result {
+    shortening.towns is :however_short
+      and split.cuts.merchant == merchant
+      and split.cuts.branch == split.cuts.town
+      and is_name_and_short_town(description, merchant, split.cuts.town, lists)
+  }
+
   if shortening.towns is not :however_short { return [] }
 
   end = description.size()
@@ -118,6 +147,9 @@ fn add_splits_before(
   claim every split in old splits { splits.has(split) }
   claim every split in splits { (old splits).has(split) or split.cuts.merchant == merchant }
   claim has_splits_before(splits, description, merchant, town)
+  claim if shortening.towns is :absent {
+    every split in splits { (old splits).has(split) or split.cuts.town == town.start }
+  }
 
   splits.push(split_at(merchant, town.start, town.start, town.points))
   for branch in branches.ending_at(description, merchant, town.start) {
