@@ -106,6 +106,15 @@ fn write_labeled(edit records: Sheet, lists: Lists, layouts: Layouts, options: O
     used.shortest == options.shortest and if layouts.is_empty() { used.width == options.width }
   }
 
+  // A record is labeled and grouped by just the part that its layout says to judge.
+  claim before Layout.label(used, part, _, _) {
+    last Layout.judged_part(used, _) returned judged_text and part.text == judged_text
+  }
+
+  claim before Tally.add(_, part, _, _, _, _) {
+    last Layout.judged_part(_, _) returned judged_text and part.text == judged_text
+  }
+
   column = records.column(options.column)
   source_column: Size? = if layouts.names_a_source() {
     records.column(options.source_column else "source")
