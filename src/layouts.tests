@@ -4,6 +4,8 @@ import ./output
 import ./pieces
 import ./samples { outline, sample_lists }
 import ./sheet { BadInput }
+import ./spelling { key_of }
+import ./unmatched { Tally }
 
 with Fs, Disk, FileInfo, FileControl = FakeDisk.new()
 
@@ -87,4 +89,142 @@ test "other merchants stop a name before a very short town, as in any full field
   expect when_full("SUMUP DELI LO", ["Deli"], [each("Deli Express", "DELI", "SumUp Deli")])
     == "SUMUP|DELI||LO ambiguous"
   expect when_full("CAFE SAN F", ["Cafe San"], ["Cafe"]) == "|CAFE SAN||F partner"
+}
+
+// Few words, which overlap with each other, the prefixes, the towns and the codes.
+type Word = blue | bluebell | san | f | lo | london | us | paypal | sumup
+type Name = List<Word> where 1 <= it.size <= 3
+type Width = Int where 1 <= it <= 30
+
+fn spaced(name: Name) -> Text { name.map(word => word.name).join(" ") }
+
+table Oddity | text: Str {
+  prefix     | "SQ *"
+  padding    | "    "
+  branch     | " #12"
+  zip_code   | " 98101"
+  accent     | "\u{301}"
+  voicing    | "ﾞ"        // an accent that counts as a letter
+  prepended  | "\u{600}"  // It combines with the character after it.
+  sharp_s    | "ß"
+}
+
+type Fragment = text(Text) | word(Word) | oddity(Oddity)
+type Fragments = List<Fragment> where it.size <= 8
+
+fn joined(fragments: [Fragment]) -> Text {
+  fragments
+    .map(fragment => match fragment {
+      :text(anything) => anything
+      :word(word) => " {word.name}"
+      :oddity(oddity) => oddity.text
+    })
+    .join("")
+}
+
+fn blue_lists() -> Lists {
+  sample_lists(["Blue", "Bluebell Blue", "SumUp San"], ["Bluebell Lo"])
+}
+
+test "under any layout, the pieces are those that were judged, and give back the description" (
+  fragments: Fragments,
+  size: Width,
+) {
+  text = joined(fragments)
+  layout = each(Layout.name(size), Layout.codes(1 + size % 3), Layout.whole(size))
+  judged = Spelling(layout.judged_part(text))
+  label = layout.label(judged, blue_lists(), 6)
+  cut = pieces.cut(Spelling(text), label.cuts)
+  expect cut.cells().join("") == text
+  expect cut.cells()[..6] == pieces.cut(judged, label.cuts).cells()[..6]
+  expect key_of(cut.merchant.text) == label.name
+}
+
+// A record's verdict, and all of its group but the example.
+fn judgment(layout: Layout, text: Str) -> (matching.Verdict, List<unmatched.Group>) {
+  judged = Spelling(layout.judged_part(text))
+  lists = blue_lists()
+  label = layout.label(judged, lists, 6)
+  var tally = Tally()
+  tally.add(judged, label, lists, layout.cutoff(6), example: "")
+  (label.verdict, tally.ranked())
+}
+
+test "what follows a name field changes neither verdict nor group" (
+  name: Fragments,
+  town: Fragments,
+) {
+  field = joined(name + [:word(:blue)]) + each("", " ", "  ", " *")
+  layout = Layout.name(field.char_count())
+
+  // An accent straight after the field's last letter is part of the field.
+  rest = (if field.ends_with("blue") { "X" } else { "" }) + joined(town)
+  expect judgment(layout, field + rest) == judgment(layout, field)
+}
+
+test "which codes end a description changes neither verdict nor group" (
+  name: Fragments,
+  last: Word,
+) {
+  start = joined(name + [:word(last)])
+  codes = each(" BLU ELL", " SAN FR", "  lo\u{a0}ndo ", " 00421 98101")
+  expect judgment(:codes(2), start + codes) == judgment(:unstated(none), start)
+}
+
+// This plays the card network: it starts from the truth, and cuts it to fit.
+test "a listed merchant's purchase is never credited to another, wherever it's cut" (
+  name: Name,
+  rivals: List<Name>,
+  kept: Width,
+) {
+  truth = "the shop {spaced(name)}"
+  partners = rivals.map(rival => "the shop {spaced(rival)}") + [truth]
+  lists = sample_lists(partners.map(partner => partner[..]))
+  prefix = each("", "SQ *")
+  size = "{prefix}the shop".size + kept
+  for (layout, text) in [
+    (Layout.name(size), (prefix + truth).first_chars(size).pad_end(size) + "LONDON US"),
+    (Layout.whole(size), copy "{prefix}{truth} SAN FRANCISCO".first_chars(size)),
+  ] {
+    label = layout.label(Spelling(layout.judged_part(text)), lists, 6)
+    if label.verdict.partner() is some(id) { expect id == truth }
+    expect label.verdict is :listed(_, _) | :ambiguous(_)
+  }
+}
+
+// A plain version of the rule for very short towns, for words that aren't prefixes.
+fn by_short_town(words: [Str], names: [Text]) -> Text? {
+  for count in reverse 1..words.size {
+    name = words[..count].join(" ")
+    town = words[count..].join(" ")
+    if names.any(listed => key_of(listed) == key_of(name))
+        and sample_lists().places.entries.any(place => place.key.starts_with(key_of(town))) {
+      fitting = Set.of(names.filter(listed => key_of(listed).starts_with(key_of(name))))
+      return "|{name}||{town} {if fitting.size == 1 { "partner" } else { "ambiguous" }}"
+    }
+  }
+
+  none
+}
+
+type PlainWord = blue | bluebell | b | san | f | lo
+type PlainName = List<PlainWord> where 1 <= it.size <= 2
+
+test "whole differs from --width just as the plain version says" (
+  name: PlainName,
+  ending: PlainName,
+  rivals: List<PlainName>,
+) {
+  words = (name + ending).map(word => word.name)
+  listed = if each(true, false) { rivals + [name] } else { copy rivals }
+  names = listed.map(merchant => merchant.map(word => word.name).join(" "))
+  partners = names.map(partner => partner[..])
+  text = words.join(" ")
+  by_width = outcome(:unstated(text.size), text, partners)
+  expect when_full(text, partners)
+    == if by_width.ends_with(" unknown") {
+      by_short_town(words, names) else by_width
+    } else {
+      by_width
+    }
 }
