@@ -18,7 +18,7 @@ A command that separates card purchase descriptions into intermediary, merchant,
       --partners example/partners.csv --others example/others.csv \
       --out tmp/labeled.csv --unmatched tmp/unmatched.csv
 
-The results are the files in example/expected/. Every input is UTF-8 CSV with a header row, and may have more columns than these.
+The results are the files of those names in example/expected/. Every input is UTF-8 CSV with a header row, and may have more columns than these.
 
 | Input | Columns |
 |-|-|
@@ -27,11 +27,40 @@ The results are the files in example/expected/. Every input is UTF-8 CSV with a 
 | `--places` | `town`, and optionally a `region` that may follow it, such as `WA` |
 | `--partners` | `id` and `name`. To add an alias, add a row with the same id |
 | `--others` (optional) | the same, for merchants that aren't partners. List look-alikes here |
+| `--layouts` (optional) | `source`, `kind` and `size`. See [Layouts](#layouts) |
 
-- `--width N` says that descriptions are cut off only when they fill N characters. Give it if you know it. No shortened name or town is then recognized in a shorter one, and any name in a full one is checked against longer names.
+- `--width N` says that descriptions are cut off only when they fill N characters. Give it if you know it. No shortened name or town is then recognized in a shorter one, and any name in a full one is checked against longer names. A record with a layout ignores it.
 - `--shortest N` is the fewest letters and digits by which a shortened name or town is recognized. The default is 6.
 
 It exits with 1 for a bad input file, 2 for a bad command line and 3 if it can't write an output. It labels about 150,000 records a second, and keeps only the lists and the groups in memory.
+
+## Layouts
+Each source of records lays out the field its own way, and `--layouts` says how. Look at a few dozen of a source's descriptions, and choose the first kind that fits them all.
+
+| If they have | Kind | Size | Example |
+|-|-|-|-|
+| the town at the same position every time | `name` | the characters before the town | `STARBUCKS             EMERYVILLE   CA` is 22 |
+| the same number of state, country or postal codes at the end | `codes` | the number of codes | `STARBUCKS SEATTLE WA US` is 2 |
+| neither, and are cut off at one width | `whole` | that width | `WHOLE FOODS MARKET SAN` is 22 |
+
+- **`name`:** The first `size` characters are the name field, with the intermediary, merchant and branch. It's judged as under `--width`, but no town is looked for in it. All that follows is the town, listed or not, even a phone number.
+- **`codes`:** A code is two or three letters from A to Z in either case, or five digits. Spaces come before each, and only spaces after the last. The first word is never a code. What comes before the codes is judged at unknown width, and they then join the town. A description with too few is judged whole, at unknown width.
+- **`whole`:** This is as `--width`, with one addition. A full field that would be `unknown` may be a listed name in full, followed directly by the start of a listed town, however short. That town has to start a word, and other merchants stop the match as in any full field.
+
+A record's source is in its column `source`, or the one that `--source-column` names. Sources are compared exactly, after trimming spaces, and each may have one row. A row with a blank source covers every record that has no row of its own. If no row names a source, the records needn't have that column. A record with no layout is split as it is without `--layouts`.
+
+example/layouts.csv has a source of each kind:
+
+    source,kind,size
+    east,name,22
+    west,codes,2
+    north,whole,22
+
+This uses it, and prints example/expected/mixed.csv:
+
+    tmp/main example/mixed.csv --layouts example/layouts.csv \
+      --prefixes example/prefixes.csv --places example/places.csv \
+      --partners example/partners.csv --others example/others.csv
 
 ## What it writes
 **The labeled records** go to `--out`, or to standard output. Each keeps its columns, and gains `split_status`, `split_partner` and nine columns that join to make the description: the four pieces, the separator before each, and the ending. Cells are exact, so a spreadsheet could run one as a formula. Import this file as text.
@@ -57,14 +86,22 @@ It exits with 1 for a bad input file, 2 for a bad command line and 3 if it can't
 | `UBER` | Uber | a listed Uber Eats, cut off | Give `--width`, which makes it ambiguous in a full field |
 | `CHINA NO 1 GRILL` | China | an unlisted China No 1 Grill, even if a branch number follows | Add that name to `--others` |
 | `CLOVER VALLEY`, with the prefix `CLOVER` | Valley Farm | just the listed town of Clover Valley | Add Clover Valley to `--others` |
+| `SHELL BAR`, under a wrong layout, such as one code | Shell | a listed Shell Bar, from a source that has no codes | Check each source's layout against its records, above all those that the blank row covers |
+| `TARGET SEA`, filling a `whole` field | Target, by a very short town: Seattle | an unlisted Target Seafood | Add that name to `--others`, or give `--width` in place of the layout |
 
 ## What's proved
-These hold for any description and lists, whenever the code gives an answer. They speak of names as letters and digits, and of the lists as they were read.
+These hold for any description and lists, whenever the code gives an answer. They speak of names as letters and digits, and of the lists as they were read. They hold under every layout, where they speak of the part that's judged: the name field, or what comes before the codes. The size of a `name` or `whole` layout counts as `--width`.
+
+**Layouts**
+- A record is labeled and grouped by just that part.
+- A name field is the first `size` characters, whatever follows, unless the next one combines with them as an accent does. None of it is taken for the town.
+- If a description ends in enough codes after its first word, with plain spaces around them, what comes before them is judged, whichever codes they are.
+- `whole` gives the same answer as `--width`, except that a full field that would be `unknown` may get a listed merchant or be `ambiguous`.
 
 **Rivals**
 - A shortened name matches only when every listed name that starts with it belongs to one merchant. The same goes for a full name that runs into the next piece or is in a full field. Two merchants with the same name never match by it.
 - A merchant that fits any other split stops a match too, unless a full name overrules that split by being longer. To fit, its name has to be that split's, or start with it where `--shortest` and `--width` allow a shortened name.
-- The splits include every one in which the name is followed by nothing, a plain number, a listed town, or a number and a town. The town may be cut off, and needs four letters if it doesn't start a word.
+- The splits include every one in which the name is followed by nothing, a plain number, a listed town, or a number and a town. The town may be cut off, and needs four letters if it doesn't start a word. In a name field there's no town, here or in the rivals below.
 - Three kinds of rival stop a match even if no split shows them:
   - a whole name that's followed by a cut-off town, even one letter of it, unless `--width` shows that nothing was cut off or a longer full name overrules it
   - a whole name that's longer than the merchant piece and ends a word, whatever follows it
@@ -81,7 +118,7 @@ These hold for any description and lists, whenever the code gives an answer. The
 - A matched merchant has a listed name that the merchant piece spells, or begins to.
 - No shortened name matches when all that follows the intermediary is a listed town or the start of one, even if the merchant piece takes in the last prefix.
 - With `--width`, a shortened name matches only in a field that's at most one character short of full.
-- A record isn't `unknown` or `no_merchant` if some split fits a listed name, unless a prefix reaches into that piece, or a shortened one could be a town, the start of a prefix or prefixes run together, or is in a record that could be just an intermediary and the start of a town. It's `ambiguous` only if one merchant's name starts with a split's name, and another's does too or is one of the rivals above.
+- A record isn't `unknown` or `no_merchant` if some split fits a listed name, not counting one at a very short town, unless a prefix reaches into that piece, or a shortened one could be a town, the start of a prefix or prefixes run together, or is in a record that could be just an intermediary and the start of a town. It's `ambiguous` only if one merchant's name starts with a split's name, and another's does too or is one of the rivals above.
 
 **The labeled row**
 - It begins with the record's own cells, and its last nine join to make exactly the description. Each piece's cell has the part that the chosen split gave it.
@@ -95,6 +132,9 @@ These hold for any description and lists, whenever the code gives an answer. The
 ## What's only tested
 - Reducing names to their letters, and telling where a word ends, what's a digit and what punctuation follows a prefix. The proofs take those as given.
 - Finding the other splits, such as those with STORE 12, a reference, an unlisted town or an address after the branch. A rival that fits only such a split stops a match once the split is found.
+- Finding each record's layout, that an accent stays in the name field with its letter, that other white space may surround a code, and that a description with too few codes is judged whole.
+- That the pieces which were judged are the same in the whole description, and the rest joins the town.
+- That `whole` adds exactly the matches of a full name before a very short town.
 - That the longest prefix is taken, and which split is chosen when several would do or none matches.
 - That a partner matches after a prefix that has lost its punctuation, or by a name that begins with one that's listed without any, that a full name does overrule a shorter split, and whether an unmatched record is `unknown` or `no_merchant`.
 - That shortened forms do join a group, that a cut-off town doesn't, that a group's name works as an alias, the order of groups of one size, and the candidates, forms and example that are shown.

@@ -91,6 +91,15 @@ test "other merchants stop a name before a very short town, as in any full field
   expect when_full("CAFE SAN F", ["Cafe San"], ["Cafe"]) == "|CAFE SAN||F partner"
 }
 
+test "each wrong guess that README.md lists for layouts is stopped as it says" {
+  expect outcome(:codes(1), "SHELL BAR", ["Shell"], ["Shell Bar"]) == "|SHELL||BAR partner"
+  expect outcome(:whole(22), "SHELL BAR", ["Shell"], ["Shell Bar"]) == "|SHELL BAR|| not_partner"
+
+  expect when_full("TARGET SEA", ["Target"]) == "|TARGET||SEA partner"
+  expect when_full("TARGET SEA", ["Target"], ["Target Seafood"]) == "|TARGET SEA|| ambiguous"
+  expect outcome(:unstated(10), "TARGET SEA", ["Target"]) == "|TARGET SEA|| unknown"
+}
+
 // Few words, which overlap with each other, the prefixes, the towns and the codes.
 type Word = blue | bluebell | san | f | lo | london | us | paypal | sumup
 type Name = List<Word> where 1 <= it.size <= 3

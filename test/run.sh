@@ -20,6 +20,7 @@ expect_exit() {
 split records.csv --out labeled --unmatched unmatched
 diff "$example/expected/labeled.csv" labeled
 diff "$example/expected/unmatched.csv" unmatched
+split mixed.csv --layouts layouts.csv | diff "$example/expected/mixed.csv" -
 
 # The records can come from a pipe, and the results can go to one.
 cat records.csv | split /dev/stdin | diff labeled -
@@ -37,6 +38,9 @@ for out in "" "--out /dev/stdout"; do
     cmp "$example/$input.csv" $input.csv
   done
 done
+
+expect_exit 2 split mixed.csv --layouts layouts.csv >> layouts.csv
+cmp "$example/layouts.csv" layouts.csv
 
 # However both outputs come to be one file, the labeled records are kept and the run fails.
 for out in "" "--out /dev/stdout" "--out both"; do
