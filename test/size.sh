@@ -1,6 +1,6 @@
 #!/bin/sh
 # Runs the built program on large lists and many records whose partners are known, and then on
-# descriptions of a megabyte each. Set RECORDS to try another number.
+# descriptions of a megabyte each, without layouts and with. Set RECORDS to try another number.
 set -eu
 records=${RECORDS:-200000}
 
@@ -28,10 +28,14 @@ awk -v records="$records" '
 
 # Checks each record's partner, and that its pieces give back its description.
 check() {
-  "$PROGRAM" "$1" --prefixes prefixes --places places --partners partners --out out --unmatched groups
-  awk -F, 'NR > 1 && ($1 != $4 || $2 != $5 $6 $7 $8 $9 $10 $11 $12 $13) { print "wrong: " substr($0, 1, 200); exit 1 }' out
+  "$PROGRAM" "$@" --prefixes prefixes --places places --partners partners --out out --unmatched groups
+  awk -F, 'NR > 1 {
+    pieces = ""
+    for (i = NF - 8; i <= NF; i++) pieces = pieces $i
+    if ($1 != $(NF - 9) || $2 != pieces) { print "wrong: " substr($0, 1, 200); exit 1 }
+  }' out
   [ "$(wc -l < out)" -eq "$(wc -l < "$1")" ]
-  [ "$(awk -F, 'NR > 1 { gsub(/"/, "", $1); total += $1 } END { print total }' groups)" -eq "$(grep -c '^,' "$1")" ]
+  [ "$(awk -F, 'NR > 1 { gsub(/"/, "", $1); total += $1 } END { print total + 0 }' groups)" -eq "$(grep -c '^,' "$1")" ]
 }
 
 start=$(date +%s)
@@ -62,3 +66,24 @@ awk 'BEGIN {
 start=$(date +%s)
 check long
 echo "the long descriptions took $(( $(date +%s) - start )) s"
+
+# Each partner's purchase, as a source of each kind would send it.
+printf 'source,kind,size\nname,name,12\ncodes,codes,2\nwhole,whole,19\n' > layouts
+awk -F, '
+  NR == 1 { print "truth,description,source" }
+  NR > 2 {
+    print $1 "," substr($2, 1, 12) "UNLISTED WA,name"
+    print $1 "," $2 " OBBBBIA WA 98101,codes"
+    print $1 "," $2 " OB,whole"
+  }' partners > mixed
+check mixed --layouts layouts
+
+# A megabyte of codes joins the long descriptions, whose fields are full or nearly so.
+awk 'BEGIN { for (text = " US"; length(text) < 1000000; ) text = text text; print ",X" text }' >> long
+grep -e '^truth' -e '^,X' long > unmatched
+start=$(date +%s)
+for layout in name,999999 codes,500000 whole,22; do
+  printf 'source,kind,size\n,%s\n' $layout > layouts
+  check unmatched --layouts layouts
+done
+echo "under layouts, they took $(( $(date +%s) - start )) s"
