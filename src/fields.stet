@@ -61,7 +61,6 @@ pub fn before_codes(description: Str, count: Count) -> Str {
 
   var end: Size = description.size
   for taken in 0..count {
-    invariant end <= description.size
     invariant every start in 0..=description.size {
       if ends_in_codes(description, start, description.size, count) {
         ends_in_codes(description, start, end, count - taken)
@@ -100,9 +99,6 @@ fn run_start(text: Str, end: Size, of_spaces: Bool) -> Size {
   var rest = text[..end], start = end
   while rest.next_back() is some(last) and last.is_space() == of_spaces {
     invariant start <= end and rest.bytes == text.bytes[..start]
-    invariant every at in start..end {
-      if text[at] < 128 { Char(text[at]).is_space() == of_spaces }
-    }
 
     start = rest.size
   }

@@ -47,12 +47,9 @@ proof fn merged_by_keeping(group: Group, rows: [Group], done: [Group]) {
   require every later in done { group.comes_before(later) }
   claim is_merged_from(rows + [group], [group] + done)
 
-  after = rows + [group]
   prove every later in done {
     not later.could_join(group) and not later.is_named_like(group)
   }
-
-  prove has_distinct_names(after)
 }
 
 // Joining changes no row's name, so every other group belongs where it did.
