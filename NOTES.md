@@ -1,8 +1,8 @@
 # Notes
 
 ## Open questions
-- **What if a layout cuts through a prefix?** Rules 2 and 8 pull apart there. I let the layout say what the description is, and look for prefixes only in the part that's judged. So with the prefix AMAZON PAY and one code, a bare AMAZON PAY matches a listed Amazon, as AMAZON US has to. AMAZON PAY US doesn't.
-- **Is punctuation around what follows a name field padding?** I took it to be, since every piece begins and ends with a letter or a digit. So the `+` of +1 800 555 0199 is in the separator before the town.
+- **Should a marked name take in a prefix?** I took it not to, since an outlet's intermediary stays as it is. So with the prefix CLOVER, a marked Clover Food Lab matches CLOVER FOOD LAB, but CLOVER FOOD LAB KENDALL stays `unknown`.
+- **Does rule 2 cover a prefix that's cut off, or runs into more of a word?** I took it not to, as for any full name. So with the prefix `AMAZON PAY *`, a marked Amazon matches AMAZON PA and AMAZON PAYMENTS, though not AMAZON PAY JOES.
 
 ## Rules that must always hold
 1. A shortened name earns a partner match only when no other listed merchant fits it, whether or not a prefix is read as part of the name.
@@ -13,16 +13,21 @@
 6. The groups that need an alias come first, and the one with the most records is on top.
 7. An intermediary followed by nothing but a listed town, whole or cut off, never earns a shortened match.
 8. What follows a name field, and which codes end a description, never changes a record's status, partner or group.
+9. Only a marked name, spelled in full, takes further words as an outlet's name.
 
 These hold under every layout.
 
 ## Other rules
 **Layouts**
 - Only a description's name field, or what comes before its codes, is judged. The rules below speak of that part, and what they say of `--width` goes for the size of a `name` or `whole` layout.
+- Codes never start inside one of the listed prefixes that open a description, with its punctuation or without. Such a description has too few codes and is judged whole. So with the prefix AMAZON PAY and one code, a bare AMAZON PAY is `no_merchant`, and AMAZON US matches a listed Amazon.
+- Those prefixes follow one another from the start, and each ends a word. A prefix's first letter is inside it, so with the prefixes `PAYPAL *` and `SQ *`, PAYPAL SQ has no code.
+- A name field is judged by itself even if it ends inside a prefix.
+- Punctuation around what follows a name field is padding. So the `+` of +1 800 555 0199 is in the separator before the town.
 - A name field takes in the accents of its last letter, even past its size. An accent on a space or on punctuation doesn't lengthen it.
 - No town is looked for in a name field, for a split or a rival. Words after a branch there belong to the branch. A town or a prefix there is still no shortened name, so `SQ *SEATTLE` is `unknown`.
 - Any white space counts as a space around a code or a source, a tab or a no-break space included. Punctuation isn't a word, so BP is the first word of `* BP`, and no code.
-- Under `whole`, a very short town is tried last: only for a full field that's still `unknown` once it has tried taking in its prefix. The name before the town may take in that prefix too. No branch may come between them, and the longest such name overrules the others.
+- Under `whole`, a very short town is tried only for a full field that's still `unknown` once it has tried taking in its prefix. The name before the town may take in that prefix too. No branch may come between them, and the longest such name overrules the others.
 - Groups span all sources. Each record's own layout decides whether its name could be shortened. A group's example is a whole description.
 - A kind is in lower case, and spaces around a kind or a size are ignored. A size that's too large for `--width` is refused too.
 
@@ -32,7 +37,7 @@ These hold under every layout.
 - A shortened name needs six letters, unless `--shortest` says otherwise.
 - `--width` is optional. Without it, a full name that ends a word is taken as complete, so UBER matches Uber though Uber Eats is listed.
 - Names are compared by their letters and digits, without case or accents. So `&` isn't AND, and Müller is MULLER but not MUELLER.
-- Extra words after a listed name stop a match, unless they're a branch or a town.
+- Extra words after a listed name stop a match, unless they're a branch or a town, or the name is marked for outlets.
 - A full name overrules splits whose name is shorter, so CAFE LONDON matches Cafe London over a listed Cafe in London. Any other split that fits a different merchant makes the record ambiguous, as Shell London Road does for SHELL LONDON.
 - A split fits a merchant if its name is the merchant's, or starts it and is long enough to be a shortened name. A town's or a prefix's letters count here, so London Deli stops LONDON BATH from matching London Bathrooms.
 - A shortened rival in another split needs `--shortest` letters, so ACME BATH matches Acme Bathrooms though Acme Tools is listed. If its town is cut off too, each needs that many, so WHOLE FOODS M matches Whole Foods Market though it could be Whole Foods Cafe in Manchester.
@@ -44,6 +49,14 @@ These hold under every layout.
 - No shortened name matches when all the letters and digits after the intermediary, if there is one, spell a listed town or the start of one, its region included. So `SQ *SAN FRANC` is split as if no listed name began that way. The town may also begin at a later word of the intermediary, as in `SQ *CLOVER VALLEY`, unless that's a prefix with its punctuation. It can't begin with the first prefix, so with the prefix CLOVER, CLOVER VALLEY can be a shortened Valley Farm though Clover Valley is a listed town. Full names and aliases still match there, unless a rival stops them.
 - A record adds at most five candidates to its group.
 - With `--width`, a field is full if it's at most one character short, not counting ASCII spaces at its end.
+
+**Outlets**
+- `yes` in a merchant list's optional column `outlets` marks that row's name, and none of the merchant's other names. A blank or `no` doesn't, and doesn't undo another row's `yes`. Case and surrounding spaces are ignored, and anything else is refused with its line number.
+- A record that would be `unknown` matches when its merchant piece begins with a marked name, in full and ending a word. The longest is taken. This is tried last, after taking in a prefix and after a very short town.
+- The merchant piece becomes just that name, and the further words become the branch or join it at the front. The intermediary and the town stay as they are.
+- Other merchants stop it as they stop any full name. The record is then `ambiguous`, with the same new pieces, and is grouped under the marked name.
+- The name has to be within the merchant piece. So a marked Gym 360 Yoga doesn't match GYM 360 YOGA SOHO, whose piece is GYM.
+- A marked name that has only the letters of prefixes takes no words, by rule 2. So PAYPAL JOES stays `unknown` though PayPal is marked.
 
 **Prefixes**
 - The intermediary's prefix has to end a word. Several may be stacked, and together they're the intermediary.
