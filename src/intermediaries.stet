@@ -98,6 +98,26 @@ pub fn may_begin_name(description: Spelling, start: Size, lists: Lists) -> Bool 
   true
 }
 
+// Returns where the prefixes that open a description end, with their marks or without. Any of them
+// may lead on to the next, since a longer one can hide the start of another.
+pub fn opening_end(description: Spelling, lists: Lists) -> Size {
+  var ends = Set<Size>(), reach: Size = 0, end: Size = 0
+  while end < min(description.size(), reach + lists.prefixes.longest_key) {
+    end += 1
+    if not description.is_word_edge(end) { continue }
+    for start in max(0, end - lists.prefixes.longest_key)..end {
+      if (start == 0 or ends.has(start))
+          and not lists.prefixes.named(description.key_between(start, end)).is_empty() {
+        reach = end
+      }
+    }
+
+    if reach == end { ends.add(end) }
+  }
+
+  reach
+}
+
 // The letters from `start` to `end` are a listed prefix, with its mark or without. Each of its ends
 // is between two words or two pieces.
 pub spec fn is_prefix(

@@ -17,13 +17,19 @@ pub type Layout =
   | whole(size: Count)
 
 // Returns the start of the description, which alone decides its status, partner and group.
-pub fn Layout.judged_part(self, description: Str) -> Str {
+pub fn Layout.judged_part(self, description: Spelling, lists: Lists) -> Str {
   from description
 
   match self {
-    :unstated(_) | :whole(_) => description
-    :name(size) => fields.name_field(description, size)
-    :codes(count) => fields.before_codes(description, count)
+    :unstated(_) | :whole(_) => description.text
+    :name(size) => fields.name_field(description.text, size)
+    :codes(count) => {
+      before = fields.before_codes(description.text, count)
+
+      // The PAY of AMAZON PAY is no code, so such a description has too few.
+      prefixes_end = description.end_before(intermediaries.opening_end(description, lists))
+      if before.size < prefixes_end { description.text } else { before }
+    }
   }
 }
 

@@ -1,5 +1,7 @@
 import io
 import system { FakeDisk }
+import ./directory { Directory }
+import ./lists { prefix_entry }
 import ./output
 import ./pieces
 import ./samples { outline, sample_lists }
@@ -49,8 +51,8 @@ test "a size that isn't a whole number from 1 up is refused" {
 }
 
 fn outcome(layout: Layout, text: Str, partners: [Str], others: [Str] = []) -> Text {
-  judged = Spelling(layout.judged_part(text))
   lists = sample_lists(partners, others)
+  judged = Spelling(layout.judged_part(Spelling(text), lists))
   label = layout.label(judged, lists, 6)
   "{outline(pieces.cut(Spelling(text), label.cuts))} {output.status_of(label.verdict).name}"
 }
@@ -100,6 +102,32 @@ test "each wrong guess that README.md lists for layouts is stopped as it says" {
   expect outcome(:unstated(10), "TARGET SEA", ["Target"]) == "|TARGET SEA|| unknown"
 }
 
+fn before_codes_with(prefixes: [Str], text: Str, count: Count = 1) -> Text {
+  entries = prefixes.map(prefix => prefix_entry(prefix))
+  lists = Lists { ..sample_lists(), prefixes: Directory(entries) }
+  Layout.codes(count).judged_part(Spelling(text), lists)
+}
+
+test "codes never start inside an opening prefix, with its punctuation or without" {
+  prefixes: [Str] = ["SQ *", "PAYPAL *", each("AMAZON PAY", "Amazon Pay *", "AMAZONPAY")]
+  text = each("", "SQ *", "SQ ", " paypal sq*") + each("AMAZON PAY", "Amázon  pay ", "PAYPAL SQ")
+  expect before_codes_with(prefixes, text) == text
+  expect before_codes_with(prefixes, "{text} US", 2) == "{text} US"
+  expect before_codes_with(prefixes, "{text} US") == "{text} "
+}
+
+test "a prefix protects nothing unless it opens the description and ends a word" {
+  prefixes: [Str] = ["SQ *", "AMAZON PAY", "APPLE PA", "PAY NOW"]
+  start = each("JOES AMAZON ", "SQAMAZON ", "SQ *JOES AMAZON ", "APPLE ")
+  expect before_codes_with(prefixes, "{start}PAY") == start
+  expect before_codes_with(prefixes, "AMAZON PAY NOW") == "AMAZON PAY "
+}
+
+test "the longest opening prefix doesn't hide another from the codes" {
+  prefixes: [Str] = ["PAYPAL *", "PAYPAL *EBAY", "EBAY PAY *"]
+  expect before_codes_with(prefixes, "PAYPAL *EBAY PAY") == "PAYPAL *EBAY PAY"
+}
+
 // Few words, which overlap with each other, the prefixes, the towns and the codes.
 type Word = blue | bluebell | san | f | lo | london | us | paypal | sumup
 type Name = List<Word> where 1 <= it.size <= 3
@@ -141,7 +169,7 @@ test "under any layout, the pieces are those that were judged, and give back the
 ) {
   text = joined(fragments)
   layout = each(Layout.name(size), Layout.codes(1 + size % 3), Layout.whole(size))
-  judged = Spelling(layout.judged_part(text))
+  judged = Spelling(layout.judged_part(Spelling(text), blue_lists()))
   label = layout.label(judged, blue_lists(), 6)
   cut = pieces.cut(Spelling(text), label.cuts)
   expect cut.cells().join("") == text
@@ -151,8 +179,8 @@ test "under any layout, the pieces are those that were judged, and give back the
 
 // A record's verdict, and all of its group but the example.
 fn judgment(layout: Layout, text: Str) -> (matching.Verdict, List<unmatched.Group>) {
-  judged = Spelling(layout.judged_part(text))
   lists = blue_lists()
+  judged = Spelling(layout.judged_part(Spelling(text), lists))
   label = layout.label(judged, lists, 6)
   var tally = Tally()
   tally.add(judged, label, lists, layout.cutoff(6), example: "")
@@ -180,6 +208,17 @@ test "which codes end a description changes neither verdict nor group" (
   expect judgment(:codes(2), start + codes) == judgment(:unstated(none), start)
 }
 
+type Stack = List<Name> where 1 <= it.size <= 3
+
+test "nothing but prefixes is judged whole, however many codes there should be" (
+  stack: Stack,
+  unused: Stack,
+) {
+  prefixes = (stack + unused).map(name => "{spaced(name)} *")
+  text = stack.map(name => spaced(name)).join(each(" ", " * "))
+  expect before_codes_with(prefixes.map(prefix => prefix[..]), text, each(1, 2, 3)) == text
+}
+
 // This plays the card network: it starts from the truth, and cuts it to fit.
 test "a listed merchant's purchase is never credited to another, wherever it's cut" (
   name: Name,
@@ -195,7 +234,7 @@ test "a listed merchant's purchase is never credited to another, wherever it's c
     (Layout.name(size), (prefix + truth).first_chars(size).pad_end(size) + "LONDON US"),
     (Layout.whole(size), copy "{prefix}{truth} SAN FRANCISCO".first_chars(size)),
   ] {
-    label = layout.label(Spelling(layout.judged_part(text)), lists, 6)
+    label = layout.label(Spelling(layout.judged_part(Spelling(text), lists)), lists, 6)
     if label.verdict.partner() is some(id) { expect id == truth }
     expect label.verdict is :listed(_, _) | :ambiguous(_)
   }

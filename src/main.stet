@@ -108,11 +108,11 @@ fn write_labeled(edit records: Sheet, lists: Lists, layouts: Layouts, options: O
 
   // A record is labeled and grouped by just the part that its layout says to judge.
   claim before Layout.label(used, part, _, _) {
-    last Layout.judged_part(used, _) returned judged_text and part.text == judged_text
+    last Layout.judged_part(used, _, _) returned judged_text and part.text == judged_text
   }
 
   claim before Tally.add(_, part, _, _, _, _) {
-    last Layout.judged_part(_, _) returned judged_text and part.text == judged_text
+    last Layout.judged_part(_, _, _) returned judged_text and part.text == judged_text
   }
 
   column = records.column(options.column)
@@ -139,18 +139,14 @@ fn write_labeled(edit records: Sheet, lists: Lists, layouts: Layouts, options: O
       text = record[column]
       source = if source_column is some(at) { record[at][..] } else { "" }
       layout = layouts.find(source) else Layout.unstated(options.width)
-      judged = Spelling(layout.judged_part(text))
+      description = Spelling(text)
+      judged_text = layout.judged_part(description, lists)
+      shorter: Spelling? = if judged_text.size < text.size { Spelling(judged_text) } else { none }
+      judged = shorter else description
       label = layout.label(judged, lists, options.shortest)
 
       // The label's cuts count letters from the start, so any that weren't judged join the town.
-      writer.write_row(
-        if judged.text.size == text.size {
-          output.labeled_row(record, judged, label)
-        } else {
-          output.labeled_row(record, Spelling(text), label)
-        }
-      )
-
+      writer.write_row(output.labeled_row(record, description, label))
       add(writer.take_text())
       if options.unmatched is not none {
         tally.add(judged, label, lists, layout.cutoff(options.shortest), example: text)

@@ -193,6 +193,37 @@ test "codes join the town, and what comes before them is judged" with scenarios 
   expect_laid_out(",codes,2", rows)
 }
 
+// Each row is a line of the output, which begins with its description.
+fn expect_with_files(files: [(Str, Str)], rows: [Str]) {
+  with_tool(() => {
+    write_file("in", "description\n{rows.map(row => row.cut(',').0).join("\n")}\n")
+    write_file("prefixes", "prefix\nSQ *\nTST*\n")
+    write_file("places", "town,region\nSeattle,WA\nNew York,NY\n")
+    write_file("others", "id,name\n")
+    write_file("layouts", "source,kind,size\n")
+    for (name, text) in files { write_file(name, text) }
+    expect run_command("{command} --layouts layouts")
+      == CommandResult { stdout: "description,{added_header}\n{rows.join("\n")}\n" }
+  })
+}
+
+test "the last word of a prefix isn't a code" with scenarios {
+  expect_with_files(
+    [
+      ("prefixes", "prefix\nSQ *\nAMAZON PAY\nAPPLE PAY *\n"),
+      ("partners", "id,name\nP1,Amazon\nP2,Apple\n"),
+      ("layouts", "source,kind,size\n,codes,1\n"),
+    ],
+    [
+      "AMAZON PAY,no_merchant,,,AMAZON PAY,,,,,,,",
+      "SQ *AMAZON PAY,no_merchant,,,SQ *AMAZON PAY,,,,,,,",
+      "APPLE PAY,no_merchant,,,,,APPLE PAY,,,,,",
+      "AMAZON US,partner,P1,,,,AMAZON,,, ,US,",
+      "AMAZON PAY US,no_merchant,,,AMAZON PAY,,,,, ,US,",
+    ],
+  )
+}
+
 test "a record with a layout ignores --width" with scenarios {
   rows: [Str] = [
     "west,AMERICAN EAG US,partner_shortened,P2,,,,AMERICAN EAG,,, ,US,",
