@@ -14,19 +14,23 @@ pub data Lists {
   prefixes: Directory<Mark>,
   places: Directory<Text>,  // Each value is the town's name as it was listed.
   merchants: Directory<Merchant>,
+  chains: Directory<Merchant>,  // those of the merchants' names that are marked for outlets
 }
 
+data MerchantRow { entry: Entry<Merchant>, has_outlets: Bool }
+
 pub fn Lists.read(prefixes: Path, places: Path, partners: Path, others: Path?) -> Lists {
-  var merchants = read_merchants(partners, is_partner: true, taken_ids: Set())
+  var rows = read_merchants(partners, is_partner: true, taken_ids: Set())
   if others is some(path) {
-    partner_ids = Set.of(merchants.map(entry => entry.value.id))
-    merchants.append(read_merchants(path, is_partner: false, taken_ids: partner_ids))
+    partner_ids = Set.of(rows.map(row => row.entry.value.id))
+    rows.append(read_merchants(path, is_partner: false, taken_ids: partner_ids))
   }
 
   Lists {
     prefixes: Directory(read_prefixes(prefixes)),
     places: Directory(read_places(places)),
-    merchants: Directory(merchants),
+    merchants: Directory(rows.map(row => row.entry)),
+    chains: Directory(rows.filter(row => row.has_outlets).map(row => row.entry)),
   }
 }
 
@@ -62,18 +66,28 @@ fn read_places(path: Path) -> List<Entry<Text>> {
 }
 
 // A merchant has a row for each of its names.
-fn read_merchants(path: Path, is_partner: Bool, taken_ids: Set<Text>) -> List<Entry<Merchant>> {
-  var sheet = Sheet.open(path), entries = List<Entry<Merchant>>()
+fn read_merchants(path: Path, is_partner: Bool, taken_ids: Set<Text>) -> List<MerchantRow> {
+  var sheet = Sheet.open(path), rows = List<MerchantRow>()
   id_column = sheet.column("id")
   name = sheet.column("name")
+  outlets = sheet.find_column("outlets")
   while sheet.next_filled_row() {
     id = unicode.trim(sheet.row()[id_column])
     if id.is_empty() { fail sheet.row_problem("the id is blank") }
     if taken_ids.has(id) { fail sheet.row_problem("{id} is a partner's id") }
-    entries.push(Entry { key: key_of(name_in(sheet, name)), value: Merchant { id, is_partner } })
+    entry = Entry { key: key_of(name_in(sheet, name)), value: Merchant { id, is_partner } }
+    rows.push(MerchantRow { entry, has_outlets: outlets is some(at) and is_marked(sheet, at) })
   }
 
-  entries
+  rows
+}
+
+fn is_marked(sheet: Sheet, column: Size) -> Bool {
+  match unicode.trim(sheet.row()[column]).lower_ascii() {
+    "yes" => true
+    "no" | "" => false
+    else => fail sheet.row_problem("outlets isn't yes, no or blank")
+  }
 }
 
 fn name_in(sheet: Sheet, column: Size) -> Str {

@@ -65,3 +65,27 @@ test "a no-break space in a list is a space like any other" {
   expect lists.places.entries.size == 2
   expect lists.merchants.entries[0].value.id == "p1"
 }
+
+test "yes marks just its own row's name, on either list" {
+  yes = each("yes", " YES ", "\u{a0}Yes")
+  no = each("no", " No\t", "", " ")
+  lists = read_from(
+    partners: "id,name,outlets\np1,Costa,{yes}\np1,Costa Coffee,{no}\np1,Costa,{no}\n,,",
+    others: " Outlets,id,name\n{no},m1,Costco\n{yes},m2,Aldi",
+  )
+
+  expect lists.chains.entries.map(entry => entry.key) == [key_of("aldi"), key_of("costa")]
+  expect lists.merchants.entries.size == 5
+  expect read_from(partners: "id,name\np1,Costa").chains.entries.is_empty()
+}
+
+test "anything else under outlets is refused" {
+  list = "id,name,outlets\na,Costa,yes\nb,Shell,{each("maybe", "y", "true", "1", "yes.", "n o")}"
+  expect read_from(partners: list) fails BadInput {
+    message: "partners: line 3: outlets isn't yes, no or blank",
+  }
+
+  expect read_from(others: list) fails BadInput {
+    message: "others: line 3: outlets isn't yes, no or blank",
+  }
+}

@@ -18,7 +18,7 @@ data Options {
   records: cli.File,
   prefixes: cli.File,  // intermediaries' prefixes, in a column called prefix
   places: cli.File,  // towns, in a column called town, with an optional region
-  partners: cli.File,  // partners, in columns id and name, with a row for each alias
+  partners: cli.File,  // partners, in columns id, name and optionally outlets, a row per alias
   others: cli.File?,  // merchants that aren't partners, in the same form
   layouts: cli.File?,  // each source's layout, in columns source, kind and size
   column: Text = "description",  // the records' column to split

@@ -441,6 +441,13 @@ test "input that can't be used is refused, and the old output is kept" with scen
   })
 }
 
+test "a mark that isn't yes, no or blank is refused, with its line" with scenarios {
+  with_tool(() => {
+    write_file("partners", "id,name,outlets\nP1,Marriott,yes\nP2,Shell,maybe\n")
+    expect run_command(command) == refusal(1, "partners: line 3: outlets isn't yes, no or blank")
+  })
+}
+
 test "an input is never overwritten" with scenarios {
   with_tool(() => {
     input = each("in", "prefixes", "places", "./partners", "others")
