@@ -43,26 +43,8 @@ pub fn Layout.cutoff(self, shortest: Count) -> Cutoff {
   }
 }
 
-// Labels the judged part. A very short town is weak evidence, so it's tried last.
+// Labels the judged part. An outlet's words could be anything, so they're tried last of all.
 pub fn Layout.label(self, judged: Spelling, lists: Lists, shortest: Count) -> Label {
-  // The claims of `matching.label` hold under every layout. Only a full field that would be unknown
-  // is labeled differently by `whole` than by --width.
-  claim match self {
-    :unstated(width) => result == matching.label(judged, lists, Cutoff { shortest, width })
-    :name(size) =>
-      result == matching.label(judged, lists, Cutoff { shortest, width: size, towns: :absent })
-    :codes(_) => result == matching.label(judged, lists, Cutoff { shortest, width: none })
-    :whole(size) => {
-      by_width = Cutoff { shortest, width: size }
-      plain = matching.label(judged, lists, by_width)
-      result == plain
-        or (plain.verdict is :unknown
-          and judged.text.trim_end().char_count() + 1 >= size
-          and result.verdict is :listed(_, _) | :ambiguous(_)
-          and result == matching.label(judged, lists, Cutoff { ..by_width, towns: :however_short }))
-    }
-  }
-
   // A shortened name matches only when no other listed merchant fits it.
   claim if result.verdict is :listed(merchant, :shortened) {
     every entry in lists.merchants.entries {
@@ -89,6 +71,30 @@ pub fn Layout.label(self, judged: Spelling, lists: Lists, shortest: Count) -> La
 
   // The town piece starts just after a name field.
   claim if self is :name(_) { result.cuts.town == judged.size() }
+
+  usual = @label_without_outlets(judged, lists, shortest)
+  matching.with_outlet(judged, usual, lists, @cutoff(shortest))
+}
+
+// A very short town is weak evidence, so it's tried only if nothing else is recognized.
+fn Layout.label_without_outlets(self, judged: Spelling, lists: Lists, shortest: Count) -> Label {
+  // The claims of `matching.label` hold under every layout. Only a full field that would be unknown
+  // is labeled differently by `whole` than by --width.
+  claim match self {
+    :unstated(width) => result == matching.label(judged, lists, Cutoff { shortest, width })
+    :name(size) =>
+      result == matching.label(judged, lists, Cutoff { shortest, width: size, towns: :absent })
+    :codes(_) => result == matching.label(judged, lists, Cutoff { shortest, width: none })
+    :whole(size) => {
+      by_width = Cutoff { shortest, width: size }
+      plain = matching.label(judged, lists, by_width)
+      result == plain
+        or (plain.verdict is :unknown
+          and judged.text.trim_end().char_count() + 1 >= size
+          and result.verdict is :listed(_, _) | :ambiguous(_)
+          and result == matching.label(judged, lists, Cutoff { ..by_width, towns: :however_short }))
+    }
+  }
 
   cutoff = @cutoff(shortest)
   usual = matching.label(judged, lists, cutoff)

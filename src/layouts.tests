@@ -102,6 +102,72 @@ test "each wrong guess that README.md lists for layouts is stopped as it says" {
   expect outcome(:unstated(10), "TARGET SEA", ["Target"]) == "|TARGET SEA|| unknown"
 }
 
+const no_layout = Layout.unstated(none)
+
+test "an outlet is tried last, after a shortened name, a prefix and a very short town" {
+  expect outcome(no_layout, "DELTA DENT", ["Delta+"], ["Delta Dental"])
+    == "|DELTA DENT|| not_partner"
+  expect outcome(no_layout, "SUMUP DELI BAR", ["Deli+"], ["SumUp Deli Bar"])
+    == "|SUMUP DELI BAR|| not_partner"
+  expect when_full("SHELL LO", ["Shell+"]) == "|SHELL||LO partner"
+  expect when_full("SHELL PIER LO", ["Shell+"]) == "|SHELL|PIER LO| partner"
+}
+
+test "an outlet keeps its intermediary and its town, listed or not" {
+  expect outcome(no_layout, "SUMUP DELI PIER #12 CORK", ["Deli+"])
+    == "SUMUP|DELI|PIER #12|CORK partner"
+  expect outcome(no_layout, "DELI RIVERSIDEYORK", ["Deli+"]) == "|DELI|RIVERSIDE|YORK partner"
+  expect outcome(no_layout, "SUMUP DELI PIER", ["SumUp Deli+"]) == "SUMUP|DELI PIER|| unknown"
+  expect outcome(no_layout, "GYM 360 YOGA SOHO", ["Gym 360 Yoga+"]) == "|GYM|360|YOGA SOHO unknown"
+}
+
+test "a marked name that's only prefixes takes no words" {
+  expect outcome(no_layout, "PAYPAL JOES", ["PayPal+"]) == "|PAYPAL JOES|| unknown"
+  expect outcome(no_layout, "SQ *PAYPAL GOOGLE JOES", ["PayPal+", "PayPal Google+"])
+    == "SQ|PAYPAL GOOGLE JOES|| unknown"
+  expect outcome(no_layout, "PAYPAL EBAY JOES", ["PayPal+"]) == "|PAYPAL EBAY JOES|| unknown"
+  expect outcome(no_layout, "PAYPAL CREDIT FEE", ["PayPal+", "PayPal Credit+"])
+    == "|PAYPAL CREDIT|FEE| partner"
+}
+
+test "a marked name that's the start of an opening prefix takes words only where it isn't one" {
+  lists = Lists { ..sample_lists(["Amazon+"]), prefixes: Directory([prefix_entry("AMAZON PAY *")]) }
+  expect no_layout.label(Spelling("AMAZON PAY JOES"), lists, 6).verdict == :unknown
+  expect no_layout.label(Spelling("AMAZON PAY"), lists, 6).verdict == :no_merchant
+  expect no_layout.label(Spelling(each("AMAZON PA", "AMAZON PAYMENTS")), lists, 6).verdict.partner()
+    == "Amazon"
+}
+
+test "a marked name is stopped by whatever stops any full name" {
+  (text, rival, expected) = each(
+    ("DELI PIER", "DELI", "|DELI|PIER|"),
+    ("DELI PIER HEAD", "Deli Pier", "|DELI|PIER HEAD|"),
+    ("DELI 360 PIER HEAD #1", "Deli 360", "|DELI|360 PIER HEAD #1|"),
+    ("DELI PIERL", "Deli Pier", "|DELI|PIERL|"),
+    ("SUMUP DELI PIER", "SumUp Deli", "SUMUP|DELI|PIER|"),
+    ("SQ *DELI PIER HEAD", "SQ Deli Pier", "SQ|DELI|PIER HEAD|"),
+  )
+  expect outcome(no_layout, text, ["Deli+"], [rival]) == "{expected} ambiguous"
+  expect outcome(no_layout, text, ["Deli+|{rival}"]) == "{expected} partner"
+  expect outcome(no_layout, "SAN FRANC", ["San+"], ["San Francisco Soup"])
+    == "|SAN|FRANC| ambiguous"
+}
+
+test "a longer name that the description doesn't spell stops an outlet only in a full field" {
+  for layout in [Layout.unstated(9), Layout.name(9), Layout.whole(9)] {
+    expect outcome(layout, "UBER TRIP", ["Uber+"], ["Uber Eats"]) == "|UBER|TRIP| ambiguous"
+  }
+
+  for layout in [no_layout, Layout.unstated(11), Layout.name(11), Layout.whole(11)] {
+    expect outcome(layout, "UBER TRIP", ["Uber+"], ["Uber Eats"]) == "|UBER|TRIP| partner"
+  }
+}
+
+test "a marked name overrules a shorter one, marked or not" {
+  expect outcome(no_layout, "UBER EATS ORDER", ["Uber Eats+"], [each("Uber", "Uber+")])
+    == "|UBER EATS|ORDER| partner"
+}
+
 fn before_codes_with(prefixes: [Str], text: Str, count: Count = 1) -> Text {
   entries = prefixes.map(prefix => prefix_entry(prefix))
   lists = Lists { ..sample_lists(), prefixes: Directory(entries) }

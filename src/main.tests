@@ -352,6 +352,90 @@ test "the blank source's layout is for records that have no other" with scenario
   expect_laid_out(",codes,1\neast,whole,22", rows, "source,description")
 }
 
+const marked_partners = """
+  id,name,outlets
+  P1,Marriott,yes
+  P2,Sweetgreen, YES\u{20}
+  P2,SWTGRN,
+  P3,Netflix,yes
+  P4,Shell,no
+  """
+
+test "the words after a marked name become the branch, or join it" with scenarios {
+  expect_with_files(
+    [("partners", marked_partners)],
+    [
+      "MARRIOTT DOWNTOWN SEATTLE WA,partner,P1,,,,MARRIOTT, ,DOWNTOWN, ,SEATTLE WA,",
+      "TST* SWEETGREEN UNION SQUARE #12 NEW YORK,partner,P2,,TST,* ,SWEETGREEN, ,UNION SQUARE #12, ,NEW YORK,",
+      "NETFLIX.COM,partner,P3,,,,NETFLIX,.,COM,,,",
+      "MARRIOTT TUKWILA  ,partner,P1,,,,MARRIOTT, ,TUKWILA,,,  ",
+      "MARRIOTT SEATTLE,partner,P1,,,,MARRIOTT,,, ,SEATTLE,",
+    ],
+  )
+}
+
+test "only a marked name takes further words, in full and as the piece's first words"
+    with scenarios {
+  expect_with_files(
+    [("partners", marked_partners)],
+    [
+      "SHELL BEACH CAFE SEATTLE,unknown,,,,,SHELL BEACH CAFE,,, ,SEATTLE,",
+      "SWTGRN SOHO NEW YORK,unknown,,,,,SWTGRN SOHO,,, ,NEW YORK,",
+      "MARRIOTTSVILLE DELI,unknown,,,,,MARRIOTTSVILLE DELI,,,,,",
+      "MARRIOTT'S DELI,unknown,,,,,MARRIOTT'S DELI,,,,,",
+      "THE MARRIOTT GRILL,unknown,,,,,THE MARRIOTT GRILL,,,,,",
+      "SWEETGR SOHO NEW YORK,unknown,,,,,SWEETGR SOHO,,, ,NEW YORK,",
+    ],
+  )
+}
+
+test "the longest marked name is taken, and other merchants stop it" with scenarios {
+  expect_with_files(
+    [
+      ("partners", "id,name,outlets\nP1,Uber,yes\nP2,Delta,yes\nP3,Hilton,yes\n"),
+      ("others", "id,name,outlets\nM1,Uber Eats,yes\nM2,Delta Dental,\nM3,Hilton,\n"),
+    ],
+    [
+      "UBER *TRIP HELP.UBER.COM,partner,P1,,,,UBER, *,TRIP HELP.UBER.COM,,,",
+      "UBER EATS ORDER SEATTLE,not_partner,,,,,UBER EATS, ,ORDER, ,SEATTLE,",
+      "DELTA DENTAL PLAN SEATTLE,ambiguous,,,,,DELTA, ,DENTAL PLAN, ,SEATTLE,",
+      "DELTA ONBOARD SEATTLE,partner,P2,,,,DELTA, ,ONBOARD, ,SEATTLE,",
+      "HILTON AIRPORT SEATTLE,ambiguous,,,,,HILTON, ,AIRPORT, ,SEATTLE,",
+    ],
+  )
+}
+
+fn expect_outlets_laid_out(layout: Str, rows: [Str]) {
+  expect_with_files(
+    [
+      ("partners", "id,name,outlets\nP1,Marriott,yes\nP2,Uber,yes\n"),
+      ("others", "id,name,outlets\nM1,Uber Eats,\n"),
+      ("layouts", "source,kind,size\n,{layout}\n"),
+    ],
+    rows,
+  )
+}
+
+test "an outlet's name may be in a name field" with scenarios {
+  rows: [Str] = [
+    "MARRIOTT AIRPORT      TUKWILA      WA,partner,P1,,,,MARRIOTT, ,AIRPORT,      ,TUKWILA      WA,",
+    "MARRIOTT MARQUIS TIMESNEW YORK     NY,partner,P1,,,,MARRIOTT, ,MARQUIS TIMES,,NEW YORK     NY,",
+    "UBER TRIP             SEATTLE      WA,partner,P2,,,,UBER, ,TRIP,             ,SEATTLE      WA,",
+    "UBER *TRIP HELP.UBER.CSEATTLE      WA,ambiguous,,,,,UBER, *,TRIP HELP.UBER.C,,SEATTLE      WA,",
+  ]
+
+  expect_outlets_laid_out("name,22", rows)
+}
+
+test "an outlet's name may come before codes" with scenarios {
+  rows: [Str] = [
+    "MARRIOTT DOWNTOWN SEATTLE WA US,partner,P1,,,,MARRIOTT, ,DOWNTOWN, ,SEATTLE WA US,",
+    "MARRIOTT EMERYVILLE CA US,partner,P1,,,,MARRIOTT, ,EMERYVILLE, ,CA US,",
+  ]
+
+  expect_outlets_laid_out("codes,2", rows)
+}
+
 // A description that's known to get each status, whatever spaces and punctuation are around it.
 table Sample        | text: Str                  | id: Str {
   partner           | "SQ *BLUE BOTTLE #12 YORK" | "p1"

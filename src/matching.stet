@@ -196,8 +196,29 @@ proof fn is_more_than_its_prefix(
   }
 }
 
-// Labels a description whose merchant piece starts at the letter `start`.
-fn label_from(description: Spelling, start: Size, lists: Lists, cutoff: Cutoff) -> Label {
+// Gives an unknown record another try, as an outlet of a chain. Its split is weighed among the
+// others, so a chain's name is stopped by just what stops any full name.
+pub fn with_outlet(
+  description: Spelling,
+  take usual: Label,
+  lists: Lists,
+  cutoff: Cutoff,
+) -> Label {
+  if usual.verdict is not :unknown { return usual }
+  outlet = splits.outlet_split(description, usual.cuts, lists) else return usual
+  found = label_from(description, usual.cuts.merchant, lists, cutoff, outlet)
+  if found.verdict is :unknown | :no_merchant { usual } else { found }
+}
+
+// Labels a description whose merchant piece starts at the letter `start`. `outlet` is one more
+// split to weigh.
+fn label_from(
+  description: Spelling,
+  start: Size,
+  lists: Lists,
+  cutoff: Cutoff,
+  outlet: Split? = none,
+) -> Label {
   // The name that the other claims speak of is the merchant piece.
   claim result.name == description.key_between(result.cuts.merchant, result.cuts.branch)
   claim result.cuts.merchant == start
@@ -351,7 +372,8 @@ fn label_from(description: Spelling, start: Size, lists: Lists, cutoff: Cutoff) 
   }
 
   shortening = cutoff.applied_to(description)
-  all_splits = splits.possible_splits(description, start, lists, shortening)
+  var all_splits = splits.possible_splits(description, start, lists, shortening)
+  if outlet is some(extra) { all_splits.push(extra) }
   readings = all_splits.filter_map(split => recognize(description, split, lists, shortening))
   prove every reading in readings {
     reading.is_listed(lists)

@@ -122,6 +122,20 @@ fn with_short_towns(
   splits
 }
 
+// Returns the split in which the longest marked name that begins the merchant piece is all of it,
+// and the further words join the branch, as in MARRIOTT DOWNTOWN.
+pub fn outlet_split(description: Spelling, cuts: Cuts, lists: Lists) -> Split? {
+  last = min(cuts.branch, cuts.merchant + lists.chains.longest_key)
+  for end in reverse cuts.merchant + 1..last + 1 {
+    if description.is_word_edge(end)
+        and not lists.chains.named(description.key_between(cuts.merchant, end)).is_empty() {
+      return split_at(cuts.merchant, end, cuts.town, unnatural_points)
+    }
+  }
+
+  none
+}
+
 // The name ends where the town starts in one split, and before each number that it follows in
 // others.
 spec fn has_splits_before(
