@@ -226,7 +226,7 @@ fn joined(fragments: [Fragment]) -> Text {
 }
 
 fn blue_lists() -> Lists {
-  sample_lists(["Blue", "Bluebell Blue", "SumUp San"], ["Bluebell Lo"])
+  sample_lists(["Blue", "Bluebell Blue", "SumUp San", "Us+"], ["Bluebell Lo", "Lo+"])
 }
 
 test "under any layout, the pieces are those that were judged, and give back the description" (
@@ -341,4 +341,103 @@ test "whole differs from --width just as the plain version says" (
     } else {
       by_width
     }
+}
+
+// Short words that spell each other when they're joined.
+type OutletWord = ab | abe | e | q
+type OutletName = List<OutletWord> where 1 <= it.size <= 2
+type Row { name: OutletName, is_marked: Bool, is_first_merchant: Bool }
+type Rows = List<Row> where it.size <= 6
+
+fn Row.text(self) -> Text { @name.map(word => word.name).join(" ") }
+
+// A plain version of the rule for outlets, for a description that has only a merchant piece.
+fn by_outlet(words: [Str], rows: [Row], is_full: Bool) -> Text? {
+  starts = List.filled_by(words.size, at => key_of(words[..at + 1].join(" ")))
+  at = try starts.find_last_where(
+    start => rows.any(row => row.is_marked and key_of(row.text()) == start)
+  )
+
+  fitting = rows.filter(row => {
+    key = key_of(row.text())
+    starts[at..].has(key) or (is_full and key.starts_with(starts[at]))
+  })
+
+  status = if fitting.all(row => row.is_first_merchant) {
+    "partner"
+  } else if fitting.any(row => row.is_first_merchant) {
+    "ambiguous"
+  } else {
+    "not_partner"
+  }
+
+  "|{words[..at + 1].join(" ")}|{words[at + 1..].join(" ")}| {status}"
+}
+
+fn outcome_with_rows(layout: Layout, text: Str, rows: [Row], mark: Str) -> Text {
+  names = [true, false].map(is_first => {
+    own = rows.filter(row => row.is_first_merchant == is_first)
+    "id {is_first}"
+      + own.map(row => "|{row.text()}{if row.is_marked { mark } else { "" }}").join("")
+  })
+
+  outcome(layout, text, [names[0]], [names[1]])
+}
+
+test "marks change a name field's label just as the plain version says" (
+  first: Row,
+  others: Rows,
+  outlet: OutletName,
+) {
+  words = (first.name + outlet).map(word => word.name)
+  text = words.join(" ")
+  rows = others + [first]
+  is_full = each(true, false)
+  layout = Layout.name(text.size + if is_full { 0 } else { 2 })
+  unmarked = outcome_with_rows(layout, text, rows, mark: "")
+  expect outcome_with_rows(layout, text, rows, mark: "+")
+    == if unmarked.ends_with(" unknown") {
+      by_outlet(words, rows, is_full) else unmarked
+    } else {
+      unmarked
+    }
+}
+
+test "marks change only an unknown record, and only where its merchant piece ends" (
+  name: Name,
+  rest: Fragments,
+  size: Width,
+) {
+  text = each("", "SQ *") + spaced(name) + joined(rest)
+  layout = each(no_layout, Layout.name(size), Layout.codes(1), Layout.whole(size))
+  lists = sample_lists(["{spaced(name)}+|Bluebell", "PayPal+"], ["Blue+", "San F"])
+  judged = Spelling(layout.judged_part(Spelling(text), lists))
+  unmarked = layout.label(judged, Lists { ..lists, chains: sample_lists().chains }, 6)
+  marked = layout.label(judged, lists, 6)
+  if marked == unmarked { return }
+
+  expect unmarked.verdict == :unknown and marked.verdict is :listed(_, :in_full) | :ambiguous(_)
+  expect [key_of(spaced(name)), key_of("blue")].any(key => key == marked.name)
+  expect marked.cuts == pieces.Cuts { ..unmarked.cuts, branch: marked.cuts.branch }
+  expect marked.cuts.branch < unmarked.cuts.branch
+  expect pieces.cut(Spelling(text), marked.cuts).cells().join("") == text
+}
+
+test "a listed merchant's outlet is never credited to a chain whose name begins its own" (
+  name: Name,
+  outlet: Name,
+) {
+  truth = "the shop {spaced(name)}"
+  lists = sample_lists(["the shop+"], [truth + each("", "+")])
+  text = "{each("", "SQ *")}{truth} {spaced(outlet)}{each("", " #12", " YORK")}"
+  for (layout, whole_text) in [
+    (no_layout, copy text),
+    (Layout.name(text.size), "{text}CORK"),
+    (Layout.codes(1), "{text} US"),
+    (Layout.whole(text.size), copy text),
+  ] {
+    label = layout.label(Spelling(layout.judged_part(Spelling(whole_text), lists)), lists, 6)
+    expect label.verdict.partner() is none
+    expect label.verdict is :listed(_, _) | :ambiguous(_)
+  }
 }

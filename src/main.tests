@@ -436,6 +436,20 @@ test "an outlet's name may come before codes" with scenarios {
   expect_outlets_laid_out("codes,2", rows)
 }
 
+test "outlets that earn no rewards are grouped under the marked name" with scenarios {
+  with_tool(() => {
+    write_file(
+      "in",
+      "description\nDELTA DENTAL PLAN\nALDI PIER\nALDI HILL #2 YORK\nDELTA ONBOARD\n",
+    )
+    write_file("partners", "id,name,outlets\np1,Delta,yes\n")
+    write_file("others", "id,name,outlets\nm1,Delta Dental,\nm2,Aldi,yes\n")
+    expect run_command("{command} --out out --unmatched groups") == CommandResult {}
+    expect table_in("groups")[1..].map(group => group.join("|"))
+      == ["1|ambiguous|DELTA||m1; p1|DELTA DENTAL PLAN", "2|not_partner|ALDI||m2|ALDI PIER"]
+  })
+}
+
 // A description that's known to get each status, whatever spaces and punctuation are around it.
 table Sample        | text: Str                  | id: Str {
   partner           | "SQ *BLUE BOTTLE #12 YORK" | "p1"
