@@ -98,20 +98,57 @@ pub fn may_begin_name(description: Spelling, start: Size, lists: Lists) -> Bool 
   true
 }
 
+// The letters before `end` are listed prefixes, with their marks or without, that each end a word.
+pub spec fn is_opening(description: Spelling, end: Int, lists: Lists) -> Bool {
+  decreases max(end, 0)
+
+  0 < end <= description.size() and description.is_word_edge(end) and any start in 0..end {
+    (start == 0 or is_opening(description, start, lists))
+      and any prefix in lists.prefixes.entries { prefix.key == description.key_between(start, end) }
+  }
+}
+
 // Returns where the prefixes that open a description end, with their marks or without. Any of them
 // may lead on to the next, since a longer one can hide the start of another.
 pub fn opening_end(description: Spelling, lists: Lists) -> Size {
+  claim result == 0 or is_opening(description, result, lists)
+  claim every end in 0..=description.size() {
+    if is_opening(description, end, lists) { end <= result }
+  }
+
   var ends = Set<Size>(), reach: Size = 0, end: Size = 0
   while end < min(description.size(), reach + lists.prefixes.longest_key) {
+    invariant reach <= end <= description.size()
+    invariant reach == 0 or is_opening(description, reach, lists)
+    invariant every done: Size {
+      ends.has(done) == (done <= end and is_opening(description, done, lists))
+    }
+
+    invariant every done in 0..=end {
+      if is_opening(description, done, lists) { done <= reach }
+    }
+
+    spec reach_before = reach
     end += 1
     if not description.is_word_edge(end) { continue }
     for start in max(0, end - lists.prefixes.longest_key)..end {
+      invariant reach == reach_before or (reach == end and is_opening(description, end, lists))
+      invariant every done in 0..start {
+        every prefix in lists.prefixes.entries {
+          if (done == 0 or is_opening(description, done, lists))
+              and prefix.key == description.key_between(done, end) {
+            reach == end
+          }
+        }
+      }
+
       if (start == 0 or ends.has(start))
           and not lists.prefixes.named(description.key_between(start, end)).is_empty() {
         reach = end
       }
     }
 
+    prove (reach == end) == is_opening(description, end, lists)
     if reach == end { ends.add(end) }
   }
 

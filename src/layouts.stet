@@ -20,6 +20,20 @@ pub type Layout =
 pub fn Layout.judged_part(self, description: Spelling, lists: Lists) -> Str {
   from description
 
+  claim description.text.starts_with(result)
+  claim if self is :name(size) { result == fields.name_field(description.text, size) }
+
+  // Codes never start inside an opening prefix, and nothing else keeps them in the judged part.
+  claim if self is :codes(count) {
+    before = fields.before_codes(description.text, count)
+    is_in_prefix = any end in 1..=description.size() {
+      intermediaries.is_opening(description, end, lists)
+        and before.size < description.end_before(end)
+    }
+
+    result == if is_in_prefix { description.text } else { before }
+  }
+
   match self {
     :unstated(_) | :whole(_) => description.text
     :name(size) => fields.name_field(description.text, size)
@@ -45,6 +59,16 @@ pub fn Layout.cutoff(self, shortest: Count) -> Cutoff {
 
 // Labels the judged part. An outlet's words could be anything, so they're tried last of all.
 pub fn Layout.label(self, judged: Spelling, lists: Lists, shortest: Count) -> Label {
+  spec without_outlets = @label_without_outlets(judged, lists, shortest)
+
+  // The claims of `matching.with_outlet` hold under every layout.
+  claim result == matching.with_outlet(judged, without_outlets, lists, match self {
+    :unstated(width) => Cutoff { shortest, width }
+    :name(size) => Cutoff { shortest, width: size, towns: :absent }
+    :codes(_) => Cutoff { shortest, width: none }
+    :whole(size) => Cutoff { shortest, width: size }
+  })
+
   // A shortened name matches only when no other listed merchant fits it.
   claim if result.verdict is :listed(merchant, :shortened) {
     every entry in lists.merchants.entries {

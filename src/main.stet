@@ -106,6 +106,10 @@ fn write_labeled(edit records: Sheet, lists: Lists, layouts: Layouts, options: O
     used.shortest == options.shortest and if layouts.is_empty() { used.width == options.width }
   }
 
+  claim before matching.with_outlet(_, _, _, used) {
+    used.shortest == options.shortest and if layouts.is_empty() { used.width == options.width }
+  }
+
   // A record is labeled and grouped by just the part that its layout says to judge.
   claim before Layout.label(used, part, _, _) {
     last Layout.judged_part(used, _, _) returned judged_text and part.text == judged_text

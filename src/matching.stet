@@ -103,6 +103,11 @@ pub fn label(description: Spelling, lists: Lists, cutoff: Cutoff) -> Label {
       and result.verdict is :listed(_, _) | :ambiguous(_)
   }
 
+  // A record that stays unknown is ready for `with_outlet`.
+  claim if result.verdict is :unknown {
+    is_unknown_from(description, result.cuts.merchant, lists, cutoff)
+  }
+
   // No part of a name field is taken for the town.
   claim if cutoff.towns is :absent { result.cuts.town == description.size() }
 
@@ -196,6 +201,14 @@ proof fn is_more_than_its_prefix(
   }
 }
 
+// With no extra split, `label_from` finds a name that starts at `start` and doesn't recognize it.
+spec fn is_unknown_from(description: Spelling, start: Size, lists: Lists, cutoff: Cutoff) -> Bool {
+  opaque
+
+  label_from(description, start, lists, cutoff) returns _
+    and label_from(description, start, lists, cutoff).verdict is :unknown
+}
+
 // Gives an unknown record another try, as an outlet of a chain. Its split is weighed among the
 // others, so a chain's name is stopped by just what stops any full name.
 pub fn with_outlet(
@@ -204,21 +217,69 @@ pub fn with_outlet(
   lists: Lists,
   cutoff: Cutoff,
 ) -> Label {
+  proved require if cutoff.towns is :absent { usual.cuts.town == description.size() }
+  proved require if usual.verdict is :unknown {
+    is_unknown_from(description, usual.cuts.merchant, lists, cutoff)
+  }
+
+  // Only an unknown record changes, and the claims of `label_from` then hold for it.
+  claim result == usual
+    or (usual.verdict is :unknown
+      and result.verdict is :listed(_, _) | :ambiguous(_)
+      and splits.outlet_split(description, usual.cuts, lists) is some(outlet)
+      and result == label_from(description, usual.cuts.merchant, lists, cutoff, [outlet]))
+
+  // Only a marked name in full takes further words, and they all go to the branch.
+  claim if result != usual {
+    splits.begins_with_chain(description, usual.cuts, result.cuts.branch, lists)
+      and result.cuts.merchant == usual.cuts.merchant
+      and result.cuts.town == usual.cuts.town
+  }
+
+  // The merchant that's matched is the only one with that name, so it's the one that marked it.
+  claim if result != usual and result.verdict is :listed(merchant, spelled) {
+    every entry in lists.merchants.entries {
+      if entry.key == description.key_between(result.cuts.merchant, result.cuts.branch) {
+        entry.value == merchant and spelled is :in_full
+      }
+    }
+  }
+
+  // No longer marked name is passed over.
+  claim every end in result.cuts.branch + 1..=usual.cuts.branch {
+    not splits.begins_with_chain(description, usual.cuts, end, lists)
+  }
+
+  // The longest one is recognized, unless a prefix reaches into it.
+  claim if result.verdict is :unknown
+      and splits.outlet_split(description, usual.cuts, lists) is some(outlet) {
+    not terms.is_plainly_listed(description, outlet.cuts, lists, cutoff.applied_to(description))
+  }
+
   if usual.verdict is not :unknown { return usual }
   outlet = splits.outlet_split(description, usual.cuts, lists) else return usual
-  found = label_from(description, usual.cuts.merchant, lists, cutoff, outlet)
-  if found.verdict is :unknown | :no_merchant { usual } else { found }
+  found = label_from(description, usual.cuts.merchant, lists, cutoff, [outlet])
+  if found.verdict is :unknown | :no_merchant { return usual }
+
+  // None of the usual splits is evidence, or the record wouldn't have been unknown.
+  prove found.cuts == outlet.cuts
+  found
 }
 
-// Labels a description whose merchant piece starts at the letter `start`. `outlet` is one more
-// split to weigh.
+// Labels a description whose merchant piece starts at the letter `start`. The `extra` splits are
+// weighed along with the usual ones.
 fn label_from(
   description: Spelling,
   start: Size,
   lists: Lists,
   cutoff: Cutoff,
-  outlet: Split? = none,
+  extra: [Split] = [],
 ) -> Label {
+  proved require every split in extra {
+    split.cuts.merchant == start
+      and if cutoff.towns is :absent { split.cuts.town == description.size() }
+  }
+
   // The name that the other claims speak of is the merchant piece.
   claim result.name == description.key_between(result.cuts.merchant, result.cuts.branch)
   claim result.cuts.merchant == start
@@ -353,15 +414,38 @@ fn label_from(
   // Refusing isn't a way to keep those rules. A listed name is recognized in any split.
   claim if result.verdict is :unknown | :no_merchant {
     shortening = cutoff.applied_to(description)
-    every split in splits.possible_splits(description, start, lists, shortening) {
+    every split in splits.possible_splits(description, start, lists, shortening) + extra {
       not terms.is_plainly_listed(description, split.cuts, lists, shortening)
     }
+  }
+
+  // A record is recognized just when one of its splits is evidence, and it then gets such a split.
+  claim {
+    shortening = cutoff.applied_to(description)
+    all_splits = splits.possible_splits(description, start, lists, shortening) + extra
+    if result.verdict is :unknown | :no_merchant {
+      every split in all_splits {
+        not (recognize(description, split, lists, shortening) is some(reading)
+          and reading.is_evidence)
+      }
+    } else {
+      any split in all_splits {
+        split.cuts == result.cuts
+          and recognize(description, split, lists, shortening) is some(reading)
+          and reading.is_evidence
+      }
+    }
+  }
+
+  // A listed name is never taken for a shortened one.
+  claim if result.verdict is :listed(_, :shortened) {
+    every entry in lists.merchants.entries { entry.key != result.name }
   }
 
   // And it takes two merchants to make a record ambiguous.
   claim if result.verdict is :ambiguous(_) {
     shortening = cutoff.applied_to(description)
-    all_splits = splits.possible_splits(description, start, lists, shortening)
+    all_splits = splits.possible_splits(description, start, lists, shortening) + extra
     any a in lists.merchants.entries {
       terms.is_begun(a.key, description, all_splits) and any b in lists.merchants.entries {
         a.value != b.value
@@ -372,8 +456,7 @@ fn label_from(
   }
 
   shortening = cutoff.applied_to(description)
-  var all_splits = splits.possible_splits(description, start, lists, shortening)
-  if outlet is some(extra) { all_splits.push(extra) }
+  all_splits = splits.possible_splits(description, start, lists, shortening) + extra
   readings = all_splits.filter_map(split => recognize(description, split, lists, shortening))
   prove every reading in readings {
     reading.is_listed(lists)
@@ -446,6 +529,10 @@ fn recognize(
 
   claim if result is some(reading) and reading.is_evidence and reading.spelled is :shortened {
     not terms.could_be_only_a_town(description, split.cuts.merchant, lists)
+  }
+
+  claim if result is some(reading) and reading.spelled is :shortened {
+    every entry in lists.merchants.entries { entry.key != reading.name }
   }
 
   claim if terms.is_plainly_listed(description, split.cuts, lists, shortening) {

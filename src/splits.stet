@@ -122,9 +122,30 @@ fn with_short_towns(
   splits
 }
 
+// The merchant piece begins with a marked name in full, which ends a word at `end`.
+pub spec fn begins_with_chain(description: Spelling, cuts: Cuts, end: Int, lists: Lists) -> Bool {
+  cuts.merchant < end <= min(cuts.branch, description.size())
+    and description.is_word_edge(end)
+    and any chain in lists.chains.entries {
+      chain.key == description.key_between(cuts.merchant, end)
+    }
+}
+
 // Returns the split in which the longest marked name that begins the merchant piece is all of it,
 // and the further words join the branch, as in MARRIOTT DOWNTOWN.
 pub fn outlet_split(description: Spelling, cuts: Cuts, lists: Lists) -> Split? {
+  claim if result is some(split) {
+    split.cuts.merchant == cuts.merchant
+      and split.cuts.town == cuts.town
+      and begins_with_chain(description, cuts, split.cuts.branch, lists)
+  }
+
+  claim every end in 0..=cuts.branch {
+    if begins_with_chain(description, cuts, end, lists) {
+      result is some(split) and end <= split.cuts.branch
+    }
+  }
+
   last = min(cuts.branch, cuts.merchant + lists.chains.longest_key)
   for end in reverse cuts.merchant + 1..last + 1 {
     if description.is_word_edge(end)
