@@ -8,6 +8,7 @@ A command that separates card purchase descriptions into intermediary, merchant,
 | `SQ *BLUE BOTTLOAKLAND` | SQ | BLUE BOTTL | | OAKLAND | Blue Bottle Coffee, shortened |
 | `SQ *BLUE BOT OAKLAND` | SQ | BLUE BOT | | OAKLAND | no match, as Blue Botany fits too |
 | `SBUX #12 HWY 101 SEATTLE` | | SBUX | 12 HWY 101 | SEATTLE | Starbucks |
+| `MARRIOTT DOWNTOWN SEATTLE` | | MARRIOTT | DOWNTOWN | SEATTLE | Marriott, which is marked for outlets |
 | `PAYPAL *` | PAYPAL | | | | no match, though PayPal is a partner |
 
 ## Running it
@@ -25,7 +26,7 @@ The results are the files of those names in example/expected/. Every input is UT
 | the records | `description`, or the one that `--column` names |
 | `--prefixes` | `prefix`, such as `SQ *`. Punctuation at its end has to be in the description too |
 | `--places` | `town`, and optionally a `region` that may follow it, such as `WA` |
-| `--partners` | `id` and `name`. To add an alias, add a row with the same id |
+| `--partners` | `id`, `name` and optionally `outlets`. To add an alias, add a row with the same id. See [Outlets](#outlets) |
 | `--others` (optional) | the same, for merchants that aren't partners. List look-alikes here |
 | `--layouts` (optional) | `source`, `kind` and `size`. See [Layouts](#layouts) |
 
@@ -33,6 +34,23 @@ The results are the files of those names in example/expected/. Every input is UT
 - `--shortest N` is the fewest letters and digits by which a shortened name or town is recognized. The default is 6.
 
 It exits with 1 for a bad input file, 2 for a bad command line and 3 if it can't write an output. It labels about 150,000 records a second, and keeps only the lists and the groups in memory.
+
+## Outlets
+Some chains name their outlets in words, as in `MARRIOTT DOWNTOWN`. To match them all without an alias for each, put `yes` in the column `outlets` of the partners or the others:
+
+    id,name,outlets
+    P1,Marriott,yes
+    P2,Sweetgreen,yes
+    P2,SWTGRN,
+    P3,Shell,no
+
+That marks just the name in its row, so here SWTGRN isn't marked. A blank or `no` marks nothing. Case and surrounding spaces are ignored, and anything else is refused with its line number.
+
+A record that would be `unknown` then matches if its merchant piece begins with a marked name, in full and ending a word. If several do, the longest is taken. The further words become the branch, or join it at the front, and the intermediary and the town stay as they are. This works under every layout.
+
+**Mark a name only if no stranger's begins with it.** Marking Shell would credit it with the purchases of an unlisted Shell Beach Cafe, and those would no longer show up among the groups.
+
+Other listed merchants stop the match as they stop any full name. So an unmarked Delta Dental makes `DELTA DENTAL PLAN` `ambiguous`, in a group called DELTA, if Delta is marked. To settle that group, mark Delta Dental too, or add Delta Dental Plan as its alias.
 
 ## Layouts
 Each source of records lays out the field its own way, and `--layouts` says how. Look at a few dozen of a source's descriptions, and choose the first kind that fits them all.
@@ -44,7 +62,7 @@ Each source of records lays out the field its own way, and `--layouts` says how.
 | neither, and are cut off at one width | `whole` | that width | `WHOLE FOODS MARKET SAN` is 22 |
 
 - **`name`:** The first `size` characters are the name field, with the intermediary, merchant and branch. It's judged as under `--width`, but no town is looked for in it. All that follows is the town, listed or not, even a phone number.
-- **`codes`:** A code is two or three letters from A to Z in either case, or five digits. Spaces come before each, and only spaces after the last. The first word is never a code. What comes before the codes is judged at unknown width, and they then join the town. A description with too few is judged whole, at unknown width.
+- **`codes`:** A code is two or three letters from A to Z in either case, or five digits. Spaces come before each, and only spaces after the last. The first word is never a code, and nor is a word of the listed prefixes that open the description, such as the PAY of `AMAZON PAY`. What comes before the codes is judged at unknown width, and they then join the town. A description with too few is judged whole, at unknown width.
 - **`whole`:** This is as `--width`, with one addition. A full field that would be `unknown` may be a listed name in full, followed directly by the start of a listed town, however short. That town has to start a word, and other merchants stop the match as in any full field.
 
 A record's source is in its column `source`, or the one that `--source-column` names. Sources are compared exactly, after trimming spaces, and each may have one row. A row with a blank source covers every record that has no row of its own. If no row names a source, the records needn't have that column. A record with no layout is split as it is without `--layouts`.
@@ -85,6 +103,7 @@ This uses it, and prints example/expected/mixed.csv:
 | `PAYPALC` | PayPal Credit | PayPal and one letter of any name | Add PAYPALC to `--others`, or give `--shortest 8`. `--width` stops it unless the field is full |
 | `UBER` | Uber | a listed Uber Eats, cut off | Give `--width`, which makes it ambiguous in a full field |
 | `CHINA NO 1 GRILL` | China | an unlisted China No 1 Grill, even if a branch number follows | Add that name to `--others` |
+| `SHELL BEACH CAFE`, with Shell marked for outlets | Shell | an unlisted Shell Beach Cafe | Add that name to `--others`, or don't mark Shell |
 | `CLOVER VALLEY`, with the prefix `CLOVER` | Valley Farm | just the listed town of Clover Valley | Add Clover Valley to `--others` |
 | `SHELL BAR`, under a wrong layout, such as one code | Shell | a listed Shell Bar, from a source that has no codes | Check each source's layout against its records, above all those that the blank row covers |
 | `TARGET SEA`, filling a `whole` field | Target, by a very short town: Seattle | an unlisted Target Seafood | Add that name to `--others`, or give `--width` in place of the layout |
@@ -95,8 +114,14 @@ These hold for any description and lists, whenever the code gives an answer. The
 **Layouts**
 - A record is labeled and grouped by just that part.
 - A name field is the first `size` characters, whatever follows, unless the next one combines with them as an accent does. None of it is taken for the town.
-- If a description ends in enough codes after its first word, with plain spaces around them, what comes before them is judged, whichever codes they are.
-- `whole` gives the same answer as `--width`, except that a full field that would be `unknown` may get a listed merchant or be `ambiguous`.
+- If a description ends in enough codes after its first word, with plain spaces around them, what comes before them is judged, whichever codes they are. The one exception is where they'd start inside the listed prefixes that open it, with their punctuation or without. It's then judged whole.
+- Before outlets are tried, `whole` gives the same answer as `--width`, except that a full field that would be `unknown` may get a listed merchant or be `ambiguous`.
+
+**Outlets**
+- Trying outlets changes only a record that would be `unknown`, which then gets a listed merchant or is `ambiguous`.
+- Its merchant piece becomes the longest marked name that began it, in full and ending a word. The further words go to the branch, and the intermediary and the town stay as they were.
+- It's matched only if every row with that name is one merchant's, and never as a shortened name. The rules below hold for it too, with its new pieces as one more split.
+- A record doesn't stay `unknown` if its merchant piece begins with a marked name in that way, unless a prefix reaches into the longest one.
 
 **Rivals**
 - A shortened name matches only when every listed name that starts with it belongs to one merchant. The same goes for a full name that runs into the next piece or is in a full field. Two merchants with the same name never match by it.
@@ -134,10 +159,11 @@ These hold for any description and lists, whenever the code gives an answer. The
 - Finding the other splits, such as those with STORE 12, a reference, an unlisted town or an address after the branch. A rival that fits only such a split stops a match once the split is found.
 - Finding each record's layout, that an accent stays in the name field with its letter, that other white space may surround a code, and that a description with too few codes is judged whole.
 - That the pieces which were judged are the same in the whole description, and the rest joins the town.
+- That an outlet matches when its marked name begins with a prefix, as PayPal Credit does.
 - That `whole` adds exactly the matches of a full name before a very short town.
 - That the longest prefix is taken, and which split is chosen when several would do or none matches.
 - That a partner matches after a prefix that has lost its punctuation, or by a name that begins with one that's listed without any, that a full name does overrule a shorter split, and whether an unmatched record is `unknown` or `no_merchant`.
 - That shortened forms do join a group, that a cut-off town doesn't, that a group's name works as an alias, the order of groups of one size, and the candidates, forms and example that are shown.
 - That the command labels, writes and counts each record once, and writes the groups as they were ranked.
-- Reading the lists, reading and writing CSV, reading the options, that an output never replaces an input or the other output, and that `--out` is saved whole or not at all.
+- Reading the lists and which of their names are marked, reading and writing CSV, reading the options, that an output never replaces an input or the other output, and that `--out` is saved whole or not at all.
 - That no input makes it panic. Indexes that aren't proved to be in range are checked at run time.

@@ -13,3 +13,4 @@ id,amount,description
 12,16.50,JOES PIZZERIA #2 YORK
 13,30.00,PAYPAL *KNITWITS 4029357733
 14,25.00,BLUE BOTANY LONDON
+15,189.00,MARRIOTT DOWNTOWN SEATTLE WA

@@ -163,6 +163,20 @@ test "a longer name that the description doesn't spell stops an outlet only in a
   }
 }
 
+test "the wrong guess that README.md lists for outlets is stopped as it says" {
+  text = "SHELL BEACH CAFE"
+  expect outcome(no_layout, text, ["Shell+"]) == "|SHELL|BEACH CAFE| partner"
+  expect outcome(no_layout, text, ["Shell+"], ["Shell Beach Cafe"]) == "|{text}|| not_partner"
+  expect outcome(no_layout, text, ["Shell"]) == "|{text}|| unknown"
+}
+
+test "an ambiguous outlet is settled as README.md says" {
+  text = "DELTA DENTAL PLAN"
+  expect outcome(no_layout, text, ["Delta+"], ["Delta Dental+"])
+    == "|DELTA DENTAL|PLAN| not_partner"
+  expect outcome(no_layout, text, ["Delta+"], ["Delta Dental|{text}"]) == "|{text}|| not_partner"
+}
+
 test "a marked name overrules a shorter one, marked or not" {
   expect outcome(no_layout, "UBER EATS ORDER", ["Uber Eats+"], [each("Uber", "Uber+")])
     == "|UBER EATS|ORDER| partner"

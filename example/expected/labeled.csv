@@ -13,3 +13,4 @@ id,amount,description,split_status,split_partner,split_before_intermediary,split
 12,16.50,JOES PIZZERIA #2 YORK,unknown,,,,,JOES PIZZERIA, #,2, ,YORK,
 13,30.00,PAYPAL *KNITWITS 4029357733,unknown,,,PAYPAL, *,KNITWITS, ,4029357733,,,
 14,25.00,BLUE BOTANY LONDON,not_partner,,,,,BLUE BOTANY,,, ,LONDON,
+15,189.00,MARRIOTT DOWNTOWN SEATTLE WA,partner,P7,,,,MARRIOTT, ,DOWNTOWN, ,SEATTLE WA,
