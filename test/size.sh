@@ -87,3 +87,32 @@ for layout in name,999999 codes,500000 whole,22; do
   check unmatched --layouts layouts
 done
 echo "under layouts, they took $(( $(date +%s) - start )) s"
+
+# Every partner is a chain, and has an outlet without a layout and under each kind.
+sed '1s/$/,outlets/; 2,$s/$/,yes/' partners > marked
+mv marked partners
+printf 'source,kind,size\nname,name,24\ncodes,codes,2\nwhole,whole,24\n' > layouts
+awk -F, '
+  NR == 1 { print "truth,description,source" }
+  NR > 2 {
+    print $1 ",SQ *" $2 " AIRPORT #12 OBBBBIA,"
+    print $1 "," $2 " AIRPORTUNLISTED WA,name"
+    print $1 "," $2 " AIRPORT OBBBBIA WA US,codes"
+    print $1 "," $2 " AIRPORT,whole"
+  }' partners > outlets
+
+# An outlet's name takes a megabyte, or comes after a megabyte of prefixes, as a code may seem to.
+awk 'BEGIN {
+  count = split("A |1 A |SQ |é ", repeated, "|")
+  for (i = 1; i <= count; i++) {
+    for (text = repeated[i]; length(text) < 1000000; ) text = text text
+    print "p0,THE BBBB COMPANY AIRPORT " text "OBBBBIA,"
+  }
+
+  for (text = "SQ *"; length(text) < 1000000; ) text = text text
+  print "p0," text "THE BBBB COMPANY AIRPORT WA US,codes"
+  print "," text " SQ SQ,codes"
+}' >> outlets
+start=$(date +%s)
+check outlets --layouts layouts
+echo "the outlets took $(( $(date +%s) - start )) s"
