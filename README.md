@@ -103,54 +103,65 @@ This uses it, and prints example/expected/mixed.csv:
 | `PAYPALC` | PayPal Credit | PayPal and one letter of any name | Add PAYPALC to `--others`, or give `--shortest 8`. `--width` stops it unless the field is full |
 | `UBER` | Uber | a listed Uber Eats, cut off | Give `--width`, which makes it ambiguous in a full field |
 | `CHINA NO 1 GRILL` | China | an unlisted China No 1 Grill, even if a branch number follows | Add that name to `--others` |
-| `SHELL BEACH CAFE`, with Shell marked for outlets | Shell | an unlisted Shell Beach Cafe | Add that name to `--others`, or don't mark Shell |
+| `SHELL BEACH CAFE`, with Shell marked for outlets | Shell | an unlisted Shell Beach Cafe | Don't mark Shell. Adding that name to `--others` helps, but [not always](#whats-proved) |
 | `CLOVER VALLEY`, with the prefix `CLOVER` | Valley Farm | just the listed town of Clover Valley | Add Clover Valley to `--others` |
 | `SHELL BAR`, under a wrong layout, such as one code | Shell | a listed Shell Bar, from a source that has no codes | Check each source's layout against its records, above all those that the blank row covers |
 | `TARGET SEA`, filling a `whole` field | Target, by a very short town: Seattle | an unlisted Target Seafood | Add that name to `--others`, or give `--width` in place of the layout |
 
 ## What's proved
-These hold for any description and lists, whenever the code gives an answer. They speak of names as letters and digits, and of the lists as they were read. They hold under every layout, where they speak of the part that's judged: the name field, or what comes before the codes. The size of a `name` or `whole` layout counts as `--width`.
+These hold for any description and lists, whenever the code gives an answer. They speak of names as letters and digits, and of the lists as they were read. A match may be with a partner or with one of the others.
+
+They hold under every layout, where they speak of the part that's judged: the name field, or what comes before the codes. The size of a `name` or `whole` layout counts as `--width`. A field is full if it's at most one character short of that.
 
 **Layouts**
-- A record is labeled and grouped by just that part.
+- A record is labeled and grouped by just the part that's judged.
 - A name field is the first `size` characters, whatever follows, unless the next one combines with them as an accent does. None of it is taken for the town.
 - If a description ends in enough codes after its first word, with plain spaces around them, what comes before them is judged, whichever codes they are. The one exception is where they'd start inside the listed prefixes that open it, with their punctuation or without. It's then judged whole.
 - Before outlets are tried, `whole` gives the same answer as `--width`, except that a full field that would be `unknown` may get a listed merchant or be `ambiguous`.
 
 **Outlets**
-- Trying outlets changes only a record that would be `unknown`, which then gets a listed merchant or is `ambiguous`.
+- Outlets change only a record that would be `unknown`, which is then matched or `ambiguous`.
 - Its merchant piece becomes the longest marked name that began it, in full and ending a word. The further words go to the branch, and the intermediary and the town stay as they were.
-- It's matched only if every row with that name is one merchant's, and never as a shortened name. The rules below hold for it too, with its new pieces as one more split.
+- It's matched only if no other merchant has that name, and never as a shortened name. The rules below hold for it too.
 - A record doesn't stay `unknown` if its merchant piece begins with a marked name in that way, unless a prefix reaches into the longest one.
 
 **Rivals**
+
+A town here is a listed one, with its region or without, and with nothing after it. A name field has none.
+
 - A shortened name matches only when every listed name that starts with it belongs to one merchant. The same goes for a full name that runs into the next piece or is in a full field. Two merchants with the same name never match by it.
 - A merchant that fits any other split stops a match too, unless a full name overrules that split by being longer. To fit, its name has to be that split's, or start with it where `--shortest` and `--width` allow a shortened name.
-- The splits include every one in which the name is followed by nothing, a plain number, a listed town, or a number and a town. The town may be cut off, and needs four letters if it doesn't start a word. In a name field there's no town, here or in the rivals below.
+- The splits include every one in which all that follows the name is a plain number, a town, both or neither. A town that's cut off needs `--shortest` letters, and a full field if `--width` is given. One that doesn't start a word needs four letters.
 - Three kinds of rival stop a match even if no split shows them:
-  - a whole name that's followed by a cut-off town, even one letter of it, unless `--width` shows that nothing was cut off or a longer full name overrules it
+  - a whole name that's followed by just the start of a town, even one letter of it, unless `--width` shows that nothing was cut off or a longer full name overrules it
   - a whole name that's longer than the merchant piece and ends a word, whatever follows it
   - a name, whole or shortened, that starts at a word of the intermediary, and ends with the merchant piece or in either of those ways
 - If the merchant piece has taken in a prefix, a shortened name matches only when no other merchant's name starts with it, with that prefix or without. Any match is also stopped by a merchant that fits the rest of the piece, fits a split after the prefix that isn't overruled, or is one of the first two kinds of rival there.
 
+**So listing a look-alike doesn't always stop a match.** It can be missed if its name is cut off or runs into what follows, and that isn't a number or a town as above. With Shell marked for outlets and Shell Beach Cafe listed, `SHELL BEACH CAF PISMO`, `SHELL BEACH CAF SEATT` and `SHELL BEACH CAFESEATTLE WA US` are all credited to Shell, unless the field is full or a layout takes off what follows.
+
 **Prefixes**
 - The intermediary is nothing but listed prefixes with their punctuation, and the merchant piece doesn't start with another. The exception is that it may take in the last one, if the record would otherwise be `unknown` and is then matched or `ambiguous`. It never starts with a prefix that's listed with punctuation and has it.
-- A match always has letters beyond the prefixes at the start, however many there are, and with their punctuation or without. That covers prefixes that begin and end at the edge of a word or a piece.
+- A match always has letters beyond the prefixes at the start, however many there are, and with their punctuation or without. That doesn't cover a prefix that's cut off or runs into more of a word: with the prefix `AMAZON PAY *`, a marked Amazon matches `AMAZON PA` and `AMAZON PAYJOES`.
 - In a shortened match, at least `--shortest` letters are beyond them, and those aren't a listed town or the start of a prefix.
 - A shortened name is never just prefixes and digits, alone or before a listed town or the start of another prefix, even with nothing to separate them. A full name can be, as SPIN is with the prefixes SP and IN.
 
 **Matches**
 - A matched merchant has a listed name that the merchant piece spells, or begins to.
-- No shortened name matches when all that follows the intermediary is a listed town or the start of one, even if the merchant piece takes in the last prefix.
-- With `--width`, a shortened name matches only in a field that's at most one character short of full.
-- A record isn't `unknown` or `no_merchant` if some split fits a listed name, not counting one at a very short town, unless a prefix reaches into that piece, or a shortened one could be a town, the start of a prefix or prefixes run together, or is in a record that could be just an intermediary and the start of a town. It's `ambiguous` only if one merchant's name starts with a split's name, and another's does too or is one of the rivals above.
+- No shortened name matches when all that follows the intermediary is a listed town or the start of one, even if the merchant piece takes in the last prefix. A full name can: a marked Shell matches `SQ *SHELL BEAC` though Shell Beach is a listed town.
+- With `--width`, a shortened name matches only in a full field.
+- A record is matched or `ambiguous` if one of its splits fits a listed name. That leaves out:
+  - a split at a very short town, or one whose name a prefix reaches into
+  - a shortened name that could be a town, the start of a prefix, or prefixes run together
+  - a shortened name in a record that could be just an intermediary and the start of a town
+- It takes two merchants to make a record `ambiguous`. One has a name that starts with a split's name, and the other does too or is one of the rivals above.
 
 **The labeled row**
 - It begins with the record's own cells, and its last nine join to make exactly the description. Each piece's cell has the part that the chosen split gave it.
 - The status cell is the word for the verdict, and only a match with a partner fills the partner column.
 
 **Groups**
-- An unmatched record is counted once, under its own status and merchant name. A matched one isn't counted.
+- A record that has no partner is counted once, under its own status and merchant name. A partner's isn't counted.
 - Each of those names then belongs to exactly one group, whose count is just its names' records. A name joins a longer one only if both are unknown, each of its records could be a shortened name, and no other unknown group's name starts with it.
 - Unknown and ambiguous groups come first, the largest on top.
 
@@ -160,6 +171,7 @@ These hold for any description and lists, whenever the code gives an answer. The
 - Finding each record's layout, that an accent stays in the name field with its letter, that other white space may surround a code, and that a description with too few codes is judged whole.
 - That the pieces which were judged are the same in the whole description, and the rest joins the town.
 - That an outlet matches when its marked name begins with a prefix, as PayPal Credit does.
+- That a full name can match though another merchant's longer name starts with it, as in `DELTA ONBOARD` with Delta marked and Delta Dental listed.
 - That `whole` adds exactly the matches of a full name before a very short town.
 - That the longest prefix is taken, and which split is chosen when several would do or none matches.
 - That a partner matches after a prefix that has lost its punctuation, or by a name that begins with one that's listed without any, that a full name does overrule a shorter split, and whether an unmatched record is `unknown` or `no_merchant`.
