@@ -450,6 +450,59 @@ test "outlets that earn no rewards are grouped under the marked name" with scena
   })
 }
 
+const look_alike_partners = """
+  id,name,outlets
+  P1,Marriott,yes
+  P2,Marriott Downtown Deli,
+  P3,Uber,yes
+  P4,Dollar Tree Studios,
+  P5,Sweetgreen,yes
+  P5,Sweetgreen Outpost,
+  P6,Shell,yes
+  P6,Shell Beach Road,
+  P7,Amazon,yes
+  P8,Spotify,yes
+  P9,Acme,
+  """
+
+const look_alikes: List<(Text, Text)> = [
+  ("prefixes", "prefix\nSQ *\nPAYPAL *\nAMAZON PAY *\nSP *\n"),
+  ("places", "town,region\nSeattle,WA\nNew York,NY\n"),
+  ("partners", look_alike_partners),
+  ("others", "id,name\nM1,Uber Eats\nM2,Dollar Tree\nM3,Shell Beach Cafe\n"),
+]
+
+fn expect_among_look_alikes(rows: [Str], layout: Str = "") {
+  layouts = "source,kind,size\n{layout}\n"
+  files = look_alikes.map(((name, text)) => (name[..], text[..]))
+  expect_with_files(files + [("layouts", layouts[..])], rows)
+}
+
+test "a marked name, or a name before a cut-off STORE, stops a shortened match" with scenarios {
+  expect_among_look_alikes([
+    "MARRIOTT DOWNTOWN SEATTLE,ambiguous,,,,,MARRIOTT DOWNTOWN,,, ,SEATTLE,",
+    "MARRIOTT DOWNTO,ambiguous,,,,,MARRIOTT DOWNTO,,,,,",
+    "UBER EAT,ambiguous,,,,,UBER EAT,,,,,",
+    "PAYPAL *DOLLAR TREE ST,ambiguous,,,PAYPAL, *,DOLLAR TREE ST,,,,,",
+    "DOLLAR TREE STU,partner_shortened,P4,,,,DOLLAR TREE STU,,,,,",
+    "MARRIOTT DOWNTOWN DELI SEATTLE,partner,P2,,,,MARRIOTT DOWNTOWN DELI,,, ,SEATTLE,",
+    "SWEETGREEN OUTP,partner_shortened,P5,,,,SWEETGREEN OUTP,,,,,",
+    "MARRIOTT AIRPORT,partner,P1,,,,MARRIOTT, ,AIRPORT,,,",
+  ])
+}
+
+test "they stop it in a name field too, which has to be full for it to be shortened"
+    with scenarios {
+  rows: [Str] = [
+    "PAYPAL *DOLLAR TREE STSEATTLE WA,ambiguous,,,PAYPAL, *,DOLLAR TREE ST,,,,SEATTLE WA,",
+    "SQ *DOLLAR TREE STUDIOSEATTLE WA,partner_shortened,P4,,SQ, *,DOLLAR TREE STUDIO,,,,SEATTLE WA,",
+    "SQ *MARRIOTT DOWNTOWN SEATTLE WA,ambiguous,,,SQ, *,MARRIOTT DOWNTOWN,,, ,SEATTLE WA,",
+    "MARRIOTT DOWNTOWN     SEATTLE WA,partner,P1,,,,MARRIOTT, ,DOWNTOWN,     ,SEATTLE WA,",
+  ]
+
+  expect_among_look_alikes(rows, ",name,22")
+}
+
 // A description that's known to get each status, whatever spaces and punctuation are around it.
 table Sample        | text: Str                  | id: Str {
   partner           | "SQ *BLUE BOTTLE #12 YORK" | "p1"
