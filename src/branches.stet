@@ -22,6 +22,15 @@ pub spec fn is_number(description: Spelling, start: Int, end: Int) -> Bool {
     and every at in start..end { description.is_digit(at) }
 }
 
+// The letters from `start` to `end` are one word that may mark a branch, whole or cut off.
+pub spec fn is_start_of_marker(description: Spelling, start: Int, end: Int) -> Bool {
+  markers: [Str] = ["store", "str", "branch", "unit", "no", "nr"]
+  0 <= start < end <= description.size()
+    and description.is_word_edge(start)
+    and (every at in start + 1..end { not description.is_word_edge(at) })
+    and any marker in markers { marker.bytes.starts_with(description.key_between(start, end)) }
+}
+
 // Returns each branch that could end just before the letter `end`. Only a plain number may start at
 // `merchant`, and so leave no name.
 pub fn ending_at(description: Spelling, merchant: Size, end: Size) -> List<Branch> {

@@ -76,6 +76,16 @@ pub fn Layout.label(self, judged: Spelling, lists: Lists, shortest: Count) -> La
     }
   }
 
+  // That includes one whose name is followed by an outlet's words, or by a word such as STORE.
+  claim if result.verdict is :listed(merchant, :shortened) {
+    prefixes_end = intermediaries.find(judged, lists).end
+    every entry in lists.merchants.entries + lists.chains.entries {
+      if terms.fits_with_branch_words(entry, judged, prefixes_end, result.cuts, lists) {
+        entry.value == merchant
+      }
+    }
+  }
+
   // Nor does any name in a whole field that's full, however short its town is.
   claim if self is :whole(size)
       and judged.text.trim_end().char_count() + 1 >= size

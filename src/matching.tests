@@ -460,6 +460,39 @@ test "a purchase isn't credited to a partner that its name and its cut-off town 
   }
 }
 
+type Marker = store | str | branch | unit | no | nr
+
+// The merchant's name, or the partner's, may begin with a prefix that the other's doesn't.
+fn expect_not_credited(truth: Str, text: Str, ending: Ending) {
+  (own_prefix, partner_prefix) = each(("", ""), ("SUMUP ", ""), ("", "SUMUP "))
+  if truth.ends_with("+") and own_prefix != "" { return }  // A marked name takes in no prefix.
+
+  lists = sample_lists(["{partner_prefix}{text}X SHOP"], [own_prefix + truth])
+  description = Spelling("{each("", "SQ *")}{own_prefix}{partner_prefix}{text}{ending.text}")
+  expect label(description, lists, Cutoff {}).verdict.partner() is none
+}
+
+test "a purchase isn't credited to a partner that its name and a cut-off STORE happen to start" (
+  name: Name,
+  marker: Marker,
+  ending: Ending,
+) {
+  truth = "THE {written(name)}"
+  for kept in 1..=marker.name.size {
+    expect_not_credited(truth, "{truth} {marker.name[..kept]}", ending)
+  }
+}
+
+test "a chain's purchase isn't credited to a partner that its name and its outlet's happen to start" (
+  name: Name,
+  outlet: Name,
+  kept: Letters,
+  ending: Ending,
+) {
+  truth = "THE {written(name)}"
+  expect_not_credited("{truth}+", "{truth} {spaced(outlet).first_bytes(kept - 5).trim()}", ending)
+}
+
 test "a purchase isn't credited to a partner that's called what follows a prefix in its name" (
   name: Name,
   intermediary: Intermediary,

@@ -122,13 +122,16 @@ fn with_short_towns(
   splits
 }
 
-// The merchant piece begins with a marked name in full, which ends a word at `end`.
-pub spec fn begins_with_chain(description: Spelling, cuts: Cuts, end: Int, lists: Lists) -> Bool {
-  cuts.merchant < end <= min(cuts.branch, description.size())
+// The letters from `start` are a marked name in full, which ends a word at `end`.
+pub spec fn is_chain(description: Spelling, start: Int, end: Int, lists: Lists) -> Bool {
+  0 <= start < end <= description.size()
     and description.is_word_edge(end)
-    and any chain in lists.chains.entries {
-      chain.key == description.key_between(cuts.merchant, end)
-    }
+    and any chain in lists.chains.entries { chain.key == description.key_between(start, end) }
+}
+
+// The merchant piece begins with such a name.
+pub spec fn begins_with_chain(description: Spelling, cuts: Cuts, end: Int, lists: Lists) -> Bool {
+  end <= cuts.branch and is_chain(description, cuts.merchant, end, lists)
 }
 
 // Returns the split in which the longest marked name that begins the merchant piece is all of it,

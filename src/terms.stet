@@ -2,8 +2,9 @@
 
 import ./branches
 import ./cutoff { Shortening }
+import ./directory { Entry }
 import ./intermediaries
-import ./lists { Lists }
+import ./lists { Lists, Merchant }
 import ./pieces { Cuts }
 import ./spelling { Spelling }
 import ./splits { Split }
@@ -58,6 +59,56 @@ pub spec fn is_rival_after_prefix(
       and (is_contending_end(all_splits, cuts, is_shortened, end)
         or (key == description.key_between(start, end)
           and could_end_rival(description, cuts, is_shortened, end, lists, shortening)))
+  }
+}
+
+// The merchant piece could be this merchant's whole name, and then words of a branch. The name may
+// be read with the prefixes that end at `prefixes_end`, or without them.
+pub spec fn fits_with_branch_words(
+  entry: Entry<Merchant>,
+  description: Spelling,
+  prefixes_end: Int,
+  cuts: Cuts,
+  lists: Lists,
+) -> Bool {
+  opaque
+
+  (lists.chains.entries.has(entry)
+    and (is_longest_chain(entry.key, description, cuts.merchant, cuts.branch, lists)
+      or is_longest_chain(entry.key, description, prefixes_end, cuts.branch, lists)))
+    or (lists.merchants.entries.has(entry)
+      and is_before_marker(entry.key, description, prefixes_end, cuts))
+}
+
+// `key` is the longest marked name that begins the letters from `start` to `limit`.
+pub spec fn is_longest_chain(
+  key: [u8],
+  description: Spelling,
+  start: Int,
+  limit: Int,
+  lists: Lists,
+) -> Bool {
+  any end in 0..=limit {
+    splits.is_chain(description, start, end, lists)
+      and key == description.key_between(start, end)
+      and every longer in end + 1..=limit { not splits.is_chain(description, start, longer, lists) }
+  }
+}
+
+// `key` starts at a word of the prefixes or straight after them, and all that's left of the merchant
+// piece is a word such as STORE, whole or cut off.
+pub spec fn is_before_marker(
+  key: [u8],
+  description: Spelling,
+  prefixes_end: Int,
+  cuts: Cuts,
+) -> Bool {
+  any end in cuts.merchant + 1..cuts.branch {
+    branches.is_start_of_marker(description, end, cuts.branch) and any start in 0..end {
+      start <= prefixes_end
+        and description.is_word_edge(start)
+        and key == description.key_between(start, end)
+    }
   }
 }
 
