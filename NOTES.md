@@ -5,7 +5,7 @@
 - **Does rule 2 cover a prefix that's cut off, or runs into more of a word?** I took it not to, as for any full name. So with the prefix `AMAZON PAY *`, a marked Amazon matches AMAZON PA and AMAZON PAYMENTS, though not AMAZON PAY JOES.
 
 ## Rules that must always hold
-1. A shortened name earns a partner match only when no other listed merchant fits it, whether or not a prefix is read as part of the name.
+1. A shortened name earns a partner match only when no other listed merchant fits it, a marked one included, whether or not a prefix is read as part of the name.
 2. An intermediary's prefix alone never earns a partner match.
 3. The labeled pieces and their separators, put back together, are exactly the original field.
 4. A match is never a guess: the partner has a listed name that the merchant piece spells, or begins to.
@@ -44,6 +44,9 @@ These hold under every layout.
 - A merchant's whole name fits before the start of a listed town, even one letter of it, unless `--width` shows that nothing was cut off. So Shell stops SHELL L from matching Shell London Road.
 - A whole name that goes past the merchant piece and ends a word fits whatever follows it. So Studio 360 stops STUDIO 360 LITTLE NECK from matching Studio, even if that town isn't listed.
 - A name that begins with words of the intermediary is a rival too, whole or shortened. With the prefix CLOVER, Clover Market stops CLOVER MARKET from matching Market Basket.
+- A shortened match, even a `not_partner`, is `ambiguous` if the longest marked name that begins its merchant piece, in full and ending a word, is marked for another merchant. So a marked Marriott stops MARRIOTT DOWNTOWN from matching Marriott Downtown Deli.
+- So it is if the piece is another merchant's whole name and then just the word STORE, STR, BRANCH, UNIT, NO or NR, whole or cut off. A branch or a town may follow the piece. So Dollar Tree stops DOLLAR TREE ST SEATTLE from matching Dollar Tree Studios.
+- Both of those hold after a prefix that the piece has taken in, too. The name before STORE may also begin with words of the intermediary.
 - An alias counts as a full name, so adding a group's name settles its records. A record stays ambiguous if another merchant's longer name may have been cut off there: where the name runs into the next piece or is in a full field, or where that merchant fits more of the description than the alias does.
 - A listed town isn't a shortened merchant's name, and nor is the start of a prefix. That also holds after a prefix that has lost its punctuation, as in PAYPAL LONDON.
 - No shortened name matches when all the letters and digits after the intermediary, if there is one, spell a listed town or the start of one, its region included. So `SQ *SAN FRANC` is split as if no listed name began that way. The town may also begin at a later word of the intermediary, as in `SQ *CLOVER VALLEY`, unless that's a prefix with its punctuation. It can't begin with the first prefix, so with the prefix CLOVER, CLOVER VALLEY can be a shortened Valley Farm though Clover Valley is a listed town. Full names and aliases still match there, unless a rival stops them.

@@ -52,6 +52,8 @@ A record that would be `unknown` then matches if its merchant piece begins with 
 
 Other listed merchants stop the match as they stop any full name. So an unmarked Delta Dental makes `DELTA DENTAL PLAN` `ambiguous`, in a group called DELTA, if Delta is marked. To settle that group, mark Delta Dental too, or add Delta Dental Plan as its alias.
 
+A marked name also stops another merchant's shortened match. With Marriott Downtown Deli listed, `MARRIOTT DOWNTOWN` is `ambiguous`, until it's added as an alias of one or the other.
+
 ## Layouts
 Each source of records lays out the field its own way, and `--layouts` says how. Look at a few dozen of a source's descriptions, and choose the first kind that fits them all.
 
@@ -98,7 +100,7 @@ This uses it, and prints example/expected/mixed.csv:
 | Description | Matches | Though it could be | To guard against it |
 |-|-|-|-|
 | `CAFE 1919 BAKERY` | Cafe | an unlisted Cafe 1919 Bakery | Add that name to `--others` |
-| `CORNER CAFE STO` | Corner Cafe Stoke | a listed Corner Cafe in an unlisted Stockport | Add that town to `--places` |
+| `CORNER CAFE DOV` | Corner Cafe Dovecote | a listed Corner Cafe in an unlisted Dover | Add that town to `--places` |
 | `MARKET` | the only listed name that starts so | an unlisted Market | Add Market to `--others`, or give `--shortest 7`. `--width` stops it unless the field is full |
 | `PAYPALC` | PayPal Credit | PayPal and one letter of any name | Add PAYPALC to `--others`, or give `--shortest 8`. `--width` stops it unless the field is full |
 | `UBER` | Uber | a listed Uber Eats, cut off | Give `--width`, which makes it ambiguous in a full field |
@@ -120,7 +122,7 @@ They hold under every layout, where they speak of the part that's judged: the na
 - Before outlets are tried, `whole` gives the same answer as `--width`, except that a full field that would be `unknown` may get a listed merchant or be `ambiguous`.
 
 **Outlets**
-- Outlets change only a record that would be `unknown`, which is then matched or `ambiguous`.
+- Only a record that would be `unknown` is tried as an outlet, and if that changes it, it's matched or `ambiguous`.
 - Its merchant piece becomes the longest marked name that began it, in full and ending a word. The further words go to the branch, and the intermediary and the town stay as they were.
 - It's matched only if no other merchant has that name, and never as a shortened name. The rules below hold for it too.
 - A record doesn't stay `unknown` if its merchant piece begins with a marked name in that way, unless a prefix reaches into the longest one.
@@ -136,6 +138,9 @@ A town here is a listed one, with its region or without, and with nothing after 
   - a whole name that's followed by just the start of a town, even one letter of it, unless `--width` shows that nothing was cut off or a longer full name overrules it
   - a whole name that's longer than the merchant piece and ends a word, whatever follows it
   - a name, whole or shortened, that starts at a word of the intermediary, and ends with the merchant piece or in either of those ways
+- Two more kinds stop a shortened match, whether or not a prefix that the merchant piece has taken in is read as part of their name:
+  - a merchant that has marked the longest marked name that begins the piece, in full and ending a word
+  - a whole name that leaves just one word of the piece, which is STORE, STR, BRANCH, UNIT, NO or NR, whole or cut off. This name may start at any word of the intermediary
 - If the merchant piece has taken in a prefix, a shortened name matches only when no other merchant's name starts with it, with that prefix or without. Any match is also stopped by a merchant that fits the rest of the piece, fits a split after the prefix that isn't overruled, or is one of the first two kinds of rival there.
 
 **So listing a look-alike doesn't always stop a match.** It can be missed if its name is cut off or runs into what follows, and that isn't a number or a town as above. With Shell marked for outlets and Shell Beach Cafe listed, `SHELL BEACH CAF PISMO`, `SHELL BEACH CAF SEATT` and `SHELL BEACH CAFESEATTLE WA US` are all credited to Shell, unless the field is full or a layout takes off what follows.

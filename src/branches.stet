@@ -28,7 +28,23 @@ pub spec fn is_start_of_marker(description: Spelling, start: Int, end: Int) -> B
   0 <= start < end <= description.size()
     and description.is_word_edge(start)
     and (every at in start + 1..end { not description.is_word_edge(at) })
-    and any marker in markers { marker.bytes.starts_with(description.key_between(start, end)) }
+    and any marker in markers {
+      marker.bytes.starts_with(description.key_between(start, end))
+    }
+}
+
+// Returns where the word that ends at `end` starts, if it's such a word and follows a name.
+pub fn marker_start(description: Spelling, merchant: Size, end: Size) -> Size? {
+  require end <= description.size()
+  claim every start in 0..end {
+    (result == start) == (start > merchant and is_start_of_marker(description, start, end))
+  }
+
+  claim if result is some(start) { start < end }
+
+  start = try word_start(description, merchant, end)
+  word = description.key_between(start, end)
+  if marker_words.any(marker => marker.bytes.starts_with(word)) { start } else { none }
 }
 
 // Returns each branch that could end just before the letter `end`. Only a plain number may start at

@@ -77,13 +77,9 @@ pub fn Layout.label(self, judged: Spelling, lists: Lists, shortest: Count) -> La
   }
 
   // That includes one whose name is followed by an outlet's words, or by a word such as STORE.
-  claim if result.verdict is :listed(merchant, :shortened) {
+  claim if lists.has_every_chain() and result.verdict is :listed(merchant, :shortened) {
     prefixes_end = intermediaries.find(judged, lists).end
-    every entry in lists.merchants.entries + lists.chains.entries {
-      if terms.fits_with_branch_words(entry, judged, prefixes_end, result.cuts, lists) {
-        entry.value == merchant
-      }
-    }
+    not terms.has_rival_with_branch_words(merchant, judged, prefixes_end, result.cuts, lists)
   }
 
   // Nor does any name in a whole field that's full, however short its town is.
@@ -128,6 +124,11 @@ fn Layout.label_without_outlets(self, judged: Spelling, lists: Lists, shortest: 
           and result.verdict is :listed(_, _) | :ambiguous(_)
           and result == matching.label(judged, lists, Cutoff { ..by_width, towns: :however_short }))
     }
+  }
+
+  claim if result.verdict is :listed(merchant, :shortened) {
+    prefixes_end = intermediaries.find(judged, lists).end
+    not terms.has_rival_with_branch_words(merchant, judged, prefixes_end, result.cuts, lists)
   }
 
   cutoff = @cutoff(shortest)

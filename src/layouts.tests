@@ -105,8 +105,9 @@ test "each wrong guess that README.md lists for layouts is stopped as it says" {
 const no_layout = Layout.unstated(none)
 
 test "an outlet is tried last, after a shortened name, a prefix and a very short town" {
-  expect outcome(no_layout, "DELTA DENT", ["Delta+"], ["Delta Dental"])
-    == "|DELTA DENT|| not_partner"
+  expect outcome(no_layout, "DELTA DENT", ["Delta+|Delta Dental"])
+    == "|DELTA DENT|| partner_shortened"
+  expect outcome(no_layout, "DELTA DENT", ["Delta+"], ["Delta Dental"]) == "|DELTA DENT|| ambiguous"
   expect outcome(no_layout, "SUMUP DELI BAR", ["Deli+"], ["SumUp Deli Bar"])
     == "|SUMUP DELI BAR|| not_partner"
   expect when_full("SHELL LO", ["Shell+"]) == "|SHELL||LO partner"
@@ -388,6 +389,22 @@ fn by_outlet(words: [Str], rows: [Row], is_full: Bool) -> Text? {
   "|{words[..at + 1].join(" ")}|{words[at + 1..].join(" ")}| {status}"
 }
 
+// A plain version of the rule by which a marked name stops a shortened match.
+fn among_marked(words: [Str], rows: [Row], unmarked: Str) -> Text {
+  text = words.join(" ")
+  if rows.any(row => key_of(row.text()) == key_of(text)) { return unmarked }
+  for count in reverse 1..words.size {
+    marked =
+      rows.filter(row => row.is_marked and key_of(row.text()) == key_of(words[..count].join(" ")))
+    if marked.is_empty() { continue }
+    is_first_matched = unmarked.ends_with(" partner_shortened")
+    if marked.all(row => row.is_first_merchant == is_first_matched) { return unmarked }
+    return "|{text}|| ambiguous"
+  }
+
+  unmarked
+}
+
 fn outcome_with_rows(layout: Layout, text: Str, rows: [Row], mark: Str) -> Text {
   names = [true, false].map(is_first => {
     own = rows.filter(row => row.is_first_merchant == is_first)
@@ -413,11 +430,11 @@ test "marks change a name field's label just as the plain version says" (
     == if unmarked.ends_with(" unknown") {
       by_outlet(words, rows, is_full) else unmarked
     } else {
-      unmarked
+      among_marked(words, rows, unmarked)
     }
 }
 
-test "marks change only an unknown record, and only where its merchant piece ends" (
+test "marks only stop a shortened match, or change where an unknown record's merchant piece ends" (
   name: Name,
   rest: Fragments,
   size: Width,
@@ -429,6 +446,10 @@ test "marks change only an unknown record, and only where its merchant piece end
   unmarked = layout.label(judged, Lists { ..lists, chains: sample_lists().chains }, 6)
   marked = layout.label(judged, lists, 6)
   if marked == unmarked { return }
+  if unmarked.verdict is :listed(_, :shortened) {
+    expect marked.cuts == unmarked.cuts and marked.verdict is :ambiguous(_)
+    return
+  }
 
   expect unmarked.verdict == :unknown and marked.verdict is :listed(_, :in_full) | :ambiguous(_)
   expect [key_of(spaced(name)), key_of("blue")].any(key => key == marked.name)

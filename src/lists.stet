@@ -17,9 +17,16 @@ pub data Lists {
   chains: Directory<Merchant>,  // those of the merchants' names that are marked for outlets
 }
 
+// Each marked name is among the merchants' names.
+pub spec fn Lists.has_every_chain(self) -> Bool {
+  every chain in @chains.entries { @merchants.entries.has(chain) }
+}
+
 data MerchantRow { entry: Entry<Merchant>, has_outlets: Bool }
 
 pub fn Lists.read(prefixes: Path, places: Path, partners: Path, others: Path?) -> Lists {
+  claim if succeeds { result.has_every_chain() }
+
   var rows = read_merchants(partners, is_partner: true, taken_ids: Set())
   if others is some(path) {
     partner_ids = Set.of(rows.map(row => row.entry.value.id))

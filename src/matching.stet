@@ -63,9 +63,32 @@ spec fn Reading.has_longer_names(self, lists: Lists) -> Bool {
   }
 }
 
+// What looks like the end of a shortened name may be the start of another merchant's branch.
+pub fn label(description: Spelling, lists: Lists, cutoff: Cutoff) -> Label {
+  spec prefixes_end = intermediaries.find(description, lists).end
+  spec by_name = label_by_name(description, lists, cutoff)
+
+  // The claims of `label_by_name` hold here too, unless such a merchant stops a shortened match.
+  claim result.cuts == by_name.cuts and result.name == by_name.name
+  claim if by_name.verdict is :listed(merchant, :shortened)
+      and terms.has_rival_with_branch_words(
+        merchant, description, prefixes_end, result.cuts, lists,
+      ) {
+    result.verdict is :ambiguous(_)
+  } else {
+    result.verdict == by_name.verdict
+  }
+
+  found = label_by_name(description, lists, cutoff)
+  if found.verdict is not :listed(_, :shortened) { return found }
+  intermediary = intermediaries.find(description, lists)
+  rival_names = rivals.with_branch_words(description, intermediary.end, found.cuts, lists)
+  Label { ..found, verdict: found.verdict_among(rival_names) }
+}
+
 // A description that's unknown after its intermediary is tried again from that one's last prefix,
 // which may begin a name such as Clover Food Lab.
-pub fn label(description: Spelling, lists: Lists, cutoff: Cutoff) -> Label {
+fn label_by_name(description: Spelling, lists: Lists, cutoff: Cutoff) -> Label {
   spec prefixes_end = intermediaries.find(description, lists).end
 
   // The claims of `label_from` hold here too, unless a rival after the prefix has stopped a match.
@@ -228,6 +251,9 @@ pub fn with_outlet(
       and result.verdict is :listed(_, _) | :ambiguous(_)
       and splits.outlet_split(description, usual.cuts, lists) is some(outlet)
       and result == label_from(description, usual.cuts.merchant, lists, cutoff, [outlet]))
+
+  // An outlet is never a shortened match.
+  claim if lists.has_every_chain() and result.verdict is :listed(_, :shortened) { result == usual }
 
   // Only a marked name in full takes further words, and they all go to the branch.
   claim if result != usual {

@@ -80,6 +80,30 @@ test "letters that start no listed town don't make a rival" {
   expect outcome("UBER EAT", ["Uber Eats"], ["Uber"]) == "|UBER EAT|| Uber Eats shortened"
 }
 
+test "only the longest marked name stops a shortened match, and only if it's another's" {
+  text = "UBER EATS DELIV"
+  expect outcome(text, ["Uber+"], ["Uber Eats Delivery"]) == "|{text}|| Uber or Uber Eats Delivery"
+  expect outcome(text, ["Uber Eats Delivery|Uber Eats+"], [each("Uber+", "Uber Eats", "Ube+")])
+    == "|{text}|| Uber Eats Delivery shortened"
+  expect outcome(text, ["Uber Eats Delivery|Uber+"], ["Uber Eats+"])
+    == "|{text}|| Uber Eats or Uber Eats Delivery"
+  expect outcome(text, ["Uber Eats Delivery|Uber Eats+"], ["Uber Eats+"])
+    == "|{text}|| Uber Eats or Uber Eats Delivery"
+  expect outcome("UBEREATS DELIV", ["Uber Eats Delivery"], ["Uber+"])
+    == "|UBEREATS DELIV|| Uber Eats Delivery shortened"
+}
+
+test "a word such as STORE makes a rival only if it's all that's left of a shortened name" {
+  expect outcome("DOLLAR TREE ST YORK", ["Dollar Tree"], ["Dollar Tree Studios"])
+    == "|DOLLAR TREE ST||YORK Dollar Tree or Dollar Tree Studios"
+  expect outcome("DOLLAR TREE STORE", ["Dollar Tree Store"], ["Dollar Tree"])
+    == "|DOLLAR TREE STORE|| Dollar Tree Store in_full"
+  text = each("DOLLAR TREEST", "DOLLAR TREE S T", "DOLLAR TREE STORES", "DOLLAR TREE STORE F")
+  expect outcome(text, ["{text}X"], ["Dollar Tree"]) == "|{text}|| {text}X shortened"
+  expect outcome("GOOGLE *BRANCH", ["Branch Basics"], ["Google"])
+    == "GOOGLE|BRANCH|| Branch Basics shortened"
+}
+
 test "a name that ends in a number is a rival, though the town after it isn't listed" {
   expect outcome("STUDIO 360 LITTLE NECK", ["Studio"], ["Studio 360"])
     == "|STUDIO|360|LITTLE NECK Studio or Studio 360"
@@ -349,12 +373,12 @@ test "each wrong guess that README.md lists is stopped by the entry or option th
   expect outcome("CAFE 1919 BAKERY", ["Cafe"], ["Cafe 1919 Bakery"])
     == "|CAFE 1919 BAKERY|| other Cafe 1919 Bakery"
 
-  cafes = sample_lists(["Corner Cafe Stoke"], ["Corner Cafe"])
-  with_town = Lists { ..cafes, places: Directory(place_entries("Stockport", "")) }
-  cut_off = Spelling("CORNER CAFE STO")
-  expect label(cut_off, cafes, Cutoff {}).verdict.partner() == "Corner Cafe Stoke"
+  cafes = sample_lists(["Corner Cafe Dovecote"], ["Corner Cafe"])
+  with_town = Lists { ..cafes, places: Directory(place_entries("Dover", "")) }
+  cut_off = Spelling("CORNER CAFE DOV")
+  expect label(cut_off, cafes, Cutoff {}).verdict.partner() == "Corner Cafe Dovecote"
   expect label(cut_off, with_town, Cutoff {}).verdict
-    == :ambiguous(["Corner Cafe", "Corner Cafe Stoke"])
+    == :ambiguous(["Corner Cafe", "Corner Cafe Dovecote"])
 
   for (text, partner) in [("MARKET", "Market Basket"), ("PAYPALC", "PayPal Credit")] {
     expect outcome(text, [partner]) == "|{text}|| {partner} shortened"
@@ -463,34 +487,35 @@ test "a purchase isn't credited to a partner that its name and its cut-off town 
 type Marker = store | str | branch | unit | no | nr
 
 // The merchant's name, or the partner's, may begin with a prefix that the other's doesn't.
-fn expect_not_credited(truth: Str, text: Str, ending: Ending) {
-  (own_prefix, partner_prefix) = each(("", ""), ("SUMUP ", ""), ("", "SUMUP "))
-  if truth.ends_with("+") and own_prefix != "" { return }  // A marked name takes in no prefix.
-
-  lists = sample_lists(["{partner_prefix}{text}X SHOP"], [own_prefix + truth])
-  description = Spelling("{each("", "SQ *")}{own_prefix}{partner_prefix}{text}{ending.text}")
-  expect label(description, lists, Cutoff {}).verdict.partner() is none
-}
-
 test "a purchase isn't credited to a partner that its name and a cut-off STORE happen to start" (
   name: Name,
   marker: Marker,
+  intermediary: Intermediary,
   ending: Ending,
 ) {
+  (own_prefix, partner_prefix) = each(("", ""), ("SUMUP ", ""), ("", "SUMUP "))
   truth = "THE {written(name)}"
   for kept in 1..=marker.name.size {
-    expect_not_credited(truth, "{truth} {marker.name[..kept]}", ending)
+    left = "{truth} {marker.name[..kept]}"
+    lists = sample_lists(["{partner_prefix}{left}X SHOP"], [own_prefix + truth])
+    text = "{intermediary.text}{own_prefix}{partner_prefix}{left}{ending.text}"
+    expect label(Spelling(text), lists, Cutoff {}).verdict.partner() is none
   }
 }
 
-test "a chain's purchase isn't credited to a partner that its name and its outlet's happen to start" (
+test "a chain's purchase isn't credited to a partner that its name and outlet happen to start" (
   name: Name,
   outlet: Name,
+  intermediary: Intermediary,
   kept: Letters,
   ending: Ending,
 ) {
+  partner_prefix = each("", "SUMUP ")
   truth = "THE {written(name)}"
-  expect_not_credited("{truth}+", "{truth} {spaced(outlet).first_bytes(kept - 5).trim()}", ending)
+  left = "{truth} {spaced(outlet).first_bytes(kept - 5).trim()}"
+  lists = sample_lists(["{partner_prefix}{left}X SHOP"], ["{truth}+"])
+  text = "{intermediary.text}{partner_prefix}{left}{ending.text}"
+  expect label(Spelling(text), lists, Cutoff {}).verdict.partner() is none
 }
 
 test "a purchase isn't credited to a partner that's called what follows a prefix in its name" (

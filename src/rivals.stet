@@ -1,6 +1,7 @@
 // Finds the listed merchants that a description could be from, though no split is good evidence of
 // them. They can't make a match, but they stop one.
 
+import ./branches
 import ./cutoff { Shortening }
 import ./directory { Entry }
 import ./lists { Lists, Merchant }
@@ -110,6 +111,68 @@ pub fn after_prefix(
   }
 
   found
+}
+
+// Returns the whole names that a shortened merchant piece could be, with words of a branch after
+// them: an outlet's, as in MARRIOTT DOWNTOWN, or a word such as STORE, as in DOLLAR TREE ST.
+pub fn with_branch_words(
+  description: Spelling,
+  prefixes_end: Size,
+  cuts: Cuts,
+  lists: Lists,
+) -> List<Entry<Merchant>> {
+  require cuts.branch <= description.size()
+  claim every entry: Entry<Merchant> {
+    result.has(entry) == terms.fits_with_branch_words(entry, description, prefixes_end, cuts, lists)
+  }
+
+  var found = before_marker(description, prefixes_end, cuts, lists)
+  found.extend(longest_chain(description, cuts.merchant, cuts.branch, lists))
+  if cuts.merchant != prefixes_end {
+    found.extend(longest_chain(description, prefixes_end, cuts.branch, lists))
+  }
+
+  found
+}
+
+fn longest_chain(
+  description: Spelling,
+  start: Size,
+  limit: Size,
+  lists: Lists,
+) -> [Entry<Merchant>] {
+  claim every entry: Entry<Merchant> {
+    result.has(entry)
+      == (lists.chains.entries.has(entry)
+        and terms.is_longest_chain(entry.key, description, start, limit, lists))
+  }
+
+  end = splits.longest_chain_end(description, start, limit, lists) else return []
+  lists.chains.named(description.key_between(start, end))
+}
+
+fn before_marker(
+  description: Spelling,
+  prefixes_end: Size,
+  cuts: Cuts,
+  lists: Lists,
+) -> List<Entry<Merchant>> {
+  require cuts.branch <= description.size()
+  claim every entry: Entry<Merchant> {
+    result.has(entry)
+      == (lists.merchants.entries.has(entry)
+        and terms.is_before_marker(entry.key, description, prefixes_end, cuts))
+  }
+
+  end = branches.marker_start(description, cuts.merchant, cuts.branch) else return []
+  var names = List<Entry<Merchant>>()
+  for start in max(0, end - lists.merchants.longest_key)..min(end, prefixes_end + 1) {
+    if description.is_word_edge(start) {
+      names.extend(lists.merchants.named(description.key_between(start, end)))
+    }
+  }
+
+  names
 }
 
 // What was taken for the intermediary may begin a merchant's own name, as in CLOVER MARKET.

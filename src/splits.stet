@@ -149,11 +149,22 @@ pub fn outlet_split(description: Spelling, cuts: Cuts, lists: Lists) -> Split? {
     }
   }
 
-  last = min(cuts.branch, cuts.merchant + lists.chains.longest_key)
-  for end in reverse cuts.merchant + 1..last + 1 {
+  end = try longest_chain_end(description, cuts.merchant, cuts.branch, lists)
+  split_at(cuts.merchant, end, cuts.town, unnatural_points)
+}
+
+// Returns the end of the longest marked name that begins the letters from `start` to `limit`.
+pub fn longest_chain_end(description: Spelling, start: Size, limit: Size, lists: Lists) -> Size? {
+  claim if result is some(end) { end <= limit and is_chain(description, start, end, lists) }
+  claim every longer in (result else start) + 1..=limit {
+    not is_chain(description, start, longer, lists)
+  }
+
+  last = min(limit, start + lists.chains.longest_key)
+  for end in reverse start + 1..last + 1 {
     if description.is_word_edge(end)
-        and not lists.chains.named(description.key_between(cuts.merchant, end)).is_empty() {
-      return split_at(cuts.merchant, end, cuts.town, unnatural_points)
+        and not lists.chains.named(description.key_between(start, end)).is_empty() {
+      return end
     }
   }
 

@@ -62,6 +62,22 @@ pub spec fn is_rival_after_prefix(
   }
 }
 
+// Some merchant besides this one `fits_with_branch_words`.
+pub spec fn has_rival_with_branch_words(
+  merchant: Merchant,
+  description: Spelling,
+  prefixes_end: Int,
+  cuts: Cuts,
+  lists: Lists,
+) -> Bool {
+  opaque
+
+  any entry: Entry<Merchant> {
+    entry.value != merchant
+      and fits_with_branch_words(entry, description, prefixes_end, cuts, lists)
+  }
+}
+
 // The merchant piece could be this merchant's whole name, and then words of a branch. The name may
 // be read with the prefixes that end at `prefixes_end`, or without them.
 pub spec fn fits_with_branch_words(
@@ -74,8 +90,8 @@ pub spec fn fits_with_branch_words(
   opaque
 
   (lists.chains.entries.has(entry)
-    and (is_longest_chain(entry.key, description, cuts.merchant, cuts.branch, lists)
-      or is_longest_chain(entry.key, description, prefixes_end, cuts.branch, lists)))
+      and (is_longest_chain(entry.key, description, cuts.merchant, cuts.branch, lists)
+        or is_longest_chain(entry.key, description, prefixes_end, cuts.branch, lists)))
     or (lists.merchants.entries.has(entry)
       and is_before_marker(entry.key, description, prefixes_end, cuts))
 }
@@ -95,8 +111,8 @@ pub spec fn is_longest_chain(
   }
 }
 
-// `key` starts at a word of the prefixes or straight after them, and all that's left of the merchant
-// piece is a word such as STORE, whole or cut off.
+// `key` starts at a word of the prefixes or straight after them, and all that's left of the
+// merchant piece is a word such as STORE, whole or cut off.
 pub spec fn is_before_marker(
   key: [u8],
   description: Spelling,
