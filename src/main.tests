@@ -503,6 +503,28 @@ test "they stop it in a name field too, which has to be full for it to be shorte
   expect_among_look_alikes(rows, ",name,22")
 }
 
+test "a marked name doesn't take a listed look-alike's purchases" with scenarios {
+  expect_among_look_alikes([
+    "SHELL BEACH CAF PISMO,ambiguous,,,,,SHELL, ,BEACH CAF PISMO,,,",
+    "SHELL BEACH CAFEPISMO BEACH,ambiguous,,,,,SHELL, ,BEACH CAFEPISMO BEACH,,,",
+    "SQ *SHELL BEACH RD SEATTLE,ambiguous,,,SQ, *,SHELL, ,BEACH RD, ,SEATTLE,",
+    "UBER E,ambiguous,,,,,UBER, ,E,,,",
+    "SHELL BEACH ROAD SEATTLE,partner,P6,,,,SHELL BEACH ROAD,,, ,SEATTLE,",
+    "SHELL BAY RD,partner,P6,,,,SHELL, ,BAY RD,,,",
+    "UBER EXPRESS,partner,P3,,,,UBER, ,EXPRESS,,,",
+    "SWEETGREEN OUT WEST,partner,P5,,,,SWEETGREEN, ,OUT WEST,,,",
+  ])
+}
+
+test "in a field with room to spare, a look-alike has to be spelled whole" with scenarios {
+  rows: [Str] = [
+    "SHELL BEACH RD        SEATTLE WA,partner,P6,,,,SHELL, ,BEACH RD,        ,SEATTLE WA,",
+    "UBER EATSORDER        SEATTLE WA,ambiguous,,,,,UBER, ,EATSORDER,        ,SEATTLE WA,",
+  ]
+
+  expect_among_look_alikes(rows, ",name,22")
+}
+
 // A description that's known to get each status, whatever spaces and punctuation are around it.
 table Sample        | text: Str                  | id: Str {
   partner           | "SQ *BLUE BOTTLE #12 YORK" | "p1"
