@@ -476,3 +476,45 @@ test "a listed merchant's outlet is never credited to a chain whose name begins 
     expect label.verdict is :listed(_, _) | :ambiguous(_)
   }
 }
+
+// Labels the text where it may have been cut off: at an unknown width, and in each kind of full
+// field.
+fn verdicts_if_cut(text: Str, lists: Lists) -> List<matching.Verdict> {
+  laid_out: [(Layout, Text)] = [
+    (no_layout, copy text),
+    (Layout.name(text.size), "{text}CORK"),
+    (Layout.codes(2), "{text} WA US"),
+    (Layout.unstated(text.size), copy text),
+  ]
+
+  laid_out.map(((layout, whole_text)) => {
+    layout.label(Spelling(layout.judged_part(Spelling(whole_text), lists)), lists, 6).verdict
+  })
+}
+
+table Sequel | text: Str {
+  nothing    | ""
+  unlisted   | "PISMO BEACH"
+  number     | "12 PISMO"
+  cut_off    | "SEATT"
+  with_codes | "SEATTLE WA US"
+}
+
+test "a look-alike's purchase isn't credited to a chain, though it's cut off or runs into more" (
+  name: Name,
+  kept: Width,
+  sequel: Sequel,
+) {
+  truth = "the shop {spaced(name)}"
+  lists = sample_lists(["the shop+"], [truth + each("", "+")])
+  prefix = each("", "SQ *")
+  cut_off = "the shop {spaced(name).first_bytes(kept)} {sequel.text}"
+  for text in [prefix + cut_off.trim(), prefix + truth + sequel.text] {
+    for verdict in verdicts_if_cut(text, lists) {
+      expect verdict.partner() is none and verdict is :listed(_, _) | :ambiguous(_)
+    }
+  }
+
+  roomy = Layout.unstated(100).label(Spelling(prefix + truth + sequel.text), lists, 6)
+  expect roomy.verdict.partner() is none
+}

@@ -271,6 +271,15 @@ pub fn with_outlet(
     }
   }
 
+  // No outlet matches where the description may have another merchant's longer name.
+  claim if result != usual and result.verdict is :listed(merchant, _) {
+    every entry in lists.merchants.entries {
+      if terms.goes_on_toward(entry.key, description, result.cuts, cutoff.applied_to(description)) {
+        entry.value == merchant
+      }
+    }
+  }
+
   // No longer marked name is passed over.
   claim every end in result.cuts.branch + 1..=usual.cuts.branch {
     not splits.begins_with_chain(description, usual.cuts, end, lists)

@@ -128,6 +128,26 @@ pub spec fn is_before_marker(
   }
 }
 
+// The description may have `key` from where its merchant piece starts, though that's longer than the
+// piece. It either spells all of it, or may be cut off and spells it to the end of the next word.
+pub spec fn goes_on_toward(
+  key: [u8],
+  description: Spelling,
+  cuts: Cuts,
+  shortening: Shortening,
+) -> Bool {
+  opaque
+
+  cuts.branch <= description.size()
+    and key.size > description.key_between(cuts.merchant, cuts.branch).size
+    and (description.key_between(cuts.merchant, description.size()).starts_with(key)
+      or (shortening.room is not :to_spare and any end in cuts.branch + 1..=description.size() {
+        description.is_word_edge(end)
+          and (every at in cuts.branch + 1..end { not description.is_word_edge(at) })
+          and key.starts_with(description.key_between(cuts.merchant, end))
+      }))
+}
+
 // The merchant piece ends at `end`, or another split's name does and isn't overruled.
 pub spec fn is_contending_end(
   all_splits: [Split],
