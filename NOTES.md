@@ -14,6 +14,7 @@
 7. An intermediary followed by nothing but a listed town, whole or cut off, never earns a shortened match.
 8. What follows a name field, and which codes end a description, never changes a record's status, partner or group.
 9. Only a marked name, spelled in full, takes further words as an outlet's name.
+10. No outlet matches where the description spells another merchant's longer name from the marked name's start.
 
 These hold under every layout.
 
@@ -58,6 +59,7 @@ These hold under every layout.
 - A record that would be `unknown` matches when its merchant piece begins with a marked name, in full and ending a word. The longest is taken. This is tried last, after taking in a prefix and after a very short town.
 - The merchant piece becomes just that name, and the further words become the branch or join it at the front. The intermediary and the town stay as they are.
 - Other merchants stop it as they stop any full name. The record is then `ambiguous`, with the same new pieces, and is grouped under the marked name.
+- So does another merchant's longer name, from where the marked name starts, if the description spells it whole, even running into more. Unless `--width` shows that nothing was cut off, it's enough that the marked name and its whole next word are the start of it. That word ends where the description's does, even if a town or a number runs into it.
 - The name has to be within the merchant piece. So a marked Gym 360 Yoga doesn't match GYM 360 YOGA SOHO, whose piece is GYM.
 - A marked name that has only the letters of prefixes takes no words, by rule 2. So PAYPAL JOES stays `unknown` though PayPal is marked.
 

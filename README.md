@@ -52,6 +52,12 @@ A record that would be `unknown` then matches if its merchant piece begins with 
 
 Other listed merchants stop the match as they stop any full name. So an unmarked Delta Dental makes `DELTA DENTAL PLAN` `ambiguous`, in a group called DELTA, if Delta is marked. To settle that group, mark Delta Dental too, or add Delta Dental Plan as its alias.
 
+Another merchant's longer name also stops it when, from where the marked name starts:
+- the description spells it whole, even if it runs into more, as `SHELL BEACH CAFEPISMO` spells Shell Beach Cafe, or
+- the marked name with its whole next word is the start of it, as in `SHELL BEACH CAF PISMO`, and the description may be cut off. It may be if its width is unknown or its field is full.
+
+So with that cafe listed, Shell's own `SHELL BEACH RD` may be `ambiguous` too, until you add it as an alias.
+
 A marked name also stops another merchant's shortened match. With Marriott Downtown Deli listed, `MARRIOTT DOWNTOWN` is `ambiguous`, until it's added as an alias of one or the other.
 
 ## Layouts
@@ -125,6 +131,7 @@ They hold under every layout, where they speak of the part that's judged: the na
 - Only a record that would be `unknown` is tried as an outlet, and if that changes it, it's matched or `ambiguous`.
 - Its merchant piece becomes the longest marked name that began it, in full and ending a word. The further words go to the branch, and the intermediary and the town stay as they were.
 - It's matched only if no other merchant has that name, and never as a shortened name. The rules below hold for it too.
+- It isn't matched if, from where the marked name starts, the description spells another merchant's longer name, or may be cut off and spells the start of one to the end of the next word.
 - A record doesn't stay `unknown` if its merchant piece begins with a marked name in that way, unless a prefix reaches into the longest one.
 
 **Rivals**
@@ -143,7 +150,10 @@ A town here is a listed one, with its region or without, and with nothing after 
   - a whole name that leaves just one word of the piece, which is STORE, STR, BRANCH, UNIT, NO or NR, whole or cut off. This name may start at any word of the intermediary
 - If the merchant piece has taken in a prefix, a shortened name matches only when no other merchant's name starts with it, with that prefix or without. Any match is also stopped by a merchant that fits the rest of the piece, fits a split after the prefix that isn't overruled, or is one of the first two kinds of rival there.
 
-**So listing a look-alike doesn't always stop a match.** It can be missed if its name is cut off or runs into what follows, and that isn't a number or a town as above. With Shell marked for outlets and Shell Beach Cafe listed, `SHELL BEACH CAF PISMO`, `SHELL BEACH CAF SEATT` and `SHELL BEACH CAFESEATTLE WA US` are all credited to Shell, unless the field is full or a layout takes off what follows.
+**So listing a look-alike doesn't always stop a match.** Take Shell as marked for outlets, and Shell Beach Cafe as listed. These are still credited to Shell:
+- `SHELL BEAPISMO` and `SHELL BEACH12 PISMO`, unless the field is full. The cafe's name is cut off in the word after the marked one, and that word runs into more.
+- `SHELL BEACH CAF`, where `--width` or a layout shows room to spare, so that it can't have been cut off.
+- `SHELL BCH CAFE`, unless the field is full. An abbreviation needs an alias.
 
 **Prefixes**
 - The intermediary is nothing but listed prefixes with their punctuation, and the merchant piece doesn't start with another. The exception is that it may take in the last one, if the record would otherwise be `unknown` and is then matched or `ambiguous`. It never starts with a prefix that's listed with punctuation and has it.
@@ -159,7 +169,7 @@ A town here is a listed one, with its region or without, and with nothing after 
   - a split at a very short town, or one whose name a prefix reaches into
   - a shortened name that could be a town, the start of a prefix, or prefixes run together
   - a shortened name in a record that could be just an intermediary and the start of a town
-- It takes two merchants to make a record `ambiguous`. One has a name that starts with a split's name, and the other does too or is one of the rivals above.
+- It takes two merchants to make a record `ambiguous`. One has a name that starts with a split's name, and the other does too or stops it by one of the rules above.
 
 **The labeled row**
 - It begins with the record's own cells, and its last nine join to make exactly the description. Each piece's cell has the part that the chosen split gave it.

@@ -154,7 +154,19 @@ test "a marked name is stopped by whatever stops any full name" {
     == "|SAN|FRANC| ambiguous"
 }
 
-test "a longer name that the description doesn't spell stops an outlet only in a full field" {
+test "a longer name stops an outlet if it's another's, and begins with the whole next word" {
+  text = "SQ *DELI PIER'S END"
+  for rival in ["Deli Piers", "Deli Pierside", "Deli Piers Head", "Delip"] {
+    expect outcome(no_layout, text, ["Deli+"], [rival]) == "SQ|DELI|PIER'S END| ambiguous"
+    expect outcome(no_layout, text, ["Deli+|{rival}"]) == "SQ|DELI|PIER'S END| partner"
+    expect outcome(no_layout, text, [rival], ["Deli+"]) == "SQ|DELI|PIER'S END| ambiguous"
+  }
+
+  expect outcome(no_layout, text, ["Deli+"], [each("Deli Pier Head", "Del", "Piers End Deli")])
+    == "SQ|DELI|PIER'S END| partner"
+}
+
+test "any other longer name stops an outlet only in a full field" {
   for layout in [Layout.unstated(9), Layout.name(9), Layout.whole(9)] {
     expect outcome(layout, "UBER TRIP", ["Uber+"], ["Uber Eats"]) == "|UBER|TRIP| ambiguous"
   }
@@ -169,6 +181,19 @@ test "the wrong guess that README.md lists for outlets is stopped as it says" {
   expect outcome(no_layout, text, ["Shell+"]) == "|SHELL|BEACH CAFE| partner"
   expect outcome(no_layout, text, ["Shell+"], ["Shell Beach Cafe"]) == "|{text}|| not_partner"
   expect outcome(no_layout, text, ["Shell"]) == "|{text}|| unknown"
+}
+
+test "a listed look-alike is missed where README.md says, and an alias settles a chain's own" {
+  others: [Str] = ["Shell Beach Cafe"]
+  for text in ["SHELL BEAPISMO", "SHELL BEACH12 PISMO", "SHELL BCH CAFE"] {
+    expect outcome(no_layout, text, ["Shell+"], others).ends_with(" partner")
+    expect when_full(text, ["Shell+"], others).ends_with(" ambiguous")
+  }
+
+  expect outcome(:unstated(22), "SHELL BEACH CAF", ["Shell+"], others)
+    == "|SHELL|BEACH CAF| partner"
+  expect outcome(no_layout, "SHELL BEACH RD", ["Shell+|Shell Beach Rd"], others)
+    == "|SHELL BEACH RD|| partner"
 }
 
 test "an ambiguous outlet is settled as README.md says" {
@@ -375,7 +400,7 @@ fn by_outlet(words: [Str], rows: [Row], is_full: Bool) -> Text? {
 
   fitting = rows.filter(row => {
     key = key_of(row.text())
-    starts[at..].has(key) or (is_full and key.starts_with(starts[at]))
+    key.starts_with(starts[at]) and (is_full or key_of(words.join(" ")).starts_with(key))
   })
 
   status = if fitting.all(row => row.is_first_merchant) {

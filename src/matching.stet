@@ -83,7 +83,7 @@ pub fn label(description: Spelling, lists: Lists, cutoff: Cutoff) -> Label {
   if found.verdict is not :listed(_, :shortened) { return found }
   intermediary = intermediaries.find(description, lists)
   rival_names = rivals.with_branch_words(description, intermediary.end, found.cuts, lists)
-  Label { ..found, verdict: found.verdict_among(rival_names) }
+  Label { ..found, verdict: found.verdict_among([rival_names[..]]) }
 }
 
 // A description that's unknown after its intermediary is tried again from that one's last prefix,
@@ -202,7 +202,7 @@ fn label_by_name(description: Spelling, lists: Lists, cutoff: Cutoff) -> Label {
         cutoff.applied_to(description),
       )
 
-      Label { ..with_prefix, verdict: with_prefix.verdict_among(found) }
+      Label { ..with_prefix, verdict: with_prefix.verdict_among([found[..]]) }
     }
   }
 }
@@ -233,7 +233,8 @@ spec fn is_unknown_from(description: Spelling, start: Size, lists: Lists, cutoff
 }
 
 // Gives an unknown record another try, as an outlet of a chain. Its split is weighed among the
-// others, so a chain's name is stopped by just what stops any full name.
+// others, so a chain's name is stopped by what stops any full name, and also by a longer name that
+// the outlet's words go on toward.
 pub fn with_outlet(
   description: Spelling,
   take usual: Label,
@@ -245,12 +246,25 @@ pub fn with_outlet(
     is_unknown_from(description, usual.cuts.merchant, lists, cutoff)
   }
 
-  // Only an unknown record changes, and the claims of `label_from` then hold for it.
+  // Only an unknown record changes. The claims of `label_from` then hold for it, unless another
+  // merchant's longer name has stopped a match.
   claim result == usual
     or (usual.verdict is :unknown
       and result.verdict is :listed(_, _) | :ambiguous(_)
       and splits.outlet_split(description, usual.cuts, lists) is some(outlet)
-      and result == label_from(description, usual.cuts.merchant, lists, cutoff, [outlet]))
+      and {
+        found = label_from(description, usual.cuts.merchant, lists, cutoff, [outlet])
+        shortening = cutoff.applied_to(description)
+        result.cuts == found.cuts
+          and result.name == found.name
+          and (result.verdict == found.verdict
+            or (result.verdict is :ambiguous(_)
+              and found.verdict is :listed(merchant, _)
+              and any entry in lists.merchants.entries {
+                entry.value != merchant
+                  and terms.goes_on_toward(entry.key, description, result.cuts, shortening)
+              }))
+      })
 
   // An outlet is never a shortened match.
   claim if lists.has_every_chain() and result.verdict is :listed(_, :shortened) { result == usual }
@@ -298,7 +312,9 @@ pub fn with_outlet(
 
   // None of the usual splits is evidence, or the record wouldn't have been unknown.
   prove found.cuts == outlet.cuts
-  found
+  shortening = cutoff.applied_to(description)
+  longer = rivals.longer_than_chain(lists.merchants, description, outlet.cuts, shortening)
+  Label { ..found, verdict: found.verdict_among(longer) }
 }
 
 // Labels a description whose merchant piece starts at the letter `start`. The `extra` splits are
@@ -526,7 +542,7 @@ fn label_from(
 
     is_shortened = chosen.verdict is :listed(_, :shortened)
     found = rivals.find(description, chosen.cuts, is_shortened, lists, shortening)
-    return Label { ..chosen, verdict: chosen.verdict_among(found) }
+    return Label { ..chosen, verdict: chosen.verdict_among([found[..]]) }
   }
 
   split = all_splits.max_by(each_split => each_split.weight()) else panic("there's always a split")
@@ -771,17 +787,18 @@ fn Reading.weight(self) -> (Bool, Bool, Int, (Int, Int, Int)) {
 }
 
 // A match stands only if its rivals are all the same merchant's names.
-fn Label.verdict_among(self, rival_names: [Entry<Merchant>]) -> Verdict {
-  claim if @verdict is :listed(merchant, _) and rival_names.any(entry => entry.value != merchant) {
+fn Label.verdict_among(self, rival_names: [[Entry<Merchant>]]) -> Verdict {
+  claim if @verdict is :listed(merchant, _)
+      and rival_names.any(names => names.any(entry => entry.value != merchant)) {
     result is :ambiguous(_)
   } else {
     result == @verdict
   }
 
   :listed(merchant, _) = @verdict else return @verdict
-  if rival_names.all(entry => entry.value == merchant) { return @verdict }
+  if rival_names.all(names => names.all(entry => entry.value == merchant)) { return @verdict }
   matched = [Entry { key: copy @name, value: merchant }]
-  :ambiguous(candidate_ids([matched[..], rival_names]))
+  :ambiguous(candidate_ids([matched[..]] + rival_names))
 }
 
 fn candidate_ids(all_fits: [[Entry<Merchant>]]) -> List<Text> {

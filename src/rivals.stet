@@ -3,7 +3,7 @@
 
 import ./branches
 import ./cutoff { Shortening }
-import ./directory { Entry }
+import ./directory { Directory, Entry }
 import ./lists { Lists, Merchant }
 import ./pieces { Cuts }
 import ./spelling { Spelling }
@@ -173,6 +173,47 @@ fn before_marker(
   }
 
   names
+}
+
+// Returns the entries that are longer than an outlet's marked name, and that the description may
+// have in its place. They're in runs, since thousands of a chain's aliases may begin alike.
+pub fn longer_than_chain<T>(
+  listed: Directory<T>,
+  description: Spelling,
+  cuts: Cuts,
+  shortening: Shortening,
+) -> List<[Entry<T>]> {
+  require cuts.branch <= description.size()
+  claim every entry in listed.entries {
+    if terms.goes_on_toward(entry.key, description, cuts, shortening) {
+      any run in result { run.has(entry) }
+    }
+  }
+
+  claim every run in result {
+    every entry in run {
+      listed.entries.has(entry) and terms.goes_on_toward(entry.key, description, cuts, shortening)
+    }
+  }
+
+  chain = description.key_between(cuts.merchant, cuts.branch)
+  rest = description.key_between(cuts.merchant, description.size())
+  var runs = List<[Entry<T>]>()
+  for size in chain.size + 1..min(rest.size, listed.longest_key) + 1 {
+    invariant every entry in listed.entries {
+      if chain.size < entry.key.size < size and rest.starts_with(entry.key) {
+        any run in runs { run.has(entry) }
+      }
+    }
+
+    runs.push(listed.named(rest[..size]))
+  }
+
+  if shortening.room is not :to_spare and description.word_end(cuts.branch) is some(end) {
+    runs.push(listed.starting_with(description.key_between(cuts.merchant, end)))
+  }
+
+  runs
 }
 
 // What was taken for the intermediary may begin a merchant's own name, as in CLOVER MARKET.

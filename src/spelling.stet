@@ -82,6 +82,15 @@ pub fn Spelling.is_word_edge(self, at: Size) -> Bool {
   at == 0 or at == @size() or @gap_before(at) is not ("" | "'" | "’" | "ʼ")
 }
 
+// Returns the end of the word that the letter `at` is in, or none if there's no such letter.
+pub fn Spelling.word_end(self, at: Size) -> Size? {
+  for end in at + 1..@size() + 1 {
+    if @is_word_edge(end) { return end }
+  }
+
+  none
+}
+
 // Returns true if nothing shows that a word ends before this letter: there's no separator, and no
 // change between letters and digits.
 pub fn Spelling.runs_into(self, at: Size) -> Bool {

@@ -128,8 +128,9 @@ pub spec fn is_before_marker(
   }
 }
 
-// The description may have `key` from where its merchant piece starts, though that's longer than the
-// piece. It either spells all of it, or may be cut off and spells it to the end of the next word.
+// The description may have `key` from where its merchant piece starts, though that's longer than
+// the piece. It either spells all of it, or may be cut off and spells it to the end of the next
+// word.
 pub spec fn goes_on_toward(
   key: [u8],
   description: Spelling,
