@@ -525,6 +525,29 @@ test "in a field with room to spare, a look-alike has to be spelled whole" with 
   expect_among_look_alikes(rows, ",name,22")
 }
 
+test "a marked name doesn't take an intermediary's purchases" with scenarios {
+  expect_among_look_alikes([
+    "AMAZON PA,unknown,,,,,AMAZON PA,,,,,",
+    "SQ *AMAZON P,unknown,,,SQ, *,AMAZON P,,,,,",
+    "AMAZON PAYJOES,unknown,,,,,AMAZON PAYJOES,,,,,",
+    "AMAZON PAYLUXEMBOURG,unknown,,,,,AMAZON PAYLUXEMBOURG,,,,,",
+    "AMAZON PAYMENTS SEATTLE,unknown,,,,,AMAZON PAYMENTS,,, ,SEATTLE,",
+    "AMAZON PRIME,partner,P7,,,,AMAZON, ,PRIME,,,",
+    "AMAZON PANTRY,partner,P7,,,,AMAZON, ,PANTRY,,,",
+    "SPOTIFY PREMIUM,partner,P8,,,,SPOTIFY, ,PREMIUM,,,",
+  ])
+}
+
+test "in a field with room to spare, a prefix has to be spelled whole" with scenarios {
+  rows: [Str] = [
+    "AMAZON PA             SEATTLE WA,partner,P7,,,,AMAZON, ,PA,             ,SEATTLE WA,",
+    "PAYPAL *AMAZON PAYJO  SEATTLE WA,unknown,,,PAYPAL, *,AMAZON PAYJO,,,  ,SEATTLE WA,",
+    "PAYPAL *SQ *AMAZON PA SEATTLE WA,unknown,,,PAYPAL *SQ, *,AMAZON PA,,, ,SEATTLE WA,",
+  ]
+
+  expect_among_look_alikes(rows, ",name,22")
+}
+
 // A description that's known to get each status, whatever spaces and punctuation are around it.
 table Sample        | text: Str                  | id: Str {
   partner           | "SQ *BLUE BOTTLE #12 YORK" | "p1"
