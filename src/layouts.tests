@@ -543,3 +543,23 @@ test "a look-alike's purchase isn't credited to a chain, though it's cut off or 
   roomy = Layout.unstated(100).label(Spelling(prefix + truth + sequel.text), lists, 6)
   expect roomy.verdict.partner() is none
 }
+
+test "an intermediary's purchase is labeled as if no chain's name began its prefix" (
+  name: Name,
+  kept: Width,
+  sequel: Sequel,
+) {
+  prefix = "the shop {spaced(name)}"
+  prefixes = Directory([prefix_entry("SQ *"), prefix_entry(prefix + each("", " *"))])
+  others: [Str] = [each("Another", "the shop", "the shop {spaced(name)} deli")]
+  unmarked = Lists { ..sample_lists(["the shop"], others), prefixes }
+  marked = Lists { ..sample_lists(["the shop+"], others), prefixes }
+  cut_off = "SQ *the shop {spaced(name).first_bytes(kept)} {sequel.text}"
+  for text in [copy cut_off.trim(), prefix + sequel.text] {
+    before = verdicts_if_cut(text, unmarked)
+    for at, verdict in verdicts_if_cut(text, marked) {
+      // A marked name may still stop another merchant's shortened match.
+      if before[at] is not :listed(_, :shortened) { expect verdict == before[at] }
+    }
+  }
+}

@@ -294,6 +294,13 @@ pub fn with_outlet(
     }
   }
 
+  // And there's no outlet at all where it may have a longer prefix.
+  claim if result != usual {
+    every prefix in lists.prefixes.entries {
+      not terms.goes_on_toward(prefix.key, description, result.cuts, cutoff.applied_to(description))
+    }
+  }
+
   // No longer marked name is passed over.
   claim every end in result.cuts.branch + 1..=usual.cuts.branch {
     not splits.begins_with_chain(description, usual.cuts, end, lists)
