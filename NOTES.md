@@ -1,8 +1,7 @@
 # Notes
 
 ## Open questions
-- **Should a marked name take in a prefix?** I took it not to, since an outlet's intermediary stays as it is. So with the prefix CLOVER, a marked Clover Food Lab matches CLOVER FOOD LAB, but CLOVER FOOD LAB KENDALL stays `unknown`.
-- **Does rule 2 cover a prefix that's cut off, or runs into more of a word?** I took it not to, as for any full name. So with the prefix `AMAZON PAY *`, a marked Amazon matches AMAZON PA and AMAZON PAYMENTS, though not AMAZON PAY JOES.
+None.
 
 ## Rules that must always hold
 1. A shortened name earns a partner match only when no other listed merchant fits it, a marked one included, whether or not a prefix is read as part of the name.
@@ -14,7 +13,7 @@
 7. An intermediary followed by nothing but a listed town, whole or cut off, never earns a shortened match.
 8. What follows a name field, and which codes end a description, never changes a record's status, partner or group.
 9. Only a marked name, spelled in full, takes further words as an outlet's name.
-10. No outlet matches where the description spells another merchant's longer name from the marked name's start.
+10. No outlet matches where the description spells a longer prefix, or another merchant's longer name, from the marked name's start.
 
 These hold under every layout.
 
@@ -60,6 +59,8 @@ These hold under every layout.
 - The merchant piece becomes just that name, and the further words become the branch or join it at the front. The intermediary and the town stay as they are.
 - Other merchants stop it as they stop any full name. The record is then `ambiguous`, with the same new pieces, and is grouped under the marked name.
 - So does another merchant's longer name, from where the marked name starts, if the description spells it whole, even running into more. Unless `--width` shows that nothing was cut off, it's enough that the marked name and its whole next word are the start of it. That word ends where the description's does, even if a town or a number runs into it.
+- There's no outlet where a longer listed prefix meets either of those conditions, with its punctuation or without, whatever merchants do too. The record stays `unknown`, split as without the mark. So with the prefix `AMAZON PAY *`, a marked Amazon matches AMAZON PRIME, but not AMAZON PA or AMAZON PAYMENTS.
+- A marked name doesn't take in a prefix. So with the prefix CLOVER, a marked Clover Food Lab matches CLOVER FOOD LAB, but CLOVER FOOD LAB KENDALL stays `unknown`.
 - The name has to be within the merchant piece. So a marked Gym 360 Yoga doesn't match GYM 360 YOGA SOHO, whose piece is GYM.
 - A marked name that has only the letters of prefixes takes no words, by rule 2. So PAYPAL JOES stays `unknown` though PayPal is marked.
 

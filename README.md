@@ -58,6 +58,8 @@ Another merchant's longer name also stops it when, from where the marked name st
 
 So with that cafe listed, Shell's own `SHELL BEACH RD` may be `ambiguous` too, until you add it as an alias.
 
+If a longer listed prefix meets either condition, the marked name takes no outlet, and the record stays `unknown`. So with the prefix `AMAZON PAY *`, a marked Amazon matches `AMAZON PRIME`, but not `AMAZON PA` or `AMAZON PAYJOES`. Its own `AMAZON PAYMENTS` needs an alias.
+
 A marked name also stops another merchant's shortened match. With Marriott Downtown Deli listed, `MARRIOTT DOWNTOWN` is `ambiguous`, until it's added as an alias of one or the other.
 
 ## Layouts
@@ -132,7 +134,8 @@ They hold under every layout, where they speak of the part that's judged: the na
 - Its merchant piece becomes the longest marked name that began it, in full and ending a word. The further words go to the branch, and the intermediary and the town stay as they were.
 - It's matched only if no other merchant has that name, and never as a shortened name. The rules below hold for it too.
 - It isn't matched if, from where the marked name starts, the description spells another merchant's longer name, or may be cut off and spells the start of one to the end of the next word.
-- A record doesn't stay `unknown` if its merchant piece begins with a marked name in that way, unless a prefix reaches into the longest one.
+- There's no outlet at all where the same is true of a longer prefix.
+- A record doesn't stay `unknown` if its merchant piece begins with a marked name in that way, unless a prefix reaches into the longest one, or is longer and stops it so.
 
 **Rivals**
 
@@ -157,7 +160,7 @@ A town here is a listed one, with its region or without, and with nothing after 
 
 **Prefixes**
 - The intermediary is nothing but listed prefixes with their punctuation, and the merchant piece doesn't start with another. The exception is that it may take in the last one, if the record would otherwise be `unknown` and is then matched or `ambiguous`. It never starts with a prefix that's listed with punctuation and has it.
-- A match always has letters beyond the prefixes at the start, however many there are, and with their punctuation or without. That doesn't cover a prefix that's cut off or runs into more of a word: with the prefix `AMAZON PAY *`, a marked Amazon matches `AMAZON PA` and `AMAZON PAYJOES`.
+- A match always has letters beyond the prefixes at the start, however many there are, and with their punctuation or without. That doesn't cover a prefix that's cut off or runs into more of a word, except as above for outlets. With the prefix `AMAZON PAY *`, a marked Amazon still matches `AMAZON PALUXEMBOURG`. Marked or not, it matches `AMAZON PA` where a layout takes PA for a code, or for the start of Paris.
 - In a shortened match, at least `--shortest` letters are beyond them, and those aren't a listed town or the start of a prefix.
 - A shortened name is never just prefixes and digits, alone or before a listed town or the start of another prefix, even with nothing to separate them. A full name can be, as SPIN is with the prefixes SP and IN.
 

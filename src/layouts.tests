@@ -1,7 +1,7 @@
 import io
 import system { FakeDisk }
 import ./directory { Directory }
-import ./lists { prefix_entry }
+import ./lists { place_entries, prefix_entry }
 import ./output
 import ./pieces
 import ./samples { outline, sample_lists }
@@ -135,8 +135,26 @@ test "a marked name that's the start of an opening prefix takes words only where
   lists = Lists { ..sample_lists(["Amazon+"]), prefixes: Directory([prefix_entry("AMAZON PAY *")]) }
   expect no_layout.label(Spelling("AMAZON PAY JOES"), lists, 6).verdict == :unknown
   expect no_layout.label(Spelling("AMAZON PAY"), lists, 6).verdict == :no_merchant
-  expect no_layout.label(Spelling(each("AMAZON PA", "AMAZON PAYMENTS")), lists, 6).verdict.partner()
-    == "Amazon"
+  expect no_layout.label(Spelling(each("AMAZON PA", "AMAZON PAYMENTS")), lists, 6).verdict
+    == :unknown
+  expect no_layout.label(Spelling("AMAZON PRIME"), lists, 6).verdict.partner() == "Amazon"
+}
+
+test "a longer prefix is missed where README.md says, and an alias settles a chain's own" {
+  lists = Lists {
+    ..sample_lists(["Amazon+|Amazon Payments"]),
+    prefixes: Directory([prefix_entry("AMAZON PAY *")]),
+    places: Directory(place_entries("Paris", "")),
+  }
+
+  (layout, text) = each(
+    (no_layout, "AMAZON PAYMENTS"),
+    (no_layout, "AMAZON PALUXEMBOURG"),
+    (Layout.codes(1), "AMAZON PA"),
+    (Layout.whole(9), "AMAZON PA"),
+  )
+  judged = Spelling(layout.judged_part(Spelling(text), lists))
+  expect layout.label(judged, lists, 6).verdict.partner() == "Amazon"
 }
 
 test "a marked name is stopped by whatever stops any full name" {

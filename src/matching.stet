@@ -306,20 +306,29 @@ pub fn with_outlet(
     not splits.begins_with_chain(description, usual.cuts, end, lists)
   }
 
-  // The longest one is recognized, unless a prefix reaches into it.
+  // The longest one is recognized, unless a prefix reaches into it or may go on from it.
   claim if result.verdict is :unknown
       and splits.outlet_split(description, usual.cuts, lists) is some(outlet) {
-    not terms.is_plainly_listed(description, outlet.cuts, lists, cutoff.applied_to(description))
+    shortening = cutoff.applied_to(description)
+    not terms.is_plainly_listed(description, outlet.cuts, lists, shortening)
+      or any prefix in lists.prefixes.entries {
+        terms.goes_on_toward(prefix.key, description, outlet.cuts, shortening)
+      }
   }
 
   if usual.verdict is not :unknown { return usual }
   outlet = splits.outlet_split(description, usual.cuts, lists) else return usual
+
+  // AMAZON PAYJOES is some seller's purchase through Amazon Pay, and no outlet of Amazon.
+  shortening = cutoff.applied_to(description)
+  prefixes = rivals.longer_than_chain(lists.prefixes, description, outlet.cuts, shortening)
+  if prefixes.any(run => not run.is_empty()) { return usual }
+
   found = label_from(description, usual.cuts.merchant, lists, cutoff, [outlet])
   if found.verdict is :unknown | :no_merchant { return usual }
 
   // None of the usual splits is evidence, or the record wouldn't have been unknown.
   prove found.cuts == outlet.cuts
-  shortening = cutoff.applied_to(description)
   longer = rivals.longer_than_chain(lists.merchants, description, outlet.cuts, shortening)
   Label { ..found, verdict: found.verdict_among(longer) }
 }
