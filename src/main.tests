@@ -548,6 +548,29 @@ test "in a field with room to spare, a prefix has to be spelled whole" with scen
   expect_among_look_alikes(rows, ",name,22")
 }
 
+test "one stray record doesn't rename a larger group" with scenarios {
+  rows: [Str] = [
+    "SUBWAY TILE CO,unknown,,,,,SUBWAY TILE CO,,,,,",
+    "SUBWAY #12 SEATTLE,unknown,,,,,SUBWAY, #,12, ,SEATTLE,",
+    "SUBWAY #7,unknown,,,,,SUBWAY, #,7,,,",
+    "SUBWAY NEW YORK,unknown,,,,,SUBWAY,,, ,NEW YORK,",
+    "JOES PIZZERIA,unknown,,,,,JOES PIZZERIA,,,,,",
+    "JOES PIZZ,unknown,,,,,JOES PIZZ,,,,,",
+  ]
+
+  with_tool(() => {
+    for (name, text) in look_alikes { write_file(name, text) }
+    write_file("in", "description\n{rows.map(row => row.cut(',').0).join("\n")}\n")
+    expect run_command("{command} --unmatched groups")
+      == CommandResult { stdout: "description,{added_header}\n{rows.join("\n")}\n" }
+    expect table_in("groups")[1..].map(group => group.join("|")) == [
+      "3|unknown|SUBWAY|||SUBWAY #12 SEATTLE",
+      "2|unknown|JOES PIZZERIA|JOES PIZZ||JOES PIZZERIA",
+      "1|unknown|SUBWAY TILE CO|||SUBWAY TILE CO",
+    ]
+  })
+}
+
 // A description that's known to get each status, whatever spaces and punctuation are around it.
 table Sample        | text: Str                  | id: Str {
   partner           | "SQ *BLUE BOTTLE #12 YORK" | "p1"
