@@ -177,6 +177,15 @@ pub fn Tally.ranked(self) -> List<Group> {
     }
   }
 
+  // No name that's counted in a row has more records than the row's own name.
+  claim every row in result {
+    every form in @groups {
+      every own in @groups {
+        if form.belongs_in(row, result) and own.is_named_like(row) { form.records <= own.records }
+      }
+    }
+  }
+
   var groups = with_shortened_forms_merged(@groups)
   spec merged = groups
   groups.sort_by(

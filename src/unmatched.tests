@@ -77,6 +77,36 @@ test "a group's name, added as an alias, matches as many records as it promised"
   }
 }
 
+// Names that start one another, in a line and in a fork.
+table Stray | text: Str {
+  stem      | "SUBWAY"
+  cut_off   | "SUBWAY TI"
+  tile      | "SUBWAY TILE"
+  company   | "SUBWAY TILE CO"
+  fork      | "SUBWAY TIMES"
+}
+
+type Copies = Int where 0 <= it <= 3
+
+test "a group is named after its commonest form, and a name joins one wherever it may" (
+  copies: [Copies; 5],
+) {
+  texts = Stray.all.flat_map(stray => List.filled(copies[Int(stray)], stray.text))
+  groups = groups_of(texts)
+  for group in groups {
+    own = texts.count(text => text == group.name)
+    forms = group.shortened_forms.map(form => texts.count(text => text == form))
+    expect forms.all(records => records <= own)
+    expect group.records == own + forms.sum()
+
+    longer = groups.filter(other => other.name != group.name and other.name.starts_with(group.name))
+    if longer is [only] { expect own > texts.count(text => text == only.name) }
+    for form in group.shortened_forms {
+      expect groups.count(other => other.name.starts_with(form)) == 1
+    }
+  }
+}
+
 table Intermediary | text: Str {
   direct           | ""
   square           | "SQ *"
