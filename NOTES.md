@@ -14,6 +14,7 @@ None.
 8. What follows a name field, and which codes end a description, never changes a record's status, partner or group.
 9. Only a marked name, spelled in full, takes further words as an outlet's name.
 10. No outlet matches where the description spells a longer prefix, or another merchant's longer name, from the marked name's start.
+11. No shortened form in a group has more records than the group's own name.
 
 These hold under every layout.
 
@@ -86,7 +87,7 @@ These hold under every layout.
 
 **Groups**
 - Records are grouped by status and merchant name, whatever their intermediary, branch and town. Groups are ranked by their records, and amounts are ignored. Those of one size are ordered by status and then by name.
-- An unknown name joins a longer unknown one if it could be a shortened form of that and of no other.
+- An unknown name joins a longer unknown one if it could be a shortened form of that and of no other group's name, and has no more records than that name has by itself. So three SUBWAY stay apart from one SUBWAY TILE CO.
 
 **Files**
 - Headings are found whatever their case. Blank lines are skipped, and so are a list's empty rows.

@@ -102,7 +102,7 @@ This uses it, and prints example/expected/mixed.csv:
 | `not_partner` | It's one of the `--others` |
 | `no_merchant` | There's no name, or only an intermediary's |
 
-**The groups** go to `--unmatched`, which is made for a spreadsheet. Each has a count of records, a status, a name, its shortened forms, the ids of the listed merchants that fit, and an example. Unknown and ambiguous groups come first, the largest on top. To settle one, add its name to the partners or the others. If the example shows that the merchant's own name begins with a prefix that's listed without punctuation, include that: add Clover Food Lab, since FOOD LAB would also match a stranger's `SQ *FOOD LAB`.
+**The groups** go to `--unmatched`, which is made for a spreadsheet. Each has a count of records, a status, a name, its shortened forms, the ids of the listed merchants that fit, and an example. Unknown and ambiguous groups come first, the largest on top. To settle one, add its name to the partners or the others. Work from the top: a name that has more records than a longer one keeps its own group, and until you add SUBWAY, its records would match a listed Subway Tile Co as a shortened name. If the example shows that the merchant's own name begins with a prefix that's listed without punctuation, include that: add Clover Food Lab, since FOOD LAB would also match a stranger's `SQ *FOOD LAB`.
 
 ## Guesses that can credit the wrong partner
 | Description | Matches | Though it could be | To guard against it |
@@ -180,7 +180,7 @@ A town here is a listed one, with its region or without, and with nothing after 
 
 **Groups**
 - A record that has no partner is counted once, under its own status and merchant name. A partner's isn't counted.
-- Each of those names then belongs to exactly one group, whose count is just its names' records. A name joins a longer one only if both are unknown, each of its records could be a shortened name, and no other unknown group's name starts with it.
+- Each of those names then belongs to exactly one group, whose count is just its names' records. A name joins a longer one only if both are unknown, each of its records could be a shortened name, no other unknown group's name starts with it, and it has no more records than the longer name has by itself.
 - Unknown and ambiguous groups come first, the largest on top.
 
 ## What's only tested

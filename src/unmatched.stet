@@ -18,10 +18,13 @@ pub data Group {
   name: Text,     // as the first record spells it
   example: Text,  // the first record's description
   records: Size = 0,
+  shortened_records: Size = 0,  // how many of those have a shortened form
   candidates: List<Text> = [],  // the listed merchants that fit
   shortened_forms: List<Text> = [],
   may_be_shortened: Bool = true,  // An alias that's longer than the name would match every record.
 }
+
+fn Group.own_records(self) -> Int { @records - @shortened_records }
 
 pub type Tally { groups: List<Group> = [], positions: Map<(Status, Key), Size> = Map() }
   // There's one group for each status and name, and `positions` finds it.
@@ -29,6 +32,8 @@ pub type Tally { groups: List<Group> = [], positions: Map<(Status, Key), Size> =
   claim every name, at in @positions {
     at < @groups.size and @groups[at].status == name.0 and @groups[at].key == name.1
   }
+  // Names are merged only as they're ranked.
+  claim every group in @groups { group.shortened_records == 0 }
 
 pub fn Tally.new() -> Tally {
   claim result.groups.is_empty()
@@ -122,10 +127,10 @@ spec fn Group.could_join(self, longer: Group) -> Bool {
 }
 
 // A name's records belong in its own row, or else in the only row that it could be a shortened form
-// of.
+// of, if that row's name has as many.
 spec fn Group.belongs_in(self, row: Group, rows: [Group]) -> Bool {
   @is_named_like(row)
-    or (@could_join(row) and every other in rows {
+    or (@could_join(row) and @records <= row.own_records() and every other in rows {
       if @could_join(other) { other.is_named_like(row) }
     })
 }
@@ -142,16 +147,21 @@ spec fn is_merged_from(rows: [Group], groups: [Group]) -> Bool {
       any row in rows { group.belongs_in(row, rows) }
     })
     and (every row in rows {
-      any group in groups { group.is_named_like(row) and group.name == row.name }
+      any group in groups {
+        group.is_named_like(row) and group.name == row.name and group.records == row.own_records()
+      }
     })
     and every row in rows { row.records == records_in(row, rows, groups) }
 }
 
-// No row is left by itself that could be a shortened form of just one other.
+// No row is left by itself that could be a shortened form of just one other, and has no more
+// records.
 spec fn is_fully_merged(rows: [Group]) -> Bool {
   every row in rows {
     every longer in rows {
-      if row.could_join(longer) and not row.is_named_like(longer) {
+      if row.could_join(longer)
+          and not row.is_named_like(longer)
+          and row.own_records() <= longer.own_records() {
         any other in rows {
           row.could_join(other) and not row.is_named_like(other) and not longer.is_named_like(other)
         }
@@ -196,9 +206,10 @@ pub fn Tally.ranked(self) -> List<Group> {
 }
 
 // Merges an unknown name into a longer one that it starts, if there's only one, since a single
-// alias would then match both.
+// alias would then match both. A name with more records is likelier to be a merchant of its own.
 fn with_shortened_forms_merged(groups: [Group]) -> List<Group> {
   proved require has_distinct_names(groups)
+  proved require every group in groups { group.shortened_records == 0 }
   claim result.sum(group => group.records) == groups.sum(group => group.records)
   claim is_merged_from(result, groups)
   claim is_fully_merged(result)
@@ -222,9 +233,11 @@ fn with_shortened_forms_merged(groups: [Group]) -> List<Group> {
     prove in_order[at..] == [group] + done
     prove every later in done { group.comes_before(later) }
     proof joins_only_the_last(group, before, done)
-    if kept.last_items(2).count(longer => group.is_shortened_form_of(longer)) == 1 {
+    if kept.last_items(2).count(longer => group.is_shortened_form_of(longer)) == 1
+        and group.records <= kept[kept.size - 1].own_records() {
       edit longer = kept[kept.size - 1]
       longer.records += group.records
+      longer.shortened_records += group.records
       longer.shortened_forms.push(group.name)
       proof merged_by_joining(group, before, kept, done)
     } else {

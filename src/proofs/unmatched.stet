@@ -43,7 +43,7 @@ proof fn same_records_in(a: Group, a_rows: [Group], b: Group, b_rows: [Group], g
 
 // A new row sorts before every name that's done, so none of those could have joined it.
 proof fn merged_by_keeping(group: Group, rows: [Group], done: [Group]) {
-  require is_merged_from(rows, done)
+  require is_merged_from(rows, done), group.shortened_records == 0
   require every later in done { group.comes_before(later) }
   claim is_merged_from(rows + [group], [group] + done)
 
@@ -52,15 +52,17 @@ proof fn merged_by_keeping(group: Group, rows: [Group], done: [Group]) {
   }
 }
 
-// Joining changes no row's name, so every other group belongs where it did.
+// Joining changes no row's name or its own records, so every other group belongs where it did.
 proof fn merged_by_joining(group: Group, rows: [Group], after: [Group], done: [Group]) {
   require is_merged_from(rows, done), rows.size > 0, after.size == rows.size
   require every row in rows { group.comes_before(row) }
+  require group.records <= rows[rows.size - 1].own_records()
   require every at, row in rows {
     is_last = at == rows.size - 1
     group.could_join(row) == is_last
       and after[at].is_named_like(row)
       and after[at].name == row.name
+      and after[at].own_records() == row.own_records()
       and after[at].records == row.records + if is_last { group.records } else { 0 }
   }
 
