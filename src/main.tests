@@ -571,6 +571,14 @@ test "one stray record doesn't rename a larger group" with scenarios {
   })
 }
 
+test "a phone number after a * is all one branch, as it is after a #" with scenarios {
+  expect_among_look_alikes([
+    "ACME *800-555-0199 CA 94103,partner,P9,,,,ACME, *,800-555-0199, ,CA 94103,",
+    "ACME #800-555-0199 CA 94103,partner,P9,,,,ACME, #,800-555-0199, ,CA 94103,",
+    "ACME *800-555-0199,partner,P9,,,,ACME, *,800-555-0199,,,",
+  ])
+}
+
 // A description that's known to get each status, whatever spaces and punctuation are around it.
 table Sample        | text: Str                  | id: Str {
   partner           | "SQ *BLUE BOTTLE #12 YORK" | "p1"
