@@ -635,6 +635,31 @@ test "a marked branch ends a name, listed or not, whatever unmarked numbers foll
   }
 }
 
+table Number | text: Str {
+  dashed     | "800-555-0199"
+  dotted     | "800.555.0199"
+  spaced     | "800 555 0199"
+  bracketed  | "1 (800) 555-0199"
+  local      | "555 0199"
+  foreign    | "44 20 7946 0958"
+  short      | "12-3"
+}
+
+test "a number that goes straight on is all one branch, whatever its mark and whatever follows" (
+  name: Name,
+  number: Number,
+  street: Street,
+  parts: Address,
+) {
+  truth = "THE{written(name)}"
+  mark = each(" *", "*", " #")
+  address = street.text + parts.map(part => part.text()).join("")
+  for (partner, verdict) in [(copy truth, "{truth} in_full"), ("Another", "unknown")] {
+    expect outcome("{truth}{mark}{number.text}{address}", [partner])
+      == "|{truth}|{number.text}|{address.trim()} {verdict}"
+  }
+}
+
 test "the words of a prefix never help a partner to match" (
   partners: List<Name>,
   prefix: Name,
