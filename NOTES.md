@@ -80,7 +80,7 @@ These hold under every layout.
 - A branch is a number, which may follow a joined letter (T-1234) or STORE, STR, BRANCH, UNIT, NO or NR. So is a word that has a digit and follows `*` or `#`.
 - One or two digits that are joined to an unlisted name stay part of it, as in CAFE24.
 - Words after the last branch that's marked, or has three digits or more, belong to the branch if a listed town follows. Otherwise they're the town, though it's not listed. That branch has to end a word.
-- The last marked branch (by `#`, `*` or a word such as STORE) may end the name in the same way, whatever unmarked numbers follow, as in STARBUCKS #123 HWY 101 SEATTLE. If no listed name is recognized, the name ends there. A number that goes straight on, as in `*800-555-0199`, is all one branch.
+- The last marked branch (by `#`, `*` or a word such as STORE) may end the name in the same way, whatever unmarked numbers follow, as in STARBUCKS #123 HWY 101 SEATTLE. If no listed name is recognized, the name ends there. A number that goes straight on, as in `*800-555-0199 CA 94103`, is all one branch. After a `*`, one that has spaces needs seven digits for that if a later long number follows, so `*800 555 0199 CA 94103` is kept whole, and the branch of `*12 34 HWY 101` is 12.
 - A word such as NO or STORE marks a branch even when a long number comes later. So an unlisted CHINA NO 1 GRILL 00421 matches a listed China. So does CHINA NO 1 BUFF HWY 101, though China No 1 Buffet is listed, since no split ends at BUFF.
 - Unlisted words are a town only after such a branch. Anywhere else they're part of the name, so SBUX0042LITTLE NECK is unknown.
 - A region is part of the town piece. A town that a name runs into needs four letters.

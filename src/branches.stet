@@ -4,6 +4,7 @@ import ./spelling { Spelling }
 
 const marker_words: List<Text> = ["store", "str", "branch", "unit", "no", "nr"]
 const min_long_digits = 3
+const min_phone_digits = 7
 
 // A branch that `is_clear` ends the merchant's name even if more words follow it.
 pub table Kind | points: Int | is_clear: Bool {
@@ -81,10 +82,29 @@ pub fn before_address(description: Spelling, merchant: Size, limit: Size) -> Lis
   for marked in last_marked(description, merchant, clear[0].end) {
     // A number that goes straight on, as *800-555-0199 does, is all one branch.
     longer = clear.first_where(branch => branch.start == marked.start)
-    found.push(Branch { ..marked, end: longer?.end else marked.end })
+    found.push(Branch { ..marked, end: longer?.end else straight_end(description, marked) })
   }
 
   found
+}
+
+// Returns the end of the digits that go straight on from a branch. A space parts two numbers, as in
+// *12 34 HWY 101, unless they're long enough together to be a phone number.
+fn straight_end(description: Spelling, branch: Branch) -> Size {
+  var end = branch.end, has_space = false
+  for at in branch.start..description.size() {
+    if not description.is_digit(at) { break }
+    if at > branch.start and description.gap_before(at).chars.any(c => c.is_space()) {
+      has_space = true
+    }
+
+    if description.is_word_edge(at + 1)
+        and (not has_space or at + 1 - branch.start >= min_phone_digits) {
+      end = max(end, at + 1)
+    }
+  }
+
+  end
 }
 
 // Returns each way to read the last clear branch. It ends a word, unless `limit` is inside one.
