@@ -579,6 +579,22 @@ test "a phone number after a * is all one branch, as it is after a #" with scena
   ])
 }
 
+test "the columns that the options name are found whatever their case" with scenarios {
+  with_tool(() => {
+    for (name, text) in look_alikes { write_file(name, text) }
+    write_file("in", "ИСТОЧНИК,DÉSIGNATION\nwest,ACME SEATTLE US\neast,ACME SEATTLE US\n")
+    write_file("layouts", "source,kind,size\nwest,codes,1\n")
+    expected = """
+      ИСТОЧНИК,DÉSIGNATION,{added_header}
+      west,ACME SEATTLE US,partner,P9,,,,ACME,,, ,SEATTLE US,
+      east,ACME SEATTLE US,unknown,,,,,ACME SEATTLE US,,,,,
+
+      """
+    expect run_command("{command} --column Désignation --source-column источник --layouts layouts")
+      == CommandResult { stdout: expected }
+  })
+}
+
 // A description that's known to get each status, whatever spaces and punctuation are around it.
 table Sample        | text: Str                  | id: Str {
   partner           | "SQ *BLUE BOTTLE #12 YORK" | "p1"

@@ -21,6 +21,25 @@ test "cells are read exactly as they were written" {
   expect cells_in("\n\na", "a").is_empty()
 }
 
+test "a heading is found whatever its case, in any alphabet" {
+  (first, second) = each(
+    ("DÉSIGNATION", "Désignation"),
+    ("DE\u{301}SIGNATION", "désignation"),
+    ("ОПИСАНИЕ", "описание"),
+    ("ΟΔΌΣ", "οδός"),
+    ("STRASSE", "Straße"),
+    ("İŞLEM AÇIKLAMASI", "işlem açıklaması"),
+  )
+  expect cells_in("{first}\nx\n", second) == ["x"]
+  expect cells_in("{second}\nx\n", first) == ["x"]
+}
+
+test "a heading's accents count" {
+  (first, second) = each(("DÉSIGNATION", "designation"), ("İD", "ID"), ("sık", "sik"), ("Й", "и"))
+  expect cells_in("{first},{second}\n1,2\n", first) == ["1"]
+  expect cells_in("{first},{second}\n1,2\n", second) == ["2"]
+}
+
 test "a problem names its file and line" {
   expect problem_in("") == "in.csv: there's no header row"
   expect problem_in("b\n1\n") == "in.csv: there's no column called a"
