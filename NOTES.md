@@ -90,7 +90,7 @@ These hold under every layout.
 - An unknown name joins a longer unknown one if it could be a shortened form of that and of no other group's name, and has no more records than that name has by itself. So three SUBWAY stay apart from one SUBWAY TILE CO.
 
 **Files**
-- Headings are found whatever their case. Blank lines are skipped, and so are a list's empty rows.
+- Headings are found whatever their case, in any alphabet, so AÇIKLAMA is açıklama and STRASSE is Straße. Accents count, whether they're typed as one character or two. Blank lines are skipped, and so are a list's empty rows.
 - A malformed row stops the run, with its line number. Standard output may have earlier rows by then.
 - A list is refused if a name has no letters or digits, an id is blank, or an id is on both merchant lists. Records are refused if they already have one of the added columns.
 - An output may not be an input. If both outputs are one file, the labeled records are kept and the run fails. Standard output counts when it's redirected to a file.

@@ -30,10 +30,18 @@ pub fn Sheet.row(self) -> [Text] { @rows.row }
 
 // People type the headings, so their case and the spaces around them don't matter.
 pub fn Sheet.find_column(self, name: Str) -> Size? {
-  is_named =
-    @header().map(heading => unicode.trim(heading).equals_no_case_ascii(unicode.trim(name)))
+  is_named = @header().map(heading => is_same_heading(heading, name))
   if is_named.count(named => named) > 1 { fail @problem("two columns are called {name}") }
   try is_named.find(true)
+}
+
+fn is_same_heading(a: Str, b: Str) -> Bool {
+  unicode.name_key(a) == unicode.name_key(b) or turkish_key(a) == turkish_key(b)
+}
+
+// Turkish pairs I with ı and İ with i, which Unicode's default rules don't.
+fn turkish_key(heading: Str) -> Text {
+  unicode.name_key(unicode.nfc(heading).replace("I", "ı").replace("İ", "i"))
 }
 
 pub fn Sheet.column(self, name: Str) -> Size {
