@@ -116,3 +116,30 @@ awk 'BEGIN {
 start=$(date +%s)
 check outlets --layouts layouts
 echo "the outlets took $(( $(date +%s) - start )) s"
+
+# Every chain has a look-alike, which stops its outlets that begin alike and is stopped by it.
+awk -F, 'NR == 1 { print "id,name" } NR > 2 { print "m" $1 "," $2 " BEACH CAFE" }' partners > others
+echo "THE BBBB COMPANY PAY *" >> prefixes
+awk -F, '
+  NR == 1 { print "truth,description" }
+  NR > 2 {
+    print $1 "," $2 " BAY RD OBBBBIA"
+    print "," $2 " BEACH CAF PISMO"
+    print "," $2 " BEACH OBBBBIA"
+  }' partners > alike
+
+# A megabyte is the word after a marked name, a number after a *, or the prefixes before a rival.
+awk 'BEGIN {
+  for (text = "A"; length(text) < 1000000; ) text = text text
+  print "p0,THE BBBB COMPANY B" text
+  print ",THE BBBB COMPANY BEACH CAFE" text
+  print ",THE BBBB COMPANY PAY" text
+  for (text = "1-"; length(text) < 1000000; ) text = text text
+  print "p0,THE BBBB COMPANY *" text "1 CA 94103"
+  for (text = "SQ *"; length(text) < 1000000; ) text = text text
+  print "," text "THE BBBB COMPANY B"
+}' >> alike
+start=$(date +%s)
+check alike --others others
+[ "$(grep -c ',ambiguous,' out)" -eq 100002 ]
+echo "the look-alikes took $(( $(date +%s) - start )) s"
