@@ -1,7 +1,8 @@
 # Notes
 
 ## Open questions
-None.
+- **Should the word after a marked name end where a listed town runs into it?** I took its "whole next word" to be the description's. So with the prefix `AMAZON PAY *`, AMAZON PA SEATTLE stays `unknown`, but a marked Amazon still matches AMAZON PASEATTLE.
+- **Should two short numbers after a `*` be one branch, as they are after a `#`?** I took only phone numbers and numbers without spaces to change. So the branch of `*12 34 HWY 101` is still 12.
 
 ## Rules that must always hold
 1. A shortened name earns a partner match only when no other listed merchant fits it, a marked one included, whether or not a prefix is read as part of the name.
@@ -48,7 +49,7 @@ These hold under every layout.
 - A shortened match, even a `not_partner`, is `ambiguous` if the longest marked name that begins its merchant piece, in full and ending a word, is marked for another merchant. So a marked Marriott stops MARRIOTT DOWNTOWN from matching Marriott Downtown Deli.
 - So it is if the piece is another merchant's whole name and then just the word STORE, STR, BRANCH, UNIT, NO or NR, whole or cut off. A branch or a town may follow the piece. So Dollar Tree stops DOLLAR TREE ST SEATTLE from matching Dollar Tree Studios.
 - Both of those hold after a prefix that the piece has taken in, too. The name before STORE may also begin with words of the intermediary.
-- An alias counts as a full name, so adding a group's name settles its records. A record stays ambiguous if another merchant's longer name may have been cut off there: where the name runs into the next piece or is in a full field, or where that merchant fits more of the description than the alias does.
+- An alias counts as a full name, so adding a group's name settles its records. A record stays ambiguous if another merchant's longer name may have been cut off there: where the name runs into the next piece or is in a full field, or where that merchant fits more of the description than the alias does. A group's shortened forms can be stopped as any shortened name is.
 - A listed town isn't a shortened merchant's name, and nor is the start of a prefix. That also holds after a prefix that has lost its punctuation, as in PAYPAL LONDON.
 - No shortened name matches when all the letters and digits after the intermediary, if there is one, spell a listed town or the start of one, its region included. So `SQ *SAN FRANC` is split as if no listed name began that way. The town may also begin at a later word of the intermediary, as in `SQ *CLOVER VALLEY`, unless that's a prefix with its punctuation. It can't begin with the first prefix, so with the prefix CLOVER, CLOVER VALLEY can be a shortened Valley Farm though Clover Valley is a listed town. Full names and aliases still match there, unless a rival stops them.
 - A record adds at most five candidates to its group.
@@ -80,7 +81,7 @@ These hold under every layout.
 - A branch is a number, which may follow a joined letter (T-1234) or STORE, STR, BRANCH, UNIT, NO or NR. So is a word that has a digit and follows `*` or `#`.
 - One or two digits that are joined to an unlisted name stay part of it, as in CAFE24.
 - Words after the last branch that's marked, or has three digits or more, belong to the branch if a listed town follows. Otherwise they're the town, though it's not listed. That branch has to end a word.
-- The last marked branch (by `#`, `*` or a word such as STORE) may end the name in the same way, whatever unmarked numbers follow, as in STARBUCKS #123 HWY 101 SEATTLE. If no listed name is recognized, the name ends there. A number that goes straight on, as in `*800-555-0199 CA 94103`, is all one branch. After a `*`, one that has spaces needs seven digits for that if a later long number follows, so `*800 555 0199 CA 94103` is kept whole, and the branch of `*12 34 HWY 101` is 12.
+- The last marked branch (by `#`, `*` or a word such as STORE) may end the name in the same way, whatever unmarked numbers follow, as in STARBUCKS #123 HWY 101 SEATTLE. If no listed name is recognized, the name ends there. A number that goes straight on, as in `*800-555-0199 CA 94103`, is all one branch. After a `*`, one that has spaces needs seven digits for that if a later long number follows, so `*800 555 0199 CA 94103` is kept whole.
 - A word such as NO or STORE marks a branch even when a long number comes later. So an unlisted CHINA NO 1 GRILL 00421 matches a listed China. So does CHINA NO 1 BUFF HWY 101, though China No 1 Buffet is listed, since no split ends at BUFF.
 - Unlisted words are a town only after such a branch. Anywhere else they're part of the name, so SBUX0042LITTLE NECK is unknown.
 - A region is part of the town piece. A town that a name runs into needs four letters.

@@ -160,7 +160,7 @@ A town here is a listed one, with its region or without, and with nothing after 
 
 **Prefixes**
 - The intermediary is nothing but listed prefixes with their punctuation, and the merchant piece doesn't start with another. The exception is that it may take in the last one, if the record would otherwise be `unknown` and is then matched or `ambiguous`. It never starts with a prefix that's listed with punctuation and has it.
-- A match always has letters beyond the prefixes at the start, however many there are, and with their punctuation or without. That doesn't cover a prefix that's cut off or runs into more of a word, except as above for outlets. With the prefix `AMAZON PAY *`, a marked Amazon still matches `AMAZON PALUXEMBOURG`. Marked or not, it matches `AMAZON PA` where a layout takes PA for a code, or for the start of Paris.
+- A match always has letters beyond the prefixes at the start, however many there are, and with their punctuation or without. That doesn't cover a prefix that's cut off or runs into more of a word, except as above for outlets. With the prefix `AMAZON PAY *`, a marked Amazon still matches `AMAZON PALUXEMBOURG`, even if that town is listed. Marked or not, it matches `AMAZON PA` where a layout takes PA for a code, or for the start of Paris.
 - In a shortened match, at least `--shortest` letters are beyond them, and those aren't a listed town or the start of a prefix.
 - A shortened name is never just prefixes and digits, alone or before a listed town or the start of another prefix, even with nothing to separate them. A full name can be, as SPIN is with the prefixes SP and IN.
 

@@ -150,6 +150,7 @@ test "a longer prefix is missed where README.md says, and an alias settles a cha
   (layout, text) = each(
     (no_layout, "AMAZON PAYMENTS"),
     (no_layout, "AMAZON PALUXEMBOURG"),
+    (no_layout, "AMAZON PAPARIS"),
     (Layout.codes(1), "AMAZON PA"),
     (Layout.whole(9), "AMAZON PA"),
   )
