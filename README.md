@@ -117,6 +117,7 @@ This uses it, and prints example/expected/mixed.csv:
 | `CLOVER VALLEY`, with the prefix `CLOVER` | Valley Farm | just the listed town of Clover Valley | Add Clover Valley to `--others` |
 | `SHELL BAR`, under a wrong layout, such as one code | Shell | a listed Shell Bar, from a source that has no codes | Check each source's layout against its records, above all those that the blank row covers |
 | `TARGET SEA`, filling a `whole` field | Target, by a very short town: Seattle | an unlisted Target Seafood | Add that name to `--others`, or give `--width` in place of the layout |
+| `CAFE SAN` | Cafe San | a listed Cafe in San Francisco, cut off | Nothing does, since a full name overrules a shorter one |
 
 ## What's proved
 These hold for any description and lists, whenever the code gives an answer. They speak of names as letters and digits, and of the lists as they were read. A match may be with a partner or with one of the others.

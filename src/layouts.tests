@@ -102,6 +102,10 @@ test "each wrong guess that README.md lists for layouts is stopped as it says" {
   expect outcome(:unstated(10), "TARGET SEA", ["Target"]) == "|TARGET SEA|| unknown"
 }
 
+test "a full name overrules a shorter one whose cut-off town spells the rest of it" {
+  expect when_full("CAFE SAN", ["Cafe San"], ["Cafe"]) == "|CAFE SAN|| partner"
+}
+
 const no_layout = Layout.unstated(none)
 
 test "an outlet is tried last, after a shortened name, a prefix and a very short town" {
@@ -344,7 +348,8 @@ test "nothing but prefixes is judged whole, however many codes there should be" 
   expect before_codes_with(prefixes.map(prefix => prefix[..]), text, each(1, 2, 3)) == text
 }
 
-// This plays the card network: it starts from the truth, and cuts it to fit.
+// This plays the card network: it starts from the truth, and cuts it to fit. What's left of the
+// town can spell the rest of another merchant's full name, which then overrules the shorter one.
 test "a listed merchant's purchase is never credited to another, wherever it's cut" (
   name: Name,
   rivals: List<Name>,
@@ -360,7 +365,14 @@ test "a listed merchant's purchase is never credited to another, wherever it's c
     (Layout.whole(size), copy "{prefix}{truth} SAN FRANCISCO".first_chars(size)),
   ] {
     label = layout.label(Spelling(layout.judged_part(Spelling(text), lists)), lists, 6)
-    if label.verdict.partner() is some(id) { expect id == truth }
+    overruling: [Text] = match text.trim_end().trim_prefix(prefix + truth) {
+      " SAN" => ["{truth} san"]
+      " SAN F" => ["{truth} san f", "{truth} san"]
+      else => []
+    }
+
+    credited = overruling.first_where(longer => partners.has(longer)) else truth
+    if label.verdict.partner() is some(id) { expect id == credited }
     expect label.verdict is :listed(_, _) | :ambiguous(_)
   }
 }
