@@ -1,9 +1,5 @@
 # Notes
 
-## Open questions
-- **Should the word after a marked name end where a listed town runs into it?** I took its "whole next word" to be the description's. So with the prefix `AMAZON PAY *`, AMAZON PA SEATTLE stays `unknown`, but a marked Amazon still matches AMAZON PASEATTLE.
-- **Should two short numbers after a `*` be one branch, as they are after a `#`?** I took only phone numbers and numbers without spaces to change. So the branch of `*12 34 HWY 101` is still 12.
-
 ## Rules that must always hold
 1. A shortened name earns a partner match only when no other listed merchant fits it, a marked one included, whether or not a prefix is read as part of the name.
 2. An intermediary's prefix alone never earns a partner match.
@@ -60,7 +56,7 @@ These hold under every layout.
 - A record that would be `unknown` matches when its merchant piece begins with a marked name, in full and ending a word. The longest is taken. This is tried last, after taking in a prefix and after a very short town.
 - The merchant piece becomes just that name, and the further words become the branch or join it at the front. The intermediary and the town stay as they are.
 - Other merchants stop it as they stop any full name. The record is then `ambiguous`, with the same new pieces, and is grouped under the marked name.
-- So does another merchant's longer name, from where the marked name starts, if the description spells it whole, even running into more. Unless `--width` shows that nothing was cut off, it's enough that the marked name and its whole next word are the start of it. That word ends where the description's does, even if a town or a number runs into it.
+- So does another merchant's longer name, from where the marked name starts, if the description spells it whole, even running into more. Unless `--width` shows that nothing was cut off, it's enough that the marked name and its whole next word are the start of it. That word is the description's whole word, even if a town or a number runs into it. So with the prefix `AMAZON PAY *`, AMAZON PA SEATTLE stays `unknown`, but a marked Amazon matches AMAZON PASEATTLE.
 - There's no outlet where a longer listed prefix meets either of those conditions, with its punctuation or without, whatever merchants do too. The record stays `unknown`, split as without the mark. So with the prefix `AMAZON PAY *`, a marked Amazon matches AMAZON PRIME, but not AMAZON PA or AMAZON PAYMENTS.
 - A marked name doesn't take in a prefix. So with the prefix CLOVER, a marked Clover Food Lab matches CLOVER FOOD LAB, but CLOVER FOOD LAB KENDALL stays `unknown`.
 - The name has to be within the merchant piece. So a marked Gym 360 Yoga doesn't match GYM 360 YOGA SOHO, whose piece is GYM.
@@ -81,7 +77,7 @@ These hold under every layout.
 - A branch is a number, which may follow a joined letter (T-1234) or STORE, STR, BRANCH, UNIT, NO or NR. So is a word that has a digit and follows `*` or `#`.
 - One or two digits that are joined to an unlisted name stay part of it, as in CAFE24.
 - Words after the last branch that's marked, or has three digits or more, belong to the branch if a listed town follows. Otherwise they're the town, though it's not listed. That branch has to end a word.
-- The last marked branch (by `#`, `*` or a word such as STORE) may end the name in the same way, whatever unmarked numbers follow, as in STARBUCKS #123 HWY 101 SEATTLE. If no listed name is recognized, the name ends there. A number that goes straight on, as in `*800-555-0199 CA 94103`, is all one branch. After a `*`, one that has spaces needs seven digits for that if a later long number follows, so `*800 555 0199 CA 94103` is kept whole.
+- The last marked branch (by `#`, `*` or a word such as STORE) may end the name in the same way, whatever unmarked numbers follow, as in STARBUCKS #123 HWY 101 SEATTLE. If no listed name is recognized, the name ends there. A number that goes straight on, as in `*800-555-0199 CA 94103`, is all one branch. After a `*`, one that has spaces needs seven digits for that if a later long number follows, so `*800 555 0199 CA 94103` is kept whole. Two short numbers stay apart there, so the branch of `*12 34 HWY 101` is 12.
 - A word such as NO or STORE marks a branch even when a long number comes later. So an unlisted CHINA NO 1 GRILL 00421 matches a listed China. So does CHINA NO 1 BUFF HWY 101, though China No 1 Buffet is listed, since no split ends at BUFF.
 - Unlisted words are a town only after such a branch. Anywhere else they're part of the name, so SBUX0042LITTLE NECK is unknown.
 - A region is part of the town piece. A town that a name runs into needs four letters.
