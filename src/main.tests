@@ -55,21 +55,57 @@ test "each record is printed with its status and its pieces" with scenarios {
   })
 }
 
-// Each row is a line of the output, which begins with its description.
-fn expect_labeled(partners: [Str], rows: [Str]) {
+// The files for one run. `others` and `layouts` are left off the command line if they're none.
+data Inputs {
+  prefixes: Text = "prefix\nSQ *\nTST*",
+  places: Text = "town,region\nSeattle,WA\nNew York,NY",
+  partners: Text,
+  others: Text? = none,
+  layouts: Text? = none,          // the rows after the header
+  columns: Text = "description",  // the records' header
+}
+
+// Each row is a line of the output, which begins with the record's own cells. The `groups` are
+// checked if they're given, with | between their cells.
+fn expect_rows(inputs: Inputs, rows: [Str], options: Str = "", groups: [Text]? = none) {
+  own_cells = inputs.columns.split(',').count()
+  lines = rows.map(row => row.split(',').list()[..own_cells].join(","))
+  lists: [(Str, Text?)] = [
+    ("prefixes", inputs.prefixes),
+    ("places", inputs.places),
+    ("partners", inputs.partners),
+    ("others", inputs.others),
+    ("layouts", inputs.layouts.map(layouts => "source,kind,size\n{layouts}")),
+  ]
+
   with_tool(() => {
-    write_file("in", "description\n{rows.map(row => row.cut(',').0).join("\n")}\n")
-    write_file("prefixes", "prefix\nSQ *\nSP *\nCLOVER\n")
-    write_file("places", "town,region\nSan Francisco,CA\nSalt Lake City,UT\nBoston,MA\nSeattle,WA")
-    write_file("partners", "id,name\n{partners.join("\n")}\n")
-    expect run_command("in --prefixes prefixes --places places --partners partners")
-      == CommandResult { stdout: "description,{added_header}\n{rows.join("\n")}\n" }
+    write_file("in", "{inputs.columns}\n{lines.join("\n")}\n")
+    var arguments = "in {options}"
+    for (name, list) in lists {
+      write_file(name, list else continue)
+      arguments.add(" --{name} {name}")
+    }
+
+    if groups is not none { arguments.add(" --unmatched groups") }
+    expect run_command(arguments)
+      == CommandResult { stdout: "{inputs.columns},{added_header}\n{rows.join("\n")}\n" }
+    if groups is some(expected) {
+      expect table_in("groups")[1..].map(group => group.join("|")) == expected
+    }
   })
 }
 
+fn with_partners(partners: [Str]) -> Inputs {
+  Inputs {
+    prefixes: "prefix\nSQ *\nSP *\nCLOVER",
+    places: "town,region\nSan Francisco,CA\nSalt Lake City,UT\nBoston,MA\nSeattle,WA",
+    partners: "id,name\n{partners.join("\n")}",
+  }
+}
+
 test "a cut-off town by itself earns no rewards" with scenarios {
-  expect_labeled(
-    ["P1,San Francisco Soup", "P2,Salt Lake City Parking", "P3,Boston Market"],
+  expect_rows(
+    with_partners(["P1,San Francisco Soup", "P2,Salt Lake City Parking", "P3,Boston Market"]),
     [
       "SQ *SAN FRANC,unknown,,,SQ, *,SAN FRANC,,,,,",
       "SQ *     SALT LAKE CIT,unknown,,,SQ, *     ,SALT LAKE CIT,,,,,",
@@ -81,100 +117,66 @@ test "a cut-off town by itself earns no rewards" with scenarios {
 }
 
 test "a name that's more than a town, or is in full, still earns them" with scenarios {
-  expect_labeled(
-    ["P1,San Francisco Soup", "P2,Salt Lake", "P3,Boston Market"],
-    [
-      "SQ *SAN FRANCISCO S,partner_shortened,P1,,SQ, *,SAN FRANCISCO S,,,,,",
-      "SQ *SAN FRANC SEATTLE,partner_shortened,P1,,SQ, *,SAN FRANC,,, ,SEATTLE,",
-      "SQ *BOSTON MAR,partner_shortened,P3,,SQ, *,BOSTON MAR,,,,,",
-      "SQ *SALT LAKE,partner,P2,,SQ, *,SALT LAKE,,,,,",
-    ],
-  )
+  expect_rows(with_partners(["P1,San Francisco Soup", "P2,Salt Lake", "P3,Boston Market"]), [
+    "SQ *SAN FRANCISCO S,partner_shortened,P1,,SQ, *,SAN FRANCISCO S,,,,,",
+    "SQ *SAN FRANC SEATTLE,partner_shortened,P1,,SQ, *,SAN FRANC,,, ,SEATTLE,",
+    "SQ *BOSTON MAR,partner_shortened,P3,,SQ, *,BOSTON MAR,,,,,",
+    "SQ *SALT LAKE,partner,P2,,SQ, *,SALT LAKE,,,,,",
+  ])
 }
 
 test "a partner's name may begin with a prefix that has no punctuation" with scenarios {
-  expect_labeled(
-    ["P1,Clover Food Lab", "P2,Starbucks"],
-    [
-      "CLOVER FOOD LAB BOSTON,partner,P1,,,,CLOVER FOOD LAB,,, ,BOSTON,",
-      "SQ *CLOVER FOOD LAB #7 BOSTON MA,partner,P1,,SQ, *,CLOVER FOOD LAB, #,7, ,BOSTON MA,",
-      "CLOVER FOOD LA,partner_shortened,P1,,,,CLOVER FOOD LA,,,,,",
-      "CLOVER FOOD L,unknown,,,CLOVER, ,FOOD L,,,,,",
-      "SQ *FOOD LAB BOSTON,unknown,,,SQ, *,FOOD LAB,,, ,BOSTON,",
-      "CLOVER STARBUCKS BOSTON,partner,P2,,CLOVER, ,STARBUCKS,,, ,BOSTON,",
-    ],
-  )
+  expect_rows(with_partners(["P1,Clover Food Lab", "P2,Starbucks"]), [
+    "CLOVER FOOD LAB BOSTON,partner,P1,,,,CLOVER FOOD LAB,,, ,BOSTON,",
+    "SQ *CLOVER FOOD LAB #7 BOSTON MA,partner,P1,,SQ, *,CLOVER FOOD LAB, #,7, ,BOSTON MA,",
+    "CLOVER FOOD LA,partner_shortened,P1,,,,CLOVER FOOD LA,,,,,",
+    "CLOVER FOOD L,unknown,,,CLOVER, ,FOOD L,,,,,",
+    "SQ *FOOD LAB BOSTON,unknown,,,SQ, *,FOOD LAB,,, ,BOSTON,",
+    "CLOVER STARBUCKS BOSTON,partner,P2,,CLOVER, ,STARBUCKS,,, ,BOSTON,",
+  ])
 }
 
 test "a prefix isn't a name alone, with its punctuation or against a rival" with scenarios {
-  expect_labeled(
-    ["P1,Clover Market", "P2,Market Basket", "P3,Clover", "P4,Spring"],
-    [
-      "CLOVER MARKET,ambiguous,,,CLOVER, ,MARKET,,,,,",
-      "CLOVER,no_merchant,,,CLOVER,,,,,,,",
-      "SP *RING,unknown,,,SP, *,RING,,,,,",
-    ],
-  )
+  expect_rows(with_partners(["P1,Clover Market", "P2,Market Basket", "P3,Clover", "P4,Spring"]), [
+    "CLOVER MARKET,ambiguous,,,CLOVER, ,MARKET,,,,,",
+    "CLOVER,no_merchant,,,CLOVER,,,,,,,",
+    "SP *RING,unknown,,,SP, *,RING,,,,,",
+  ])
 }
 
 test "a later number doesn't hide a marked branch" with scenarios {
-  expect_labeled(
-    ["P1,Starbucks", "P1,SBUX"],
-    [
-      "STARBUCKS #123 HWY 101 SEATTLE,partner,P1,,,,STARBUCKS, #,123 HWY 101, ,SEATTLE,",
-      "SBUX #12 SEATTLE WA 98101,partner,P1,,,,SBUX, #,12, ,SEATTLE WA 98101,",
-      "STARBUCKS STORE 5 MAIN ST STE 200 SEATTLE WA,partner,P1,,,,STARBUCKS, ,STORE 5 MAIN ST STE 200, ,SEATTLE WA,",
-      "JOES PIZZA #12 HWY 101 SEATTLE,unknown,,,,,JOES PIZZA, #,12 HWY 101, ,SEATTLE,",
-    ],
-  )
+  expect_rows(with_partners(["P1,Starbucks", "P1,SBUX"]), [
+    "STARBUCKS #123 HWY 101 SEATTLE,partner,P1,,,,STARBUCKS, #,123 HWY 101, ,SEATTLE,",
+    "SBUX #12 SEATTLE WA 98101,partner,P1,,,,SBUX, #,12, ,SEATTLE WA 98101,",
+    "STARBUCKS STORE 5 MAIN ST STE 200 SEATTLE WA,partner,P1,,,,STARBUCKS, ,STORE 5 MAIN ST STE 200, ,SEATTLE WA,",
+    "JOES PIZZA #12 HWY 101 SEATTLE,unknown,,,,,JOES PIZZA, #,12 HWY 101, ,SEATTLE,",
+  ])
 }
 
 test "a number in a longer name doesn't earn a shorter one a match" with scenarios {
-  expect_labeled(
-    ["P1,China", "P2,China No 1 Buffet", "P3,Target"],
-    [
-      "CHINA NO 1 BUFFET 00421 SEATTLE,partner,P2,,,,CHINA NO 1 BUFFET, ,00421, ,SEATTLE,",
-      "CHINA NO 1 BUFF 00421 SEATTLE,ambiguous,,,,,CHINA, ,NO 1 BUFF 00421, ,SEATTLE,",
-      "TARGET 360 ARCHERY #12 SEATTLE,unknown,,,,,TARGET 360 ARCHERY, #,12, ,SEATTLE,",
-      "TARGET 360 ARCHERY 00421 SEATTLE,unknown,,,,,TARGET 360 ARCHERY, ,00421, ,SEATTLE,",
-    ],
-  )
+  expect_rows(with_partners(["P1,China", "P2,China No 1 Buffet", "P3,Target"]), [
+    "CHINA NO 1 BUFFET 00421 SEATTLE,partner,P2,,,,CHINA NO 1 BUFFET, ,00421, ,SEATTLE,",
+    "CHINA NO 1 BUFF 00421 SEATTLE,ambiguous,,,,,CHINA, ,NO 1 BUFF 00421, ,SEATTLE,",
+    "TARGET 360 ARCHERY #12 SEATTLE,unknown,,,,,TARGET 360 ARCHERY, #,12, ,SEATTLE,",
+    "TARGET 360 ARCHERY 00421 SEATTLE,unknown,,,,,TARGET 360 ARCHERY, ,00421, ,SEATTLE,",
+  ])
 }
 
-const chain_partners = """
-  id,name
-  P1,Target
-  P2,American Eagle Outfitters
-  P3,Starbucks
-  P4,Uber
-  P5,Whole Foods Market
-  P6,Salt Lake City Parking
-  P7,PayPal
-  P8,Delta Air Lines
-  """
-
-const chain_places = """
-  town,region
-  Seattle,WA
-  San Francisco,CA
-  Salt Lake City,UT
-  New York,NY
-  Oakland,CA
-  """
-
-// Each row is a line of the output, which begins with a cell for each of the `columns`.
-fn expect_laid_out(layouts: Str, rows: [Str], columns: Str = "description", options: Str = "") {
-  with_tool(() => {
-    lines = rows.map(row => row.split(',').list()[..columns.split(',').count()].join(","))
-    write_file("in", "{columns}\n{lines.join("\n")}\n")
-    write_file("prefixes", "prefix\nSQ *\nPAYPAL *\n")
-    write_file("places", chain_places)
-    write_file("partners", chain_partners)
-    write_file("others", "id,name\nM1,Uber Eats\nM2,Delta Air Lines Museum\n")
-    write_file("layouts", "source,kind,size\n{layouts}\n")
-    expect run_command("{command} --layouts layouts {options}")
-      == CommandResult { stdout: "{columns},{added_header}\n{rows.join("\n")}\n" }
-  })
+const national_brands = Inputs {
+  prefixes: "prefix\nSQ *\nPAYPAL *",
+  places: "town,region\nSeattle,WA\nSan Francisco,CA\nSalt Lake City,UT\nNew York,NY\nOakland,CA",
+  partners: """
+    id,name
+    P1,Target
+    P2,American Eagle Outfitters
+    P3,Starbucks
+    P4,Uber
+    P5,Whole Foods Market
+    P6,Salt Lake City Parking
+    P7,PayPal
+    P8,Delta Air Lines
+    """,
+  others: "id,name\nM1,Uber Eats\nM2,Delta Air Lines Museum",
 }
 
 test "codes join the town, and what comes before them is judged" with scenarios {
@@ -190,30 +192,16 @@ test "codes join the town, and what comes before them is judged" with scenarios 
     "TARGET SEATTLE US,unknown,,,,,TARGET SEATTLE US,,,,,",
   ]
 
-  expect_laid_out(",codes,2", rows)
-}
-
-// Each row is a line of the output, which begins with its description.
-fn expect_with_files(files: [(Str, Str)], rows: [Str]) {
-  with_tool(() => {
-    write_file("in", "description\n{rows.map(row => row.cut(',').0).join("\n")}\n")
-    write_file("prefixes", "prefix\nSQ *\nTST*\n")
-    write_file("places", "town,region\nSeattle,WA\nNew York,NY\n")
-    write_file("others", "id,name\n")
-    write_file("layouts", "source,kind,size\n")
-    for (name, text) in files { write_file(name, text) }
-    expect run_command("{command} --layouts layouts")
-      == CommandResult { stdout: "description,{added_header}\n{rows.join("\n")}\n" }
-  })
+  expect_rows(Inputs { ..national_brands, layouts: ",codes,2" }, rows)
 }
 
 test "the last word of a prefix isn't a code" with scenarios {
-  expect_with_files(
-    [
-      ("prefixes", "prefix\nSQ *\nAMAZON PAY\nAPPLE PAY *\n"),
-      ("partners", "id,name\nP1,Amazon\nP2,Apple\n"),
-      ("layouts", "source,kind,size\n,codes,1\n"),
-    ],
+  expect_rows(
+    Inputs {
+      prefixes: "prefix\nSQ *\nAMAZON PAY\nAPPLE PAY *",
+      partners: "id,name\nP1,Amazon\nP2,Apple",
+      layouts: ",codes,1",
+    },
     [
       "AMAZON PAY,no_merchant,,,AMAZON PAY,,,,,,,",
       "SQ *AMAZON PAY,no_merchant,,,SQ *AMAZON PAY,,,,,,,",
@@ -231,7 +219,8 @@ test "a record with a layout ignores --width" with scenarios {
     "north,AMERICAN EAGL,unknown,,,,,AMERICAN EAGL,,,,,",
   ]
 
-  expect_laid_out("west,codes,1", rows, "source,description", "--width 40")
+  inputs = Inputs { ..national_brands, layouts: "west,codes,1", columns: "source,description" }
+  expect_rows(inputs, rows, "--width 40")
 }
 
 test "layouts that can't be used are refused before anything is written" with scenarios {
@@ -272,7 +261,7 @@ test "all that follows a name field is the town" with scenarios {
     "TARGET 00421,partner,P1,,,,TARGET, ,00421,,,",
   ]
 
-  expect_laid_out(",name,22", rows)
+  expect_rows(Inputs { ..national_brands, layouts: ",name,22" }, rows)
 }
 
 test "a name field is judged by itself, at its own width" with scenarios {
@@ -285,7 +274,7 @@ test "a name field is judged by itself, at its own width" with scenarios {
     "PAYPAL *              TARGET       US,no_merchant,,,PAYPAL,,,,, *              ,TARGET       US,",
   ]
 
-  expect_laid_out(",name,22", rows)
+  expect_rows(Inputs { ..national_brands, layouts: ",name,22" }, rows)
 }
 
 test "each source has its own layout, or none" with scenarios {
@@ -298,12 +287,9 @@ test "each source has its own layout, or none" with scenarios {
     ",TARGET SEATTLE,partner,P1,,,,TARGET,,, ,SEATTLE,",
   ]
 
-  expect_laid_out(
-    "east,name,25\nwest,codes,1",
-    rows,
-    "acquirer,description",
-    "--source-column acquirer --width 40",
-  )
+  layouts = "east,name,25\nwest,codes,1"
+  inputs = Inputs { ..national_brands, layouts, columns: "acquirer,description" }
+  expect_rows(inputs, rows, "--source-column acquirer --width 40")
 }
 
 test "groups span all sources, and each record's layout says if it was shortened" with scenarios {
@@ -339,7 +325,7 @@ test "a whole field that's full may end in a very short town" with scenarios {
     "TARGET SEA,unknown,,,,,TARGET SEA,,,,,",
   ]
 
-  expect_laid_out(",whole,22", rows)
+  expect_rows(Inputs { ..national_brands, layouts: ",whole,22" }, rows)
 }
 
 test "the blank source's layout is for records that have no other" with scenarios {
@@ -349,52 +335,52 @@ test "the blank source's layout is for records that have no other" with scenario
     ",TARGET SEATTLE US,partner,P1,,,,TARGET,,, ,SEATTLE US,",
   ]
 
-  expect_laid_out(",codes,1\neast,whole,22", rows, "source,description")
+  layouts = ",codes,1\neast,whole,22"
+  expect_rows(Inputs { ..national_brands, layouts, columns: "source,description" }, rows)
 }
 
-const marked_partners = """
-  id,name,outlets
-  P1,Marriott,yes
-  P2,Sweetgreen, YES\u{20}
-  P2,SWTGRN,
-  P3,Netflix,yes
-  P4,Shell,no
-  """
+// The files of others and of layouts may have no rows.
+const some_chains = Inputs {
+  partners: """
+    id,name,outlets
+    P1,Marriott,yes
+    P2,Sweetgreen, YES\u{20}
+    P2,SWTGRN,
+    P3,Netflix,yes
+    P4,Shell,no
+    """,
+  others: "id,name",
+  layouts: "",
+}
 
 test "the words after a marked name become the branch, or join it" with scenarios {
-  expect_with_files(
-    [("partners", marked_partners)],
-    [
-      "MARRIOTT DOWNTOWN SEATTLE WA,partner,P1,,,,MARRIOTT, ,DOWNTOWN, ,SEATTLE WA,",
-      "TST* SWEETGREEN UNION SQUARE #12 NEW YORK,partner,P2,,TST,* ,SWEETGREEN, ,UNION SQUARE #12, ,NEW YORK,",
-      "NETFLIX.COM,partner,P3,,,,NETFLIX,.,COM,,,",
-      "MARRIOTT TUKWILA  ,partner,P1,,,,MARRIOTT, ,TUKWILA,,,  ",
-      "MARRIOTT SEATTLE,partner,P1,,,,MARRIOTT,,, ,SEATTLE,",
-    ],
-  )
+  expect_rows(some_chains, [
+    "MARRIOTT DOWNTOWN SEATTLE WA,partner,P1,,,,MARRIOTT, ,DOWNTOWN, ,SEATTLE WA,",
+    "TST* SWEETGREEN UNION SQUARE #12 NEW YORK,partner,P2,,TST,* ,SWEETGREEN, ,UNION SQUARE #12, ,NEW YORK,",
+    "NETFLIX.COM,partner,P3,,,,NETFLIX,.,COM,,,",
+    "MARRIOTT TUKWILA  ,partner,P1,,,,MARRIOTT, ,TUKWILA,,,  ",
+    "MARRIOTT SEATTLE,partner,P1,,,,MARRIOTT,,, ,SEATTLE,",
+  ])
 }
 
 test "only a marked name takes further words, in full and as the piece's first words"
     with scenarios {
-  expect_with_files(
-    [("partners", marked_partners)],
-    [
-      "SHELL BEACH CAFE SEATTLE,unknown,,,,,SHELL BEACH CAFE,,, ,SEATTLE,",
-      "SWTGRN SOHO NEW YORK,unknown,,,,,SWTGRN SOHO,,, ,NEW YORK,",
-      "MARRIOTTSVILLE DELI,unknown,,,,,MARRIOTTSVILLE DELI,,,,,",
-      "MARRIOTT'S DELI,unknown,,,,,MARRIOTT'S DELI,,,,,",
-      "THE MARRIOTT GRILL,unknown,,,,,THE MARRIOTT GRILL,,,,,",
-      "SWEETGR SOHO NEW YORK,unknown,,,,,SWEETGR SOHO,,, ,NEW YORK,",
-    ],
-  )
+  expect_rows(some_chains, [
+    "SHELL BEACH CAFE SEATTLE,unknown,,,,,SHELL BEACH CAFE,,, ,SEATTLE,",
+    "SWTGRN SOHO NEW YORK,unknown,,,,,SWTGRN SOHO,,, ,NEW YORK,",
+    "MARRIOTTSVILLE DELI,unknown,,,,,MARRIOTTSVILLE DELI,,,,,",
+    "MARRIOTT'S DELI,unknown,,,,,MARRIOTT'S DELI,,,,,",
+    "THE MARRIOTT GRILL,unknown,,,,,THE MARRIOTT GRILL,,,,,",
+    "SWEETGR SOHO NEW YORK,unknown,,,,,SWEETGR SOHO,,, ,NEW YORK,",
+  ])
 }
 
 test "the longest marked name is taken, and other merchants stop it" with scenarios {
-  expect_with_files(
-    [
-      ("partners", "id,name,outlets\nP1,Uber,yes\nP2,Delta,yes\nP3,Hilton,yes\n"),
-      ("others", "id,name,outlets\nM1,Uber Eats,yes\nM2,Delta Dental,\nM3,Hilton,\n"),
-    ],
+  expect_rows(
+    Inputs {
+      partners: "id,name,outlets\nP1,Uber,yes\nP2,Delta,yes\nP3,Hilton,yes",
+      others: "id,name,outlets\nM1,Uber Eats,yes\nM2,Delta Dental,\nM3,Hilton,",
+    },
     [
       "UBER *TRIP HELP.UBER.COM,partner,P1,,,,UBER, *,TRIP HELP.UBER.COM,,,",
       "UBER EATS ORDER SEATTLE,not_partner,,,,,UBER EATS, ,ORDER, ,SEATTLE,",
@@ -405,15 +391,9 @@ test "the longest marked name is taken, and other merchants stop it" with scenar
   )
 }
 
-fn expect_outlets_laid_out(layout: Str, rows: [Str]) {
-  expect_with_files(
-    [
-      ("partners", "id,name,outlets\nP1,Marriott,yes\nP2,Uber,yes\n"),
-      ("others", "id,name,outlets\nM1,Uber Eats,\n"),
-      ("layouts", "source,kind,size\n,{layout}\n"),
-    ],
-    rows,
-  )
+const two_chains = Inputs {
+  partners: "id,name,outlets\nP1,Marriott,yes\nP2,Uber,yes",
+  others: "id,name,outlets\nM1,Uber Eats,",
 }
 
 test "an outlet's name may be in a name field" with scenarios {
@@ -424,7 +404,7 @@ test "an outlet's name may be in a name field" with scenarios {
     "UBER *TRIP HELP.UBER.CSEATTLE      WA,ambiguous,,,,,UBER, *,TRIP HELP.UBER.C,,SEATTLE      WA,",
   ]
 
-  expect_outlets_laid_out("name,22", rows)
+  expect_rows(Inputs { ..two_chains, layouts: ",name,22" }, rows)
 }
 
 test "an outlet's name may come before codes" with scenarios {
@@ -433,7 +413,7 @@ test "an outlet's name may come before codes" with scenarios {
     "MARRIOTT EMERYVILLE CA US,partner,P1,,,,MARRIOTT, ,EMERYVILLE, ,CA US,",
   ]
 
-  expect_outlets_laid_out("codes,2", rows)
+  expect_rows(Inputs { ..two_chains, layouts: ",codes,2" }, rows)
 }
 
 test "outlets that earn no rewards are grouped under the marked name" with scenarios {
@@ -450,36 +430,27 @@ test "outlets that earn no rewards are grouped under the marked name" with scena
   })
 }
 
-const look_alike_partners = """
-  id,name,outlets
-  P1,Marriott,yes
-  P2,Marriott Downtown Deli,
-  P3,Uber,yes
-  P4,Dollar Tree Studios,
-  P5,Sweetgreen,yes
-  P5,Sweetgreen Outpost,
-  P6,Shell,yes
-  P6,Shell Beach Road,
-  P7,Amazon,yes
-  P8,Spotify,yes
-  P9,Acme,
-  """
-
-const look_alikes: List<(Text, Text)> = [
-  ("prefixes", "prefix\nSQ *\nPAYPAL *\nAMAZON PAY *\nSP *\n"),
-  ("places", "town,region\nSeattle,WA\nNew York,NY\n"),
-  ("partners", look_alike_partners),
-  ("others", "id,name\nM1,Uber Eats\nM2,Dollar Tree\nM3,Shell Beach Cafe\n"),
-]
-
-fn expect_among_look_alikes(rows: [Str], layout: Str = "") {
-  layouts = "source,kind,size\n{layout}\n"
-  files = look_alikes.map(((name, text)) => (name[..], text[..]))
-  expect_with_files(files + [("layouts", layouts[..])], rows)
+const look_alikes = Inputs {
+  prefixes: "prefix\nSQ *\nPAYPAL *\nAMAZON PAY *\nSP *",
+  partners: """
+    id,name,outlets
+    P1,Marriott,yes
+    P2,Marriott Downtown Deli,
+    P3,Uber,yes
+    P4,Dollar Tree Studios,
+    P5,Sweetgreen,yes
+    P5,Sweetgreen Outpost,
+    P6,Shell,yes
+    P6,Shell Beach Road,
+    P7,Amazon,yes
+    P8,Spotify,yes
+    P9,Acme,
+    """,
+  others: "id,name\nM1,Uber Eats\nM2,Dollar Tree\nM3,Shell Beach Cafe",
 }
 
 test "a marked name, or a name before a cut-off STORE, stops a shortened match" with scenarios {
-  expect_among_look_alikes([
+  expect_rows(look_alikes, [
     "MARRIOTT DOWNTOWN SEATTLE,ambiguous,,,,,MARRIOTT DOWNTOWN,,, ,SEATTLE,",
     "MARRIOTT DOWNTO,ambiguous,,,,,MARRIOTT DOWNTO,,,,,",
     "UBER EAT,ambiguous,,,,,UBER EAT,,,,,",
@@ -500,11 +471,11 @@ test "they stop it in a name field too, which has to be full for it to be shorte
     "MARRIOTT DOWNTOWN     SEATTLE WA,partner,P1,,,,MARRIOTT, ,DOWNTOWN,     ,SEATTLE WA,",
   ]
 
-  expect_among_look_alikes(rows, ",name,22")
+  expect_rows(Inputs { ..look_alikes, layouts: ",name,22" }, rows)
 }
 
 test "a marked name doesn't take a listed look-alike's purchases" with scenarios {
-  expect_among_look_alikes([
+  expect_rows(look_alikes, [
     "SHELL BEACH CAF PISMO,ambiguous,,,,,SHELL, ,BEACH CAF PISMO,,,",
     "SHELL BEACH CAFEPISMO BEACH,ambiguous,,,,,SHELL, ,BEACH CAFEPISMO BEACH,,,",
     "SQ *SHELL BEACH RD SEATTLE,ambiguous,,,SQ, *,SHELL, ,BEACH RD, ,SEATTLE,",
@@ -522,11 +493,11 @@ test "in a field with room to spare, a look-alike has to be spelled whole" with 
     "UBER EATSORDER        SEATTLE WA,ambiguous,,,,,UBER, ,EATSORDER,        ,SEATTLE WA,",
   ]
 
-  expect_among_look_alikes(rows, ",name,22")
+  expect_rows(Inputs { ..look_alikes, layouts: ",name,22" }, rows)
 }
 
 test "a marked name doesn't take an intermediary's purchases" with scenarios {
-  expect_among_look_alikes([
+  expect_rows(look_alikes, [
     "AMAZON PA,unknown,,,,,AMAZON PA,,,,,",
     "SQ *AMAZON P,unknown,,,SQ, *,AMAZON P,,,,,",
     "AMAZON PAYJOES,unknown,,,,,AMAZON PAYJOES,,,,,",
@@ -545,7 +516,7 @@ test "in a field with room to spare, a prefix has to be spelled whole" with scen
     "PAYPAL *SQ *AMAZON PA SEATTLE WA,unknown,,,PAYPAL *SQ, *,AMAZON PA,,, ,SEATTLE WA,",
   ]
 
-  expect_among_look_alikes(rows, ",name,22")
+  expect_rows(Inputs { ..look_alikes, layouts: ",name,22" }, rows)
 }
 
 test "one stray record doesn't rename a larger group" with scenarios {
@@ -558,21 +529,15 @@ test "one stray record doesn't rename a larger group" with scenarios {
     "JOES PIZZ,unknown,,,,,JOES PIZZ,,,,,",
   ]
 
-  with_tool(() => {
-    for (name, text) in look_alikes { write_file(name, text) }
-    write_file("in", "description\n{rows.map(row => row.cut(',').0).join("\n")}\n")
-    expect run_command("{command} --unmatched groups")
-      == CommandResult { stdout: "description,{added_header}\n{rows.join("\n")}\n" }
-    expect table_in("groups")[1..].map(group => group.join("|")) == [
-      "3|unknown|SUBWAY|||SUBWAY #12 SEATTLE",
-      "2|unknown|JOES PIZZERIA|JOES PIZZ||JOES PIZZERIA",
-      "1|unknown|SUBWAY TILE CO|||SUBWAY TILE CO",
-    ]
-  })
+  expect_rows(look_alikes, rows, groups: [
+    "3|unknown|SUBWAY|||SUBWAY #12 SEATTLE",
+    "2|unknown|JOES PIZZERIA|JOES PIZZ||JOES PIZZERIA",
+    "1|unknown|SUBWAY TILE CO|||SUBWAY TILE CO",
+  ])
 }
 
 test "a phone number after a * is all one branch, as it is after a #" with scenarios {
-  expect_among_look_alikes([
+  expect_rows(look_alikes, [
     "ACME *800-555-0199 CA 94103,partner,P9,,,,ACME, *,800-555-0199, ,CA 94103,",
     "ACME #800-555-0199 CA 94103,partner,P9,,,,ACME, #,800-555-0199, ,CA 94103,",
     "ACME *800-555-0199,partner,P9,,,,ACME, *,800-555-0199,,,",
@@ -580,19 +545,13 @@ test "a phone number after a * is all one branch, as it is after a #" with scena
 }
 
 test "the columns that the options name are found whatever their case" with scenarios {
-  with_tool(() => {
-    for (name, text) in look_alikes { write_file(name, text) }
-    write_file("in", "ИСТОЧНИК,DÉSIGNATION\nwest,ACME SEATTLE US\neast,ACME SEATTLE US\n")
-    write_file("layouts", "source,kind,size\nwest,codes,1\n")
-    expected = """
-      ИСТОЧНИК,DÉSIGNATION,{added_header}
-      west,ACME SEATTLE US,partner,P9,,,,ACME,,, ,SEATTLE US,
-      east,ACME SEATTLE US,unknown,,,,,ACME SEATTLE US,,,,,
+  rows: [Str] = [
+    "west,ACME SEATTLE US,partner,P9,,,,ACME,,, ,SEATTLE US,",
+    "east,ACME SEATTLE US,unknown,,,,,ACME SEATTLE US,,,,,",
+  ]
 
-      """
-    expect run_command("{command} --column Désignation --source-column источник --layouts layouts")
-      == CommandResult { stdout: expected }
-  })
+  inputs = Inputs { ..look_alikes, layouts: "west,codes,1", columns: "ИСТОЧНИК,DÉSIGNATION" }
+  expect_rows(inputs, rows, "--column Désignation --source-column источник")
 }
 
 // A description that's known to get each status, whatever spaces and punctuation are around it.
