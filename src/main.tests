@@ -47,14 +47,6 @@ fn refusal(exit_code: u8, message: Str) -> CommandResult {
   CommandResult { exit_code, stderr: "split-descriptors: {message}\n" }
 }
 
-test "each record is printed with its status and its pieces" with scenarios {
-  with_tool(() => {
-    expect run_command(command) == CommandResult { stdout: labeled }
-    expect run_command("{command} --out out") == CommandResult {}
-    expect read_file("out") == labeled
-  })
-}
-
 // The files for one run. `others` and `layouts` are left off the command line if they're none.
 data Inputs {
   prefixes: Text = "prefix\nSQ *\nTST*",
@@ -95,6 +87,10 @@ fn expect_rows(inputs: Inputs, rows: [Str], options: Str = "", groups: [Text]? =
   })
 }
 
+fn table_in(file: Str) -> List<List<Text>> {
+  csv.rows(read_file(file) else panic("it wasn't written"), ',')
+}
+
 fn with_partners(partners: [Str]) -> Inputs {
   Inputs {
     prefixes: "prefix\nSQ *\nSP *\nCLOVER",
@@ -102,6 +98,112 @@ fn with_partners(partners: [Str]) -> Inputs {
     partners: "id,name\n{partners.join("\n")}",
   }
 }
+
+const national_brands = Inputs {
+  prefixes: "prefix\nSQ *\nPAYPAL *",
+  places: "town,region\nSeattle,WA\nSan Francisco,CA\nSalt Lake City,UT\nNew York,NY\nOakland,CA",
+  partners: """
+    id,name
+    P1,Target
+    P2,American Eagle Outfitters
+    P3,Starbucks
+    P4,Uber
+    P5,Whole Foods Market
+    P6,Salt Lake City Parking
+    P7,PayPal
+    P8,Delta Air Lines
+    """,
+  others: "id,name\nM1,Uber Eats\nM2,Delta Air Lines Museum",
+}
+
+const look_alikes = Inputs {
+  prefixes: "prefix\nSQ *\nPAYPAL *\nAMAZON PAY *\nSP *",
+  partners: """
+    id,name,outlets
+    P1,Marriott,yes
+    P2,Marriott Downtown Deli,
+    P3,Uber,yes
+    P4,Dollar Tree Studios,
+    P5,Sweetgreen,yes
+    P5,Sweetgreen Outpost,
+    P6,Shell,yes
+    P6,Shell Beach Road,
+    P7,Amazon,yes
+    P8,Spotify,yes
+    P9,Acme,
+    """,
+  others: "id,name\nM1,Uber Eats\nM2,Dollar Tree\nM3,Shell Beach Cafe",
+}
+
+// ---- The labeled records ----
+
+test "each record is printed with its status and its pieces" with scenarios {
+  with_tool(() => {
+    expect run_command(command) == CommandResult { stdout: labeled }
+    expect run_command("{command} --out out") == CommandResult {}
+    expect read_file("out") == labeled
+  })
+}
+
+// A description that's known to get each status, whatever spaces and punctuation are around it.
+table Sample        | text: Str                  | id: Str {
+  partner           | "SQ *BLUE BOTTLE #12 YORK" | "p1"
+  partner_shortened | "BLUE BOTTLONDON"          | "p1"
+  ambiguous         | "BLUE BOT"                 | ""
+  unknown           | "JOES"                     | ""
+  not_partner       | "BLUE BOTANY"              | ""
+  no_merchant       | "SQ *"                     | ""
+}
+
+table Padding | text: Str {
+  nothing     | ""
+  space       | " "
+  comma       | ","
+  quote       | "\""
+  line_break  | "\r\n"
+  mark        | "\u{feff}"
+}
+
+type Record { sample: Sample, before: Padding, after: Padding, note: Text }
+type Records = List<Record> where it.size <= 12
+
+fn Record.cells(self) -> List<Text> { [@note, "{@before.text}{@sample.text}{@after.text}"] }
+
+fn quoted(cell: Str) -> Text { "\"{cell.replace("\"", "\"\"")}\"" }
+
+test "each record comes out once and unaltered, and is counted in its group" (rows: Records)
+    with scenarios {
+  with_tool(() => {
+    lines = rows.map(row => row.cells().map(cell => quoted(cell)).join(","))
+    write_file("in", "note,description\n{lines.join("\n")}")
+    expect run_command("{command} --out out --unmatched groups") == CommandResult {}
+
+    written = table_in("out")
+    expect written.size == rows.size + 1
+    for at, row in rows {
+      cells = written[at + 1]
+      expect cells[..4] == row.cells() + [row.sample.name, row.sample.id]
+      expect cells[4..].join("") == row.cells()[1]
+    }
+
+    groups = table_in("groups")[1..]
+    for sample in Sample.all {
+      count = rows.count(row => row.sample == sample and sample.id == "")
+      expect groups.filter(group => group[1] == sample.name).map(group => group[0]).join(" ")
+        == if count == 0 { "" } else { "{count}" }
+    }
+  })
+}
+
+test "in a file of one column, an empty description that's quoted is a record" with scenarios {
+  with_tool(() => {
+    write_file("in", "description\n\"\"\n\n \n")
+    expect run_command(command).stdout
+      == "description,{added_header}\n,no_merchant,,,,,,,,,,\n ,no_merchant,,,,,,,,,, \n"
+  })
+}
+
+// ---- Names and their rivals ----
 
 test "a cut-off town by itself earns no rewards" with scenarios {
   expect_rows(
@@ -116,7 +218,8 @@ test "a cut-off town by itself earns no rewards" with scenarios {
   )
 }
 
-test "a name that's more than a town, or is in full, still earns them" with scenarios {
+test "a name that begins like a town matches if it's more than the town, or is in full"
+    with scenarios {
   expect_rows(with_partners(["P1,San Francisco Soup", "P2,Salt Lake", "P3,Boston Market"]), [
     "SQ *SAN FRANCISCO S,partner_shortened,P1,,SQ, *,SAN FRANCISCO S,,,,,",
     "SQ *SAN FRANC SEATTLE,partner_shortened,P1,,SQ, *,SAN FRANC,,, ,SEATTLE,",
@@ -124,6 +227,33 @@ test "a name that's more than a town, or is in full, still earns them" with scen
     "SQ *SALT LAKE,partner,P2,,SQ, *,SALT LAKE,,,,,",
   ])
 }
+
+test "a marked name, or a name before a cut-off STORE, stops a shortened match" with scenarios {
+  expect_rows(look_alikes, [
+    "MARRIOTT DOWNTOWN SEATTLE,ambiguous,,,,,MARRIOTT DOWNTOWN,,, ,SEATTLE,",
+    "MARRIOTT DOWNTO,ambiguous,,,,,MARRIOTT DOWNTO,,,,,",
+    "UBER EAT,ambiguous,,,,,UBER EAT,,,,,",
+    "PAYPAL *DOLLAR TREE ST,ambiguous,,,PAYPAL, *,DOLLAR TREE ST,,,,,",
+    "DOLLAR TREE STU,partner_shortened,P4,,,,DOLLAR TREE STU,,,,,",
+    "MARRIOTT DOWNTOWN DELI SEATTLE,partner,P2,,,,MARRIOTT DOWNTOWN DELI,,, ,SEATTLE,",
+    "SWEETGREEN OUTP,partner_shortened,P5,,,,SWEETGREEN OUTP,,,,,",
+    "MARRIOTT AIRPORT,partner,P1,,,,MARRIOTT, ,AIRPORT,,,",
+  ])
+}
+
+test "a marked name or a cut-off STORE stops a shortened match in a full name field"
+    with scenarios {
+  rows: [Str] = [
+    "PAYPAL *DOLLAR TREE STSEATTLE WA,ambiguous,,,PAYPAL, *,DOLLAR TREE ST,,,,SEATTLE WA,",
+    "SQ *DOLLAR TREE STUDIOSEATTLE WA,partner_shortened,P4,,SQ, *,DOLLAR TREE STUDIO,,,,SEATTLE WA,",
+    "SQ *MARRIOTT DOWNTOWN SEATTLE WA,ambiguous,,,SQ, *,MARRIOTT DOWNTOWN,,, ,SEATTLE WA,",
+    "MARRIOTT DOWNTOWN     SEATTLE WA,partner,P1,,,,MARRIOTT, ,DOWNTOWN,     ,SEATTLE WA,",
+  ]
+
+  expect_rows(Inputs { ..look_alikes, layouts: ",name,22" }, rows)
+}
+
+// ---- Prefixes ----
 
 test "a partner's name may begin with a prefix that has no punctuation" with scenarios {
   expect_rows(with_partners(["P1,Clover Food Lab", "P2,Starbucks"]), [
@@ -136,13 +266,16 @@ test "a partner's name may begin with a prefix that has no punctuation" with sce
   ])
 }
 
-test "a prefix isn't a name alone, with its punctuation or against a rival" with scenarios {
+test "a prefix doesn't begin a name if it's alone, has its punctuation or meets a rival"
+    with scenarios {
   expect_rows(with_partners(["P1,Clover Market", "P2,Market Basket", "P3,Clover", "P4,Spring"]), [
     "CLOVER MARKET,ambiguous,,,CLOVER, ,MARKET,,,,,",
     "CLOVER,no_merchant,,,CLOVER,,,,,,,",
     "SP *RING,unknown,,,SP, *,RING,,,,,",
   ])
 }
+
+// ---- Branches ----
 
 test "a later number doesn't hide a marked branch" with scenarios {
   expect_rows(with_partners(["P1,Starbucks", "P1,SBUX"]), [
@@ -162,21 +295,40 @@ test "a number in a longer name doesn't earn a shorter one a match" with scenari
   ])
 }
 
-const national_brands = Inputs {
-  prefixes: "prefix\nSQ *\nPAYPAL *",
-  places: "town,region\nSeattle,WA\nSan Francisco,CA\nSalt Lake City,UT\nNew York,NY\nOakland,CA",
-  partners: """
-    id,name
-    P1,Target
-    P2,American Eagle Outfitters
-    P3,Starbucks
-    P4,Uber
-    P5,Whole Foods Market
-    P6,Salt Lake City Parking
-    P7,PayPal
-    P8,Delta Air Lines
-    """,
-  others: "id,name\nM1,Uber Eats\nM2,Delta Air Lines Museum",
+test "a phone number after a * is all one branch, as it is after a #" with scenarios {
+  expect_rows(look_alikes, [
+    "ACME *800-555-0199 CA 94103,partner,P9,,,,ACME, *,800-555-0199, ,CA 94103,",
+    "ACME #800-555-0199 CA 94103,partner,P9,,,,ACME, #,800-555-0199, ,CA 94103,",
+    "ACME *800-555-0199,partner,P9,,,,ACME, *,800-555-0199,,,",
+  ])
+}
+
+// ---- Layouts ----
+
+test "all that follows a name field is the town" with scenarios {
+  rows: [Str] = [
+    "TARGET                EMERYVILLE   CA,partner,P1,,,,TARGET,,,                ,EMERYVILLE   CA,",
+    "AMERICAN EAGLE OUTFITTLITTLE NECK  NY,partner_shortened,P2,,,,AMERICAN EAGLE OUTFITT,,,,LITTLE NECK  NY,",
+    "STARBUCKS #12 PIKE PL SALT LAKE CITUT,partner,P3,,,,STARBUCKS, #,12 PIKE PL, ,SALT LAKE CITUT,",
+    "SQ *STARBUCKS         800-555-0199 WA  ,partner,P3,,SQ, *,STARBUCKS,,,         ,800-555-0199 WA,  ",
+    "BANK OF NEW YORK      ALBANY       NY,unknown,,,,,BANK OF NEW YORK,,,      ,ALBANY       NY,",
+    "TARGET 00421,partner,P1,,,,TARGET, ,00421,,,",
+  ]
+
+  expect_rows(Inputs { ..national_brands, layouts: ",name,22" }, rows)
+}
+
+test "a name field is judged by itself, at its own width" with scenarios {
+  rows: [Str] = [
+    "UBER                  EATS         CA,partner,P4,,,,UBER,,,                  ,EATS         CA,",
+    "UBER EATS             SEATTLE      WA,not_partner,,,,,UBER EATS,,,             ,SEATTLE      WA,",
+    "AMERICAN EAG          SEATTLE      WA,unknown,,,,,AMERICAN EAG,,,          ,SEATTLE      WA,",
+    "DELTA AIR LINES 006123SEATTLE      WA,ambiguous,,,,,DELTA AIR LINES, ,006123,,SEATTLE      WA,",
+    "PAYPAL *SALT LAKE CIT SEATTLE      WA,unknown,,,PAYPAL, *,SALT LAKE CIT,,, ,SEATTLE      WA,",
+    "PAYPAL *              TARGET       US,no_merchant,,,PAYPAL,,,,, *              ,TARGET       US,",
+  ]
+
+  expect_rows(Inputs { ..national_brands, layouts: ",name,22" }, rows)
 }
 
 test "codes join the town, and what comes before them is judged" with scenarios {
@@ -212,69 +364,17 @@ test "the last word of a prefix isn't a code" with scenarios {
   )
 }
 
-test "a record with a layout ignores --width" with scenarios {
+test "a whole field that's full may end in a very short town" with scenarios {
   rows: [Str] = [
-    "west,AMERICAN EAG US,partner_shortened,P2,,,,AMERICAN EAG,,, ,US,",
-    "west,AMERICAN EAGL,partner_shortened,P2,,,,AMERICAN EAGL,,,,,",
-    "north,AMERICAN EAGL,unknown,,,,,AMERICAN EAGL,,,,,",
+    "WHOLE FOODS MARKET SAN,partner,P5,,,,WHOLE FOODS MARKET,,, ,SAN,",
+    "PAYPAL *STARBUCKS OAKL,partner,P3,,PAYPAL, *,STARBUCKS,,, ,OAKL,",
+    "SQ *DELTA AIR LINES OA,ambiguous,,,SQ, *,DELTA AIR LINES,,, ,OA,",
+    "WHOLE FOODS MARKET TUK,unknown,,,,,WHOLE FOODS MARKET TUK,,,,,",
+    "AMERICAN EAGLE OUT SEA,unknown,,,,,AMERICAN EAGLE OUT SEA,,,,,",
+    "TARGET SEA,unknown,,,,,TARGET SEA,,,,,",
   ]
 
-  inputs = Inputs { ..national_brands, layouts: "west,codes,1", columns: "source,description" }
-  expect_rows(inputs, rows, "--width 40")
-}
-
-test "layouts that can't be used are refused before anything is written" with scenarios {
-  with_tool(() => {
-    laid_out = "{command} --layouts layouts {each("", "--out out")}"
-    expect run_command(laid_out) == refusal(1, "in: there's no column called source")
-    expect run_command("{laid_out} --source-column bank")
-      == refusal(1, "in: there's no column called bank")
-
-    write_file("layouts", "source,kind,size\neast,codes,2\neast,codes,1\n")
-    expect run_command(laid_out) == refusal(1, "layouts: line 3: this source already has a layout")
-
-    write_file("layouts", "kind,size\ncodes,1\n")
-    expect run_command(laid_out) == refusal(1, "layouts: there's no column called source")
-    expect read_file("out") == "old\n"
-  })
-}
-
-test "--source-column needs --layouts, and is looked for only if they name a source"
-    with scenarios {
-  with_tool(() => {
-    result = run_command("{command} --source-column source")
-    expect result.exit_code == 2 and result.stderr.contains("--source-column needs --layouts")
-
-    write_file("layouts", "source,kind,size\n")
-    expect run_command("{command} --layouts layouts --source-column bank")
-      == CommandResult { stdout: labeled }
-  })
-}
-
-test "all that follows a name field is the town" with scenarios {
-  rows: [Str] = [
-    "TARGET                EMERYVILLE   CA,partner,P1,,,,TARGET,,,                ,EMERYVILLE   CA,",
-    "AMERICAN EAGLE OUTFITTLITTLE NECK  NY,partner_shortened,P2,,,,AMERICAN EAGLE OUTFITT,,,,LITTLE NECK  NY,",
-    "STARBUCKS #12 PIKE PL SALT LAKE CITUT,partner,P3,,,,STARBUCKS, #,12 PIKE PL, ,SALT LAKE CITUT,",
-    "SQ *STARBUCKS         800-555-0199 WA  ,partner,P3,,SQ, *,STARBUCKS,,,         ,800-555-0199 WA,  ",
-    "BANK OF NEW YORK      ALBANY       NY,unknown,,,,,BANK OF NEW YORK,,,      ,ALBANY       NY,",
-    "TARGET 00421,partner,P1,,,,TARGET, ,00421,,,",
-  ]
-
-  expect_rows(Inputs { ..national_brands, layouts: ",name,22" }, rows)
-}
-
-test "a name field is judged by itself, at its own width" with scenarios {
-  rows: [Str] = [
-    "UBER                  EATS         CA,partner,P4,,,,UBER,,,                  ,EATS         CA,",
-    "UBER EATS             SEATTLE      WA,not_partner,,,,,UBER EATS,,,             ,SEATTLE      WA,",
-    "AMERICAN EAG          SEATTLE      WA,unknown,,,,,AMERICAN EAG,,,          ,SEATTLE      WA,",
-    "DELTA AIR LINES 006123SEATTLE      WA,ambiguous,,,,,DELTA AIR LINES, ,006123,,SEATTLE      WA,",
-    "PAYPAL *SALT LAKE CIT SEATTLE      WA,unknown,,,PAYPAL, *,SALT LAKE CIT,,, ,SEATTLE      WA,",
-    "PAYPAL *              TARGET       US,no_merchant,,,PAYPAL,,,,, *              ,TARGET       US,",
-  ]
-
-  expect_rows(Inputs { ..national_brands, layouts: ",name,22" }, rows)
+  expect_rows(Inputs { ..national_brands, layouts: ",whole,22" }, rows)
 }
 
 test "each source has its own layout, or none" with scenarios {
@@ -292,42 +392,6 @@ test "each source has its own layout, or none" with scenarios {
   expect_rows(inputs, rows, "--source-column acquirer --width 40")
 }
 
-test "groups span all sources, and each record's layout says if it was shortened" with scenarios {
-  with_tool(() => {
-    write_file("layouts", "source,kind,size\na,name,22\nb,name,25\nc,codes,1\n")
-    write_file(
-      "in",
-      """
-        source,description
-        a,GREAT NORTHERN HARDWARCORK IE
-        b,GREAT NORTHERN HARDWARE SYORK GB
-        c,GREAT NORTHERN H YORK GB
-        b,GREAT NORTHERN           YORK GB
-        """,
-    )
-    expect run_command("{command} --layouts layouts --out out --unmatched groups --width 40")
-      == CommandResult {}
-    expect table_in("groups")[1..].map(group => group.join("|")) == [
-      "3|unknown|GREAT NORTHERN HARDWARE S|GREAT NORTHERN HARDWAR; GREAT NORTHERN H||"
-        + "GREAT NORTHERN HARDWARE SYORK GB",
-      "1|unknown|GREAT NORTHERN|||GREAT NORTHERN           YORK GB",
-    ]
-  })
-}
-
-test "a whole field that's full may end in a very short town" with scenarios {
-  rows: [Str] = [
-    "WHOLE FOODS MARKET SAN,partner,P5,,,,WHOLE FOODS MARKET,,, ,SAN,",
-    "PAYPAL *STARBUCKS OAKL,partner,P3,,PAYPAL, *,STARBUCKS,,, ,OAKL,",
-    "SQ *DELTA AIR LINES OA,ambiguous,,,SQ, *,DELTA AIR LINES,,, ,OA,",
-    "WHOLE FOODS MARKET TUK,unknown,,,,,WHOLE FOODS MARKET TUK,,,,,",
-    "AMERICAN EAGLE OUT SEA,unknown,,,,,AMERICAN EAGLE OUT SEA,,,,,",
-    "TARGET SEA,unknown,,,,,TARGET SEA,,,,,",
-  ]
-
-  expect_rows(Inputs { ..national_brands, layouts: ",whole,22" }, rows)
-}
-
 test "the blank source's layout is for records that have no other" with scenarios {
   rows: [Str] = [
     "east,TARGET SEATTLE US,unknown,,,,,TARGET SEATTLE US,,,,,",
@@ -338,6 +402,19 @@ test "the blank source's layout is for records that have no other" with scenario
   layouts = ",codes,1\neast,whole,22"
   expect_rows(Inputs { ..national_brands, layouts, columns: "source,description" }, rows)
 }
+
+test "a record with a layout ignores --width" with scenarios {
+  rows: [Str] = [
+    "west,AMERICAN EAG US,partner_shortened,P2,,,,AMERICAN EAG,,, ,US,",
+    "west,AMERICAN EAGL,partner_shortened,P2,,,,AMERICAN EAGL,,,,,",
+    "north,AMERICAN EAGL,unknown,,,,,AMERICAN EAGL,,,,,",
+  ]
+
+  inputs = Inputs { ..national_brands, layouts: "west,codes,1", columns: "source,description" }
+  expect_rows(inputs, rows, "--width 40")
+}
+
+// ---- Outlets ----
 
 // The files of others and of layouts may have no rows.
 const some_chains = Inputs {
@@ -416,64 +493,6 @@ test "an outlet's name may come before codes" with scenarios {
   expect_rows(Inputs { ..two_chains, layouts: ",codes,2" }, rows)
 }
 
-test "outlets that earn no rewards are grouped under the marked name" with scenarios {
-  with_tool(() => {
-    write_file(
-      "in",
-      "description\nDELTA DENTAL PLAN\nALDI PIER\nALDI HILL #2 YORK\nDELTA ONBOARD\n",
-    )
-    write_file("partners", "id,name,outlets\np1,Delta,yes\n")
-    write_file("others", "id,name,outlets\nm1,Delta Dental,\nm2,Aldi,yes\n")
-    expect run_command("{command} --out out --unmatched groups") == CommandResult {}
-    expect table_in("groups")[1..].map(group => group.join("|"))
-      == ["1|ambiguous|DELTA||m1; p1|DELTA DENTAL PLAN", "2|not_partner|ALDI||m2|ALDI PIER"]
-  })
-}
-
-const look_alikes = Inputs {
-  prefixes: "prefix\nSQ *\nPAYPAL *\nAMAZON PAY *\nSP *",
-  partners: """
-    id,name,outlets
-    P1,Marriott,yes
-    P2,Marriott Downtown Deli,
-    P3,Uber,yes
-    P4,Dollar Tree Studios,
-    P5,Sweetgreen,yes
-    P5,Sweetgreen Outpost,
-    P6,Shell,yes
-    P6,Shell Beach Road,
-    P7,Amazon,yes
-    P8,Spotify,yes
-    P9,Acme,
-    """,
-  others: "id,name\nM1,Uber Eats\nM2,Dollar Tree\nM3,Shell Beach Cafe",
-}
-
-test "a marked name, or a name before a cut-off STORE, stops a shortened match" with scenarios {
-  expect_rows(look_alikes, [
-    "MARRIOTT DOWNTOWN SEATTLE,ambiguous,,,,,MARRIOTT DOWNTOWN,,, ,SEATTLE,",
-    "MARRIOTT DOWNTO,ambiguous,,,,,MARRIOTT DOWNTO,,,,,",
-    "UBER EAT,ambiguous,,,,,UBER EAT,,,,,",
-    "PAYPAL *DOLLAR TREE ST,ambiguous,,,PAYPAL, *,DOLLAR TREE ST,,,,,",
-    "DOLLAR TREE STU,partner_shortened,P4,,,,DOLLAR TREE STU,,,,,",
-    "MARRIOTT DOWNTOWN DELI SEATTLE,partner,P2,,,,MARRIOTT DOWNTOWN DELI,,, ,SEATTLE,",
-    "SWEETGREEN OUTP,partner_shortened,P5,,,,SWEETGREEN OUTP,,,,,",
-    "MARRIOTT AIRPORT,partner,P1,,,,MARRIOTT, ,AIRPORT,,,",
-  ])
-}
-
-test "they stop it in a name field too, which has to be full for it to be shortened"
-    with scenarios {
-  rows: [Str] = [
-    "PAYPAL *DOLLAR TREE STSEATTLE WA,ambiguous,,,PAYPAL, *,DOLLAR TREE ST,,,,SEATTLE WA,",
-    "SQ *DOLLAR TREE STUDIOSEATTLE WA,partner_shortened,P4,,SQ, *,DOLLAR TREE STUDIO,,,,SEATTLE WA,",
-    "SQ *MARRIOTT DOWNTOWN SEATTLE WA,ambiguous,,,SQ, *,MARRIOTT DOWNTOWN,,, ,SEATTLE WA,",
-    "MARRIOTT DOWNTOWN     SEATTLE WA,partner,P1,,,,MARRIOTT, ,DOWNTOWN,     ,SEATTLE WA,",
-  ]
-
-  expect_rows(Inputs { ..look_alikes, layouts: ",name,22" }, rows)
-}
-
 test "a marked name doesn't take a listed look-alike's purchases" with scenarios {
   expect_rows(look_alikes, [
     "SHELL BEACH CAF PISMO,ambiguous,,,,,SHELL, ,BEACH CAF PISMO,,,",
@@ -519,6 +538,22 @@ test "in a field with room to spare, a prefix has to be spelled whole" with scen
   expect_rows(Inputs { ..look_alikes, layouts: ",name,22" }, rows)
 }
 
+// ---- Groups ----
+
+test "--unmatched writes the groups" with scenarios {
+  with_tool(() => {
+    expect run_command("{command} --unmatched groups") == CommandResult { stdout: labeled }
+    expect read_file("groups") == """
+      \u{feff}records,status,name,shortened_forms,candidates,example
+      "1","ambiguous","BLUE BOT","","m1; p1","BLUE BOT"
+      "1","unknown","JOES","","","'=JOES"
+      1,not_partner,BLUE BOTANY,,m1,BLUE BOTANY
+      1,no_merchant,,,,SQ *
+
+      """
+  })
+}
+
 test "one stray record doesn't rename a larger group" with scenarios {
   rows: [Str] = [
     "SUBWAY TILE CO,unknown,,,,,SUBWAY TILE CO,,,,,",
@@ -536,12 +571,54 @@ test "one stray record doesn't rename a larger group" with scenarios {
   ])
 }
 
-test "a phone number after a * is all one branch, as it is after a #" with scenarios {
-  expect_rows(look_alikes, [
-    "ACME *800-555-0199 CA 94103,partner,P9,,,,ACME, *,800-555-0199, ,CA 94103,",
-    "ACME #800-555-0199 CA 94103,partner,P9,,,,ACME, #,800-555-0199, ,CA 94103,",
-    "ACME *800-555-0199,partner,P9,,,,ACME, *,800-555-0199,,,",
-  ])
+test "groups span all sources, and each record's layout says if it was shortened" with scenarios {
+  with_tool(() => {
+    write_file("layouts", "source,kind,size\na,name,22\nb,name,25\nc,codes,1\n")
+    write_file(
+      "in",
+      """
+        source,description
+        a,GREAT NORTHERN HARDWARCORK IE
+        b,GREAT NORTHERN HARDWARE SYORK GB
+        c,GREAT NORTHERN H YORK GB
+        b,GREAT NORTHERN           YORK GB
+        """,
+    )
+    expect run_command("{command} --layouts layouts --out out --unmatched groups --width 40")
+      == CommandResult {}
+    expect table_in("groups")[1..].map(group => group.join("|")) == [
+      "3|unknown|GREAT NORTHERN HARDWARE S|GREAT NORTHERN HARDWAR; GREAT NORTHERN H||"
+        + "GREAT NORTHERN HARDWARE SYORK GB",
+      "1|unknown|GREAT NORTHERN|||GREAT NORTHERN           YORK GB",
+    ]
+  })
+}
+
+test "outlets that earn no rewards are grouped under the marked name" with scenarios {
+  with_tool(() => {
+    write_file(
+      "in",
+      "description\nDELTA DENTAL PLAN\nALDI PIER\nALDI HILL #2 YORK\nDELTA ONBOARD\n",
+    )
+    write_file("partners", "id,name,outlets\np1,Delta,yes\n")
+    write_file("others", "id,name,outlets\nm1,Delta Dental,\nm2,Aldi,yes\n")
+    expect run_command("{command} --out out --unmatched groups") == CommandResult {}
+    expect table_in("groups")[1..].map(group => group.join("|"))
+      == ["1|ambiguous|DELTA||m1; p1|DELTA DENTAL PLAN", "2|not_partner|ALDI||m2|ALDI PIER"]
+  })
+}
+
+// ---- Options, and input that's refused ----
+
+test "--column, --shortest and --width are obeyed" with scenarios {
+  with_tool(() => {
+    write_file("in", "text\nBLUE BOTT\n")
+    expect run_command("{command} --column text --shortest 9").stdout
+      == "text,{added_header}\nBLUE BOTT,unknown,,,,,BLUE BOTT,,,,,\n"
+    expect run_command("{command} --column text --width 22").stdout.contains(",unknown,")
+    expect run_command("{command} --column text --width 9").stdout.contains(",partner_shortened,")
+    expect run_command("{command} --column text --shortest 0").exit_code == 2
+  })
 }
 
 test "the columns that the options name are found whatever their case" with scenarios {
@@ -554,76 +631,15 @@ test "the columns that the options name are found whatever their case" with scen
   expect_rows(inputs, rows, "--column Désignation --source-column источник")
 }
 
-// A description that's known to get each status, whatever spaces and punctuation are around it.
-table Sample        | text: Str                  | id: Str {
-  partner           | "SQ *BLUE BOTTLE #12 YORK" | "p1"
-  partner_shortened | "BLUE BOTTLONDON"          | "p1"
-  ambiguous         | "BLUE BOT"                 | ""
-  unknown           | "JOES"                     | ""
-  not_partner       | "BLUE BOTANY"              | ""
-  no_merchant       | "SQ *"                     | ""
-}
-
-table Padding | text: Str {
-  nothing     | ""
-  space       | " "
-  comma       | ","
-  quote       | "\""
-  line_break  | "\r\n"
-  mark        | "\u{feff}"
-}
-
-type Record { sample: Sample, before: Padding, after: Padding, note: Text }
-type Records = List<Record> where it.size <= 12
-
-fn Record.cells(self) -> List<Text> { [@note, "{@before.text}{@sample.text}{@after.text}"] }
-
-fn quoted(cell: Str) -> Text { "\"{cell.replace("\"", "\"\"")}\"" }
-
-test "each record comes out once and unaltered, and is counted in its group" (rows: Records)
+test "--source-column needs --layouts, and is looked for only if they name a source"
     with scenarios {
   with_tool(() => {
-    lines = rows.map(row => row.cells().map(cell => quoted(cell)).join(","))
-    write_file("in", "note,description\n{lines.join("\n")}")
-    expect run_command("{command} --out out --unmatched groups") == CommandResult {}
+    result = run_command("{command} --source-column source")
+    expect result.exit_code == 2 and result.stderr.contains("--source-column needs --layouts")
 
-    written = table_in("out")
-    expect written.size == rows.size + 1
-    for at, row in rows {
-      cells = written[at + 1]
-      expect cells[..4] == row.cells() + [row.sample.name, row.sample.id]
-      expect cells[4..].join("") == row.cells()[1]
-    }
-
-    groups = table_in("groups")[1..]
-    for sample in Sample.all {
-      count = rows.count(row => row.sample == sample and sample.id == "")
-      expect groups.filter(group => group[1] == sample.name).map(group => group[0]).join(" ")
-        == if count == 0 { "" } else { "{count}" }
-    }
-  })
-}
-
-fn table_in(file: Str) -> List<List<Text>> {
-  csv.rows(read_file(file) else panic("it wasn't written"), ',')
-}
-
-test "in a file of one column, an empty description that's quoted is a record" with scenarios {
-  with_tool(() => {
-    write_file("in", "description\n\"\"\n\n \n")
-    expect run_command(command).stdout
-      == "description,{added_header}\n,no_merchant,,,,,,,,,,\n ,no_merchant,,,,,,,,,, \n"
-  })
-}
-
-test "--column, --shortest and --width are obeyed" with scenarios {
-  with_tool(() => {
-    write_file("in", "text\nBLUE BOTT\n")
-    expect run_command("{command} --column text --shortest 9").stdout
-      == "text,{added_header}\nBLUE BOTT,unknown,,,,,BLUE BOTT,,,,,\n"
-    expect run_command("{command} --column text --width 22").stdout.contains(",unknown,")
-    expect run_command("{command} --column text --width 9").stdout.contains(",partner_shortened,")
-    expect run_command("{command} --column text --shortest 0").exit_code == 2
+    write_file("layouts", "source,kind,size\n")
+    expect run_command("{command} --layouts layouts --source-column bank")
+      == CommandResult { stdout: labeled }
   })
 }
 
@@ -643,12 +659,30 @@ test "input that can't be used is refused, and the old output is kept" with scen
   })
 }
 
+test "layouts that can't be used are refused before anything is written" with scenarios {
+  with_tool(() => {
+    laid_out = "{command} --layouts layouts {each("", "--out out")}"
+    expect run_command(laid_out) == refusal(1, "in: there's no column called source")
+    expect run_command("{laid_out} --source-column bank")
+      == refusal(1, "in: there's no column called bank")
+
+    write_file("layouts", "source,kind,size\neast,codes,2\neast,codes,1\n")
+    expect run_command(laid_out) == refusal(1, "layouts: line 3: this source already has a layout")
+
+    write_file("layouts", "kind,size\ncodes,1\n")
+    expect run_command(laid_out) == refusal(1, "layouts: there's no column called source")
+    expect read_file("out") == "old\n"
+  })
+}
+
 test "a mark that isn't yes, no or blank is refused, with its line" with scenarios {
   with_tool(() => {
     write_file("partners", "id,name,outlets\nP1,Marriott,yes\nP2,Shell,maybe\n")
     expect run_command(command) == refusal(1, "partners: line 3: outlets isn't yes, no or blank")
   })
 }
+
+// ---- Writing the outputs ----
 
 test "an input is never overwritten" with scenarios {
   with_tool(() => {
@@ -658,20 +692,6 @@ test "an input is never overwritten" with scenarios {
       == refusal(2, "an output would overwrite an input")
     expect run_command("{command} --layouts layouts {output} ./layouts")
       == refusal(2, "an output would overwrite an input")
-  })
-}
-
-test "--unmatched writes the groups" with scenarios {
-  with_tool(() => {
-    expect run_command("{command} --unmatched groups") == CommandResult { stdout: labeled }
-    expect read_file("groups") == """
-      \u{feff}records,status,name,shortened_forms,candidates,example
-      "1","ambiguous","BLUE BOT","","m1; p1","BLUE BOT"
-      "1","unknown","JOES","","","'=JOES"
-      1,not_partner,BLUE BOTANY,,m1,BLUE BOTANY
-      1,no_merchant,,,,SQ *
-
-      """
   })
 }
 
