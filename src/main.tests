@@ -57,29 +57,34 @@ data Inputs {
   columns: Text = "description",  // the records' header
 }
 
+// Writes the lists, and returns the options that name them.
+fn Inputs.write(self) -> Text {
+  lists: [(Str, Text?)] = [
+    ("prefixes", @prefixes),
+    ("places", @places),
+    ("partners", @partners),
+    ("others", @others),
+    ("layouts", @layouts.map(rows => "source,kind,size\n{rows}")),
+  ]
+
+  var options = List<Text>()
+  for (name, list) in lists {
+    write_file(name, list else continue)
+    options.push("--{name} {name}")
+  }
+
+  options.join(" ")
+}
+
 // Each row is a line of the output, which begins with the record's own cells. The `groups` are
 // checked if they're given, with | between their cells.
 fn expect_rows(inputs: Inputs, rows: [Str], options: Str = "", groups: [Text]? = none) {
   own_cells = inputs.columns.split(',').count()
   lines = rows.map(row => row.split(',').list()[..own_cells].join(","))
-  lists: [(Str, Text?)] = [
-    ("prefixes", inputs.prefixes),
-    ("places", inputs.places),
-    ("partners", inputs.partners),
-    ("others", inputs.others),
-    ("layouts", inputs.layouts.map(layouts => "source,kind,size\n{layouts}")),
-  ]
-
+  unmatched_option = if groups is none { "" } else { "--unmatched groups" }
   with_tool(() => {
     write_file("in", "{inputs.columns}\n{lines.join("\n")}\n")
-    var arguments = "in {options}"
-    for (name, list) in lists {
-      write_file(name, list else continue)
-      arguments.add(" --{name} {name}")
-    }
-
-    if groups is not none { arguments.add(" --unmatched groups") }
-    expect run_command(arguments)
+    expect run_command("in {inputs.write()} {options} {unmatched_option}")
       == CommandResult { stdout: "{inputs.columns},{added_header}\n{rows.join("\n")}\n" }
     if groups is some(expected) {
       expect table_in("groups")[1..].map(group => group.join("|")) == expected
@@ -97,6 +102,25 @@ fn with_partners(partners: [Str]) -> Inputs {
     places: "town,region\nSan Francisco,CA\nSalt Lake City,UT\nBoston,MA\nSeattle,WA",
     partners: "id,name\n{partners.join("\n")}",
   }
+}
+
+const assorted = Inputs {
+  prefixes: "prefix\nSQ *\nPAYPAL *\nAMAZON PAY *",
+  places: "town,region\nSeattle,WA\nNew York,NY\nOakland,CA\nZürich,\nWood,",
+  partners: """
+    id,name,outlets
+    P1,Starbucks,
+    P1,SBUX,
+    P2,Blue Bottle Coffee,
+    P3,PayPal,
+    P4,Uber,
+    P5,Café Müller,
+    P6,Apple,
+    P7,Google,
+    P8,Century 21,
+    P9,Amazon,yes
+    """,
+  others: "id,name\nM1,Blue Botany\nM2,Uber Eats",
 }
 
 const national_brands = Inputs {
@@ -195,6 +219,30 @@ test "each record comes out once and unaltered, and is counted in its group" (ro
   })
 }
 
+test "a spreadsheet's file is read, with its quotes, blank lines and accents" with scenarios {
+  lines: [Str] = [
+    "\u{feff}id,Description,note",
+    `1,CAFE MULLER ZURICH,"a ""b"""`,
+    "",
+    `2,"Café Müller, Zürich.",`,
+    "3,CAFE MUELLER,x",
+    "4,,y",
+  ]
+
+  rows: [Str] = [
+    `1,CAFE MULLER ZURICH,"a ""b""",partner,P5,,,,CAFE MULLER,,, ,ZURICH,`,
+    `2,"Café Müller, Zürich.",,partner,P5,,,,Café Müller,,,", ",Zürich,.`,
+    "3,CAFE MUELLER,x,unknown,,,,,CAFE MUELLER,,,,,",
+    "4,,y,no_merchant,,,,,,,,,,",
+  ]
+
+  with_tool(() => {
+    write_file("in", "{lines.join("\r\n")}\r\n")
+    expect run_command("in {assorted.write()}")
+      == CommandResult { stdout: "id,Description,note,{added_header}\n{rows.join("\n")}\n" }
+  })
+}
+
 test "in a file of one column, an empty description that's quoted is a record" with scenarios {
   with_tool(() => {
     write_file("in", "description\n\"\"\n\n \n")
@@ -204,6 +252,18 @@ test "in a file of one column, an empty description that's quoted is a record" w
 }
 
 // ---- Names and their rivals ----
+
+test "a name matches in full, by an alias or shortened, unless another merchant fits"
+    with scenarios {
+  expect_rows(assorted, [
+    "SBUX0042NEW YORK,partner,P1,,,,SBUX,,0042,,NEW YORK,",
+    "SQ *BLUE BOTTLOAKLAND,partner_shortened,P2,,SQ, *,BLUE BOTTL,,,,OAKLAND,",
+    "SQ *BLUE BOT OAKLAND,ambiguous,,,SQ, *,BLUE BOT,,, ,OAKLAND,",
+    "PAYPAL *SQ *BLUE BOTANY,not_partner,,,PAYPAL *SQ, *,BLUE BOTANY,,,,,",
+    "PAYPAL *PAYPAL,no_merchant,,,PAYPAL, *,PAYPAL,,,,,",
+    "SQ STARBUCKS,unknown,,,,,SQ STARBUCKS,,,,,",
+  ])
+}
 
 test "a cut-off town by itself earns no rewards" with scenarios {
   expect_rows(
@@ -253,6 +313,16 @@ test "a marked name or a cut-off STORE stops a shortened match in a full name fi
   expect_rows(Inputs { ..look_alikes, layouts: ",name,22" }, rows)
 }
 
+test "a town, a reference or a number may be taken off a stranger's name" with scenarios {
+  expect_rows(assorted, [
+    "APPLEWOOD,partner,P6,,,,APPLE,,,,WOOD,",
+    "GOOGLE *1PASSWORD,partner,P7,,,,GOOGLE, *,1PASSWORD,,,",
+    "CENTURY 16 SEATTLE,partner_shortened,P8,,,,CENTURY, ,16, ,SEATTLE,",
+    "AMAZON PA SEATTLE,unknown,,,,,AMAZON PA,,, ,SEATTLE,",
+    "AMAZON PASEATTLE,partner,P9,,,,AMAZON, ,PA,,SEATTLE,",
+  ])
+}
+
 // ---- Prefixes ----
 
 test "a partner's name may begin with a prefix that has no punctuation" with scenarios {
@@ -276,6 +346,17 @@ test "a prefix doesn't begin a name if it's alone, has its punctuation or meets 
 }
 
 // ---- Branches ----
+
+test "a branch is a number, with a letter or a marker or neither, or a reference" with scenarios {
+  expect_rows(assorted, [
+    "STARBUCKS T-1234 SEATTLE,partner,P1,,,,STARBUCKS, ,T-1234, ,SEATTLE,",
+    "STARBUCKS*2K3LM1 SEATTLE WA,partner,P1,,,,STARBUCKS,*,2K3LM1, ,SEATTLE WA,",
+    "STARBUCKS NO.5,partner,P1,,,,STARBUCKS, ,NO.5,,,",
+    "CAFE24 SEATTLE,unknown,,,,,CAFE24,,, ,SEATTLE,",
+    "STARBUCKS *800 555 0199 CA 94103,partner,P1,,,,STARBUCKS, *,800 555 0199, ,CA 94103,",
+    "STARBUCKS *12 34 HWY 101,partner,P1,,,,STARBUCKS, *,12, ,34 HWY 101,",
+  ])
+}
 
 test "a later number doesn't hide a marked branch" with scenarios {
   expect_rows(with_partners(["P1,Starbucks", "P1,SBUX"]), [
@@ -554,6 +635,37 @@ test "--unmatched writes the groups" with scenarios {
   })
 }
 
+test "the groups can be read back as records, to see how each name would be labeled"
+    with scenarios {
+  purchases = """
+    description
+    UBER EATS
+    UBER EATS SEATTLE
+    UBER EATS OAKLAND
+    UBER EATS NEW YORK
+    BLUE BOT
+    STARBUCKS
+    JOES PIZZ
+    SQ *JOES PIZZERIA #4 SEATTLE
+    JOES PIZZERIA OAKLAND
+    """
+
+  groups = """
+    records,status,name,shortened_forms,candidates,example,{added_header}
+    3,unknown,JOES PIZZERIA,JOES PIZZ,,SQ *JOES PIZZERIA #4 SEATTLE,unknown,,,,,JOES PIZZERIA,,,,,
+    1,ambiguous,BLUE BOT,,M1; P2,BLUE BOT,ambiguous,,,,,BLUE BOT,,,,,
+    4,not_partner,UBER EATS,,M2,UBER EATS,not_partner,,,,,UBER EATS,,,,,
+
+    """
+
+  with_tool(() => {
+    lists = assorted.write()
+    write_file("in", purchases)
+    expect run_command("in {lists} --out out --unmatched groups") == CommandResult {}
+    expect run_command("groups {lists} --column name") == CommandResult { stdout: groups }
+  })
+}
+
 test "one stray record doesn't rename a larger group" with scenarios {
   rows: [Str] = [
     "SUBWAY TILE CO,unknown,,,,,SUBWAY TILE CO,,,,,",
@@ -619,6 +731,19 @@ test "--column, --shortest and --width are obeyed" with scenarios {
     expect run_command("{command} --column text --width 9").stdout.contains(",partner_shortened,")
     expect run_command("{command} --column text --shortest 0").exit_code == 2
   })
+}
+
+test "--width and --shortest together decide which names may be cut off" with scenarios {
+  rows: [Str] = [
+    "STARBUCK,unknown,,,,,STARBUCK,,,,,",
+    "PAYPAL *STAR,partner_shortened,P1,,PAYPAL, *,STAR,,,,,",
+    "PAYPAL *STA,unknown,,,PAYPAL, *,STA,,,,,",
+    "SQ *STARBUC,partner_shortened,P1,,SQ, *,STARBUC,,,,,",
+    "UBER,partner,P4,,,,UBER,,,,,",
+    "PAYPAL *UBER,ambiguous,,,PAYPAL, *,UBER,,,,,",
+  ]
+
+  expect_rows(assorted, rows, "--width 12 --shortest 4")
 }
 
 test "the columns that the options name are found whatever their case" with scenarios {
