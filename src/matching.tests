@@ -1,24 +1,7 @@
 import ./cutoff { Count }
-import ./directory { Directory }
-import ./lists { place_entries, prefix_entry }
+import ./layouts { Layout }
+import ./samples { labeled, no_layout, outcome, sample_lists }
 import ./spelling { key_of }
-import ./pieces
-import ./samples { outline, sample_lists }
-
-fn outcome(text: Str, partners: [Str], others: [Str] = [], cutoff: Cutoff = Cutoff {}) -> Text {
-  description = Spelling(text)
-  lists = sample_lists(partners, others)
-  found = label(description, lists, cutoff)
-  verdict = match found.verdict {
-    :listed(merchant, _) if not merchant.is_partner => "other {merchant.id}"
-    :listed(merchant, spelled) => "{merchant.id} {spelled.name}"
-    :ambiguous(ids) => ids.join(" or ")
-    :unknown => "unknown"
-    :no_merchant => "no merchant"
-  }
-
-  "{outline(pieces.cut(description, found.cuts))} {verdict}"
-}
 
 test "a full name or an alias matches" {
   expect outcome("SQ *JOES #12 YORK", ["Joe's"]) == "SQ|JOES|12|YORK Joe's in_full"
@@ -72,7 +55,7 @@ test "a piece that's no evidence of a merchant still makes it a rival" {
 test "a merchant whose town is cut off is a rival, however little of the town is left" {
   text = each("SHELL LONDO", "SHELL L", "SHELLLO")
   width: Count? = if each(true, false) { text.size } else { none }
-  expect outcome(text, ["Shell London Road"], ["Shell"], Cutoff { width })
+  expect outcome(text, ["Shell London Road"], ["Shell"], :unstated(width))
     == "|{text}|| Shell or Shell London Road"
 }
 
@@ -163,8 +146,7 @@ test "only the first few candidates are listed" {
 test "a few letters, or a town, aren't a shortened name" {
   expect outcome("STARB", ["Starbucks"]) == "|STARB|| unknown"
   expect outcome("STARBU", ["Starbucks"]) == "|STARBU|| Starbucks shortened"
-  expect outcome("STARB", ["Starbucks"], cutoff: Cutoff { shortest: 5 })
-    == "|STARB|| Starbucks shortened"
+  expect outcome("STARB", ["Starbucks"], shortest: 5) == "|STARB|| Starbucks shortened"
   expect outcome("SQ *SEATTLE", ["Seattle's Best"]) == "SQ|||SEATTLE no merchant"
 }
 
@@ -177,22 +159,13 @@ test "a prefix alone never matches" {
   expect outcome("PAYPAL *C", partners) == "PAYPAL|C|| unknown"
   expect outcome("PAYPAL C", partners) == "|PAYPAL C|| unknown"
   expect outcome("GOOGLE *JOES", partners) == "GOOGLE|JOES|| unknown"
-  expect outcome("PAYPA", partners, cutoff: Cutoff { shortest: 1 }) == "|PAYPA|| unknown"
+  expect outcome("PAYPA", partners, shortest: 1) == "|PAYPA|| unknown"
   expect outcome("SP *AR", ["Spar"]) == "SP|AR|| unknown"
-}
-
-fn verdict_with(prefixes: [Str], partner: Str, text: Str) -> Verdict {
-  entries = prefixes.map(prefix => prefix_entry(prefix))
-  label(
-    Spelling(text),
-    Lists { ..sample_lists([partner]), prefixes: Directory(entries) },
-    Cutoff {},
-  ).verdict
 }
 
 test "a prefix that has lost its mark isn't split into a partner and a branch" {
   text = each("PAY24", "PAY24 YORK", "PAY 24 #1", "PAY24YORK", "PAY 24")
-  expect verdict_with(["PAY24 *"], "Pay", text) == :no_merchant
+  expect labeled(text, sample_lists(["Pay"], prefixes: ["PAY24 *"])).verdict == :no_merchant
 }
 
 test "every prefix that has lost its mark is discounted" {
@@ -215,8 +188,9 @@ test "what follows several such prefixes can still match" {
 
 test "a town or a cut-off prefix after such a prefix isn't a shortened name" {
   expect outcome("PAYPAL LONDON", ["PayPal London Store"]) == "|PAYPAL||LONDON no merchant"
-  expect verdict_with(["PAYPAL *", "SHOPIFY *"], "PayPal Shopify Store", "PAYPAL SHOPIF")
-    == :unknown
+  expect labeled("PAYPAL SHOPIF", sample_lists(["PayPal Shopify Store"], prefixes: [
+    "PAYPAL *", "SHOPIFY *",
+  ])).verdict == :unknown
 }
 
 test "a prefix that runs into another, a number or a town isn't a shortened name" {
@@ -239,30 +213,31 @@ test "a name may be shortened though its first letters spell a prefix" {
 
 test "the longest prefix doesn't hide one that overlaps it" {
   prefixes: [Str] = ["PAYPAL *", "PAYPAL *EBAY", "EBAY MARKET *"]
-  expect verdict_with(prefixes, "Market", "PAYPAL *EBAY MARKET *") == :no_merchant
-  expect verdict_with(prefixes, "Market", "PAYPAL *MARKET").partner() == "Market"
+  expect labeled("PAYPAL *EBAY MARKET *", sample_lists(["Market"], prefixes: prefixes)).verdict
+    == :no_merchant
+  expect labeled("PAYPAL *MARKET", sample_lists(["Market"], prefixes: prefixes)).verdict.partner()
+    == "Market"
 }
 
 test "the intermediary and a shortened name aren't read together as a town" {
-  expect verdict_with(["FI *"], "Shguardian", "FI *SHGUARD").partner() == "Shguardian"
-  expect verdict_with(["SQ *", "FI *"], "Shguardian", "SQ *FI *SHGUARD").partner() == "Shguardian"
+  expect labeled("FI *SHGUARD", sample_lists(["Shguardian"], prefixes: ["FI *"])).verdict.partner()
+    == "Shguardian"
+  expect labeled("SQ *FI *SHGUARD", sample_lists(["Shguardian"], prefixes: [
+    "SQ *", "FI *",
+  ])).verdict.partner() == "Shguardian"
 }
 
 test "a town after a prefix is no shortened name, even if it begins with another prefix" {
-  lists = Lists {
-    ..sample_lists(["Valley Spa Hotel"]),
-    places: Directory(place_entries("Sumup Valley Spa", "")),
-  }
-
+  lists = sample_lists(["Valley Spa Hotel"], towns: ["Sumup Valley Spa"])
   town = each("SUMUP VALLEY SPA", "SUMUP VALLEY S", "SUMUP VALLEY")
   prefix = each("SQ *", "PAYPAL *SQ*", "SUMUP ")
-  expect label(Spelling(prefix + town), lists, Cutoff {}).verdict.partner() is none
-  expect label(Spelling("{prefix}SUMUP VALLEY SPA H"), lists, Cutoff {}).verdict.partner()
-    == "Valley Spa Hotel"
+  expect labeled(prefix + town, lists).verdict.partner() is none
+  expect labeled("{prefix}SUMUP VALLEY SPA H", lists).verdict.partner() == "Valley Spa Hotel"
 }
 
 test "a prefix isn't looked for inside a word" {
-  expect verdict_with(["SP *", "IN *"], "Spin", "SPIN").partner() == "Spin"
+  expect labeled("SPIN", sample_lists(["Spin"], prefixes: ["SP *", "IN *"])).verdict.partner()
+    == "Spin"
 }
 
 test "a partner's name may begin like a prefix" {
@@ -273,7 +248,7 @@ test "a name that takes in a prefix is weighed against others that do, as any na
   partners: [Str] = ["SumUp Food Lab"]
   others: [Str] = ["SumUp Food Lab Express"]
   expect outcome("SUMUP FOOD LAB", partners, others) == "|SUMUP FOOD LAB|| SumUp Food Lab in_full"
-  expect outcome("SUMUP FOOD LAB", partners, others, Cutoff { width: 14 })
+  expect outcome("SUMUP FOOD LAB", partners, others, :unstated(14))
     == "|SUMUP FOOD LAB|| SumUp Food Lab or SumUp Food Lab Express"
   expect outcome("SUMUP FOOD LA", partners, others)
     == "|SUMUP FOOD LA|| SumUp Food Lab or SumUp Food Lab Express"
@@ -308,39 +283,42 @@ test "only the last prefix is taken in, and only by a record that would be unkno
 
 test "a prefix that's listed both ways isn't taken in where it has its punctuation" {
   prefixes: [Str] = ["CLOVER", "CLOVER *", "SP *", "SP RING"]
-  expect verdict_with(prefixes, "Clover Deli", "CLOVER DELI").partner() == "Clover Deli"
-  expect verdict_with(prefixes, "Clover Deli", "CLOVER *DELI") == :unknown
-  expect verdict_with(prefixes, "Spring Deli", "SP *RING DELI") == :unknown
+  expect labeled("CLOVER DELI", sample_lists(["Clover Deli"], prefixes: prefixes)).verdict.partner()
+    == "Clover Deli"
+  expect labeled("CLOVER *DELI", sample_lists(["Clover Deli"], prefixes: prefixes)).verdict
+    == :unknown
+  expect labeled("SP *RING DELI", sample_lists(["Spring Deli"], prefixes: prefixes)).verdict
+    == :unknown
 }
 
 test "in a full field, even a full name may be a longer one, cut off" {
   partners: [Str] = ["Blue Bottle Coffee"]
   others: [Str] = ["Blue Bottle Coffee Machines"]
   text = "SQ *BLUE BOTTLE COFFEE"
-  expect outcome(text, partners, others, Cutoff { width: each(22, 23) })
+  expect outcome(text, partners, others, :unstated(each(22, 23)))
     == "SQ|BLUE BOTTLE COFFEE|| Blue Bottle Coffee or Blue Bottle Coffee Machines"
-  expect outcome(text, partners, others, Cutoff { width: 24 })
+  expect outcome(text, partners, others, :unstated(24))
     == "SQ|BLUE BOTTLE COFFEE|| Blue Bottle Coffee in_full"
 }
 
 test "a field's size is counted in characters, and not in bytes" {
   partners: [Str] = ["Café Müller Bakery"]
-  expect outcome("CAFÉ MÜLLER", partners, cutoff: Cutoff { width: 12 })
+  expect outcome("CAFÉ MÜLLER", partners, layout: :unstated(12))
     == "|CAFÉ MÜLLER|| Café Müller Bakery shortened"
-  expect outcome("CAFÉ MÜLLER", partners, cutoff: Cutoff { width: 13 }) == "|CAFÉ MÜLLER|| unknown"
+  expect outcome("CAFÉ MÜLLER", partners, layout: :unstated(13)) == "|CAFÉ MÜLLER|| unknown"
   expect outcome("CAFÉ M", partners) == "|CAFÉ M|| unknown"
 }
 
 test "nothing was cut off in a field that has room to spare" {
-  cutoff = Cutoff { width: 22 }
-  expect outcome("GREEN VALLEY          ", ["Green Valley Farm"], cutoff: cutoff)
+  layout = Layout.unstated(22)
+  expect outcome("GREEN VALLEY          ", ["Green Valley Farm"], layout: layout)
     == "|GREEN VALLEY|| unknown"
-  expect outcome("SHELL FISHGU", ["Shell"], cutoff: cutoff) == "|SHELL FISHGU|| unknown"
-  expect outcome("SQ *GREEN VALLEY FYORK", ["Green Valley Farm"], cutoff: cutoff)
+  expect outcome("SHELL FISHGU", ["Shell"], layout: layout) == "|SHELL FISHGU|| unknown"
+  expect outcome("SQ *GREEN VALLEY FYORK", ["Green Valley Farm"], layout: layout)
     == "SQ|GREEN VALLEY F||YORK Green Valley Farm shortened"
 }
 
-const name_field = Cutoff { width: 16, towns: :absent }
+const name_field = Layout.name(16)
 
 test "no town is looked for in a name field, for a split or a rival" {
   expect outcome("SHELL LONDON", ["Shell"], [], name_field) == "|SHELL LONDON|| unknown"
@@ -364,8 +342,7 @@ test "a town or a prefix that fills a name field is still no shortened name" {
     ("", "PAYPALGOO"),
   )
   text = prefix + name
-  expect outcome(text, ["{name} SHOP"], [], Cutoff { width: text.size, towns: :absent })
-    .ends_with("|{name}|| unknown")
+  expect outcome(text, ["{name} SHOP"], [], :name(text.size)).ends_with("|{name}|| unknown")
 }
 
 test "each wrong guess that README.md lists is stopped by the entry or option that it gives" {
@@ -374,23 +351,20 @@ test "each wrong guess that README.md lists is stopped by the entry or option th
     == "|CAFE 1919 BAKERY|| other Cafe 1919 Bakery"
 
   cafes = sample_lists(["Corner Cafe Dovecote"], ["Corner Cafe"])
-  with_town = Lists { ..cafes, places: Directory(place_entries("Dover", "")) }
-  cut_off = Spelling("CORNER CAFE DOV")
-  expect label(cut_off, cafes, Cutoff {}).verdict.partner() == "Corner Cafe Dovecote"
-  expect label(cut_off, with_town, Cutoff {}).verdict
-    == :ambiguous(["Corner Cafe", "Corner Cafe Dovecote"])
+  with_town = sample_lists(["Corner Cafe Dovecote"], ["Corner Cafe"], towns: ["Dover"])
+  cut_off = "CORNER CAFE DOV"
+  expect labeled(cut_off, cafes).verdict.partner() == "Corner Cafe Dovecote"
+  expect labeled(cut_off, with_town).verdict == :ambiguous(["Corner Cafe", "Corner Cafe Dovecote"])
 
   for (text, partner) in [("MARKET", "Market Basket"), ("PAYPALC", "PayPal Credit")] {
     expect outcome(text, [partner]) == "|{text}|| {partner} shortened"
     expect outcome(text, [partner], [text]) == "|{text}|| other {text}"
-    for cutoff in [Cutoff { shortest: text.size + 1 }, Cutoff { width: 22 }] {
-      expect outcome(text, [partner], cutoff: cutoff) == "|{text}|| unknown"
-    }
+    expect outcome(text, [partner], shortest: text.size + 1) == "|{text}|| unknown"
+    expect outcome(text, [partner], layout: :unstated(22)) == "|{text}|| unknown"
   }
 
   expect outcome("UBER", ["Uber"], ["Uber Eats"]) == "|UBER|| Uber in_full"
-  expect outcome("UBER", ["Uber"], ["Uber Eats"], Cutoff { width: 4 })
-    == "|UBER|| Uber or Uber Eats"
+  expect outcome("UBER", ["Uber"], ["Uber Eats"], :unstated(4)) == "|UBER|| Uber or Uber Eats"
 }
 
 test "a name that's taken for a marked branch is guarded by listing it" {
@@ -407,13 +381,11 @@ test "a name that's taken for a marked branch is guarded by listing it" {
 }
 
 test "a town that begins with the first prefix is guarded by listing it as a merchant" {
-  prefixes = Directory([prefix_entry("CLOVER")])
-  places = Directory(place_entries("Clover Valley", ""))
-  unguarded = Lists { ..sample_lists(["Valley Farm"]), prefixes, places }
-  guarded = Lists { ..sample_lists(["Valley Farm"], ["Clover Valley"]), prefixes, places }
-  town = Spelling("CLOVER VALLEY")
-  expect label(town, unguarded, Cutoff {}).verdict.partner() == "Valley Farm"
-  expect label(town, guarded, Cutoff {}).verdict == :ambiguous(["Clover Valley", "Valley Farm"])
+  town = "CLOVER VALLEY"
+  unguarded = sample_lists(["Valley Farm"], prefixes: ["CLOVER"], towns: [town])
+  guarded = sample_lists(["Valley Farm"], ["Clover Valley"], prefixes: ["CLOVER"], towns: [town])
+  expect labeled(town, unguarded).verdict.partner() == "Valley Farm"
+  expect labeled(town, guarded).verdict == :ambiguous(["Clover Valley", "Valley Farm"])
 }
 
 // Few words, which overlap with each other, the prefixes and the towns.
@@ -449,10 +421,7 @@ test "a listed merchant's purchase is never credited to another" (
   truth = written(name)
   partners = rivals.map(rival => written(rival)) + [truth]
   text = "{intermediary.text}{truth.first_bytes(kept)}{ending.text}"
-  found = label(Spelling(text), sample_lists(partners.map(partner => partner[..])), Cutoff {
-    width: text.size,
-  })
-
+  found = labeled(text, sample_lists(partners.map(partner => partner[..])), :unstated(text.size))
   if found.verdict.partner() is some(id) { expect id == truth }
 }
 
@@ -465,7 +434,7 @@ test "a name that's cut off isn't credited to a partner that's called what's lef
   truth = "{each("", "SP ", "LONDON ")}{written(name)} SHOP"
   left = truth[..Spelling(truth).end_before(min(kept, Spelling(truth).size()))]
   lists = sample_lists(["{left}{ending.text} OUTLET"], [truth])
-  found = label(Spelling("{intermediary.text}{left}{ending.text}"), lists, Cutoff {})
+  found = labeled("{intermediary.text}{left}{ending.text}", lists)
   expect found.verdict.partner() is none
 }
 
@@ -478,8 +447,8 @@ test "a purchase isn't credited to a partner that its name and its cut-off town 
   lists = sample_lists(["{truth}{ending.text} OUTLET"], [truth])
   for kept in 0..=ending.text.size {
     text = "{intermediary.text}{truth}{ending.text[..kept]}"
-    for cutoff in [Cutoff {}, Cutoff { width: text.size }] {
-      expect label(Spelling(text), lists, cutoff).verdict.partner() is none
+    for layout in [no_layout, Layout.unstated(text.size)] {
+      expect labeled(text, lists, layout).verdict.partner() is none
     }
   }
 }
@@ -499,7 +468,7 @@ test "a purchase isn't credited to a partner that its name and a cut-off STORE h
     left = "{truth} {marker.name[..kept]}"
     lists = sample_lists(["{partner_prefix}{left}X SHOP"], [own_prefix + truth])
     text = "{intermediary.text}{own_prefix}{partner_prefix}{left}{ending.text}"
-    expect label(Spelling(text), lists, Cutoff {}).verdict.partner() is none
+    expect labeled(text, lists).verdict.partner() is none
   }
 }
 
@@ -515,7 +484,7 @@ test "a chain's purchase isn't credited to a partner that its name and outlet ha
   left = "{truth} {spaced(outlet).first_bytes(kept - 5).trim()}"
   lists = sample_lists(["{partner_prefix}{left}X SHOP"], ["{truth}+"])
   text = "{intermediary.text}{partner_prefix}{left}{ending.text}"
-  expect label(Spelling(text), lists, Cutoff {}).verdict.partner() is none
+  expect labeled(text, lists).verdict.partner() is none
 }
 
 test "a purchase isn't credited to a partner that's called what follows a prefix in its name" (
@@ -528,7 +497,7 @@ test "a purchase isn't credited to a partner that's called what follows a prefix
   rest = "THE{written(name)}"
   lists = sample_lists([rest + each("", " OUTLET")], [prefix + rest])
   text = "{intermediary.text}{prefix}{rest.first_bytes(kept)}{ending.text}"
-  expect label(Spelling(text), lists, Cutoff {}).verdict.partner() is none
+  expect labeled(text, lists).verdict.partner() is none
 }
 
 test "a partner with no rival is matched, in full or shortened" (
@@ -539,7 +508,7 @@ test "a partner with no rival is matched, in full or shortened" (
 ) {
   truth = "THE{written(name)}"
   text = "{intermediary.text}{truth.first_bytes(kept)}{ending.text}"
-  expect label(Spelling(text), sample_lists([truth]), Cutoff {}).verdict.partner() == truth
+  expect labeled(text, sample_lists([truth])).verdict.partner() == truth
 }
 
 test "a partner with no rival is matched though its name begins with a prefix that has no mark" (
@@ -551,7 +520,7 @@ test "a partner with no rival is matched though its name begins with a prefix th
   rest = "THE{written(name)}"
   piece = "SUMUP{each(" ", " *")}{rest.first_bytes(kept)}"
   text = "{intermediary.text}{each("", "SUMUP ")}{piece}{ending.text}"
-  found = label(Spelling(text), sample_lists(["SumUp {rest}"]), Cutoff {})
+  found = labeled(text, sample_lists(["SumUp {rest}"]))
   expect found.verdict.partner() == "SumUp {rest}"
   expect found.name == key_of(piece)
 }
@@ -567,8 +536,7 @@ test "a purchase through an intermediary isn't credited to a partner that's name
   rest = "{truth.first_bytes(kept)}{ending.text}"
   partner = "SUMUP {each(truth[..], rest[..])} OUTLET"
   text = "{intermediary.text}SUMUP {rest}"
-  expect label(Spelling(text), sample_lists([partner], [truth]), Cutoff {}).verdict.partner()
-    is none
+  expect labeled(text, sample_lists([partner], [truth])).verdict.partner() is none
 }
 
 table ClearBranch | text: Str {
@@ -597,7 +565,7 @@ test "a partner is matched whatever address follows its branch number" (
   truth = "THE{written(name)}"
   address = streets.map(street => street.text).join("") + each("", " YORK", " DUBLIN 2", " CORK 4")
   text = "{intermediary.text}{truth} {branch.text}{address}"
-  expect label(Spelling(text), sample_lists([truth]), Cutoff {}).verdict.partner() == truth
+  expect labeled(text, sample_lists([truth])).verdict.partner() == truth
 }
 
 table MarkedBranch | mark: Str | text: Str {
@@ -666,13 +634,9 @@ test "the words of a prefix never help a partner to match" (
   ending: Ending,
 ) {
   names = (partners + [prefix]).map(partner => written(partner))
-  lists = Lists {
-    ..sample_lists(names.map(name => name[..])),
-    prefixes: Directory([prefix_entry("{written(prefix)} *")]),
-  }
-
+  lists = sample_lists(names.map(name => name[..]), prefixes: ["{written(prefix)} *"])
   text = "{written(prefix)}{each("", " *", "*")}{ending.text}"
-  expect label(Spelling(text), lists, Cutoff { shortest: 1 }).verdict.partner() is none
+  expect labeled(text, lists, shortest: 1).verdict.partner() is none
 }
 
 fn spaced(name: Name) -> Text { name.map(word => word.name).join(" ") }
@@ -683,13 +647,13 @@ test "a town that's cut off anywhere is labeled as if no merchant were named aft
   intermediary: Intermediary,
 ) {
   town = "PORT {spaced(name)}{each("", " 24", " BATH")}"
-  places = Directory(place_entries(town, "WA") + place_entries("Bath", ""))
-  without = Lists { ..sample_lists(), places }
-  named_after = Lists { ..sample_lists(["{town} WAFFLES"]), places }
+  without = sample_lists(towns: ["{town},WA", "Bath"])
+  named_after = sample_lists(["{town} WAFFLES"], towns: ["{town},WA", "Bath"])
   for kept in 1..=town.size + 3 {
     text = intermediary.text + "{town} WA".first_bytes(kept)
-    for cutoff in [Cutoff {}, Cutoff { shortest: 1, width: text.size }] {
-      expect label(Spelling(text), named_after, cutoff) == label(Spelling(text), without, cutoff)
+    for (layout, shortest) in [(no_layout, 6), (Layout.unstated(text.size), 1)] {
+      expect labeled(text, named_after, layout, shortest)
+        == labeled(text, without, layout, shortest)
     }
   }
 }
@@ -702,12 +666,14 @@ test "a description of nothing but prefixes matches no partner that's named afte
   ending: Ending,
 ) {
   words = stack.flat_map(((name, _)) => name.map(word => word.name))
-  prefixes = stack.map(((name, _)) => "{spaced(name)} *")
+  listed = stack.map(((name, _)) => "{spaced(name)} *")
+  prefixes = listed.map(prefix => prefix[..])
   text = stack.map(((name, has_mark)) => spaced(name) + if has_mark { " *" } else { "" }).join(" ")
   extra = each("", " shop")
   for start in 0..words.size {
     partner = words[start..].join(" ") + extra
-    expect verdict_with(prefixes.map(prefix => prefix[..]), partner, text + ending.text).partner()
+    expect labeled(text + ending.text, sample_lists([partner], prefixes: prefixes)).verdict
+        .partner()
       is none
   }
 }
@@ -716,12 +682,13 @@ test "prefixes, a number and a town aren't a shortened name, however they're run
   stack: Stack,
   number: u16?,
 ) {
-  prefixes = stack.map(((name, _)) => "{written(name)} *")
+  listed = stack.map(((name, _)) => "{written(name)} *")
+  prefixes = listed.map(prefix => prefix[..])
   gap = each("", " ")
   digits = number.map(digits => "{digits}") else ""
   town = each("", "BATH", "NEW YORK", "SEATTLE WA", "SAN FRANC")
   text = (stack.map(((name, _)) => written(name)) + [digits, copy town]).join(gap)
-  expect verdict_with(prefixes.map(prefix => prefix[..]), "{text} SHOP", text).partner() is none
+  expect labeled(text, sample_lists(["{text} SHOP"], prefixes: prefixes)).verdict.partner() is none
 }
 
 type Fragment = text(Text) | word(Word) | number(u16) | ending(Ending) | intermediary(Intermediary)
@@ -737,12 +704,8 @@ test "any description is labeled, and its pieces give it back" (fragments: List<
     })
     .join("")
 
-  description = Spelling(text)
-  found = label(description, sample_lists(["Blue Bottle", "York 1", "SumUp Bluebell Bot"]), Cutoff {
-    shortest: each(1, 6),
-  })
-
-  cut = pieces.cut(description, found.cuts)
-  expect cut.cells().join("") == text
-  expect key_of(cut.merchant.text) == found.name
+  lists = sample_lists(["Blue Bottle", "York 1", "SumUp Bluebell Bot"])
+  found = labeled(text, lists, shortest: each(1, 6))
+  expect found.pieces.cells().join("") == text
+  expect key_of(found.pieces.merchant.text) == found.name
 }

@@ -1,13 +1,16 @@
-// Small lists for the tests of several modules.
+// Small lists for the tests of several modules, and one way to label a description with them.
 
+import ./cutoff { Count, default_shortest }
 import ./directory { Directory, Entry }
+import ./layouts { Layout }
 import ./lists { Lists, Merchant, place_entries, prefix_entry }
-import ./pieces { Pieces }
-import ./spelling { key_of }
+import ./matching { Verdict }
+import ./pieces { Cuts, Pieces }
+import ./spelling { Key, Spelling }
 
-const prefixes: List<Text> = ["SQ *", "SP *", "PAYPAL *", "PAYPAL *EBAY *", "SUMUP", "GOOGLE *"]
+const usual_prefixes: [Str] = ["SQ *", "SP *", "PAYPAL *", "PAYPAL *EBAY *", "SUMUP", "GOOGLE *"]
 
-const towns: List<Text> = [
+const usual_towns: [Str] = [
   "London",
   "York",
   "New York,NY",
@@ -22,8 +25,13 @@ const towns: List<Text> = [
 ]
 
 // Each merchant is its names with | between them. The first of those is also its id. A name that
-// ends in + is marked for outlets.
-pub fn sample_lists(partners: [Str] = [], others: [Str] = []) -> Lists {
+// ends in + is marked for outlets. A town's region follows a comma.
+pub fn sample_lists(
+  partners: [Str] = [],
+  others: [Str] = [],
+  prefixes: [Str] = usual_prefixes,
+  towns: [Str] = usual_towns,
+) -> Lists {
   names = merchant_names(partners, true) + merchant_names(others, false)
   Lists {
     prefixes: Directory(prefixes.map(prefix => prefix_entry(prefix))),
@@ -39,10 +47,53 @@ fn merchant_names(merchants: [Str], is_partner: Bool) -> List<(Entry<Merchant>, 
   merchants.flat_map(names => {
     merchant = Merchant { id: names.cut('|').0.trim_suffix("+"), is_partner }
     names.split('|')
-      .map(name => (Entry { key: key_of(name), value: merchant }, name.ends_with("+")))
+      .map(name => (Entry { key: spelling.key_of(name), value: merchant }, name.ends_with("+")))
   })
 }
 
 pub fn outline(pieces: Pieces) -> Text {
   "{pieces.intermediary.text}|{pieces.merchant.text}|{pieces.branch.text}|{pieces.town.text}"
+}
+
+pub const no_layout = Layout.unstated(none)
+
+// `pieces` are cut from the whole description, and not just the part that was judged.
+pub data Labeled { cuts: Cuts, pieces: Pieces, name: Key, verdict: Verdict }
+
+// Judges a description and labels it, as the command does.
+pub fn labeled(
+  text: Str,
+  lists: Lists,
+  layout: Layout = no_layout,
+  shortest: Count = default_shortest,
+) -> Labeled {
+  description = Spelling(text)
+  judged = Spelling(layout.judged_part(description, lists))
+  label = layout.label(judged, lists, shortest)
+  Labeled {
+    cuts: label.cuts,
+    pieces: pieces.cut(description, label.cuts),
+    name: label.name,
+    verdict: label.verdict,
+  }
+}
+
+// Returns the pieces and the verdict, as in "SQ|JOES|12|YORK Joe's in_full".
+pub fn outcome(
+  text: Str,
+  partners: [Str],
+  others: [Str] = [],
+  layout: Layout = no_layout,
+  shortest: Count = default_shortest,
+) -> Text {
+  found = labeled(text, sample_lists(partners, others), layout, shortest)
+  verdict = match found.verdict {
+    :listed(merchant, _) if not merchant.is_partner => "other {merchant.id}"
+    :listed(merchant, spelled) => "{merchant.id} {spelled.name}"
+    :ambiguous(ids) => ids.join(" or ")
+    :unknown => "unknown"
+    :no_merchant => "no merchant"
+  }
+
+  "{outline(found.pieces)} {verdict}"
 }
