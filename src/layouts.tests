@@ -1,13 +1,11 @@
 import io
 import system { FakeDisk }
-import ./directory { Directory }
-import ./lists { place_entries, prefix_entry }
-import ./output
+import ./matching { Verdict }
 import ./pieces
-import ./samples { outline, sample_lists }
+import ./samples { grouped, labeled, no_layout, outcome, sample_lists, when_full }
 import ./sheet { BadInput }
 import ./spelling { key_of }
-import ./unmatched { Tally }
+import ./unmatched { Group }
 
 with Fs, Disk, FileInfo, FileControl = FakeDisk.new()
 
@@ -50,107 +48,90 @@ test "a size that isn't a whole number from 1 up is refused" {
   }
 }
 
-fn outcome(layout: Layout, text: Str, partners: [Str], others: [Str] = []) -> Text {
-  lists = sample_lists(partners, others)
-  judged = Spelling(layout.judged_part(Spelling(text), lists))
-  label = layout.label(judged, lists, 6)
-  "{outline(pieces.cut(Spelling(text), label.cuts))} {output.status_of(label.verdict).name}"
-}
-
-fn when_full(text: Str, partners: [Str], others: [Str] = []) -> Text {
-  outcome(:whole(text.size), text, partners, others)
-}
-
 test "one letter of a town is enough, but only in a whole field that's full" {
-  expect outcome(:whole(each(6, 7, 8)), "SHELL L", ["Shell"]) == "|SHELL||L partner"
+  expect outcome("SHELL L", ["Shell"], layout: :whole(each(6, 7, 8))) == "|SHELL||L Shell in_full"
   for layout in [Layout.whole(9), Layout.unstated(7), Layout.name(7), Layout.codes(1)] {
-    expect outcome(layout, "SHELL L", ["Shell"]) == "|SHELL L|| unknown"
+    expect outcome("SHELL L", ["Shell"], layout: layout) == "|SHELL L|| unknown"
   }
 }
 
 test "a very short town starts a word, straight after a full name" {
   text = each("STARBUCKSLO", "STARBUCKS'S", "STARBUCKS 12 LO", "STARBUCK LO", "STARBUCKS LU")
   expect when_full(text, ["Starbucks"]) == "|{text}|| unknown"
-  expect when_full("STARBUCKS SAN F", [], ["Starbucks"]) == "|STARBUCKS||SAN F not_partner"
+  expect when_full("STARBUCKS SAN F", [], ["Starbucks"]) == "|STARBUCKS||SAN F other Starbucks"
 }
 
 test "a very short town changes only a record that would be unknown" {
-  expect when_full("SHELL LO", ["Shell|Shell London"]) == "|SHELL LO|| partner_shortened"
+  expect when_full("SHELL LO", ["Shell|Shell London"]) == "|SHELL LO|| Shell shortened"
   expect when_full("SUMUP SHELL L", ["SumUp Shell Lane|Shell"])
-    == "|SUMUP SHELL L|| partner_shortened"
+    == "|SUMUP SHELL L|| SumUp Shell Lane shortened"
 }
 
 test "a name before a very short town may take in a prefix, but may not be one" {
-  expect when_full("SQ *SUMUP DELI LO", ["SumUp Deli"]) == "SQ|SUMUP DELI||LO partner"
+  expect when_full("SQ *SUMUP DELI LO", ["SumUp Deli"]) == "SQ|SUMUP DELI||LO SumUp Deli in_full"
   expect when_full("SUMUP LO", ["SumUp"]) == "SUMUP|LO|| unknown"
   expect when_full("PAYPAL LO", ["PayPal"]) == "|PAYPAL LO|| unknown"
   expect when_full("SQ *PAYPAL LO", ["PayPal"]) == "SQ|PAYPAL LO|| unknown"
 }
 
 test "other merchants stop a name before a very short town, as in any full field" {
-  expect when_full("SUMUP DELI LO", ["Deli"], [each("Deli Express", "DELI", "SumUp Deli")])
-    == "SUMUP|DELI||LO ambiguous"
-  expect when_full("CAFE SAN F", ["Cafe San"], ["Cafe"]) == "|CAFE SAN||F partner"
+  rival = each("Deli Express", "DELI", "SumUp Deli")
+  expect when_full("SUMUP DELI LO", ["Deli"], [rival])
+    == "SUMUP|DELI||LO {["Deli", rival].sorted().join(" or ")}"
+  expect when_full("CAFE SAN F", ["Cafe San"], ["Cafe"]) == "|CAFE SAN||F Cafe San in_full"
 }
 
 test "each wrong guess that README.md lists for layouts is stopped as it says" {
-  expect outcome(:codes(1), "SHELL BAR", ["Shell"], ["Shell Bar"]) == "|SHELL||BAR partner"
-  expect outcome(:whole(22), "SHELL BAR", ["Shell"], ["Shell Bar"]) == "|SHELL BAR|| not_partner"
+  expect outcome("SHELL BAR", ["Shell"], ["Shell Bar"], :codes(1)) == "|SHELL||BAR Shell in_full"
+  expect outcome("SHELL BAR", ["Shell"], ["Shell Bar"], :whole(22))
+    == "|SHELL BAR|| other Shell Bar"
 
-  expect when_full("TARGET SEA", ["Target"]) == "|TARGET||SEA partner"
-  expect when_full("TARGET SEA", ["Target"], ["Target Seafood"]) == "|TARGET SEA|| ambiguous"
-  expect outcome(:unstated(10), "TARGET SEA", ["Target"]) == "|TARGET SEA|| unknown"
+  expect when_full("TARGET SEA", ["Target"]) == "|TARGET||SEA Target in_full"
+  expect when_full("TARGET SEA", ["Target"], ["Target Seafood"])
+    == "|TARGET SEA|| Target or Target Seafood"
+  expect outcome("TARGET SEA", ["Target"], layout: :unstated(10)) == "|TARGET SEA|| unknown"
 }
 
 test "a full name overrules a shorter one whose cut-off town spells the rest of it" {
-  expect when_full("CAFE SAN", ["Cafe San"], ["Cafe"]) == "|CAFE SAN|| partner"
+  expect when_full("CAFE SAN", ["Cafe San"], ["Cafe"]) == "|CAFE SAN|| Cafe San in_full"
 }
 
-const no_layout = Layout.unstated(none)
-
 test "an outlet is tried last, after a shortened name, a prefix and a very short town" {
-  expect outcome(no_layout, "DELTA DENT", ["Delta+|Delta Dental"])
-    == "|DELTA DENT|| partner_shortened"
-  expect outcome(no_layout, "DELTA DENT", ["Delta+"], ["Delta Dental"]) == "|DELTA DENT|| ambiguous"
-  expect outcome(no_layout, "SUMUP DELI BAR", ["Deli+"], ["SumUp Deli Bar"])
-    == "|SUMUP DELI BAR|| not_partner"
-  expect when_full("SHELL LO", ["Shell+"]) == "|SHELL||LO partner"
-  expect when_full("SHELL PIER LO", ["Shell+"]) == "|SHELL|PIER LO| partner"
+  expect outcome("DELTA DENT", ["Delta+|Delta Dental"]) == "|DELTA DENT|| Delta shortened"
+  expect outcome("DELTA DENT", ["Delta+"], ["Delta Dental"])
+    == "|DELTA DENT|| Delta or Delta Dental"
+  expect outcome("SUMUP DELI BAR", ["Deli+"], ["SumUp Deli Bar"])
+    == "|SUMUP DELI BAR|| other SumUp Deli Bar"
+  expect when_full("SHELL LO", ["Shell+"]) == "|SHELL||LO Shell in_full"
+  expect when_full("SHELL PIER LO", ["Shell+"]) == "|SHELL|PIER LO| Shell in_full"
 }
 
 test "an outlet keeps its intermediary and its town, listed or not" {
-  expect outcome(no_layout, "SUMUP DELI PIER #12 CORK", ["Deli+"])
-    == "SUMUP|DELI|PIER #12|CORK partner"
-  expect outcome(no_layout, "DELI RIVERSIDEYORK", ["Deli+"]) == "|DELI|RIVERSIDE|YORK partner"
-  expect outcome(no_layout, "SUMUP DELI PIER", ["SumUp Deli+"]) == "SUMUP|DELI PIER|| unknown"
-  expect outcome(no_layout, "GYM 360 YOGA SOHO", ["Gym 360 Yoga+"]) == "|GYM|360|YOGA SOHO unknown"
+  expect outcome("SUMUP DELI PIER #12 CORK", ["Deli+"]) == "SUMUP|DELI|PIER #12|CORK Deli in_full"
+  expect outcome("DELI RIVERSIDEYORK", ["Deli+"]) == "|DELI|RIVERSIDE|YORK Deli in_full"
+  expect outcome("SUMUP DELI PIER", ["SumUp Deli+"]) == "SUMUP|DELI PIER|| unknown"
+  expect outcome("GYM 360 YOGA SOHO", ["Gym 360 Yoga+"]) == "|GYM|360|YOGA SOHO unknown"
 }
 
 test "a marked name that's only prefixes takes no words" {
-  expect outcome(no_layout, "PAYPAL JOES", ["PayPal+"]) == "|PAYPAL JOES|| unknown"
-  expect outcome(no_layout, "SQ *PAYPAL GOOGLE JOES", ["PayPal+", "PayPal Google+"])
+  expect outcome("PAYPAL JOES", ["PayPal+"]) == "|PAYPAL JOES|| unknown"
+  expect outcome("SQ *PAYPAL GOOGLE JOES", ["PayPal+", "PayPal Google+"])
     == "SQ|PAYPAL GOOGLE JOES|| unknown"
-  expect outcome(no_layout, "PAYPAL EBAY JOES", ["PayPal+"]) == "|PAYPAL EBAY JOES|| unknown"
-  expect outcome(no_layout, "PAYPAL CREDIT FEE", ["PayPal+", "PayPal Credit+"])
-    == "|PAYPAL CREDIT|FEE| partner"
+  expect outcome("PAYPAL EBAY JOES", ["PayPal+"]) == "|PAYPAL EBAY JOES|| unknown"
+  expect outcome("PAYPAL CREDIT FEE", ["PayPal+", "PayPal Credit+"])
+    == "|PAYPAL CREDIT|FEE| PayPal Credit in_full"
 }
 
 test "a marked name that's the start of an opening prefix takes words only where it isn't one" {
-  lists = Lists { ..sample_lists(["Amazon+"]), prefixes: Directory([prefix_entry("AMAZON PAY *")]) }
-  expect no_layout.label(Spelling("AMAZON PAY JOES"), lists, 6).verdict == :unknown
-  expect no_layout.label(Spelling("AMAZON PAY"), lists, 6).verdict == :no_merchant
-  expect no_layout.label(Spelling(each("AMAZON PA", "AMAZON PAYMENTS")), lists, 6).verdict
-    == :unknown
-  expect no_layout.label(Spelling("AMAZON PRIME"), lists, 6).verdict.partner() == "Amazon"
+  lists = sample_lists(["Amazon+"], prefixes: ["AMAZON PAY *"])
+  expect labeled("AMAZON PAY JOES", lists).verdict == :unknown
+  expect labeled("AMAZON PAY", lists).verdict == :no_merchant
+  expect labeled(each("AMAZON PA", "AMAZON PAYMENTS"), lists).verdict == :unknown
+  expect labeled("AMAZON PRIME", lists).verdict.partner() == "Amazon"
 }
 
 test "a longer prefix is missed where README.md says, and an alias settles a chain's own" {
-  lists = Lists {
-    ..sample_lists(["Amazon+|Amazon Payments"]),
-    prefixes: Directory([prefix_entry("AMAZON PAY *")]),
-    places: Directory(place_entries("Paris", "")),
-  }
-
+  lists = sample_lists(["Amazon+|Amazon Payments"], prefixes: ["AMAZON PAY *"], towns: ["Paris"])
   (layout, text) = each(
     (no_layout, "AMAZON PAYMENTS"),
     (no_layout, "AMAZON PALUXEMBOURG"),
@@ -158,8 +139,7 @@ test "a longer prefix is missed where README.md says, and an alias settles a cha
     (Layout.codes(1), "AMAZON PA"),
     (Layout.whole(9), "AMAZON PA"),
   )
-  judged = Spelling(layout.judged_part(Spelling(text), lists))
-  expect layout.label(judged, lists, 6).verdict.partner() == "Amazon"
+  expect labeled(text, lists, layout).verdict.partner() == "Amazon"
 }
 
 test "a marked name is stopped by whatever stops any full name" {
@@ -171,70 +151,67 @@ test "a marked name is stopped by whatever stops any full name" {
     ("SUMUP DELI PIER", "SumUp Deli", "SUMUP|DELI|PIER|"),
     ("SQ *DELI PIER HEAD", "SQ Deli Pier", "SQ|DELI|PIER HEAD|"),
   )
-  expect outcome(no_layout, text, ["Deli+"], [rival]) == "{expected} ambiguous"
-  expect outcome(no_layout, text, ["Deli+|{rival}"]) == "{expected} partner"
-  expect outcome(no_layout, "SAN FRANC", ["San+"], ["San Francisco Soup"])
-    == "|SAN|FRANC| ambiguous"
+  expect outcome(text, ["Deli+"], [rival]) == "{expected} {["Deli", rival].sorted().join(" or ")}"
+  expect outcome(text, ["Deli+|{rival}"]) == "{expected} Deli in_full"
+  expect outcome("SAN FRANC", ["San+"], ["San Francisco Soup"])
+    == "|SAN|FRANC| San or San Francisco Soup"
 }
 
 test "a longer name stops an outlet if it's another's, and begins with the whole next word" {
   text = "SQ *DELI PIER'S END"
   for rival in ["Deli Piers", "Deli Pierside", "Deli Piers Head", "Delip"] {
-    expect outcome(no_layout, text, ["Deli+"], [rival]) == "SQ|DELI|PIER'S END| ambiguous"
-    expect outcome(no_layout, text, ["Deli+|{rival}"]) == "SQ|DELI|PIER'S END| partner"
-    expect outcome(no_layout, text, [rival], ["Deli+"]) == "SQ|DELI|PIER'S END| ambiguous"
+    expect outcome(text, ["Deli+"], [rival]) == "SQ|DELI|PIER'S END| Deli or {rival}"
+    expect outcome(text, ["Deli+|{rival}"]) == "SQ|DELI|PIER'S END| Deli in_full"
+    expect outcome(text, [rival], ["Deli+"]) == "SQ|DELI|PIER'S END| Deli or {rival}"
   }
 
-  expect outcome(no_layout, text, ["Deli+"], [each("Deli Pier Head", "Del", "Piers End Deli")])
-    == "SQ|DELI|PIER'S END| partner"
+  expect outcome(text, ["Deli+"], [each("Deli Pier Head", "Del", "Piers End Deli")])
+    == "SQ|DELI|PIER'S END| Deli in_full"
 }
 
 test "any other longer name stops an outlet only in a full field" {
   for layout in [Layout.unstated(9), Layout.name(9), Layout.whole(9)] {
-    expect outcome(layout, "UBER TRIP", ["Uber+"], ["Uber Eats"]) == "|UBER|TRIP| ambiguous"
+    expect outcome("UBER TRIP", ["Uber+"], ["Uber Eats"], layout) == "|UBER|TRIP| Uber or Uber Eats"
   }
 
   for layout in [no_layout, Layout.unstated(11), Layout.name(11), Layout.whole(11)] {
-    expect outcome(layout, "UBER TRIP", ["Uber+"], ["Uber Eats"]) == "|UBER|TRIP| partner"
+    expect outcome("UBER TRIP", ["Uber+"], ["Uber Eats"], layout) == "|UBER|TRIP| Uber in_full"
   }
 }
 
 test "the wrong guess that README.md lists for outlets is stopped as it says" {
   text = "SHELL BEACH CAFE"
-  expect outcome(no_layout, text, ["Shell+"]) == "|SHELL|BEACH CAFE| partner"
-  expect outcome(no_layout, text, ["Shell+"], ["Shell Beach Cafe"]) == "|{text}|| not_partner"
-  expect outcome(no_layout, text, ["Shell"]) == "|{text}|| unknown"
+  expect outcome(text, ["Shell+"]) == "|SHELL|BEACH CAFE| Shell in_full"
+  expect outcome(text, ["Shell+"], ["Shell Beach Cafe"]) == "|{text}|| other Shell Beach Cafe"
+  expect outcome(text, ["Shell"]) == "|{text}|| unknown"
 }
 
 test "a listed look-alike is missed where README.md says, and an alias settles a chain's own" {
   others: [Str] = ["Shell Beach Cafe"]
   for text in ["SHELL BEAPISMO", "SHELL BEACH12 PISMO", "SHELL BCH CAFE"] {
-    expect outcome(no_layout, text, ["Shell+"], others).ends_with(" partner")
-    expect when_full(text, ["Shell+"], others).ends_with(" ambiguous")
+    expect outcome(text, ["Shell+"], others).ends_with(" Shell in_full")
+    expect when_full(text, ["Shell+"], others).ends_with(" Shell or Shell Beach Cafe")
   }
 
-  expect outcome(:unstated(22), "SHELL BEACH CAF", ["Shell+"], others)
-    == "|SHELL|BEACH CAF| partner"
-  expect outcome(no_layout, "SHELL BEACH RD", ["Shell+|Shell Beach Rd"], others)
-    == "|SHELL BEACH RD|| partner"
+  expect outcome("SHELL BEACH CAF", ["Shell+"], others, :unstated(22))
+    == "|SHELL|BEACH CAF| Shell in_full"
+  expect outcome("SHELL BEACH RD", ["Shell+|Shell Beach Rd"], others)
+    == "|SHELL BEACH RD|| Shell in_full"
 }
 
 test "an ambiguous outlet is settled as README.md says" {
   text = "DELTA DENTAL PLAN"
-  expect outcome(no_layout, text, ["Delta+"], ["Delta Dental+"])
-    == "|DELTA DENTAL|PLAN| not_partner"
-  expect outcome(no_layout, text, ["Delta+"], ["Delta Dental|{text}"]) == "|{text}|| not_partner"
+  expect outcome(text, ["Delta+"], ["Delta Dental+"]) == "|DELTA DENTAL|PLAN| other Delta Dental"
+  expect outcome(text, ["Delta+"], ["Delta Dental|{text}"]) == "|{text}|| other Delta Dental"
 }
 
 test "a marked name overrules a shorter one, marked or not" {
-  expect outcome(no_layout, "UBER EATS ORDER", ["Uber Eats+"], [each("Uber", "Uber+")])
-    == "|UBER EATS|ORDER| partner"
+  expect outcome("UBER EATS ORDER", ["Uber Eats+"], [each("Uber", "Uber+")])
+    == "|UBER EATS|ORDER| Uber Eats in_full"
 }
 
 fn before_codes_with(prefixes: [Str], text: Str, count: Count = 1) -> Text {
-  entries = prefixes.map(prefix => prefix_entry(prefix))
-  lists = Lists { ..sample_lists(), prefixes: Directory(entries) }
-  Layout.codes(count).judged_part(Spelling(text), lists)
+  Layout.codes(count).judged_part(Spelling(text), sample_lists(prefixes: prefixes))
 }
 
 test "codes never start inside an opening prefix, with its punctuation or without" {
@@ -299,21 +276,16 @@ test "under any layout, the pieces are those that were judged, and give back the
   text = joined(fragments)
   layout = each(Layout.name(size), Layout.codes(1 + size % 3), Layout.whole(size))
   judged = Spelling(layout.judged_part(Spelling(text), blue_lists()))
-  label = layout.label(judged, blue_lists(), 6)
-  cut = pieces.cut(Spelling(text), label.cuts)
-  expect cut.cells().join("") == text
-  expect cut.cells()[..6] == pieces.cut(judged, label.cuts).cells()[..6]
-  expect key_of(cut.merchant.text) == label.name
+  found = labeled(text, blue_lists(), layout)
+  expect found.pieces.cells().join("") == text
+  expect found.pieces.cells()[..6] == pieces.cut(judged, found.cuts).cells()[..6]
+  expect key_of(found.pieces.merchant.text) == found.name
 }
 
 // A record's verdict, and all of its group but the example.
-fn judgment(layout: Layout, text: Str) -> (matching.Verdict, List<unmatched.Group>) {
-  lists = blue_lists()
-  judged = Spelling(layout.judged_part(Spelling(text), lists))
-  label = layout.label(judged, lists, 6)
-  var tally = Tally()
-  tally.add(judged, label, lists, layout.cutoff(6), example: "")
-  (label.verdict, tally.ranked())
+fn judgment(layout: Layout, text: Str) -> (Verdict, List<Group>) {
+  groups = grouped([text], blue_lists(), layout).map(group => Group { ..group, example: "" })
+  (labeled(text, blue_lists(), layout).verdict, groups)
 }
 
 test "what follows a name field changes neither verdict nor group" (
@@ -364,7 +336,7 @@ test "a listed merchant's purchase is never credited to another, wherever it's c
     (Layout.name(size), (prefix + truth).first_chars(size).pad_end(size) + "LONDON US"),
     (Layout.whole(size), copy "{prefix}{truth} SAN FRANCISCO".first_chars(size)),
   ] {
-    label = layout.label(Spelling(layout.judged_part(Spelling(text), lists)), lists, 6)
+    label = labeled(text, lists, layout)
     overruling: [Text] = match text.trim_end().trim_prefix(prefix + truth) {
       " SAN" => ["{truth} san"]
       " SAN F" => ["{truth} san f", "{truth} san"]
@@ -403,10 +375,10 @@ test "whole differs from --width just as the plain version says" (
   words = (name + ending).map(word => word.name)
   listed = if each(true, false) { rivals + [name] } else { copy rivals }
   names = listed.map(merchant => merchant.map(word => word.name).join(" "))
-  partners = names.map(partner => partner[..])
+  lists = sample_lists(names.map(partner => partner[..]))
   text = words.join(" ")
-  by_width = outcome(:unstated(text.size), text, partners)
-  expect when_full(text, partners)
+  by_width = labeled(text, lists, :unstated(text.size)).with_status()
+  expect labeled(text, lists, :whole(text.size)).with_status()
     == if by_width.ends_with(" unknown") {
       by_short_town(words, names) else by_width
     } else {
@@ -468,7 +440,7 @@ fn outcome_with_rows(layout: Layout, text: Str, rows: [Row], mark: Str) -> Text 
       + own.map(row => "|{row.text()}{if row.is_marked { mark } else { "" }}").join("")
   })
 
-  outcome(layout, text, [names[0]], [names[1]])
+  labeled(text, sample_lists([names[0]], [names[1]]), layout).with_status()
 }
 
 test "marks change a name field's label just as the plain version says" (
@@ -498,9 +470,8 @@ test "marks only stop a shortened match, or change where an unknown record's mer
   text = each("", "SQ *") + spaced(name) + joined(rest)
   layout = each(no_layout, Layout.name(size), Layout.codes(1), Layout.whole(size))
   lists = sample_lists(["{spaced(name)}+|Bluebell", "PayPal+"], ["Blue+", "San F"])
-  judged = Spelling(layout.judged_part(Spelling(text), lists))
-  unmarked = layout.label(judged, Lists { ..lists, chains: sample_lists().chains }, 6)
-  marked = layout.label(judged, lists, 6)
+  unmarked = labeled(text, Lists { ..lists, chains: sample_lists().chains }, layout)
+  marked = labeled(text, lists, layout)
   if marked == unmarked { return }
   if unmarked.verdict is :listed(_, :shortened) {
     expect marked.cuts == unmarked.cuts and marked.verdict is :ambiguous(_)
@@ -511,7 +482,7 @@ test "marks only stop a shortened match, or change where an unknown record's mer
   expect [key_of(spaced(name)), key_of("blue")].any(key => key == marked.name)
   expect marked.cuts == pieces.Cuts { ..unmarked.cuts, branch: marked.cuts.branch }
   expect marked.cuts.branch < unmarked.cuts.branch
-  expect pieces.cut(Spelling(text), marked.cuts).cells().join("") == text
+  expect marked.pieces.cells().join("") == text
 }
 
 test "a listed merchant's outlet is never credited to a chain whose name begins its own" (
@@ -527,7 +498,7 @@ test "a listed merchant's outlet is never credited to a chain whose name begins 
     (Layout.codes(1), "{text} US"),
     (Layout.whole(text.size), copy text),
   ] {
-    label = layout.label(Spelling(layout.judged_part(Spelling(whole_text), lists)), lists, 6)
+    label = labeled(whole_text, lists, layout)
     expect label.verdict.partner() is none
     expect label.verdict is :listed(_, _) | :ambiguous(_)
   }
@@ -535,7 +506,7 @@ test "a listed merchant's outlet is never credited to a chain whose name begins 
 
 // Labels the text where it may have been cut off: at an unknown width, and in each kind of full
 // field.
-fn verdicts_if_cut(text: Str, lists: Lists) -> List<matching.Verdict> {
+fn verdicts_if_cut(text: Str, lists: Lists) -> List<Verdict> {
   laid_out: [(Layout, Text)] = [
     (no_layout, copy text),
     (Layout.name(text.size), "{text}CORK"),
@@ -543,9 +514,7 @@ fn verdicts_if_cut(text: Str, lists: Lists) -> List<matching.Verdict> {
     (Layout.unstated(text.size), copy text),
   ]
 
-  laid_out.map(((layout, whole_text)) => {
-    layout.label(Spelling(layout.judged_part(Spelling(whole_text), lists)), lists, 6).verdict
-  })
+  laid_out.map(((layout, whole_text)) => labeled(whole_text, lists, layout).verdict)
 }
 
 table Sequel | text: Str {
@@ -571,7 +540,7 @@ test "a look-alike's purchase isn't credited to a chain, though it's cut off or 
     }
   }
 
-  roomy = Layout.unstated(100).label(Spelling(prefix + truth + sequel.text), lists, 6)
+  roomy = labeled(prefix + truth + sequel.text, lists, :unstated(100))
   expect roomy.verdict.partner() is none
 }
 
@@ -581,10 +550,10 @@ test "an intermediary's purchase is labeled as if no chain's name began its pref
   sequel: Sequel,
 ) {
   prefix = "the shop {spaced(name)}"
-  prefixes = Directory([prefix_entry("SQ *"), prefix_entry(prefix + each("", " *"))])
+  listed = prefix + each("", " *")
   others: [Str] = [each("Another", "the shop", "the shop {spaced(name)} deli")]
-  unmarked = Lists { ..sample_lists(["the shop"], others), prefixes }
-  marked = Lists { ..sample_lists(["the shop+"], others), prefixes }
+  unmarked = sample_lists(["the shop"], others, prefixes: ["SQ *", listed])
+  marked = sample_lists(["the shop+"], others, prefixes: ["SQ *", listed])
   cut_off = "SQ *the shop {spaced(name).first_bytes(kept)} {sequel.text}"
   for text in [copy cut_off.trim(), prefix + sequel.text] {
     before = verdicts_if_cut(text, unmarked)

@@ -7,6 +7,8 @@ import ./lists { Lists, Merchant, place_entries, prefix_entry }
 import ./matching { Verdict }
 import ./pieces { Cuts, Pieces }
 import ./spelling { Key, Spelling }
+import ./output
+import ./unmatched { Group, Tally }
 
 const usual_prefixes: [Str] = ["SQ *", "SP *", "PAYPAL *", "PAYPAL *EBAY *", "SUMUP", "GOOGLE *"]
 
@@ -96,4 +98,24 @@ pub fn outcome(
   }
 
   "{outline(found.pieces)} {verdict}"
+}
+
+// The same with just the status, for the plain models, which don't say which merchants fit.
+pub fn Labeled.with_status(self) -> Text { "{outline(@pieces)} {output.status_of(@verdict).name}" }
+
+// Groups the descriptions that have no partner, as the command does.
+pub fn grouped(texts: [Str], lists: Lists, layout: Layout = no_layout) -> List<Group> {
+  var tally = Tally()
+  for text in texts {
+    judged = Spelling(layout.judged_part(Spelling(text), lists))
+    label = layout.label(judged, lists, default_shortest)
+    tally.add(judged, label, lists, layout.cutoff(default_shortest), example: text)
+  }
+
+  tally.ranked()
+}
+
+// The outcome under the layout `whole`, in a field that the text fills.
+pub fn when_full(text: Str, partners: [Str], others: [Str] = []) -> Text {
+  outcome(text, partners, others, :whole(text.size))
 }

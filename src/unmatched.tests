@@ -1,20 +1,13 @@
-import ./cutoff { Cutoff }
-import ./samples { sample_lists }
+import ./layouts { Layout }
+import ./samples { grouped, labeled, no_layout, sample_lists }
 import ./spelling { key_of }
 
-fn groups_of(texts: [Str], cutoff: Cutoff = Cutoff {}) -> List<Group> {
-  lists = sample_lists(["Blue Bottle"], ["Blue Botany"])
-  var tally = Tally()
-  for text in texts {
-    description = Spelling(text)
-    tally.add(description, matching.label(description, lists, cutoff), lists, cutoff, text)
-  }
-
-  tally.ranked()
+fn groups_of(texts: [Str], layout: Layout = no_layout) -> List<Group> {
+  grouped(texts, sample_lists(["Blue Bottle"], ["Blue Botany"]), layout)
 }
 
-fn ranking(texts: [Str], cutoff: Cutoff = Cutoff {}) -> List<Text> {
-  groups_of(texts, cutoff).map(group => "{group.records} {group.status.name} {group.name}")
+fn ranking(texts: [Str], layout: Layout = no_layout) -> List<Text> {
+  groups_of(texts, layout).map(group => "{group.records} {group.status.name} {group.name}")
 }
 
 test "a merchant's records are grouped across intermediaries, branches and towns" {
@@ -33,7 +26,7 @@ test "a name keeps its own group if the longer alias wouldn't match it" {
   expect ranking(["JOES PIZZ", "JOES PIZZA", "JOES PIZZERIA"]).size == 3
   expect ranking(["JOES", "JOES PIZZA"]).size == 2
   expect ranking(["SQ *SAN FRANC", "SAN FRANCISCO SOUP"]).size == 2
-  expect ranking(["JOES PIZZ", "JOES PIZZA"], Cutoff { width: 22 }).size == 2
+  expect ranking(["JOES PIZZ", "JOES PIZZA"], :unstated(22)).size == 2
   expect ranking(["BLUE BOT", "BLUE BOTS"]) == ["1 ambiguous BLUE BOT", "1 unknown BLUE BOTS"]
 }
 
@@ -69,9 +62,7 @@ test "a group's name, added as an alias, matches as many records as it promised"
   expect groups.sum(group => group.records) == texts.size
 
   lists = sample_lists(groups.map(group => group.name[..]))
-  partners = texts.filter_map(
-    text => matching.label(Spelling(text), lists, Cutoff {}).verdict.partner().map(id => copy id)
-  )
+  partners = texts.filter_map(text => labeled(text, lists).verdict.partner().map(id => copy id))
   for group in groups {
     expect partners.count(id => id == group.name) == group.records
   }
@@ -139,22 +130,21 @@ test "a group's name matches each of its records, though they're cut off or run 
   purchases: CrampedPurchases,
   width: Width?,
 ) {
-  cutoff = Cutoff { width: if each(true, false) { width } else { none } }
+  layout = Layout.unstated(if each(true, false) { width } else { none })
   texts = purchases.map(purchase => purchase.text(width))
   before = sample_lists(["Blue Bottle"], ["Blue Botany"])
-  for group in groups_of(texts.map(text => text[..]), cutoff) {
+  for group in groups_of(texts.map(text => text[..]), layout) {
     if not group.status.needs_alias { continue }
     keys = (group.shortened_forms + [group.name]).map(name => key_of(name))
     members = texts.filter(text => {
-      description = Spelling(text)
-      label = matching.label(description, before, cutoff)
+      label = labeled(text, before, layout)
       label.verdict is :unknown and keys.any(key => key == label.name)
     })
 
     expect members.size == group.records
     after = sample_lists(["Blue Bottle", "added|{group.name}"], ["Blue Botany"])
     for text in members {
-      expect matching.label(Spelling(text), after, cutoff).verdict.partner() == "added"
+      expect labeled(text, after, layout).verdict.partner() == "added"
     }
   }
 }
@@ -165,6 +155,6 @@ test "an alias doesn't settle a record that may be a longer listed name, cut off
 
   lists = sample_lists(["Blue Bottle|BLUE BOT"], ["Blue Botany"])
   expect texts.map(text => {
-    output.status_of(matching.label(Spelling(text), lists, Cutoff { width: 22 }).verdict)
+    output.status_of(labeled(text, lists, :unstated(22)).verdict)
   }) == [:partner, :ambiguous, :ambiguous]
 }
