@@ -1,5 +1,6 @@
 import io
 import system { FakeDisk }
+import ./generated { Fragments, ShortName, ShortWord, Width, joined, spaced }
 import ./matching { Verdict }
 import ./pieces
 import ./samples { grouped, labeled, no_layout, outcome, sample_lists, when_full }
@@ -234,37 +235,6 @@ test "the longest opening prefix doesn't hide another from the codes" {
   expect before_codes_with(prefixes, "PAYPAL *EBAY PAY") == "PAYPAL *EBAY PAY"
 }
 
-// Few words, which overlap with each other, the prefixes, the towns and the codes.
-type Word = blue | bluebell | san | f | lo | london | us | paypal | sumup
-type Name = List<Word> where 1 <= it.size <= 3
-type Width = Int where 1 <= it <= 30
-
-fn spaced(name: Name) -> Text { name.map(word => word.name).join(" ") }
-
-table Oddity | text: Str {
-  prefix     | "SQ *"
-  padding    | "    "
-  branch     | " #12"
-  zip_code   | " 98101"
-  accent     | "\u{301}"
-  voicing    | "ﾞ"        // an accent that counts as a letter
-  prepended  | "\u{600}"  // It combines with the character after it.
-  sharp_s    | "ß"
-}
-
-type Fragment = text(Text) | word(Word) | oddity(Oddity)
-type Fragments = List<Fragment> where it.size <= 8
-
-fn joined(fragments: [Fragment]) -> Text {
-  fragments
-    .map(fragment => match fragment {
-      :text(anything) => anything
-      :word(word) => " {word.name}"
-      :oddity(oddity) => oddity.text
-    })
-    .join("")
-}
-
 fn blue_lists() -> Lists {
   sample_lists(["Blue", "Bluebell Blue", "SumUp San", "Us+"], ["Bluebell Lo", "Lo+"])
 }
@@ -302,14 +272,14 @@ test "what follows a name field changes neither verdict nor group" (
 
 test "which codes end a description changes neither verdict nor group" (
   name: Fragments,
-  last: Word,
+  last: ShortWord,
 ) {
   start = joined(name + [:word(last)])
   codes = each(" BLU ELL", " SAN FR", "  lo\u{a0}ndo ", " 00421 98101")
   expect judgment(:codes(2), start + codes) == judgment(:unstated(none), start)
 }
 
-type Stack = List<Name> where 1 <= it.size <= 3
+type Stack = List<ShortName> where 1 <= it.size <= 3
 
 test "nothing but prefixes is judged whole, however many codes there should be" (
   stack: Stack,
@@ -323,8 +293,8 @@ test "nothing but prefixes is judged whole, however many codes there should be" 
 // This plays the card network: it starts from the truth, and cuts it to fit. What's left of the
 // town can spell the rest of another merchant's full name, which then overrules the shorter one.
 test "a listed merchant's purchase is never credited to another, wherever it's cut" (
-  name: Name,
-  rivals: List<Name>,
+  name: ShortName,
+  rivals: List<ShortName>,
   kept: Width,
 ) {
   truth = "the shop {spaced(name)}"
@@ -374,7 +344,7 @@ test "whole differs from --width just as the plain version says" (
 ) {
   words = (name + ending).map(word => word.name)
   listed = if each(true, false) { rivals + [name] } else { copy rivals }
-  names = listed.map(merchant => merchant.map(word => word.name).join(" "))
+  names = listed.map(merchant => spaced(merchant))
   lists = sample_lists(names.map(partner => partner[..]))
   text = words.join(" ")
   by_width = labeled(text, lists, :unstated(text.size)).with_status()
@@ -392,7 +362,7 @@ type OutletName = List<OutletWord> where 1 <= it.size <= 2
 type Row { name: OutletName, is_marked: Bool, is_first_merchant: Bool }
 type Rows = List<Row> where it.size <= 6
 
-fn Row.text(self) -> Text { @name.map(word => word.name).join(" ") }
+fn Row.text(self) -> Text { spaced(@name) }
 
 // A plain version of the rule for outlets, for a description that has only a merchant piece.
 fn by_outlet(words: [Str], rows: [Row], is_full: Bool) -> Text? {
@@ -463,7 +433,7 @@ test "marks change a name field's label just as the plain version says" (
 }
 
 test "marks only stop a shortened match, or change where an unknown record's merchant piece ends" (
-  name: Name,
+  name: ShortName,
   rest: Fragments,
   size: Width,
 ) {
@@ -486,8 +456,8 @@ test "marks only stop a shortened match, or change where an unknown record's mer
 }
 
 test "a listed merchant's outlet is never credited to a chain whose name begins its own" (
-  name: Name,
-  outlet: Name,
+  name: ShortName,
+  outlet: ShortName,
 ) {
   truth = "the shop {spaced(name)}"
   lists = sample_lists(["the shop+"], [truth + each("", "+")])
@@ -526,7 +496,7 @@ table Sequel | text: Str {
 }
 
 test "a look-alike's purchase isn't credited to a chain, though it's cut off or runs into more" (
-  name: Name,
+  name: ShortName,
   kept: Width,
   sequel: Sequel,
 ) {
@@ -545,7 +515,7 @@ test "a look-alike's purchase isn't credited to a chain, though it's cut off or 
 }
 
 test "an intermediary's purchase is labeled as if no chain's name began its prefix" (
-  name: Name,
+  name: ShortName,
   kept: Width,
   sequel: Sequel,
 ) {

@@ -1,4 +1,5 @@
 import ./cutoff { Count }
+import ./generated { Ending, Fragment, Intermediary, Letters, Name, Word, joined, spaced, unspaced }
 import ./layouts { Layout }
 import ./samples { labeled, no_layout, outcome, sample_lists }
 import ./spelling { key_of }
@@ -388,28 +389,6 @@ test "a town that begins with the first prefix is guarded by listing it as a mer
   expect labeled(town, guarded).verdict == :ambiguous(["Clover Valley", "Valley Farm"])
 }
 
-// Few words, which overlap with each other, the prefixes and the towns.
-type Word = blue | bluebell | bot | bottle | pay | paypal | sq | york | shire
-
-table Intermediary | text: Str {
-  direct           | ""
-  square           | "SQ *"
-  stacked          | "PAYPAL *SQ*"
-  unmarked         | "SUMUP "
-}
-
-table Ending | text: Str {
-  bare       | ""
-  town       | " SEATTLE"
-  run_in     | "LONDON"
-  branch     | " #12 BATH"
-}
-
-type Name = List<Word> where 1 <= it.size <= 3
-type Letters = Int where 6 <= it <= 20
-
-fn written(name: Name) -> Text { name.map(word => word.name.upper_ascii()).join("") }
-
 // This plays the card network: it starts from the truth, and cuts the name to fit the field.
 test "a listed merchant's purchase is never credited to another" (
   name: Name,
@@ -418,8 +397,8 @@ test "a listed merchant's purchase is never credited to another" (
   kept: Letters,
   ending: Ending,
 ) {
-  truth = written(name)
-  partners = rivals.map(rival => written(rival)) + [truth]
+  truth = unspaced(name)
+  partners = rivals.map(rival => unspaced(rival)) + [truth]
   text = "{intermediary.text}{truth.first_bytes(kept)}{ending.text}"
   found = labeled(text, sample_lists(partners.map(partner => partner[..])), :unstated(text.size))
   if found.verdict.partner() is some(id) { expect id == truth }
@@ -431,7 +410,7 @@ test "a name that's cut off isn't credited to a partner that's called what's lef
   kept: Letters,
   ending: Ending,
 ) {
-  truth = "{each("", "SP ", "LONDON ")}{written(name)} SHOP"
+  truth = "{each("", "SP ", "LONDON ")}{unspaced(name)} SHOP"
   left = truth[..Spelling(truth).end_before(min(kept, Spelling(truth).size()))]
   lists = sample_lists(["{left}{ending.text} OUTLET"], [truth])
   found = labeled("{intermediary.text}{left}{ending.text}", lists)
@@ -443,7 +422,7 @@ test "a purchase isn't credited to a partner that its name and its cut-off town 
   intermediary: Intermediary,
   ending: Ending,
 ) {
-  truth = "THE {written(name)}"
+  truth = "THE {unspaced(name)}"
   lists = sample_lists(["{truth}{ending.text} OUTLET"], [truth])
   for kept in 0..=ending.text.size {
     text = "{intermediary.text}{truth}{ending.text[..kept]}"
@@ -463,7 +442,7 @@ test "a purchase isn't credited to a partner that its name and a cut-off STORE h
   ending: Ending,
 ) {
   (own_prefix, partner_prefix) = each(("", ""), ("SUMUP ", ""), ("", "SUMUP "))
-  truth = "THE {written(name)}"
+  truth = "THE {unspaced(name)}"
   for kept in 1..=marker.name.size {
     left = "{truth} {marker.name[..kept]}"
     lists = sample_lists(["{partner_prefix}{left}X SHOP"], [own_prefix + truth])
@@ -480,7 +459,7 @@ test "a chain's purchase isn't credited to a partner that its name and outlet ha
   ending: Ending,
 ) {
   partner_prefix = each("", "SUMUP ")
-  truth = "THE {written(name)}"
+  truth = "THE {unspaced(name)}"
   left = "{truth} {spaced(outlet).first_bytes(kept - 5).trim()}"
   lists = sample_lists(["{partner_prefix}{left}X SHOP"], ["{truth}+"])
   text = "{intermediary.text}{partner_prefix}{left}{ending.text}"
@@ -494,7 +473,7 @@ test "a purchase isn't credited to a partner that's called what follows a prefix
   ending: Ending,
 ) {
   prefix = each("SUMUP ", "GOOGLE *", "SP *SUMUP ")
-  rest = "THE{written(name)}"
+  rest = "THE{unspaced(name)}"
   lists = sample_lists([rest + each("", " OUTLET")], [prefix + rest])
   text = "{intermediary.text}{prefix}{rest.first_bytes(kept)}{ending.text}"
   expect labeled(text, lists).verdict.partner() is none
@@ -506,7 +485,7 @@ test "a partner with no rival is matched, in full or shortened" (
   kept: Letters,
   ending: Ending,
 ) {
-  truth = "THE{written(name)}"
+  truth = "THE{unspaced(name)}"
   text = "{intermediary.text}{truth.first_bytes(kept)}{ending.text}"
   expect labeled(text, sample_lists([truth])).verdict.partner() == truth
 }
@@ -517,7 +496,7 @@ test "a partner with no rival is matched though its name begins with a prefix th
   kept: Letters,
   ending: Ending,
 ) {
-  rest = "THE{written(name)}"
+  rest = "THE{unspaced(name)}"
   piece = "SUMUP{each(" ", " *")}{rest.first_bytes(kept)}"
   text = "{intermediary.text}{each("", "SUMUP ")}{piece}{ending.text}"
   found = labeled(text, sample_lists(["SumUp {rest}"]))
@@ -532,7 +511,7 @@ test "a purchase through an intermediary isn't credited to a partner that's name
   ending: Ending,
 ) {
   // A name that begins like a town or a prefix may be no evidence once it's cut off.
-  truth = "{each("THE", "SANFRANCISCO", "GOOGLE ")}{written(name)}"
+  truth = "{each("THE", "SANFRANCISCO", "GOOGLE ")}{unspaced(name)}"
   rest = "{truth.first_bytes(kept)}{ending.text}"
   partner = "SUMUP {each(truth[..], rest[..])} OUTLET"
   text = "{intermediary.text}SUMUP {rest}"
@@ -562,7 +541,7 @@ test "a partner is matched whatever address follows its branch number" (
   branch: ClearBranch,
   streets: Streets,
 ) {
-  truth = "THE{written(name)}"
+  truth = "THE{unspaced(name)}"
   address = streets.map(street => street.text).join("") + each("", " YORK", " DUBLIN 2", " CORK 4")
   text = "{intermediary.text}{truth} {branch.text}{address}"
   expect labeled(text, sample_lists([truth])).verdict.partner() == truth
@@ -594,7 +573,7 @@ test "a marked branch ends a name, listed or not, whatever unmarked numbers foll
   street: Street,
   parts: Address,
 ) {
-  truth = "THE{written(name)}{each("", " 360 YOGA", " NO 1 BAR")}"
+  truth = "THE{unspaced(name)}{each("", " 360 YOGA", " NO 1 BAR")}"
   address = street.text + parts.map(part => part.text()).join("")
   text = "{truth}{branch.mark}{branch.text}{address}"
   for (partner, verdict) in [(copy truth, "{truth} in_full"), ("Another", "unknown")] {
@@ -619,7 +598,7 @@ test "a number that goes straight on is all one branch, whatever its mark and wh
   street: Street,
   parts: Address,
 ) {
-  truth = "THE{written(name)}"
+  truth = "THE{unspaced(name)}"
   mark = each(" *", "*", " #")
   address = street.text + parts.map(part => part.text()).join("")
   for (partner, verdict) in [(copy truth, "{truth} in_full"), ("Another", "unknown")] {
@@ -633,13 +612,11 @@ test "the words of a prefix never help a partner to match" (
   prefix: Name,
   ending: Ending,
 ) {
-  names = (partners + [prefix]).map(partner => written(partner))
-  lists = sample_lists(names.map(name => name[..]), prefixes: ["{written(prefix)} *"])
-  text = "{written(prefix)}{each("", " *", "*")}{ending.text}"
+  names = (partners + [prefix]).map(partner => unspaced(partner))
+  lists = sample_lists(names.map(name => name[..]), prefixes: ["{unspaced(prefix)} *"])
+  text = "{unspaced(prefix)}{each("", " *", "*")}{ending.text}"
   expect labeled(text, lists, shortest: 1).verdict.partner() is none
 }
-
-fn spaced(name: Name) -> Text { name.map(word => word.name).join(" ") }
 
 // A town may end in a number or in another town, so that a split takes only part of it for a name.
 test "a town that's cut off anywhere is labeled as if no merchant were named after it" (
@@ -682,28 +659,17 @@ test "prefixes, a number and a town aren't a shortened name, however they're run
   stack: Stack,
   number: u16?,
 ) {
-  listed = stack.map(((name, _)) => "{written(name)} *")
+  listed = stack.map(((name, _)) => "{unspaced(name)} *")
   prefixes = listed.map(prefix => prefix[..])
   gap = each("", " ")
   digits = number.map(digits => "{digits}") else ""
   town = each("", "BATH", "NEW YORK", "SEATTLE WA", "SAN FRANC")
-  text = (stack.map(((name, _)) => written(name)) + [digits, copy town]).join(gap)
+  text = (stack.map(((name, _)) => unspaced(name)) + [digits, copy town]).join(gap)
   expect labeled(text, sample_lists(["{text} SHOP"], prefixes: prefixes)).verdict.partner() is none
 }
 
-type Fragment = text(Text) | word(Word) | number(u16) | ending(Ending) | intermediary(Intermediary)
-
-test "any description is labeled, and its pieces give it back" (fragments: List<Fragment>) {
-  text = fragments
-    .map(fragment => match fragment {
-      :text(anything) => anything
-      :word(word) => " {word.name}"
-      :number(number) => "{number}"
-      :ending(ending) => ending.text
-      :intermediary(intermediary) => intermediary.text
-    })
-    .join("")
-
+test "any description is labeled, and its pieces give it back" (fragments: List<Fragment<Word>>) {
+  text = joined(fragments)
   lists = sample_lists(["Blue Bottle", "York 1", "SumUp Bluebell Bot"])
   found = labeled(text, lists, shortest: each(1, 6))
   expect found.pieces.cells().join("") == text

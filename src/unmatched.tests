@@ -1,3 +1,4 @@
+import ./generated { Ending, Opening }
 import ./layouts { Layout }
 import ./samples { grouped, labeled, no_layout, sample_lists }
 import ./spelling { key_of }
@@ -98,30 +99,16 @@ test "a group is named after its commonest form, and a name joins one wherever i
   }
 }
 
-table Intermediary | text: Str {
-  direct           | ""
-  square           | "SQ *"
-  lost_marks       | "PAYPAL GOOGLE "
-}
-
-table Ending | text: Str {
-  bare       | ""
-  town       | " YORK"
-  run_in     | "SEATTLE WA"
-  number     | "1234LONDON"
-  branch     | " #12 SAN FRANCISCO"
-}
-
 type Kept = Int where 3 <= it <= 17
 type Width = Int where 8 <= it <= 24
 
 // The network keeps the start of the name, adds the rest, and then cuts that to fit the field.
-type CrampedPurchase { intermediary: Intermediary, words: [Word; 2], kept: Kept, ending: Ending }
+type CrampedPurchase { opening: Opening, words: [Word; 2], kept: Kept, ending: Ending }
 type CrampedPurchases = List<CrampedPurchase> where it.size <= 16
 
 fn CrampedPurchase.text(self, width: Width?) -> Text {
   name = "{@words[0].name} {@words[1].name}"
-  text = "{@intermediary.text}{name.first_bytes(@kept)}{@ending.text}"
+  text = "{@opening.text}{name.first_bytes(@kept)}{@ending.text}"
   text.first_bytes(width else text.size)
 }
 
@@ -143,8 +130,16 @@ test "a group's name matches each of its records, though they're cut off or run 
 
     expect members.size == group.records
     after = sample_lists(["Blue Bottle", "added|{group.name}"], ["Blue Botany"])
+
+    // All that's left of BAR may be its B, which in a full field could be a listed name, cut off.
+    is_rivaled = group.name == "b" and layout != no_layout
     for text in members {
-      expect labeled(text, after, layout).verdict.partner() == "added"
+      verdict = labeled(text, after, layout).verdict
+      if is_rivaled {
+        expect verdict == :ambiguous(["Blue Botany", "Blue Bottle", "added"])
+      } else {
+        expect verdict.partner() == "added"
+      }
     }
   }
 }
@@ -157,4 +152,9 @@ test "an alias doesn't settle a record that may be a longer listed name, cut off
   expect texts.map(text => {
     output.status_of(labeled(text, lists, :unstated(22)).verdict)
   }) == [:partner, :ambiguous, :ambiguous]
+}
+
+test "one letter that ends a full field isn't settled by an alias, if listed names start so" {
+  lists = sample_lists(["Blue Bottle", "B"])
+  expect labeled("PAYPAL *SQ*B", lists, :unstated(12)).verdict == :ambiguous(["B", "Blue Bottle"])
 }
