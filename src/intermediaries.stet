@@ -4,23 +4,24 @@ import ./lists { Lists }
 import ./pieces { Cuts }
 import ./spelling { Spelling }
 
-// The letters from `start` to `end` are a listed prefix that ends a word and has its mark.
-pub spec fn is_marked_prefix(description: Spelling, start: Int, end: Int, lists: Lists) -> Bool {
+// The letters from `start` to `end` are a listed prefix that ends a word. If it's listed with
+// punctuation, that follows it.
+pub spec fn is_prefix_as_listed(description: Spelling, start: Int, end: Int, lists: Lists) -> Bool {
   0 <= start < end <= description.size()
     and description.is_word_edge(end)
     and any prefix in lists.prefixes.entries {
       prefix.key == description.key_between(start, end)
-        and description.marks_before(end).starts_with(prefix.value)
+        and description.punctuation_before(end).starts_with(prefix.value)
     }
 }
 
-// The letters before `end` are marked prefixes, one after another, or there are none.
-pub spec fn is_marked_prefixes(description: Spelling, end: Int, lists: Lists) -> Bool {
+// The letters before `end` are such prefixes, one after another, or there are none.
+pub spec fn is_intermediary(description: Spelling, end: Int, lists: Lists) -> Bool {
   decreases max(end, 0)
 
   end == 0 or any start in 0..end {
-    is_marked_prefix(description, start, end, lists)
-      and is_marked_prefixes(description, start, lists)
+    is_prefix_as_listed(description, start, end, lists)
+      and is_intermediary(description, start, lists)
   }
 }
 
@@ -31,19 +32,19 @@ pub data Intermediary { last_prefix: Size, end: Size }
 // can be several.
 pub fn find(description: Spelling, lists: Lists) -> Intermediary {
   // The intermediary is nothing but prefixes, and none is left at the start of what follows it.
-  claim result.end <= description.size() and is_marked_prefixes(description, result.end, lists)
+  claim result.end <= description.size() and is_intermediary(description, result.end, lists)
   claim every next in result.end..=description.size() {
-    not is_marked_prefix(description, result.end, next, lists)
+    not is_prefix_as_listed(description, result.end, next, lists)
   }
 
-  claim is_marked_prefixes(description, result.last_prefix, lists)
-    and (result.end == 0 or is_marked_prefix(description, result.last_prefix, result.end, lists))
+  claim is_intermediary(description, result.last_prefix, lists)
+    and (result.end == 0 or is_prefix_as_listed(description, result.last_prefix, result.end, lists))
 
   var last_prefix: Size = 0, end: Size = 0
-  while marked_prefix_end(description, end, lists) is some(next) {
-    invariant end <= description.size() and is_marked_prefixes(description, end, lists)
-    invariant is_marked_prefixes(description, last_prefix, lists)
-    invariant end == 0 or is_marked_prefix(description, last_prefix, end, lists)
+  while end_as_listed(description, end, lists) is some(next) {
+    invariant end <= description.size() and is_intermediary(description, end, lists)
+    invariant is_intermediary(description, last_prefix, lists)
+    invariant end == 0 or is_prefix_as_listed(description, last_prefix, end, lists)
 
     last_prefix = end
     end = next
@@ -52,17 +53,17 @@ pub fn find(description: Spelling, lists: Lists) -> Intermediary {
   Intermediary { last_prefix, end }
 }
 
-fn marked_prefix_end(description: Spelling, start: Size, lists: Lists) -> Size? {
-  claim if result is some(end) { is_marked_prefix(description, start, end, lists) }
+fn end_as_listed(description: Spelling, start: Size, lists: Lists) -> Size? {
+  claim if result is some(end) { is_prefix_as_listed(description, start, end, lists) }
   claim every longer in (result else start) + 1..=description.size() {
-    not is_marked_prefix(description, start, longer, lists)
+    not is_prefix_as_listed(description, start, longer, lists)
   }
 
   last = min(description.size(), start + lists.prefixes.longest_key)
   for end in reverse start + 1..last + 1 {
     if not description.is_word_edge(end) { continue }
     for prefix in lists.prefixes.named(description.key_between(start, end)) {
-      if description.marks_before(end).starts_with(prefix.value) { return end }
+      if description.punctuation_before(end).starts_with(prefix.value) { return end }
     }
   }
 
@@ -70,12 +71,12 @@ fn marked_prefix_end(description: Spelling, start: Size, lists: Lists) -> Size? 
 }
 
 // A prefix that's listed with punctuation begins at `start`, and has that punctuation.
-pub spec fn is_punctuated_at(description: Spelling, start: Int, lists: Lists) -> Bool {
+pub spec fn has_punctuated_prefix(description: Spelling, start: Int, lists: Lists) -> Bool {
   0 <= start and any end in start + 1..=description.size() {
     description.is_word_edge(end) and any prefix in lists.prefixes.entries {
       prefix.key == description.key_between(start, end)
         and prefix.value.size > 0
-        and description.marks_before(end).starts_with(prefix.value)
+        and description.punctuation_before(end).starts_with(prefix.value)
     }
   }
 }
@@ -83,13 +84,14 @@ pub spec fn is_punctuated_at(description: Spelling, start: Int, lists: Lists) ->
 // Returns true if the prefix at `start` may be the first word of a name. If CLOVER is listed
 // both with a * and without, it may in CLOVER FOOD LAB, but not in CLOVER *FOOD LAB.
 pub fn may_begin_name(description: Spelling, start: Size, lists: Lists) -> Bool {
-  claim result == not is_punctuated_at(description, start, lists)
+  claim result == not has_punctuated_prefix(description, start, lists)
 
   last = min(description.size(), start + lists.prefixes.longest_key)
   for end in start + 1..last + 1 {
     if not description.is_word_edge(end) { continue }
     for prefix in lists.prefixes.named(description.key_between(start, end)) {
-      if not prefix.value.is_empty() and description.marks_before(end).starts_with(prefix.value) {
+      if not prefix.value.is_empty()
+          and description.punctuation_before(end).starts_with(prefix.value) {
         return false
       }
     }
@@ -98,7 +100,8 @@ pub fn may_begin_name(description: Spelling, start: Size, lists: Lists) -> Bool 
   true
 }
 
-// The letters before `end` are listed prefixes, with their marks or without, that each end a word.
+// The letters before `end` are listed prefixes, with their punctuation or without, that each end a
+// word.
 pub spec fn is_opening(description: Spelling, end: Int, lists: Lists) -> Bool {
   decreases max(end, 0)
 
@@ -108,8 +111,8 @@ pub spec fn is_opening(description: Spelling, end: Int, lists: Lists) -> Bool {
   }
 }
 
-// Returns where the prefixes that open a description end, with their marks or without. Any of them
-// may lead on to the next, since a longer one can hide the start of another.
+// Returns where the prefixes that open a description end, with their punctuation or without. Any of
+// them may lead on to the next, since a longer one can hide the start of another.
 pub fn opening_end(description: Spelling, lists: Lists) -> Size {
   claim result == 0 or is_opening(description, result, lists)
   claim every end in 0..=description.size() {
@@ -155,8 +158,8 @@ pub fn opening_end(description: Spelling, lists: Lists) -> Size {
   reach
 }
 
-// The letters from `start` to `end` are a listed prefix, with its mark or without. Each of its ends
-// is between two words or two pieces.
+// The letters from `start` to `end` are a listed prefix, with its punctuation or without. Each of
+// its ends is between two words or two pieces.
 pub spec fn is_prefix(
   description: Spelling,
   cuts: Cuts,
@@ -187,7 +190,8 @@ pub spec fn is_only_prefixes(description: Spelling, cuts: Cuts, end: Int, lists:
   }
 }
 
-// No prefix, even one without its mark, reaches into the merchant piece from its start or before.
+// No prefix, even one without its punctuation, reaches into the merchant piece from its start or
+// before.
 pub spec fn is_clear_of_prefixes(description: Spelling, cuts: Cuts, lists: Lists) -> Bool {
   every start in 0..=cuts.merchant {
     every end in cuts.merchant + 1..=description.size() {
@@ -196,9 +200,9 @@ pub spec fn is_clear_of_prefixes(description: Spelling, cuts: Cuts, lists: Lists
   }
 }
 
-// A prefix without its mark stays in the merchant piece, since it may begin a name such as SP Plus,
-// but it's no evidence of one. Returns where the letters that are evidence start, which may be past
-// the end of that piece.
+// A prefix without its punctuation stays in the merchant piece, since it may begin a name such as
+// SP Plus, but it's no evidence of one. Returns where the letters that are evidence start, which
+// may be past the end of that piece.
 pub fn evidence_start(description: Spelling, cuts: Cuts, lists: Lists) -> Size {
   claim result >= cuts.merchant
   claim if is_clear_of_prefixes(description, cuts, lists) { result == cuts.merchant }

@@ -114,7 +114,7 @@ test "an outlet keeps its intermediary and its town, listed or not" {
   expect outcome("GYM 360 YOGA SOHO", ["Gym 360 Yoga+"]) == "|GYM|360|YOGA SOHO unknown"
 }
 
-test "a marked name that's only prefixes takes no words" {
+test "a chain's name that's only prefixes takes no words" {
   expect outcome("PAYPAL JOES", ["PayPal+"]) == "|PAYPAL JOES|| unknown"
   expect outcome("SQ *PAYPAL GOOGLE JOES", ["PayPal+", "PayPal Google+"])
     == "SQ|PAYPAL GOOGLE JOES|| unknown"
@@ -123,7 +123,7 @@ test "a marked name that's only prefixes takes no words" {
     == "|PAYPAL CREDIT|FEE| PayPal Credit in_full"
 }
 
-test "a marked name that's the start of an opening prefix takes words only where it isn't one" {
+test "a chain's name that's the start of an opening prefix takes words only where it isn't one" {
   lists = sample_lists(["Amazon+"], prefixes: ["AMAZON PAY *"])
   expect labeled("AMAZON PAY JOES", lists).verdict == :unknown
   expect labeled("AMAZON PAY", lists).verdict == :no_merchant
@@ -143,7 +143,7 @@ test "a longer prefix is missed where README.md says, and an alias settles a cha
   expect labeled(text, lists, layout).verdict.partner() == "Amazon"
 }
 
-test "a marked name is stopped by whatever stops any full name" {
+test "a chain's name is stopped by whatever stops any full name" {
   (text, rival, expected) = each(
     ("DELI PIER", "DELI", "|DELI|PIER|"),
     ("DELI PIER HEAD", "Deli Pier", "|DELI|PIER HEAD|"),
@@ -206,7 +206,7 @@ test "an ambiguous outlet is settled as README.md says" {
   expect outcome(text, ["Delta+"], ["Delta Dental|{text}"]) == "|{text}|| other Delta Dental"
 }
 
-test "a marked name overrules a shorter one, marked or not" {
+test "a chain's name overrules a shorter one, even another chain's" {
   expect outcome("UBER EATS ORDER", ["Uber Eats+"], [each("Uber", "Uber+")])
     == "|UBER EATS|ORDER| Uber Eats in_full"
 }
@@ -359,7 +359,7 @@ test "whole differs from --width just as the plain version says" (
 // Short words that spell each other when they're joined.
 type OutletWord = ab | abe | e | q
 type OutletName = List<OutletWord> where 1 <= it.size <= 2
-type Row { name: OutletName, is_marked: Bool, is_first_merchant: Bool }
+type Row { name: OutletName, is_chain: Bool, is_first_merchant: Bool }
 type Rows = List<Row> where it.size <= 6
 
 fn Row.text(self) -> Text { spaced(@name) }
@@ -368,7 +368,7 @@ fn Row.text(self) -> Text { spaced(@name) }
 fn by_outlet(words: [Str], rows: [Row], is_full: Bool) -> Text? {
   starts = List.filled_by(words.size, at => key_of(words[..at + 1].join(" ")))
   at = try starts.find_last_where(
-    start => rows.any(row => row.is_marked and key_of(row.text()) == start)
+    start => rows.any(row => row.is_chain and key_of(row.text()) == start)
   )
 
   fitting = rows.filter(row => {
@@ -387,33 +387,33 @@ fn by_outlet(words: [Str], rows: [Row], is_full: Bool) -> Text? {
   "|{words[..at + 1].join(" ")}|{words[at + 1..].join(" ")}| {status}"
 }
 
-// A plain version of the rule by which a marked name stops a shortened match.
-fn among_marked(words: [Str], rows: [Row], unmarked: Str) -> Text {
+// A plain version of the rule by which a chain's name stops a shortened match.
+fn among_chains(words: [Str], rows: [Row], without_chains: Str) -> Text {
   text = words.join(" ")
-  if rows.any(row => key_of(row.text()) == key_of(text)) { return unmarked }
+  if rows.any(row => key_of(row.text()) == key_of(text)) { return without_chains }
   for count in reverse 1..words.size {
-    marked =
-      rows.filter(row => row.is_marked and key_of(row.text()) == key_of(words[..count].join(" ")))
-    if marked.is_empty() { continue }
-    is_first_matched = unmarked.ends_with(" partner_shortened")
-    if marked.all(row => row.is_first_merchant == is_first_matched) { return unmarked }
+    chains =
+      rows.filter(row => row.is_chain and key_of(row.text()) == key_of(words[..count].join(" ")))
+    if chains.is_empty() { continue }
+    is_first_matched = without_chains.ends_with(" partner_shortened")
+    if chains.all(row => row.is_first_merchant == is_first_matched) { return without_chains }
     return "|{text}|| ambiguous"
   }
 
-  unmarked
+  without_chains
 }
 
-fn outcome_with_rows(layout: Layout, text: Str, rows: [Row], mark: Str) -> Text {
+fn outcome_with_rows(layout: Layout, text: Str, rows: [Row], suffix: Str) -> Text {
   names = [true, false].map(is_first => {
     own = rows.filter(row => row.is_first_merchant == is_first)
     "id {is_first}"
-      + own.map(row => "|{row.text()}{if row.is_marked { mark } else { "" }}").join("")
+      + own.map(row => "|{row.text()}{if row.is_chain { suffix } else { "" }}").join("")
   })
 
   labeled(text, sample_lists([names[0]], [names[1]]), layout).with_status()
 }
 
-test "marks change a name field's label just as the plain version says" (
+test "chains change a name field's label just as the plain version says" (
   first: Row,
   others: Rows,
   outlet: OutletName,
@@ -423,16 +423,16 @@ test "marks change a name field's label just as the plain version says" (
   rows = others + [first]
   is_full = each(true, false)
   layout = Layout.name(text.size + if is_full { 0 } else { 2 })
-  unmarked = outcome_with_rows(layout, text, rows, mark: "")
-  expect outcome_with_rows(layout, text, rows, mark: "+")
-    == if unmarked.ends_with(" unknown") {
-      by_outlet(words, rows, is_full) else unmarked
+  without_chains = outcome_with_rows(layout, text, rows, suffix: "")
+  expect outcome_with_rows(layout, text, rows, suffix: "+")
+    == if without_chains.ends_with(" unknown") {
+      by_outlet(words, rows, is_full) else without_chains
     } else {
-      among_marked(words, rows, unmarked)
+      among_chains(words, rows, without_chains)
     }
 }
 
-test "marks only stop a shortened match, or change where an unknown record's merchant piece ends" (
+test "chains only stop a shortened match, or change where an unknown record's merchant piece ends" (
   name: ShortName,
   rest: Fragments,
   size: Width,
@@ -440,19 +440,20 @@ test "marks only stop a shortened match, or change where an unknown record's mer
   text = each("", "SQ *") + spaced(name) + joined(rest)
   layout = each(no_layout, Layout.name(size), Layout.codes(1), Layout.whole(size))
   lists = sample_lists(["{spaced(name)}+|Bluebell", "PayPal+"], ["Blue+", "San F"])
-  unmarked = labeled(text, Lists { ..lists, chains: sample_lists().chains }, layout)
-  marked = labeled(text, lists, layout)
-  if marked == unmarked { return }
-  if unmarked.verdict is :listed(_, :shortened) {
-    expect marked.cuts == unmarked.cuts and marked.verdict is :ambiguous(_)
+  without_chains = labeled(text, Lists { ..lists, chains: sample_lists().chains }, layout)
+  with_chains = labeled(text, lists, layout)
+  if with_chains == without_chains { return }
+  if without_chains.verdict is :listed(_, :shortened) {
+    expect with_chains.cuts == without_chains.cuts and with_chains.verdict is :ambiguous(_)
     return
   }
 
-  expect unmarked.verdict == :unknown and marked.verdict is :listed(_, :in_full) | :ambiguous(_)
-  expect [key_of(spaced(name)), key_of("blue")].any(key => key == marked.name)
-  expect marked.cuts == pieces.Cuts { ..unmarked.cuts, branch: marked.cuts.branch }
-  expect marked.cuts.branch < unmarked.cuts.branch
-  expect marked.pieces.cells().join("") == text
+  expect without_chains.verdict == :unknown
+    and with_chains.verdict is :listed(_, :in_full) | :ambiguous(_)
+  expect [key_of(spaced(name)), key_of("blue")].any(key => key == with_chains.name)
+  expect with_chains.cuts == pieces.Cuts { ..without_chains.cuts, branch: with_chains.cuts.branch }
+  expect with_chains.cuts.branch < without_chains.cuts.branch
+  expect with_chains.pieces.cells().join("") == text
 }
 
 test "a listed merchant's outlet is never credited to a chain whose name begins its own" (
@@ -522,13 +523,13 @@ test "an intermediary's purchase is labeled as if no chain's name began its pref
   prefix = "the shop {spaced(name)}"
   listed = prefix + each("", " *")
   others: [Str] = [each("Another", "the shop", "the shop {spaced(name)} deli")]
-  unmarked = sample_lists(["the shop"], others, prefixes: ["SQ *", listed])
-  marked = sample_lists(["the shop+"], others, prefixes: ["SQ *", listed])
+  without_chains = sample_lists(["the shop"], others, prefixes: ["SQ *", listed])
+  with_chains = sample_lists(["the shop+"], others, prefixes: ["SQ *", listed])
   cut_off = "SQ *the shop {spaced(name).first_bytes(kept)} {sequel.text}"
   for text in [copy cut_off.trim(), prefix + sequel.text] {
-    before = verdicts_if_cut(text, unmarked)
-    for at, verdict in verdicts_if_cut(text, marked) {
-      // A marked name may still stop another merchant's shortened match.
+    before = verdicts_if_cut(text, without_chains)
+    for at, verdict in verdicts_if_cut(text, with_chains) {
+      // A chain's name may still stop another merchant's shortened match.
       if before[at] is not :listed(_, :shortened) { expect verdict == before[at] }
     }
   }

@@ -8,21 +8,21 @@ import ./spelling { Key, Spelling, key_of }
 pub data Merchant { id: Text, is_partner: Bool }
 
 // The punctuation that has to follow a prefix, without spaces: the * of "SQ *". It may be empty.
-pub type Mark = Text
+pub type Punctuation = Text
 
 pub data Lists {
-  prefixes: Directory<Mark>,
+  prefixes: Directory<Punctuation>,
   places: Directory<Text>,  // Each value is the town's name as it was listed.
   merchants: Directory<Merchant>,
-  chains: Directory<Merchant>,  // those of the merchants' names that are marked for outlets
+  chains: Directory<Merchant>,  // those of the merchants' names that take outlets
 }
 
-// Each marked name is among the merchants' names.
+// Each chain's name is among the merchants' names.
 pub spec fn Lists.has_every_chain(self) -> Bool {
   every chain in @chains.entries { @merchants.entries.has(chain) }
 }
 
-data MerchantRow { entry: Entry<Merchant>, has_outlets: Bool }
+data MerchantRow { entry: Entry<Merchant>, is_chain: Bool }
 
 pub fn Lists.read(prefixes: Path, places: Path, partners: Path, others: Path?) -> Lists {
   claim if succeeds { result.has_every_chain() }
@@ -37,13 +37,13 @@ pub fn Lists.read(prefixes: Path, places: Path, partners: Path, others: Path?) -
     prefixes: Directory(read_prefixes(prefixes)),
     places: Directory(read_places(places)),
     merchants: Directory(rows.map(row => row.entry)),
-    chains: Directory(rows.filter(row => row.has_outlets).map(row => row.entry)),
+    chains: Directory(rows.filter(row => row.is_chain).map(row => row.entry)),
   }
 }
 
-pub fn prefix_entry(prefix: Str) -> Entry<Mark> {
+pub fn prefix_entry(prefix: Str) -> Entry<Punctuation> {
   spelling = Spelling(prefix)
-  Entry { key: spelling.key, value: spelling.marks_before(spelling.size()) }
+  Entry { key: spelling.key, value: spelling.punctuation_before(spelling.size()) }
 }
 
 // A town is known with its region, as in SEATTLE WA, and without it.
@@ -53,8 +53,8 @@ pub fn place_entries(town: Str, region: Str) -> List<Entry<Text>> {
   keys.map(key => Entry { key, value: copy town })
 }
 
-fn read_prefixes(path: Path) -> List<Entry<Mark>> {
-  var sheet = Sheet.open(path), entries = List<Entry<Mark>>()
+fn read_prefixes(path: Path) -> List<Entry<Punctuation>> {
+  var sheet = Sheet.open(path), entries = List<Entry<Punctuation>>()
   prefix = sheet.column("prefix")
   while sheet.next_filled_row() { entries.push(prefix_entry(name_in(sheet, prefix))) }
   entries
@@ -83,13 +83,13 @@ fn read_merchants(path: Path, is_partner: Bool, taken_ids: Set<Text>) -> List<Me
     if id.is_empty() { fail sheet.row_problem("the id is blank") }
     if taken_ids.has(id) { fail sheet.row_problem("{id} is a partner's id") }
     entry = Entry { key: key_of(name_in(sheet, name)), value: Merchant { id, is_partner } }
-    rows.push(MerchantRow { entry, has_outlets: outlets is some(at) and is_marked(sheet, at) })
+    rows.push(MerchantRow { entry, is_chain: outlets is some(at) and says_yes(sheet, at) })
   }
 
   rows
 }
 
-fn is_marked(sheet: Sheet, column: Size) -> Bool {
+fn says_yes(sheet: Sheet, column: Size) -> Bool {
   match unicode.trim(sheet.row()[column]).lower_ascii() {
     "yes" => true
     "no" | "" => false

@@ -66,7 +66,7 @@ test "a no-break space in a list is a space like any other" {
   expect lists.merchants.entries[0].value.id == "p1"
 }
 
-test "yes marks just its own row's name, on either list" {
+test "yes makes a chain of just its own row's name, on either list" {
   yes = each("yes", " YES ", "\u{a0}Yes")
   no = each("no", " No\t", "", " ")
   lists = read_from(

@@ -185,7 +185,7 @@ table Padding | text: Str {
   comma       | ","
   quote       | "\""
   line_break  | "\r\n"
-  mark        | "\u{feff}"
+  byte_order  | "\u{feff}"
 }
 
 type Record { sample: Sample, before: Padding, after: Padding, note: Text }
@@ -288,7 +288,7 @@ test "a name that begins like a town matches if it's more than the town, or is i
   ])
 }
 
-test "a marked name, or a name before a cut-off STORE, stops a shortened match" with scenarios {
+test "a chain's name, or a name before a cut-off STORE, stops a shortened match" with scenarios {
   expect_rows(look_alikes, [
     "MARRIOTT DOWNTOWN SEATTLE,ambiguous,,,,,MARRIOTT DOWNTOWN,,, ,SEATTLE,",
     "MARRIOTT DOWNTO,ambiguous,,,,,MARRIOTT DOWNTO,,,,,",
@@ -301,7 +301,7 @@ test "a marked name, or a name before a cut-off STORE, stops a shortened match" 
   ])
 }
 
-test "a marked name or a cut-off STORE stops a shortened match in a full name field"
+test "a chain's name or a cut-off STORE stops a shortened match in a full name field"
     with scenarios {
   rows: [Str] = [
     "PAYPAL *DOLLAR TREE STSEATTLE WA,ambiguous,,,PAYPAL, *,DOLLAR TREE ST,,,,SEATTLE WA,",
@@ -511,7 +511,7 @@ const some_chains = Inputs {
   layouts: "",
 }
 
-test "the words after a marked name become the branch, or join it" with scenarios {
+test "the words after a chain's name become the branch, or join it" with scenarios {
   expect_rows(some_chains, [
     "MARRIOTT DOWNTOWN SEATTLE WA,partner,P1,,,,MARRIOTT, ,DOWNTOWN, ,SEATTLE WA,",
     "TST* SWEETGREEN UNION SQUARE #12 NEW YORK,partner,P2,,TST,* ,SWEETGREEN, ,UNION SQUARE #12, ,NEW YORK,",
@@ -521,7 +521,7 @@ test "the words after a marked name become the branch, or join it" with scenario
   ])
 }
 
-test "only a marked name takes further words, in full and as the piece's first words"
+test "only a chain's name takes further words, in full and as the piece's first words"
     with scenarios {
   expect_rows(some_chains, [
     "SHELL BEACH CAFE SEATTLE,unknown,,,,,SHELL BEACH CAFE,,, ,SEATTLE,",
@@ -533,7 +533,7 @@ test "only a marked name takes further words, in full and as the piece's first w
   ])
 }
 
-test "the longest marked name is taken, and other merchants stop it" with scenarios {
+test "the longest chain's name is taken, and other merchants stop it" with scenarios {
   expect_rows(
     Inputs {
       partners: "id,name,outlets\nP1,Uber,yes\nP2,Delta,yes\nP3,Hilton,yes",
@@ -574,7 +574,7 @@ test "an outlet's name may come before codes" with scenarios {
   expect_rows(Inputs { ..two_chains, layouts: ",codes,2" }, rows)
 }
 
-test "a marked name doesn't take a listed look-alike's purchases" with scenarios {
+test "a chain's name doesn't take a listed look-alike's purchases" with scenarios {
   expect_rows(look_alikes, [
     "SHELL BEACH CAF PISMO,ambiguous,,,,,SHELL, ,BEACH CAF PISMO,,,",
     "SHELL BEACH CAFEPISMO BEACH,ambiguous,,,,,SHELL, ,BEACH CAFEPISMO BEACH,,,",
@@ -596,7 +596,7 @@ test "in a field with room to spare, a look-alike has to be spelled whole" with 
   expect_rows(Inputs { ..look_alikes, layouts: ",name,22" }, rows)
 }
 
-test "a marked name doesn't take an intermediary's purchases" with scenarios {
+test "a chain's name doesn't take an intermediary's purchases" with scenarios {
   expect_rows(look_alikes, [
     "AMAZON PA,unknown,,,,,AMAZON PA,,,,,",
     "SQ *AMAZON P,unknown,,,SQ, *,AMAZON P,,,,,",
@@ -706,7 +706,7 @@ test "groups span all sources, and each record's layout says if it was shortened
   })
 }
 
-test "outlets that earn no rewards are grouped under the marked name" with scenarios {
+test "outlets that earn no rewards are grouped under the chain's name" with scenarios {
   with_tool(() => {
     write_file(
       "in",
@@ -800,7 +800,7 @@ test "layouts that can't be used are refused before anything is written" with sc
   })
 }
 
-test "a mark that isn't yes, no or blank is refused, with its line" with scenarios {
+test "a cell under outlets that isn't yes, no or blank is refused, with its line" with scenarios {
   with_tool(() => {
     write_file("partners", "id,name,outlets\nP1,Marriott,yes\nP2,Shell,maybe\n")
     expect run_command(command) == refusal(1, "partners: line 3: outlets isn't yes, no or blank")

@@ -120,8 +120,8 @@ fn label_by_name(description: Spelling, lists: Lists, cutoff: Cutoff) -> Label {
   // The merchant piece takes in only the last prefix, and only if that gives an unknown record a
   // listed name.
   claim if result.cuts.merchant != prefixes_end {
-    intermediaries.is_marked_prefixes(description, result.cuts.merchant, lists)
-      and intermediaries.is_marked_prefix(description, result.cuts.merchant, prefixes_end, lists)
+    intermediaries.is_intermediary(description, result.cuts.merchant, lists)
+      and intermediaries.is_prefix_as_listed(description, result.cuts.merchant, prefixes_end, lists)
       and label_from(description, prefixes_end, lists, cutoff).verdict is :unknown
       and result.verdict is :listed(_, _) | :ambiguous(_)
   }
@@ -135,7 +135,7 @@ fn label_by_name(description: Spelling, lists: Lists, cutoff: Cutoff) -> Label {
   claim if cutoff.towns is :absent { result.cuts.town == description.size() }
 
   // A prefix with its listed punctuation never begins the merchant piece.
-  claim not intermediaries.is_punctuated_at(description, result.cuts.merchant, lists)
+  claim not intermediaries.has_punctuated_prefix(description, result.cuts.merchant, lists)
 
   // An intermediary alone never matches. With a town, whole or cut off, it's no shortened name.
   claim if result.verdict is :listed(_, spelled) {
@@ -207,7 +207,7 @@ fn label_by_name(description: Spelling, lists: Lists, cutoff: Cutoff) -> Label {
   }
 }
 
-// A prefix that the merchant piece takes in is discounted like one that has lost its mark.
+// A prefix that the merchant piece takes in is discounted like one that has lost its punctuation.
 proof fn is_more_than_its_prefix(
   description: Spelling,
   cuts: Cuts,
@@ -215,7 +215,7 @@ proof fn is_more_than_its_prefix(
   lists: Lists,
   shortening: Shortening,
 ) {
-  require intermediaries.is_marked_prefix(description, cuts.merchant, end, lists)
+  require intermediaries.is_prefix_as_listed(description, cuts.merchant, end, lists)
   claim if terms.is_more_than_prefixes(description, cuts, lists) { end < cuts.branch }
   claim if terms.is_enough_for_shortened(description, cuts, lists, shortening) {
     cuts.branch <= description.size()
@@ -269,14 +269,14 @@ pub fn with_outlet(
   // An outlet is never a shortened match.
   claim if lists.has_every_chain() and result.verdict is :listed(_, :shortened) { result == usual }
 
-  // Only a marked name in full takes further words, and they all go to the branch.
+  // Only a chain's name in full takes further words, and they all go to the branch.
   claim if result != usual {
     splits.begins_with_chain(description, usual.cuts, result.cuts.branch, lists)
       and result.cuts.merchant == usual.cuts.merchant
       and result.cuts.town == usual.cuts.town
   }
 
-  // The merchant that's matched is the only one with that name, so it's the one that marked it.
+  // The merchant that's matched is the only one with that name, so it's the chain.
   claim if result != usual and result.verdict is :listed(merchant, spelled) {
     every entry in lists.merchants.entries {
       if entry.key == description.key_between(result.cuts.merchant, result.cuts.branch) {
@@ -301,7 +301,7 @@ pub fn with_outlet(
     }
   }
 
-  // No longer marked name is passed over.
+  // No chain with a longer name is passed over.
   claim every end in result.cuts.branch + 1..=usual.cuts.branch {
     not splits.begins_with_chain(description, usual.cuts, end, lists)
   }
@@ -455,7 +455,8 @@ fn label_from(
     }
   }
 
-  // Nor do several, with their marks or without, and their letters aren't part of a shortened name.
+  // Nor do several, with their punctuation or without, and their letters aren't part of a shortened
+  // name.
   claim if result.verdict is :listed(_, spelled) {
     terms.is_more_than_prefixes(description, result.cuts, lists)
       and (spelled is :in_full
@@ -638,7 +639,7 @@ fn recognize(
 }
 
 // Returns true if the merchant piece may stand for a longer name. PAYPA is no evidence for PayPal
-// Credit, and nor is SEATTLE for Seattle's Best, even after a prefix that has lost its mark.
+// Credit, and nor is SEATTLE for Seattle's Best, even after a prefix that has lost its punctuation.
 pub fn may_be_shortened(
   description: Spelling,
   cuts: Cuts,

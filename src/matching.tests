@@ -64,7 +64,7 @@ test "letters that start no listed town don't make a rival" {
   expect outcome("UBER EAT", ["Uber Eats"], ["Uber"]) == "|UBER EAT|| Uber Eats shortened"
 }
 
-test "only the longest marked name stops a shortened match, and only if it's another's" {
+test "only the longest chain's name stops a shortened match, and only if it's another's" {
   text = "UBER EATS DELIV"
   expect outcome(text, ["Uber+"], ["Uber Eats Delivery"]) == "|{text}|| Uber or Uber Eats Delivery"
   expect outcome(text, ["Uber Eats Delivery|Uber Eats+"], [each("Uber+", "Uber Eats", "Ube+")])
@@ -164,12 +164,12 @@ test "a prefix alone never matches" {
   expect outcome("SP *AR", ["Spar"]) == "SP|AR|| unknown"
 }
 
-test "a prefix that has lost its mark isn't split into a partner and a branch" {
+test "a prefix that has lost its punctuation isn't split into a partner and a branch" {
   text = each("PAY24", "PAY24 YORK", "PAY 24 #1", "PAY24YORK", "PAY 24")
   expect labeled(text, sample_lists(["Pay"], prefixes: ["PAY24 *"])).verdict == :no_merchant
 }
 
-test "every prefix that has lost its mark is discounted" {
+test "every prefix that has lost its punctuation is discounted" {
   partners: [Str] = [each("PayPal Google Store", "PayPal Google")]
   expect outcome("PAYPAL GOOGLE", partners) == "|PAYPAL GOOGLE|| no merchant"
   expect outcome("SQ *PAYPAL GOOGLE #12", partners) == "SQ|PAYPAL GOOGLE|12| no merchant"
@@ -490,7 +490,7 @@ test "a partner with no rival is matched, in full or shortened" (
   expect labeled(text, sample_lists([truth])).verdict.partner() == truth
 }
 
-test "a partner with no rival is matched though its name begins with a prefix that has no mark" (
+test "a partner with no rival is matched though its name begins with a prefix that has no punctuation" (
   name: Name,
   intermediary: Intermediary,
   kept: Letters,
@@ -635,7 +635,7 @@ test "a town that's cut off anywhere is labeled as if no merchant were named aft
   }
 }
 
-// Prefixes, and whether each has kept its mark.
+// Prefixes, and whether each has kept its punctuation.
 type Stack = List<(Name, Bool)> where 1 <= it.size <= 4
 
 test "a description of nothing but prefixes matches no partner that's named after them" (
@@ -645,7 +645,9 @@ test "a description of nothing but prefixes matches no partner that's named afte
   words = stack.flat_map(((name, _)) => name.map(word => word.name))
   listed = stack.map(((name, _)) => "{spaced(name)} *")
   prefixes = listed.map(prefix => prefix[..])
-  text = stack.map(((name, has_mark)) => spaced(name) + if has_mark { " *" } else { "" }).join(" ")
+  text = stack
+    .map(((name, is_punctuated)) => spaced(name) + if is_punctuated { " *" } else { "" })
+    .join(" ")
   extra = each("", " shop")
   for start in 0..words.size {
     partner = words[start..].join(" ") + extra

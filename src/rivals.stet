@@ -175,7 +175,7 @@ fn before_marker(
   names
 }
 
-// Returns the entries that are longer than an outlet's marked name, and that the description may
+// Returns the entries that are longer than an outlet's chain, and that the description may
 // have in its place. They're in runs, since thousands of a chain's aliases may begin alike.
 pub fn longer_than_chain<T>(
   listed: Directory<T>,

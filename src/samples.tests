@@ -27,7 +27,7 @@ const usual_towns: [Str] = [
 ]
 
 // Each merchant is its names with | between them. The first of those is also its id. A name that
-// ends in + is marked for outlets. A town's region follows a comma.
+// ends in + is a chain's. A town's region follows a comma.
 pub fn sample_lists(
   partners: [Str] = [],
   others: [Str] = [],
@@ -41,7 +41,7 @@ pub fn sample_lists(
       towns.flat_map(town => place_entries(town.cut(',').0, town.cut(',').1 else ""))
     ),
     merchants: Directory(names.map(((entry, _)) => entry)),
-    chains: Directory(names.filter(((_, is_marked)) => is_marked).map(((entry, _)) => entry)),
+    chains: Directory(names.filter(((_, is_chain)) => is_chain).map(((entry, _)) => entry)),
   }
 }
 

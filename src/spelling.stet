@@ -70,7 +70,9 @@ pub fn Spelling.end_before(self, at: Size) -> Size {
 pub fn Spelling.gap_before(self, at: Size) -> Str { @text[@end_before(at)..@start_of(at)] }
 
 // The same without its spaces.
-pub fn Spelling.marks_before(self, at: Size) -> Text { unicode.words(@gap_before(at)).join("") }
+pub fn Spelling.punctuation_before(self, at: Size) -> Text {
+  unicode.words(@gap_before(at)).join("")
+}
 
 // The text from the letter `start` up to but not including `end`, without the gaps around it.
 pub fn Spelling.text_between(self, start: Size, end: Size) -> Str {

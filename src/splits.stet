@@ -122,7 +122,7 @@ fn with_short_towns(
   splits
 }
 
-// The letters from `start` are a marked name in full, which ends a word at `end`.
+// The letters from `start` are a chain's name in full, which ends a word at `end`.
 pub spec fn is_chain(description: Spelling, start: Int, end: Int, lists: Lists) -> Bool {
   0 <= start < end <= description.size()
     and description.is_word_edge(end)
@@ -134,7 +134,7 @@ pub spec fn begins_with_chain(description: Spelling, cuts: Cuts, end: Int, lists
   end <= cuts.branch and is_chain(description, cuts.merchant, end, lists)
 }
 
-// Returns the split in which the longest marked name that begins the merchant piece is all of it,
+// Returns the split in which the longest chain's name that begins the merchant piece is all of it,
 // and the further words join the branch, as in MARRIOTT DOWNTOWN.
 pub fn outlet_split(description: Spelling, cuts: Cuts, lists: Lists) -> Split? {
   claim if result is some(split) {
@@ -153,7 +153,7 @@ pub fn outlet_split(description: Spelling, cuts: Cuts, lists: Lists) -> Split? {
   split_at(cuts.merchant, end, cuts.town, unnatural_points)
 }
 
-// Returns the end of the longest marked name that begins the letters from `start` to `limit`.
+// Returns the end of the longest chain's name that begins the letters from `start` to `limit`.
 pub fn longest_chain_end(description: Spelling, start: Size, limit: Size, lists: Lists) -> Size? {
   claim if result is some(end) { end <= limit and is_chain(description, start, end, lists) }
   claim every longer in (result else start) + 1..=limit {

@@ -18,7 +18,7 @@ test "a listed prefix is the intermediary, however it's spaced" {
   expect best("PAYPAL *") == "PAYPAL|||"
 }
 
-test "a prefix needs its mark, and has to end a word" {
+test "a prefix needs its punctuation, and has to end a word" {
   expect best("SP PLUS PARKING") == "|SP PLUS PARKING||"
   expect best("SPAR *LOCAL") == "|SPAR *LOCAL||"
   expect best("SUMUPTOWN") == "|SUMUPTOWN||"

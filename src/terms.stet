@@ -96,7 +96,7 @@ pub spec fn fits_with_branch_words(
       and is_before_marker(entry.key, description, prefixes_end, cuts))
 }
 
-// `key` is the longest marked name that begins the letters from `start` to `limit`.
+// `key` is the longest chain's name that begins the letters from `start` to `limit`.
 pub spec fn is_longest_chain(
   key: [u8],
   description: Spelling,
@@ -237,7 +237,7 @@ pub spec fn could_be_only_a_town(description: Spelling, merchant: Int, lists: Li
   is_only_a_town(description, merchant, lists) or any start in 1..merchant {
     is_only_a_town(description, start, lists)
       and description.is_word_edge(start)
-      and not intermediaries.is_punctuated_at(description, start, lists)
+      and not intermediaries.has_punctuated_prefix(description, start, lists)
   }
 }
 

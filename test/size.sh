@@ -89,8 +89,8 @@ done
 echo "under layouts, they took $(( $(date +%s) - start )) s"
 
 # Every partner is a chain, and has an outlet without a layout and under each kind.
-sed '1s/$/,outlets/; 2,$s/$/,yes/' partners > marked
-mv marked partners
+sed '1s/$/,outlets/; 2,$s/$/,yes/' partners > chains
+mv chains partners
 printf 'source,kind,size\nname,name,24\ncodes,codes,2\nwhole,whole,24\n' > layouts
 awk -F, '
   NR == 1 { print "truth,description,source" }
@@ -128,7 +128,7 @@ awk -F, '
     print "," $2 " BEACH OBBBBIA"
   }' partners > alike
 
-# A megabyte is the word after a marked name, a number after a *, or the prefixes before a rival.
+# A megabyte is the word after a chain's name, a number after a *, or the prefixes before a rival.
 awk 'BEGIN {
   for (text = "A"; length(text) < 1000000; ) text = text text
   print "p0,THE BBBB COMPANY B" text
