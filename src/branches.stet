@@ -64,8 +64,8 @@ pub fn ending_at(description: Spelling, merchant: Size, end: Size) -> List<Branc
     branches.push(Branch { start, end, kind: kind_of_number(description, start, end) })
   }
 
-  if start < end and label_before(description, merchant, start, end) is some(labeled) {
-    branches.push(labeled)
+  if start < end and with_marker_or_letter(description, merchant, start, end) is some(longer) {
+    branches.push(longer)
   }
 
   if reference_ending_at(description, merchant, end) is some(reference) { branches.push(reference) }
@@ -152,7 +152,12 @@ fn kind_of_number(description: Spelling, start: Size, end: Size) -> Kind {
 }
 
 // Extends the number at `number` to take in a marker word, or a single letter that's joined to it.
-fn label_before(description: Spelling, merchant: Size, number: Size, end: Size) -> Branch? {
+fn with_marker_or_letter(
+  description: Spelling,
+  merchant: Size,
+  number: Size,
+  end: Size,
+) -> Branch? {
   start = try word_start(description, merchant, number)
   word = description.key_between(start, number)
   if marker_words.any(marker => marker.bytes == word) {

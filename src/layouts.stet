@@ -41,8 +41,8 @@ pub fn Layout.judged_part(self, description: Spelling, lists: Lists) -> Str {
       before = fields.before_codes(description.text, count)
 
       // The PAY of AMAZON PAY is no code, so such a description has too few.
-      prefixes_end = description.end_before(intermediaries.opening_end(description, lists))
-      if before.size < prefixes_end { description.text } else { before }
+      prefix_bytes = description.end_before(intermediaries.opening_end(description, lists))
+      if before.size < prefix_bytes { description.text } else { before }
     }
   }
 }

@@ -398,7 +398,7 @@ fn label_from(
   claim if result.verdict is :listed(merchant, spelled) {
     shortening = cutoff.applied_to(description)
     every end in result.cuts.merchant + 1..=description.size() {
-      if splits.could_end_name(description, end, lists, shortening)
+      if splits.is_plain_split_point(description, end, lists, shortening)
           and (spelled is :shortened or end > result.cuts.branch) {
         every entry in lists.merchants.entries {
           if terms.fits(entry.key, description, result.cuts.merchant, end, shortening) {

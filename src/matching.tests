@@ -521,7 +521,7 @@ test "a purchase through an intermediary isn't credited to a partner that's name
 table ClearBranch | text: Str {
   marked          | "#7"
   long            | "1234"
-  labeled         | "STORE 12"
+  after_word      | "STORE 12"
   lettered        | "T-1234"
   reference       | "*2K3LM1"
 }
@@ -549,7 +549,7 @@ test "a partner is matched whatever address follows its branch number" (
 
 table MarkedBranch | mark: Str | text: Str {
   hash             | " #"      | "7"
-  labeled          | " "       | "STORE 5"
+  after_word       | " "       | "STORE 5"
   both             | " "       | "UNIT #1234"
   star             | "*"       | "12"
   reference        | " *"      | "2K3LM1"

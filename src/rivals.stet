@@ -37,14 +37,14 @@ pub fn find(
       every start in 0..=cuts.merchant {
         every entry in lists.merchants.entries {
           if terms.fits_as_rival(entry.key, description, cuts, start, done, shortening)
-              and terms.could_end_rival(description, cuts, is_shortened, done, lists, shortening) {
+              and terms.is_rival_end(description, cuts, is_shortened, done, lists, shortening) {
             found.has(entry)
           }
         }
       }
     }
 
-    if may_end_rival(description, cuts, is_shortened, end, lists, shortening) {
+    if is_rival_end(description, cuts, is_shortened, end, lists, shortening) {
       found.append(names_up_to(description, cuts, end, lists, shortening))
     }
   }
@@ -92,9 +92,7 @@ pub fn after_prefix(
         if terms.fits(entry.key, description, start, done, shortening)
             and (terms.is_contending_end(all_splits, cuts, is_shortened, done)
               or (entry.key == description.key_between(start, done)
-                and terms.could_end_rival(
-                  description, cuts, is_shortened, done, lists, shortening,
-                ))) {
+                and terms.is_rival_end(description, cuts, is_shortened, done, lists, shortening))) {
           found.has(entry)
         }
       }
@@ -105,7 +103,7 @@ pub fn after_prefix(
         or ((is_shortened or end > cuts.branch)
           and all_splits.any(split => split.cuts.branch == end)) {
       found.extend(lists.merchants.fitting(name, may_be_cut: shortening.allows(end - start)))
-    } else if may_end_rival(description, cuts, is_shortened, end, lists, shortening) {
+    } else if is_rival_end(description, cuts, is_shortened, end, lists, shortening) {
       found.extend(lists.merchants.named(name))
     }
   }
@@ -250,7 +248,7 @@ fn names_up_to(
 }
 
 // Any word may start a town that isn't listed, but Uber is no rival for UBER EAT by that alone.
-fn may_end_rival(
+fn is_rival_end(
   description: Spelling,
   cuts: Cuts,
   is_shortened: Bool,
@@ -260,11 +258,17 @@ fn may_end_rival(
 ) -> Bool {
   end == cuts.branch
     or (end > cuts.branch and description.is_word_edge(end))
-    or ((is_shortened or end > cuts.branch) and could_end_at(description, end, lists, shortening))
+    or ((is_shortened or end > cuts.branch)
+      and is_before_number_or_town(description, end, lists, shortening))
 }
 
 // One letter of a town is too few to split by, but it's enough to raise a doubt.
-fn could_end_at(description: Spelling, end: Size, lists: Lists, shortening: Shortening) -> Bool {
+fn is_before_number_or_town(
+  description: Spelling,
+  end: Size,
+  lists: Lists,
+  shortening: Shortening,
+) -> Bool {
   require end <= description.size()
   claim result == terms.is_before_number_or_town(description, end, lists, shortening)
 

@@ -30,8 +30,8 @@ spec fn could_start_town(
   }
 }
 
-// All that follows `end` is a number, a town, both or neither.
-pub spec fn could_end_name(
+// All that follows `end` is a number, a town that's clear enough to split by, both or neither.
+pub spec fn is_plain_split_point(
   description: Spelling,
   end: Int,
   lists: Lists,
@@ -71,7 +71,7 @@ pub fn possible_splits(
 
   // No plain way to end the name is missed, so neither is a merchant that would fit it.
   claim every end in merchant + 1..=description.size() {
-    if could_end_name(description, end, lists, shortening) {
+    if is_plain_split_point(description, end, lists, shortening) {
       any split in result { split.cuts.branch == end }
     }
   }

@@ -1,4 +1,6 @@
-// The terms in which the claims on matching are stated. None of this runs.
+// The terms in which the claims on matching are stated. None of this runs. Where code has the same
+// name as a term, it works out the same thing, and the two are kept apart so that a slip in either
+// breaks a proof.
 
 import ./branches
 import ./cutoff { Shortening }
@@ -36,7 +38,7 @@ pub spec fn is_rival(
   any start in 0..=cuts.merchant {
     any end in cuts.merchant + 1..=description.size() {
       fits_as_rival(key, description, cuts, start, end, shortening)
-        and could_end_rival(description, cuts, is_shortened, end, lists, shortening)
+        and is_rival_end(description, cuts, is_shortened, end, lists, shortening)
     }
   }
 }
@@ -58,7 +60,7 @@ pub spec fn is_rival_after_prefix(
     fits(key, description, start, end, shortening)
       and (is_contending_end(all_splits, cuts, is_shortened, end)
         or (key == description.key_between(start, end)
-          and could_end_rival(description, cuts, is_shortened, end, lists, shortening)))
+          and is_rival_end(description, cuts, is_shortened, end, lists, shortening)))
   }
 }
 
@@ -181,7 +183,7 @@ pub spec fn fits_as_rival(
 
 // The name ends with the merchant piece, at the end of a later word, or before a number or a town.
 // Only a shortened piece has rivals that stop short of it.
-pub spec fn could_end_rival(
+pub spec fn is_rival_end(
   description: Spelling,
   cuts: Cuts,
   is_shortened: Bool,
