@@ -1,7 +1,7 @@
 // How each source lays out its descriptions, and what that means for judging them.
 
 import unicode
-import ./cutoff { Count, Cutoff }
+import ./cutoff { Count, Cutoff, room_in }
 import ./fields
 import ./intermediaries
 import ./lists { Lists }
@@ -47,27 +47,44 @@ pub fn Layout.judged_part(self, description: Spelling, lists: Lists) -> Str {
   }
 }
 
-// Returns the rules by which that part is judged.
-pub fn Layout.cutoff(self, shortest: Count) -> Cutoff {
+// The judged part is at most one character short of `width`.
+pub spec fn fills(judged: Spelling, width: Int) -> Bool {
+  judged.text.trim_end().char_count() + 1 >= width
+}
+
+// Returns what the layout shows about how that part was cut off.
+pub fn Layout.cutoff(self, judged: Spelling, shortest: Count) -> Cutoff {
+  claim result.shortest == shortest
+  claim if self is :name(_) { result.towns is :absent } else { result.towns is :listed }
+  claim match self {
+    :unstated(none) | :codes(_) => result.room is :unknown
+    :unstated(some(width)) | :name(width) | :whole(width) => if fills(judged, width) {
+      result.room is :full
+    } else {
+      result.room is :to_spare
+    }
+  }
+
   match self {
-    :unstated(width) => Cutoff { shortest, width }
-    :name(size) => Cutoff { shortest, width: size, towns: :absent }
-    :codes(_) => Cutoff { shortest }
-    :whole(size) => Cutoff { shortest, width: size }
+    :unstated(width) => Cutoff { shortest, room: room_in(judged, width) }
+    :name(size) => Cutoff { shortest, room: room_in(judged, size), towns: :absent }
+    :codes(_) => Cutoff { shortest, room: :unknown }
+    :whole(size) => Cutoff { shortest, room: room_in(judged, size) }
   }
 }
 
 // Labels the judged part. An outlet's words could be anything, so they're tried last of all.
 pub fn Layout.label(self, judged: Spelling, lists: Lists, shortest: Count) -> Label {
-  spec without_outlets = @label_without_outlets(judged, lists, shortest)
+  spec without_outlets = @label_without_outlets(judged, lists, @cutoff(judged, shortest))
 
   // The claims of `matching.with_outlet` hold under every layout.
-  claim result == matching.with_outlet(judged, without_outlets, lists, match self {
-    :unstated(width) => Cutoff { shortest, width }
-    :name(size) => Cutoff { shortest, width: size, towns: :absent }
-    :codes(_) => Cutoff { shortest, width: none }
-    :whole(size) => Cutoff { shortest, width: size }
-  })
+  claim result == matching.with_outlet(judged, without_outlets, lists, @cutoff(judged, shortest))
+
+  // A shortened name has at least --shortest letters, and fills the field if its width is known.
+  claim if result.verdict is :listed(_, :shortened) {
+    result.cuts.branch - result.cuts.merchant >= shortest
+      and if self is :unstated(some(width)) | :name(width) | :whole(width) { fills(judged, width) }
+  }
 
   // A shortened name matches only when no other listed merchant fits it.
   claim if result.verdict is :listed(merchant, :shortened) {
@@ -83,9 +100,7 @@ pub fn Layout.label(self, judged: Spelling, lists: Lists, shortest: Count) -> La
   }
 
   // Nor does any name in a whole field that's full, however short its town is.
-  claim if self is :whole(size)
-      and judged.text.trim_end().char_count() + 1 >= size
-      and result.verdict is :listed(merchant, _) {
+  claim if self is :whole(size) and fills(judged, size) and result.verdict is :listed(merchant, _) {
     every entry in lists.merchants.entries {
       if entry.key.starts_with(result.name) { entry.value == merchant }
     }
@@ -102,28 +117,23 @@ pub fn Layout.label(self, judged: Spelling, lists: Lists, shortest: Count) -> La
   // The town piece starts just after a name field.
   claim if self is :name(_) { result.cuts.town == judged.size() }
 
-  usual = @label_without_outlets(judged, lists, shortest)
-  matching.with_outlet(judged, usual, lists, @cutoff(shortest))
+  cutoff = @cutoff(judged, shortest)
+  usual = @label_without_outlets(judged, lists, cutoff)
+  matching.with_outlet(judged, usual, lists, cutoff)
 }
 
 // A very short town is weak evidence, so it's tried only if nothing else is recognized.
-fn Layout.label_without_outlets(self, judged: Spelling, lists: Lists, shortest: Count) -> Label {
+fn Layout.label_without_outlets(self, judged: Spelling, lists: Lists, cutoff: Cutoff) -> Label {
   // The claims of `matching.label` hold under every layout. Only a full field that would be unknown
   // is labeled differently by `whole` than by --width.
-  claim match self {
-    :unstated(width) => result == matching.label(judged, lists, Cutoff { shortest, width })
-    :name(size) =>
-      result == matching.label(judged, lists, Cutoff { shortest, width: size, towns: :absent })
-    :codes(_) => result == matching.label(judged, lists, Cutoff { shortest, width: none })
-    :whole(size) => {
-      by_width = Cutoff { shortest, width: size }
-      plain = matching.label(judged, lists, by_width)
-      result == plain
-        or (plain.verdict is :unknown
-          and judged.text.trim_end().char_count() + 1 >= size
-          and result.verdict is :listed(_, _) | :ambiguous(_)
-          and result == matching.label(judged, lists, Cutoff { ..by_width, towns: :however_short }))
-    }
+  claim {
+    plain = matching.label(judged, lists, cutoff)
+    result == plain
+      or (self is :whole(_)
+        and plain.verdict is :unknown
+        and cutoff.room is :full
+        and result.verdict is :listed(_, _) | :ambiguous(_)
+        and result == matching.label(judged, lists, Cutoff { ..cutoff, towns: :however_short }))
   }
 
   claim if result.verdict is :listed(merchant, :shortened) {
@@ -131,11 +141,8 @@ fn Layout.label_without_outlets(self, judged: Spelling, lists: Lists, shortest: 
     not terms.has_rival_with_branch_words(merchant, judged, prefixes_end, result.cuts, lists)
   }
 
-  cutoff = @cutoff(shortest)
   usual = matching.label(judged, lists, cutoff)
-  if self is not :whole(_)
-      or usual.verdict is not :unknown
-      or cutoff.applied_to(judged).room is not :full {
+  if self is not :whole(_) or usual.verdict is not :unknown or cutoff.room is not :full {
     return usual
   }
 

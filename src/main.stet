@@ -6,7 +6,6 @@ import io
 import ./cutoff { Count, default_shortest }
 import ./layouts { Layout, Layouts }
 import ./lists { Lists }
-import ./matching
 import ./output
 import ./sheet { BadInput, Sheet }
 import ./spelling { Spelling }
@@ -102,12 +101,9 @@ fn is_same_file(first: Path?, second: Path?) -> Bool {
 
 // Returns the unmatched records, which are only counted if --unmatched asks for them.
 fn write_labeled(edit records: Sheet, lists: Lists, layouts: Layouts, options: Options) -> Tally {
-  claim before matching.label(_, _, used) {
-    used.shortest == options.shortest and if layouts.is_empty() { used.width == options.width }
-  }
-
-  claim before matching.with_outlet(_, _, _, used) {
-    used.shortest == options.shortest and if layouts.is_empty() { used.width == options.width }
+  // --shortest is obeyed, and so is --width if there are no layouts.
+  claim before Layout.label(used, _, _, shortest) {
+    shortest == options.shortest and if layouts.is_empty() { used == :unstated(options.width) }
   }
 
   // A record is labeled and grouped by just the part that its layout says to judge.
@@ -153,7 +149,7 @@ fn write_labeled(edit records: Sheet, lists: Lists, layouts: Layouts, options: O
       writer.write_row(output.labeled_row(record, description, label))
       add(writer.take_text())
       if options.unmatched is not none {
-        tally.add(judged, label, lists, layout.cutoff(options.shortest), example: text)
+        tally.add(judged, label, lists, layout.cutoff(judged, options.shortest), example: text)
       }
     }
   })

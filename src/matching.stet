@@ -1,6 +1,6 @@
 // Chooses a split for a description, and decides which listed merchant it names.
 
-import ./cutoff { Cutoff, Shortening }
+import ./cutoff { Cutoff }
 import ./directory { Entry }
 import ./intermediaries
 import ./lists { Lists, Merchant }
@@ -94,8 +94,7 @@ fn label_by_name(description: Spelling, lists: Lists, cutoff: Cutoff) -> Label {
   // The claims of `label_from` hold here too, unless a rival after the prefix has stopped a match.
   claim {
     found = label_from(description, result.cuts.merchant, lists, cutoff)
-    shortening = cutoff.applied_to(description)
-    all_splits = splits.possible_splits(description, prefixes_end, lists, shortening)
+    all_splits = splits.possible_splits(description, prefixes_end, lists, cutoff)
     result.cuts == found.cuts
       and result.name == found.name
       and (result.verdict == found.verdict
@@ -112,7 +111,7 @@ fn label_by_name(description: Spelling, lists: Lists, cutoff: Cutoff) -> Label {
                 result.cuts,
                 spelled is :shortened,
                 lists,
-                shortening,
+                cutoff,
               )
           }))
   }
@@ -155,8 +154,7 @@ fn label_by_name(description: Spelling, lists: Lists, cutoff: Cutoff) -> Label {
 
   // A name that takes in a prefix has no rival in the description without it.
   claim if result.verdict is :listed(merchant, spelled) and result.cuts.merchant < prefixes_end {
-    shortening = cutoff.applied_to(description)
-    all_splits = splits.possible_splits(description, prefixes_end, lists, shortening)
+    all_splits = splits.possible_splits(description, prefixes_end, lists, cutoff)
     every entry in lists.merchants.entries {
       if terms.is_rival_after_prefix(
         entry.key,
@@ -166,7 +164,7 @@ fn label_by_name(description: Spelling, lists: Lists, cutoff: Cutoff) -> Label {
         result.cuts,
         spelled is :shortened,
         lists,
-        shortening,
+        cutoff,
       ) {
         entry.value == merchant
       }
@@ -186,20 +184,14 @@ fn label_by_name(description: Spelling, lists: Lists, cutoff: Cutoff) -> Label {
     :unknown | :no_merchant => without_prefix
     :ambiguous(_) => with_prefix
     :listed(_, spelled) => {
-      proof is_more_than_its_prefix(
-        description,
-        with_prefix.cuts,
-        intermediary.end,
-        lists,
-        cutoff.applied_to(description),
-      )
+      proof is_more_than_its_prefix(description, with_prefix.cuts, intermediary.end, lists, cutoff)
       found = rivals.after_prefix(
         description,
         intermediary.end,
         with_prefix.cuts,
         spelled is :shortened,
         lists,
-        cutoff.applied_to(description),
+        cutoff,
       )
 
       Label { ..with_prefix, verdict: with_prefix.verdict_among([found[..]]) }
@@ -213,13 +205,13 @@ proof fn is_more_than_its_prefix(
   cuts: Cuts,
   end: Size,
   lists: Lists,
-  shortening: Shortening,
+  cutoff: Cutoff,
 ) {
   require intermediaries.is_prefix_as_listed(description, cuts.merchant, end, lists)
   claim if terms.is_more_than_prefixes(description, cuts, lists) { end < cuts.branch }
-  claim if terms.is_enough_for_shortened(description, cuts, lists, shortening) {
+  claim if terms.is_enough_for_shortened(description, cuts, lists, cutoff) {
     cuts.branch <= description.size()
-      and shortening.is_long_enough(cuts.branch - end)
+      and cutoff.is_long_enough(cuts.branch - end)
       and not terms.is_only_a_town(description, end, lists)
   }
 }
@@ -254,7 +246,6 @@ pub fn with_outlet(
       and splits.outlet_split(description, usual.cuts, lists) is some(outlet)
       and {
         found = label_from(description, usual.cuts.merchant, lists, cutoff, [outlet])
-        shortening = cutoff.applied_to(description)
         result.cuts == found.cuts
           and result.name == found.name
           and (result.verdict == found.verdict
@@ -262,7 +253,7 @@ pub fn with_outlet(
               and found.verdict is :listed(merchant, _)
               and any entry in lists.merchants.entries {
                 entry.value != merchant
-                  and terms.goes_on_toward(entry.key, description, result.cuts, shortening)
+                  and terms.goes_on_toward(entry.key, description, result.cuts, cutoff)
               }))
       })
 
@@ -288,7 +279,7 @@ pub fn with_outlet(
   // No outlet matches where the description may have another merchant's longer name.
   claim if result != usual and result.verdict is :listed(merchant, _) {
     every entry in lists.merchants.entries {
-      if terms.goes_on_toward(entry.key, description, result.cuts, cutoff.applied_to(description)) {
+      if terms.goes_on_toward(entry.key, description, result.cuts, cutoff) {
         entry.value == merchant
       }
     }
@@ -297,7 +288,7 @@ pub fn with_outlet(
   // And there's no outlet at all where it may have a longer prefix.
   claim if result != usual {
     every prefix in lists.prefixes.entries {
-      not terms.goes_on_toward(prefix.key, description, result.cuts, cutoff.applied_to(description))
+      not terms.goes_on_toward(prefix.key, description, result.cuts, cutoff)
     }
   }
 
@@ -309,10 +300,9 @@ pub fn with_outlet(
   // The longest one is recognized, unless a prefix reaches into it or may go on from it.
   claim if result.verdict is :unknown
       and splits.outlet_split(description, usual.cuts, lists) is some(outlet) {
-    shortening = cutoff.applied_to(description)
-    not terms.is_plainly_listed(description, outlet.cuts, lists, shortening)
+    not terms.is_plainly_listed(description, outlet.cuts, lists, cutoff)
       or any prefix in lists.prefixes.entries {
-        terms.goes_on_toward(prefix.key, description, outlet.cuts, shortening)
+        terms.goes_on_toward(prefix.key, description, outlet.cuts, cutoff)
       }
   }
 
@@ -320,8 +310,7 @@ pub fn with_outlet(
   outlet = splits.outlet_split(description, usual.cuts, lists) else return usual
 
   // AMAZON PAYJOES is some seller's purchase through Amazon Pay, and no outlet of Amazon.
-  shortening = cutoff.applied_to(description)
-  prefixes = rivals.longer_than_chain(lists.prefixes, description, outlet.cuts, shortening)
+  prefixes = rivals.longer_than_chain(lists.prefixes, description, outlet.cuts, cutoff)
   if prefixes.any(run => not run.is_empty()) { return usual }
 
   found = label_from(description, usual.cuts.merchant, lists, cutoff, [outlet])
@@ -329,7 +318,7 @@ pub fn with_outlet(
 
   // None of the usual splits is evidence, or the record wouldn't have been unknown.
   prove found.cuts == outlet.cuts
-  longer = rivals.longer_than_chain(lists.merchants, description, outlet.cuts, shortening)
+  longer = rivals.longer_than_chain(lists.merchants, description, outlet.cuts, cutoff)
   Label { ..found, verdict: found.verdict_among(longer) }
 }
 
@@ -363,8 +352,7 @@ fn label_from(
 
   // Nor does a full name, if it could be another merchant's that was cut off.
   claim if result.verdict is :listed(merchant, _) {
-    if cutoff.applied_to(description).room is :full
-        or not description.is_word_edge(result.cuts.branch) {
+    if cutoff.room is :full or not description.is_word_edge(result.cuts.branch) {
       every entry in lists.merchants.entries {
         if entry.key.starts_with(result.name) { entry.value == merchant }
       }
@@ -380,13 +368,10 @@ fn label_from(
 
   // Nor may another merchant fit any other split, except one that a full name overrules.
   claim if result.verdict is :listed(merchant, spelled) {
-    shortening = cutoff.applied_to(description)
-    every split in splits.possible_splits(description, start, lists, shortening) {
+    every split in splits.possible_splits(description, start, lists, cutoff) {
       if spelled is :shortened or split.cuts.branch > result.cuts.branch {
         every entry in lists.merchants.entries {
-          if terms.fits(
-            entry.key, description, split.cuts.merchant, split.cuts.branch, shortening,
-          ) {
+          if terms.fits(entry.key, description, split.cuts.merchant, split.cuts.branch, cutoff) {
             entry.value == merchant
           }
         }
@@ -396,12 +381,11 @@ fn label_from(
 
   // That includes the name before any number or town, however the splits are found.
   claim if result.verdict is :listed(merchant, spelled) {
-    shortening = cutoff.applied_to(description)
     every end in result.cuts.merchant + 1..=description.size() {
-      if splits.is_plain_split_point(description, end, lists, shortening)
+      if splits.is_plain_split_point(description, end, lists, cutoff)
           and (spelled is :shortened or end > result.cuts.branch) {
         every entry in lists.merchants.entries {
-          if terms.fits(entry.key, description, result.cuts.merchant, end, shortening) {
+          if terms.fits(entry.key, description, result.cuts.merchant, end, cutoff) {
             entry.value == merchant
           }
         }
@@ -411,16 +395,8 @@ fn label_from(
 
   // Nor may a rival that no split shows, such as a whole name whose town is cut off.
   claim if result.verdict is :listed(merchant, spelled) {
-    shortening = cutoff.applied_to(description)
     every entry in lists.merchants.entries {
-      if terms.is_rival(
-        entry.key,
-        description,
-        result.cuts,
-        spelled is :shortened,
-        lists,
-        shortening,
-      ) {
+      if terms.is_rival(entry.key, description, result.cuts, spelled is :shortened, lists, cutoff) {
         entry.value == merchant
       }
     }
@@ -428,11 +404,10 @@ fn label_from(
 
   // Nor may one that fits the piece together with words of the intermediary, whatever follows it.
   claim if result.verdict is :listed(merchant, _) {
-    shortening = cutoff.applied_to(description)
     every word in 0..start {
       every entry in lists.merchants.entries {
         if description.is_word_edge(word)
-            and terms.fits(entry.key, description, word, result.cuts.branch, shortening) {
+            and terms.fits(entry.key, description, word, result.cuts.branch, cutoff) {
           entry.value == merchant
         }
       }
@@ -460,12 +435,7 @@ fn label_from(
   claim if result.verdict is :listed(_, spelled) {
     terms.is_more_than_prefixes(description, result.cuts, lists)
       and (spelled is :in_full
-        or terms.is_enough_for_shortened(
-          description,
-          result.cuts,
-          lists,
-          cutoff.applied_to(description),
-        ))
+        or terms.is_enough_for_shortened(description, result.cuts, lists, cutoff))
   }
 
   // A town, whole or cut off, isn't a shortened name when it's all that there is.
@@ -475,31 +445,27 @@ fn label_from(
 
   // A shortened name has at least --shortest letters, and fills the field if its width is known.
   claim if result.verdict is :listed(_, :shortened) {
-    result.cuts.branch - result.cuts.merchant >= cutoff.shortest
-      and if cutoff.width is some(width) { description.text.trim_end().char_count() + 1 >= width }
+    cutoff.is_long_enough(result.cuts.branch - result.cuts.merchant)
   }
 
   // Refusing isn't a way to keep those rules. A listed name is recognized in any split.
   claim if result.verdict is :unknown | :no_merchant {
-    shortening = cutoff.applied_to(description)
-    every split in splits.possible_splits(description, start, lists, shortening) + extra {
-      not terms.is_plainly_listed(description, split.cuts, lists, shortening)
+    every split in splits.possible_splits(description, start, lists, cutoff) + extra {
+      not terms.is_plainly_listed(description, split.cuts, lists, cutoff)
     }
   }
 
   // A record is recognized just when one of its splits is evidence, and it then gets such a split.
   claim {
-    shortening = cutoff.applied_to(description)
-    all_splits = splits.possible_splits(description, start, lists, shortening) + extra
+    all_splits = splits.possible_splits(description, start, lists, cutoff) + extra
     if result.verdict is :unknown | :no_merchant {
       every split in all_splits {
-        not (recognize(description, split, lists, shortening) is some(reading)
-          and reading.is_evidence)
+        not (recognize(description, split, lists, cutoff) is some(reading) and reading.is_evidence)
       }
     } else {
       any split in all_splits {
         split.cuts == result.cuts
-          and recognize(description, split, lists, shortening) is some(reading)
+          and recognize(description, split, lists, cutoff) is some(reading)
           and reading.is_evidence
       }
     }
@@ -512,20 +478,18 @@ fn label_from(
 
   // And it takes two merchants to make a record ambiguous.
   claim if result.verdict is :ambiguous(_) {
-    shortening = cutoff.applied_to(description)
-    all_splits = splits.possible_splits(description, start, lists, shortening) + extra
+    all_splits = splits.possible_splits(description, start, lists, cutoff) + extra
     any a in lists.merchants.entries {
       terms.is_begun(a.key, description, all_splits) and any b in lists.merchants.entries {
         a.value != b.value
           and (terms.is_begun(b.key, description, all_splits)
-            or terms.is_rival(b.key, description, result.cuts, true, lists, shortening))
+            or terms.is_rival(b.key, description, result.cuts, true, lists, cutoff))
       }
     }
   }
 
-  shortening = cutoff.applied_to(description)
-  all_splits = splits.possible_splits(description, start, lists, shortening) + extra
-  readings = all_splits.filter_map(split => recognize(description, split, lists, shortening))
+  all_splits = splits.possible_splits(description, start, lists, cutoff) + extra
+  readings = all_splits.filter_map(split => recognize(description, split, lists, cutoff))
   prove every reading in readings {
     reading.is_listed(lists)
       and all_splits.has(reading.split)
@@ -558,7 +522,7 @@ fn label_from(
     }
 
     is_shortened = chosen.verdict is :listed(_, :shortened)
-    found = rivals.find(description, chosen.cuts, is_shortened, lists, shortening)
+    found = rivals.find(description, chosen.cuts, is_shortened, lists, cutoff)
     return Label { ..chosen, verdict: chosen.verdict_among([found[..]]) }
   }
 
@@ -570,12 +534,7 @@ fn label_from(
   }
 }
 
-fn recognize(
-  description: Spelling,
-  split: Split,
-  lists: Lists,
-  shortening: Shortening,
-) -> Reading? {
+fn recognize(description: Spelling, split: Split, lists: Lists, cutoff: Cutoff) -> Reading? {
   claim if result is some(reading) {
     reading.split == split
       and split.cuts.branch <= description.size()
@@ -583,7 +542,7 @@ fn recognize(
       and reading.is_listed(lists)
       and (not reading.is_evidence or reading.is_more_than_a_prefix(lists))
       and if not reading.is_full_name()
-          or shortening.room is :full
+          or cutoff.room is :full
           or not description.is_word_edge(split.cuts.branch) {
             reading.has_longer_names(lists)
           }
@@ -592,7 +551,7 @@ fn recognize(
   claim if result is some(reading) and reading.is_evidence {
     terms.is_more_than_prefixes(description, split.cuts, lists)
       and (reading.spelled is :in_full
-        or terms.is_enough_for_shortened(description, split.cuts, lists, shortening))
+        or terms.is_enough_for_shortened(description, split.cuts, lists, cutoff))
   }
 
   claim if result is some(reading) and reading.is_evidence and reading.spelled is :shortened {
@@ -603,12 +562,12 @@ fn recognize(
     every entry in lists.merchants.entries { entry.key != reading.name }
   }
 
-  claim if terms.is_plainly_listed(description, split.cuts, lists, shortening) {
+  claim if terms.is_plainly_listed(description, split.cuts, lists, cutoff) {
     result is some(reading) and reading.is_evidence
   }
 
   claim every entry in lists.merchants.entries {
-    if terms.fits(entry.key, description, split.cuts.merchant, split.cuts.branch, shortening) {
+    if terms.fits(entry.key, description, split.cuts.merchant, split.cuts.branch, cutoff) {
       result is some(reading) and (reading.is_full_name() or reading.fits.has(entry))
     }
   }
@@ -620,15 +579,14 @@ fn recognize(
 
   same = lists.merchants.named(name)
   if same.is_empty() {
-    if not shortening.allows(cuts.branch - cuts.merchant) { return none }
-    is_evidence = may_be_shortened(description, cuts, lists, shortening)
+    if not cutoff.allows(cuts.branch - cuts.merchant) { return none }
+    is_evidence = may_be_shortened(description, cuts, lists, cutoff)
     return Reading { split, name, spelled: :shortened, fits: longer_too, is_evidence }
   }
 
   // What looks like a full name may be a longer one that was cut off just there.
   is_evidence = has_name(description, cuts, lists)
-  is_complete =
-    is_evidence and shortening.room is not :full and description.is_word_edge(cuts.branch)
+  is_complete = is_evidence and cutoff.room is not :full and description.is_word_edge(cuts.branch)
   Reading {
     split,
     name,
@@ -640,21 +598,16 @@ fn recognize(
 
 // Returns true if the merchant piece may stand for a longer name. PAYPA is no evidence for PayPal
 // Credit, and nor is SEATTLE for Seattle's Best, even after a prefix that has lost its punctuation.
-pub fn may_be_shortened(
-  description: Spelling,
-  cuts: Cuts,
-  lists: Lists,
-  shortening: Shortening,
-) -> Bool {
+pub fn may_be_shortened(description: Spelling, cuts: Cuts, lists: Lists, cutoff: Cutoff) -> Bool {
   claim if result {
-    terms.is_enough_for_shortened(description, cuts, lists, shortening)
+    terms.is_enough_for_shortened(description, cuts, lists, cutoff)
       and not terms.could_be_only_a_town(description, cuts.merchant, lists)
   }
 
   claim if intermediaries.is_clear_of_prefixes(description, cuts, lists)
-      and shortening.is_long_enough(cuts.branch - cuts.merchant)
+      and cutoff.is_long_enough(cuts.branch - cuts.merchant)
       and not terms.could_be_only_a_town(description, cuts.merchant, lists)
-      and not terms.could_be_only_prefixes(description, cuts, lists, shortening)
+      and not terms.could_be_only_prefixes(description, cuts, lists, cutoff)
       and every start in 0..=cuts.merchant {
         terms.is_no_town_or_prefix(description, cuts, start, lists)
       } {
@@ -662,7 +615,7 @@ pub fn may_be_shortened(
   }
 
   evidence = intermediaries.evidence_start(description, cuts, lists)
-  if not shortening.allows(cuts.branch - evidence) { return false }
+  if not cutoff.allows(cuts.branch - evidence) { return false }
   if has_only_a_town(description, cuts.merchant, lists) { return false }
   for start in 0..evidence + 1 {
     invariant every done in 0..start {
@@ -677,7 +630,7 @@ pub fn may_be_shortened(
     if start >= cuts.merchant and not lists.places.named(rest).is_empty() { return false }
   }
 
-  not is_run_together(description, cuts, lists, shortening)
+  not is_run_together(description, cuts, lists, cutoff)
 }
 
 // Returns true if only a town, or its start, follows the intermediary, as in SQ *SAN FRANC. The
@@ -706,19 +659,14 @@ fn starts_a_town(description: Spelling, start: Size, lists: Lists) -> Bool {
 
 // Returns true for a piece such as PAYPALGOOGLE or PAYPALLONDON. A prefix isn't otherwise looked
 // for inside a word, or SPOTIF would be too few letters beyond SP.
-fn is_run_together(
-  description: Spelling,
-  cuts: Cuts,
-  lists: Lists,
-  shortening: Shortening,
-) -> Bool {
-  claim result == terms.could_be_only_prefixes(description, cuts, lists, shortening)
+fn is_run_together(description: Spelling, cuts: Cuts, lists: Lists, cutoff: Cutoff) -> Bool {
+  claim result == terms.could_be_only_prefixes(description, cuts, lists, cutoff)
 
   for end in intermediaries.run_ends(description, cuts, lists) {
     if end == cuts.branch
         or not lists.prefixes.starting_with(description.key_between(end, cuts.branch)).is_empty()
-        or is_town(description, end, cuts.branch, lists, shortening)
-        or is_town(description, end, description.size(), lists, shortening) {
+        or is_town(description, end, cuts.branch, lists, cutoff)
+        or is_town(description, end, description.size(), lists, cutoff) {
       return true
     }
   }
@@ -726,15 +674,9 @@ fn is_run_together(
   false
 }
 
-fn is_town(
-  description: Spelling,
-  start: Size,
-  end: Size,
-  lists: Lists,
-  shortening: Shortening,
-) -> Bool {
+fn is_town(description: Spelling, start: Size, end: Size, lists: Lists, cutoff: Cutoff) -> Bool {
   key = description.key_between(start, end)
-  not lists.places.fitting(key, may_be_cut: shortening.allows(end - start)).is_empty()
+  not lists.places.fitting(key, may_be_cut: cutoff.allows(end - start)).is_empty()
 }
 
 // Returns false if the merchant piece is empty, or has only the letters of prefixes.

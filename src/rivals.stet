@@ -2,7 +2,7 @@
 // them. They can't make a match, but they stop one.
 
 import ./branches
-import ./cutoff { Shortening }
+import ./cutoff { Cutoff }
 import ./directory { Directory, Entry }
 import ./lists { Lists, Merchant }
 import ./pieces { Cuts }
@@ -17,17 +17,17 @@ pub fn find(
   cuts: Cuts,
   is_shortened: Bool,
   lists: Lists,
-  shortening: Shortening,
+  cutoff: Cutoff,
 ) -> List<Entry<Merchant>> {
   claim every entry in lists.merchants.entries {
-    if terms.is_rival(entry.key, description, cuts, is_shortened, lists, shortening) {
+    if terms.is_rival(entry.key, description, cuts, is_shortened, lists, cutoff) {
       result.has(entry)
     }
   }
 
   claim every entry in result {
     lists.merchants.entries.has(entry)
-      and terms.is_rival(entry.key, description, cuts, true, lists, shortening)
+      and terms.is_rival(entry.key, description, cuts, true, lists, cutoff)
   }
 
   var found = List<Entry<Merchant>>()
@@ -36,16 +36,16 @@ pub fn find(
     invariant every done in cuts.merchant + 1..end {
       every start in 0..=cuts.merchant {
         every entry in lists.merchants.entries {
-          if terms.fits_as_rival(entry.key, description, cuts, start, done, shortening)
-              and terms.is_rival_end(description, cuts, is_shortened, done, lists, shortening) {
+          if terms.fits_as_rival(entry.key, description, cuts, start, done, cutoff)
+              and terms.is_rival_end(description, cuts, is_shortened, done, lists, cutoff) {
             found.has(entry)
           }
         }
       }
     }
 
-    if is_rival_end(description, cuts, is_shortened, end, lists, shortening) {
-      found.append(names_up_to(description, cuts, end, lists, shortening))
+    if is_rival_end(description, cuts, is_shortened, end, lists, cutoff) {
+      found.append(names_up_to(description, cuts, end, lists, cutoff))
     }
   }
 
@@ -60,13 +60,13 @@ pub fn after_prefix(
   cuts: Cuts,
   is_shortened: Bool,
   lists: Lists,
-  shortening: Shortening,
+  cutoff: Cutoff,
 ) -> List<Entry<Merchant>> {
   claim {
-    all_splits = splits.possible_splits(description, start, lists, shortening)
+    all_splits = splits.possible_splits(description, start, lists, cutoff)
     every entry in lists.merchants.entries {
       if terms.is_rival_after_prefix(
-        entry.key, description, start, all_splits, cuts, is_shortened, lists, shortening,
+        entry.key, description, start, all_splits, cuts, is_shortened, lists, cutoff,
       ) {
         result.has(entry)
       }
@@ -74,25 +74,25 @@ pub fn after_prefix(
   }
 
   claim {
-    all_splits = splits.possible_splits(description, start, lists, shortening)
+    all_splits = splits.possible_splits(description, start, lists, cutoff)
     every entry in result {
       lists.merchants.entries.has(entry)
         and terms.is_rival_after_prefix(
-          entry.key, description, start, all_splits, cuts, is_shortened, lists, shortening,
+          entry.key, description, start, all_splits, cuts, is_shortened, lists, cutoff,
         )
     }
   }
 
-  all_splits = splits.possible_splits(description, start, lists, shortening)
+  all_splits = splits.possible_splits(description, start, lists, cutoff)
   var found = List<Entry<Merchant>>()
   last = min(description.size(), start + lists.merchants.longest_key)
   for end in start + 1..last + 1 {
     invariant every done in start + 1..end {
       every entry in lists.merchants.entries {
-        if terms.fits(entry.key, description, start, done, shortening)
+        if terms.fits(entry.key, description, start, done, cutoff)
             and (terms.is_contending_end(all_splits, cuts, is_shortened, done)
               or (entry.key == description.key_between(start, done)
-                and terms.is_rival_end(description, cuts, is_shortened, done, lists, shortening))) {
+                and terms.is_rival_end(description, cuts, is_shortened, done, lists, cutoff))) {
           found.has(entry)
         }
       }
@@ -102,8 +102,8 @@ pub fn after_prefix(
     if end == cuts.branch
         or ((is_shortened or end > cuts.branch)
           and all_splits.any(split => split.cuts.branch == end)) {
-      found.extend(lists.merchants.fitting(name, may_be_cut: shortening.allows(end - start)))
-    } else if is_rival_end(description, cuts, is_shortened, end, lists, shortening) {
+      found.extend(lists.merchants.fitting(name, may_be_cut: cutoff.allows(end - start)))
+    } else if is_rival_end(description, cuts, is_shortened, end, lists, cutoff) {
       found.extend(lists.merchants.named(name))
     }
   }
@@ -179,18 +179,18 @@ pub fn longer_than_chain<T>(
   listed: Directory<T>,
   description: Spelling,
   cuts: Cuts,
-  shortening: Shortening,
+  cutoff: Cutoff,
 ) -> List<[Entry<T>]> {
   require cuts.branch <= description.size()
   claim every entry in listed.entries {
-    if terms.goes_on_toward(entry.key, description, cuts, shortening) {
+    if terms.goes_on_toward(entry.key, description, cuts, cutoff) {
       any run in result { run.has(entry) }
     }
   }
 
   claim every run in result {
     every entry in run {
-      listed.entries.has(entry) and terms.goes_on_toward(entry.key, description, cuts, shortening)
+      listed.entries.has(entry) and terms.goes_on_toward(entry.key, description, cuts, cutoff)
     }
   }
 
@@ -207,7 +207,7 @@ pub fn longer_than_chain<T>(
     runs.push(listed.named(rest[..size]))
   }
 
-  if shortening.room is not :to_spare and description.word_end(cuts.branch) is some(end) {
+  if cutoff.room is not :to_spare and description.word_end(cuts.branch) is some(end) {
     runs.push(listed.starting_with(description.key_between(cuts.merchant, end)))
   }
 
@@ -220,20 +220,18 @@ fn names_up_to(
   cuts: Cuts,
   end: Size,
   lists: Lists,
-  shortening: Shortening,
+  cutoff: Cutoff,
 ) -> List<Entry<Merchant>> {
   require cuts.merchant < end <= description.size()
   claim every start in 0..=cuts.merchant {
     every entry in lists.merchants.entries {
-      if terms.fits_as_rival(entry.key, description, cuts, start, end, shortening) {
-        result.has(entry)
-      }
+      if terms.fits_as_rival(entry.key, description, cuts, start, end, cutoff) { result.has(entry) }
     }
   }
 
   claim every entry in result {
     lists.merchants.entries.has(entry) and any start in 0..=cuts.merchant {
-      terms.fits_as_rival(entry.key, description, cuts, start, end, shortening)
+      terms.fits_as_rival(entry.key, description, cuts, start, end, cutoff)
     }
   }
 
@@ -241,7 +239,7 @@ fn names_up_to(
   for start in max(0, end - lists.merchants.longest_key)..cuts.merchant {
     if not description.is_word_edge(start) { continue }
     key = description.key_between(start, end)
-    names.extend(lists.merchants.fitting(key, may_be_cut: shortening.allows(end - start)))
+    names.extend(lists.merchants.fitting(key, may_be_cut: cutoff.allows(end - start)))
   }
 
   names
@@ -254,12 +252,12 @@ fn is_rival_end(
   is_shortened: Bool,
   end: Size,
   lists: Lists,
-  shortening: Shortening,
+  cutoff: Cutoff,
 ) -> Bool {
   end == cuts.branch
     or (end > cuts.branch and description.is_word_edge(end))
     or ((is_shortened or end > cuts.branch)
-      and is_before_number_or_town(description, end, lists, shortening))
+      and is_before_number_or_town(description, end, lists, cutoff))
 }
 
 // One letter of a town is too few to split by, but it's enough to raise a doubt.
@@ -267,17 +265,17 @@ fn is_before_number_or_town(
   description: Spelling,
   end: Size,
   lists: Lists,
-  shortening: Shortening,
+  cutoff: Cutoff,
 ) -> Bool {
   require end <= description.size()
-  claim result == terms.is_before_number_or_town(description, end, lists, shortening)
+  claim result == terms.is_before_number_or_town(description, end, lists, cutoff)
 
   for town in end..description.size() {
-    invariant every done in end..town { not terms.is_town_at(description, done, lists, shortening) }
+    invariant every done in end..town { not terms.is_town_at(description, done, lists, cutoff) }
 
     rest = description.key_between(town, description.size())
-    towns = lists.places.fitting(rest, may_be_cut: shortening.room is not :to_spare)
-    if shortening.towns is not :absent and not towns.is_empty() { return true }
+    towns = lists.places.fitting(rest, may_be_cut: cutoff.room is not :to_spare)
+    if cutoff.towns is not :absent and not towns.is_empty() { return true }
     if not description.is_digit(town) or description.runs_into(end) { return false }
   }
 

@@ -109,7 +109,7 @@ pub fn grouped(texts: [Str], lists: Lists, layout: Layout = no_layout) -> List<G
   for text in texts {
     judged = Spelling(layout.judged_part(Spelling(text), lists))
     label = layout.label(judged, lists, default_shortest)
-    tally.add(judged, label, lists, layout.cutoff(default_shortest), example: text)
+    tally.add(judged, label, lists, layout.cutoff(judged, default_shortest), example: text)
   }
 
   tally.ranked()

@@ -2,7 +2,7 @@
 // Whether a split spells a listed merchant's name doesn't change its weight.
 
 import ./branches
-import ./cutoff { Shortening }
+import ./cutoff { Cutoff }
 import ./lists { Lists }
 import ./pieces { Cuts }
 import ./spelling { Spelling }
@@ -16,17 +16,12 @@ const unnatural_points = -100
 pub data Split { cuts: Cuts, points: Int }
 
 // The letters from `start` on are a listed town, or one that was cut off, or there are none.
-spec fn could_start_town(
-  description: Spelling,
-  start: Int,
-  lists: Lists,
-  shortening: Shortening,
-) -> Bool {
+spec fn could_start_town(description: Spelling, start: Int, lists: Lists, cutoff: Cutoff) -> Bool {
   end = description.size()
-  if not (0 <= start < end) or shortening.towns is :absent { return start == end }
+  if not (0 <= start < end) or cutoff.towns is :absent { return start == end }
   key = description.key_between(start, end)
   (description.is_word_edge(start) or end - start >= 4) and any place in lists.places.entries {
-    place.key == key or (place.key.starts_with(key) and shortening.is_long_enough(end - start))
+    place.key == key or (place.key.starts_with(key) and cutoff.is_long_enough(end - start))
   }
 }
 
@@ -35,10 +30,10 @@ pub spec fn is_plain_split_point(
   description: Spelling,
   end: Int,
   lists: Lists,
-  shortening: Shortening,
+  cutoff: Cutoff,
 ) -> Bool {
   any town in end..=description.size() {
-    could_start_town(description, town, lists, shortening)
+    could_start_town(description, town, lists, cutoff)
       and (town == end or branches.is_number(description, end, town))
   }
 }
@@ -65,28 +60,28 @@ pub fn possible_splits(
   description: Spelling,
   merchant: Size,
   lists: Lists,
-  shortening: Shortening,
+  cutoff: Cutoff,
 ) -> List<Split> {
   claim every split in result { split.cuts.merchant == merchant }
 
   // No plain way to end the name is missed, so neither is a merchant that would fit it.
   claim every end in merchant + 1..=description.size() {
-    if is_plain_split_point(description, end, lists, shortening) {
+    if is_plain_split_point(description, end, lists, cutoff) {
       any split in result { split.cuts.branch == end }
     }
   }
 
   // A name field has no town.
-  claim if shortening.towns is :absent {
+  claim if cutoff.towns is :absent {
     every split in result { split.cuts.town == description.size() }
   }
 
-  var splits = with_short_towns(description, merchant, lists, shortening)
-  towns = possible_towns(description, merchant, lists, shortening)
+  var splits = with_short_towns(description, merchant, lists, cutoff)
+  towns = possible_towns(description, merchant, lists, cutoff)
   for at, town in towns {
     invariant every done in towns[..at] { has_splits_before(splits, description, merchant, done) }
 
-    add_splits_before(edit splits, description, merchant, town, shortening)
+    add_splits_before(edit splits, description, merchant, town, cutoff)
   }
 
   splits
@@ -98,16 +93,16 @@ fn with_short_towns(
   description: Spelling,
   merchant: Size,
   lists: Lists,
-  shortening: Shortening,
+  cutoff: Cutoff,
 ) -> List<Split> {
   claim every split in result {
-    shortening.towns is :however_short
+    cutoff.towns is :however_short
       and split.cuts.merchant == merchant
       and split.cuts.branch == split.cuts.town
       and is_name_and_short_town(description, merchant, split.cuts.town, lists)
   }
 
-  if shortening.towns is not :however_short { return [] }
+  if cutoff.towns is not :however_short { return [] }
 
   end = description.size()
   var splits = List<Split>()
@@ -191,12 +186,12 @@ fn add_splits_before(
   description: Spelling,
   merchant: Size,
   town: Town,
-  shortening: Shortening,
+  cutoff: Cutoff,
 ) {
   claim every split in old splits { splits.has(split) }
   claim every split in splits { (old splits).has(split) or split.cuts.merchant == merchant }
   claim has_splits_before(splits, description, merchant, town)
-  claim if shortening.towns is :absent {
+  claim if cutoff.towns is :absent {
     every split in splits { (old splits).has(split) or split.cuts.town == town.start }
   }
 
@@ -207,7 +202,7 @@ fn add_splits_before(
 
   // The splits that the claim asks for are all there by now. Without this step its proof is slow.
   prove has_splits_before(splits, description, merchant, town)
-  splits.append(with_words_after_number(description, merchant, town, shortening))
+  splits.append(with_words_after_number(description, merchant, town, cutoff))
 }
 
 fn split_at(merchant: Size, branch: Size, town: Size, points: Int) -> Split {
@@ -221,9 +216,9 @@ fn with_words_after_number(
   description: Spelling,
   merchant: Size,
   town: Town,
-  shortening: Shortening,
+  cutoff: Cutoff,
 ) -> List<Split> {
-  is_town_unlisted = town.start == description.size() and shortening.towns is not :absent
+  is_town_unlisted = town.start == description.size() and cutoff.towns is not :absent
   branches.before_address(description, merchant, town.start).map(branch => {
     town_start = if is_town_unlisted { branch.end } else { town.start }
     split_at(merchant, branch.start, town_start, town.points + branch.kind.points)
@@ -237,25 +232,24 @@ fn possible_towns(
   description: Spelling,
   merchant: Size,
   lists: Lists,
-  shortening: Shortening,
+  cutoff: Cutoff,
 ) -> List<Town> {
   claim every start in merchant + 1..=description.size() {
-    if could_start_town(description, start, lists, shortening) {
+    if could_start_town(description, start, lists, cutoff) {
       any town in result { town.start == start }
     }
   }
 
   end = description.size()
   var towns: List<Town> = [Town { start: end, points: 0 }]
-  if shortening.towns is :absent { return towns }
+  if cutoff.towns is :absent { return towns }
 
   for start in max(merchant, end - lists.places.longest_key)..end {
     key = description.key_between(start, end)
     letters = end - start
     is_whole = not lists.places.named(key).is_empty()
-    is_cut_off = shortening.allows(letters)
-      and start > merchant
-      and not lists.places.starting_with(key).is_empty()
+    is_cut_off =
+      cutoff.allows(letters) and start > merchant and not lists.places.starting_with(key).is_empty()
     if not (is_whole or is_cut_off) { continue }
 
     points = if is_whole { 2 * letters } else { letters }
@@ -265,7 +259,7 @@ fn possible_towns(
       // It's long names that run into the town. SABBATH is one word unless SAB is a listed name.
       towns.push(Town {
         start,
-        points: if start - merchant >= shortening.shortest { points - 2 } else { unnatural_points },
+        points: if start - merchant >= cutoff.shortest { points - 2 } else { unnatural_points },
       })
     }
   }

@@ -6,7 +6,7 @@ fn best(text: Str) -> Text {
   description = Spelling(text)
   lists = sample_lists()
   merchant = intermediaries.find(description, lists).end
-  splits = possible_splits(description, merchant, lists, Shortening { shortest: 6, room: :unknown })
+  splits = possible_splits(description, merchant, lists, Cutoff { shortest: 6, room: :unknown })
   split = splits.max_by(split => split.weight()) else panic("there's always a split")
   outline(pieces.cut(description, split.cuts))
 }

@@ -3,7 +3,7 @@
 // breaks a proof.
 
 import ./branches
-import ./cutoff { Shortening }
+import ./cutoff { Cutoff }
 import ./directory { Entry }
 import ./intermediaries
 import ./lists { Lists, Merchant }
@@ -12,16 +12,10 @@ import ./spelling { Spelling }
 import ./splits { Split }
 
 // The letters from `start` to `end` spell `key`, or start it and are enough for a shortened name.
-pub spec fn fits(
-  key: [u8],
-  description: Spelling,
-  start: Int,
-  end: Int,
-  shortening: Shortening,
-) -> Bool {
+pub spec fn fits(key: [u8], description: Spelling, start: Int, end: Int, cutoff: Cutoff) -> Bool {
   if not (0 <= start <= end <= description.size()) { return false }
   name = description.key_between(start, end)
-  key == name or (key.starts_with(name) and shortening.is_long_enough(end - start))
+  key == name or (key.starts_with(name) and cutoff.is_long_enough(end - start))
 }
 
 // The description has `key` in place of its merchant piece, in a way that no split may show.
@@ -31,14 +25,14 @@ pub spec fn is_rival(
   cuts: Cuts,
   is_shortened: Bool,
   lists: Lists,
-  shortening: Shortening,
+  cutoff: Cutoff,
 ) -> Bool {
   opaque
 
   any start in 0..=cuts.merchant {
     any end in cuts.merchant + 1..=description.size() {
-      fits_as_rival(key, description, cuts, start, end, shortening)
-        and is_rival_end(description, cuts, is_shortened, end, lists, shortening)
+      fits_as_rival(key, description, cuts, start, end, cutoff)
+        and is_rival_end(description, cuts, is_shortened, end, lists, cutoff)
     }
   }
 }
@@ -52,15 +46,15 @@ pub spec fn is_rival_after_prefix(
   cuts: Cuts,
   is_shortened: Bool,
   lists: Lists,
-  shortening: Shortening,
+  cutoff: Cutoff,
 ) -> Bool {
   opaque
 
   any end in start + 1..=description.size() {
-    fits(key, description, start, end, shortening)
+    fits(key, description, start, end, cutoff)
       and (is_contending_end(all_splits, cuts, is_shortened, end)
         or (key == description.key_between(start, end)
-          and is_rival_end(description, cuts, is_shortened, end, lists, shortening)))
+          and is_rival_end(description, cuts, is_shortened, end, lists, cutoff)))
   }
 }
 
@@ -133,18 +127,13 @@ pub spec fn is_before_marker(
 // The description may have `key` from where its merchant piece starts, though that's longer than
 // the piece. It either spells all of it, or may be cut off and spells it to the end of the next
 // word.
-pub spec fn goes_on_toward(
-  key: [u8],
-  description: Spelling,
-  cuts: Cuts,
-  shortening: Shortening,
-) -> Bool {
+pub spec fn goes_on_toward(key: [u8], description: Spelling, cuts: Cuts, cutoff: Cutoff) -> Bool {
   opaque
 
   cuts.branch <= description.size()
     and key.size > description.key_between(cuts.merchant, cuts.branch).size
     and (description.key_between(cuts.merchant, description.size()).starts_with(key)
-      or (shortening.room is not :to_spare and any end in cuts.branch + 1..=description.size() {
+      or (cutoff.room is not :to_spare and any end in cuts.branch + 1..=description.size() {
         description.is_word_edge(end)
           and (every at in cuts.branch + 1..end { not description.is_word_edge(at) })
           and key.starts_with(description.key_between(cuts.merchant, end))
@@ -171,9 +160,9 @@ pub spec fn fits_as_rival(
   cuts: Cuts,
   start: Int,
   end: Int,
-  shortening: Shortening,
+  cutoff: Cutoff,
 ) -> Bool {
-  fits(key, description, start, end, shortening)
+  fits(key, description, start, end, cutoff)
     and if start == cuts.merchant {
       key == description.key_between(start, end)
     } else {
@@ -189,12 +178,12 @@ pub spec fn is_rival_end(
   is_shortened: Bool,
   end: Int,
   lists: Lists,
-  shortening: Shortening,
+  cutoff: Cutoff,
 ) -> Bool {
   end == cuts.branch
     or (cuts.branch < end <= description.size() and description.is_word_edge(end))
     or ((is_shortened or end >= cuts.branch)
-      and is_before_number_or_town(description, end, lists, shortening))
+      and is_before_number_or_town(description, end, lists, cutoff))
 }
 
 // All that follows `end` is a number, a town, both or neither. The town may be cut off anywhere,
@@ -203,24 +192,19 @@ pub spec fn is_before_number_or_town(
   description: Spelling,
   end: Int,
   lists: Lists,
-  shortening: Shortening,
+  cutoff: Cutoff,
 ) -> Bool {
   0 <= end and any town in end..=description.size() {
     (town == end or branches.is_number(description, end, town))
-      and (town == description.size() or is_town_at(description, town, lists, shortening))
+      and (town == description.size() or is_town_at(description, town, lists, cutoff))
   }
 }
 
-pub spec fn is_town_at(
-  description: Spelling,
-  start: Int,
-  lists: Lists,
-  shortening: Shortening,
-) -> Bool {
-  if shortening.towns is :absent { return false }
+pub spec fn is_town_at(description: Spelling, start: Int, lists: Lists, cutoff: Cutoff) -> Bool {
+  if cutoff.towns is :absent { return false }
   0 <= start < description.size() and any place in lists.places.entries {
     rest = description.key_between(start, description.size())
-    place.key == rest or (place.key.starts_with(rest) and shortening.room is not :to_spare)
+    place.key == rest or (place.key.starts_with(rest) and cutoff.room is not :to_spare)
   }
 }
 
@@ -258,14 +242,14 @@ pub spec fn is_enough_for_shortened(
   description: Spelling,
   cuts: Cuts,
   lists: Lists,
-  shortening: Shortening,
+  cutoff: Cutoff,
 ) -> Bool {
   opaque
 
-  not could_be_only_prefixes(description, cuts, lists, shortening)
+  not could_be_only_prefixes(description, cuts, lists, cutoff)
     and every end in 0..=description.size() {
       if intermediaries.is_only_prefixes(description, cuts, end, lists) {
-        shortening.is_long_enough(cuts.branch - end)
+        cutoff.is_long_enough(cuts.branch - end)
           and is_no_town_or_prefix(description, cuts, end, lists)
       }
     }
@@ -277,7 +261,7 @@ pub spec fn could_be_only_prefixes(
   description: Spelling,
   cuts: Cuts,
   lists: Lists,
-  shortening: Shortening,
+  cutoff: Cutoff,
 ) -> Bool {
   opaque
 
@@ -288,8 +272,8 @@ pub spec fn could_be_only_prefixes(
           prefix.key.starts_with(description.key_between(end, cuts.branch))
         })
         or any place in lists.places.entries {
-          fits(place.key, description, end, cuts.branch, shortening)
-            or fits(place.key, description, end, description.size(), shortening)
+          fits(place.key, description, end, cuts.branch, cutoff)
+            or fits(place.key, description, end, description.size(), cutoff)
         })
   }
 }
@@ -311,7 +295,7 @@ pub spec fn is_plainly_listed(
   description: Spelling,
   cuts: Cuts,
   lists: Lists,
-  shortening: Shortening,
+  cutoff: Cutoff,
 ) -> Bool {
   opaque
 
@@ -319,9 +303,9 @@ pub spec fn is_plainly_listed(
     and intermediaries.is_clear_of_prefixes(description, cuts, lists)
     and any entry in lists.merchants.entries {
       entry.key == description.key_between(cuts.merchant, cuts.branch)
-        or (fits(entry.key, description, cuts.merchant, cuts.branch, shortening)
+        or (fits(entry.key, description, cuts.merchant, cuts.branch, cutoff)
           and not could_be_only_a_town(description, cuts.merchant, lists)
-          and not could_be_only_prefixes(description, cuts, lists, shortening)
+          and not could_be_only_prefixes(description, cuts, lists, cutoff)
           and every start in 0..=cuts.merchant {
             is_no_town_or_prefix(description, cuts, start, lists)
           })

@@ -84,12 +84,7 @@ pub fn Tally.add(
     if group.may_be_shortened {
       (at >= (old @groups).size or (old @groups)[at].may_be_shortened)
         and if label.verdict is :unknown and group.status is :unknown and group.key == label.name {
-          terms.is_enough_for_shortened(
-            description,
-            label.cuts,
-            lists,
-            cutoff.applied_to(description),
-          )
+          terms.is_enough_for_shortened(description, label.cuts, lists, cutoff)
         }
     }
   }
@@ -104,7 +99,7 @@ pub fn Tally.add(
 
   edit group = @groups[at]
   group.records += 1
-  if not matching.may_be_shortened(description, label.cuts, lists, cutoff.applied_to(description)) {
+  if not matching.may_be_shortened(description, label.cuts, lists, cutoff) {
     group.may_be_shortened = false
   }
 
