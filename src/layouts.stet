@@ -5,7 +5,8 @@ import ./cutoff { Count, Cutoff, room_in }
 import ./fields
 import ./intermediaries
 import ./lists { Lists }
-import ./matching { Label }
+import ./labels { Label }
+import ./matching
 import ./sheet { Sheet }
 import ./spelling { Spelling }
 import ./terms

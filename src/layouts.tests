@@ -1,7 +1,7 @@
 import io
 import system { FakeDisk }
 import ./generated { Fragments, ShortName, ShortWord, Width, joined, spaced }
-import ./matching { Verdict }
+import ./labels { Verdict }
 import ./pieces
 import ./samples { grouped, labeled, no_layout, outcome, sample_lists, when_full }
 import ./sheet { BadInput }

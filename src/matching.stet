@@ -3,30 +3,13 @@
 import ./cutoff { Cutoff }
 import ./directory { Entry }
 import ./intermediaries
+import ./labels { Label, Spelled, Verdict, candidate_ids }
 import ./lists { Lists, Merchant }
 import ./pieces { Cuts }
 import ./rivals
 import ./spelling { Spelling }
 import ./splits { Split }
 import ./terms
-
-const max_candidates_shown = 5
-
-pub type Verdict =
-  | listed(Merchant, Spelled)
-  | ambiguous(List<Text>)  // the ids of the first few merchants that fit
-  | unknown
-  | no_merchant  // There's no name, or only an intermediary's.
-
-// Returns the id of the partner that was matched, if one was.
-pub fn Verdict.partner(self) -> Str? {
-  if self is :listed(merchant, _) and merchant.is_partner { merchant.id } else { none }
-}
-
-pub type Spelled = in_full | shortened
-
-// `name` is the key of the merchant piece.
-pub data Label { cuts: Cuts, name: [u8], verdict: Verdict }
 
 // A split, and the listed names that its merchant piece could stand for. One that isn't evidence,
 // such as SP PLUS for SP Plus Parking, can't make a match, but it can stop one.
@@ -104,13 +87,7 @@ fn label_by_name(description: Spelling, lists: Lists, cutoff: Cutoff) -> Label {
           and any entry in lists.merchants.entries {
             entry.value != merchant
               and terms.is_rival_after_prefix(
-                entry.key,
-                description,
-                prefixes_end,
-                all_splits,
-                result.cuts,
-                spelled is :shortened,
-                lists,
+                entry.key, description, prefixes_end, all_splits, result.cuts, spelled, lists,
                 cutoff,
               )
           }))
@@ -157,14 +134,7 @@ fn label_by_name(description: Spelling, lists: Lists, cutoff: Cutoff) -> Label {
     all_splits = splits.possible_splits(description, prefixes_end, lists, cutoff)
     every entry in lists.merchants.entries {
       if terms.is_rival_after_prefix(
-        entry.key,
-        description,
-        prefixes_end,
-        all_splits,
-        result.cuts,
-        spelled is :shortened,
-        lists,
-        cutoff,
+        entry.key, description, prefixes_end, all_splits, result.cuts, spelled, lists, cutoff,
       ) {
         entry.value == merchant
       }
@@ -185,14 +155,8 @@ fn label_by_name(description: Spelling, lists: Lists, cutoff: Cutoff) -> Label {
     :ambiguous(_) => with_prefix
     :listed(_, spelled) => {
       proof is_more_than_its_prefix(description, with_prefix.cuts, intermediary.end, lists, cutoff)
-      found = rivals.after_prefix(
-        description,
-        intermediary.end,
-        with_prefix.cuts,
-        spelled is :shortened,
-        lists,
-        cutoff,
-      )
+      found =
+        rivals.after_prefix(description, intermediary.end, with_prefix.cuts, spelled, lists, cutoff)
 
       Label { ..with_prefix, verdict: with_prefix.verdict_among([found[..]]) }
     }
@@ -396,7 +360,7 @@ fn label_from(
   // Nor may a rival that no split shows, such as a whole name whose town is cut off.
   claim if result.verdict is :listed(merchant, spelled) {
     every entry in lists.merchants.entries {
-      if terms.is_rival(entry.key, description, result.cuts, spelled is :shortened, lists, cutoff) {
+      if terms.is_rival(entry.key, description, result.cuts, spelled, lists, cutoff) {
         entry.value == merchant
       }
     }
@@ -483,7 +447,7 @@ fn label_from(
       terms.is_begun(a.key, description, all_splits) and any b in lists.merchants.entries {
         a.value != b.value
           and (terms.is_begun(b.key, description, all_splits)
-            or terms.is_rival(b.key, description, result.cuts, true, lists, cutoff))
+            or terms.is_rival(b.key, description, result.cuts, :shortened, lists, cutoff))
       }
     }
   }
@@ -521,8 +485,8 @@ fn label_from(
       }
     }
 
-    is_shortened = chosen.verdict is :listed(_, :shortened)
-    found = rivals.find(description, chosen.cuts, is_shortened, lists, cutoff)
+    :listed(_, spelled) = chosen.verdict else return chosen
+    found = rivals.find(description, chosen.cuts, spelled, lists, cutoff)
     return Label { ..chosen, verdict: chosen.verdict_among([found[..]]) }
   }
 
@@ -743,31 +707,4 @@ fn Reading.is_full_name(self) -> Bool { @is_evidence and @spelled is :in_full }
 // natural split.
 fn Reading.weight(self) -> (Bool, Bool, Int, (Int, Int, Int)) {
   (@is_evidence, @spelled is :in_full, @split.cuts.branch, @split.weight())
-}
-
-// A match stands only if its rivals are all the same merchant's names.
-fn Label.verdict_among(self, rival_names: [[Entry<Merchant>]]) -> Verdict {
-  claim if @verdict is :listed(merchant, _)
-      and rival_names.any(names => names.any(entry => entry.value != merchant)) {
-    result is :ambiguous(_)
-  } else {
-    result == @verdict
-  }
-
-  :listed(merchant, _) = @verdict else return @verdict
-  if rival_names.all(names => names.all(entry => entry.value == merchant)) { return @verdict }
-  matched = [Entry { key: copy @name, value: merchant }]
-  :ambiguous(candidate_ids([matched[..]] + rival_names))
-}
-
-fn candidate_ids(all_fits: [[Entry<Merchant>]]) -> List<Text> {
-  var ids = List<Text>()
-  for fits in all_fits {
-    for entry in fits {
-      ids.push_unique(entry.value.id)
-      if ids.size == max_candidates_shown { return ids.sorted() }
-    }
-  }
-
-  ids.sorted()
 }

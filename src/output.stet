@@ -1,6 +1,6 @@
 // The rows of the labeled file.
 
-import ./matching { Label, Verdict }
+import ./labels { Label, Verdict }
 import ./pieces
 import ./spelling { Spelling }
 

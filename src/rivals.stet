@@ -4,30 +4,29 @@
 import ./branches
 import ./cutoff { Cutoff }
 import ./directory { Directory, Entry }
+import ./labels { Spelled }
 import ./lists { Lists, Merchant }
 import ./pieces { Cuts }
 import ./spelling { Spelling }
 import ./splits
 import ./terms
 
-// Returns the listed names that could be in place of the merchant piece. Unless that
-// `is_shortened`, it overrules those that stop short of it.
+// Returns the listed names that could be in place of the merchant piece. If that's `spelled`
+// in full, it overrules those that stop short of it.
 pub fn find(
   description: Spelling,
   cuts: Cuts,
-  is_shortened: Bool,
+  spelled: Spelled,
   lists: Lists,
   cutoff: Cutoff,
 ) -> List<Entry<Merchant>> {
   claim every entry in lists.merchants.entries {
-    if terms.is_rival(entry.key, description, cuts, is_shortened, lists, cutoff) {
-      result.has(entry)
-    }
+    if terms.is_rival(entry.key, description, cuts, spelled, lists, cutoff) { result.has(entry) }
   }
 
   claim every entry in result {
     lists.merchants.entries.has(entry)
-      and terms.is_rival(entry.key, description, cuts, true, lists, cutoff)
+      and terms.is_rival(entry.key, description, cuts, :shortened, lists, cutoff)
   }
 
   var found = List<Entry<Merchant>>()
@@ -37,14 +36,14 @@ pub fn find(
       every start in 0..=cuts.merchant {
         every entry in lists.merchants.entries {
           if terms.fits_as_rival(entry.key, description, cuts, start, done, cutoff)
-              and terms.is_rival_end(description, cuts, is_shortened, done, lists, cutoff) {
+              and terms.is_rival_end(description, cuts, spelled, done, lists, cutoff) {
             found.has(entry)
           }
         }
       }
     }
 
-    if is_rival_end(description, cuts, is_shortened, end, lists, cutoff) {
+    if is_rival_end(description, cuts, spelled, end, lists, cutoff) {
       found.append(names_up_to(description, cuts, end, lists, cutoff))
     }
   }
@@ -58,7 +57,7 @@ pub fn after_prefix(
   description: Spelling,
   start: Size,
   cuts: Cuts,
-  is_shortened: Bool,
+  spelled: Spelled,
   lists: Lists,
   cutoff: Cutoff,
 ) -> List<Entry<Merchant>> {
@@ -66,7 +65,7 @@ pub fn after_prefix(
     all_splits = splits.possible_splits(description, start, lists, cutoff)
     every entry in lists.merchants.entries {
       if terms.is_rival_after_prefix(
-        entry.key, description, start, all_splits, cuts, is_shortened, lists, cutoff,
+        entry.key, description, start, all_splits, cuts, spelled, lists, cutoff,
       ) {
         result.has(entry)
       }
@@ -78,7 +77,7 @@ pub fn after_prefix(
     every entry in result {
       lists.merchants.entries.has(entry)
         and terms.is_rival_after_prefix(
-          entry.key, description, start, all_splits, cuts, is_shortened, lists, cutoff,
+          entry.key, description, start, all_splits, cuts, spelled, lists, cutoff,
         )
     }
   }
@@ -90,9 +89,9 @@ pub fn after_prefix(
     invariant every done in start + 1..end {
       every entry in lists.merchants.entries {
         if terms.fits(entry.key, description, start, done, cutoff)
-            and (terms.is_contending_end(all_splits, cuts, is_shortened, done)
+            and (terms.is_contending_end(all_splits, cuts, spelled, done)
               or (entry.key == description.key_between(start, done)
-                and terms.is_rival_end(description, cuts, is_shortened, done, lists, cutoff))) {
+                and terms.is_rival_end(description, cuts, spelled, done, lists, cutoff))) {
           found.has(entry)
         }
       }
@@ -100,10 +99,10 @@ pub fn after_prefix(
 
     name = description.key_between(start, end)
     if end == cuts.branch
-        or ((is_shortened or end > cuts.branch)
+        or ((spelled is :shortened or end > cuts.branch)
           and all_splits.any(split => split.cuts.branch == end)) {
       found.extend(lists.merchants.fitting(name, may_be_cut: cutoff.allows(end - start)))
-    } else if is_rival_end(description, cuts, is_shortened, end, lists, cutoff) {
+    } else if is_rival_end(description, cuts, spelled, end, lists, cutoff) {
       found.extend(lists.merchants.named(name))
     }
   }
@@ -249,14 +248,14 @@ fn names_up_to(
 fn is_rival_end(
   description: Spelling,
   cuts: Cuts,
-  is_shortened: Bool,
+  spelled: Spelled,
   end: Size,
   lists: Lists,
   cutoff: Cutoff,
 ) -> Bool {
   end == cuts.branch
     or (end > cuts.branch and description.is_word_edge(end))
-    or ((is_shortened or end > cuts.branch)
+    or ((spelled is :shortened or end > cuts.branch)
       and is_before_number_or_town(description, end, lists, cutoff))
 }
 

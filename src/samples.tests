@@ -4,7 +4,7 @@ import ./cutoff { Count, default_shortest }
 import ./directory { Directory, Entry }
 import ./layouts { Layout }
 import ./lists { Lists, Merchant, place_entries, prefix_entry }
-import ./matching { Verdict }
+import ./labels { Verdict }
 import ./pieces { Cuts, Pieces }
 import ./spelling { Key, Spelling }
 import ./output

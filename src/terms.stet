@@ -6,6 +6,7 @@ import ./branches
 import ./cutoff { Cutoff }
 import ./directory { Entry }
 import ./intermediaries
+import ./labels { Spelled }
 import ./lists { Lists, Merchant }
 import ./pieces { Cuts }
 import ./spelling { Spelling }
@@ -23,7 +24,7 @@ pub spec fn is_rival(
   key: [u8],
   description: Spelling,
   cuts: Cuts,
-  is_shortened: Bool,
+  spelled: Spelled,
   lists: Lists,
   cutoff: Cutoff,
 ) -> Bool {
@@ -32,7 +33,7 @@ pub spec fn is_rival(
   any start in 0..=cuts.merchant {
     any end in cuts.merchant + 1..=description.size() {
       fits_as_rival(key, description, cuts, start, end, cutoff)
-        and is_rival_end(description, cuts, is_shortened, end, lists, cutoff)
+        and is_rival_end(description, cuts, spelled, end, lists, cutoff)
     }
   }
 }
@@ -44,7 +45,7 @@ pub spec fn is_rival_after_prefix(
   start: Int,
   all_splits: [Split],
   cuts: Cuts,
-  is_shortened: Bool,
+  spelled: Spelled,
   lists: Lists,
   cutoff: Cutoff,
 ) -> Bool {
@@ -52,9 +53,9 @@ pub spec fn is_rival_after_prefix(
 
   any end in start + 1..=description.size() {
     fits(key, description, start, end, cutoff)
-      and (is_contending_end(all_splits, cuts, is_shortened, end)
+      and (is_contending_end(all_splits, cuts, spelled, end)
         or (key == description.key_between(start, end)
-          and is_rival_end(description, cuts, is_shortened, end, lists, cutoff)))
+          and is_rival_end(description, cuts, spelled, end, lists, cutoff)))
   }
 }
 
@@ -141,14 +142,9 @@ pub spec fn goes_on_toward(key: [u8], description: Spelling, cuts: Cuts, cutoff:
 }
 
 // The merchant piece ends at `end`, or another split's name does and isn't overruled.
-pub spec fn is_contending_end(
-  all_splits: [Split],
-  cuts: Cuts,
-  is_shortened: Bool,
-  end: Int,
-) -> Bool {
+pub spec fn is_contending_end(all_splits: [Split], cuts: Cuts, spelled: Spelled, end: Int) -> Bool {
   end == cuts.branch
-    or ((is_shortened or end > cuts.branch)
+    or ((spelled is :shortened or end > cuts.branch)
       and any split in all_splits { split.cuts.branch == end })
 }
 
@@ -175,14 +171,14 @@ pub spec fn fits_as_rival(
 pub spec fn is_rival_end(
   description: Spelling,
   cuts: Cuts,
-  is_shortened: Bool,
+  spelled: Spelled,
   end: Int,
   lists: Lists,
   cutoff: Cutoff,
 ) -> Bool {
   end == cuts.branch
     or (cuts.branch < end <= description.size() and description.is_word_edge(end))
-    or ((is_shortened or end >= cuts.branch)
+    or ((spelled is :shortened or end >= cuts.branch)
       and is_before_number_or_town(description, end, lists, cutoff))
 }
 

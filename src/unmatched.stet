@@ -5,7 +5,8 @@ part proofs/unmatched
 import csv
 import ./cutoff { Cutoff }
 import ./lists { Lists }
-import ./matching { Label }
+import ./labels { Label }
+import ./matching
 import ./output { Status }
 import ./pieces
 import ./spelling { Key, Spelling }

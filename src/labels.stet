@@ -1,0 +1,50 @@
+// What a description was found to be.
+
+import ./directory { Entry }
+import ./lists { Merchant }
+import ./pieces { Cuts }
+
+const max_candidates_shown = 5
+
+pub type Verdict =
+  | listed(Merchant, Spelled)
+  | ambiguous(List<Text>)  // the ids of the first few merchants that fit
+  | unknown
+  | no_merchant  // There's no name, or only an intermediary's.
+
+// Returns the id of the partner that was matched, if one was.
+pub fn Verdict.partner(self) -> Str? {
+  if self is :listed(merchant, _) and merchant.is_partner { merchant.id } else { none }
+}
+
+pub type Spelled = in_full | shortened
+
+// `name` is the key of the merchant piece.
+pub data Label { cuts: Cuts, name: [u8], verdict: Verdict }
+
+// A match stands only if its rivals are all the same merchant's names.
+pub fn Label.verdict_among(self, rival_names: [[Entry<Merchant>]]) -> Verdict {
+  claim if @verdict is :listed(merchant, _)
+      and rival_names.any(names => names.any(entry => entry.value != merchant)) {
+    result is :ambiguous(_)
+  } else {
+    result == @verdict
+  }
+
+  :listed(merchant, _) = @verdict else return @verdict
+  if rival_names.all(names => names.all(entry => entry.value == merchant)) { return @verdict }
+  matched = [Entry { key: copy @name, value: merchant }]
+  :ambiguous(candidate_ids([matched[..]] + rival_names))
+}
+
+pub fn candidate_ids(all_fits: [[Entry<Merchant>]]) -> List<Text> {
+  var ids = List<Text>()
+  for fits in all_fits {
+    for entry in fits {
+      ids.push_unique(entry.value.id)
+      if ids.size == max_candidates_shown { return ids.sorted() }
+    }
+  }
+
+  ids.sorted()
+}
