@@ -44,3 +44,37 @@ pub fn Directory.starting_with(self, key: [u8]) -> [Entry<T>] {
 pub fn Directory.fitting(self, key: [u8], may_be_cut: Bool) -> [Entry<T>] {
   if may_be_cut { @starting_with(key) } else { @named(key) }
 }
+
+// What several lookups found. It keeps their slices and copies no entry, since thousands of a
+// chain's aliases may begin alike.
+pub type Selection<T> { pub readonly slices: List<[Entry<T>]> }
+
+pub spec fn Selection.entries(self) -> [Entry<T>] {
+  opaque
+
+  @slices.flat_map(slice => slice)
+}
+
+pub fn Selection.new<T>() -> Selection<T> {
+  claim result.entries().size == 0
+
+  Selection { slices: [] }
+}
+
+pub fn Selection.add(edit self, take found: [Entry<T>]) {
+  claim identical(@entries(), (old self).entries() + found)
+
+  if not found.is_empty() { @slices.push(found) }
+}
+
+pub fn Selection.append(edit self, take other: Selection<T>) {
+  claim identical(@entries(), (old self).entries() + other.entries())
+
+  @slices.extend(other.slices)
+}
+
+pub fn Selection.is_empty(self) -> Bool {
+  claim result == (@entries().size == 0)
+
+  @slices.all(slice => slice.is_empty())
+}

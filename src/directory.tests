@@ -18,3 +18,17 @@ test "lookups agree with a scan" (names: List<List<Letter>>, wanted: List<Letter
   expect directory.named(key).size == names.count(name => key_from(name) == key)
   expect directory.starting_with(key).size == names.count(name => key_from(name).starts_with(key))
 }
+
+test "a selection keeps what each lookup found, in order" {
+  names: [Text] = ["she", "shell", "spar"]
+  directory = Directory(names.map(name => Entry { key: name.bytes, value: name }))
+  var first = Selection<Text>(), second = Selection<Text>()
+  first.add(directory.named("shel"))
+  expect first.is_empty()
+
+  first.add(directory.named("spar"))
+  second.add(directory.starting_with("she"))
+  first.append(second)
+  expect first.slices.flat_map(slice => slice.map(entry => entry.value)) == ["spar", "she", "shell"]
+  expect not first.is_empty()
+}

@@ -1,6 +1,6 @@
 // What a description was found to be.
 
-import ./directory { Entry }
+import ./directory { Entry, Selection }
 import ./lists { Merchant }
 import ./pieces { Cuts }
 
@@ -23,18 +23,19 @@ pub type Spelled = in_full | shortened
 pub data Label { cuts: Cuts, name: [u8], verdict: Verdict }
 
 // A match stands only if its rivals are all the same merchant's names.
-pub fn Label.verdict_among(self, rival_names: [[Entry<Merchant>]]) -> Verdict {
+pub fn Label.checked_against(take self, rivals: Selection<Merchant>) -> Label {
+  claim result.cuts == @cuts and result.name == @name
   claim if @verdict is :listed(merchant, _)
-      and rival_names.any(names => names.any(entry => entry.value != merchant)) {
-    result is :ambiguous(_)
+      and rivals.entries().any(entry => entry.value != merchant) {
+    result.verdict is :ambiguous(_)
   } else {
-    result == @verdict
+    result.verdict == @verdict
   }
 
-  :listed(merchant, _) = @verdict else return @verdict
-  if rival_names.all(names => names.all(entry => entry.value == merchant)) { return @verdict }
+  :listed(merchant, _) = @verdict else return self
+  if rivals.slices.all(names => names.all(entry => entry.value == merchant)) { return self }
   matched = [Entry { key: copy @name, value: merchant }]
-  :ambiguous(candidate_ids([matched[..]] + rival_names))
+  Label { ..self, verdict: :ambiguous(candidate_ids([matched[..]] + rivals.slices)) }
 }
 
 pub fn candidate_ids(all_fits: [[Entry<Merchant>]]) -> List<Text> {

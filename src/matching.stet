@@ -66,7 +66,7 @@ pub fn label(description: Spelling, lists: Lists, cutoff: Cutoff) -> Label {
   if found.verdict is not :listed(_, :shortened) { return found }
   intermediary = intermediaries.find(description, lists)
   rival_names = rivals.with_branch_words(description, intermediary.end, found.cuts, lists)
-  Label { ..found, verdict: found.verdict_among([rival_names[..]]) }
+  found.checked_against(rival_names)
 }
 
 // A description that's unknown after its intermediary is tried again from that one's last prefix,
@@ -158,7 +158,7 @@ fn label_by_name(description: Spelling, lists: Lists, cutoff: Cutoff) -> Label {
       found =
         rivals.after_prefix(description, intermediary.end, with_prefix.cuts, spelled, lists, cutoff)
 
-      Label { ..with_prefix, verdict: with_prefix.verdict_among([found[..]]) }
+      with_prefix.checked_against(found)
     }
   }
 }
@@ -275,7 +275,7 @@ pub fn with_outlet(
 
   // AMAZON PAYJOES is some seller's purchase through Amazon Pay, and no outlet of Amazon.
   prefixes = rivals.longer_than_chain(lists.prefixes, description, outlet.cuts, cutoff)
-  if prefixes.any(run => not run.is_empty()) { return usual }
+  if not prefixes.is_empty() { return usual }
 
   found = label_from(description, usual.cuts.merchant, lists, cutoff, [outlet])
   if found.verdict is :unknown | :no_merchant { return usual }
@@ -283,7 +283,7 @@ pub fn with_outlet(
   // None of the usual splits is evidence, or the record wouldn't have been unknown.
   prove found.cuts == outlet.cuts
   longer = rivals.longer_than_chain(lists.merchants, description, outlet.cuts, cutoff)
-  Label { ..found, verdict: found.verdict_among(longer) }
+  found.checked_against(longer)
 }
 
 // Labels a description whose merchant piece starts at the letter `start`. The `extra` splits are
@@ -487,7 +487,7 @@ fn label_from(
 
     :listed(_, spelled) = chosen.verdict else return chosen
     found = rivals.find(description, chosen.cuts, spelled, lists, cutoff)
-    return Label { ..chosen, verdict: chosen.verdict_among([found[..]]) }
+    return chosen.checked_against(found)
   }
 
   split = all_splits.max_by(each_split => each_split.weight()) else panic("there's always a split")

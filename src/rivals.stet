@@ -3,7 +3,7 @@
 
 import ./branches
 import ./cutoff { Cutoff }
-import ./directory { Directory, Entry }
+import ./directory { Directory, Entry, Selection }
 import ./labels { Spelled }
 import ./lists { Lists, Merchant }
 import ./pieces { Cuts }
@@ -19,17 +19,19 @@ pub fn find(
   spelled: Spelled,
   lists: Lists,
   cutoff: Cutoff,
-) -> List<Entry<Merchant>> {
+) -> Selection<Merchant> {
   claim every entry in lists.merchants.entries {
-    if terms.is_rival(entry.key, description, cuts, spelled, lists, cutoff) { result.has(entry) }
+    if terms.is_rival(entry.key, description, cuts, spelled, lists, cutoff) {
+      result.entries().has(entry)
+    }
   }
 
-  claim every entry in result {
+  claim every entry in result.entries() {
     lists.merchants.entries.has(entry)
       and terms.is_rival(entry.key, description, cuts, :shortened, lists, cutoff)
   }
 
-  var found = List<Entry<Merchant>>()
+  var found = Selection<Merchant>()
   last = min(description.size(), cuts.merchant + lists.merchants.longest_key)
   for end in cuts.merchant + 1..last + 1 {
     invariant every done in cuts.merchant + 1..end {
@@ -37,7 +39,7 @@ pub fn find(
         every entry in lists.merchants.entries {
           if terms.fits_as_rival(entry.key, description, cuts, start, done, cutoff)
               and terms.is_rival_end(description, cuts, spelled, done, lists, cutoff) {
-            found.has(entry)
+            found.entries().has(entry)
           }
         }
       }
@@ -60,21 +62,21 @@ pub fn after_prefix(
   spelled: Spelled,
   lists: Lists,
   cutoff: Cutoff,
-) -> List<Entry<Merchant>> {
+) -> Selection<Merchant> {
   claim {
     all_splits = splits.possible_splits(description, start, lists, cutoff)
     every entry in lists.merchants.entries {
       if terms.is_rival_after_prefix(
         entry.key, description, start, all_splits, cuts, spelled, lists, cutoff,
       ) {
-        result.has(entry)
+        result.entries().has(entry)
       }
     }
   }
 
   claim {
     all_splits = splits.possible_splits(description, start, lists, cutoff)
-    every entry in result {
+    every entry in result.entries() {
       lists.merchants.entries.has(entry)
         and terms.is_rival_after_prefix(
           entry.key, description, start, all_splits, cuts, spelled, lists, cutoff,
@@ -83,7 +85,7 @@ pub fn after_prefix(
   }
 
   all_splits = splits.possible_splits(description, start, lists, cutoff)
-  var found = List<Entry<Merchant>>()
+  var found = Selection<Merchant>()
   last = min(description.size(), start + lists.merchants.longest_key)
   for end in start + 1..last + 1 {
     invariant every done in start + 1..end {
@@ -92,7 +94,7 @@ pub fn after_prefix(
             and (terms.is_contending_end(all_splits, cuts, spelled, done)
               or (entry.key == description.key_between(start, done)
                 and terms.is_rival_end(description, cuts, spelled, done, lists, cutoff))) {
-          found.has(entry)
+          found.entries().has(entry)
         }
       }
     }
@@ -101,9 +103,9 @@ pub fn after_prefix(
     if end == cuts.branch
         or ((spelled is :shortened or end > cuts.branch)
           and all_splits.any(split => split.cuts.branch == end)) {
-      found.extend(lists.merchants.fitting(name, may_be_cut: cutoff.allows(end - start)))
+      found.add(lists.merchants.fitting(name, may_be_cut: cutoff.allows(end - start)))
     } else if is_rival_end(description, cuts, spelled, end, lists, cutoff) {
-      found.extend(lists.merchants.named(name))
+      found.add(lists.merchants.named(name))
     }
   }
 
@@ -117,16 +119,17 @@ pub fn with_branch_words(
   prefixes_end: Size,
   cuts: Cuts,
   lists: Lists,
-) -> List<Entry<Merchant>> {
+) -> Selection<Merchant> {
   require cuts.branch <= description.size()
   claim every entry: Entry<Merchant> {
-    result.has(entry) == terms.fits_with_branch_words(entry, description, prefixes_end, cuts, lists)
+    result.entries().has(entry)
+      == terms.fits_with_branch_words(entry, description, prefixes_end, cuts, lists)
   }
 
   var found = before_marker(description, prefixes_end, cuts, lists)
-  found.extend(longest_chain(description, cuts.merchant, cuts.branch, lists))
+  found.add(longest_chain(description, cuts.merchant, cuts.branch, lists))
   if cuts.merchant != prefixes_end {
-    found.extend(longest_chain(description, prefixes_end, cuts.branch, lists))
+    found.add(longest_chain(description, prefixes_end, cuts.branch, lists))
   }
 
   found
@@ -153,19 +156,19 @@ fn before_marker(
   prefixes_end: Size,
   cuts: Cuts,
   lists: Lists,
-) -> List<Entry<Merchant>> {
+) -> Selection<Merchant> {
   require cuts.branch <= description.size()
   claim every entry: Entry<Merchant> {
-    result.has(entry)
+    result.entries().has(entry)
       == (lists.merchants.entries.has(entry)
         and terms.is_before_marker(entry.key, description, prefixes_end, cuts))
   }
 
-  end = branches.marker_start(description, cuts.merchant, cuts.branch) else return []
-  var names = List<Entry<Merchant>>()
+  end = branches.marker_start(description, cuts.merchant, cuts.branch) else return Selection()
+  var names = Selection<Merchant>()
   for start in max(0, end - lists.merchants.longest_key)..min(end, prefixes_end + 1) {
     if description.is_word_edge(start) {
-      names.extend(lists.merchants.named(description.key_between(start, end)))
+      names.add(lists.merchants.named(description.key_between(start, end)))
     }
   }
 
@@ -173,44 +176,40 @@ fn before_marker(
 }
 
 // Returns the entries that are longer than an outlet's chain, and that the description may
-// have in its place. They're in runs, since thousands of a chain's aliases may begin alike.
+// have in its place.
 pub fn longer_than_chain<T>(
   listed: Directory<T>,
   description: Spelling,
   cuts: Cuts,
   cutoff: Cutoff,
-) -> List<[Entry<T>]> {
+) -> Selection<T> {
   require cuts.branch <= description.size()
   claim every entry in listed.entries {
-    if terms.goes_on_toward(entry.key, description, cuts, cutoff) {
-      any run in result { run.has(entry) }
-    }
+    if terms.goes_on_toward(entry.key, description, cuts, cutoff) { result.entries().has(entry) }
   }
 
-  claim every run in result {
-    every entry in run {
-      listed.entries.has(entry) and terms.goes_on_toward(entry.key, description, cuts, cutoff)
-    }
+  claim every entry in result.entries() {
+    listed.entries.has(entry) and terms.goes_on_toward(entry.key, description, cuts, cutoff)
   }
 
   chain = description.key_between(cuts.merchant, cuts.branch)
   rest = description.key_between(cuts.merchant, description.size())
-  var runs = List<[Entry<T>]>()
+  var found = Selection<T>()
   for size in chain.size + 1..min(rest.size, listed.longest_key) + 1 {
     invariant every entry in listed.entries {
       if chain.size < entry.key.size < size and rest.starts_with(entry.key) {
-        any run in runs { run.has(entry) }
+        found.entries().has(entry)
       }
     }
 
-    runs.push(listed.named(rest[..size]))
+    found.add(listed.named(rest[..size]))
   }
 
   if cutoff.room is not :to_spare and description.word_end(cuts.branch) is some(end) {
-    runs.push(listed.starting_with(description.key_between(cuts.merchant, end)))
+    found.add(listed.starting_with(description.key_between(cuts.merchant, end)))
   }
 
-  runs
+  found
 }
 
 // What was taken for the intermediary may begin a merchant's own name, as in CLOVER MARKET.
@@ -220,25 +219,28 @@ fn names_up_to(
   end: Size,
   lists: Lists,
   cutoff: Cutoff,
-) -> List<Entry<Merchant>> {
+) -> Selection<Merchant> {
   require cuts.merchant < end <= description.size()
   claim every start in 0..=cuts.merchant {
     every entry in lists.merchants.entries {
-      if terms.fits_as_rival(entry.key, description, cuts, start, end, cutoff) { result.has(entry) }
+      if terms.fits_as_rival(entry.key, description, cuts, start, end, cutoff) {
+        result.entries().has(entry)
+      }
     }
   }
 
-  claim every entry in result {
+  claim every entry in result.entries() {
     lists.merchants.entries.has(entry) and any start in 0..=cuts.merchant {
       terms.fits_as_rival(entry.key, description, cuts, start, end, cutoff)
     }
   }
 
-  var names = copy lists.merchants.named(description.key_between(cuts.merchant, end))
+  var names = Selection<Merchant>()
+  names.add(lists.merchants.named(description.key_between(cuts.merchant, end)))
   for start in max(0, end - lists.merchants.longest_key)..cuts.merchant {
     if not description.is_word_edge(start) { continue }
     key = description.key_between(start, end)
-    names.extend(lists.merchants.fitting(key, may_be_cut: cutoff.allows(end - start)))
+    names.add(lists.merchants.fitting(key, may_be_cut: cutoff.allows(end - start)))
   }
 
   names
