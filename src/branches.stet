@@ -80,31 +80,36 @@ pub fn before_address(description: Spelling, merchant: Size, limit: Size) -> Lis
   if clear.is_empty() or clear.any(branch => branch.kind is :marked) { return found }
 
   for marked in last_marked(description, merchant, clear[0].end) {
-    // A number that goes straight on, as *800-555-0199 does, is all one branch.
-    longer = clear.first_where(branch => branch.start == marked.start)
-    found.push(Branch { ..marked, end: longer?.end else straight_end(description, marked) })
+    is_last = clear.any(branch => branch.start == marked.start)
+    found.push(Branch { ..marked, end: number_end(description, marked, is_last) })
   }
 
   found
 }
 
-// Returns the end of the digits that go straight on from a branch. A space parts two numbers, as in
-// *12 34 HWY 101, unless they're long enough together to be a phone number.
-fn straight_end(description: Spelling, branch: Branch) -> Size {
-  var end = branch.end, has_space = false
-  for at in branch.start..description.size() {
-    if not description.is_digit(at) { break }
-    if at > branch.start and description.gap_before(at).chars.any(c => c.is_space()) {
-      has_space = true
-    }
+// Returns where a branch ends with the digits that go straight on from it, as in *800-555-0199. If
+// those make the last clear branch, it takes them all. If another comes later, only a plain number
+// goes on, and it needs a phone number's digits to cross a space: *12 34 HWY 101 has the branch 12.
+fn number_end(description: Spelling, branch: Branch, is_last: Bool) -> Size {
+  if not (is_last or is_all_digits(description, branch)) { return branch.end }
 
-    if description.is_word_edge(at + 1)
-        and (not has_space or at + 1 - branch.start >= min_phone_digits) {
-      end = max(end, at + 1)
-    }
+  var end = branch.end, has_space = false
+  for at in branch.end..description.size() {
+    if not description.is_digit(at) { break }
+    has_space = has_space or description.gap_before(at).chars.any(c => c.is_space())
+    is_one_number = is_last or not has_space or at + 1 - branch.start >= min_phone_digits
+    if is_one_number and description.is_word_edge(at + 1) { end = at + 1 }
   }
 
   end
+}
+
+fn is_all_digits(description: Spelling, branch: Branch) -> Bool {
+  for at in branch.start..branch.end {
+    if not description.is_digit(at) { return false }
+  }
+
+  true
 }
 
 // Returns each way to read the last clear branch. It ends a word, unless `limit` is inside one.

@@ -110,3 +110,10 @@ test "a marked number that goes straight on is all one branch" {
   expect best(each("JOES #800-555-0199", "JOES *800-555-0199")) == "|JOES|800-555-0199|"
   expect best("FOREVER 21 *800-555-0199") == "|FOREVER 21|800-555-0199|"
 }
+
+test "before a later long number, only a plain number goes on, and only a long one past a space" {
+  expect best("JOES *12 34") == "|JOES|12 34|"
+  expect best("JOES *12-3 4 HWY 101") == "|JOES|12-3|4 HWY 101"
+  expect best("JOES *T12-345") == "|JOES|T12-345|"
+  expect best("JOES *T12-345 HWY 101") == "|JOES|T12|345 HWY 101"
+}
