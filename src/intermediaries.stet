@@ -59,15 +59,13 @@ fn end_as_listed(description: Spelling, start: Size, lists: Lists) -> Size? {
     not is_prefix_as_listed(description, start, longer, lists)
   }
 
-  last = min(description.size(), start + lists.prefixes.longest_key)
-  for end in reverse start + 1..last + 1 {
-    if not description.is_word_edge(end) { continue }
-    for prefix in lists.prefixes.named(description.key_between(start, end)) {
-      if description.punctuation_before(end).starts_with(prefix.value) { return end }
-    }
-  }
-
-  none
+  longest_prefix_end(
+    description,
+    start,
+    lists,
+    end => description.is_word_edge(end),
+    (end, punctuation) => description.punctuation_before(end).starts_with(punctuation),
+  )
 }
 
 // A prefix that's listed with punctuation begins at `start`, and has that punctuation.
@@ -86,18 +84,15 @@ pub spec fn has_punctuated_prefix(description: Spelling, start: Int, lists: List
 pub fn may_begin_name(description: Spelling, start: Size, lists: Lists) -> Bool {
   claim result == not has_punctuated_prefix(description, start, lists)
 
-  last = min(description.size(), start + lists.prefixes.longest_key)
-  for end in start + 1..last + 1 {
-    if not description.is_word_edge(end) { continue }
-    for prefix in lists.prefixes.named(description.key_between(start, end)) {
-      if not prefix.value.is_empty()
-          and description.punctuation_before(end).starts_with(prefix.value) {
-        return false
-      }
-    }
-  }
-
-  true
+  punctuated_end = longest_prefix_end(
+    description,
+    start,
+    lists,
+    end => description.is_word_edge(end),
+    (end, punctuation) => not punctuation.is_empty()
+      and description.punctuation_before(end).starts_with(punctuation),
+  )
+  punctuated_end is none
 }
 
 // The letters before `end` are listed prefixes, with their punctuation or without, that each end a
@@ -235,15 +230,13 @@ fn prefix_end(description: Spelling, cuts: Cuts, start: Size, lists: Lists) -> S
   }
 
   if not is_edge(description, cuts, start) { return none }
-  last = min(description.size(), start + lists.prefixes.longest_key)
-  for end in reverse start + 1..last + 1 {
-    if is_edge(description, cuts, end)
-        and not lists.prefixes.named(description.key_between(start, end)).is_empty() {
-      return end
-    }
-  }
-
-  none
+  longest_prefix_end(
+    description,
+    start,
+    lists,
+    end => is_edge(description, cuts, end),
+    (_, _) => true,
+  )
 }
 
 // A prefix can run into a branch or a town, as a name can.
@@ -310,4 +303,24 @@ pub fn run_ends(description: Spelling, cuts: Cuts, lists: Lists) -> Set<Size> {
   }
 
   ends
+}
+
+// Returns the end of the longest prefix at `start` that ends where it `may_end`, and whose listed
+// punctuation `is_accepted` there.
+fn longest_prefix_end(
+  description: Spelling,
+  start: Size,
+  lists: Lists,
+  may_end: fn(Size) -> Bool,
+  is_accepted: fn(Size, Str) -> Bool,
+) -> Size? {
+  last = min(description.size(), start + lists.prefixes.longest_key)
+  for end in reverse start + 1..last + 1 {
+    if not may_end(end) { continue }
+    for prefix in lists.prefixes.named(description.key_between(start, end)) {
+      if is_accepted(end, prefix.value) { return end }
+    }
+  }
+
+  none
 }
