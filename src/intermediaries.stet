@@ -1,8 +1,70 @@
 // Finds the listed prefixes at the start of a description.
+//
+// The rules need four kinds of run of prefixes. The strictest is labeled as the intermediary. The
+// looser ones keep a prefix that has been mangled from earning a match.
+//
+//   Run               Punctuation  A prefix ends              Starts at           Found by
+//   is_intermediary   as listed    a word                     the start           find
+//   is_opening        optional     a word                     the start           opening_end
+//   is_only_prefixes  optional     a word or a piece          the start, or the   evidence_start
+//                                                             merchant piece
+//   is_run_together   optional     anywhere, or with digits   the merchant piece  ends_run_together
+//
+// - The intermediary is the piece of that name: the PAYPAL *SQ of PAYPAL *SQ *JOES.
+// - No code starts inside the opening, so the PAY of AMAZON PAY isn't one.
+// - Letters that are only prefixes don't count toward a match, as in PAYPAL GOOGLE1234.
+// - Prefixes that are run together aren't a shortened name, as in PAYPALGOOGLE or PAYPAL24.
 
 import ./lists { Lists }
 import ./pieces { Cuts }
 import ./spelling { Spelling }
+
+// The letters before `end` are prefixes as listed, one after another, or there are none.
+pub spec fn is_intermediary(description: Spelling, end: Int, lists: Lists) -> Bool {
+  decreases max(end, 0)
+
+  end == 0 or any start in 0..end {
+    is_prefix_as_listed(description, start, end, lists)
+      and is_intermediary(description, start, lists)
+  }
+}
+
+// The letters before `end` are listed prefixes, with their punctuation or without, that each end a
+// word.
+pub spec fn is_opening(description: Spelling, end: Int, lists: Lists) -> Bool {
+  decreases max(end, 0)
+
+  0 < end <= description.size() and description.is_word_edge(end) and any start in 0..end {
+    (start == 0 or is_opening(description, start, lists))
+      and any prefix in lists.prefixes.entries { prefix.key == description.key_between(start, end) }
+  }
+}
+
+// The letters before `end` are prefixes that each end a word or a piece, or the intermediary and
+// then those.
+pub spec fn is_only_prefixes(description: Spelling, cuts: Cuts, end: Int, lists: Lists) -> Bool {
+  decreases max(end, 0)
+
+  end == 0 or end == cuts.merchant or any start in 0..end {
+    is_prefix(description, cuts, start, end, lists)
+      and is_only_prefixes(description, cuts, start, lists)
+  }
+}
+
+// The letters from `merchant` to `end` are a listed prefix, and then any more prefixes and digits.
+// Nothing has to separate them.
+pub spec fn is_run_together(description: Spelling, merchant: Int, end: Int, lists: Lists) -> Bool {
+  decreases max(end, 0)
+
+  0 <= merchant < end <= description.size()
+    and ((description.is_digit(end - 1) and is_run_together(description, merchant, end - 1, lists))
+      or any start in merchant..end {
+        (start == merchant or is_run_together(description, merchant, start, lists))
+          and any prefix in lists.prefixes.entries {
+            prefix.key == description.key_between(start, end)
+          }
+      })
+}
 
 // The letters from `start` to `end` are a listed prefix that ends a word. If it's listed with
 // punctuation, that follows it.
@@ -15,13 +77,45 @@ pub spec fn is_prefix_as_listed(description: Spelling, start: Int, end: Int, lis
     }
 }
 
-// The letters before `end` are such prefixes, one after another, or there are none.
-pub spec fn is_intermediary(description: Spelling, end: Int, lists: Lists) -> Bool {
-  decreases max(end, 0)
+// A prefix that's listed with punctuation begins at `start`, and has that punctuation.
+pub spec fn has_punctuated_prefix(description: Spelling, start: Int, lists: Lists) -> Bool {
+  0 <= start and any end in start + 1..=description.size() {
+    description.is_word_edge(end) and any prefix in lists.prefixes.entries {
+      prefix.key == description.key_between(start, end)
+        and prefix.value.size > 0
+        and description.punctuation_before(end).starts_with(prefix.value)
+    }
+  }
+}
 
-  end == 0 or any start in 0..end {
-    is_prefix_as_listed(description, start, end, lists)
-      and is_intermediary(description, start, lists)
+// The letters from `start` to `end` are a listed prefix, with its punctuation or without. Each of
+// its ends is between two words or two pieces.
+pub spec fn is_prefix(
+  description: Spelling,
+  cuts: Cuts,
+  start: Int,
+  end: Int,
+  lists: Lists,
+) -> Bool {
+  0 <= start < end <= description.size()
+    and (description.is_word_edge(start)
+      or start == cuts.merchant
+      or start == cuts.branch
+      or start == cuts.town)
+    and (description.is_word_edge(end)
+      or end == cuts.merchant
+      or end == cuts.branch
+      or end == cuts.town)
+    and any prefix in lists.prefixes.entries { prefix.key == description.key_between(start, end) }
+}
+
+// No prefix, even one without its punctuation, reaches into the merchant piece from its start or
+// before.
+pub spec fn is_clear_of_prefixes(description: Spelling, cuts: Cuts, lists: Lists) -> Bool {
+  every start in 0..=cuts.merchant {
+    every end in cuts.merchant + 1..=description.size() {
+      not is_prefix(description, cuts, start, end, lists)
+    }
   }
 }
 
@@ -68,17 +162,6 @@ fn end_as_listed(description: Spelling, start: Size, lists: Lists) -> Size? {
   )
 }
 
-// A prefix that's listed with punctuation begins at `start`, and has that punctuation.
-pub spec fn has_punctuated_prefix(description: Spelling, start: Int, lists: Lists) -> Bool {
-  0 <= start and any end in start + 1..=description.size() {
-    description.is_word_edge(end) and any prefix in lists.prefixes.entries {
-      prefix.key == description.key_between(start, end)
-        and prefix.value.size > 0
-        and description.punctuation_before(end).starts_with(prefix.value)
-    }
-  }
-}
-
 // Returns true if the prefix at `start` may be the first word of a name. If CLOVER is listed
 // both with a * and without, it may in CLOVER FOOD LAB, but not in CLOVER *FOOD LAB.
 pub fn may_begin_name(description: Spelling, start: Size, lists: Lists) -> Bool {
@@ -95,104 +178,14 @@ pub fn may_begin_name(description: Spelling, start: Size, lists: Lists) -> Bool 
   punctuated_end is none
 }
 
-// The letters before `end` are listed prefixes, with their punctuation or without, that each end a
-// word.
-pub spec fn is_opening(description: Spelling, end: Int, lists: Lists) -> Bool {
-  decreases max(end, 0)
-
-  0 < end <= description.size() and description.is_word_edge(end) and any start in 0..end {
-    (start == 0 or is_opening(description, start, lists))
-      and any prefix in lists.prefixes.entries { prefix.key == description.key_between(start, end) }
-  }
-}
-
-// Returns where the prefixes that open a description end, with their punctuation or without. Any of
-// them may lead on to the next, since a longer one can hide the start of another.
+// Returns where the prefixes that open a description end, with their punctuation or without.
 pub fn opening_end(description: Spelling, lists: Lists) -> Size {
   claim result == 0 or is_opening(description, result, lists)
   claim every end in 0..=description.size() {
     if is_opening(description, end, lists) { end <= result }
   }
 
-  var ends = Set<Size>(), reach: Size = 0, end: Size = 0
-  while end < min(description.size(), reach + lists.prefixes.longest_key) {
-    invariant reach <= end <= description.size()
-    invariant reach == 0 or is_opening(description, reach, lists)
-    invariant every done: Size {
-      ends.has(done) == (done <= end and is_opening(description, done, lists))
-    }
-
-    invariant every done in 0..=end {
-      if is_opening(description, done, lists) { done <= reach }
-    }
-
-    spec reach_before = reach
-    end += 1
-    if not description.is_word_edge(end) { continue }
-    for start in max(0, end - lists.prefixes.longest_key)..end {
-      invariant reach == reach_before or (reach == end and is_opening(description, end, lists))
-      invariant every done in 0..start {
-        every prefix in lists.prefixes.entries {
-          if (done == 0 or is_opening(description, done, lists))
-              and prefix.key == description.key_between(done, end) {
-            reach == end
-          }
-        }
-      }
-
-      if (start == 0 or ends.has(start))
-          and not lists.prefixes.named(description.key_between(start, end)).is_empty() {
-        reach = end
-      }
-    }
-
-    prove (reach == end) == is_opening(description, end, lists)
-    if reach == end { ends.add(end) }
-  }
-
-  reach
-}
-
-// The letters from `start` to `end` are a listed prefix, with its punctuation or without. Each of
-// its ends is between two words or two pieces.
-pub spec fn is_prefix(
-  description: Spelling,
-  cuts: Cuts,
-  start: Int,
-  end: Int,
-  lists: Lists,
-) -> Bool {
-  0 <= start < end <= description.size()
-    and (description.is_word_edge(start)
-      or start == cuts.merchant
-      or start == cuts.branch
-      or start == cuts.town)
-    and (description.is_word_edge(end)
-      or end == cuts.merchant
-      or end == cuts.branch
-      or end == cuts.town)
-    and any prefix in lists.prefixes.entries { prefix.key == description.key_between(start, end) }
-}
-
-// The letters before `end` are such prefixes, one after another, or the intermediary and then
-// those.
-pub spec fn is_only_prefixes(description: Spelling, cuts: Cuts, end: Int, lists: Lists) -> Bool {
-  decreases max(end, 0)
-
-  end == 0 or end == cuts.merchant or any start in 0..end {
-    is_prefix(description, cuts, start, end, lists)
-      and is_only_prefixes(description, cuts, start, lists)
-  }
-}
-
-// No prefix, even one without its punctuation, reaches into the merchant piece from its start or
-// before.
-pub spec fn is_clear_of_prefixes(description: Spelling, cuts: Cuts, lists: Lists) -> Bool {
-  every start in 0..=cuts.merchant {
-    every end in cuts.merchant + 1..=description.size() {
-      not is_prefix(description, cuts, start, end, lists)
-    }
-  }
+  run_ends(description, 0, description.size(), :opening, lists).furthest
 }
 
 // A prefix without its punctuation stays in the merchant piece, since it may begin a name such as
@@ -244,65 +237,15 @@ pub fn is_edge(description: Spelling, cuts: Cuts, at: Size) -> Bool {
   at == cuts.merchant or at == cuts.branch or at == cuts.town or description.is_word_edge(at)
 }
 
-// The letters from `merchant` to `end` are a listed prefix, and then any more prefixes and digits.
-// Nothing has to separate them.
-pub spec fn is_run_of_prefixes(
-  description: Spelling,
-  merchant: Int,
-  end: Int,
-  lists: Lists,
-) -> Bool {
-  decreases max(end, 0)
-
-  0 <= merchant < end <= description.size()
-    and ((description.is_digit(end - 1)
-        and is_run_of_prefixes(description, merchant, end - 1, lists))
-      or any start in merchant..end {
-        (start == merchant or is_run_of_prefixes(description, merchant, start, lists))
-          and any prefix in lists.prefixes.entries {
-            prefix.key == description.key_between(start, end)
-          }
-      })
-}
-
-// Returns each place in the merchant piece where such a run ends.
-pub fn run_ends(description: Spelling, cuts: Cuts, lists: Lists) -> Set<Size> {
+// Returns each place in the merchant piece where prefixes that are run together end.
+pub fn ends_run_together(description: Spelling, cuts: Cuts, lists: Lists) -> Set<Size> {
   require cuts.branch <= description.size()
   claim every end: Size {
     result.has(end)
-      == (end <= cuts.branch and is_run_of_prefixes(description, cuts.merchant, end, lists))
+      == (end <= cuts.branch and is_run_together(description, cuts.merchant, end, lists))
   }
 
-  var ends = Set<Size>()
-  for end in cuts.merchant + 1..cuts.branch + 1 {
-    invariant every done: Size {
-      ends.has(done) == (done < end and is_run_of_prefixes(description, cuts.merchant, done, lists))
-    }
-
-    var is_end = description.is_digit(end - 1) and ends.has(end - 1)
-    for start in max(cuts.merchant, end - lists.prefixes.longest_key)..end {
-      invariant if is_end { is_run_of_prefixes(description, cuts.merchant, end, lists) }
-      invariant if description.is_digit(end - 1) and ends.has(end - 1) { is_end }
-      invariant every done in cuts.merchant..start {
-        every prefix in lists.prefixes.entries {
-          if (done == cuts.merchant or is_run_of_prefixes(description, cuts.merchant, done, lists))
-              and prefix.key == description.key_between(done, end) {
-            is_end
-          }
-        }
-      }
-
-      if (start == cuts.merchant or ends.has(start))
-          and not lists.prefixes.named(description.key_between(start, end)).is_empty() {
-        is_end = true
-      }
-    }
-
-    prove is_end == is_run_of_prefixes(description, cuts.merchant, end, lists)
-    if is_end { ends.add(end) }
-  }
-
-  ends
+  run_ends(description, cuts.merchant, cuts.branch, :together, lists).ends
 }
 
 // Returns the end of the longest prefix at `start` that ends where it `may_end`, and whose listed
@@ -323,4 +266,83 @@ fn longest_prefix_end(
   }
 
   none
+}
+
+type Run = opening | together
+
+spec fn is_run(description: Spelling, first: Int, end: Int, run: Run, lists: Lists) -> Bool {
+  match run {
+    :opening => is_opening(description, end, lists)
+    :together => is_run_together(description, first, end, lists)
+  }
+}
+
+// `furthest` is where the search began if there are no ends.
+data RunEnds { ends: Set<Size>, furthest: Size }
+
+// Returns each place up to `limit` where a run from the letter `first` ends. Any of them may lead
+// on to the next prefix, since a longer one can hide the start of another.
+fn run_ends(description: Spelling, first: Size, limit: Size, run: Run, lists: Lists) -> RunEnds {
+  require first <= limit <= description.size(), run is :together or first == 0
+  claim result.furthest == first or is_run(description, first, result.furthest, run, lists)
+  claim every end in 0..=limit {
+    if is_run(description, first, end, run, lists) { end <= result.furthest }
+  }
+
+  claim every end: Size {
+    result.ends.has(end) == (end <= limit and is_run(description, first, end, run, lists))
+  }
+
+  var ends = Set<Size>(), furthest = first, end = first
+  while end < min(limit, furthest + lists.prefixes.longest_key) {
+    invariant first <= furthest <= end <= limit
+    invariant furthest == first or is_run(description, first, furthest, run, lists)
+    invariant every done: Size {
+      ends.has(done) == (done <= end and is_run(description, first, done, run, lists))
+    }
+
+    invariant every done in 0..=end {
+      if is_run(description, first, done, run, lists) { done <= furthest }
+    }
+
+    end += 1
+    is_end = match run {
+      :opening =>
+        description.is_word_edge(end) and adds_prefix(description, first, ends, end, lists)
+      :together => (description.is_digit(end - 1) and ends.has(end - 1))
+        or adds_prefix(description, first, ends, end, lists)
+    }
+
+    prove is_end == is_run(description, first, end, run, lists)
+    if is_end {
+      ends.add(end)
+      furthest = end
+    }
+  }
+
+  RunEnds { ends, furthest }
+}
+
+// Returns true if a listed prefix goes up to `end`, from `first` or from one of the `ends`.
+fn adds_prefix(
+  description: Spelling,
+  first: Size,
+  ends: Set<Size>,
+  end: Size,
+  lists: Lists,
+) -> Bool {
+  require end <= description.size()
+  claim result == any start in first..end {
+    (start == first or ends.has(start))
+      and any prefix in lists.prefixes.entries { prefix.key == description.key_between(start, end) }
+  }
+
+  for start in max(first, end - lists.prefixes.longest_key)..end {
+    if (start == first or ends.has(start))
+        and not lists.prefixes.named(description.key_between(start, end)).is_empty() {
+      return true
+    }
+  }
+
+  false
 }

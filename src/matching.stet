@@ -594,7 +594,7 @@ pub fn may_be_shortened(description: Spelling, cuts: Cuts, lists: Lists, cutoff:
     if start >= cuts.merchant and not lists.places.named(rest).is_empty() { return false }
   }
 
-  not is_run_together(description, cuts, lists, cutoff)
+  not could_be_only_prefixes(description, cuts, lists, cutoff)
 }
 
 // Returns true if only a town, or its start, follows the intermediary, as in SQ *SAN FRANC. The
@@ -623,10 +623,10 @@ fn starts_a_town(description: Spelling, start: Size, lists: Lists) -> Bool {
 
 // Returns true for a piece such as PAYPALGOOGLE or PAYPALLONDON. A prefix isn't otherwise looked
 // for inside a word, or SPOTIF would be too few letters beyond SP.
-fn is_run_together(description: Spelling, cuts: Cuts, lists: Lists, cutoff: Cutoff) -> Bool {
+fn could_be_only_prefixes(description: Spelling, cuts: Cuts, lists: Lists, cutoff: Cutoff) -> Bool {
   claim result == terms.could_be_only_prefixes(description, cuts, lists, cutoff)
 
-  for end in intermediaries.run_ends(description, cuts, lists) {
+  for end in intermediaries.ends_run_together(description, cuts, lists) {
     if end == cuts.branch
         or not lists.prefixes.starting_with(description.key_between(end, cuts.branch)).is_empty()
         or is_town(description, end, cuts.branch, lists, cutoff)

@@ -262,7 +262,7 @@ pub spec fn could_be_only_prefixes(
   opaque
 
   cuts.branch <= description.size() and any end in cuts.merchant + 1..=cuts.branch {
-    intermediaries.is_run_of_prefixes(description, cuts.merchant, end, lists)
+    intermediaries.is_run_together(description, cuts.merchant, end, lists)
       and (end == cuts.branch
         or (any prefix in lists.prefixes.entries {
           prefix.key.starts_with(description.key_between(end, cuts.branch))
