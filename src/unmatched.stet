@@ -5,8 +5,8 @@ part proofs/unmatched
 import csv
 import ./cutoff { Cutoff }
 import ./lists { Lists }
+import ./evidence
 import ./labels { Label }
-import ./matching
 import ./output { Status }
 import ./pieces
 import ./spelling { Key, Spelling }
@@ -100,7 +100,7 @@ pub fn Tally.add(
 
   edit group = @groups[at]
   group.records += 1
-  if not matching.may_be_shortened(description, label.cuts, lists, cutoff) {
+  if not evidence.may_be_shortened(description, label.cuts, lists, cutoff) {
     group.may_be_shortened = false
   }
 
