@@ -22,6 +22,13 @@ pub spec fn Lists.has_every_chain(self) -> Bool {
   every chain in @chains.entries { @merchants.entries.has(chain) }
 }
 
+// Every listed name that passes the test is this merchant's.
+pub spec fn Lists.all_belong_to(self, merchant: Merchant, fits: fn([u8]) -> Bool) -> Bool {
+  every entry in @merchants.entries {
+    if fits(entry.key) { entry.value == merchant }
+  }
+}
+
 data MerchantRow { entry: Entry<Merchant>, is_chain: Bool }
 
 pub fn Lists.read(prefixes: Path, places: Path, partners: Path, others: Path?) -> Lists {

@@ -24,6 +24,8 @@ pub fn weigh(
       and if cutoff.towns is :absent { split.cuts.town == description.size() }
   }
 
+  spec usual = splits.possible_splits(description, start, lists, cutoff)
+
   // The name that the other claims speak of is the merchant piece.
   claim result.name == description.key_between(result.cuts.merchant, result.cuts.branch)
   claim result.cuts.merchant == start
@@ -31,149 +33,51 @@ pub fn weigh(
   // No part of a name field is taken for the town.
   claim if cutoff.towns is :absent { result.cuts.town == description.size() }
 
-  // A shortened name matches only when no other listed merchant fits it.
-  claim if result.verdict is :listed(merchant, :shortened) {
-    every entry in lists.merchants.entries {
-      if entry.key.starts_with(result.name) { entry.value == merchant }
-    }
-  }
-
-  // Nor does a full name, if it could be another merchant's that was cut off.
-  claim if result.verdict is :listed(merchant, _) {
-    if cutoff.room is :full or not description.is_word_edge(result.cuts.branch) {
-      every entry in lists.merchants.entries {
-        if entry.key.starts_with(result.name) { entry.value == merchant }
-      }
-    }
-  }
-
-  // Nor does any name, if another merchant has the same one.
-  claim if result.verdict is :listed(merchant, _) {
-    every entry in lists.merchants.entries {
-      if entry.key == result.name { entry.value == merchant }
-    }
-  }
-
-  // Nor may another merchant fit any other split, except one that a full name overrules.
+  // A match is never a guess, and never rests on just prefixes or a town.
   claim if result.verdict is :listed(merchant, spelled) {
-    every split in splits.possible_splits(description, start, lists, cutoff) {
-      if spelled is :shortened or split.cuts.branch > result.cuts.branch {
-        every entry in lists.merchants.entries {
-          if terms.fits(entry.key, description, split.cuts.merchant, split.cuts.branch, cutoff) {
-            entry.value == merchant
-          }
-        }
-      }
-    }
+    terms.is_name_of(merchant, result.name, spelled, lists)
+      and terms.is_no_prefix(result.name, spelled, lists)
+      and terms.is_evidence(description, result.cuts, spelled, lists, cutoff)
   }
 
-  // That includes the name before any number or town, however the splits are found.
+  // No other merchant has that name, or a longer one that may have been cut off there.
   claim if result.verdict is :listed(merchant, spelled) {
-    every end in result.cuts.merchant + 1..=description.size() {
-      if splits.is_plain_split_point(description, end, lists, cutoff)
-          and (spelled is :shortened or end > result.cuts.branch) {
-        every entry in lists.merchants.entries {
-          if terms.fits(entry.key, description, result.cuts.merchant, end, cutoff) {
-            entry.value == merchant
-          }
-        }
-      }
-    }
+    may_be_cut = spelled is :shortened
+      or cutoff.room is :full
+      or not description.is_word_edge(result.cuts.branch)
+    lists.all_belong_to(merchant, key => {
+      key == result.name or (may_be_cut and key.starts_with(result.name))
+    })
   }
 
-  // Nor may a rival that no split shows, such as a whole name whose town is cut off.
+  // No other merchant fits another split, or is a rival in a way that no split shows.
   claim if result.verdict is :listed(merchant, spelled) {
-    every entry in lists.merchants.entries {
-      if terms.is_rival(entry.key, description, result.cuts, spelled, lists, cutoff) {
-        entry.value == merchant
-      }
-    }
+    lists.all_belong_to(merchant, key => {
+      terms.fits_other_split(key, description, usual, result.cuts, spelled, lists, cutoff)
+        or terms.is_rival(key, description, result.cuts, spelled, lists, cutoff)
+        or terms.fits_with_intermediary(key, description, result.cuts, cutoff)
+    })
   }
 
-  // Nor may one that fits the piece together with words of the intermediary, whatever follows it.
-  claim if result.verdict is :listed(merchant, _) {
-    every word in 0..start {
-      every entry in lists.merchants.entries {
-        if description.is_word_edge(word)
-            and terms.fits(entry.key, description, word, result.cuts.branch, cutoff) {
-          entry.value == merchant
-        }
-      }
-    }
-  }
-
-  // A match is never a guess.
-  claim if result.verdict is :listed(merchant, spelled) {
-    any entry in lists.merchants.entries {
-      entry.value == merchant
-        and entry.key.starts_with(result.name)
-        and (spelled is :shortened or entry.key == result.name)
-    }
-  }
-
-  // A prefix alone never matches: there's a name, and it isn't a prefix, or one that was cut off.
-  claim if result.verdict is :listed(_, spelled) {
-    result.name.size > 0 and every prefix in lists.prefixes.entries {
-      prefix.key != result.name and (spelled is :in_full or not prefix.key.starts_with(result.name))
-    }
-  }
-
-  // Nor do several, with their punctuation or without, and their letters aren't part of a shortened
-  // name.
-  claim if result.verdict is :listed(_, spelled) {
-    terms.is_more_than_prefixes(description, result.cuts, lists)
-      and (spelled is :in_full
-        or terms.is_enough_for_shortened(description, result.cuts, lists, cutoff))
-  }
-
-  // A town, whole or cut off, isn't a shortened name when it's all that there is.
-  claim if result.verdict is :listed(_, :shortened) {
-    not terms.could_be_only_a_town(description, start, lists)
-  }
-
-  // A shortened name has at least --shortest letters, and fills the field if its width is known.
-  claim if result.verdict is :listed(_, :shortened) {
-    cutoff.is_long_enough(result.cuts.branch - result.cuts.merchant)
-  }
-
-  // Refusing isn't a way to keep those rules. A listed name is recognized in any split.
+  // Refusing isn't a way to keep those rules. A record is recognized just when one of its splits is
+  // evidence, as a plainly listed name always is, and it then gets such a split.
   claim if result.verdict is :unknown | :no_merchant {
-    every split in splits.possible_splits(description, start, lists, cutoff) + extra {
+    every split in usual + extra {
       not terms.is_plainly_listed(description, split.cuts, lists, cutoff)
+        and not (recognize(description, split, lists, cutoff) is some(reading)
+          and reading.is_evidence)
+    }
+  } else {
+    any split in usual + extra {
+      split.cuts == result.cuts
+        and recognize(description, split, lists, cutoff) is some(reading)
+        and reading.is_evidence
     }
   }
 
-  // A record is recognized just when one of its splits is evidence, and it then gets such a split.
-  claim {
-    all_splits = splits.possible_splits(description, start, lists, cutoff) + extra
-    if result.verdict is :unknown | :no_merchant {
-      every split in all_splits {
-        not (recognize(description, split, lists, cutoff) is some(reading) and reading.is_evidence)
-      }
-    } else {
-      any split in all_splits {
-        split.cuts == result.cuts
-          and recognize(description, split, lists, cutoff) is some(reading)
-          and reading.is_evidence
-      }
-    }
-  }
-
-  // A listed name is never taken for a shortened one.
-  claim if result.verdict is :listed(_, :shortened) {
-    every entry in lists.merchants.entries { entry.key != result.name }
-  }
-
-  // And it takes two merchants to make a record ambiguous.
+  // It takes two merchants to make a record ambiguous.
   claim if result.verdict is :ambiguous(_) {
-    all_splits = splits.possible_splits(description, start, lists, cutoff) + extra
-    any a in lists.merchants.entries {
-      terms.is_begun(a.key, description, all_splits) and any b in lists.merchants.entries {
-        a.value != b.value
-          and (terms.is_begun(b.key, description, all_splits)
-            or terms.is_rival(b.key, description, result.cuts, :shortened, lists, cutoff))
-      }
-    }
+    terms.has_two_candidates(description, usual + extra, result.cuts, lists, cutoff)
   }
 
   all_splits = splits.possible_splits(description, start, lists, cutoff) + extra
@@ -244,7 +148,7 @@ fn Reading.weight(self) -> (Bool, Bool, Int, (Int, Int, Int)) {
   (@is_evidence, @spelled is :in_full, @split.cuts.branch, @split.weight())
 }
 
-// These three say what `recognize` finds, for the proof of `weigh`.
+// These two say what `recognize` finds, for the proof of `weigh`.
 spec fn Reading.is_listed(self, lists: Lists) -> Bool {
   @fits.size > 0
     and (every entry in @fits {
@@ -255,12 +159,6 @@ spec fn Reading.is_listed(self, lists: Lists) -> Bool {
     and every entry in lists.merchants.entries {
       if entry.key == @name { @fits.has(entry) }
     }
-}
-
-spec fn Reading.is_more_than_a_prefix(self, lists: Lists) -> Bool {
-  @name.size > 0 and every prefix in lists.prefixes.entries {
-    prefix.key != @name and (@spelled is :in_full or not prefix.key.starts_with(@name))
-  }
 }
 
 spec fn Reading.has_longer_names(self, lists: Lists) -> Bool {
@@ -275,7 +173,7 @@ fn recognize(description: Spelling, split: Split, lists: Lists, cutoff: Cutoff) 
       and split.cuts.branch <= description.size()
       and reading.name == description.key_between(split.cuts.merchant, split.cuts.branch)
       and reading.is_listed(lists)
-      and (not reading.is_evidence or reading.is_more_than_a_prefix(lists))
+      and (not reading.is_evidence or terms.is_no_prefix(reading.name, reading.spelled, lists))
       and if not reading.is_full_name()
           or cutoff.room is :full
           or not description.is_word_edge(split.cuts.branch) {
@@ -284,13 +182,7 @@ fn recognize(description: Spelling, split: Split, lists: Lists, cutoff: Cutoff) 
   }
 
   claim if result is some(reading) and reading.is_evidence {
-    terms.is_more_than_prefixes(description, split.cuts, lists)
-      and (reading.spelled is :in_full
-        or terms.is_enough_for_shortened(description, split.cuts, lists, cutoff))
-  }
-
-  claim if result is some(reading) and reading.is_evidence and reading.spelled is :shortened {
-    not terms.could_be_only_a_town(description, split.cuts.merchant, lists)
+    terms.is_evidence(description, split.cuts, reading.spelled, lists, cutoff)
   }
 
   claim if result is some(reading) and reading.spelled is :shortened {

@@ -19,6 +19,49 @@ pub spec fn fits(key: [u8], description: Spelling, start: Int, end: Int, cutoff:
   key == name or (key.starts_with(name) and cutoff.is_long_enough(end - start))
 }
 
+// `name` is one of this merchant's. If it's shortened, it starts one, and is nobody's in full.
+pub spec fn is_name_of(merchant: Merchant, name: [u8], spelled: Spelled, lists: Lists) -> Bool {
+  (any entry in lists.merchants.entries {
+    entry.value == merchant
+      and entry.key.starts_with(name)
+      and (spelled is :shortened or entry.key == name)
+  }) and (spelled is :in_full or every entry in lists.merchants.entries { entry.key != name })
+}
+
+// `key` fits a split that the merchant piece doesn't overrule by being a longer name in full. Those
+// include the split before any plain number or town, whether or not it's among `all_splits`.
+pub spec fn fits_other_split(
+  key: [u8],
+  description: Spelling,
+  all_splits: [Split],
+  cuts: Cuts,
+  spelled: Spelled,
+  lists: Lists,
+  cutoff: Cutoff,
+) -> Bool {
+  (any split in all_splits {
+    (spelled is :shortened or split.cuts.branch > cuts.branch)
+      and fits(key, description, split.cuts.merchant, split.cuts.branch, cutoff)
+  })
+    or any end in cuts.merchant + 1..=description.size() {
+      (spelled is :shortened or end > cuts.branch)
+        and splits.is_plain_split_point(description, end, lists, cutoff)
+        and fits(key, description, cuts.merchant, end, cutoff)
+    }
+}
+
+// `key` fits the merchant piece together with words of the intermediary, whatever follows it.
+pub spec fn fits_with_intermediary(
+  key: [u8],
+  description: Spelling,
+  cuts: Cuts,
+  cutoff: Cutoff,
+) -> Bool {
+  any word in 0..cuts.merchant {
+    fits(key, description, word, cuts.branch, cutoff) and description.is_word_edge(word)
+  }
+}
+
 // The description has `key` in place of its merchant piece, in a way that no split may show.
 pub spec fn is_rival(
   key: [u8],
@@ -204,6 +247,29 @@ pub spec fn is_town_at(description: Spelling, start: Int, lists: Lists, cutoff: 
   }
 }
 
+// There's a name, and it isn't a prefix, or one that was cut off.
+pub spec fn is_no_prefix(name: [u8], spelled: Spelled, lists: Lists) -> Bool {
+  name.size > 0 and every prefix in lists.prefixes.entries {
+    prefix.key != name and (spelled is :in_full or not prefix.key.starts_with(name))
+  }
+}
+
+// The merchant piece is more than prefixes, with their punctuation or without. If it's shortened,
+// it's long enough without their letters, and there's more to the description than a town.
+pub spec fn is_evidence(
+  description: Spelling,
+  cuts: Cuts,
+  spelled: Spelled,
+  lists: Lists,
+  cutoff: Cutoff,
+) -> Bool {
+  is_more_than_prefixes(description, cuts, lists)
+    and (spelled is :in_full
+      or (cutoff.is_long_enough(cuts.branch - cuts.merchant)
+        and is_enough_for_shortened(description, cuts, lists, cutoff)
+        and not could_be_only_a_town(description, cuts.merchant, lists)))
+}
+
 // All the letters from `start` on spell a listed town, or the start of one.
 pub spec fn is_only_a_town(description: Spelling, start: Int, lists: Lists) -> Bool {
   opaque
@@ -313,5 +379,23 @@ pub spec fn is_begun(key: [u8], description: Spelling, all_splits: [Split]) -> B
   any split in all_splits {
     split.cuts.branch <= description.size()
       and key.starts_with(description.key_between(split.cuts.merchant, split.cuts.branch))
+  }
+}
+
+// One merchant's name is begun by a split, and another's is too or is a rival. A shortened piece
+// has every rival that a full one has.
+pub spec fn has_two_candidates(
+  description: Spelling,
+  all_splits: [Split],
+  cuts: Cuts,
+  lists: Lists,
+  cutoff: Cutoff,
+) -> Bool {
+  any a in lists.merchants.entries {
+    is_begun(a.key, description, all_splits) and any b in lists.merchants.entries {
+      a.value != b.value
+        and (is_begun(b.key, description, all_splits)
+          or is_rival(b.key, description, cuts, :shortened, lists, cutoff))
+    }
   }
 }
