@@ -22,15 +22,24 @@ pub type Spelled = in_full | shortened
 // `name` is the key of the merchant piece.
 pub data Label { cuts: Cuts, name: [u8], verdict: Verdict }
 
+// A later try is used only if it finds a listed name.
+pub fn Label.if_recognized(take self) -> Label? {
+  if @verdict is :listed(_, _) | :ambiguous(_) { self } else { none }
+}
+
+// This is what was `found`, except that it has become ambiguous just if a rival `is_stopping` it.
+pub spec fn Label.is_checked(self, found: Label, is_stopping: Bool) -> Bool {
+  @cuts == found.cuts
+    and @name == found.name
+    and if is_stopping { @verdict is :ambiguous(_) } else { @verdict == found.verdict }
+}
+
 // A match stands only if its rivals are all the same merchant's names.
 pub fn Label.checked_against(take self, rivals: Selection<Merchant>) -> Label {
-  claim result.cuts == @cuts and result.name == @name
-  claim if @verdict is :listed(merchant, _)
-      and rivals.entries().any(entry => entry.value != merchant) {
-    result.verdict is :ambiguous(_)
-  } else {
-    result.verdict == @verdict
-  }
+  claim result.is_checked(
+    self,
+    @verdict is :listed(merchant, _) and rivals.entries().any(entry => entry.value != merchant),
+  )
 
   :listed(merchant, _) = @verdict else return self
   if rivals.slices.all(names => names.all(entry => entry.value == merchant)) { return self }

@@ -7,6 +7,7 @@ import ./intermediaries
 import ./lists { Lists }
 import ./labels { Label }
 import ./matching
+import ./outlets
 import ./sheet { Sheet }
 import ./spelling { Spelling }
 import ./terms
@@ -78,8 +79,14 @@ pub fn Layout.cutoff(self, judged: Spelling, shortest: Count) -> Cutoff {
 pub fn Layout.label(self, judged: Spelling, lists: Lists, shortest: Count) -> Label {
   spec without_outlets = @label_without_outlets(judged, lists, @cutoff(judged, shortest))
 
-  // The claims of `matching.with_outlet` hold under every layout.
-  claim result == matching.with_outlet(judged, without_outlets, lists, @cutoff(judged, shortest))
+  // The claims of `outlets.label` hold under every layout.
+  claim result
+    == if without_outlets.verdict is :unknown {
+      outlets.label(judged, without_outlets.cuts, lists, @cutoff(judged, shortest))
+        else without_outlets
+    } else {
+      without_outlets
+    }
 
   // A shortened name has at least --shortest letters, and fills the field if its width is known.
   claim if result.verdict is :listed(_, :shortened) {
@@ -120,7 +127,8 @@ pub fn Layout.label(self, judged: Spelling, lists: Lists, shortest: Count) -> La
 
   cutoff = @cutoff(judged, shortest)
   usual = @label_without_outlets(judged, lists, cutoff)
-  matching.with_outlet(judged, usual, lists, cutoff)
+  if usual.verdict is not :unknown { return usual }
+  outlets.label(judged, usual.cuts, lists, cutoff) else usual
 }
 
 // A very short town is weak evidence, so it's tried only if nothing else is recognized.

@@ -68,9 +68,9 @@ fn label_by_name(description: Spelling, lists: Lists, cutoff: Cutoff) -> Label {
       and result.verdict is :listed(_, _) | :ambiguous(_)
   }
 
-  // A record that stays unknown is ready for `with_outlet`.
+  // A record that stays unknown is ready for `outlets.label`.
   claim if result.verdict is :unknown {
-    is_unknown_from(description, result.cuts.merchant, lists, cutoff)
+    readings.is_unknown_from(description, result.cuts.merchant, lists, cutoff)
   }
 
   // No part of a name field is taken for the town.
@@ -144,111 +144,4 @@ proof fn is_more_than_its_prefix(
       and cutoff.is_long_enough(cuts.branch - end)
       and not terms.is_only_a_town(description, end, lists)
   }
-}
-
-// With no extra split, `readings.weigh` finds a name that starts at `start` and doesn't recognize
-// it.
-spec fn is_unknown_from(description: Spelling, start: Size, lists: Lists, cutoff: Cutoff) -> Bool {
-  opaque
-
-  readings.weigh(description, start, lists, cutoff) returns _
-    and readings.weigh(description, start, lists, cutoff).verdict is :unknown
-}
-
-// Gives an unknown record another try, as an outlet of a chain. Its split is weighed among the
-// others, so a chain's name is stopped by what stops any full name, and also by a longer name that
-// the outlet's words go on toward.
-pub fn with_outlet(
-  description: Spelling,
-  take usual: Label,
-  lists: Lists,
-  cutoff: Cutoff,
-) -> Label {
-  proved require if cutoff.towns is :absent { usual.cuts.town == description.size() }
-  proved require if usual.verdict is :unknown {
-    is_unknown_from(description, usual.cuts.merchant, lists, cutoff)
-  }
-
-  // Only an unknown record changes. The claims of `readings.weigh` then hold for it, unless another
-  // merchant's longer name has stopped a match.
-  claim result == usual
-    or (usual.verdict is :unknown
-      and result.verdict is :listed(_, _) | :ambiguous(_)
-      and splits.outlet_split(description, usual.cuts, lists) is some(outlet)
-      and {
-        found = readings.weigh(description, usual.cuts.merchant, lists, cutoff, [outlet])
-        result.cuts == found.cuts
-          and result.name == found.name
-          and (result.verdict == found.verdict
-            or (result.verdict is :ambiguous(_)
-              and found.verdict is :listed(merchant, _)
-              and any entry in lists.merchants.entries {
-                entry.value != merchant
-                  and terms.goes_on_toward(entry.key, description, result.cuts, cutoff)
-              }))
-      })
-
-  // An outlet is never a shortened match.
-  claim if lists.has_every_chain() and result.verdict is :listed(_, :shortened) { result == usual }
-
-  // Only a chain's name in full takes further words, and they all go to the branch.
-  claim if result != usual {
-    splits.begins_with_chain(description, usual.cuts, result.cuts.branch, lists)
-      and result.cuts.merchant == usual.cuts.merchant
-      and result.cuts.town == usual.cuts.town
-  }
-
-  // The merchant that's matched is the only one with that name, so it's the chain.
-  claim if result != usual and result.verdict is :listed(merchant, spelled) {
-    every entry in lists.merchants.entries {
-      if entry.key == description.key_between(result.cuts.merchant, result.cuts.branch) {
-        entry.value == merchant and spelled is :in_full
-      }
-    }
-  }
-
-  // No outlet matches where the description may have another merchant's longer name.
-  claim if result != usual and result.verdict is :listed(merchant, _) {
-    every entry in lists.merchants.entries {
-      if terms.goes_on_toward(entry.key, description, result.cuts, cutoff) {
-        entry.value == merchant
-      }
-    }
-  }
-
-  // And there's no outlet at all where it may have a longer prefix.
-  claim if result != usual {
-    every prefix in lists.prefixes.entries {
-      not terms.goes_on_toward(prefix.key, description, result.cuts, cutoff)
-    }
-  }
-
-  // No chain with a longer name is passed over.
-  claim every end in result.cuts.branch + 1..=usual.cuts.branch {
-    not splits.begins_with_chain(description, usual.cuts, end, lists)
-  }
-
-  // The longest one is recognized, unless a prefix reaches into it or may go on from it.
-  claim if result.verdict is :unknown
-      and splits.outlet_split(description, usual.cuts, lists) is some(outlet) {
-    not terms.is_plainly_listed(description, outlet.cuts, lists, cutoff)
-      or any prefix in lists.prefixes.entries {
-        terms.goes_on_toward(prefix.key, description, outlet.cuts, cutoff)
-      }
-  }
-
-  if usual.verdict is not :unknown { return usual }
-  outlet = splits.outlet_split(description, usual.cuts, lists) else return usual
-
-  // AMAZON PAYJOES is some seller's purchase through Amazon Pay, and no outlet of Amazon.
-  prefixes = rivals.longer_than_chain(lists.prefixes, description, outlet.cuts, cutoff)
-  if not prefixes.is_empty() { return usual }
-
-  found = readings.weigh(description, usual.cuts.merchant, lists, cutoff, [outlet])
-  if found.verdict is :unknown | :no_merchant { return usual }
-
-  // None of the usual splits is evidence, or the record wouldn't have been unknown.
-  prove found.cuts == outlet.cuts
-  longer = rivals.longer_than_chain(lists.merchants, description, outlet.cuts, cutoff)
-  found.checked_against(longer)
 }

@@ -130,6 +130,19 @@ pub fn weigh(
   }
 }
 
+// With no extra split, `weigh` finds a name that starts at `start` and doesn't recognize it.
+pub spec fn is_unknown_from(
+  description: Spelling,
+  start: Size,
+  lists: Lists,
+  cutoff: Cutoff,
+) -> Bool {
+  opaque
+
+  weigh(description, start, lists, cutoff) returns _
+    and weigh(description, start, lists, cutoff).verdict is :unknown
+}
+
 // A split, and the listed names that its merchant piece could stand for. One that isn't evidence,
 // such as SP PLUS for SP Plus Parking, can't make a match, but it can stop one.
 data Reading {
