@@ -1,4 +1,4 @@
-import ./generated { Ending, Intermediary, Name, spaced, unspaced }
+import ./generated { Ending, IntermediaryText, Name, spaced, unspaced }
 import ./layouts { Layout }
 import ./samples { labeled, no_layout, outcome, sample_lists }
 
@@ -168,7 +168,7 @@ test "a town or a prefix that fills a name field is no shortened name" {
 // A town may end in a number or in another town, so that a split takes only part of it for a name.
 test "a town that's cut off anywhere is labeled as if no merchant were named after it" (
   name: Name,
-  intermediary: Intermediary,
+  intermediary: IntermediaryText,
 ) {
   town = "PORT {spaced(name)}{each("", " 24", " BATH")}"
   without = sample_lists(towns: ["{town},WA", "Bath"])

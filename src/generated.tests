@@ -25,7 +25,7 @@ pub table Opening  | text: Str {
 }
 
 // Prefixes that have lost their punctuation stay in the merchant piece.
-pub type Intermediary = Opening where it is not :lost_punctuation
+pub type IntermediaryText = Opening where it is not :lost_punctuation
 
 // No town here is a `Word`, which would make it some generated partner's full name.
 pub table Ending  | text: Str {

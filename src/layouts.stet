@@ -5,12 +5,8 @@ import ./cutoff { Count, Cutoff, room_in }
 import ./fields
 import ./intermediaries
 import ./lists { Lists }
-import ./labels { Label }
-import ./matching
-import ./outlets
 import ./sheet { Sheet }
 import ./spelling { Spelling }
-import ./terms
 
 pub type Layout =
   | unstated(width: Count?)  // The source has no layout, so --width applies.
@@ -73,90 +69,6 @@ pub fn Layout.cutoff(self, judged: Spelling, shortest: Count) -> Cutoff {
     :codes(_) => Cutoff { shortest, room: :unknown }
     :whole(size) => Cutoff { shortest, room: room_in(judged, size) }
   }
-}
-
-// Labels the judged part. An outlet's words could be anything, so they're tried last of all.
-pub fn Layout.label(self, judged: Spelling, lists: Lists, shortest: Count) -> Label {
-  spec without_outlets = @label_without_outlets(judged, lists, @cutoff(judged, shortest))
-
-  // The claims of `outlets.label` hold under every layout.
-  claim result
-    == if without_outlets.verdict is :unknown {
-      outlets.label(judged, without_outlets.cuts, lists, @cutoff(judged, shortest))
-        else without_outlets
-    } else {
-      without_outlets
-    }
-
-  // A shortened name has at least --shortest letters, and fills the field if its width is known.
-  claim if result.verdict is :listed(_, :shortened) {
-    result.cuts.branch - result.cuts.merchant >= shortest
-      and if self is :unstated(some(width)) | :name(width) | :whole(width) { fills(judged, width) }
-  }
-
-  // A shortened name matches only when no other listed merchant fits it.
-  claim if result.verdict is :listed(merchant, :shortened) {
-    every entry in lists.merchants.entries {
-      if entry.key.starts_with(result.name) { entry.value == merchant }
-    }
-  }
-
-  // That includes one whose name is followed by an outlet's words, or by a word such as STORE.
-  claim if lists.has_every_chain() and result.verdict is :listed(merchant, :shortened) {
-    prefixes_end = intermediaries.find(judged, lists).end
-    not terms.has_rival_with_branch_words(merchant, judged, prefixes_end, result.cuts, lists)
-  }
-
-  // Nor does any name in a whole field that's full, however short its town is.
-  claim if self is :whole(size) and fills(judged, size) and result.verdict is :listed(merchant, _) {
-    every entry in lists.merchants.entries {
-      if entry.key.starts_with(result.name) { entry.value == merchant }
-    }
-  }
-
-  // Prefixes alone never match. With a town, whole or cut off, they're no shortened name.
-  claim if result.verdict is :listed(_, spelled) {
-    prefixes_end = intermediaries.find(judged, lists).end
-    result.cuts.branch > prefixes_end
-      and terms.is_more_than_prefixes(judged, result.cuts, lists)
-      and (spelled is :in_full or not terms.is_only_a_town(judged, prefixes_end, lists))
-  }
-
-  // The town piece starts just after a name field.
-  claim if self is :name(_) { result.cuts.town == judged.size() }
-
-  cutoff = @cutoff(judged, shortest)
-  usual = @label_without_outlets(judged, lists, cutoff)
-  if usual.verdict is not :unknown { return usual }
-  outlets.label(judged, usual.cuts, lists, cutoff) else usual
-}
-
-// A very short town is weak evidence, so it's tried only if nothing else is recognized.
-fn Layout.label_without_outlets(self, judged: Spelling, lists: Lists, cutoff: Cutoff) -> Label {
-  // The claims of `matching.label` hold under every layout. Only a full field that would be unknown
-  // is labeled differently by `whole` than by --width.
-  claim {
-    plain = matching.label(judged, lists, cutoff)
-    result == plain
-      or (self is :whole(_)
-        and plain.verdict is :unknown
-        and cutoff.room is :full
-        and result.verdict is :listed(_, _) | :ambiguous(_)
-        and result == matching.label(judged, lists, Cutoff { ..cutoff, towns: :however_short }))
-  }
-
-  claim if result.verdict is :listed(merchant, :shortened) {
-    prefixes_end = intermediaries.find(judged, lists).end
-    not terms.has_rival_with_branch_words(merchant, judged, prefixes_end, result.cuts, lists)
-  }
-
-  usual = matching.label(judged, lists, cutoff)
-  if self is not :whole(_) or usual.verdict is not :unknown or cutoff.room is not :full {
-    return usual
-  }
-
-  with_short_town = matching.label(judged, lists, Cutoff { ..cutoff, towns: :however_short })
-  if with_short_town.verdict is :unknown | :no_merchant { usual } else { with_short_town }
 }
 
 // The blank source stands for all those that have no row of their own.

@@ -6,6 +6,7 @@ import io
 import ./cutoff { Count, default_shortest }
 import ./layouts { Layout, Layouts }
 import ./lists { Lists }
+import ./matching
 import ./output
 import ./sheet { BadInput, Sheet }
 import ./spelling { Spelling }
@@ -102,12 +103,12 @@ fn is_same_file(first: Path?, second: Path?) -> Bool {
 // Returns the unmatched records, which are only counted if --unmatched asks for them.
 fn write_labeled(edit records: Sheet, lists: Lists, layouts: Layouts, options: Options) -> Tally {
   // --shortest is obeyed, and so is --width if there are no layouts.
-  claim before Layout.label(used, _, _, shortest) {
+  claim before matching.label(_, used, _, shortest) {
     shortest == options.shortest and if layouts.is_empty() { used == :unstated(options.width) }
   }
 
   // A record is labeled and grouped by just the part that its layout says to judge.
-  claim before Layout.label(used, part, _, _) {
+  claim before matching.label(part, used, _, _) {
     last Layout.judged_part(used, _, _) returned judged_text and part.text == judged_text
   }
 
@@ -143,7 +144,7 @@ fn write_labeled(edit records: Sheet, lists: Lists, layouts: Layouts, options: O
       judged_text = layout.judged_part(description, lists)
       shorter: Spelling? = if judged_text.size < text.size { Spelling(judged_text) } else { none }
       judged = shorter else description
-      label = layout.label(judged, lists, options.shortest)
+      label = matching.label(judged, layout, lists, options.shortest)
 
       // The label's cuts count letters from the start, so any that weren't judged join the town.
       writer.write_row(output.labeled_row(record, description, label))

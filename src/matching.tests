@@ -1,5 +1,7 @@
 import ./cutoff { Count }
-import ./generated { Ending, Fragment, Intermediary, Letters, Name, Word, joined, spaced, unspaced }
+import ./generated {
+  Ending, Fragment, IntermediaryText, Letters, Name, Word, joined, spaced, unspaced,
+}
 import ./layouts { Layout }
 import ./samples { labeled, no_layout, outcome, sample_lists }
 import ./spelling { key_of }
@@ -280,7 +282,7 @@ test "a town that begins with the first prefix is guarded by listing it as a mer
 test "a listed merchant's purchase is never credited to another" (
   name: Name,
   rivals: List<Name>,
-  intermediary: Intermediary,
+  intermediary: IntermediaryText,
   kept: Letters,
   ending: Ending,
 ) {
@@ -293,7 +295,7 @@ test "a listed merchant's purchase is never credited to another" (
 
 test "a name that's cut off isn't credited to a partner that's called what's left and the town" (
   name: Name,
-  intermediary: Intermediary,
+  intermediary: IntermediaryText,
   kept: Letters,
   ending: Ending,
 ) {
@@ -306,7 +308,7 @@ test "a name that's cut off isn't credited to a partner that's called what's lef
 
 test "a purchase isn't credited to a partner that its name and its cut-off town happen to start" (
   name: Name,
-  intermediary: Intermediary,
+  intermediary: IntermediaryText,
   ending: Ending,
 ) {
   truth = "THE {unspaced(name)}"
@@ -325,7 +327,7 @@ type Marker = store | str | branch | unit | no | nr
 test "a purchase isn't credited to a partner that its name and a cut-off STORE happen to start" (
   name: Name,
   marker: Marker,
-  intermediary: Intermediary,
+  intermediary: IntermediaryText,
   ending: Ending,
 ) {
   (own_prefix, partner_prefix) = each(("", ""), ("SUMUP ", ""), ("", "SUMUP "))
@@ -341,7 +343,7 @@ test "a purchase isn't credited to a partner that its name and a cut-off STORE h
 test "a chain's purchase isn't credited to a partner that its name and outlet happen to start" (
   name: Name,
   outlet: Name,
-  intermediary: Intermediary,
+  intermediary: IntermediaryText,
   kept: Letters,
   ending: Ending,
 ) {
@@ -355,7 +357,7 @@ test "a chain's purchase isn't credited to a partner that its name and outlet ha
 
 test "a purchase isn't credited to a partner that's called what follows a prefix in its name" (
   name: Name,
-  intermediary: Intermediary,
+  intermediary: IntermediaryText,
   kept: Letters,
   ending: Ending,
 ) {
@@ -368,7 +370,7 @@ test "a purchase isn't credited to a partner that's called what follows a prefix
 
 test "a partner with no rival is matched, in full or shortened" (
   name: Name,
-  intermediary: Intermediary,
+  intermediary: IntermediaryText,
   kept: Letters,
   ending: Ending,
 ) {
@@ -379,7 +381,7 @@ test "a partner with no rival is matched, in full or shortened" (
 
 test "a partner with no rival is matched though its name begins with a prefix that has no punctuation" (
   name: Name,
-  intermediary: Intermediary,
+  intermediary: IntermediaryText,
   kept: Letters,
   ending: Ending,
 ) {
@@ -393,7 +395,7 @@ test "a partner with no rival is matched though its name begins with a prefix th
 
 test "a purchase through an intermediary isn't credited to a partner that's named after both" (
   name: Name,
-  intermediary: Intermediary,
+  intermediary: IntermediaryText,
   kept: Letters,
   ending: Ending,
 ) {
@@ -424,7 +426,7 @@ type Streets = List<Street> where it.size <= 3
 
 test "a partner is matched whatever address follows its branch number" (
   name: Name,
-  intermediary: Intermediary,
+  intermediary: IntermediaryText,
   branch: ClearBranch,
   streets: Streets,
 ) {

@@ -5,9 +5,10 @@ import ./directory { Directory, Entry }
 import ./layouts { Layout }
 import ./lists { Lists, Merchant, place_entries, prefix_entry }
 import ./labels { Verdict }
+import ./matching
+import ./output
 import ./pieces { Cuts, Pieces }
 import ./spelling { Key, Spelling }
-import ./output
 import ./unmatched { Group, Tally }
 
 const usual_prefixes: [Str] = ["SQ *", "SP *", "PAYPAL *", "PAYPAL *EBAY *", "SUMUP", "GOOGLE *"]
@@ -71,7 +72,7 @@ pub fn labeled(
 ) -> Labeled {
   description = Spelling(text)
   judged = Spelling(layout.judged_part(description, lists))
-  label = layout.label(judged, lists, shortest)
+  label = matching.label(judged, layout, lists, shortest)
   Labeled {
     cuts: label.cuts,
     pieces: pieces.cut(description, label.cuts),
@@ -108,7 +109,7 @@ pub fn grouped(texts: [Str], lists: Lists, layout: Layout = no_layout) -> List<G
   var tally = Tally()
   for text in texts {
     judged = Spelling(layout.judged_part(Spelling(text), lists))
-    label = layout.label(judged, lists, default_shortest)
+    label = matching.label(judged, layout, lists, default_shortest)
     tally.add(judged, label, lists, layout.cutoff(judged, default_shortest), example: text)
   }
 
