@@ -122,6 +122,11 @@ pub spec fn is_clear_of_prefixes(description: Spelling, cuts: Cuts, lists: Lists
 // Where the last prefix starts, and where it ends. Both are 0 if there's no intermediary.
 pub data Intermediary { last_prefix: Size, end: Size }
 
+pub spec fn Intermediary.has_last_prefix_in(self, description: Spelling, lists: Lists) -> Bool {
+  is_intermediary(description, @last_prefix, lists)
+    and (@end == 0 or is_prefix_as_listed(description, @last_prefix, @end, lists))
+}
+
 // Finds the listed prefixes at the start. One intermediary may pass a payment to another, so there
 // can be several.
 pub fn find(description: Spelling, lists: Lists) -> Intermediary {
@@ -131,8 +136,7 @@ pub fn find(description: Spelling, lists: Lists) -> Intermediary {
     not is_prefix_as_listed(description, result.end, next, lists)
   }
 
-  claim is_intermediary(description, result.last_prefix, lists)
-    and (result.end == 0 or is_prefix_as_listed(description, result.last_prefix, result.end, lists))
+  claim result.has_last_prefix_in(description, lists)
 
   var last_prefix: Size = 0, end: Size = 0
   while end_as_listed(description, end, lists) is some(next) {

@@ -121,7 +121,7 @@ fn with_last_prefix(
   lists: Lists,
   cutoff: Cutoff,
 ) -> Label? {
-  proved require intermediary == intermediaries.find(judged, lists)
+  proved require intermediary.has_last_prefix_in(judged, lists)
 
   // It takes in just that one, and only for a listed name.
   claim if result is some(found) {
@@ -178,7 +178,7 @@ fn before_short_town(
   lists: Lists,
   cutoff: Cutoff,
 ) -> Label? {
-  proved require intermediary == intermediaries.find(judged, lists)
+  proved require intermediary.has_last_prefix_in(judged, lists)
 
   // The claims of those tries hold, and this one is used only for a listed name.
   claim if result is some(found) {

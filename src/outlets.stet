@@ -77,7 +77,11 @@ pub fn label(description: Spelling, usual: Cuts, lists: Lists, cutoff: Cutoff) -
 
   // AMAZON PAYJOES is some seller's purchase through Amazon Pay, and no outlet of Amazon.
   prefixes = rivals.longer_than_chain(lists.prefixes, description, outlet.cuts, cutoff)
-  if not prefixes.is_empty() { return none }
+  if not prefixes.is_empty() {
+    prove terms.goes_on_toward(prefixes.entries()[0].key, description, outlet.cuts, cutoff)
+    prove lists.prefixes.entries.has(prefixes.entries()[0])
+    return none
+  }
 
   chain = try readings.weigh(description, usual.merchant, lists, cutoff, [outlet]).if_recognized()
 

@@ -97,23 +97,47 @@ pub fn weigh(
   }
 
   if choose(readings) is some(chosen) {
-    prove if chosen.verdict is :listed(merchant, :shortened) {
+    prove if chosen.verdict is :listed(owner, :shortened) {
       any entry in lists.merchants.entries {
-        entry.value == merchant and entry.key.starts_with(chosen.name)
+        entry.value == owner and entry.key.starts_with(chosen.name)
       }
     }
 
-    prove if chosen.verdict is :listed(merchant, :in_full) {
-      any entry in lists.merchants.entries { entry.value == merchant and entry.key == chosen.name }
+    prove if chosen.verdict is :listed(owner, :in_full) {
+      any entry in lists.merchants.entries { entry.value == owner and entry.key == chosen.name }
     }
 
-    prove if chosen.verdict is :listed(merchant, _) {
+    prove if chosen.verdict is :listed(owner, _) {
       any entry in lists.merchants.entries {
-        entry.value == merchant and terms.is_begun(entry.key, description, all_splits)
+        entry.value == owner and terms.is_begun(entry.key, description, all_splits)
       }
     }
 
-    :listed(_, spelled) = chosen.verdict else return chosen
+    prove if chosen.verdict is :ambiguous(_) {
+      any a in lists.merchants.entries {
+        terms.is_begun(a.key, description, all_splits) and any b in lists.merchants.entries {
+          a.value != b.value and terms.is_begun(b.key, description, all_splits)
+        }
+      }
+    }
+
+    :listed(merchant, spelled) = chosen.verdict else return chosen
+    prove lists.all_belong_to(merchant, key => key == chosen.name)
+    prove if spelled is :shortened
+        or cutoff.room is :full
+        or not description.is_word_edge(chosen.cuts.branch) {
+      lists.all_belong_to(merchant, key => key.starts_with(chosen.name))
+    }
+
+    prove every split in all_splits {
+      if spelled is :shortened or split.cuts.branch > chosen.cuts.branch {
+        lists.all_belong_to(
+          merchant,
+          key => terms.fits(key, description, split.cuts.merchant, split.cuts.branch, cutoff),
+        )
+      }
+    }
+
     found = rivals.find(description, chosen.cuts, spelled, lists, cutoff)
     return chosen.checked_against(found)
   }
