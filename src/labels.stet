@@ -27,11 +27,11 @@ pub fn Label.if_recognized(take self) -> Label? {
   if @verdict is :listed(_, _) | :ambiguous(_) { self } else { none }
 }
 
-// This is what was `found`, except that it has become ambiguous just if a rival `is_stopping` it.
-pub spec fn Label.is_checked(self, found: Label, is_stopping: Bool) -> Bool {
+// This is what was `found`, except that it has become ambiguous just if that `is_stopped`.
+pub spec fn Label.is_checked(self, found: Label, is_stopped: Bool) -> Bool {
   @cuts == found.cuts
     and @name == found.name
-    and if is_stopping { @verdict is :ambiguous(_) } else { @verdict == found.verdict }
+    and if is_stopped { @verdict is :ambiguous(_) } else { @verdict == found.verdict }
 }
 
 // A match stands only if its rivals are all the same merchant's names.

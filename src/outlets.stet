@@ -54,19 +54,21 @@ pub fn label(description: Spelling, usual: Cuts, lists: Lists, cutoff: Cutoff) -
     })
   }
 
-  // It's never a shortened match.
-  claim if result is some(found) and found.verdict is :listed(_, :shortened) {
-    not lists.has_every_chain() and every entry in lists.merchants.entries {
-      entry.key != description.key_between(found.cuts.merchant, found.cuts.branch)
-    }
+  // It's never a shortened match, since a chain's name is one of the merchants' names.
+  claim if result is some(found) and found.verdict is :listed(_, spelled) {
+    name = description.key_between(found.cuts.merchant, found.cuts.branch)
+    is_listed = any entry in lists.merchants.entries { entry.key == name }
+    if is_listed or lists.has_every_chain() { spelled is :in_full }
   }
 
   // There's no outlet at all where the description may have a longer prefix. Otherwise the chain is
   // recognized, unless a prefix reaches into its name.
   claim if splits.outlet_split(description, usual, lists) is some(outlet) {
-    if any prefix in lists.prefixes.entries {
+    has_longer_prefix = any prefix in lists.prefixes.entries {
       terms.goes_on_toward(prefix.key, description, outlet.cuts, cutoff)
-    } {
+    }
+
+    if has_longer_prefix {
       result is none
     } else {
       result is not none or not terms.is_plainly_listed(description, outlet.cuts, lists, cutoff)
@@ -79,7 +81,6 @@ pub fn label(description: Spelling, usual: Cuts, lists: Lists, cutoff: Cutoff) -
   prefixes = rivals.longer_than_chain(lists.prefixes, description, outlet.cuts, cutoff)
   if not prefixes.is_empty() {
     prove terms.goes_on_toward(prefixes.entries()[0].key, description, outlet.cuts, cutoff)
-    prove lists.prefixes.entries.has(prefixes.entries()[0])
     return none
   }
 

@@ -82,34 +82,35 @@ pub fn weigh(
 
   all_splits = splits.possible_splits(description, start, lists, cutoff) + extra
   readings = all_splits.filter_map(split => recognize(description, split, lists, cutoff))
-  prove every reading in readings {
-    reading.is_listed(lists)
-      and all_splits.has(reading.split)
-      and reading.split.cuts.branch <= description.size()
-      and reading.name
-        == description.key_between(reading.split.cuts.merchant, reading.split.cuts.branch)
-  }
-
-  prove every reading in readings {
-    every entry in reading.fits {
-      lists.merchants.entries.has(entry) and terms.is_begun(entry.key, description, all_splits)
+  chosen = choose(readings) else return most_natural(description, all_splits, lists)
+  proof {
+    prove every reading in readings {
+      reading.is_listed(lists)
+        and all_splits.has(reading.split)
+        and reading.split.cuts.branch <= description.size()
+        and reading.name
+          == description.key_between(reading.split.cuts.merchant, reading.split.cuts.branch)
     }
-  }
 
-  if choose(readings) is some(chosen) {
-    prove if chosen.verdict is :listed(owner, :shortened) {
-      any entry in lists.merchants.entries {
-        entry.value == owner and entry.key.starts_with(chosen.name)
+    prove every reading in readings {
+      every entry in reading.fits {
+        lists.merchants.entries.has(entry) and terms.is_begun(entry.key, description, all_splits)
       }
     }
 
-    prove if chosen.verdict is :listed(owner, :in_full) {
-      any entry in lists.merchants.entries { entry.value == owner and entry.key == chosen.name }
+    prove if chosen.verdict is :listed(merchant, :shortened) {
+      any entry in lists.merchants.entries {
+        entry.value == merchant and entry.key.starts_with(chosen.name)
+      }
     }
 
-    prove if chosen.verdict is :listed(owner, _) {
+    prove if chosen.verdict is :listed(merchant, :in_full) {
+      any entry in lists.merchants.entries { entry.value == merchant and entry.key == chosen.name }
+    }
+
+    prove if chosen.verdict is :listed(merchant, _) {
       any entry in lists.merchants.entries {
-        entry.value == owner and terms.is_begun(entry.key, description, all_splits)
+        entry.value == merchant and terms.is_begun(entry.key, description, all_splits)
       }
     }
 
@@ -121,27 +122,31 @@ pub fn weigh(
       }
     }
 
-    :listed(merchant, spelled) = chosen.verdict else return chosen
-    prove lists.all_belong_to(merchant, key => key == chosen.name)
-    prove if spelled is :shortened
-        or cutoff.room is :full
-        or not description.is_word_edge(chosen.cuts.branch) {
-      lists.all_belong_to(merchant, key => key.starts_with(chosen.name))
-    }
+    if chosen.verdict is :listed(merchant, spelled) {
+      prove lists.all_belong_to(merchant, key => key == chosen.name)
+      prove if spelled is :shortened
+          or cutoff.room is :full
+          or not description.is_word_edge(chosen.cuts.branch) {
+        lists.all_belong_to(merchant, key => key.starts_with(chosen.name))
+      }
 
-    prove every split in all_splits {
-      if spelled is :shortened or split.cuts.branch > chosen.cuts.branch {
-        lists.all_belong_to(
-          merchant,
-          key => terms.fits(key, description, split.cuts.merchant, split.cuts.branch, cutoff),
-        )
+      prove every split in all_splits {
+        if spelled is :shortened or split.cuts.branch > chosen.cuts.branch {
+          lists.all_belong_to(
+            merchant,
+            key => terms.fits(key, description, split.cuts.merchant, split.cuts.branch, cutoff),
+          )
+        }
       }
     }
-
-    found = rivals.find(description, chosen.cuts, spelled, lists, cutoff)
-    return chosen.checked_against(found)
   }
 
+  :listed(_, spelled) = chosen.verdict else return chosen
+  chosen.checked_against(rivals.find(description, chosen.cuts, spelled, lists, cutoff))
+}
+
+// Labels a description in which no listed name was recognized.
+fn most_natural(description: Spelling, all_splits: [Split], lists: Lists) -> Label {
   split = all_splits.max_by(each_split => each_split.weight()) else panic("there's always a split")
   Label {
     cuts: split.cuts,

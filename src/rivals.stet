@@ -175,8 +175,8 @@ fn before_marker(
   names
 }
 
-// Returns the entries that are longer than an outlet's chain, and that the description may
-// have in its place.
+// Returns the entries that are longer than the chain's name in the merchant piece, and that the
+// description may have in its place.
 pub fn longer_than_chain<T>(
   listed: Directory<T>,
   description: Spelling,
