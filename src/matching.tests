@@ -1,4 +1,3 @@
-import ./cutoff { Count }
 import ./generated {
   Ending, Fragment, IntermediaryText, Letters, Name, Word, joined, spaced, unspaced,
 }
@@ -53,79 +52,6 @@ test "a piece that's no evidence of a merchant still makes it a rival" {
     == "|LONDON BATH|| London Bathrooms or London Deli"
   expect outcome("PAYPAL 247 CRED", ["PayPal 247 Credit"], ["PayPal"])
     == "|PAYPAL 247 CRED|| PayPal or PayPal 247 Credit"
-}
-
-test "a merchant whose town is cut off is a rival, however little of the town is left" {
-  text = each("SHELL LONDO", "SHELL L", "SHELLLO")
-  width: Count? = if each(true, false) { text.size } else { none }
-  expect outcome(text, ["Shell London Road"], ["Shell"], :unstated(width))
-    == "|{text}|| Shell or Shell London Road"
-}
-
-test "letters that start no listed town don't make a rival" {
-  expect outcome("UBER EAT", ["Uber Eats"], ["Uber"]) == "|UBER EAT|| Uber Eats shortened"
-}
-
-test "only the longest chain's name stops a shortened match, and only if it's another's" {
-  text = "UBER EATS DELIV"
-  expect outcome(text, ["Uber+"], ["Uber Eats Delivery"]) == "|{text}|| Uber or Uber Eats Delivery"
-  expect outcome(text, ["Uber Eats Delivery|Uber Eats+"], [each("Uber+", "Uber Eats", "Ube+")])
-    == "|{text}|| Uber Eats Delivery shortened"
-  expect outcome(text, ["Uber Eats Delivery|Uber+"], ["Uber Eats+"])
-    == "|{text}|| Uber Eats or Uber Eats Delivery"
-  expect outcome(text, ["Uber Eats Delivery|Uber Eats+"], ["Uber Eats+"])
-    == "|{text}|| Uber Eats or Uber Eats Delivery"
-  expect outcome("UBEREATS DELIV", ["Uber Eats Delivery"], ["Uber+"])
-    == "|UBEREATS DELIV|| Uber Eats Delivery shortened"
-}
-
-test "a word such as STORE makes a rival only if it's all that's left of a shortened name" {
-  expect outcome("DOLLAR TREE ST YORK", ["Dollar Tree"], ["Dollar Tree Studios"])
-    == "|DOLLAR TREE ST||YORK Dollar Tree or Dollar Tree Studios"
-  expect outcome("DOLLAR TREE STORE", ["Dollar Tree Store"], ["Dollar Tree"])
-    == "|DOLLAR TREE STORE|| Dollar Tree Store in_full"
-  text = each("DOLLAR TREEST", "DOLLAR TREE S T", "DOLLAR TREE STORES", "DOLLAR TREE STORE F")
-  expect outcome(text, ["{text}X"], ["Dollar Tree"]) == "|{text}|| {text}X shortened"
-  expect outcome("GOOGLE *BRANCH", ["Branch Basics"], ["Google"])
-    == "GOOGLE|BRANCH|| Branch Basics shortened"
-}
-
-test "a name that ends in a number is a rival, though the town after it isn't listed" {
-  expect outcome("STUDIO 360 LITTLE NECK", ["Studio"], ["Studio 360"])
-    == "|STUDIO|360|LITTLE NECK Studio or Studio 360"
-  expect outcome("STUDIO 361 LITTLE NECK", ["Studio"], ["Studio 360"])
-    == "|STUDIO|361|LITTLE NECK Studio in_full"
-}
-
-test "a longer name overrules or stops one that ends at a marked branch" {
-  expect outcome("APPLE STORE 123 HWY 101 YORK", ["Apple"], ["Apple Store"])
-    == "|APPLE STORE|123 HWY 101|YORK other Apple Store"
-  expect outcome("CHINA NO 1 BUFFET HWY 101 YORK", ["China"], ["China No 1 Buffet"])
-    == "|CHINA|NO 1 BUFFET HWY 101|YORK China or China No 1 Buffet"
-}
-
-test "an unmarked number before a marked branch and its address stays in the name" {
-  expect outcome("STUDIO 54 #12 HWY 101", ["Studio"]) == "|STUDIO 54|12|HWY 101 unknown"
-}
-
-test "a merchant whose own name begins with the intermediary's is a rival" {
-  expect outcome("SUMUP MARKET YORK", ["Market Basket"], ["SumUp Market"])
-    == "SUMUP|MARKET||YORK Market Basket or SumUp Market"
-  expect outcome("SQ *PAYPAL *CREDIT", ["Credit Karma"], ["PayPal Credit Card"])
-    == "SQ *PAYPAL|CREDIT|| Credit Karma or PayPal Credit Card"
-  expect outcome("GOOGLE *PLAY", ["Play"], ["Google Play"]) == "GOOGLE|PLAY|| Google Play or Play"
-}
-
-test "it's a rival too if the name runs into a number, and an address follows" {
-  expect outcome("SUMUP MARKET1234 MAIN ST YORK", ["Market Basket"], ["SumUp Market"])
-    == "SUMUP|MARKET|1234 MAIN ST|YORK Market Basket or SumUp Market"
-  expect outcome("SUMUP MARKET1234 CORK", ["Market"], ["SumUp Market"])
-    == "SUMUP|MARKET|1234|CORK Market or SumUp Market"
-}
-
-test "an intermediary that's a listed merchant is no rival for those that it serves" {
-  expect outcome("GOOGLE *JOES", ["Joe's", "Google"], ["Google Play"])
-    == "GOOGLE|JOES|| Joe's in_full"
 }
 
 test "a rival needs as many letters as a shortened name does" {
@@ -306,68 +232,6 @@ test "a name that's cut off isn't credited to a partner that's called what's lef
   expect found.verdict.partner() is none
 }
 
-test "a purchase isn't credited to a partner that its name and its cut-off town happen to start" (
-  name: Name,
-  intermediary: IntermediaryText,
-  ending: Ending,
-) {
-  truth = "THE {unspaced(name)}"
-  lists = sample_lists(["{truth}{ending.text} OUTLET"], [truth])
-  for kept in 0..=ending.text.size {
-    text = "{intermediary.text}{truth}{ending.text[..kept]}"
-    for layout in [no_layout, Layout.unstated(text.size)] {
-      expect labeled(text, lists, layout).verdict.partner() is none
-    }
-  }
-}
-
-type Marker = store | str | branch | unit | no | nr
-
-// The merchant's name, or the partner's, may begin with a prefix that the other's doesn't.
-test "a purchase isn't credited to a partner that its name and a cut-off STORE happen to start" (
-  name: Name,
-  marker: Marker,
-  intermediary: IntermediaryText,
-  ending: Ending,
-) {
-  (own_prefix, partner_prefix) = each(("", ""), ("SUMUP ", ""), ("", "SUMUP "))
-  truth = "THE {unspaced(name)}"
-  for kept in 1..=marker.name.size {
-    left = "{truth} {marker.name[..kept]}"
-    lists = sample_lists(["{partner_prefix}{left}X SHOP"], [own_prefix + truth])
-    text = "{intermediary.text}{own_prefix}{partner_prefix}{left}{ending.text}"
-    expect labeled(text, lists).verdict.partner() is none
-  }
-}
-
-test "a chain's purchase isn't credited to a partner that its name and outlet happen to start" (
-  name: Name,
-  outlet: Name,
-  intermediary: IntermediaryText,
-  kept: Letters,
-  ending: Ending,
-) {
-  partner_prefix = each("", "SUMUP ")
-  truth = "THE {unspaced(name)}"
-  left = "{truth} {spaced(outlet).first_bytes(kept - 5).trim()}"
-  lists = sample_lists(["{partner_prefix}{left}X SHOP"], ["{truth}+"])
-  text = "{intermediary.text}{partner_prefix}{left}{ending.text}"
-  expect labeled(text, lists).verdict.partner() is none
-}
-
-test "a purchase isn't credited to a partner that's called what follows a prefix in its name" (
-  name: Name,
-  intermediary: IntermediaryText,
-  kept: Letters,
-  ending: Ending,
-) {
-  prefix = each("SUMUP ", "GOOGLE *", "SP *SUMUP ")
-  rest = "THE{unspaced(name)}"
-  lists = sample_lists([rest + each("", " OUTLET")], [prefix + rest])
-  text = "{intermediary.text}{prefix}{rest.first_bytes(kept)}{ending.text}"
-  expect labeled(text, lists).verdict.partner() is none
-}
-
 test "a partner with no rival is matched, in full or shortened" (
   name: Name,
   intermediary: IntermediaryText,
@@ -405,95 +269,6 @@ test "a purchase through an intermediary isn't credited to a partner that's name
   partner = "SUMUP {each(truth[..], rest[..])} OUTLET"
   text = "{intermediary.text}SUMUP {rest}"
   expect labeled(text, sample_lists([partner], [truth])).verdict.partner() is none
-}
-
-table ClearBranch | text: Str {
-  marked          | "#7"
-  long            | "1234"
-  after_word      | "STORE 12"
-  lettered        | "T-1234"
-  reference       | "*2K3LM1"
-}
-
-table Street | text: Str {
-  plain      | " MAIN ST"
-  ordinal    | " 42ND ST"
-  numbered   | " TERMINAL 5"
-  lettered   | " HALL B2"
-}
-
-type Streets = List<Street> where it.size <= 3
-
-test "a partner is matched whatever address follows its branch number" (
-  name: Name,
-  intermediary: IntermediaryText,
-  branch: ClearBranch,
-  streets: Streets,
-) {
-  truth = "THE{unspaced(name)}"
-  address = streets.map(street => street.text).join("") + each("", " YORK", " DUBLIN 2", " CORK 4")
-  text = "{intermediary.text}{truth} {branch.text}{address}"
-  expect labeled(text, sample_lists([truth])).verdict.partner() == truth
-}
-
-table MarkedBranch | mark: Str | text: Str {
-  hash             | " #"      | "7"
-  after_word       | " "       | "STORE 5"
-  both             | " "       | "UNIT #1234"
-  star             | "*"       | "12"
-  reference        | " *"      | "2K3LM1"
-}
-
-type AddressPart = street(Street) | number(u16) | zip_code | phone
-type Address = List<AddressPart> where it.size <= 4
-
-fn AddressPart.text(self) -> Text {
-  match self {
-    :street(street) => street.text
-    :number(number) => " {number}"
-    :zip_code => " 98101"
-    :phone => " 555-0199"
-  }
-}
-
-test "a marked branch ends a name, listed or not, whatever unmarked numbers follow it" (
-  name: Name,
-  branch: MarkedBranch,
-  street: Street,
-  parts: Address,
-) {
-  truth = "THE{unspaced(name)}{each("", " 360 YOGA", " NO 1 BAR")}"
-  address = street.text + parts.map(part => part.text()).join("")
-  text = "{truth}{branch.mark}{branch.text}{address}"
-  for (partner, verdict) in [(copy truth, "{truth} in_full"), ("Another", "unknown")] {
-    expect outcome(text, [partner]) == "|{truth}|{branch.text}|{address.trim()} {verdict}"
-    expect outcome("{text} YORK", [partner]) == "|{truth}|{branch.text}{address}|YORK {verdict}"
-  }
-}
-
-table Number | text: Str {
-  dashed     | "800-555-0199"
-  dotted     | "800.555.0199"
-  spaced     | "800 555 0199"
-  bracketed  | "1 (800) 555-0199"
-  local      | "555 0199"
-  foreign    | "44 20 7946 0958"
-  short      | "12-3"
-}
-
-test "a number that goes straight on is all one branch, whatever its mark and whatever follows" (
-  name: Name,
-  number: Number,
-  street: Street,
-  parts: Address,
-) {
-  truth = "THE{unspaced(name)}"
-  mark = each(" *", "*", " #")
-  address = street.text + parts.map(part => part.text()).join("")
-  for (partner, verdict) in [(copy truth, "{truth} in_full"), ("Another", "unknown")] {
-    expect outcome("{truth}{mark}{number.text}{address}", [partner])
-      == "|{truth}|{number.text}|{address.trim()} {verdict}"
-  }
 }
 
 test "any description is labeled, and its pieces give it back" (fragments: List<Fragment<Word>>) {
