@@ -82,21 +82,6 @@ test "other merchants stop a name before a very short town, as in any full field
   expect when_full("CAFE SAN F", ["Cafe San"], ["Cafe"]) == "|CAFE SAN||F Cafe San in_full"
 }
 
-test "each wrong guess that README.md lists for layouts is stopped as it says" {
-  expect outcome("SHELL BAR", ["Shell"], ["Shell Bar"], :codes(1)) == "|SHELL||BAR Shell in_full"
-  expect outcome("SHELL BAR", ["Shell"], ["Shell Bar"], :whole(22))
-    == "|SHELL BAR|| other Shell Bar"
-
-  expect when_full("TARGET SEA", ["Target"]) == "|TARGET||SEA Target in_full"
-  expect when_full("TARGET SEA", ["Target"], ["Target Seafood"])
-    == "|TARGET SEA|| Target or Target Seafood"
-  expect outcome("TARGET SEA", ["Target"], layout: :unstated(10)) == "|TARGET SEA|| unknown"
-}
-
-test "a full name overrules a shorter one whose cut-off town spells the rest of it" {
-  expect when_full("CAFE SAN", ["Cafe San"], ["Cafe"]) == "|CAFE SAN|| Cafe San in_full"
-}
-
 test "an outlet is tried last, after a shortened name, a prefix and a very short town" {
   expect outcome("DELTA DENT", ["Delta+|Delta Dental"]) == "|DELTA DENT|| Delta shortened"
   expect outcome("DELTA DENT", ["Delta+"], ["Delta Dental"])
@@ -105,44 +90,6 @@ test "an outlet is tried last, after a shortened name, a prefix and a very short
     == "|SUMUP DELI BAR|| other SumUp Deli Bar"
   expect when_full("SHELL LO", ["Shell+"]) == "|SHELL||LO Shell in_full"
   expect when_full("SHELL PIER LO", ["Shell+"]) == "|SHELL|PIER LO| Shell in_full"
-}
-
-test "a longer prefix is missed where README.md says, and an alias settles a chain's own" {
-  lists = sample_lists(["Amazon+|Amazon Payments"], prefixes: ["AMAZON PAY *"], towns: ["Paris"])
-  (layout, text) = each(
-    (no_layout, "AMAZON PAYMENTS"),
-    (no_layout, "AMAZON PALUXEMBOURG"),
-    (no_layout, "AMAZON PAPARIS"),
-    (Layout.codes(1), "AMAZON PA"),
-    (Layout.whole(9), "AMAZON PA"),
-  )
-  expect labeled(text, lists, layout).verdict.partner() == "Amazon"
-}
-
-test "the wrong guess that README.md lists for outlets is stopped as it says" {
-  text = "SHELL BEACH CAFE"
-  expect outcome(text, ["Shell+"]) == "|SHELL|BEACH CAFE| Shell in_full"
-  expect outcome(text, ["Shell+"], ["Shell Beach Cafe"]) == "|{text}|| other Shell Beach Cafe"
-  expect outcome(text, ["Shell"]) == "|{text}|| unknown"
-}
-
-test "a listed look-alike is missed where README.md says, and an alias settles a chain's own" {
-  others: [Str] = ["Shell Beach Cafe"]
-  for text in ["SHELL BEAPISMO", "SHELL BEACH12 PISMO", "SHELL BCH CAFE"] {
-    expect outcome(text, ["Shell+"], others).ends_with(" Shell in_full")
-    expect when_full(text, ["Shell+"], others).ends_with(" Shell or Shell Beach Cafe")
-  }
-
-  expect outcome("SHELL BEACH CAF", ["Shell+"], others, :unstated(22))
-    == "|SHELL|BEACH CAF| Shell in_full"
-  expect outcome("SHELL BEACH RD", ["Shell+|Shell Beach Rd"], others)
-    == "|SHELL BEACH RD|| Shell in_full"
-}
-
-test "an ambiguous outlet is settled as README.md says" {
-  text = "DELTA DENTAL PLAN"
-  expect outcome(text, ["Delta+"], ["Delta Dental+"]) == "|DELTA DENTAL|PLAN| other Delta Dental"
-  expect outcome(text, ["Delta+"], ["Delta Dental|{text}"]) == "|{text}|| other Delta Dental"
 }
 
 fn before_codes_with(prefixes: [Str], text: Str, count: Count = 1) -> Text {

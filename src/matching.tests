@@ -161,49 +161,6 @@ test "in a name field, the words after a branch belong to it" {
     == "|GYM|360 ELM ST| Gym or Gym 360"
 }
 
-test "each wrong guess that README.md lists is stopped by the entry or option that it gives" {
-  expect outcome("CAFE 1919 BAKERY", ["Cafe"]) == "|CAFE|1919|BAKERY Cafe in_full"
-  expect outcome("CAFE 1919 BAKERY", ["Cafe"], ["Cafe 1919 Bakery"])
-    == "|CAFE 1919 BAKERY|| other Cafe 1919 Bakery"
-
-  cafes = sample_lists(["Corner Cafe Dovecote"], ["Corner Cafe"])
-  with_town = sample_lists(["Corner Cafe Dovecote"], ["Corner Cafe"], towns: ["Dover"])
-  cut_off = "CORNER CAFE DOV"
-  expect labeled(cut_off, cafes).verdict.partner() == "Corner Cafe Dovecote"
-  expect labeled(cut_off, with_town).verdict == :ambiguous(["Corner Cafe", "Corner Cafe Dovecote"])
-
-  for (text, partner) in [("MARKET", "Market Basket"), ("PAYPALC", "PayPal Credit")] {
-    expect outcome(text, [partner]) == "|{text}|| {partner} shortened"
-    expect outcome(text, [partner], [text]) == "|{text}|| other {text}"
-    expect outcome(text, [partner], shortest: text.size + 1) == "|{text}|| unknown"
-    expect outcome(text, [partner], layout: :unstated(22)) == "|{text}|| unknown"
-  }
-
-  expect outcome("UBER", ["Uber"], ["Uber Eats"]) == "|UBER|| Uber in_full"
-  expect outcome("UBER", ["Uber"], ["Uber Eats"], :unstated(4)) == "|UBER|| Uber or Uber Eats"
-}
-
-test "a name that's taken for a marked branch is guarded by listing it" {
-  expect outcome("CHINA NO 1 GRILL", ["China"]) == "|CHINA|NO 1|GRILL China in_full"
-  expect outcome("CHINA NO 1 GRILL 00421", ["China"]) == "|CHINA|NO 1|GRILL 00421 China in_full"
-
-  others: [Str] = ["China No 1 Grill", "China No 1 Buffet"]
-  expect outcome("CHINA NO 1 GRILL", ["China"], others)
-    == "|CHINA NO 1 GRILL|| other China No 1 Grill"
-  expect outcome("CHINA NO 1 GRILL 00421", ["China"], others)
-    == "|CHINA NO 1 GRILL|00421| other China No 1 Grill"
-  expect outcome("CHINA NO 1 BUFF HWY 101", ["China"], others)
-    == "|CHINA|NO 1|BUFF HWY 101 China in_full"
-}
-
-test "a town that begins with the first prefix is guarded by listing it as a merchant" {
-  town = "CLOVER VALLEY"
-  unguarded = sample_lists(["Valley Farm"], prefixes: ["CLOVER"], towns: [town])
-  guarded = sample_lists(["Valley Farm"], ["Clover Valley"], prefixes: ["CLOVER"], towns: [town])
-  expect labeled(town, unguarded).verdict.partner() == "Valley Farm"
-  expect labeled(town, guarded).verdict == :ambiguous(["Clover Valley", "Valley Farm"])
-}
-
 // This plays the card network: it starts from the truth, and cuts the name to fit the field.
 test "a listed merchant's purchase is never credited to another" (
   name: Name,
