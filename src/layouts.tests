@@ -92,6 +92,66 @@ test "an outlet is tried last, after a shortened name, a prefix and a very short
   expect when_full("SHELL PIER LO", ["Shell+"]) == "|SHELL|PIER LO| Shell in_full"
 }
 
+// ---- The field's width ----
+
+test "in a full field, even a full name may be a longer one, cut off" {
+  partners: [Str] = ["Blue Bottle Coffee"]
+  others: [Str] = ["Blue Bottle Coffee Machines"]
+  text = "SQ *BLUE BOTTLE COFFEE"
+  expect outcome(text, partners, others, :unstated(each(22, 23)))
+    == "SQ|BLUE BOTTLE COFFEE|| Blue Bottle Coffee or Blue Bottle Coffee Machines"
+  expect outcome(text, partners, others, :unstated(24))
+    == "SQ|BLUE BOTTLE COFFEE|| Blue Bottle Coffee in_full"
+}
+
+test "a field's size is counted in characters, and not in bytes" {
+  partners: [Str] = ["Café Müller Bakery"]
+  expect outcome("CAFÉ MÜLLER", partners, layout: :unstated(12))
+    == "|CAFÉ MÜLLER|| Café Müller Bakery shortened"
+  expect outcome("CAFÉ MÜLLER", partners, layout: :unstated(13)) == "|CAFÉ MÜLLER|| unknown"
+  expect outcome("CAFÉ M", partners) == "|CAFÉ M|| unknown"
+}
+
+test "nothing was cut off in a field that has room to spare" {
+  layout = Layout.unstated(22)
+  expect outcome("GREEN VALLEY          ", ["Green Valley Farm"], layout: layout)
+    == "|GREEN VALLEY|| unknown"
+  expect outcome("SHELL FISHGU", ["Shell"], layout: layout) == "|SHELL FISHGU|| unknown"
+  expect outcome("SQ *GREEN VALLEY FYORK", ["Green Valley Farm"], layout: layout)
+    == "SQ|GREEN VALLEY F||YORK Green Valley Farm shortened"
+}
+
+// ---- Name fields ----
+
+const name_field = Layout.name(16)
+
+test "no town is looked for in a name field, for a split or a rival" {
+  expect outcome("SHELL LONDON", ["Shell"], [], name_field) == "|SHELL LONDON|| unknown"
+  expect outcome("CORNER CAFE LOND", ["Corner Cafe London"], ["Corner Cafe"], name_field)
+    == "|CORNER CAFE LOND|| Corner Cafe London shortened"
+}
+
+test "in a name field, the words after a branch belong to it" {
+  expect outcome("SHELL #1 LONDON", ["Shell"], [], name_field) == "|SHELL|1 LONDON| Shell in_full"
+  expect outcome("JOES 123 MAIN ST", ["Shell"], [], name_field) == "|JOES|123 MAIN ST| unknown"
+  expect outcome("GYM 360 ELM ST", ["Gym"], ["Gym 360"], name_field)
+    == "|GYM|360 ELM ST| Gym or Gym 360"
+}
+
+test "what follows a name field changes neither verdict nor group" (
+  name: Fragments,
+  town: Fragments,
+) {
+  field = joined(name + [:word(:blue)]) + each("", " ", "  ", " *")
+  layout = Layout.name(field.char_count())
+
+  // An accent straight after the field's last letter is part of the field.
+  rest = (if field.ends_with("blue") { "X" } else { "" }) + joined(town)
+  expect judgment(layout, field + rest) == judgment(layout, field)
+}
+
+// ---- Codes ----
+
 fn before_codes_with(prefixes: [Str], text: Str, count: Count = 1) -> Text {
   Layout.codes(count).judged_part(Spelling(text), sample_lists(prefixes: prefixes))
 }
@@ -137,18 +197,6 @@ test "under any layout, the pieces are those that were judged, and give back the
 fn judgment(layout: Layout, text: Str) -> (Verdict, List<Group>) {
   groups = grouped([text], blue_lists(), layout).map(group => Group { ..group, example: "" })
   (labeled(text, blue_lists(), layout).verdict, groups)
-}
-
-test "what follows a name field changes neither verdict nor group" (
-  name: Fragments,
-  town: Fragments,
-) {
-  field = joined(name + [:word(:blue)]) + each("", " ", "  ", " *")
-  layout = Layout.name(field.char_count())
-
-  // An accent straight after the field's last letter is part of the field.
-  rest = (if field.ends_with("blue") { "X" } else { "" }) + joined(town)
-  expect judgment(layout, field + rest) == judgment(layout, field)
 }
 
 test "which codes end a description changes neither verdict nor group" (
