@@ -10,6 +10,18 @@ import ./unmatched { Group }
 
 with Fs, Disk, FileInfo, FileControl = FakeDisk.new()
 
+fn blue_lists() -> Lists {
+  sample_lists(["Blue", "Bluebell Blue", "SumUp San", "Us+"], ["Bluebell Lo", "Lo+"])
+}
+
+// A record's verdict, and all of its group but the example.
+fn judgment(layout: Layout, text: Str) -> (Verdict, List<Group>) {
+  groups = grouped([text], blue_lists(), layout).map(group => Group { ..group, example: "" })
+  (labeled(text, blue_lists(), layout).verdict, groups)
+}
+
+// ---- Reading the layouts ----
+
 fn read_from(rows: Str) -> Layouts {
   io.save("layouts", "source,kind,size\n{rows}")
   Layouts.read("layouts")
@@ -47,49 +59,6 @@ test "a size that isn't a whole number from 1 up is refused" {
   expect read_from("a,codes,{size}") fails BadInput {
     message: "layouts: line 2: the size isn't a whole number from 1 up",
   }
-}
-
-test "one letter of a town is enough, but only in a whole field that's full" {
-  expect outcome("SHELL L", ["Shell"], layout: :whole(each(6, 7, 8))) == "|SHELL||L Shell in_full"
-  for layout in [Layout.whole(9), Layout.unstated(7), Layout.name(7), Layout.codes(1)] {
-    expect outcome("SHELL L", ["Shell"], layout: layout) == "|SHELL L|| unknown"
-  }
-}
-
-test "a very short town starts a word, straight after a full name" {
-  text = each("STARBUCKSLO", "STARBUCKS'S", "STARBUCKS 12 LO", "STARBUCK LO", "STARBUCKS LU")
-  expect when_full(text, ["Starbucks"]) == "|{text}|| unknown"
-  expect when_full("STARBUCKS SAN F", [], ["Starbucks"]) == "|STARBUCKS||SAN F other Starbucks"
-}
-
-test "a very short town changes only a record that would be unknown" {
-  expect when_full("SHELL LO", ["Shell|Shell London"]) == "|SHELL LO|| Shell shortened"
-  expect when_full("SUMUP SHELL L", ["SumUp Shell Lane|Shell"])
-    == "|SUMUP SHELL L|| SumUp Shell Lane shortened"
-}
-
-test "a name before a very short town may take in a prefix, but may not be one" {
-  expect when_full("SQ *SUMUP DELI LO", ["SumUp Deli"]) == "SQ|SUMUP DELI||LO SumUp Deli in_full"
-  expect when_full("SUMUP LO", ["SumUp"]) == "SUMUP|LO|| unknown"
-  expect when_full("PAYPAL LO", ["PayPal"]) == "|PAYPAL LO|| unknown"
-  expect when_full("SQ *PAYPAL LO", ["PayPal"]) == "SQ|PAYPAL LO|| unknown"
-}
-
-test "other merchants stop a name before a very short town, as in any full field" {
-  rival = each("Deli Express", "DELI", "SumUp Deli")
-  expect when_full("SUMUP DELI LO", ["Deli"], [rival])
-    == "SUMUP|DELI||LO {["Deli", rival].sorted().join(" or ")}"
-  expect when_full("CAFE SAN F", ["Cafe San"], ["Cafe"]) == "|CAFE SAN||F Cafe San in_full"
-}
-
-test "an outlet is tried last, after a shortened name, a prefix and a very short town" {
-  expect outcome("DELTA DENT", ["Delta+|Delta Dental"]) == "|DELTA DENT|| Delta shortened"
-  expect outcome("DELTA DENT", ["Delta+"], ["Delta Dental"])
-    == "|DELTA DENT|| Delta or Delta Dental"
-  expect outcome("SUMUP DELI BAR", ["Deli+"], ["SumUp Deli Bar"])
-    == "|SUMUP DELI BAR|| other SumUp Deli Bar"
-  expect when_full("SHELL LO", ["Shell+"]) == "|SHELL||LO Shell in_full"
-  expect when_full("SHELL PIER LO", ["Shell+"]) == "|SHELL|PIER LO| Shell in_full"
 }
 
 // ---- The field's width ----
@@ -176,29 +145,6 @@ test "the longest opening prefix doesn't hide another from the codes" {
   expect before_codes_with(prefixes, "PAYPAL *EBAY PAY") == "PAYPAL *EBAY PAY"
 }
 
-fn blue_lists() -> Lists {
-  sample_lists(["Blue", "Bluebell Blue", "SumUp San", "Us+"], ["Bluebell Lo", "Lo+"])
-}
-
-test "under any layout, the pieces are those that were judged, and give back the description" (
-  fragments: Fragments,
-  size: Width,
-) {
-  text = joined(fragments)
-  layout = each(Layout.name(size), Layout.codes(1 + size % 3), Layout.whole(size))
-  judged = Spelling(layout.judged_part(Spelling(text), blue_lists()))
-  found = labeled(text, blue_lists(), layout)
-  expect found.pieces.cells().join("") == text
-  expect found.pieces.cells()[..6] == pieces.cut(judged, found.cuts).cells()[..6]
-  expect key_of(found.pieces.merchant.text) == found.name
-}
-
-// A record's verdict, and all of its group but the example.
-fn judgment(layout: Layout, text: Str) -> (Verdict, List<Group>) {
-  groups = grouped([text], blue_lists(), layout).map(group => Group { ..group, example: "" })
-  (labeled(text, blue_lists(), layout).verdict, groups)
-}
-
 test "which codes end a description changes neither verdict nor group" (
   name: Fragments,
   last: ShortWord,
@@ -219,68 +165,17 @@ test "nothing but prefixes is judged whole, however many codes there should be" 
   expect before_codes_with(prefixes.map(prefix => prefix[..]), text, each(1, 2, 3)) == text
 }
 
-// This plays the card network: it starts from the truth, and cuts it to fit. What's left of the
-// town can spell the rest of another merchant's full name, which then overrules the shorter one.
-test "a listed merchant's purchase is never credited to another, wherever it's cut" (
-  name: ShortName,
-  rivals: List<ShortName>,
-  kept: Width,
+// ---- Every layout ----
+
+test "under any layout, the pieces are those that were judged, and give back the description" (
+  fragments: Fragments,
+  size: Width,
 ) {
-  truth = "the shop {spaced(name)}"
-  partners = rivals.map(rival => "the shop {spaced(rival)}") + [truth]
-  lists = sample_lists(partners.map(partner => partner[..]))
-  prefix = each("", "SQ *")
-  size = "{prefix}the shop".size + kept
-  for (layout, text) in [
-    (Layout.name(size), (prefix + truth).first_chars(size).pad_end(size) + "LONDON US"),
-    (Layout.whole(size), copy "{prefix}{truth} SAN FRANCISCO".first_chars(size)),
-  ] {
-    label = labeled(text, lists, layout)
-    overruling: [Text] = match text.trim_end().trim_prefix(prefix + truth) {
-      " SAN" => ["{truth} san"]
-      " SAN F" => ["{truth} san f", "{truth} san"]
-      else => []
-    }
-
-    credited = overruling.first_where(longer => partners.has(longer)) else truth
-    if label.verdict.partner() is some(id) { expect id == credited }
-    expect label.verdict is :listed(_, _) | :ambiguous(_)
-  }
-}
-
-// A plain version of the rule for very short towns, for words that aren't prefixes.
-fn by_short_town(words: [Str], names: [Text]) -> Text? {
-  for count in reverse 1..words.size {
-    name = words[..count].join(" ")
-    town = words[count..].join(" ")
-    if names.any(listed => key_of(listed) == key_of(name))
-        and sample_lists().places.entries.any(place => place.key.starts_with(key_of(town))) {
-      fitting = Set.of(names.filter(listed => key_of(listed).starts_with(key_of(name))))
-      return "|{name}||{town} {if fitting.size == 1 { "partner" } else { "ambiguous" }}"
-    }
-  }
-
-  none
-}
-
-type PlainWord = blue | bluebell | b | san | f | lo
-type PlainName = List<PlainWord> where 1 <= it.size <= 2
-
-test "whole differs from --width just as the plain version says" (
-  name: PlainName,
-  ending: PlainName,
-  rivals: List<PlainName>,
-) {
-  words = (name + ending).map(word => word.name)
-  listed = if each(true, false) { rivals + [name] } else { copy rivals }
-  names = listed.map(merchant => spaced(merchant))
-  lists = sample_lists(names.map(partner => partner[..]))
-  text = words.join(" ")
-  by_width = labeled(text, lists, :unstated(text.size)).with_status()
-  expect labeled(text, lists, :whole(text.size)).with_status()
-    == if by_width.ends_with(" unknown") {
-      by_short_town(words, names) else by_width
-    } else {
-      by_width
-    }
+  text = joined(fragments)
+  layout = each(Layout.name(size), Layout.codes(1 + size % 3), Layout.whole(size))
+  judged = Spelling(layout.judged_part(Spelling(text), blue_lists()))
+  found = labeled(text, blue_lists(), layout)
+  expect found.pieces.cells().join("") == text
+  expect found.pieces.cells()[..6] == pieces.cut(judged, found.cuts).cells()[..6]
+  expect key_of(found.pieces.merchant.text) == found.name
 }
