@@ -3,7 +3,7 @@ import system { FakeDisk }
 import ./generated { Fragments, ShortName, ShortWord, Width, joined, spaced }
 import ./labels { Verdict }
 import ./pieces
-import ./samples { grouped, labeled, no_layout, outcome, sample_lists, when_full }
+import ./samples { grouped, labeled, no_layout, outcome, sample_lists }
 import ./sheet { BadInput }
 import ./spelling { key_of }
 import ./unmatched { Group }

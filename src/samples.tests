@@ -2,9 +2,9 @@
 
 import ./cutoff { Count, default_shortest }
 import ./directory { Directory, Entry }
+import ./labels { Verdict }
 import ./layouts { Layout }
 import ./lists { Lists, Merchant, place_entries, prefix_entry }
-import ./labels { Verdict }
 import ./matching
 import ./output
 import ./pieces { Cuts, Pieces }
