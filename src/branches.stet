@@ -96,9 +96,12 @@ fn number_end(description: Spelling, branch: Branch, is_last: Bool) -> Size {
   var end = branch.end, has_space = false
   for at in branch.end..description.size() {
     if not description.is_digit(at) { break }
-    has_space = has_space or description.gap_before(at).chars.any(c => c.is_space())
-    is_one_number = is_last or not has_space or at + 1 - branch.start >= min_phone_digits
-    if is_one_number and description.is_word_edge(at + 1) { end = at + 1 }
+    may_cross_space = is_last or at + 1 - branch.start >= min_phone_digits
+    if not may_cross_space and description.gap_before(at).chars.any(c => c.is_space()) {
+      has_space = true
+    }
+
+    if (may_cross_space or not has_space) and description.is_word_edge(at + 1) { end = at + 1 }
   }
 
   end

@@ -61,7 +61,7 @@ fn could_be_only_a_town(description: Spelling, merchant: Size, lists: Lists) -> 
   for start in 1..merchant {
     if description.is_word_edge(start)
         and is_only_a_town(description, start, lists)
-        and intermediaries.may_begin_name(description, start, lists) {
+        and intermediaries.may_begin_name(description, start, description.size(), lists) {
       return true
     }
   }

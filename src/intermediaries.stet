@@ -77,6 +77,13 @@ pub spec fn is_prefix_as_listed(description: Spelling, start: Int, end: Int, lis
     }
 }
 
+// No such prefix goes from `start` to beyond `limit`.
+pub spec fn is_none_longer(description: Spelling, start: Int, limit: Int, lists: Lists) -> Bool {
+  every end in limit + 1..=description.size() {
+    not is_prefix_as_listed(description, start, end, lists)
+  }
+}
+
 // A prefix that's listed with punctuation begins at `start`, and has that punctuation.
 pub spec fn has_punctuated_prefix(description: Spelling, start: Int, lists: Lists) -> Bool {
   0 <= start and any end in start + 1..=description.size() {
@@ -124,7 +131,9 @@ pub data Intermediary { last_prefix: Size, end: Size }
 
 pub spec fn Intermediary.has_last_prefix_in(self, description: Spelling, lists: Lists) -> Bool {
   is_intermediary(description, @last_prefix, lists)
-    and (@end == 0 or is_prefix_as_listed(description, @last_prefix, @end, lists))
+    and (@end == 0
+      or (is_prefix_as_listed(description, @last_prefix, @end, lists)
+        and is_none_longer(description, @last_prefix, @end, lists)))
 }
 
 // Finds the listed prefixes at the start. One intermediary may pass a payment to another, so there
@@ -143,6 +152,7 @@ pub fn find(description: Spelling, lists: Lists) -> Intermediary {
     invariant end <= description.size() and is_intermediary(description, end, lists)
     invariant is_intermediary(description, last_prefix, lists)
     invariant end == 0 or is_prefix_as_listed(description, last_prefix, end, lists)
+    invariant end == 0 or is_none_longer(description, last_prefix, end, lists)
 
     last_prefix = end
     end = next
@@ -160,6 +170,7 @@ fn end_as_listed(description: Spelling, start: Size, lists: Lists) -> Size? {
   longest_prefix_end(
     description,
     start,
+    description.size(),
     lists,
     end => description.is_word_edge(end),
     (end, punctuation) => description.punctuation_before(end).starts_with(punctuation),
@@ -167,18 +178,26 @@ fn end_as_listed(description: Spelling, start: Size, lists: Lists) -> Size? {
 }
 
 // Returns true if the prefix at `start` may be the first word of a name. If CLOVER is listed
-// both with a * and without, it may in CLOVER FOOD LAB, but not in CLOVER *FOOD LAB.
-pub fn may_begin_name(description: Spelling, start: Size, lists: Lists) -> Bool {
+// both with a * and without, it may in CLOVER FOOD LAB, but not in CLOVER *FOOD LAB. The
+// `limit` only saves looking for longer ones.
+pub fn may_begin_name(description: Spelling, start: Size, limit: Size, lists: Lists) -> Bool {
+  require limit <= description.size()
+  proved require is_none_longer(description, start, limit, lists)
   claim result == not has_punctuated_prefix(description, start, lists)
 
   punctuated_end = longest_prefix_end(
     description,
     start,
+    limit,
     lists,
     end => description.is_word_edge(end),
     (end, punctuation) => not punctuation.is_empty()
       and description.punctuation_before(end).starts_with(punctuation),
   )
+  prove every end in limit + 1..=description.size() {
+    not is_prefix_as_listed(description, start, end, lists)
+  }
+
   punctuated_end is none
 }
 
@@ -230,6 +249,7 @@ fn prefix_end(description: Spelling, cuts: Cuts, start: Size, lists: Lists) -> S
   longest_prefix_end(
     description,
     start,
+    description.size(),
     lists,
     end => is_edge(description, cuts, end),
     (_, _) => true,
@@ -252,16 +272,32 @@ pub fn ends_run_together(description: Spelling, cuts: Cuts, lists: Lists) -> Set
   run_ends(description, cuts.merchant, cuts.branch, :together, lists).ends
 }
 
-// Returns the end of the longest prefix at `start` that ends where it `may_end`, and whose listed
-// punctuation `is_accepted` there.
+// Returns the end of the longest prefix between `start` and `limit` that ends where it `may_end`,
+// and whose listed punctuation `is_accepted` there.
 fn longest_prefix_end(
   description: Spelling,
   start: Size,
+  limit: Size,
   lists: Lists,
   may_end: fn(Size) -> Bool,
   is_accepted: fn(Size, Str) -> Bool,
 ) -> Size? {
-  last = min(description.size(), start + lists.prefixes.longest_key)
+  require limit <= description.size()
+  claim if result is some(end) {
+    start < end <= limit and may_end(end) and any prefix in lists.prefixes.entries {
+      prefix.key == description.key_between(start, end) and is_accepted(end, prefix.value)
+    }
+  }
+
+  claim every longer in (result else start) + 1..=limit {
+    every prefix in lists.prefixes.entries {
+      not (may_end(longer)
+        and prefix.key == description.key_between(start, longer)
+        and is_accepted(longer, prefix.value))
+    }
+  }
+
+  last = min(limit, start + lists.prefixes.longest_key)
   for end in reverse start + 1..last + 1 {
     if not may_end(end) { continue }
     for prefix in lists.prefixes.named(description.key_between(start, end)) {

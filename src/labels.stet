@@ -42,9 +42,16 @@ pub fn Label.checked_against(take self, rivals: Selection<Merchant>) -> Label {
   )
 
   :listed(merchant, _) = @verdict else return self
-  if rivals.slices.all(names => names.all(entry => entry.value == merchant)) { return self }
+  if rivals.slices.all(names => are_all_its_own(names, merchant)) { return self }
   matched = [Entry { key: copy @name, value: merchant }]
   Label { ..self, verdict: :ambiguous(candidate_ids([matched[..]] + rivals.slices)) }
+}
+
+// The merchant's fields are read once, which is faster where it has thousands of aliases.
+fn are_all_its_own(names: [Entry<Merchant>], merchant: Merchant) -> Bool {
+  id = merchant.id[..]
+  is_partner = merchant.is_partner
+  names.all(entry => entry.value.is_partner == is_partner and entry.value.id == id)
 }
 
 pub fn candidate_ids(all_fits: [[Entry<Merchant>]]) -> List<Text> {

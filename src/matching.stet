@@ -160,7 +160,9 @@ fn with_last_prefix(
   }
 
   if intermediary.end == 0
-      or not intermediaries.may_begin_name(judged, intermediary.last_prefix, lists) {
+      or not intermediaries.may_begin_name(
+        judged, intermediary.last_prefix, intermediary.end, lists,
+      ) {
     return none
   }
 
