@@ -1,7 +1,7 @@
 // The limits that README.md lists, each with what it says to do about it.
 
 import ./layouts { Layout }
-import ./samples { labeled, no_layout, outcome, sample_lists, when_full }
+import ./samples { grouped, labeled, no_layout, outcome, sample_lists, when_full }
 
 test "each wrong guess that README.md lists is stopped by the entry or option that it gives" {
   expect outcome("CAFE 1919 BAKERY", ["Cafe"]) == "|CAFE|1919|BAKERY Cafe in_full"
@@ -97,4 +97,44 @@ test "an ambiguous outlet is settled as README.md says" {
   text = "DELTA DENTAL PLAN"
   expect outcome(text, ["Delta+"], ["Delta Dental+"]) == "|DELTA DENTAL|PLAN| other Delta Dental"
   expect outcome(text, ["Delta+"], ["Delta Dental|{text}"]) == "|{text}|| other Delta Dental"
+}
+
+test "a town that's an ordinary word credits a stranger, until the stranger is listed" {
+  expect labeled("APPLEWOOD", sample_lists(["Apple"], towns: ["Wood"])).verdict.partner() == "Apple"
+  guarded = sample_lists(["Apple"], ["Applewood"], towns: ["Wood"])
+  expect labeled("APPLEWOOD", guarded).with_status() == "|APPLEWOOD|| not_partner"
+}
+
+test "a partner that's an intermediary gets a seller's purchase, until its prefix is listed" {
+  text = "GOOGLE *1PASSWORD"
+  unguarded = sample_lists(["Google"], ["1Password"], prefixes: [])
+  expect labeled(text, unguarded).verdict.partner() == "Google"
+  expect outcome(text, ["Google"], ["1Password"]) == "GOOGLE|1PASSWORD|| other 1Password"
+}
+
+test "a name's own number is taken for a branch, until that very name is listed" {
+  expect outcome("CENTURY 16", ["Century 21"]) == "|CENTURY|16| Century 21 shortened"
+  expect outcome("CENTURY 16", ["Century 21"], ["Century 16"]) == "|CENTURY 16|| other Century 16"
+
+  text = "STUDIO 540310"
+  expect outcome(text, ["Studio"], ["Studio 54"]) == "|STUDIO|540310| Studio in_full"
+  expect outcome(text, ["Studio"], ["Studio 54|{text}"]) == "|{text}|| other Studio 54"
+}
+
+test "a prefix without its punctuation, or two words before a branch, hide a partner" {
+  (text, pieces, alias) = each(
+    ("SQ STARBUCKS", "|SQ STARBUCKS||", "SQ Starbucks"),
+    ("STARBUCKS STORE NO 12", "|STARBUCKS STORE|NO 12|", "Starbucks Store"),
+  )
+  expect outcome(text, ["Starbucks"]) == "{pieces} unknown"
+  expect outcome(text, ["Starbucks|{alias}"]) == "{pieces} Starbucks in_full"
+}
+
+test "a group's name may be a poor alias, or one that settles nothing" {
+  texts: [Str] = ["1-800-FLOWERS.COM", "1-800-CONTACTS INC"]
+  expect grouped(texts, sample_lists()).map(group => (group.records, group.name)) == [(2, "1")]
+  expect labeled(texts[1], sample_lists(["Flowers|1"])).verdict.partner() == "Flowers"
+
+  expect outcome("HILTON0042", [each("Hilton", "Hilton|HILTON")], ["Hilton Garden Inn"])
+    == "|HILTON|0042| Hilton or Hilton Garden Inn"
 }

@@ -40,6 +40,11 @@ test "a heading's accents count" {
   expect cells_in("{first},{second}\n1,2\n", second) == ["2"]
 }
 
+test "a line of only spaces is a malformed row if there are several columns" {
+  expect problem_in("a,b\n1,2\n  \n").starts_with("in.csv: line 3: ")
+  expect cells_in("a\n1\n  \n", "a") == ["1", "  "]
+}
+
 test "a problem names its file and line" {
   expect problem_in("") == "in.csv: there's no header row"
   expect problem_in("b\n1\n") == "in.csv: there's no column called a"
