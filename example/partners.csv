@@ -7,3 +7,4 @@ P4,7-Eleven,
 P5,PayPal,
 P6,Café Müller,
 P7,Marriott,yes
+P8,Joseph's Pizza Company,

@@ -77,6 +77,8 @@ test "a listed look-alike is missed where README.md says, and an alias settles a
 
   expect outcome("SHELL BEACH CAF", ["Shell+"], others, :unstated(22))
     == "|SHELL|BEACH CAF| Shell in_full"
+  expect labeled("SQ *SHELL BEAC", sample_lists(["Shell+"], towns: ["Shell Beach"])).with_status()
+    == "SQ|SHELL|BEAC| partner"
   expect outcome("SHELL BEACH RD", ["Shell+|Shell Beach Rd"], others)
     == "|SHELL BEACH RD|| Shell in_full"
 }
