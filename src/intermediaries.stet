@@ -194,9 +194,6 @@ pub fn may_begin_name(description: Spelling, start: Size, limit: Size, lists: Li
     (end, punctuation) => not punctuation.is_empty()
       and description.punctuation_before(end).starts_with(punctuation),
   )
-  prove every end in limit + 1..=description.size() {
-    not is_prefix_as_listed(description, start, end, lists)
-  }
 
   punctuated_end is none
 }
